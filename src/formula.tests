@@ -1,0 +1,33 @@
+const one_row = Sheet { columns: [[100], [45_050], [0]] }
+
+fn whole(number: Int) -> Formula { :constant(Fraction { numerator: number }) }
+fn value_of(formula: Formula) -> Value { formula.value(one_row, 0, [250]) }
+
+test "a formula reads cells and sums" {
+  product = Formula.binary(:times, :cell(1, 100), :sum(0, 100))
+  expect value_of(product) is :number(number) and number.rounded(100) == 112_625
+  expect product.columns() == [1] and product.sums() == [0]
+}
+
+test "comparisons agree with those of whole numbers" (a: Int, b: Int) {
+  cases: List<(Operator, Bool)> = [
+    (:equal, a == b),
+    (:unequal, a != b),
+    (:less, a < b),
+    (:at_most, a <= b),
+    (:greater, a > b),
+    (:at_least, a >= b),
+  ]
+  for (operator, holds) in cases {
+    expect value_of(:binary(operator, whole(a), whole(b))) == truth(holds)
+  }
+}
+
+test "a fault counts unless the other side settles the condition" {
+  broken = Formula.binary(:divided_by, whole(1), :cell(2, 100))
+  expect value_of(broken) == :fault(:division_by_zero)
+  expect value_of(:binary(:both, broken, whole(0))).is_false()
+  expect value_of(:binary(:either, broken, whole(1))).is_true()
+  expect value_of(:binary(:both, whole(1), broken)) == :fault(:division_by_zero)
+  expect value_of(:binary(:times, whole(0), broken)) == :fault(:division_by_zero)
+}
