@@ -1,0 +1,108 @@
+// A bulk update, and what it does to a sheet.
+//
+// An update runs in two stages. A survey finds which rows it selects and what its sums come to, and
+// then it writes. The log keeps each survey, so that a replay can write just the cells that it
+// needs.
+import bitset { BitSet }
+import ./formula { Fault, Formula }
+import ./fraction { Scale }
+import ./region { Region }
+import ./sheet { Sheet }
+
+// Selects the rows that meet all of its conditions.
+pub data Filter { conditions: List<Formula> = [] }
+
+// The total of one column over the rows that a filter selects. That filter reads no sums.
+pub data Sum { column: Size, filter: Filter = Filter {} }
+
+pub data Assignment { column: Size, scale: Scale, formula: Formula }
+
+// Every part of a statement reads the sheet as it was before the statement. No two assignments have
+// the same column.
+pub data Statement {
+  assignments: List<Assignment> = [],
+  filter: Filter = Filter {},
+  sums: List<Sum> = [],
+}
+
+// The rows that a filter selected, and those that each of its conditions ruled out.
+pub data Selection { rows: BitSet, ruled_out: List<BitSet> }
+
+// What a statement found. `summed` and `totals` have an item for each of its sums.
+pub data Survey { selection: Selection, summed: List<Selection>, totals: List<i128> }
+
+// A statement can't run, because of a fault on this row.
+pub data RowFault { row: Size, fault: Fault }
+
+pub fn Filter.columns(self) -> List<Size> { @conditions.flat_map(condition => condition.columns()) }
+
+pub fn Sum.columns(self) -> List<Size> { @filter.columns() + [@column] }
+
+// Tests the rows in `among`. A fault only counts on a row that no condition rules out.
+pub fn Filter.select(self, sheet: Sheet, among: BitSet, totals: [i128]) -> Selection {
+  var rows = copy among, ruled_out = List<BitSet>(), faults = List<RowFault>()
+  for condition in @conditions {
+    var failing = BitSet.new()
+    for row in among.iter() {
+      value = condition.value(sheet, row, totals)
+      if value.is_false() { failing.add(row) }
+      if value is :fault(fault) { faults.push(RowFault { row, fault }) }
+    }
+
+    rows.remove_all(failing)
+    ruled_out.push(failing)
+  }
+
+  if faults.first_where(fault => rows.has(fault.row)) is some(fault) { fail fault }
+
+  Selection { rows, ruled_out }
+}
+
+pub fn Sum.total(self, sheet: Sheet, rows: BitSet) -> i128 {
+  var total: i128 = 0
+  for row in rows.iter() { total += sheet.columns[@column][row] }
+  total
+}
+
+pub fn Statement.survey(self, sheet: Sheet) -> Survey {
+  all_rows = sheet.all_rows()
+  summed = @sums.map(sum => sum.filter.select(sheet, all_rows, []))
+  totals = List.filled_by(@sums.size, index => @sums[index].total(sheet, summed[index].rows))
+  Survey { selection: @filter.select(sheet, all_rows, totals), summed, totals }
+}
+
+// Returns the cells that it sets if it selects these rows.
+pub fn Statement.targets(self, rows: BitSet) -> Region {
+  Region.of(@assignments.map(assignment => assignment.column), rows)
+}
+
+fn Assignment.units(self, sheet: Sheet, row: Size, totals: [i128]) -> Int {
+  match @formula.value(sheet, row, totals) {
+    :number(number) => number.rounded(@scale) else fail RowFault { row, fault: :too_large }
+    :fault(fault) => fail RowFault { row, fault }
+  }
+}
+
+// Sets these cells, which are some or all of its targets.
+pub fn Statement.write(self, edit sheet: Sheet, cells: Region, totals: [i128]) {
+  claim if fails { sheet == old sheet }
+
+  var writes = List<(Size, Size, Int)>()
+  for assignment in @assignments {
+    for row in cells.rows_in([assignment.column]).iter() {
+      writes.push((assignment.column, row, assignment.units(sheet, row, totals)))
+    }
+  }
+
+  for (column, row, units) in writes { sheet.columns[column][row] = units }
+}
+
+// Runs it on the whole sheet.
+pub fn Statement.run(self, edit sheet: Sheet) -> Survey {
+  // An update that fails on one line changes no line.
+  claim if fails { sheet == old sheet }
+
+  survey = @survey(sheet)
+  @write(edit sheet, @targets(survey.selection.rows), survey.totals)
+  survey
+}
