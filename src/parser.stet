@@ -1,0 +1,306 @@
+// Reads a statement, such as: set rate = rate * 105% where dept = 'Camera'
+import decimal { Places }
+import scan { ParseError, Scanner }
+import unicode
+import ./formula { Formula, Operator }
+import ./fraction { Fraction }
+import ./schema { Kind, Schema }
+import ./statement { Assignment, Filter, Statement, Sum }
+
+// A formula is evaluated by recursion, so it has to fit on the stack.
+const max_formula_depth = 1000
+
+table Sort  | noun: Str {
+  number    | "a number"
+  text      | "a text"
+  condition | "a condition"
+}
+
+data Term { formula: Formula, sort: Sort, depth: Size = 1 }
+
+// A longer symbol comes before one that it starts with.
+const comparisons: List<(Text, Operator)> = [
+  ("<=", :at_most),
+  (">=", :at_least),
+  ("<>", :unequal),
+  ("!=", :unequal),
+  ("=", :equal),
+  ("<", :less),
+  (">", :greater),
+]
+
+type Parser { input: Scanner, schema: Schema, sums: List<Sum> = [], is_in_sum: Bool = false }
+
+// Adds the statement's texts to the schema in the order that they're written. Checkpoints hold the
+// numbers that this gives them, so that order must never change.
+pub fn parse(source: Str, edit layout: Schema) -> Statement fails ParseError {
+  input = scan.new(source, scan.Comments { line: "#" })
+  var parser = Parser { input, schema: replace(edit layout, Schema { columns: [] }) }
+  parsed = parser.whole_statement() catch e {
+    layout = take parser.schema
+    fail e
+  }
+
+  layout = take parser.schema
+  parsed
+}
+
+fn Parser.whole_statement(edit self) -> Statement {
+  if @input.text.has('\n') { fail @input.error("a statement must be on one line") }
+  if not @eat_keyword("set") { fail @input.error("expected set") }
+  @clauses() catch TooDeep(_) { fail @input.error("the formula is nested too deeply") }
+}
+
+fn Parser.clauses(edit self) -> Statement {
+  var assignments = List<Assignment>()
+  loop {
+    column = @column()
+    if column == 0 { fail @input.error("a line's number can't be changed") }
+    if assignments.any(earlier => earlier.column == column) {
+      fail @input.error("this column is set twice")
+    }
+
+    @input.expect_token("=")
+    kind = @schema.columns[column].kind
+    value = @alternatives()
+    @expect_sort(value, sort_of(kind))
+    assignments.push(Assignment { column, scale: kind.scale(), formula: value.formula })
+    if not @input.eat_token(",") { break }
+  }
+
+  filter = @filter()
+  @input.expect_end()
+  Statement { assignments, filter, sums: @sums }
+}
+
+fn Parser.filter(edit self) -> Filter {
+  if not @eat_keyword("where") { return Filter {} }
+  condition = @alternatives()
+  @expect_sort(condition, :condition)
+  Filter { conditions: split_at_and(condition.formula) }
+}
+
+fn split_at_and(condition: Formula) -> List<Formula> {
+  :binary(:both, left, right) = condition else return [condition]
+  split_at_and(left) + split_at_and(right)
+}
+
+// ## Operators, from the loosest to the tightest
+
+fn Parser.alternatives(edit self) -> Term {
+  max_depth 100
+
+  var left = @conjunction()
+  while @eat_keyword("or") { left = @join(:either, left, @conjunction()) }
+  left
+}
+
+fn Parser.conjunction(edit self) -> Term {
+  var left = @negation()
+  while @eat_keyword("and") { left = @join(:both, left, @negation()) }
+  left
+}
+
+fn Parser.negation(edit self) -> Term {
+  if @eat_keyword("not") { @opposite(@comparison()) } else { @comparison() }
+}
+
+fn Parser.comparison(edit self) -> Term {
+  left = @addition()
+  for (symbol, operator) in comparisons {
+    if @input.eat_token(symbol) { return @join(operator, left, @addition()) }
+  }
+
+  if not @eat_keyword("not") { return @membership(left) else left }
+  @opposite(@membership(left) else fail @input.error("expected between or in"))
+}
+
+fn Parser.membership(edit self, left: Term) -> Term? {
+  if @eat_keyword("between") {
+    above_low = @join(:at_least, left, @addition())
+    if not @eat_keyword("and") { fail @input.error("expected and") }
+    return @join(:both, above_low, @join(:at_most, left, @addition()))
+  }
+
+  if not @eat_keyword("in") { return none }
+  @input.expect_token("(")
+  var choices: List<Term> = [@join(:equal, left, @addition())]
+  while @input.eat_token(",") { choices.push(@join(:equal, left, @addition())) }
+  @input.expect_token(")")
+  @any_of(choices)
+}
+
+fn Parser.addition(edit self) -> Term {
+  var left = @product()
+  loop {
+    operator: Operator = if @input.eat_token("+") {
+      :plus
+    } else if @input.eat_token("-") {
+      :minus
+    } else {
+      return left
+    }
+
+    left = @join(operator, left, @product())
+  }
+}
+
+fn Parser.product(edit self) -> Term {
+  var left = @signed()
+  loop {
+    operator: Operator = if @input.eat_token("*") {
+      :times
+    } else if @input.eat_token("/") {
+      :divided_by
+    } else {
+      return left
+    }
+
+    left = @join(operator, left, @signed())
+  }
+}
+
+fn Parser.signed(edit self) -> Term {
+  if @input.eat_token("-") { @join(:minus, whole(0, :number), @operand()) } else { @operand() }
+}
+
+// ## Operands
+
+fn Parser.operand(edit self) -> Term {
+  if @input.skip_to_token() is some('0'..='9' | '.') { return @number() }
+  if @input.eat_token("'") { return @quoted_text() }
+  if @eat_call("min") { return @pair(:least) }
+  if @eat_call("max") { return @pair(:greatest) }
+  if @eat_call("sum") { return @sum() }
+  if @input.eat_token("(") {
+    inner = @alternatives()
+    @input.expect_token(")")
+    return inner
+  }
+
+  column = @column()
+  kind = @schema.columns[column].kind
+  Term { formula: :cell(column, kind.scale()), sort: sort_of(kind) }
+}
+
+fn Parser.number(edit self) -> Term {
+  start = @input.offset()
+  digits = @input.eat_chars_while(char => char is '0'..='9' | '.')
+  number = read_number(digits, @input.eat("%"))
+    else fail @input.error_at(start, "expected a number of up to 18 digits")
+  Term { formula: :constant(number), sort: :number }
+}
+
+fn read_number(digits: Str, is_percent: Bool) -> Fraction? {
+  places = try Places.of(digits.cut('.').1?.size else 0)
+  per_unit: i128 = if is_percent { 100 } else { 1 }
+  fraction.ratio(try decimal.read(digits, places), per_unit * Kind.number(places).scale())
+}
+
+// A doubled quote stands for one quote.
+fn Parser.quoted_text(edit self) -> Term {
+  var text = ""
+  loop {
+    text.add(@input.eat_until('\''))
+    if not @input.eat("'") { fail @input.error("a quote isn't closed") }
+    if not @input.eat("'") { return whole(@schema.intern(text), :text) }
+    text.add("'")
+  }
+}
+
+fn Parser.pair(edit self, operator: Operator) -> Term {
+  first = @alternatives()
+  @input.expect_token(",")
+  second = @alternatives()
+  @input.expect_token(")")
+  @join(operator, first, second)
+}
+
+fn Parser.sum(edit self) -> Term {
+  if @is_in_sum { fail @input.error("a sum can't be inside another") }
+  column = @column()
+  kind = @schema.columns[column].kind
+  if kind is :text { fail @input.error("a column of text has no sum") }
+
+  @is_in_sum = true
+  filter = @filter()
+  @is_in_sum = false
+  @input.expect_token(")")
+  @sums.push(Sum { column, filter })
+  Term { formula: :sum(@sums.size - 1, kind.scale()), sort: :number }
+}
+
+// ## Words
+
+fn Parser.word(edit self) -> Text {
+  _ = @input.skip_to_token()
+  unicode.lower(@input.eat_chars_while(schema.is_name_char))
+}
+
+fn Parser.column(edit self) -> Size {
+  _ = @input.skip_to_token()
+  start = @input.offset()
+  name = @word()
+  if not schema.is_name(name) { fail @input.error_at(start, "expected a column or a value") }
+  @schema.columns.find_where(column => column.name == name)
+    else fail @input.error_at(start, "there's no column called {name}")
+}
+
+fn Parser.eat_keyword(edit self, keyword: Str) -> Bool {
+  start = @input
+  if @word() == keyword { return true }
+  @input = start
+  false
+}
+
+// A function's name is only special before a parenthesis, so a column may have the same one.
+fn Parser.eat_call(edit self, function: Str) -> Bool {
+  start = @input
+  if @word() == function and @input.eat_token("(") { return true }
+  @input = start
+  false
+}
+
+// ## Building terms
+
+fn sort_of(kind: Kind) -> Sort {
+  if kind is :text { :text } else { :number }
+}
+
+fn whole(number: Int, sort: Sort) -> Term {
+  Term { formula: :constant(Fraction { numerator: number }), sort }
+}
+
+fn Parser.expect_sort(self, term: Term, sort: Sort) {
+  if term.sort != sort {
+    fail @input.error("expected {sort.noun}, but found {term.sort.noun}")
+  }
+}
+
+fn Parser.join(self, operator: Operator, take left: Term, take right: Term) -> Term {
+  (operands, sort): (Sort, Sort) = match operator {
+    :plus | :minus | :times | :divided_by | :least | :greatest => (:number, :number)
+    :equal | :unequal if left.sort is :text => (:text, :condition)
+    :equal | :unequal | :less | :at_most | :greater | :at_least => (:number, :condition)
+    :both | :either => (:condition, :condition)
+  }
+
+  @expect_sort(left, operands)
+  @expect_sort(right, operands)
+
+  depth = max(left.depth, right.depth) + 1
+  if depth > max_formula_depth { fail TooDeep {} }
+  Term { formula: :binary(operator, left.formula, right.formula), sort, depth }
+}
+
+fn Parser.opposite(self, take condition: Term) -> Term {
+  @expect_sort(condition, :condition)
+  @join(:equal, Term { ..condition, sort: :number }, whole(0, :number))
+}
+
+// Halving the list keeps the formula shallow, however many choices there are.
+fn Parser.any_of(self, choices: [Term]) -> Term {
+  if choices is [only] { return only }
+  middle = choices.size / 2
+  @join(:either, @any_of(choices[..middle]), @any_of(choices[middle..]))
+}

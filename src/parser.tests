@@ -1,0 +1,59 @@
+import ./opening
+
+const crew = """
+  line,dept,rate,days,sum
+  10,Camera,500,10,0
+  20,Camera,333.33,3,0
+  30,Director's unit,200,0,0
+  """
+
+// Returns a column's cells after the statement has run.
+fn after(source: Str, column: Size = 2) -> Text {
+  var budget = opening.read(crew)
+  _ = parse(source, edit budget.schema).run(edit budget.sheet)
+  budget.sheet.columns[column].map(cell => budget.schema.cell_text(column, cell)).join(" ")
+}
+
+fn refusal(source: Str) -> Text? {
+  var budget = opening.read(crew)
+  _ = parse(source, edit budget.schema) catch e { return e.message }
+  none
+}
+
+test "formulas" {
+  expect after("SET Rate = rate * 105% # the union's rise") == "525.00 350.00 210.00"
+  expect after("set rate = 1 + days * 2 - 8 / 4 / 2") == "20.00 6.00 0.00"
+  expect after("set rate = -(days - .5) - -1") == "-8.50 -1.50 1.50"
+  expect after("set rate = min(max(rate, 250), 400)") == "400.00 333.33 250.00"
+  expect after("set rate = sum + sum(rate where dept = 'Camera') * days / sum(days)")
+    == "641.02 192.31 0.00"
+  expect after("set dept = 'B #2' where line > 10", 1) == "Camera B #2 B #2"
+}
+
+test "conditions" {
+  expect after("set rate = 0 where line between 20 and 30 and days <> 0") == "500.00 0.00 200.00"
+  expect after("set rate = 0 where line not in (10, 30)") == "500.00 0.00 200.00"
+  expect after("set rate = 0 where dept = 'Director''s unit'") == "500.00 333.33 0.00"
+  expect after("set rate = 0 where line = 10 or not days >= 3 and rate < 300") == "0.00 333.33 0.00"
+  expect after("set rate = 0 where line in ({"1, ".repeat(5000)}10)") == "0.00 333.33 200.00"
+}
+
+test "mistakes are refused" {
+  expect refusal("rate = 1") == "expected set"
+  expect refusal("set rat = 1") == "there's no column called rat"
+  expect refusal("set line = 1") == "a line's number can't be changed"
+  expect refusal("set rate = 1, rate = 2") == "this column is set twice"
+  expect refusal("set rate = dept") == "expected a number, but found a text"
+  expect refusal("set rate = 1 where days") == "expected a condition, but found a number"
+  expect refusal("set rate = 1 where dept < 'D'") == "expected a number, but found a text"
+  expect refusal("set rate = 1 where") == "expected a column or a value"
+  expect refusal("set dept = 'A") == "a quote isn't closed"
+  expect refusal("set rate = 1.2.3") == "expected a number of up to 18 digits"
+  expect refusal("set rate = sum(dept)") == "a column of text has no sum"
+  expect refusal("set rate = sum(rate where sum(days) > 1)") == "a sum can't be inside another"
+  expect refusal("set rate = 1 #\nwhere line = 10") == "a statement must be on one line"
+  expect refusal("set rate = 1 wher line = 10") is not none
+  expect refusal("set rate = 1,200") is not none
+  expect refusal("set rate = {"(".repeat(5000)}") == "the formula is nested too deeply"
+  expect refusal("set rate = {"1 + ".repeat(5000)}1") == "the formula is nested too deeply"
+}
