@@ -1,0 +1,176 @@
+// A budget's files, which are all in one folder:
+// - `log` has the opening budget, and then a record for each statement. It only grows.
+// - `head` has the size and checksum of the committed part of the log. Saving it is what commits a
+//   batch, so anything past that size was left by a crash, and anything wrong before it is damage.
+// - `checkpoint-N` has the sheet after statement N. It can always be made again from the log.
+//
+// Nothing that's committed ever changes, so a reader needs no lock.
+import bytes { Bytes }
+import crc
+import io
+import ./history { Entry, History, Interval }
+import ./opening { Opening }
+import ./parser
+import ./sheet { Sheet }
+import ./statement { Survey }
+
+data FirstRecord { opening: Opening, interval: Interval }
+data StatementRecord { source: Text, survey: Survey }
+data Head { log_size: Size, log_checksum: u64 }
+
+// `log_checksum` covers the log up to its statement, so it can't pass for another history's.
+data Checkpoint { log_checksum: u64, sheet: Sheet }
+
+FirstRecord is Bytes { is_saved = true }
+StatementRecord is Bytes { is_saved = true }
+Head is Bytes { is_saved = true }
+Checkpoint is Bytes { is_saved = true }
+
+pub table StoreError | message: Str {
+  no_budget          | "there's no budget in that folder"
+  occupied           | "that folder already has a budget's files"
+  damaged_head       | "the file called head is damaged"
+  damaged_log        | "the file called log is damaged"
+}
+
+// `checksums[n]` covers the log up to the end of statement n.
+pub type Store { folder: Path, pub readonly history: History, checksums: List<u64>, log_size: Size }
+
+fn with_checksum(take contents: List<u8>) -> List<u8> {
+  contents.put_le64(crc.crc64(0, contents))
+  contents
+}
+
+// Returns what `with_checksum` was given, or none if the file is damaged.
+fn verified(file: [u8]) -> [u8]? {
+  size = try Size.of(file.size - 8)
+  if file.le64(size) == crc.crc64(0, file[..size]) { file[..size] } else { none }
+}
+
+// ## Reading
+
+fn read_head(folder: Path) -> Head {
+  file = io.read("{folder}/head") catch io.Error { reason: :missing, .. } {
+    fail StoreError.no_budget
+  }
+
+  contents = verified(file) else fail StoreError.damaged_head
+  bytes.try_decode<Head>(contents) else fail StoreError.damaged_head
+}
+
+pub fn open(folder: Path) -> Store {
+  head = read_head(folder)
+  log = io.open("{folder}/log").read_exact(0, head.log_size) else fail StoreError.damaged_log
+  if crc.crc64(0, log) != head.log_checksum { fail StoreError.damaged_log }
+
+  var at = 0
+  first = bytes.try_decode_at<FirstRecord>(log, edit at) else fail StoreError.damaged_log
+  var past = History {
+    schema: first.opening.schema,
+    opening: first.opening.sheet,
+    interval: first.interval,
+  }
+
+  var checksums: List<u64> = [crc.crc64(0, log[..at])]
+  while at < log.size {
+    start = at
+    record = bytes.try_decode_at<StatementRecord>(log, edit at) else fail StoreError.damaged_log
+    parsed = parser.parse(record.source, edit past.schema) catch _ { fail StoreError.damaged_log }
+    checksums.push(crc.crc64(checksums[past.entries.size], log[start..at]))
+    past.entries.push(Entry { source: record.source, statement: parsed, survey: record.survey })
+  }
+
+  Store { folder, history: past, checksums, log_size: log.size }
+}
+
+// Returns none if the file is missing or damaged, or belongs to another history.
+fn Store.saved_checkpoint(self, number: Size) -> Sheet? {
+  if number == 0 { return @history.opening }
+  file = io.read("{@folder}/checkpoint-{number}") catch io.Error { reason: :missing, .. } {
+    return none
+  }
+
+  checkpoint = try bytes.try_decode<Checkpoint>(try verified(file))
+  if checkpoint.log_checksum == @checksums[number] { checkpoint.sheet } else { none }
+}
+
+// Returns the real budget as it was after statement `number`.
+pub fn Store.sheet_after(self, number: Size) -> Sheet {
+  require number <= @history.entries.size
+
+  var start = @history.checkpoint_for(number)
+  loop {
+    if take @saved_checkpoint(start) is some(saved) {
+      var sheet = saved
+      @history.roll_forward(edit sheet, start, number)
+      return sheet
+    }
+
+    Log.line("retake: checkpoint {start} is missing or damaged, so the log is used instead")
+    start -= @history.interval
+  }
+}
+
+// ## Writing
+
+fn save_head(folder: Path, log_size: Size, log_checksum: u64) {
+  io.save("{folder}/head", with_checksum(bytes.encode(Head { log_size, log_checksum })))
+}
+
+fn Store.save_checkpoint(self, number: Size, sheet: Sheet) {
+  checkpoint = Checkpoint { log_checksum: @checksums[number], sheet }
+  io.save("{@folder}/checkpoint-{number}", with_checksum(bytes.encode(checkpoint)))
+}
+
+pub fn create(folder: Path, opening: Opening, interval: Interval) {
+  io.make_folders(folder)
+  _lock = io.lock("{folder}/")
+  if io.exists("{folder}/head") { fail StoreError.occupied }
+
+  // A log with no head may be someone's history, unless it's what an interrupted try of this left.
+  log = bytes.encode(FirstRecord { opening, interval })
+  if io.exists("{folder}/log") and io.read("{folder}/log") != log { fail StoreError.occupied }
+  io.save("{folder}/log", log)
+  save_head(folder, log.size, crc.crc64(0, log))
+}
+
+// Statements that are recorded together or not at all. Other writers wait until it's dropped.
+pub unique type Batch {
+  log: io.Appender,
+  pub readonly store: Store,
+  today: Sheet,
+  records: List<u8> = [],
+}
+
+pub fn begin(folder: Path) -> Batch {
+  _ = read_head(folder)  // Otherwise the next line would put a log in a folder that has no budget.
+  log = io.open_appender("{folder}/log")
+  store = open(folder)
+  today = store.sheet_after(store.history.entries.size)
+  Batch { log, store, today }
+}
+
+// If this fails, drop the batch, since the refused statement's texts may have been given numbers.
+pub fn Batch.add(edit self, source: Str) {
+  @store.history.add(source, edit @today)
+  number = @store.history.entries.size
+  record =
+    bytes.encode(StatementRecord { source, survey: @store.history.entries[number - 1].survey })
+  @store.checksums.push(crc.crc64(@store.checksums[number - 1], record))
+  @records.extend(record)
+
+  // Nobody reads a checkpoint that's past the head, and the next batch to get this far replaces it.
+  if @store.history.checkpoint_for(number) == number { @store.save_checkpoint(number, @today) }
+}
+
+pub fn Batch.commit(take self) {
+  // The head never counts a record that isn't on the disk yet.
+  claim before save_head(_, _, _) { io.Appender.sync returned _ }
+  claim before io.Appender.sync(_) { io.Appender.add returned _ }
+  claim if succeeds { io.save returned _ }
+
+  @log.cut_to(@store.log_size)
+  @log.add(@records)
+  @log.sync()
+  save_head(@store.folder, @log.size, @store.checksums[@store.history.entries.size])
+}

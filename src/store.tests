@@ -1,0 +1,79 @@
+import system { FakeDisk }
+
+with Fs, Disk, FileInfo, FileControl = FakeDisk.new()
+
+const two_lines = "line,note,rate\n1,a,100\n2,b,200"
+
+fn record(folder: Path, sources: [Str]) {
+  var batch = begin(folder)
+  for source in sources { batch.add(source) }
+  batch.commit()
+}
+
+// Its checkpoints are after statements 2 and 4.
+fn create_film() {
+  create("film", opening.read(two_lines), 2)
+  record("film", ["set rate = rate + 1", "set note = 'new' where line = 2", "set rate = rate * 2"])
+  record("film", ["set rate = sum(rate) where note = 'new'", "set rate = rate - 2"])
+}
+
+fn rates_after(number: Size) -> List<Int> { open("film").sheet_after(number).columns[2] }
+
+test "every past state can be read back" {
+  create_film()
+  expect rates_after(0) == [100_00, 200_00]
+  expect rates_after(3) == [202_00, 402_00]
+  expect rates_after(5) == [200_00, 602_00]
+
+  store = open("film")
+  expect store.history.schema.cell_text(1, store.sheet_after(4).columns[1][1]) == "new"
+  expect Log.line never called
+}
+
+test "a batch that's dropped leaves no trace" {
+  create_film()
+  expect record("film", ["set rate = 7", "set rate = 1 / 0"]) fails statement.RowFault { .. }
+  expect open("film").history.entries.size == 5
+  record("film", ["set rate = 8"])
+  expect rates_after(6) == [8_00, 8_00]
+}
+
+test "a torn end of the log is ignored, and then replaced" {
+  create_film()
+  Fs.files["film/log"] = io.read("film/log") + [130, 1, 2]
+  expect rates_after(5) == [200_00, 602_00]
+  record("film", ["set rate = 8"])
+  expect rates_after(6) == [8_00, 8_00]
+}
+
+test "damage to any byte is reported, and gives no wrong figure" {
+  create_film()
+  name = each("head", "log", "checkpoint-4")
+  is_cut = each(false, true)
+  whole = io.read("film/{name}")
+  for at in 0..whole.size {
+    var damaged = copy whole
+    if is_cut { damaged.truncate(at) } else { damaged[at] ^= 1 }
+    Fs.files["film/{name}"] = damaged
+    match name {
+      "head" => expect open("film") fails :damaged_head
+      "log" => expect open("film") fails :damaged_log
+      else => expect rates_after(5) == [200_00, 602_00] and Log.line.calls.size == at + 1
+    }
+  }
+}
+
+test "another history's checkpoint isn't used" {
+  create_film()
+  create("other", opening.read(two_lines), 2)
+  record("other", ["set rate = 1", "set rate = 2"])
+  io.copy_file("other/checkpoint-2", "film/checkpoint-2")
+  expect rates_after(2) == [101_00, 201_00]
+}
+
+test "a history is never replaced, even if its head is lost" {
+  create_film()
+  expect create("film", opening.read(two_lines), 2) fails :occupied
+  io.remove("film/head")
+  expect create("film", opening.read(two_lines), 2) fails :occupied
+}
