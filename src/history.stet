@@ -17,6 +17,8 @@ pub data History { schema: Schema, opening: Sheet, interval: Interval, entries: 
 // Returns the cells that it really set.
 pub fn Entry.targets(self) -> Region { @statement.targets(@survey.selection.rows) }
 
+pub fn History.line_number(self, row: Size) -> Int { @opening.columns[0][row] }
+
 // Returns the number of the latest checkpoint that isn't past statement `number`.
 pub fn History.checkpoint_for(self, number: Size) -> Size { number - number % @interval }
 

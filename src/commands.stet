@@ -1,0 +1,76 @@
+// Each command returns what to print, or fails with something that can be shown to the user.
+import io
+import scan { ParseError }
+import ./history { History, Interval }
+import ./opening
+import ./report { Format }
+import ./statement { RowFault }
+import ./store
+
+// The command wasn't carried out because of what it was given.
+pub data Refusal { message: Text }
+
+// The disk failed at a point where the batch may have been recorded.
+pub data UncertainCommit { cause: io.Error }
+
+fn describe_mistake(mistake: ParseError) -> Text {
+  "{mistake.message}, at character {mistake.column}"
+}
+
+fn describe_fault(past: History, failure: RowFault) -> Text {
+  "{failure.fault.message} on line {past.line_number(failure.row)}"
+}
+
+fn no_such_statement(past: History, number: Int) -> Refusal {
+  Refusal { message: "there's no statement {number}, as the log has {past.entries.size}" }
+}
+
+pub fn init(folder: Path, csv_text: Str, interval: Interval) -> Text {
+  budget = opening.read(csv_text) catch e { fail Refusal { message: e.message } }
+  store.create(folder, budget, interval)
+
+  columns = budget.schema.columns[1..].map(column => match column.kind {
+    :number(_) => copy column.name
+    :text => "{column.name} (text)"
+  })
+
+  "Created a budget of {budget.sheet.height().with_noun("line", "lines")}: {columns.join(", ")}\n"
+}
+
+// Sources that are blank, or only a comment, are left out.
+pub fn apply(folder: Path, sources: [Text]) -> Text {
+  // Nothing is confirmed until it's committed.
+  claim if succeeds { store.Batch.commit returned _ }
+
+  statements = sources
+    .map(source => source.trim())
+    .filter(source => not source.is_empty() and not source.starts_with("#"))
+  if statements.is_empty() { fail Refusal { message: "there are no statements to apply" } }
+
+  var batch = store.begin(folder)
+  earlier = batch.store.history.entries.size
+  for source in statements {
+    batch.add(source) catch e {
+      reason = match e {
+        ParseError(mistake) => describe_mistake(mistake)
+        RowFault(failure) => describe_fault(batch.store.history, failure)
+        io.Error(failure) => fail failure
+      }
+
+      fail Refusal { message: "nothing was recorded: {reason}: {source}" }
+    }
+  }
+
+  confirmation = report.statements(batch.store.history.entries[earlier..], earlier + 1)
+  batch.commit() catch e { fail UncertainCommit { cause: e } }
+  confirmation
+}
+
+pub fn show(folder: Path, after: Size?, format: Format) -> Text {
+  budget = store.open(folder)
+  number = after else budget.history.entries.size
+  if number > budget.history.entries.size { fail no_such_statement(budget.history, number) }
+  report.budget(budget.history.schema, budget.sheet_after(number), format)
+}
+
+pub fn log(folder: Path) -> Text { report.statements(store.open(folder).history.entries, 1) }

@@ -1,0 +1,114 @@
+// These tests run the real main on a simulated machine.
+import server/scenarios { CommandResult, check_all_or_nothing, check_concurrent, run_command }
+
+const crew = """
+  line,item,rate,days,total
+  10,Operator,500,10,0
+  20,Grip,300,4,0
+  90,Contingency,0,0,0
+  """
+
+const updates = """
+  set rate = rate * 110% where line = 10
+  set days = days + 1 where line < 90
+
+  # Nothing above depends on this.
+  set rate = 320 where item = 'Grip'
+  set total = rate * days
+  set total = 10% * sum(total) where line = 90
+  """
+
+fn output_of(arguments: Str, input: Str = "") -> Text {
+  result = run_command(arguments, input: input)
+  expect result.exit_code == 0 and result.stderr == ""
+  result.stdout
+}
+
+fn failure(exit_code: u8, message: Str) -> CommandResult {
+  CommandResult { exit_code, stderr: "retake: {message}\n" }
+}
+
+// The folder `film` has the five updates, and checkpoints after 2 and 4.
+fn with_film(scene: fn()) {
+  scenarios.run(main, autostart: false, files: [("crew.csv", crew)], () => {
+    expect output_of("init film crew.csv --checkpoint-every 2")
+      == "Created a budget of 3 lines: item (text), rate, days, total\n"
+    _ = output_of("apply film --file -", updates)
+    scene()
+  })
+}
+
+test "the budget is shown as it is, or as it was" with scenarios {
+  with_film(() => {
+    expect output_of("show film") == """
+      line  item           rate   days    total
+        10  Operator     550.00  11.00  6050.00
+        20  Grip         320.00   5.00  1600.00
+        90  Contingency    0.00   0.00   765.00
+
+      """
+    expect output_of("show film --after 1 --csv").lines()[1] == "10,Operator,550.00,10.00,0.00"
+    expect run_command("show film --after 6")
+      == failure(1, "there's no statement 6, as the log has 5")
+  })
+}
+
+test "a statement is confirmed with its number, and logged" with scenarios {
+  with_film(() => {
+    expect output_of(`apply film "set days = 2"`)
+      == "statement  lines  text\n        6      3  set days = 2\n"
+    expect output_of("log film").lines()[6] == "        6      3  set days = 2"
+  })
+}
+
+test "one bad statement refuses its whole batch" with scenarios {
+  with_film(() => {
+    before = output_of("log film")
+    expect run_command(`apply film "set rate = 1" "set rate = 1 / days"`)
+      == failure(1, "nothing was recorded: it divides by zero on line 90: set rate = 1 / days")
+    expect run_command(`apply film "set rate = 1" "set fee = 1"`) == failure(
+      1,
+      "nothing was recorded: there's no column called fee, at character 5: set fee = 1",
+    )
+    expect run_command("apply film") == failure(1, "there are no statements to apply")
+    expect output_of("log film") == before
+  })
+}
+
+test "a folder must have a budget, except for init" with scenarios {
+  with_film(() => {
+    expect run_command(`apply . "set rate = 1"`) == failure(3, "there's no budget in that folder")
+    expect scenarios.read_file("log") is none
+    expect run_command("init film crew.csv")
+      == failure(3, "that folder already has a budget's files")
+  })
+}
+
+test "whatever fails, a batch is recorded whole or not at all" with scenarios {
+  with_film(
+    () => check_all_or_nothing(`apply film "set rate = rate + 1" "set days = days * 2"`, reads: [
+      "log film", "show film",
+    ])
+  )
+}
+
+test "whatever fails, a budget is created whole or not at all" with scenarios {
+  with_film(() => check_all_or_nothing("init sequel crew.csv", reads: ["show sequel"]))
+}
+
+table Concurrent | arguments: Str {
+  add            | `apply film "set rate = rate + 1"`
+  double         | `apply film "set rate = rate * 2" "set total = rate"`
+  show           | "show film"
+}
+
+test "two commands at once act as if one ran after the other" with scenarios {
+  (first, second) = (each(Concurrent.all), each(Concurrent.all))
+  with_film(() => check_concurrent(first.arguments, second.arguments, reads: [
+    "log film", "show film",
+  ]))
+}
+
+test "of two commands that create one budget, only one succeeds" with scenarios {
+  with_film(() => check_concurrent("init new crew.csv", "init new crew.csv --checkpoint-every 9"))
+}
