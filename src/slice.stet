@@ -1,0 +1,100 @@
+// Chooses what to replay. Working backward from the cells that are needed at the end, it takes each
+// statement that the change could affect, and each one that supplies a needed cell.
+import bitset { BitSet }
+import ./history { Entry, History }
+import ./impact { Impact }
+import ./region { Region }
+
+// The work for one statement. `cells` are those to work out, and `loads` are those to take
+// afterward from the statement's checkpoint, if it has one.
+pub data Step { number: Size, impact: Impact?, cells: Region, loads: Region = Region() }
+
+// `steps` are in the log's order, and `inputs` are the cells that are needed before the first.
+pub data Slice { inputs: Region, steps: List<Step> }
+
+pub fn Step.is_skipped(self) -> Bool { @impact is none and @cells.is_empty() }
+
+// Chooses a statement's work. `needed` starts as the cells that are needed after the statement, and
+// ends as those that are needed before it.
+pub fn step_back(number: Size, entry: Entry, take affected: Impact?, edit needed: Region) -> Step {
+  targets = entry.targets()
+  var cells = needed.shared_with(targets)
+  needed.remove_all(targets)
+  if affected is some(found) {
+    cells.add_all(found.cells)
+    needed.add_all(inputs_to_retest(entry, found))
+  }
+
+  for assignment in entry.statement.assignments {
+    needed.add(assignment.formula.columns(), cells.rows_in([assignment.column]))
+  }
+
+  Step { number, impact: affected, cells }
+}
+
+// The logged survey answers for every row but these, so a sum doesn't need all of its terms.
+fn inputs_to_retest(entry: Entry, found: Impact) -> Region {
+  // A row that's no longer selected keeps its cells, so those are inputs too.
+  var inputs = entry.statement.targets(found.retested)
+  inputs.add(entry.statement.filter.columns(), found.retested)
+  for index, sum in entry.statement.sums {
+    inputs.add(sum.filter.columns(), found.sums[index].retested)
+    inputs.add([sum.column], found.sums[index].terms)
+  }
+
+  inputs
+}
+
+// Returns the slice that supplies these real cells after statement `number`, from its checkpoint.
+pub fn upstream(past: History, number: Size, take needed: Region) -> Slice {
+  var steps = List<Step>()
+  for index in reverse past.checkpoint_for(number)..number {
+    steps.push(step_back(index + 1, past.entries[index], none, edit needed))
+  }
+
+  steps.reverse()
+  Slice { inputs: needed, steps }
+}
+
+// Where a change to statement `changed` could go. The maps are by statement number, and `reach` is
+// today's.
+pub data Trace {
+  changed: Size,
+  impacts: Map<Size, Impact>,
+  reach_at_checkpoints: Map<Size, Region>,
+  reach: Region,
+}
+
+// `reach` is the change's reach just after the changed statement.
+pub fn trace_from(past: History, changed: Size, take reach: Region) -> Trace {
+  all_rows = past.opening.all_rows()
+  var impacts = Map<Size, Impact>(), reach_at_checkpoints = Map<Size, Region>()
+  for number in changed + 1..=past.entries.size {
+    entry = past.entries[number - 1]
+    found = impact.on_statement(entry, reach, all_rows)
+    impact.advance(edit reach, entry, found)
+    if not found.is_empty() { impacts[number] = found }
+    if past.checkpoint_for(number) == number { reach_at_checkpoints[number] = reach }
+  }
+
+  Trace { changed, impacts, reach_at_checkpoints, reach }
+}
+
+// Returns the slice that takes both pasts from the changed statement to these cells today.
+pub fn downstream(past: History, traced: Trace, take needed: Region) -> Slice {
+  var steps = List<Step>()
+  for index in reverse traced.changed..past.entries.size {
+    number = index + 1
+
+    // A checkpoint is right for both pasts wherever the change hadn't reached.
+    var loads = Region()
+    if traced.reach_at_checkpoints.get(number) is some(reach) { loads = needed.without(reach) }
+    needed.remove_all(loads)
+
+    step = step_back(number, past.entries[index], traced.impacts.get(number), edit needed)
+    steps.push(Step { ..step, loads })
+  }
+
+  steps.reverse()
+  Slice { inputs: needed, steps }
+}

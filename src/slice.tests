@@ -1,0 +1,53 @@
+import ./history { Interval }
+import ./samples { cell_names, history_of }
+
+fn describe(past: History, chosen: Slice) -> List<Text> {
+  var lines: List<Text> = ["start with {cell_names(past, chosen.inputs)}"]
+  for step in chosen.steps {
+    if not step.is_skipped() {
+      lines.push("{step.number} sets {cell_names(past, step.cells)}")
+    }
+
+    if not step.loads.is_empty() {
+      lines.push("{step.number} loads {cell_names(past, step.loads)}")
+    }
+  }
+
+  lines
+}
+
+// Describes the slice for a change to the first statement.
+fn after_first(interval: Interval) -> List<Text> {
+  past = history_of(
+    [
+      "set rate = 550 where line = 1",
+      "set days = 12",
+      "set days = 14 where dept = 'Camera'",
+      "set days = days + 1",
+      "set rate = rate + 9 where dept = 'Grip'",
+      "set total = rate * days",
+      "set total = sum(total) where line = 4",
+    ],
+    interval,
+  )
+  traced = trace_from(past, 1, past.entries[0].targets())
+  describe(past, downstream(past, traced, traced.reach))
+}
+
+test "a slice has what's affected and what supplies it, on just the rows that matter" {
+  expect after_first(50)
+    == ["start with rate1", "3 sets days1", "4 sets days1", "6 sets total1", "7 sets total4"]
+}
+
+test "a later checkpoint supplies what the change hasn't reached" {
+  expect after_first(5) == ["start with rate1", "5 loads days1", "6 sets total1", "7 sets total4"]
+}
+
+test "a past cell is supplied from the checkpoint before it" {
+  past = history_of(
+    ["set days = 1", "set days = 2", "set days = 3", "set rate = days", "set total = 1"],
+    3,
+  )
+  expect describe(past, upstream(past, 5, Region.of([2], BitSet.of([1]))))
+    == ["start with days2", "4 sets rate2"]
+}
