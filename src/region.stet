@@ -29,6 +29,8 @@ pub fn Region.rows_in(self, columns: [Size]) -> BitSet {
   rows
 }
 
+pub fn Region.rows(self) -> BitSet { @rows_in(List.filled_by(@columns.size, column => column)) }
+
 pub fn Region.add(edit self, columns: [Size], rows: BitSet) {
   for column in columns {
     @columns.grow_to(column + 1, BitSet.new())

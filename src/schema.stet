@@ -35,6 +35,9 @@ pub fn Schema.intern(edit self, text: Str) -> Int {
   @texts.position(text) else panic("the text was just added")
 }
 
+// The first column of text says what each line is for.
+pub fn Schema.label_column(self) -> Size? { @columns.find_where(column => column.kind is :text) }
+
 pub fn Schema.cell_text(self, column: Size, cell: Int) -> Text {
   match @columns[column].kind {
     :number(places) => decimal.text(cell, places)

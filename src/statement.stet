@@ -36,8 +36,6 @@ pub data RowFault { row: Size, fault: Fault }
 
 pub fn Filter.columns(self) -> List<Size> { @conditions.flat_map(condition => condition.columns()) }
 
-pub fn Sum.columns(self) -> List<Size> { @filter.columns() + [@column] }
-
 // Tests the rows in `among`. A fault only counts on a row that no condition rules out.
 pub fn Filter.select(self, sheet: Sheet, among: BitSet, totals: [i128]) -> Selection {
   var rows = copy among, ruled_out = List<BitSet>(), faults = List<RowFault>()
@@ -58,7 +56,23 @@ pub fn Filter.select(self, sheet: Sheet, among: BitSet, totals: [i128]) -> Selec
   Selection { rows, ruled_out }
 }
 
-pub fn Sum.total(self, sheet: Sheet, rows: BitSet) -> i128 {
+// Tests some rows again, and leaves the rest of the selection as it is.
+pub fn Filter.retest(self, edit selection: Selection, sheet: Sheet, rows: BitSet, totals: [i128]) {
+  fresh = @select(sheet, rows, totals)
+  selection.rows.remove_all(rows)
+  selection.rows.add_all(fresh.rows)
+  for index, ruled_out in fresh.ruled_out {
+    selection.ruled_out[index].remove_all(rows)
+    selection.ruled_out[index].add_all(ruled_out)
+  }
+}
+
+// Returns what one row adds to the sum.
+pub fn Sum.term(self, sheet: Sheet, selection: Selection, row: Size) -> i128 {
+  if selection.rows.has(row) { sheet.columns[@column][row] } else { 0 }
+}
+
+fn Sum.total(self, sheet: Sheet, rows: BitSet) -> i128 {
   var total: i128 = 0
   for row in rows.iter() { total += sheet.columns[@column][row] }
   total
@@ -69,6 +83,15 @@ pub fn Statement.survey(self, sheet: Sheet) -> Survey {
   summed = @sums.map(sum => sum.filter.select(sheet, all_rows, []))
   totals = List.filled_by(@sums.size, index => @sums[index].total(sheet, summed[index].rows))
   Survey { selection: @filter.select(sheet, all_rows, totals), summed, totals }
+}
+
+pub fn Statement.surveyed_columns(self) -> List<Size> {
+  @filter.columns() + @sums.flat_map(sum => sum.filter.columns() + [sum.column])
+}
+
+// Returns true if the two would have the same survey of any sheet.
+pub fn Statement.surveys_like(self, other: Statement) -> Bool {
+  @filter == other.filter and @sums == other.sums
 }
 
 // Returns the cells that it sets if it selects these rows.

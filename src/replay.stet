@@ -1,0 +1,182 @@
+// Answers a what-if question by replaying its slice on two private sheets, one for each past.
+import ./history { Entry, History }
+import ./impact { Impact }
+import ./region { Region }
+import ./sheet { Sheet }
+import ./slice { Step }
+import ./statement { RowFault, Statement, Survey }
+
+// What if statement `number` had been `replacement`? One with no assignments drops the statement.
+pub data Question { number: Size, replacement: Statement }
+
+// A cell that would be different today. `label` is the cell that names its row, if there is one.
+pub data Difference { row: Size, label: Int?, column: Size, real: Int, imagined: Int }
+
+pub type Role = changed | affected | supplier
+
+// Why a statement was replayed, and which cells it was replayed for.
+pub data Work { role: Role, cells: Region }
+
+// The differences are in order of row and column. `work` is by statement number.
+pub data Answer { differences: List<Difference>, work: Map<Size, Work> }
+
+// Statement `number` couldn't have run in the changed past.
+pub data ImpossiblePast { number: Size, cause: RowFault }
+
+// The two pasts at one point of the replay. Only the cells that the slice needs are up to date.
+data Pasts { real: Sheet, imagined: Sheet }
+
+// `checkpoint` returns the real sheet after a statement whose number is a multiple of the interval.
+pub fn answer<E>(
+  past: History,
+  question: Question,
+  checkpoint: fn(Size) -> Sheet fails E,
+) -> Answer {
+  require 1 <= question.number <= past.entries.size
+
+  number = question.number
+  original = past.entries[number - 1]
+  var work = Map<Size, Work>(), replacement = Entry { ..original, statement: question.replacement }
+  if not question.replacement.surveys_like(original.statement) {
+    inputs = Region.of(question.replacement.surveyed_columns(), past.opening.all_rows())
+    sheet = recover(past, number - 1, inputs, edit work, checkpoint)
+    replacement.survey = question.replacement.survey(sheet) catch cause {
+      fail ImpossiblePast { number, cause }
+    }
+  }
+
+  first_reach = impact.first_reach(original, replacement)
+  traced = slice.trace_from(past, number, first_reach)
+  later = slice.downstream(past, traced, cells_to_report(past, traced.reach))
+
+  // The replacement could fail on any cell that it changes, even one that's overwritten later.
+  var needed = copy later.inputs
+  needed.add_all(first_reach)
+  var pasts = fork(past, number, replacement, needed, edit work, checkpoint)
+  for step in later.steps {
+    if not step.is_skipped() {
+      pasts.replay(past.entries[step.number - 1], step) catch cause {
+        fail ImpossiblePast { number: step.number, cause }
+      }
+
+      note(edit work, step, if step.impact is none { :supplier } else { :affected })
+    }
+
+    if not step.loads.is_empty() { pasts.load(checkpoint(step.number), step.loads) }
+  }
+
+  Answer { differences: pasts.differences(traced.reach, past.schema.label_column()), work }
+}
+
+fn cells_to_report(past: History, reach: Region) -> Region {
+  var cells = copy reach
+  if past.schema.label_column() is some(column) { cells.add([column], reach.rows()) }
+  cells
+}
+
+fn note(edit work: Map<Size, Work>, step: Step, role: Role) {
+  work.get_or_insert(step.number, Work { role, cells: Region() }).cells.add_all(step.cells)
+}
+
+// Sets those of the cells that the statement really set, to what it really set them to.
+fn redo(entry: Entry, cells: Region, edit real: Sheet) {
+  written = cells.shared_with(entry.targets())
+  entry.statement.write(edit real, written, entry.survey.totals) catch _ {
+    panic("a logged statement ran on these cells before")
+  }
+}
+
+// Returns a sheet in which the needed cells are as they really were after statement `number`.
+fn recover<E>(
+  past: History,
+  number: Size,
+  needed: Region,
+  edit work: Map<Size, Work>,
+  checkpoint: fn(Size) -> Sheet fails E,
+) -> Sheet {
+  var sheet = checkpoint(past.checkpoint_for(number))
+  for step in slice.upstream(past, number, needed).steps {
+    if step.is_skipped() { continue }
+    redo(past.entries[step.number - 1], step.cells, edit sheet)
+    note(edit work, step, :supplier)
+  }
+
+  sheet
+}
+
+// Returns the two pasts just after the changed statement.
+fn fork<E>(
+  past: History,
+  number: Size,
+  replacement: Entry,
+  needed: Region,
+  edit work: Map<Size, Work>,
+  checkpoint: fn(Size) -> Sheet fails E,
+) -> Pasts {
+  original = past.entries[number - 1]
+  var inputs = copy needed, replacement_inputs = copy needed
+  real_step = slice.step_back(number, original, none, edit inputs)
+  imagined_step = slice.step_back(number, replacement, none, edit replacement_inputs)
+  inputs.add_all(replacement_inputs)
+
+  before = recover(past, number - 1, inputs, edit work, checkpoint)
+  var pasts = Pasts { real: before, imagined: before }
+  redo(original, real_step.cells, edit pasts.real)
+  replacement.statement.write(
+    edit pasts.imagined,
+    imagined_step.cells,
+    replacement.survey.totals,
+  ) catch cause {
+    fail ImpossiblePast { number, cause }
+  }
+
+  note(edit work, real_step, :changed)
+  note(edit work, imagined_step, :changed)
+  pasts
+}
+
+fn Pasts.replay(edit self, entry: Entry, step: Step) {
+  survey = if step.impact is some(found) { @imagined_survey(entry, found) } else { entry.survey }
+  cells = step.cells.shared_with(entry.statement.targets(survey.selection.rows))
+  entry.statement.write(edit @imagined, cells, survey.totals)
+  redo(entry, step.cells, edit @real)
+}
+
+// Corrects the logged survey, on just the rows where the changed past could differ.
+fn Pasts.imagined_survey(self, entry: Entry, found: Impact) -> Survey {
+  var survey = copy entry.survey
+  for index, sum in entry.statement.sums {
+    sum.filter.retest(edit survey.summed[index], @imagined, found.sums[index].retested, [])
+    for row in found.sums[index].terms.iter() {
+      survey.totals[index] += sum.term(@imagined, survey.summed[index], row)
+        - sum.term(@real, entry.survey.summed[index], row)
+    }
+  }
+
+  entry.statement.filter.retest(edit survey.selection, @imagined, found.retested, survey.totals)
+  survey
+}
+
+fn Pasts.load(edit self, checkpoint: Sheet, cells: Region) {
+  for column, saved in checkpoint.columns {
+    for row in cells.rows_in([column]).iter() {
+      @real.columns[column][row] = saved[row]
+      @imagined.columns[column][row] = saved[row]
+    }
+  }
+}
+
+fn Pasts.differences(self, reach: Region, label_column: Size?) -> List<Difference> {
+  var differences = List<Difference>()
+  for row in reach.rows().iter() {
+    label = label_column.map(column => @real.columns[column][row])
+    for column in 0..@real.columns.size {
+      (real, imagined) = (@real.columns[column][row], @imagined.columns[column][row])
+      if reach.has(column, row) and real != imagined {
+        differences.push(Difference { row, label, column, real, imagined })
+      }
+    }
+  }
+
+  differences
+}
