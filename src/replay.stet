@@ -1,16 +1,25 @@
 // Answers a what-if question by replaying its slice on two private sheets, one for each past.
+import ./carriers { Carriers }
 import ./history { Entry, History }
 import ./impact { Impact }
 import ./region { Region }
-import ./sheet { Sheet }
+import ./sheet { Pasts, Sheet }
 import ./slice { Step }
 import ./statement { RowFault, Statement, Survey }
 
 // What if statement `number` had been `replacement`? One with no assignments drops the statement.
 pub data Question { number: Size, replacement: Statement }
 
-// A cell that would be different today. `label` is the cell that names its row, if there is one.
-pub data Difference { row: Size, label: Int?, column: Size, real: Int, imagined: Int }
+// A cell that would be different today. `label` is the cell that names its row, if there is one,
+// and `carriers` are the numbers of the statements that carried the difference, in order.
+pub data Difference {
+  row: Size,
+  label: Int?,
+  column: Size,
+  real: Int,
+  imagined: Int,
+  carriers: List<Size>,
+}
 
 pub type Role = changed | affected | supplier
 
@@ -22,9 +31,6 @@ pub data Answer { differences: List<Difference>, work: Map<Size, Work> }
 
 // Statement `number` couldn't have run in the changed past.
 pub data ImpossiblePast { number: Size, cause: RowFault }
-
-// The two pasts at one point of the replay. Only the cells that the slice needs are up to date.
-data Pasts { real: Sheet, imagined: Sheet }
 
 // `checkpoint` returns the real sheet after a statement whose number is a multiple of the interval.
 pub fn answer<E>(
@@ -53,19 +59,23 @@ pub fn answer<E>(
   var needed = copy later.inputs
   needed.add_all(first_reach)
   var pasts = fork(past, number, replacement, needed, edit work, checkpoint)
+  var carried = Carriers(number, first_reach, pasts)
   for step in later.steps {
     if not step.is_skipped() {
-      pasts.replay(past.entries[step.number - 1], step) catch cause {
+      replay_step(past.entries[step.number - 1], step, edit pasts, edit carried) catch cause {
         fail ImpossiblePast { number: step.number, cause }
       }
 
       note(edit work, step, if step.impact is none { :supplier } else { :affected })
     }
 
-    if not step.loads.is_empty() { pasts.load(checkpoint(step.number), step.loads) }
+    if not step.loads.is_empty() { load(checkpoint(step.number), step.loads, edit pasts) }
   }
 
-  Answer { differences: pasts.differences(traced.reach, past.schema.label_column()), work }
+  Answer {
+    differences: differences(pasts, traced.reach, carried, past.schema.label_column()),
+    work,
+  }
 }
 
 fn cells_to_report(past: History, reach: Region) -> Region {
@@ -135,48 +145,65 @@ fn fork<E>(
   pasts
 }
 
-fn Pasts.replay(edit self, entry: Entry, step: Step) {
-  survey = if step.impact is some(found) { @imagined_survey(entry, found) } else { entry.survey }
+fn replay_step(entry: Entry, step: Step, edit pasts: Pasts, edit carried: Carriers) {
+  var survey = copy entry.survey
+  if step.impact is some(found) {
+    correct_survey(edit survey, entry, found, pasts)
+    carried.follow(step.number, entry, found, survey, pasts)
+  }
+
   cells = step.cells.shared_with(entry.statement.targets(survey.selection.rows))
-  entry.statement.write(edit @imagined, cells, survey.totals)
-  redo(entry, step.cells, edit @real)
+  entry.statement.write(edit pasts.imagined, cells, survey.totals)
+  redo(entry, step.cells, edit pasts.real)
 }
 
-// Corrects the logged survey, on just the rows where the changed past could differ.
-fn Pasts.imagined_survey(self, entry: Entry, found: Impact) -> Survey {
-  var survey = copy entry.survey
+// Turns the logged survey into one of the changed past, reading just the rows that could differ.
+fn correct_survey(edit survey: Survey, entry: Entry, found: Impact, pasts: Pasts) {
   for index, sum in entry.statement.sums {
-    sum.filter.retest(edit survey.summed[index], @imagined, found.sums[index].retested, [])
+    sum.filter.retest(edit survey.summed[index], pasts.imagined, found.sums[index].retested, [])
     for row in found.sums[index].terms.iter() {
-      survey.totals[index] += sum.term(@imagined, survey.summed[index], row)
-        - sum.term(@real, entry.survey.summed[index], row)
+      survey.totals[index] += sum.term(pasts.imagined, survey.summed[index], row)
+        - sum.term(pasts.real, entry.survey.summed[index], row)
     }
   }
 
-  entry.statement.filter.retest(edit survey.selection, @imagined, found.retested, survey.totals)
-  survey
+  entry.statement.filter.retest(
+    edit survey.selection,
+    pasts.imagined,
+    found.retested,
+    survey.totals,
+  )
 }
 
-fn Pasts.load(edit self, checkpoint: Sheet, cells: Region) {
+fn load(checkpoint: Sheet, cells: Region, edit pasts: Pasts) {
   for column, saved in checkpoint.columns {
     for row in cells.rows_in([column]).iter() {
-      @real.columns[column][row] = saved[row]
-      @imagined.columns[column][row] = saved[row]
+      pasts.real.columns[column][row] = saved[row]
+      pasts.imagined.columns[column][row] = saved[row]
     }
   }
 }
 
-fn Pasts.differences(self, reach: Region, label_column: Size?) -> List<Difference> {
-  var differences = List<Difference>()
+fn differences(
+  pasts: Pasts,
+  reach: Region,
+  carried: Carriers,
+  label_column: Size?,
+) -> List<Difference> {
+  var found = List<Difference>()
   for row in reach.rows().iter() {
-    label = label_column.map(column => @real.columns[column][row])
-    for column in 0..@real.columns.size {
-      (real, imagined) = (@real.columns[column][row], @imagined.columns[column][row])
-      if reach.has(column, row) and real != imagined {
-        differences.push(Difference { row, label, column, real, imagined })
-      }
+    for column in 0..pasts.real.columns.size {
+      if not reach.has(column, row) or not pasts.differ_at(column, row) { continue }
+      found.push(Difference {
+        row,
+        label: label_column.map(labels => pasts.real.columns[labels][row]),
+        column,
+        real: pasts.real.columns[column][row],
+        imagined: pasts.imagined.columns[column][row],
+        carriers: carried.of_cell(column, row),
+      })
     }
   }
 
-  differences
+  found
 }

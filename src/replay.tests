@@ -59,6 +59,13 @@ fn Trial.by_engine(self, interval: history.Interval) -> Outcome {
     return :impossible_at(e.number)
   }
 
+  for cell in found.differences {
+    expect cell.carriers.first() == @number
+    expect cell.carriers[1..].all(number => found.work[number].role is :affected)
+    expect cell.carriers is [.., last]
+      and (last == @number or @updates[last - 1].sets.any(set => set.0 == cell.column))
+  }
+
   :differences(found.differences.map(cell => (cell.row, cell.column, cell.real, cell.imagined)))
 }
 

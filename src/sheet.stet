@@ -8,3 +8,11 @@ pub data Sheet { columns: List<List<Int>> }
 pub fn Sheet.height(self) -> Size { @columns[0].size }
 
 pub fn Sheet.all_rows(self) -> BitSet { BitSet.new().complement(@height()) }
+
+// The real past and the changed one, at the same point in the log. During a replay, only the cells
+// that it needs are up to date.
+pub data Pasts { real: Sheet, imagined: Sheet }
+
+pub fn Pasts.differ_at(self, column: Size, row: Size) -> Bool {
+  @real.columns[column][row] != @imagined.columns[column][row]
+}
