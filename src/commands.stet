@@ -1,10 +1,13 @@
 // Each command returns what to print, or fails with something that can be shown to the user.
+import cli
 import io
 import scan { ParseError }
 import ./history { History, Interval }
 import ./opening
+import ./parser
+import ./replay { ImpossiblePast, Question }
 import ./report { Format }
-import ./statement { RowFault }
+import ./statement { RowFault, Statement }
 import ./store
 
 // The command wasn't carried out because of what it was given.
@@ -74,3 +77,45 @@ pub fn show(folder: Path, after: Size?, format: Format) -> Text {
 }
 
 pub fn log(folder: Path) -> Text { report.statements(store.open(folder).history.entries, 1) }
+
+pub data WhatIf {
+  was: Text?,     // the statement to imagine in its place
+  dropped: Bool,  // imagine that it had never been made
+  explain: Bool,  // also list what was replayed, and why
+  csv: Bool,      // print only the differences, as CSV
+}
+  where (was is none) == dropped, "give either --was or --dropped",
+    not (explain and csv), "--explain can't be printed as CSV"
+
+pub WhatIf is cli.Cli { was as "--was STATEMENT" }
+
+pub fn what_if(folder: Path, number: Size, options: WhatIf) -> Text {
+  // Asking a question never alters the real budget or its history.
+  claim never uses files except [files.read]
+
+  budget = store.open(folder)
+  if not (1 <= number <= budget.history.entries.size) {
+    fail no_such_statement(budget.history, number)
+  }
+
+  var past = copy budget.history  // The replacement may add texts to this copy's schema.
+  var question = Question { number, replacement: Statement {} }
+  if options.was is some(source) {
+    question.replacement = parser.parse(source, edit past.schema) catch mistake {
+      fail Refusal { message: "{describe_mistake(mistake)}: {source}" }
+    }
+  }
+
+  found = replay.answer(
+    past,
+    question,
+    at => budget.sheet_after(at),
+  ) catch ImpossiblePast(failure) {
+    reason = describe_fault(past, failure.cause)
+    fail Refusal { message: "in that past, statement {failure.number} couldn't have run: {reason}" }
+  }
+
+  if options.csv { return report.differences(past, found.differences, :csv) }
+  text = report.answer(past, number, options.was, found)
+  if options.explain { "{text}\n{report.explanation(past, found)}" } else { text }
+}

@@ -2,7 +2,7 @@
 import cli
 import io
 import system
-import ./commands { Refusal, UncertainCommit }
+import ./commands { Refusal, UncertainCommit, WhatIf }
 import ./history { Interval }
 import ./report { Format }
 import ./store { StoreError }
@@ -13,6 +13,7 @@ type Command =
   | apply(folder: cli.File, statements: List<Text>, Apply)  // record updates, all or none
   | show(folder: cli.File, Show)                            // print the budget
   | log(folder: cli.File)                                   // list the updates
+  | what_if(folder: cli.File, number: Size, WhatIf)         // imagine that one was different
 
 data Init {
   checkpoint_every: Interval = 50,  // statements between checkpoints
@@ -58,6 +59,7 @@ fn run(command: Command) -> Text {
       commands.apply(folder.path(), statements_to_apply(operands, options))
     :show(folder, options) => commands.show(folder.path(), options.after, format_for(options.csv))
     :log(folder) => commands.log(folder.path())
+    :what_if(folder, number, options) => commands.what_if(folder.path(), number, options)
   }
 }
 

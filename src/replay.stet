@@ -26,8 +26,11 @@ pub type Role = changed | affected | supplier
 // Why a statement was replayed, and which cells it was replayed for.
 pub data Work { role: Role, cells: Region }
 
-// The differences are in order of row and column. `work` is by statement number.
-pub data Answer { differences: List<Difference>, work: Map<Size, Work> }
+pub data Answer {
+  selected: Size,                 // how many rows the replacement selects
+  differences: List<Difference>,  // in order of row and column
+  work: Map<Size, Work>,          // by statement number
+}
 
 // Statement `number` couldn't have run in the changed past.
 pub data ImpossiblePast { number: Size, cause: RowFault }
@@ -73,6 +76,7 @@ pub fn answer<E>(
   }
 
   Answer {
+    selected: replacement.survey.selection.rows.count(),
     differences: differences(pasts, traced.reach, carried, past.schema.label_column()),
     work,
   }

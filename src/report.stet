@@ -1,7 +1,12 @@
 // What the commands print.
+import bitset { BitSet }
 import csv
+import decimal
+import printf
 import unicode { Align }
-import ./history { Entry }
+import ./history { Entry, History }
+import ./region { Region }
+import ./replay { Answer, Difference }
 import ./schema { Schema }
 import ./sheet { Sheet }
 
@@ -35,4 +40,120 @@ pub fn statements(entries: [Entry], first: Size) -> Text {
   }
 
   tabulate(rows, [:right, :right], :table)
+}
+
+// ## Answers
+
+// Returns the cells' net change with its sign, or nothing for a column of text.
+fn change_text(layout: Schema, column: Size, cells: [Difference]) -> Text {
+  :number(places) = layout.columns[column].kind else return ""
+  var change: i128 = 0
+  for cell in cells {
+    if cell.column == column { change += i128(cell.imagined) - cell.real }
+  }
+
+  sign = if change > 0 { "+" } else { "" }
+  sign + decimal.text(change, places)
+}
+
+pub fn differences(past: History, cells: [Difference], format: Format) -> Text {
+  layout = past.schema
+  label_heading = layout.label_column().map(column => copy layout.columns[column].name) else "label"
+  var rows: List<List<Text>> = [
+    [layout.columns[0].name, label_heading, "column", "real", "what if", "change", "carried by"],
+  ]
+  for index, cell in cells {
+    rows.push([
+      "{past.line_number(cell.row)}",
+      if cell.label is some(label) { layout.texts.key_at(label) } else { "" },
+      layout.columns[cell.column].name,
+      layout.cell_text(cell.column, cell.real),
+      layout.cell_text(cell.column, cell.imagined),
+      change_text(layout, cell.column, cells[index..=index]),
+      cell.carriers.map(number => "{number}").join(" "),
+    ])
+  }
+
+  tabulate(rows, [:right, :left, :left, :right, :right, :right], format)
+}
+
+fn net_changes(layout: Schema, cells: [Difference]) -> Text {
+  var text = ""
+  for index, column in layout.columns {
+    if column.kind is :number(_) and cells.any(cell => cell.column == index) {
+      text.add("Net change in {column.name}: {change_text(layout, index, cells)}\n")
+    }
+  }
+
+  text
+}
+
+fn carrying_statements(past: History, cells: [Difference]) -> Text {
+  var numbers = BitSet.new()
+  for cell in cells { numbers.add_all(BitSet.of(cell.carriers)) }
+  var rows: List<List<Text>> = [["carrier", "text"]]
+  for number in numbers.iter() { rows.push(["{number}", past.entries[number - 1].source]) }
+  tabulate(rows, [:right], :table)
+}
+
+fn version(source: Str, selected: Size) -> Text {
+  "{printf.replace_control_chars(source)}  [{selected.with_noun("line", "lines")}]"
+}
+
+// `replacement` is none if the question drops statement `number`.
+pub fn answer(past: History, number: Size, replacement: Str?, found: Answer) -> Text {
+  original = past.entries[number - 1]
+  imagined =
+    replacement.map(source => version(source, found.selected)) else "it had never been made"
+  var text = "Statement {number}\n"
+  text.add("  real:    {version(original.source, original.survey.selection.rows.count())}\n")
+  text.add("  what if: {imagined}\n\n")
+
+  cells = found.differences
+  if cells.size > 0 {
+    text.add("{differences(past, cells, :table)}\n{carrying_statements(past, cells)}\n")
+  }
+
+  text.add("{cells.size.with_noun("cell", "cells")} would be different today.\n")
+  text.add(net_changes(past.schema, cells))
+  logged = past.entries.size.with_noun("statement", "statements")
+  text + "Replayed {found.work.size.with_commas()} of {logged}.\n"
+}
+
+// Names each run of adjacent rows by its first and last line, as in "10-30, 90".
+fn line_ranges(past: History, rows: BitSet) -> Text {
+  var text = ""
+  for row in rows.iter() {
+    if not rows.has(row - 1) {
+      text.add("{if text.is_empty() { "" } else { ", " }}{past.line_number(row)}")
+    } else if not rows.has(row + 1) {
+      text.add("-{past.line_number(row)}")
+    }
+  }
+
+  text
+}
+
+fn cell_ranges(past: History, cells: Region) -> Text {
+  var parts = List<Text>()
+  for index, column in past.schema.columns {
+    rows = cells.rows_in([index])
+    if not rows.is_empty() { parts.push("{column.name} {line_ranges(past, rows)}") }
+  }
+
+  parts.join("; ")
+}
+
+// Says why each statement was replayed, and for which columns and lines.
+pub fn explanation(past: History, found: Answer) -> Text {
+  var rows: List<List<Text>> = [["statement", "role", "replayed for"]]
+  for number in 1..=past.entries.size {
+    if found.work.get(number) is some(work) {
+      rows.push(["{number}", work.role.name, cell_ranges(past, work.cells)])
+    } else {
+      rows.push(["{number}", "skipped"])
+    }
+  }
+
+  tabulate(rows, [:right], :table)
 }
