@@ -2,6 +2,7 @@
 import cli
 import io
 import scan { ParseError }
+import ./full_replay
 import ./history { History, Interval }
 import ./opening
 import ./parser
@@ -82,6 +83,7 @@ pub data WhatIf {
   was: Text?,     // the statement to imagine in its place
   dropped: Bool,  // imagine that it had never been made
   explain: Bool,  // also list what was replayed, and why
+  verify: Bool,   // check the differences against a full replay
   csv: Bool,      // print only the differences, as CSV
 }
   where (was is none) == dropped, "give either --was or --dropped",
@@ -115,7 +117,13 @@ pub fn what_if(folder: Path, number: Size, options: WhatIf) -> Text {
     fail Refusal { message: "in that past, statement {failure.number} couldn't have run: {reason}" }
   }
 
+  if options.verify and not full_replay.confirms(past, question, found.differences) {
+    panic("the differences don't match a full replay")
+  }
+
   if options.csv { return report.differences(past, found.differences, :csv) }
-  text = report.answer(past, number, options.was, found)
-  if options.explain { "{text}\n{report.explanation(past, found)}" } else { text }
+  var text = report.answer(past, number, options.was, found)
+  if options.verify { text.add("A full replay gives the same differences.\n") }
+  if options.explain { text.add("\n{report.explanation(past, found)}") }
+  text
 }

@@ -135,6 +135,13 @@ test "a statement can be dropped, or can set a text that the budget has never ha
   })
 }
 
+test "an answer can be checked against a full replay" with scenarios {
+  with_film(() => {
+    expect output_of("{larger_rise} --verify")
+      == output_of(larger_rise) + "A full replay gives the same differences.\n"
+  })
+}
+
 test "a question that has no answer says why" with scenarios {
   with_film(() => {
     _ = output_of(`apply film "set rate = total / days where line < 90"`)

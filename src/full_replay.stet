@@ -1,0 +1,24 @@
+// Checks an answer the slow way: every statement on every row, from the opening budget, with no use
+// of the checkpoints or the logged surveys.
+import ./history { History }
+import ./replay { Difference, Question }
+import ./sheet { Pasts }
+
+pub fn confirms(past: History, question: Question, differences: [Difference]) -> Bool {
+  var pasts = Pasts { real: past.opening, imagined: past.opening }
+  past.roll_forward(edit pasts.real, 0, past.entries.size)
+  for index, entry in past.entries {
+    statement = if index + 1 == question.number { question.replacement } else { entry.statement }
+    _ = statement.run(edit pasts.imagined) catch _ { return false }
+  }
+
+  var expected = List<(Size, Size, Int, Int)>()
+  for row in 0..pasts.real.height() {
+    for column, cells in pasts.real.columns {
+      imagined = pasts.imagined.columns[column][row]
+      if cells[row] != imagined { expected.push((row, column, cells[row], imagined)) }
+    }
+  }
+
+  differences.map(cell => (cell.row, cell.column, cell.real, cell.imagined)) == expected
+}

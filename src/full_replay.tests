@@ -1,0 +1,12 @@
+import ./samples { history_of }
+import ./statement { Statement }
+
+test "an answer that misses a cell, or is a cent out, isn't confirmed" {
+  past = history_of(["set rate = 550 where line = 1", "set total = rate * days"])
+  question = Question { number: 1, replacement: Statement {} }
+  var cells = replay.answer(past, question, _ => copy past.opening).differences
+  expect confirms(past, question, cells)
+  expect not confirms(past, question, cells[1..])
+  cells[1].imagined += 1
+  expect not confirms(past, question, cells)
+}
