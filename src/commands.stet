@@ -79,6 +79,10 @@ pub fn show(folder: Path, after: Size?, format: Format) -> Text {
 
 pub fn log(folder: Path) -> Text { report.statements(store.open(folder).history.entries, 1) }
 
+pub fn repair(folder: Path) -> Text {
+  "Rebuilt {store.open(folder).repair().with_noun("checkpoint", "checkpoints")}.\n"
+}
+
 pub data WhatIf {
   was: Text?,     // the statement to imagine in its place
   dropped: Bool,  // imagine that it had never been made

@@ -14,6 +14,7 @@ type Command =
   | show(folder: cli.File, Show)                            // print the budget
   | log(folder: cli.File)                                   // list the updates
   | what_if(folder: cli.File, number: Size, WhatIf)         // imagine that one was different
+  | repair(folder: cli.File)                                // rebuild damaged checkpoints
 
 data Init {
   checkpoint_every: Interval = 50,  // statements between checkpoints
@@ -60,6 +61,7 @@ fn run(command: Command) -> Text {
     :show(folder, options) => commands.show(folder.path(), options.after, format_for(options.csv))
     :log(folder) => commands.log(folder.path())
     :what_if(folder, number, options) => commands.what_if(folder.path(), number, options)
+    :repair(folder) => commands.repair(folder.path())
   }
 }
 

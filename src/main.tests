@@ -165,6 +165,20 @@ test "a question leaves every file as it was" with scenarios {
   })
 }
 
+test "a damaged checkpoint changes no answer, and only repair mends it" with scenarios {
+  with_film(() => {
+    answer = output_of(larger_rise)
+    scenarios.write_file("film/checkpoint-2", "damaged")
+    expect run_command(larger_rise) == CommandResult {
+      stdout: answer,
+      stderr: "retake: checkpoint 2 needs repair, so the log is used instead\n",
+    }
+
+    expect output_of("repair film") == "Rebuilt 1 checkpoint.\n"
+    expect output_of(larger_rise) == answer
+  })
+}
+
 test "whatever fails, a batch is recorded whole or not at all" with scenarios {
   with_film(
     () => check_all_or_nothing(`apply film "set rate = rate + 1" "set days = days * 2"`, reads: [

@@ -106,7 +106,7 @@ pub fn Store.sheet_after(self, number: Size) -> Sheet {
       return sheet
     }
 
-    Log.line("retake: checkpoint {start} is missing or damaged, so the log is used instead")
+    Log.line("retake: checkpoint {start} needs repair, so the log is used instead")
     start -= @history.interval
   }
 }
@@ -132,6 +132,23 @@ pub fn create(folder: Path, opening: Opening, interval: Interval) {
   if io.exists("{folder}/log") and io.read("{folder}/log") != log { fail StoreError.occupied }
   io.save("{folder}/log", log)
   save_head(folder, log.size, crc.crc64(0, log))
+}
+
+// Makes each missing or damaged checkpoint again from the log, and returns how many there were.
+// It needs no lock, since a writer only saves checkpoints that are past the head.
+pub fn Store.repair(self) -> Size {
+  var sheet = copy @history.opening, repaired = 0
+  for number in @history.interval..=@history.entries.size by @history.interval {
+    if take @saved_checkpoint(number) is some(saved) {
+      sheet = saved
+    } else {
+      @history.roll_forward(edit sheet, number - @history.interval, number)
+      @save_checkpoint(number, sheet)
+      repaired += 1
+    }
+  }
+
+  repaired
 }
 
 // Statements that are recorded together or not at all. Other writers wait until it's dropped.
