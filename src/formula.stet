@@ -79,8 +79,63 @@ fn Operator.on_values(self, left: Value, right: Value) -> Value {
   @on_numbers(a, b)
 }
 
+// What `value` returns, in a form that proofs can follow.
+pub spec fn Formula.meaning(self, sheet: Sheet, row: Int, sums: [i128]) -> Value {
+  match self {
+    :constant(number) => :number(number)
+    :cell(column, scale) =>
+      :number(Fraction { numerator: sheet.cell(column, row), denominator: scale })
+    :sum(index, scale) => checked(fraction.ratio(sums.get(index) else 0, scale))
+    :binary(operator, left, right) =>
+      operator.on_values(left.meaning(sheet, row, sums), right.meaning(sheet, row, sums))
+  }
+}
+
+pub spec fn Formula.reads_column(self, wanted: Int) -> Bool {
+  match self {
+    :cell(column, _) => column == wanted
+    :constant(_) | :sum(_, _) => false
+    :binary(_, left, right) => left.reads_column(wanted) or right.reads_column(wanted)
+  }
+}
+
+pub spec fn Formula.reads_sum(self, wanted: Int) -> Bool {
+  match self {
+    :sum(index, _) => index == wanted
+    :constant(_) | :cell(_, _) => false
+    :binary(_, left, right) => left.reads_sum(wanted) or right.reads_sum(wanted)
+  }
+}
+
+// A formula's value depends on nothing but the columns and sums that it reads.
+pub proof fn same_inputs_give_same_value(
+  formula: Formula,
+  row: Int,
+  a: Sheet,
+  a_sums: [i128],
+  b: Sheet,
+  b_sums: [i128],
+) {
+  require every column: Size {
+    if formula.reads_column(column) { a.cell(column, row) == b.cell(column, row) }
+  }
+
+  require every index: Size {
+    if formula.reads_sum(index) { a_sums.get(index) == b_sums.get(index) }
+  }
+
+  claim formula.meaning(a, row, a_sums) == formula.meaning(b, row, b_sums)
+
+  if formula is :binary(_, left, right) {
+    same_inputs_give_same_value(left, row, a, a_sums, b, b_sums)
+    same_inputs_give_same_value(right, row, a, a_sums, b, b_sums)
+  }
+}
+
 // `sums` has the totals of the statement's sums, in their columns' units.
 pub fn Formula.value(self, sheet: Sheet, row: Size, sums: [i128]) -> Value {
+  claim result == @meaning(sheet, row, sums)
+
   match self {
     :constant(number) => :number(number)
     :cell(column, scale) =>
@@ -93,6 +148,8 @@ pub fn Formula.value(self, sheet: Sheet, row: Size, sums: [i128]) -> Value {
 
 // Returns the columns that it reads on its own row. One may be listed more than once.
 pub fn Formula.columns(self) -> List<Size> {
+  claim every column: Size { result.has(column) == @reads_column(column) }
+
   match self {
     :cell(column, _) => [column]
     :constant(_) | :sum(_, _) => []
@@ -102,6 +159,8 @@ pub fn Formula.columns(self) -> List<Size> {
 
 // Returns the indexes of the sums that it reads.
 pub fn Formula.sums(self) -> List<Size> {
+  claim every index: Size { result.has(index) == @reads_sum(index) }
+
   match self {
     :sum(index, _) => [index]
     :constant(_) | :cell(_, _) => []

@@ -6,6 +6,10 @@ pub type Region { columns: List<BitSet> = [] }
 pub fn Region.new() -> Region { Region {} }
 
 pub fn Region.of(columns: [Size], rows: BitSet) -> Region {
+  claim every column: Size, row: Int {
+    result.has(column, row) == (columns.has(column) and rows.has(row))
+  }
+
   var region = Region()
   region.add(columns, rows)
   region
@@ -17,10 +21,20 @@ pub fn Region.has(self, column: Size, row: Int) -> Bool {
 
 pub fn Region.count(self) -> Int { @columns.sum(rows => rows.count()) }
 
-pub fn Region.is_empty(self) -> Bool { @columns.all(rows => rows.is_empty()) }
+pub fn Region.is_empty(self) -> Bool {
+  claim if result {
+    every column: Size, row: Int { not @has(column, row) }
+  }
+
+  @columns.all(rows => rows.is_empty())
+}
 
 // Returns the rows that it has in any of these columns.
 pub fn Region.rows_in(self, columns: [Size]) -> BitSet {
+  claim every row: Int {
+    result.has(row) == any column in columns { @has(column, row) }
+  }
+
   var rows = BitSet.new()
   for column in columns {
     if column < @columns.size { rows.add_all(@columns[column]) }
@@ -32,6 +46,10 @@ pub fn Region.rows_in(self, columns: [Size]) -> BitSet {
 pub fn Region.rows(self) -> BitSet { @rows_in(List.filled_by(@columns.size, column => column)) }
 
 pub fn Region.add(edit self, columns: [Size], rows: BitSet) {
+  claim every column: Size, row: Int {
+    @has(column, row) == ((old self).has(column, row) or (columns.has(column) and rows.has(row)))
+  }
+
   for column in columns {
     @columns.grow_to(column + 1, BitSet.new())
     @columns[column].add_all(rows)
@@ -39,10 +57,25 @@ pub fn Region.add(edit self, columns: [Size], rows: BitSet) {
 }
 
 pub fn Region.add_all(edit self, other: Region) {
-  for column, rows in other.columns { @add([column], rows) }
+  claim every column: Size, row: Int {
+    @has(column, row) == ((old self).has(column, row) or other.has(column, row))
+  }
+
+  for next, rows in other.columns {
+    invariant every column: Size, row: Int {
+      @has(column, row)
+        == ((old self).has(column, row) or (column < next and other.has(column, row)))
+    }
+
+    @add([next], rows)
+  }
 }
 
 pub fn Region.remove_all(edit self, other: Region) {
+  claim every column: Size, row: Int {
+    @has(column, row) == ((old self).has(column, row) and not other.has(column, row))
+  }
+
   for column, rows in other.columns {
     if column < @columns.size { @columns[column].remove_all(rows) }
   }

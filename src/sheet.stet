@@ -5,6 +5,9 @@ import bitset { BitSet }
 // Rows and columns are counted from 0, and column 0 has the line numbers.
 pub data Sheet { columns: List<List<Int>> }
 
+// For proofs, a cell that's off the sheet is 0.
+pub spec fn Sheet.cell(self, column: Int, row: Int) -> Int { @columns.get(column)?.get(row) else 0 }
+
 pub fn Sheet.height(self) -> Size { @columns[0].size }
 
 pub fn Sheet.all_rows(self) -> BitSet { BitSet.new().complement(@height()) }
