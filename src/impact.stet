@@ -22,19 +22,75 @@ pub fn Impact.is_empty(self) -> Bool {
   @cells.is_empty() and @retested.is_empty() and @sums.all(sum => sum.is_empty())
 }
 
+// On this row, the formula reads no cell in the reach, and no sum that the change could affect.
+spec fn is_sheltered(formula: Formula, row: Int, reach: Region, sums: [SumImpact]) -> Bool {
+  (every column: Size {
+    if formula.reads_column(column) { not reach.has(column, row) }
+  })
+    and every index: Size {
+      if formula.reads_sum(index) { index < sums.size and sums[index].is_empty() }
+    }
+}
+
+// All of the filter's conditions are sheltered on this row, or a sheltered one has ruled it out.
+spec fn is_settled(
+  filter: Filter,
+  selection: Selection,
+  row: Int,
+  reach: Region,
+  sums: [SumImpact],
+) -> Bool {
+  (every condition in filter.conditions { is_sheltered(condition, row, reach, sums) })
+    or any index, condition in filter.conditions {
+      index < selection.ruled_out.size
+        and selection.ruled_out[index].has(row)
+        and is_sheltered(condition, row, reach, sums)
+    }
+}
+
 // What a statement's formulas could read differently.
 data Exposure { reach: read Region, sums: [SumImpact], all_rows: read BitSet }
 
 // Returns the rows on which the formula could have a different value.
 fn Exposure.exposed_rows(self, formula: Formula) -> BitSet {
+  claim every row: Int {
+    if @all_rows.has(row) {
+      result.has(row) == not is_sheltered(formula, row, @reach, @sums)
+    }
+  }
+
   if formula.sums().any(index => not @sums[index].is_empty()) { return @all_rows }
   @reach.rows_in(formula.columns())
 }
 
 // A row needs no new test if a condition that the change can't touch has ruled it out.
 fn Exposure.rows_to_retest(self, filter: Filter, selection: Selection) -> BitSet {
+  claim every row: Int {
+    if @all_rows.has(row) {
+      result.has(row) == not is_settled(filter, selection, row, @reach, @sums)
+    }
+  }
+
   var touched = BitSet.new(), still_out = BitSet.new()
   for index, condition in filter.conditions {
+    invariant every row: Int {
+      if @all_rows.has(row) {
+        touched.has(row) == any done in 0..index {
+          not is_sheltered(filter.conditions[done], row, @reach, @sums)
+        }
+      }
+    }
+
+    invariant index <= selection.ruled_out.size
+    invariant every row: Int {
+      if @all_rows.has(row) {
+        still_out.has(row) == any done in 0..index {
+          selection.ruled_out[done].has(row)
+            and is_sheltered(filter.conditions[done], row, @reach, @sums)
+        }
+      }
+    }
+
     exposed = @exposed_rows(condition)
     touched.add_all(exposed)
     var ruled_out = copy selection.ruled_out[index]
@@ -53,13 +109,54 @@ fn affected_rows(take exposed: BitSet, selection: Selection, retested: BitSet) -
   exposed
 }
 
+// The row is settled for the sum's filter, and either it's left out or its cell is out of reach.
+spec fn is_steady_term(sum: Sum, selection: Selection, row: Int, reach: Region) -> Bool {
+  is_settled(sum.filter, selection, row, reach, [])
+    and not (selection.rows.has(row) and reach.has(sum.column, row))
+}
+
 fn on_sum(sum: Sum, selection: Selection, reach: Region, all_rows: BitSet) -> SumImpact {
+  claim every row: Int {
+    if all_rows.has(row) and not result.terms.has(row) {
+      is_steady_term(sum, selection, row, reach)
+    }
+  }
+
   retested = Exposure { reach, sums: [], all_rows }.rows_to_retest(sum.filter, selection)
   SumImpact { retested, terms: affected_rows(reach.rows_in([sum.column]), selection, retested) }
 }
 
+// The row is settled for the statement's filter, and either it's left out or the formula is
+// sheltered.
+spec fn is_steady_cell(
+  entry: Entry,
+  formula: Formula,
+  row: Int,
+  reach: Region,
+  sums: [SumImpact],
+) -> Bool {
+  is_settled(entry.statement.filter, entry.survey.selection, row, reach, sums)
+    and (not entry.survey.selection.rows.has(row) or is_sheltered(formula, row, reach, sums))
+}
+
 // `reach` is the change's reach just before the statement.
 pub fn on_statement(entry: Entry, reach: Region, all_rows: BitSet) -> Impact {
+  claim result.sums.size == entry.statement.sums.size
+  claim every index, sum in entry.statement.sums {
+    every row: Int {
+      if all_rows.has(row) and not result.sums[index].terms.has(row) {
+        index < entry.survey.summed.size
+          and is_steady_term(sum, entry.survey.summed[index], row, reach)
+      }
+    }
+  }
+
+  claim every assignment in entry.statement.assignments, row: Int {
+    if all_rows.has(row) and not result.cells.has(assignment.column, row) {
+      is_steady_cell(entry, assignment.formula, row, reach, result.sums)
+    }
+  }
+
   sums = List.filled_by(entry.statement.sums.size, index => {
     on_sum(entry.statement.sums[index], entry.survey.summed[index], reach, all_rows)
   })
@@ -68,7 +165,13 @@ pub fn on_statement(entry: Entry, reach: Region, all_rows: BitSet) -> Impact {
   retested = exposure.rows_to_retest(entry.statement.filter, entry.survey.selection)
 
   var cells = Region()
-  for assignment in entry.statement.assignments {
+  for index, assignment in entry.statement.assignments {
+    invariant every done in entry.statement.assignments[..index], row: Int {
+      if all_rows.has(row) and not cells.has(done.column, row) {
+        is_steady_cell(entry, done.formula, row, reach, sums)
+      }
+    }
+
     exposed = exposure.exposed_rows(assignment.formula)
     cells.add([assignment.column], affected_rows(exposed, entry.survey.selection, retested))
   }

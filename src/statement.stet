@@ -34,19 +34,81 @@ pub data Survey { selection: Selection, summed: List<Selection>, totals: List<i1
 // A statement can't run, because of a fault on this row.
 pub data RowFault { row: Size, fault: Fault }
 
+pub spec fn Filter.admits(self, sheet: Sheet, row: Int, totals: [i128]) -> Bool {
+  every condition in @conditions { not condition.meaning(sheet, row, totals).is_false() }
+}
+
+// The selection has the filter's answer for this row, and each condition's.
+pub spec fn Selection.records(
+  self,
+  filter: Filter,
+  sheet: Sheet,
+  row: Int,
+  totals: [i128],
+) -> Bool {
+  @rows.has(row) == filter.admits(sheet, row, totals)
+    and @ruled_out.size == filter.conditions.size
+    and every index, condition in filter.conditions {
+      @ruled_out[index].has(row) == condition.meaning(sheet, row, totals).is_false()
+    }
+}
+
 pub fn Filter.columns(self) -> List<Size> { @conditions.flat_map(condition => condition.columns()) }
+
+// Returns the rows in `among` on which the condition is false, and lists those where it has a
+// fault.
+fn rows_failing(
+  condition: Formula,
+  sheet: Sheet,
+  among: BitSet,
+  totals: [i128],
+  edit faults: List<RowFault>,
+) -> BitSet {
+  claim every row: Int {
+    result.has(row) == (among.has(row) and condition.meaning(sheet, row, totals).is_false())
+  }
+
+  var failing = BitSet.new()
+  rows = among.list()
+  for done, row in rows {
+    invariant every other: Int {
+      failing.has(other)
+        == ((any tested in rows[..done] { tested == other })
+          and condition.meaning(sheet, other, totals).is_false())
+    }
+
+    value = condition.value(sheet, row, totals)
+    if value.is_false() { failing.add(row) }
+    if value is :fault(fault) { faults.push(RowFault { row, fault }) }
+  }
+
+  failing
+}
 
 // Tests the rows in `among`. A fault only counts on a row that no condition rules out.
 pub fn Filter.select(self, sheet: Sheet, among: BitSet, totals: [i128]) -> Selection {
+  claim if succeeds {
+    every row: Int {
+      if among.has(row) { result.records(self, sheet, row, totals) }
+    }
+  }
+
   var rows = copy among, ruled_out = List<BitSet>(), faults = List<RowFault>()
-  for condition in @conditions {
-    var failing = BitSet.new()
-    for row in among.iter() {
-      value = condition.value(sheet, row, totals)
-      if value.is_false() { failing.add(row) }
-      if value is :fault(fault) { faults.push(RowFault { row, fault }) }
+  for done, condition in @conditions {
+    invariant ruled_out.size == done
+    invariant every index in 0..done, row: Int {
+      ruled_out[index].has(row)
+        == (among.has(row) and @conditions[index].meaning(sheet, row, totals).is_false())
     }
 
+    invariant every row: Int {
+      rows.has(row)
+        == (among.has(row) and every index in 0..done {
+          not @conditions[index].meaning(sheet, row, totals).is_false()
+        })
+    }
+
+    failing = rows_failing(condition, sheet, among, totals, edit faults)
     rows.remove_all(failing)
     ruled_out.push(failing)
   }
