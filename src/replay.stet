@@ -182,8 +182,8 @@ fn correct_survey(edit survey: Survey, entry: Entry, found: Impact, pasts: Pasts
 fn load(checkpoint: Sheet, cells: Region, edit pasts: Pasts) {
   for column, saved in checkpoint.columns {
     for row in cells.rows_in([column]).iter() {
-      pasts.real.columns[column][row] = saved[row]
-      pasts.imagined.columns[column][row] = saved[row]
+      pasts.real.set(column, row, saved[row])
+      pasts.imagined.set(column, row, saved[row])
     }
   }
 }

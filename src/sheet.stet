@@ -8,9 +8,24 @@ pub data Sheet { columns: List<List<Int>> }
 // For proofs, a cell that's off the sheet is 0.
 pub spec fn Sheet.cell(self, column: Int, row: Int) -> Int { @columns.get(column)?.get(row) else 0 }
 
+pub spec fn Sheet.row_count(self) -> Int { @columns.first()?.size else 0 }
+
 pub fn Sheet.height(self) -> Size { @columns[0].size }
 
 pub fn Sheet.all_rows(self) -> BitSet { BitSet.new().complement(@height()) }
+
+pub fn Sheet.set(edit self, column: Size, row: Size, units: Int) {
+  claim every other_column: Size, other_row: Size {
+    @cell(other_column, other_row)
+      == if (other_column, other_row) == (column, row) {
+        units
+      } else {
+        (old self).cell(other_column, other_row)
+      }
+  }
+
+  @columns[column][row] = units
+}
 
 // The real past and the changed one, at the same point in the log. During a replay, only the cells
 // that it needs are up to date.

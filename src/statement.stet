@@ -134,17 +134,55 @@ pub fn Sum.term(self, sheet: Sheet, selection: Selection, row: Size) -> i128 {
   if selection.rows.has(row) { sheet.columns[@column][row] } else { 0 }
 }
 
-fn Sum.total(self, sheet: Sheet, rows: BitSet) -> i128 {
+// What the row should add to the sum.
+pub spec fn Sum.share(self, sheet: Sheet, row: Int) -> Int {
+  if @filter.admits(sheet, row, []) { sheet.cell(@column, row) } else { 0 }
+}
+
+// The selection and the total are this sum's on this sheet.
+pub spec fn Sum.finds(self, sheet: Sheet, selection: Selection, total: Int) -> Bool {
+  (every row in 0..sheet.row_count() { selection.records(@filter, sheet, row, []) })
+    and total == range_list(0, sheet.row_count()).sum(row => @share(sheet, row))
+}
+
+// The survey is what the statement finds on this sheet.
+pub spec fn Survey.is_of(self, statement: Statement, sheet: Sheet) -> Bool {
+  @summed.size == statement.sums.size
+    and @totals.size == statement.sums.size
+    and (every index, sum in statement.sums { sum.finds(sheet, @summed[index], @totals[index]) })
+    and every row in 0..sheet.row_count() {
+      @selection.records(statement.filter, sheet, row, @totals)
+    }
+}
+
+fn Sum.add_up(self, sheet: Sheet) -> (Selection, i128) {
+  claim if succeeds { @finds(sheet, result.0, result.1) }
+
+  selection = @filter.select(sheet, sheet.all_rows(), [])
   var total: i128 = 0
-  for row in rows.iter() { total += sheet.columns[@column][row] }
-  total
+  for row in 0..sheet.height() {
+    invariant total == range_list(0, row).sum(done => @share(sheet, done))
+
+    total += @term(sheet, selection, row)
+  }
+
+  (selection, total)
 }
 
 pub fn Statement.survey(self, sheet: Sheet) -> Survey {
-  all_rows = sheet.all_rows()
-  summed = @sums.map(sum => sum.filter.select(sheet, all_rows, []))
-  totals = List.filled_by(@sums.size, index => @sums[index].total(sheet, summed[index].rows))
-  Survey { selection: @filter.select(sheet, all_rows, totals), summed, totals }
+  claim if succeeds { result.is_of(self, sheet) }
+
+  var summed = List<Selection>(), totals = List<i128>()
+  for index, sum in @sums {
+    invariant summed.size == index and totals.size == index
+    invariant every done in 0..index { @sums[done].finds(sheet, summed[done], totals[done]) }
+
+    (selection, total) = sum.add_up(sheet)
+    summed.push(selection)
+    totals.push(total)
+  }
+
+  Survey { selection: @filter.select(sheet, sheet.all_rows(), totals), summed, totals }
 }
 
 pub fn Statement.surveyed_columns(self) -> List<Size> {
@@ -156,34 +194,146 @@ pub fn Statement.surveys_like(self, other: Statement) -> Bool {
   @filter == other.filter and @sums == other.sums
 }
 
+pub spec fn Statement.sets(self, column: Int) -> Bool {
+  any assignment in @assignments { assignment.column == column }
+}
+
 // Returns the cells that it sets if it selects these rows.
 pub fn Statement.targets(self, rows: BitSet) -> Region {
+  claim every column: Size, row: Int {
+    result.has(column, row) == (@sets(column) and rows.has(row))
+  }
+
   Region.of(@assignments.map(assignment => assignment.column), rows)
 }
 
+pub spec fn Assignment.gives(self, sheet: Sheet, row: Int, totals: [i128], units: Int) -> Bool {
+  @formula.meaning(sheet, row, totals) is :number(number)
+    and number.rounded(@scale) is some(stored)
+    and stored == units
+}
+
+// Its assignment to this column gives these units.
+pub spec fn Statement.gives(
+  self,
+  sheet: Sheet,
+  column: Int,
+  row: Int,
+  totals: [i128],
+  units: Int,
+) -> Bool {
+  any assignment in @assignments {
+    assignment.column == column and assignment.gives(sheet, row, totals, units)
+  }
+}
+
 fn Assignment.units(self, sheet: Sheet, row: Size, totals: [i128]) -> Int {
+  claim if succeeds { @gives(sheet, row, totals, result) }
+
   match @formula.value(sheet, row, totals) {
     :number(number) => number.rounded(@scale) else fail RowFault { row, fault: :too_large }
     :fault(fault) => fail RowFault { row, fault }
   }
 }
 
-// Sets these cells, which are some or all of its targets.
-pub fn Statement.write(self, edit sheet: Sheet, cells: Region, totals: [i128]) {
-  claim if fails { sheet == old sheet }
+data Write { column: Size, row: Size, units: Int }
 
-  var writes = List<(Size, Size, Int)>()
-  for assignment in @assignments {
-    for row in cells.rows_in([assignment.column]).iter() {
-      writes.push((assignment.column, row, assignment.units(sheet, row, totals)))
+spec fn covers(writes: [Write], column: Int, row: Int) -> Bool {
+  any write in writes { write.column == column and write.row == row }
+}
+
+fn Assignment.writes(self, sheet: Sheet, cells: Region, totals: [i128]) -> List<Write> {
+  claim if succeeds {
+    every write in result {
+      write.column == @column
+        and cells.has(@column, write.row)
+        and @gives(sheet, write.row, totals, write.units)
     }
   }
 
-  for (column, row, units) in writes { sheet.columns[column][row] = units }
+  claim if succeeds {
+    every row: Int {
+      if cells.has(@column, row) { covers(result, @column, row) }
+    }
+  }
+
+  rows = cells.rows_in([@column]).list()
+  rows.map(row => Write { column: @column, row, units: @units(sheet, row, totals) })
+}
+
+fn Statement.writes(self, sheet: Sheet, cells: Region, totals: [i128]) -> List<Write> {
+  claim if succeeds {
+    every write in result {
+      cells.has(write.column, write.row)
+        and @gives(sheet, write.column, write.row, totals, write.units)
+    }
+  }
+
+  claim if succeeds {
+    every column: Size, row: Int {
+      if @sets(column) and cells.has(column, row) { covers(result, column, row) }
+    }
+  }
+
+  var writes = List<Write>()
+  for index, assignment in @assignments {
+    invariant every write in writes {
+      cells.has(write.column, write.row)
+        and @gives(sheet, write.column, write.row, totals, write.units)
+    }
+
+    invariant every done in @assignments[..index], row: Int {
+      if cells.has(done.column, row) { covers(writes, done.column, row) }
+    }
+
+    writes.append(assignment.writes(sheet, cells, totals))
+  }
+
+  writes
+}
+
+// Sets these cells, which are some or all of its targets.
+pub fn Statement.write(self, edit sheet: Sheet, cells: Region, totals: [i128]) {
+  claim if fails { sheet == old sheet }
+  claim if succeeds {
+    every column: Size, row: Size {
+      if @sets(column) and cells.has(column, row) {
+        @gives(old sheet, column, row, totals, sheet.cell(column, row))
+      } else {
+        sheet.cell(column, row) == (old sheet).cell(column, row)
+      }
+    }
+  }
+
+  writes = @writes(sheet, cells, totals)
+  for index, write in writes {
+    invariant every column: Size, row: Size {
+      if covers(writes[..index], column, row) {
+        @gives(old sheet, column, row, totals, sheet.cell(column, row))
+      } else {
+        sheet.cell(column, row) == (old sheet).cell(column, row)
+      }
+    }
+
+    sheet.set(write.column, write.row, write.units)
+  }
+}
+
+// Running it in full on `before` finds this survey, and leaves `after`.
+pub spec fn Statement.leads(self, before: Sheet, survey: Survey, after: Sheet) -> Bool {
+  survey.is_of(self, before) and every column: Size, row: Size {
+    if @sets(column) and survey.selection.rows.has(row) {
+      @gives(before, column, row, survey.totals, after.cell(column, row))
+    } else {
+      after.cell(column, row) == before.cell(column, row)
+    }
+  }
 }
 
 // Runs it on the whole sheet.
 pub fn Statement.run(self, edit sheet: Sheet) -> Survey {
+  claim if succeeds { @leads(old sheet, result, sheet) }
+
   // An update that fails on one line changes no line.
   claim if fails { sheet == old sheet }
 
