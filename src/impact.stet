@@ -2,11 +2,14 @@
 //
 // The change's *reach* is the cells that could differ between the real past and the changed one.
 // Everything outside it is the same in both, so there a statement's logged survey holds for both.
+part proofs/impact
+
 import bitset { BitSet }
 import ./formula { Formula }
 import ./history { Entry }
 import ./region { Region }
-import ./statement { Assignment, Filter, Selection, Sum }
+import ./sheet { Pasts }
+import ./statement { Assignment, Filter, Selection, Sum, Survey }
 
 // `retested` has the rows that its filter could treat differently, and `terms` has those and the
 // other rows that could add a different amount.
@@ -139,22 +142,24 @@ spec fn is_steady_cell(
     and (not entry.survey.selection.rows.has(row) or is_sheltered(formula, row, reach, sums))
 }
 
+// It leaves out only terms and cells that are steady.
+spec fn Impact.covers_row(self, entry: Entry, reach: Region, row: Int) -> Bool {
+  @sums.size == entry.statement.sums.size
+    and (every index, sum in entry.statement.sums {
+      @sums[index].terms.has(row)
+        or (index < entry.survey.summed.size
+          and is_steady_term(sum, entry.survey.summed[index], row, reach))
+    })
+    and every assignment in entry.statement.assignments {
+      @cells.has(assignment.column, row)
+        or is_steady_cell(entry, assignment.formula, row, reach, @sums)
+    }
+}
+
 // `reach` is the change's reach just before the statement.
 pub fn on_statement(entry: Entry, reach: Region, all_rows: BitSet) -> Impact {
-  claim result.sums.size == entry.statement.sums.size
-  claim every index, sum in entry.statement.sums {
-    every row: Int {
-      if all_rows.has(row) and not result.sums[index].terms.has(row) {
-        index < entry.survey.summed.size
-          and is_steady_term(sum, entry.survey.summed[index], row, reach)
-      }
-    }
-  }
-
-  claim every assignment in entry.statement.assignments, row: Int {
-    if all_rows.has(row) and not result.cells.has(assignment.column, row) {
-      is_steady_cell(entry, assignment.formula, row, reach, result.sums)
-    }
+  claim every row: Int {
+    if all_rows.has(row) { result.covers_row(entry, reach, row) }
   }
 
   sums = List.filled_by(entry.statement.sums.size, index => {
@@ -179,10 +184,20 @@ pub fn on_statement(entry: Entry, reach: Region, all_rows: BitSet) -> Impact {
   Impact { sums, retested, cells }
 }
 
+// The cell is in the reach after the statement.
+spec fn reaches(before: Region, entry: Entry, found: Impact, column: Size, row: Int) -> Bool {
+  is_overwritten = entry.statement.sets(column) and entry.survey.selection.rows.has(row)
+  found.cells.has(column, row) or (before.has(column, row) and not is_overwritten)
+}
+
 // Moves the reach past a statement. A cell that it sets the same way in both pasts drops out.
-pub fn advance(edit reach: Region, entry: Entry, impact: Impact) {
+pub fn advance(edit reach: Region, entry: Entry, found: Impact) {
+  claim every column: Size, row: Int {
+    reach.has(column, row) == reaches(old reach, entry, found, column, row)
+  }
+
   reach.remove_all(entry.targets())
-  reach.add_all(impact.cells)
+  reach.add_all(found.cells)
 }
 
 // Returns the reach just after the changed statement: what either version sets, unless both set it
@@ -204,4 +219,46 @@ fn is_kept(assignment: Assignment, original: Entry, replacement: Entry) -> Bool 
   replacement.statement.assignments.has(assignment) and assignment.formula.sums().all(index => {
     original.survey.totals[index] == replacement.survey.totals[index]
   })
+}
+
+// ## Why nothing is missed
+
+spec fn row_agrees_outside(reach: Region, pasts: Pasts, row: Int) -> Bool {
+  every column: Size {
+    reach.has(column, row) or pasts.real.cell(column, row) == pasts.imagined.cell(column, row)
+  }
+}
+
+// Run a statement in full on any two sheets that differ only inside the reach. Afterward, they
+// still differ only inside the reach, as `on_statement` and `advance` have moved it.
+pub proof fn no_difference_escapes(
+  entry: Entry,
+  imagined: Survey,
+  reach: Region,
+  all_rows: BitSet,
+  before: Pasts,
+  after: Pasts,
+) {
+  require entry.statement.leads(before.real, entry.survey, after.real)
+  require entry.statement.leads(before.imagined, imagined, after.imagined)
+  require before.real.row_count() == before.imagined.row_count()
+  require every row in 0..before.real.row_count() {
+    all_rows.has(row) and row_agrees_outside(reach, before, row)
+  }
+
+  claim if on_statement(entry, reach, all_rows) returns found {
+    every row in 0..before.real.row_count(), column: Size {
+      reaches(reach, entry, found, column, row)
+        or after.real.cell(column, row) == after.imagined.cell(column, row)
+    }
+  }
+
+  if on_statement(entry, reach, all_rows) returns found {
+    prove every row in 0..before.real.row_count(), column: Size {
+      reaches(reach, entry, found, column, row)
+        or after.real.cell(column, row) == after.imagined.cell(column, row)
+    } by {
+      row_stays_inside(entry, imagined, reach, found, before, after, row)
+    }
+  }
 }

@@ -17,13 +17,12 @@ pub data Sum { column: Size, filter: Filter = Filter {} }
 
 pub data Assignment { column: Size, scale: Scale, formula: Formula }
 
-// Every part of a statement reads the sheet as it was before the statement. No two assignments have
-// the same column.
+// Every part of a statement reads the sheet as it was before the statement.
 pub data Statement {
   assignments: List<Assignment> = [],
   filter: Filter = Filter {},
   sums: List<Sum> = [],
-}
+} where every i in 0..assignments.size, j in 0..i { assignments[j].column != assignments[i].column }
 
 // The rows that a filter selected, and those that each of its conditions ruled out.
 pub data Selection { rows: BitSet, ruled_out: List<BitSet> }
