@@ -14,6 +14,10 @@ pub data Entry { source: Text, statement: Statement, survey: Survey }
 
 pub data History { schema: Schema, opening: Sheet, interval: Interval, entries: List<Entry> = [] }
 
+pub spec fn Entry.wrote(self, column: Size, row: Int) -> Bool {
+  @statement.sets(column) and @survey.selection.rows.has(row)
+}
+
 // Returns the cells that it really set.
 pub fn Entry.targets(self) -> Region { @statement.targets(@survey.selection.rows) }
 

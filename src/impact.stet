@@ -19,9 +19,14 @@ pub data SumImpact { retested: BitSet, terms: BitSet }
 // differently, and `cells` has the cells that it could set differently, or in only one past.
 pub data Impact { sums: List<SumImpact>, retested: BitSet, cells: Region }
 
+// Proofs can follow `first_from`, but not a BitSet's own `is_empty`.
 fn SumImpact.is_empty(self) -> Bool { @terms.first_from(0) is none }
 
 pub fn Impact.is_empty(self) -> Bool {
+  claim if result {
+    every column: Size, row: Int { not @cells.has(column, row) }
+  }
+
   @cells.is_empty() and @retested.is_empty() and @sums.all(sum => sum.is_empty())
 }
 
@@ -186,8 +191,7 @@ pub fn on_statement(entry: Entry, reach: Region, all_rows: BitSet) -> Impact {
 
 // The cell is in the reach after the statement.
 spec fn reaches(before: Region, entry: Entry, found: Impact, column: Size, row: Int) -> Bool {
-  is_overwritten = entry.statement.sets(column) and entry.survey.selection.rows.has(row)
-  found.cells.has(column, row) or (before.has(column, row) and not is_overwritten)
+  found.cells.has(column, row) or (before.has(column, row) and not entry.wrote(column, row))
 }
 
 // Moves the reach past a statement. A cell that it sets the same way in both pasts drops out.

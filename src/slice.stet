@@ -17,6 +17,27 @@ pub fn Step.is_skipped(self) -> Bool { @impact is none and @cells.is_empty() }
 // Chooses a statement's work. `needed` starts as the cells that are needed after the statement, and
 // ends as those that are needed before it.
 pub fn step_back(number: Size, entry: Entry, take affected: Impact?, edit needed: Region) -> Step {
+  // It's skipped only if the change can't affect it, and it sets no cell that's needed.
+  claim if result.is_skipped() {
+    old affected is none and every column: Size, row: Int {
+      not (entry.wrote(column, row) and (old needed).has(column, row))
+    }
+  }
+
+  // A needed cell is either worked out here, or asked of an earlier statement.
+  claim every column: Size, row: Int {
+    if (old needed).has(column, row) {
+      if entry.wrote(column, row) { result.cells.has(column, row) } else { needed.has(column, row) }
+    }
+  }
+
+  // Whatever it reads to work out a cell is asked of an earlier statement too.
+  claim every assignment in entry.statement.assignments, column: Size, row: Int {
+    if result.cells.has(assignment.column, row) and assignment.formula.reads_column(column) {
+      needed.has(column, row)
+    }
+  }
+
   targets = entry.targets()
   var cells = needed.shared_with(targets)
   needed.remove_all(targets)
