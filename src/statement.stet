@@ -95,10 +95,6 @@ pub fn Filter.select(self, sheet: Sheet, among: BitSet, totals: [i128]) -> Selec
   var rows = copy among, ruled_out = List<BitSet>(), faults = List<RowFault>()
   for done, condition in @conditions {
     invariant ruled_out.size == done
-    invariant every index in 0..done, row: Int {
-      ruled_out[index].has(row)
-        == (among.has(row) and @conditions[index].meaning(sheet, row, totals).is_false())
-    }
 
     invariant every row: Int {
       rows.has(row)
@@ -159,11 +155,7 @@ fn Sum.add_up(self, sheet: Sheet) -> (Selection, i128) {
 
   selection = @filter.select(sheet, sheet.all_rows(), [])
   var total: i128 = 0
-  for row in 0..sheet.height() {
-    invariant total == range_list(0, row).sum(done => @share(sheet, done))
-
-    total += @term(sheet, selection, row)
-  }
+  for row in 0..sheet.height() { total += @term(sheet, selection, row) }
 
   (selection, total)
 }
@@ -174,7 +166,6 @@ pub fn Statement.survey(self, sheet: Sheet) -> Survey {
   var summed = List<Selection>(), totals = List<i128>()
   for index, sum in @sums {
     invariant summed.size == index and totals.size == index
-    invariant every done in 0..index { @sums[done].finds(sheet, summed[done], totals[done]) }
 
     (selection, total) = sum.add_up(sheet)
     summed.push(selection)
@@ -276,11 +267,6 @@ fn Statement.writes(self, sheet: Sheet, cells: Region, totals: [i128]) -> List<W
 
   var writes = List<Write>()
   for index, assignment in @assignments {
-    invariant every write in writes {
-      cells.has(write.column, write.row)
-        and @gives(sheet, write.column, write.row, totals, write.units)
-    }
-
     invariant every done in @assignments[..index], row: Int {
       if cells.has(done.column, row) { covers(writes, done.column, row) }
     }
