@@ -4,12 +4,13 @@
 // different. The cell also inherits the carriers of whatever made it so. The slice has every
 // statement that could do that, and this looks at the values to see which ones did.
 import bitset { BitSet }
+import ./filter { Filter, Selection }
 import ./formula { Formula }
 import ./history { Entry }
 import ./impact { Impact }
 import ./region { Region }
 import ./sheet { Pasts }
-import ./statement { Filter, Selection, Survey }
+import ./statement { Survey }
 
 // `cells[column][row]` has statement numbers. They only mean something while the cell differs.
 pub type Carriers { cells: List<List<BitSet>> }

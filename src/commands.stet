@@ -2,13 +2,14 @@
 import cli
 import io
 import scan { ParseError }
+import ./filter { RowFault }
 import ./full_replay
 import ./history { History, Interval }
 import ./opening
 import ./parser
 import ./replay { ImpossiblePast, Question }
 import ./report { Format }
-import ./statement { RowFault, Statement }
+import ./statement { Statement }
 import ./store
 
 // The command wasn't carried out because of what it was given.

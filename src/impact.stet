@@ -5,11 +5,12 @@
 part proofs/impact
 
 import bitset { BitSet }
+import ./filter { Filter, Selection }
 import ./formula { Formula }
 import ./history { Entry }
 import ./region { Region }
 import ./sheet { Pasts }
-import ./statement { Assignment, Filter, Selection, Sum, Survey }
+import ./statement { Assignment, Sum, Survey }
 
 // `retested` has the rows that its filter could treat differently, and `terms` has those and the
 // other rows that could add a different amount.

@@ -2,10 +2,11 @@
 import decimal { Places }
 import scan { ParseError, Scanner }
 import unicode
+import ./filter { Filter }
 import ./formula { Formula, Operator }
 import ./fraction { Fraction }
 import ./schema { Kind, Schema }
-import ./statement { Assignment, Filter, Statement, Sum }
+import ./statement { Assignment, Statement, Sum }
 
 // A formula is evaluated by recursion, so it has to fit on the stack.
 const max_formula_depth = 1000

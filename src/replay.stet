@@ -1,11 +1,12 @@
 // Answers a what-if question by replaying its slice on two private sheets, one for each past.
 import ./carriers { Carriers }
+import ./filter { RowFault }
 import ./history { Entry, History }
 import ./impact { Impact }
 import ./region { Region }
 import ./sheet { Pasts, Sheet }
 import ./slice { Step }
-import ./statement { RowFault, Statement, Survey }
+import ./statement { Statement, Survey }
 
 // What if statement `number` had been `replacement`? One with no assignments drops the statement.
 pub data Question { number: Size, replacement: Statement }

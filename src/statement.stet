@@ -4,13 +4,11 @@
 // then it writes. The log keeps each survey, so that a replay can write just the cells that it
 // needs.
 import bitset { BitSet }
-import ./formula { Fault, Formula }
+import ./filter { Filter, RowFault, Selection }
+import ./formula { Formula }
 import ./fraction { Scale }
 import ./region { Region }
 import ./sheet { Sheet }
-
-// Selects the rows that meet all of its conditions.
-pub data Filter { conditions: List<Formula> = [] }
 
 // The total of one column over the rows that a filter selects. That filter reads no sums.
 pub data Sum { column: Size, filter: Filter = Filter {} }
@@ -24,105 +22,8 @@ pub data Statement {
   sums: List<Sum> = [],
 } where every i in 0..assignments.size, j in 0..i { assignments[j].column != assignments[i].column }
 
-// The rows that a filter selected, and those that each of its conditions ruled out.
-pub data Selection { rows: BitSet, ruled_out: List<BitSet> }
-
 // What a statement found. `summed` and `totals` have an item for each of its sums.
 pub data Survey { selection: Selection, summed: List<Selection>, totals: List<i128> }
-
-// A statement can't run, because of a fault on this row.
-pub data RowFault { row: Size, fault: Fault }
-
-pub spec fn Filter.admits(self, sheet: Sheet, row: Int, totals: [i128]) -> Bool {
-  every condition in @conditions { not condition.meaning(sheet, row, totals).is_false() }
-}
-
-// The selection has the filter's answer for this row, and each condition's.
-pub spec fn Selection.records(
-  self,
-  filter: Filter,
-  sheet: Sheet,
-  row: Int,
-  totals: [i128],
-) -> Bool {
-  @rows.has(row) == filter.admits(sheet, row, totals)
-    and @ruled_out.size == filter.conditions.size
-    and every index, condition in filter.conditions {
-      @ruled_out[index].has(row) == condition.meaning(sheet, row, totals).is_false()
-    }
-}
-
-pub fn Filter.columns(self) -> List<Size> { @conditions.flat_map(condition => condition.columns()) }
-
-// Returns the rows in `among` on which the condition is false, and lists those where it has a
-// fault.
-fn rows_failing(
-  condition: Formula,
-  sheet: Sheet,
-  among: BitSet,
-  totals: [i128],
-  edit faults: List<RowFault>,
-) -> BitSet {
-  claim every row: Int {
-    result.has(row) == (among.has(row) and condition.meaning(sheet, row, totals).is_false())
-  }
-
-  var failing = BitSet.new()
-  rows = among.list()
-  for done, row in rows {
-    invariant every other: Int {
-      failing.has(other)
-        == ((any tested in rows[..done] { tested == other })
-          and condition.meaning(sheet, other, totals).is_false())
-    }
-
-    value = condition.value(sheet, row, totals)
-    if value.is_false() { failing.add(row) }
-    if value is :fault(fault) { faults.push(RowFault { row, fault }) }
-  }
-
-  failing
-}
-
-// Tests the rows in `among`. A fault only counts on a row that no condition rules out.
-pub fn Filter.select(self, sheet: Sheet, among: BitSet, totals: [i128]) -> Selection {
-  claim if succeeds {
-    every row: Int {
-      if among.has(row) { result.records(self, sheet, row, totals) }
-    }
-  }
-
-  var rows = copy among, ruled_out = List<BitSet>(), faults = List<RowFault>()
-  for done, condition in @conditions {
-    invariant ruled_out.size == done
-
-    invariant every row: Int {
-      rows.has(row)
-        == (among.has(row) and every index in 0..done {
-          not @conditions[index].meaning(sheet, row, totals).is_false()
-        })
-    }
-
-    failing = rows_failing(condition, sheet, among, totals, edit faults)
-    rows.remove_all(failing)
-    ruled_out.push(failing)
-  }
-
-  if faults.first_where(fault => rows.has(fault.row)) is some(fault) { fail fault }
-
-  Selection { rows, ruled_out }
-}
-
-// Tests some rows again, and leaves the rest of the selection as it is.
-pub fn Filter.retest(self, edit selection: Selection, sheet: Sheet, rows: BitSet, totals: [i128]) {
-  fresh = @select(sheet, rows, totals)
-  selection.rows.remove_all(rows)
-  selection.rows.add_all(fresh.rows)
-  for index, ruled_out in fresh.ruled_out {
-    selection.ruled_out[index].remove_all(rows)
-    selection.ruled_out[index].add_all(ruled_out)
-  }
-}
 
 // Returns what one row adds to the sum.
 pub fn Sum.term(self, sheet: Sheet, selection: Selection, row: Size) -> i128 {

@@ -1,4 +1,5 @@
 import system { FakeDisk }
+import ./filter
 
 with Fs, Disk, FileInfo, FileControl = FakeDisk.new()
 
@@ -32,7 +33,7 @@ test "every past state can be read back" {
 
 test "a batch that's dropped leaves no trace" {
   create_film()
-  expect record("film", ["set rate = 7", "set rate = 1 / 0"]) fails statement.RowFault { .. }
+  expect record("film", ["set rate = 7", "set rate = 1 / 0"]) fails filter.RowFault { .. }
   expect open("film").history.entries.size == 5
   record("film", ["set rate = 8"])
   expect rates_after(6) == [8_00, 8_00]
