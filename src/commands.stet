@@ -47,9 +47,8 @@ pub fn apply(folder: Path, sources: [Text]) -> Text {
   // Nothing is confirmed until it's committed.
   claim if succeeds { store.Batch.commit returned _ }
 
-  statements = sources
-    .map(source => source.trim())
-    .filter(source => not source.is_empty() and not source.starts_with("#"))
+  statements =
+    sources.map(source => source.trim()).filter(source => not parser.is_blank_or_comment(source))
   if statements.is_empty() { fail Refusal { message: "there are no statements to apply" } }
 
   var batch = store.begin(folder)

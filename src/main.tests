@@ -75,6 +75,16 @@ test "one bad statement refuses its whole batch" with scenarios {
   })
 }
 
+test "a comment can't swallow a statement" with scenarios {
+  with_film(() => {
+    in_argument = run_command("apply film '# note\nset rate = 1' 'set days = 1'")
+    in_file = run_command("apply film --file -", input: "set days = 1 # note\rset rate = 2\r")
+    for result in [in_argument, in_file] {
+      expect result.exit_code == 1 and result.stderr.contains("a statement must be on one line")
+    }
+  })
+}
+
 test "a folder must have a budget, except for init" with scenarios {
   with_film(() => {
     expect run_command(`apply . "set rate = 1"`) == failure(3, "there's no budget in that folder")

@@ -32,6 +32,13 @@ const comparisons: List<(Text, Operator)> = [
 
 type Parser { input: Scanner, schema: Schema, sums: List<Sum> = [], is_in_sum: Bool = false }
 
+// Any other source is refused, so that a comment can't swallow a statement on its next line.
+fn is_one_line(source: Str) -> Bool { not source.has('\n') and not source.has('\r') }
+
+pub fn is_blank_or_comment(source: Str) -> Bool {
+  source.is_blank() or (source.trim().starts_with("#") and is_one_line(source))
+}
+
 // Adds the statement's texts to the schema in the order that they're written. Checkpoints hold the
 // numbers that this gives them, so that order must never change.
 pub fn parse(source: Str, edit layout: Schema) -> Statement fails ParseError {
@@ -47,7 +54,7 @@ pub fn parse(source: Str, edit layout: Schema) -> Statement fails ParseError {
 }
 
 fn Parser.whole_statement(edit self) -> Statement {
-  if @input.text.has('\n') { fail @input.error("a statement must be on one line") }
+  if not is_one_line(@input.text) { fail @input.error("a statement must be on one line") }
   if not @eat_keyword("set") { fail @input.error("expected set") }
   @clauses() catch TooDeep(_) { fail @input.error("the formula is nested too deeply") }
 }
