@@ -19,8 +19,6 @@ pub fn Region.has(self, column: Size, row: Int) -> Bool {
   column < @columns.size and @columns[column].has(row)
 }
 
-pub fn Region.count(self) -> Int { @columns.sum(rows => rows.count()) }
-
 pub fn Region.is_empty(self) -> Bool {
   claim if result {
     every column: Size, row: Int { not @has(column, row) }

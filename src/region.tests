@@ -1,6 +1,8 @@
 type Column = Size where it < 4
 type Row = Size where it < 130
 
+fn Region.count(self) -> Int { @columns.sum(rows => rows.count()) }
+
 fn region_of(cells: [(Column, Row)]) -> Region {
   var region = Region()
   for (column, row) in cells { region.add([column], BitSet.of([row])) }
