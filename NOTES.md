@@ -12,3 +12,16 @@
 4. Each difference names the updates that carried it, starting with the one that I changed.
 5. An update that was confirmed is never lost, and a batch is recorded whole or not at all, whatever fails.
 6. A damaged file is reported, and never gives me a wrong figure.
+
+## Other rules
+- A batch that was refused isn't logged, so it's no part of any changed past, even one in which it could have run.
+- In a changed past, later updates are run as they were written. Their conditions may select other lines, and their sums may have other totals.
+- A side that settles `and` or `or` hides a division by zero or an overflow in the other, whichever is written first.
+- A statement's sums are worked out first, so one that fails stops it even if it selects no line.
+- An update that selects no line is still recorded, and its confirmation shows 0 lines.
+- A statement carries a difference if it sets the cell in either past and leaves it different. The cell also inherits the carriers of the differing cells that its value or its selection came from. A difference that's overwritten, or that cancels out, passes on none.
+- Texts are compared exactly, with their case. Keywords and column names ignore case.
+- In the CSV, a blank amount is 0, cells are trimmed, and a space in a heading becomes `_`. A column that mixes numbers and text is refused unless it's headed `:text`, and so is an amount with too many decimal places.
+- Lines are kept in the order of their numbers. A difference is labeled by its line's first column of text, as that really is today.
+- A cell holds about 18 digits, and a step of a formula about 38. Anything larger refuses the statement.
+- A statement is one line. To fit the stack, it may nest about 100 parentheses and chain about 1,000 operators. An `in` list can be any length.
