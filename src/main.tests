@@ -218,3 +218,52 @@ test "two commands at once act as if one ran after the other" with scenarios {
 test "of two commands that create one budget, only one succeeds" with scenarios {
   with_film(() => check_concurrent("init new crew.csv", "init new crew.csv --checkpoint-every 9"))
 }
+
+// ## A budget that an earlier version wrote
+// The log holds each statement's text, and is parsed again whenever it's opened. So its surveys and
+// checkpoints only make sense if the parser numbers texts, conditions and sums as it did then. If
+// one of these tests fails, existing budgets would be misread: never write test/kept/film again.
+
+const kept = embed "../test/kept/"
+
+// `film` is the kept budget, and `fresh` is what this version makes of the same input.
+fn with_kept_film(scene: fn()) {
+  scenarios.run(main, autostart: false, files: kept, () => {
+    _ = output_of("init fresh budget.csv --checkpoint-every 2")
+    _ = output_of("apply fresh --file updates.txt")
+    scene()
+  })
+}
+
+test "a kept budget still shows its texts and figures" with scenarios {
+  with_kept_film(() => {
+    expect output_of("show film") == """
+      line  item         dept               rate  days      fx     total
+        10  Steadicam    Second unit      817.59    30  1.2734  31233.57
+        20  Diver        Director's unit  661.77    22  0.8125  11829.14
+        30  Pilot        Aerial           899.82    30  1.0000  26994.60
+        90  Contingency                     0.00     0  1.0000   7005.73
+
+      """
+    expect output_of("log film") == output_of("log fresh")
+    for number in 0..=7 {
+      expect output_of("show film --after {number}") == output_of("show fresh --after {number}")
+    }
+  })
+}
+
+test "a kept budget answers questions as a new one does, and takes more updates" with scenarios {
+  with_kept_film(() => {
+    for folder in ["film", "fresh"] {
+      _ = output_of("apply {folder} \"set dept = 'Post' where item = 'Diver' or total > 30000\"")
+    }
+
+    changes = ["--dropped", `--was "set dept = 'Stunts', rate = 640 where line = 10"`]
+    for number in 1..=8 {
+      for change in changes {
+        question = "{number} {change} --explain --verify"
+        expect output_of("what-if film {question}") == output_of("what-if fresh {question}")
+      }
+    }
+  })
+}

@@ -40,7 +40,8 @@ pub fn is_blank_or_comment(source: Str) -> Bool {
 }
 
 // Adds the statement's texts to the schema in the order that they're written. Checkpoints hold the
-// numbers that this gives them, so that order must never change.
+// numbers that this gives them, and surveys follow the order of its conditions and sums, so none of
+// those may ever change. The tests of test/kept/film check that.
 pub fn parse(source: Str, edit layout: Schema) -> Statement fails ParseError {
   input = scan.new(source, scan.Comments { line: "#" })
   var parser = Parser { input, schema: replace(edit layout, Schema { columns: [] }) }

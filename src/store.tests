@@ -4,6 +4,7 @@ import ./filter
 with Fs, Disk, FileInfo, FileControl = FakeDisk.new()
 
 const two_lines = "line,note,rate\n1,a,100\n2,b,200"
+const kept = embed "../test/kept/film/"
 
 fn record(folder: Path, sources: [Str]) {
   var batch = begin(folder)
@@ -77,4 +78,17 @@ test "a history is never replaced, even if its head is lost" {
   expect create("film", opening.read(two_lines), 2) fails :occupied
   io.remove("film/head")
   expect create("film", opening.read(two_lines), 2) fails :occupied
+}
+
+// See src/main.tests for why this budget is kept.
+test "a kept budget's surveys and checkpoints are what its statements give today" {
+  for (name, contents) in kept { Fs.files["film/{name}"] = contents }
+  store = open("film")
+  expect store.history.entries.size == 7
+
+  var sheet = copy store.history.opening
+  for index, entry in store.history.entries {
+    expect entry.statement.run(edit sheet) == entry.survey
+    if index % 2 == 1 { expect store.saved_checkpoint(index + 1) == sheet }
+  }
 }

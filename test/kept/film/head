@@ -1,0 +1,1 @@
+┌F2eч3≤└Hg<╢н!i╪#кте
