@@ -2,86 +2,141 @@
 // update on every row of both pasts. Its updates have a few fixed shapes, so it needs no parser.
 import random { Rng }
 
-// A row has the line's number, and then three amounts in cents.
+// A row has the line's number, three amounts and two texts. An amount is in ticks, whatever its
+// column's decimal places, and a text is its position in `words`.
 pub type Table = List<List<Int>>
 
-const names: List<Text> = ["line", "rate", "days", "total"]
+// How many decimal places each column keeps. Only those of the amounts are used.
+pub type Places = List<Size>
+
+const one = 10_000  // in ticks
+const names: List<Text> = ["line", "rate", "days", "total", "dept", "item"]
+pub const label_column = 4
+
+// An opening budget has only the first three, so statements bring in the rest, in any order.
+const words: List<Text> = ["Grip", "Cast", "Sound", "grip", "Director's", ""]
 
 pub type Condition =
   | lines(low: Int, high: Int)
-  | above(column: Size, cents: Int)
+  | lines_outside(low: Int, high: Int)
+  | above(column: Size, ticks: Int)
   | either_low(column: Size, other: Size)
   | quotient_below_two(column: Size, other: Size)
   | above_average(column: Size)
+  | equals(column: Size, cell: Int)
+  | matches(column: Size, other: Size)
+  | listed(column: Size, cells: List<Int>)
+  | unlisted(column: Size, cells: List<Int>)
+  | opposite(Condition)
 
-pub type Amount =
-  | fixed(cents: Int)
-  | raised(column: Size, cents: Int)
+pub type Value =
+  | fixed(ticks: Int)
+  | raised(column: Size, ticks: Int)
   | halved(column: Size)
-  | capped(column: Size, cents: Int)
+  | capped(column: Size, ticks: Int)
   | gap(column: Size, other: Size)
+  | product(column: Size, other: Size)
   | quotient(column: Size, other: Size)
   | quarter_of_sum(column: Size, conditions: List<Condition>)
+  | word(Size)
+  | text_of(column: Size)
 
-pub data Update { sets: List<(Size, Amount)> = [], conditions: List<Condition> = [] }
+pub data Update { sets: List<(Size, Value)> = [], conditions: List<Condition> = [] }
 
-fn money(cents: Int) -> Text { "({cents} / 100)" }
+fn is_text(column: Size) -> Bool { column >= label_column }
 
-fn where_clause(conditions: [Condition]) -> Text {
-  parts = conditions.map(condition => match condition {
+// Returns the ticks in the column's last decimal place.
+fn step(places: Places, column: Size) -> Int { Int(10).pow(4 - places[column]) }
+
+// ## As text
+
+fn amount_text(ticks: Int, places: Size = 4) -> Text {
+  whole = "{if ticks < 0 { "-" } else { "" }}{ticks.abs() / one}"
+  if places == 0 { whole } else { "{whole}.{(ticks.abs() % one).zero_pad(4)[..places]}" }
+}
+
+pub fn cell_text(places: Places, column: Size, cell: Int) -> Text {
+  if column == 0 { return "{cell}" }
+  if is_text(column) { words[cell] } else { amount_text(cell, places[column]) }
+}
+
+fn literal(column: Size, cell: Int) -> Text {
+  if column == 0 { return "{cell}" }
+  if is_text(column) { "'{words[cell].replace("'", "''")}'" } else { amount_text(cell) }
+}
+
+fn literals(column: Size, cells: [Int]) -> Text {
+  cells.map(cell => literal(column, cell)).join(", ")
+}
+
+fn Condition.source(self) -> Text {
+  match self {
     :lines(low, high) => "line between {low} and {high}"
-    :above(column, cents) => "{names[column]} > {money(cents)}"
+    :lines_outside(low, high) => "line not between {low} and {high}"
+    :above(column, ticks) => "{names[column]} > {amount_text(ticks)}"
     :either_low(column, other) => "({names[column]} < 1 or {names[other]} < 1)"
     :quotient_below_two(column, other) => "{names[column]} / {names[other]} < 2"
     :above_average(column) => "{names[column]} * 6 > sum({names[column]})"
-  })
+    :equals(column, cell) => "{names[column]} = {literal(column, cell)}"
+    :matches(column, other) => "{names[column]} = {names[other]}"
+    :listed(column, cells) => "{names[column]} in ({literals(column, cells)})"
+    :unlisted(column, cells) => "{names[column]} not in ({literals(column, cells)})"
+    :opposite(inner) => "not ({inner.source()})"
+  }
+}
 
+fn where_clause(conditions: [Condition]) -> Text {
+  parts = conditions.map(condition => condition.source())
   if parts.is_empty() { "" } else { " where {parts.join(" and ")}" }
 }
 
-fn Amount.source(self) -> Text {
+fn Value.source(self) -> Text {
   match self {
-    :fixed(cents) => money(cents)
-    :raised(column, cents) => "{names[column]} + {money(cents)}"
+    :fixed(ticks) => "({ticks} / {one})"
+    :raised(column, ticks) => "{names[column]} + {amount_text(ticks)}"
     :halved(column) => "{names[column]} * 50%"
-    :capped(column, cents) => "min({names[column]}, {money(cents)})"
+    :capped(column, ticks) => "min({names[column]}, {amount_text(ticks)})"
     :gap(column, other) => "{names[column]} - {names[other]}"
+    :product(column, other) => "{names[column]} * max(min({names[other]}, 2), -2)"
     :quotient(column, other) => "min({names[column]}, 9) / {names[other]}"
     :quarter_of_sum(column, conditions) => "sum({names[column]}{where_clause(conditions)}) / 4"
+    :word(word) => literal(label_column, word)
+    :text_of(column) => names[column]
   }
 }
 
 pub fn Update.source(self) -> Text {
-  sets = @sets.map(((column, amount)) => "{names[column]} = {amount.source()}")
+  sets = @sets.map(((column, value)) => "{names[column]} = {value.source()}")
   "set {sets.join(", ")}{where_clause(@conditions)}"
 }
 
-pub fn csv_of(rows: Table) -> Text {
-  lines = rows.map(
-    row => "{row[0]},"
-      + row[1..].map(cents => "{cents / 100}.{(cents % 100).zero_pad(2)}").join(",")
-  )
-  names.join(",") + "\n" + lines.join("\n")
-}
-
-// These functions return none for a division by zero.
-
-fn divide(a: Int, b: Int) -> Int? {
-  if b == 0 {
-    none
-  } else {
-    a.sign() * b.sign() * ((2 * a.abs() + b.abs()) / (2 * b.abs()))
+pub fn csv_of(rows: Table, places: Places) -> Text {
+  var text = "line,rate:{places[1]},days:{places[2]},total:{places[3]},dept,item\n"
+  for row in rows {
+    text.add(List.filled_by(row.size, column => cell_text(places, column, row[column])).join(","))
+    text.add("\n")
   }
+
+  text
 }
+
+// ## Running an update
+// These functions return none for a division by zero.
 
 fn Condition.holds(self, row: [Int], rows: Table) -> Bool? {
   match self {
     :lines(low, high) => low <= row[0] <= high
-    :above(column, cents) => row[column] > cents
-    :either_low(column, other) => row[column] < 100 or row[other] < 100
+    :lines_outside(low, high) => row[0] < low or row[0] > high
+    :above(column, ticks) => row[column] > ticks
+    :either_low(column, other) => row[column] < one or row[other] < one
     :quotient_below_two(_, other) if row[other] == 0 => none
     :quotient_below_two(column, other) => row[column] * row[other].sign() < 2 * row[other].abs()
     :above_average(column) => row[column] * 6 > rows.sum(other => other[column])
+    :equals(column, cell) => row[column] == cell
+    :matches(column, other) => row[column] == row[other]
+    :listed(column, cells) => cells.has(row[column])
+    :unlisted(column, cells) => not cells.has(row[column])
+    :opposite(inner) => not (try inner.holds(row, rows))
   }
 }
 
@@ -100,92 +155,140 @@ fn sum_of(column: Size, conditions: [Condition], rows: Table) -> Int? {
   sum
 }
 
-fn Amount.cents(self, row: [Int], rows: Table) -> Int? {
+// Returns a / b, to the nearest multiple of `unit`.
+fn divide(a: i128, b: i128, unit: Int) -> Int? {
+  if b == 0 { return none }
+  units = (2 * a.abs() + b.abs() * unit) / (2 * b.abs() * unit)
+  Int(a.sign() * b.sign() * units * unit)
+}
+
+// Returns what's stored in a column whose last decimal place is worth `unit` ticks.
+fn Value.stored(self, row: [Int], rows: Table, unit: Int) -> Int? {
   match self {
-    :fixed(cents) => cents
-    :raised(column, cents) => row[column] + cents
-    :halved(column) => divide(row[column], 2)
-    :capped(column, cents) => min(row[column], cents)
-    :gap(column, other) => row[column] - row[other]
-    :quotient(column, other) => divide(min(row[column], 900) * 100, row[other])
-    :quarter_of_sum(column, conditions) => divide(try sum_of(column, conditions, rows), 4)
+    :fixed(ticks) => divide(ticks, 1, unit)
+    :raised(column, ticks) => divide(row[column] + ticks, 1, unit)
+    :halved(column) => divide(row[column], 2, unit)
+    :capped(column, ticks) => divide(min(row[column], ticks), 1, unit)
+    :gap(column, other) => divide(row[column] - row[other], 1, unit)
+    :product(column, other) =>
+      divide(i128(row[column]) * row[other].clamp(-2 * one, 2 * one), one, unit)
+    :quotient(column, other) => divide(i128(min(row[column], 9 * one)) * one, row[other], unit)
+    :quarter_of_sum(column, conditions) => divide(try sum_of(column, conditions, rows), 4, unit)
+    :word(word) => word
+    :text_of(column) => row[column]
   }
 }
 
-pub fn Update.applied_to(self, rows: Table) -> Table? {
+pub fn Update.applied_to(self, rows: Table, places: Places) -> Table? {
   // Sums come first, so one that fails stops the update even if no row is selected.
-  for (_, amount) in @sets {
-    if amount is :quarter_of_sum(column, conditions) { _ = try sum_of(column, conditions, rows) }
+  for (_, value) in @sets {
+    if value is :quarter_of_sum(column, conditions) { _ = try sum_of(column, conditions, rows) }
   }
 
   var after = copy rows
   for index, row in rows {
     if not (try meets(@conditions, row, rows)) { continue }
-    for (column, amount) in @sets { after[index][column] = try amount.cents(row, rows) }
+    for (column, value) in @sets {
+      after[index][column] = try value.stored(row, rows, step(places, column))
+    }
   }
 
   after
 }
 
 // ## Random histories
-// There are few amounts, so that ties, zeros and changes that cancel out are common.
+// There are few amounts and texts, so that ties, zeros and changes that cancel out are common.
 
-fn any_cents(edit rng: Rng) -> Int { rng.below(8) * 45 }
-fn any_column(edit rng: Rng) -> Size { 1 + rng.below(3) }
+fn any_ticks(edit rng: Rng) -> Int { rng.below(8) * 4500 }
+fn any_amount_column(edit rng: Rng) -> Size { 1 + rng.below(3) }
+fn any_text_column(edit rng: Rng) -> Size { label_column + rng.below(2) }
 
-pub fn random_table(edit rng: Rng, height: Size) -> Table {
-  List.filled_by(height, row => [
-    row,
-    any_cents(edit rng),
-    any_cents(edit rng),
-    any_cents(edit rng),
-  ])
+fn any_cell(edit rng: Rng, height: Size, column: Size) -> Int {
+  if column == 0 { return rng.below(height) }
+  if is_text(column) { rng.below(words.size) } else { any_ticks(edit rng) }
+}
+
+// A third of the budgets are all in cents.
+pub fn random_places(edit rng: Rng) -> Places {
+  is_mixed = rng.below(3) > 0
+  List.filled_by(names.size, _ => if is_mixed { rng.below(5) } else { 2 })
+}
+
+pub fn random_table(edit rng: Rng, height: Size, places: Places) -> Table {
+  List.filled_by(height, row => List.filled_by(names.size, column => {
+    if column == 0 { return row }
+    unit = step(places, column)
+    if is_text(column) { rng.below(3) } else { any_ticks(edit rng) / unit * unit }
+  }))
+}
+
+fn random_condition(edit rng: Rng, height: Size, may_sum: Bool) -> Condition {
+  (column, other) = (any_amount_column(edit rng), any_amount_column(edit rng))
+  (low, text, tested) = (rng.below(height), any_text_column(edit rng), rng.below(names.size))
+  cells = List.filled_by(1 + rng.below(4), _ => any_cell(edit rng, height, tested))
+  match rng.below(if may_sum { 24 } else { 22 }) {
+    0..=5 => :lines(low, low + rng.below(height))
+    6..=8 => :above(column, any_ticks(edit rng))
+    9 => :either_low(column, other)
+    10 | 11 => :quotient_below_two(column, other)
+    12 => :lines_outside(low, low + rng.below(height))
+    13 => :equals(text, any_cell(edit rng, height, text))
+    14 => :matches(label_column, label_column + 1)
+    15 => :matches(column, other)
+    16 => :listed(tested, cells)
+    17 | 18 => :unlisted(tested, cells)
+    19..=21 => :opposite(random_condition(edit rng, height, may_sum))
+    else => :above_average(column)
+  }
 }
 
 fn random_conditions(edit rng: Rng, height: Size, may_sum: Bool) -> List<Condition> {
-  List.filled_by(rng.below(4), _ => {
-    (column, other, low) = (any_column(edit rng), any_column(edit rng), rng.below(height))
-    match rng.below(if may_sum { 12 } else { 11 }) {
-      0..=5 => Condition.lines(low, low + rng.below(height))
-      6..=8 => :above(column, any_cents(edit rng))
-      9 => :either_low(column, other)
-      10 => :quotient_below_two(column, other)
-      else => :above_average(column)
-    }
-  })
+  List.filled_by(rng.below(4), _ => random_condition(edit rng, height, may_sum))
 }
 
-fn random_amount(edit rng: Rng, height: Size, target: Size) -> Amount {
-  (column, other, cents) = (any_column(edit rng), any_column(edit rng), any_cents(edit rng))
-  match rng.below(12) {
-    0 => :fixed(cents)
-    1..=3 => :raised(target, cents)
-    4 | 5 => :raised(column, cents)
+fn random_value(edit rng: Rng, height: Size, target: Size) -> Value {
+  if is_text(target) {
+    if rng.below(3) == 0 { return :text_of(any_text_column(edit rng)) }
+    return :word(rng.below(words.size))
+  }
+
+  (column, other) = (any_amount_column(edit rng), any_amount_column(edit rng))
+  ticks = any_ticks(edit rng)
+  match rng.below(13) {
+    0 => :fixed(ticks)
+    1..=3 => :raised(target, ticks)
+    4 | 5 => :raised(column, ticks)
     6 => :halved(column)
-    7 => :capped(column, cents)
+    7 => :capped(column, ticks)
     8 => :gap(column, other)
     9 => :quotient(column, other)
+    10 => :product(column, other)
     else => :quarter_of_sum(column, random_conditions(edit rng, height, false))
   }
 }
 
 pub fn random_update(edit rng: Rng, height: Size) -> Update {
-  var targets: List<Size> = [1, 2, 3]
+  var targets: List<Size> = [1, 2, 3, any_text_column(edit rng)]
   rng.shuffle(edit targets)
-  targets.truncate(1 + rng.below(2))
+  targets.truncate(1 + rng.below(3))
   Update {
-    sets: targets.map(target => (target, random_amount(edit rng, height, target))),
+    sets: targets.map(target => (target, random_value(edit rng, height, target))),
     conditions: random_conditions(edit rng, height, true),
   }
 }
 
-// Drops the update, or changes what it sets, or its conditions, or both.
+// Drops the update, or changes what it sets, or its conditions, or both, or just one of its values.
 pub fn random_change(edit rng: Rng, height: Size, original: Update) -> Update {
   other = random_update(edit rng, height)
-  match rng.below(4) {
+  match rng.below(5) {
     0 => Update {}
     1 => Update { ..original, sets: other.sets }
     2 => Update { ..original, conditions: other.conditions }
+    3 => {
+      var changed = copy original
+      changed.sets[0].1 = random_value(edit rng, height, changed.sets[0].0)
+      changed
+    }
     else => other
   }
 }

@@ -1,40 +1,50 @@
 import random { Rng }
-import ./model { Table, Update }
+import ./model { Places, Table, Update }
 import ./opening
 import ./parser
 
-// A difference is its row, its column, and its cents in each past.
-type Outcome = differences(List<(Size, Size, Int, Int)>) | impossible_at(Size)
+// A difference as it's shown, so that the model needn't number texts as the engine does.
+data ShownCell { row: Size, label: Text, column: Size, real: Text, imagined: Text }
 
-data Trial { rows: Table, updates: List<Update>, number: Size, replacement: Update }
+type Outcome = differences(List<ShownCell>) | impossible_at(Size)
+
+data Trial { places: Places, rows: Table, updates: List<Update>, number: Size, replacement: Update }
 
 fn random_trial(edit rng: Rng, height: Size) -> Trial {
-  rows = model.random_table(edit rng, height)
+  places = model.random_places(edit rng)
+  rows = model.random_table(edit rng, height, places)
   length = 1 + rng.below(16)
   var today = copy rows, updates = List<Update>()
   while updates.size < length {
     update = model.random_update(edit rng, height)
-    today = update.applied_to(today) else continue
+    today = update.applied_to(today, places) else continue
     updates.push(update)
   }
 
   number = 1 + rng.below(length)
   replacement = model.random_change(edit rng, height, updates[number - 1])
-  Trial { rows, updates, number, replacement }
+  Trial { places, rows, updates, number, replacement }
 }
 
 fn Trial.by_model(self) -> Outcome {
   var real = copy @rows, imagined = copy @rows
   for index, update in @updates {
     other = if index + 1 == @number { @replacement } else { update }
-    imagined = other.applied_to(imagined) else return :impossible_at(index + 1)
-    real = update.applied_to(real) else panic("the real past has only updates that ran")
+    imagined = other.applied_to(imagined, @places) else return :impossible_at(index + 1)
+    real = update.applied_to(real, @places) else panic("the real past has only updates that ran")
   }
 
-  var found = List<(Size, Size, Int, Int)>()
+  var found = List<ShownCell>()
   for row, cells in real {
-    for column, cents in cells {
-      if cents != imagined[row][column] { found.push((row, column, cents, imagined[row][column])) }
+    for column, cell in cells {
+      if cell == imagined[row][column] { continue }
+      found.push(ShownCell {
+        row,
+        label: model.cell_text(@places, model.label_column, cells[model.label_column]),
+        column,
+        real: model.cell_text(@places, column, cell),
+        imagined: model.cell_text(@places, column, imagined[row][column]),
+      })
     }
   }
 
@@ -42,7 +52,7 @@ fn Trial.by_model(self) -> Outcome {
 }
 
 fn Trial.by_engine(self, interval: history.Interval) -> Outcome {
-  budget = opening.read(model.csv_of(@rows))
+  budget = opening.read(model.csv_of(@rows, @places))
   var past = History { schema: budget.schema, opening: budget.sheet, interval }
   var today = copy budget.sheet, checkpoints = Map.of_pairs([(0, budget.sheet)])
   for update in @updates {
@@ -66,7 +76,13 @@ fn Trial.by_engine(self, interval: history.Interval) -> Outcome {
       and (last == @number or @updates[last - 1].sets.any(set => set.0 == cell.column))
   }
 
-  :differences(found.differences.map(cell => (cell.row, cell.column, cell.real, cell.imagined)))
+  :differences(found.differences.map(cell => ShownCell {
+    row: cell.row,
+    label: past.schema.texts.key_at(cell.label else panic("the model's budgets have texts")),
+    column: cell.column,
+    real: past.schema.cell_text(cell.column, cell.real),
+    imagined: past.schema.cell_text(cell.column, cell.imagined),
+  }))
 }
 
 test "the differences are those of a full replay" (seed: u64) {
@@ -89,4 +105,7 @@ test "fixed trials agree too, and have every kind of outcome" {
   expect outcomes.count(outcome => outcome is :impossible_at(_)) > 50
   expect outcomes.count(outcome => outcome is :differences([])) > 50
   expect outcomes.count(outcome => outcome is :differences([_, ..])) > 1000
+  expect outcomes.count(outcome => {
+    outcome is :differences(cells) and cells.any(cell => cell.column >= model.label_column)
+  }) > 300
 }
