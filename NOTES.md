@@ -19,7 +19,8 @@
 - A side that settles `and` or `or` hides a division by zero or an overflow in the other, whichever is written first.
 - A statement's sums are worked out first, so one that fails stops it even if it selects no line.
 - An update that selects no line is still recorded, and its confirmation shows 0 lines.
-- A statement carries a difference if it sets the cell in either past and leaves it different. The cell also inherits the carriers of the differing cells that its value or its selection came from. A difference that's overwritten, or that cancels out, passes on none.
+- A statement carries a difference if it sets the cell in either past and leaves it different. The cell also inherits the carriers of the differing cells and sums that its value in the changed past came from: those that the formula reads, or the cell itself if it's left alone there. If only one past selects the line, it also inherits from what's read by the conditions that are false in the other.
+- A sum whose total differs inherits in the same way from each line that adds a different amount. A cell or a total that's the same in both pasts, because a difference was overwritten or canceled out, passes on no carriers.
 - Texts are compared exactly, with their case. Keywords and column names ignore case.
 - In the CSV, a blank amount is 0, cells are trimmed, and a space in a heading becomes `_`. A column that mixes numbers and text is refused unless it's headed `:text`, and so is an amount with too many decimal places.
 - Lines are kept in the order of their numbers. A difference is labeled by its line's first column of text, as that really is today.

@@ -196,6 +196,101 @@ pub fn Update.applied_to(self, rows: Table, places: Places) -> Table? {
   after
 }
 
+// ## Carriers
+// These follow the rules in NOTES.md, on every cell of both pasts.
+
+// `carriers[row][column]` is empty unless the cell differs.
+pub data Pasts { real: Table, imagined: Table, carriers: List<List<List<Size>>> }
+
+// Returns the pasts just after the changed update, which is the only carrier so far.
+pub fn Pasts.new(number: Size, real: Table, imagined: Table) -> Pasts {
+  carriers = List.filled_by(real.size, row => List.filled_by(names.size, column => {
+    if real[row][column] == imagined[row][column] { List<Size>() } else { [number] }
+  }))
+
+  Pasts { real, imagined, carriers }
+}
+
+fn Pasts.selected(self, conditions: [Condition], row: Size) -> (Bool, Bool) {
+  (
+    meets(conditions, @real[row], @real) == true,
+    meets(conditions, @imagined[row], @imagined) == true,
+  )
+}
+
+fn Pasts.of_condition(self, condition: Condition, row: Size) -> List<Size> {
+  match condition {
+    :lines(_, _) | :lines_outside(_, _) => []
+    :above(column, _) | :equals(column, _) | :listed(column, _) | :unlisted(column, _) =>
+      @carriers[row][column]
+    :either_low(column, other) | :quotient_below_two(column, other) | :matches(column, other) =>
+      @carriers[row][column] + @carriers[row][other]
+    :above_average(column) => @carriers[row][column] + @of_sum(column, [])
+    :opposite(inner) => @of_condition(inner, row)
+  }
+}
+
+// If just one past selects the row, that's due to the conditions that are false in the other.
+fn Pasts.of_selection(self, conditions: [Condition], row: Size) -> List<Size> {
+  (in_real, in_imagined) = @selected(conditions, row)
+  if in_real == in_imagined { return [] }
+  other = if in_real { @imagined } else { @real }
+  conditions
+    .filter(condition => condition.holds(other[row], other) == false)
+    .flat_map(condition => @of_condition(condition, row))
+}
+
+fn Pasts.of_sum(self, column: Size, conditions: [Condition]) -> List<Size> {
+  var found = List<Size>()
+  if sum_of(column, conditions, @real) == sum_of(column, conditions, @imagined) { return found }
+  for row, cells in @real {
+    if term(column, conditions, cells, @real)
+        != term(column, conditions, @imagined[row], @imagined) {
+      found.append(@of_selection(conditions, row))
+      if @selected(conditions, row).1 { found.extend(@carriers[row][column]) }
+    }
+  }
+
+  found
+}
+
+fn Pasts.of_value(self, value: Value, row: Size) -> List<Size> {
+  match value {
+    :fixed(_) | :word(_) => []
+    :raised(column, _) | :halved(column) | :capped(column, _) | :text_of(column) =>
+      @carriers[row][column]
+    :gap(column, other) | :product(column, other) | :quotient(column, other) =>
+      @carriers[row][column] + @carriers[row][other]
+    :quarter_of_sum(column, conditions) => @of_sum(column, conditions)
+  }
+}
+
+// Runs a later update in both pasts. Returns none if it can't run.
+pub fn Pasts.after(self, number: Size, update: Update, places: Places) -> Pasts? {
+  var next = Pasts {
+    real: try update.applied_to(@real, places),
+    imagined: try update.applied_to(@imagined, places),
+    carriers: @carriers,
+  }
+
+  for row in 0..@real.size {
+    (in_real, in_imagined) = @selected(update.conditions, row)
+    if not in_real and not in_imagined { continue }
+    for (column, value) in update.sets {
+      var found = List<Size>()
+      if next.real[row][column] != next.imagined[row][column] {
+        found.push(number)
+        found.append(@of_selection(update.conditions, row))
+        found.append(if in_imagined { @of_value(value, row) } else { @carriers[row][column] })
+      }
+
+      next.carriers[row][column] = Set.of(found).keys().sorted()
+    }
+  }
+
+  next
+}
+
 // ## Random histories
 // There are few amounts and texts, so that ties, zeros and changes that cancel out are common.
 

@@ -4,7 +4,14 @@ import ./opening
 import ./parser
 
 // A difference as it's shown, so that the model needn't number texts as the engine does.
-data ShownCell { row: Size, label: Text, column: Size, real: Text, imagined: Text }
+data ShownCell {
+  row: Size,
+  label: Text,
+  column: Size,
+  real: Text,
+  imagined: Text,
+  carriers: List<Size>,
+}
 
 type Outcome = differences(List<ShownCell>) | impossible_at(Size)
 
@@ -26,14 +33,21 @@ fn random_trial(edit rng: Rng, height: Size) -> Trial {
   Trial { places, rows, updates, number, replacement }
 }
 
+fn really(update: Update, rows: Table, places: Places) -> Table {
+  update.applied_to(rows, places) else panic("the real past has only updates that ran")
+}
+
 fn Trial.by_model(self) -> Outcome {
-  var real = copy @rows, imagined = copy @rows
-  for index, update in @updates {
-    other = if index + 1 == @number { @replacement } else { update }
-    imagined = other.applied_to(imagined, @places) else return :impossible_at(index + 1)
-    real = update.applied_to(real, @places) else panic("the real past has only updates that ran")
+  var rows = copy @rows
+  for update in @updates[..@number - 1] { rows = really(update, rows, @places) }
+
+  changed = @replacement.applied_to(rows, @places) else return :impossible_at(@number)
+  var pasts = model.Pasts(@number, really(@updates[@number - 1], rows, @places), changed)
+  for number in @number + 1..=@updates.size {
+    pasts = pasts.after(number, @updates[number - 1], @places) else return :impossible_at(number)
   }
 
+  (real, imagined) = (pasts.real, pasts.imagined)
   var found = List<ShownCell>()
   for row, cells in real {
     for column, cell in cells {
@@ -44,6 +58,7 @@ fn Trial.by_model(self) -> Outcome {
         column,
         real: model.cell_text(@places, column, cell),
         imagined: model.cell_text(@places, column, imagined[row][column]),
+        carriers: pasts.carriers[row][column],
       })
     }
   }
@@ -82,10 +97,11 @@ fn Trial.by_engine(self, interval: history.Interval) -> Outcome {
     column: cell.column,
     real: past.schema.cell_text(cell.column, cell.real),
     imagined: past.schema.cell_text(cell.column, cell.imagined),
+    carriers: cell.carriers,
   }))
 }
 
-test "the differences are those of a full replay" (seed: u64) {
+test "the differences and their carriers are those of a full replay" (seed: u64) {
   var rng = random.new(seed)
   for height in [1, 3, 6, 6, 6, 6, 6, 70] {
     trial = random_trial(edit rng, height)
@@ -108,4 +124,8 @@ test "fixed trials agree too, and have every kind of outcome" {
   expect outcomes.count(outcome => {
     outcome is :differences(cells) and cells.any(cell => cell.column >= model.label_column)
   }) > 300
+
+  expect outcomes.count(outcome => {
+    outcome is :differences(cells) and cells.any(cell => cell.carriers.size >= 4)
+  }) > 100
 }
