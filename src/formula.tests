@@ -31,3 +31,9 @@ test "a fault counts unless the other side settles the condition" {
   expect value_of(:binary(:both, whole(1), broken)) == :fault(:division_by_zero)
   expect value_of(:binary(:times, whole(0), broken)) == :fault(:division_by_zero)
 }
+
+test "a step that overflows is a fault, in arithmetic or in a comparison" {
+  huge = Formula.binary(:times, whole(Int.max_value()), whole(Int.max_value()))
+  expect value_of(:binary(:times, huge, whole(4))) == :fault(:too_large)
+  expect value_of(:binary(:less, huge, :cell(1, 100))) == :fault(:too_large)
+}

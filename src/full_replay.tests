@@ -10,3 +10,8 @@ test "an answer that misses a cell, or is a cent out, isn't confirmed" {
   cells[1].imagined += 1
   expect not confirms(past, question, cells)
 }
+
+test "no answer is confirmed for a past that couldn't have run" {
+  past = history_of(["set days = 1", "set total = rate / days", "set total = 0, days = 1"])
+  expect not confirms(past, Question { number: 1, replacement: Statement {} }, [])
+}

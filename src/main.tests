@@ -85,6 +85,14 @@ test "a comment can't swallow a statement" with scenarios {
   })
 }
 
+test "a CSV that's refused creates no budget" with scenarios {
+  with_film(() => {
+    scenarios.write_file("twice.csv", "line,rate\n1,5\n1,6")
+    expect run_command("init new twice.csv") == failure(1, "two lines are numbered 1")
+    expect run_command("show new") == failure(3, "there's no budget in that folder")
+  })
+}
+
 test "a folder must have a budget, except for init" with scenarios {
   with_film(() => {
     expect run_command(`apply . "set rate = 1"`) == failure(3, "there's no budget in that folder")
@@ -163,6 +171,26 @@ test "a question that has no answer says why" with scenarios {
       == failure(1, "there's no statement 7, as the log has 6")
     expect run_command("what-if film 1 --was x") == failure(1, "expected set, at character 1: x")
     expect run_command("what-if film 1").exit_code == 2
+  })
+}
+
+test "a changed past that overflows has no answer, even if the cell is overwritten" with scenarios {
+  with_film(() => {
+    _ = output_of(`apply film "set total = rate * rate * rate" "set total = 0"`)
+    expect run_command(`what-if film 1 --was "set rate = 1000000 where line = 10"`)
+      == failure(1, "in that past, statement 6 couldn't have run: a number is too large on line 10")
+  })
+}
+
+test "a budget with no text has no labels, and scattered lines are listed apart" with scenarios {
+  with_film(() => {
+    scenarios.write_file("bare.csv", "line,rate\n1,5\n2,5\n3,5\n4,5")
+    _ = output_of("init bare bare.csv")
+    _ = output_of(`apply bare "set rate = 4 where line <> 3"`)
+    answer = output_of("what-if bare 1 --dropped --explain")
+    expect answer.contains("line  label  column  real  what if  change  carried by\n")
+    expect answer.contains("   4         rate    4.00     5.00   +1.00  1\n")
+    expect answer.contains("1  changed  rate 1-2, 4\n")
   })
 }
 

@@ -1,5 +1,7 @@
+import random
 import system { FakeDisk }
 import ./filter
+import ./model
 
 with Fs, Disk, FileInfo, FileControl = FakeDisk.new()
 
@@ -29,6 +31,41 @@ test "every past state can be read back" {
 
   store = open("film")
   expect store.history.schema.cell_text(1, store.sheet_after(4).columns[1][1]) == "new"
+  expect Log.line never called
+}
+
+// Each batch opens the budget again. One that's refused may have numbered new texts, and saved a
+// checkpoint that's past the head.
+test "drawn batches, some of them refused, read back as the model has them" (seed: u64) {
+  var rng = random.new(seed)
+  places = model.random_places(edit rng)
+  var states: List<model.Table> = [model.random_table(edit rng, 4, places)]
+  create("film", opening.read(model.csv_of(states[0], places)), 1 + rng.below(4))
+  for _ in 0..8 {
+    updates = List.filled_by(1 + rng.below(3), _ => model.random_update(edit rng, 4))
+    var sources = updates.map(update => update.source()), extended = copy states
+    if rng.below(3) == 0 { sources.push("set item = 'Never', rate = 1 / 0") }
+    for update in updates {
+      extended.push(update.applied_to(extended[extended.size - 1], places) else break)
+    }
+
+    if extended.size == states.size + sources.size {
+      record("film", sources)
+      states = extended
+    } else {
+      expect record("film", sources) fails filter.RowFault { .. }
+    }
+  }
+
+  store = open("film")
+  expect store.history.entries.size == states.size - 1
+  for number, rows in states {
+    for column, cells in store.sheet_after(number).columns {
+      expect cells.map(cell => store.history.schema.cell_text(column, cell))
+        == rows.map(row => model.cell_text(places, column, row[column]))
+    }
+  }
+
   expect Log.line never called
 }
 
@@ -63,6 +100,27 @@ test "damage to any byte is reported, and gives no wrong figure" {
       else => expect rates_after(5) == [200_00, 602_00] and Log.line.calls.size == at + 1
     }
   }
+}
+
+test "missing checkpoints are bypassed, and repair makes the same files again" {
+  create_film()
+  names: List<Text> = ["checkpoint-2", "checkpoint-4"]
+  saved = names.map(name => io.read("film/{name}"))
+  lost = each(names[..1], names[1..], names[..])
+  for name in lost { io.remove("film/{name}") }
+
+  expect rates_after(3) == [202_00, 402_00] and rates_after(5) == [200_00, 602_00]
+  expect open("film").repair() == lost.size
+  expect names.map(name => io.read("film/{name}")) == saved
+}
+
+test "a budget whose log is lost takes no more updates" {
+  create_film()
+  head = io.read("film/head")
+  io.remove("film/log")
+  expect open("film") fails io.Error { reason: :missing, .. }
+  expect record("film", ["set rate = 8"]) fails :damaged_log
+  expect io.read("film/head") == head
 }
 
 test "another history's checkpoint isn't used" {
