@@ -16,6 +16,12 @@ pub spec fn Filter.admits(self, sheet: Sheet, row: Int, totals: [i128]) -> Bool 
   every condition in @conditions { not condition.meaning(sheet, row, totals).is_false() }
 }
 
+// A condition has a fault on this row, and no other rules the row out.
+pub spec fn Filter.fails_on(self, sheet: Sheet, row: Int, totals: [i128]) -> Bool {
+  @admits(sheet, row, totals)
+    and any condition in @conditions { condition.meaning(sheet, row, totals) is :fault(_) }
+}
+
 // The selection has the filter's answer for this row, and each condition's.
 pub spec fn Selection.records(
   self,
@@ -33,6 +39,10 @@ pub spec fn Selection.records(
 
 pub fn Filter.columns(self) -> List<Size> { @conditions.flat_map(condition => condition.columns()) }
 
+spec fn lists(faults: [RowFault], row: Int) -> Bool {
+  any fault in faults { fault.row == row }
+}
+
 // Returns the rows in `among` on which the condition is false, and lists those where it has a
 // fault.
 fn rows_failing(
@@ -46,6 +56,12 @@ fn rows_failing(
     result.has(row) == (among.has(row) and condition.meaning(sheet, row, totals).is_false())
   }
 
+  claim every row: Int {
+    lists(faults, row)
+      == (lists(old faults, row)
+        or (among.has(row) and condition.meaning(sheet, row, totals) is :fault(_)))
+  }
+
   var failing = BitSet.new()
   rows = among.list()
   for done, row in rows {
@@ -53,6 +69,13 @@ fn rows_failing(
       failing.has(other)
         == ((any tested in rows[..done] { tested == other })
           and condition.meaning(sheet, other, totals).is_false())
+    }
+
+    invariant every other: Int {
+      lists(faults, other)
+        == (lists(old faults, other)
+          or ((any tested in rows[..done] { tested == other })
+            and condition.meaning(sheet, other, totals) is :fault(_)))
     }
 
     value = condition.value(sheet, row, totals)
@@ -67,9 +90,15 @@ fn rows_failing(
 pub fn Filter.select(self, sheet: Sheet, among: BitSet, totals: [i128]) -> Selection {
   claim if succeeds {
     every row: Int {
-      if among.has(row) { result.records(self, sheet, row, totals) }
+      if among.has(row) {
+        result.records(self, sheet, row, totals) and not @fails_on(sheet, row, totals)
+      } else {
+        not result.rows.has(row)
+      }
     }
   }
+
+  claim if fails RowFault(fault) { among.has(fault.row) and @fails_on(sheet, fault.row, totals) }
 
   var rows = copy among, ruled_out = List<BitSet>(), faults = List<RowFault>()
   for done, condition in @conditions {
@@ -80,6 +109,12 @@ pub fn Filter.select(self, sheet: Sheet, among: BitSet, totals: [i128]) -> Selec
         == (among.has(row) and every index in 0..done {
           not @conditions[index].meaning(sheet, row, totals).is_false()
         })
+    }
+
+    invariant every row: Int {
+      lists(faults, row)
+        == (among.has(row)
+          and any index in 0..done { @conditions[index].meaning(sheet, row, totals) is :fault(_) })
     }
 
     failing = rows_failing(condition, sheet, among, totals, edit faults)

@@ -3,6 +3,7 @@
 import ./parser
 import ./region { Region }
 import ./schema { Schema }
+import ./semantics
 import ./sheet { Sheet }
 import ./statement { Statement, Survey }
 
@@ -18,6 +19,38 @@ pub spec fn Entry.wrote(self, column: Size, row: Int) -> Bool {
   @statement.sets(column) and @survey.selection.rows.has(row)
 }
 
+// The statement can run on this sheet, and its survey is what it finds there.
+pub spec fn Entry.is_true_of(self, sheet: Sheet) -> Bool {
+  semantics.can_run(@statement, sheet)
+    and semantics.is_outcome(@survey, @statement, sheet)
+    and @survey.is_of(@statement, sheet)
+}
+
+// The real budget after statement `number`, by a full replay from the opening budget.
+pub spec fn History.real_after(self, number: Int) -> Sheet {
+  claim result.has_shape_of(@opening)
+
+  if not (1 <= number <= @entries.size) { return @opening }
+  semantics.sheet_after(@entries[number - 1].statement, @real_after(number - 1))
+}
+
+// Each logged survey is what its statement finds in a full replay.
+pub spec fn History.is_faithful(self) -> Bool {
+  every index, entry in @entries { entry.is_true_of(@real_after(index)) }
+}
+
+proof fn earlier_budgets_stand(shorter: History, longer: History, number: Int) {
+  require longer.opening == shorter.opening,
+    0 <= number <= shorter.entries.size <= longer.entries.size
+  require every index in 0..number {
+    identical(longer.entries[index].statement, shorter.entries[index].statement)
+  }
+
+  claim longer.real_after(number) == shorter.real_after(number)
+
+  if number > 0 { earlier_budgets_stand(shorter, longer, number - 1) }
+}
+
 // Returns the cells that it really set.
 pub fn Entry.targets(self) -> Region { @statement.targets(@survey.selection.rows) }
 
@@ -28,14 +61,29 @@ pub fn History.checkpoint_for(self, number: Size) -> Size { number - number % @i
 
 // Runs a new statement on `today`, the latest sheet, and adds it to the history.
 pub fn History.add(edit self, source: Str, edit today: Sheet) {
+  claim if succeeds
+      and (old self).is_faithful()
+      and old today == (old self).real_after(old @entries.size) {
+    @is_faithful() and today == @real_after(@entries.size)
+  }
+
   parsed = parser.parse(source, edit @schema)
   survey = parsed.run(edit today)
   @entries.push(Entry { source, statement: parsed, survey })
+  prove every number in 0..@entries.size {
+    @real_after(number) == (old self).real_after(number)
+  } by {
+    earlier_budgets_stand(old self, self, number)
+  }
 }
 
 // Takes the sheet after statement `from` to the one after statement `to`, running each in full.
 pub fn History.roll_forward(self, edit sheet: Sheet, from: Size, to: Size) {
-  for entry in @entries[from..to] {
+  claim if old sheet == @real_after(from) { sheet == @real_after(to) }
+
+  for done, entry in @entries[from..to] {
+    invariant if old sheet == @real_after(from) { sheet == @real_after(from + done) }
+
     _ = entry.statement.run(edit sheet) catch _ {
       panic("a logged statement ran on this sheet before")
     }

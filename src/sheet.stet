@@ -10,11 +10,22 @@ pub spec fn Sheet.cell(self, column: Int, row: Int) -> Int { @columns.get(column
 
 pub spec fn Sheet.row_count(self) -> Int { @columns.first()?.size else 0 }
 
+pub spec fn Sheet.has_shape_of(self, other: Sheet) -> Bool {
+  @columns.size == other.columns.size
+    and @row_count() == other.row_count()
+    and every column, cells in @columns { cells.size == other.columns[column].size }
+}
+
+pub spec fn Sheet.has_cell(self, column: Int, row: Int) -> Bool {
+  0 <= column < @columns.size and 0 <= row < @columns[column].size
+}
+
 pub fn Sheet.height(self) -> Size { @columns[0].size }
 
 pub fn Sheet.all_rows(self) -> BitSet { BitSet.new().complement(@height()) }
 
 pub fn Sheet.set(edit self, column: Size, row: Size, units: Int) {
+  claim @has_shape_of(old self)
   claim every other_column: Size, other_row: Size {
     @cell(other_column, other_row)
       == if (other_column, other_row) == (column, row) {

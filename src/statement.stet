@@ -8,6 +8,7 @@ import ./filter { Filter, RowFault, Selection }
 import ./formula { Formula }
 import ./fraction { Scale }
 import ./region { Region }
+import ./semantics
 import ./sheet { Sheet }
 
 // The total of one column over the rows that a filter selects. That filter reads no sums.
@@ -53,6 +54,13 @@ pub spec fn Survey.is_of(self, statement: Statement, sheet: Sheet) -> Bool {
 
 fn Sum.add_up(self, sheet: Sheet) -> (Selection, i128) {
   claim if succeeds { @finds(sheet, result.0, result.1) }
+  claim if succeeds {
+    every row in 0..sheet.row_count() { not @filter.fails_on(sheet, row, []) }
+  }
+
+  claim if fails RowFault(fault) {
+    fault.row < sheet.row_count() and @filter.fails_on(sheet, fault.row, [])
+  }
 
   selection = @filter.select(sheet, sheet.all_rows(), [])
   var total: i128 = 0
@@ -62,7 +70,11 @@ fn Sum.add_up(self, sheet: Sheet) -> (Selection, i128) {
 }
 
 pub fn Statement.survey(self, sheet: Sheet) -> Survey {
-  claim if succeeds { result.is_of(self, sheet) }
+  claim if succeeds {
+    result.is_of(self, sheet) and semantics.is_outcome(result, self, sheet)
+  }
+
+  claim if fails RowFault(fault) { semantics.fails_on(self, sheet, fault.row) }
 
   var summed = List<Selection>(), totals = List<i128>()
   for index, sum in @sums {
@@ -120,6 +132,8 @@ pub spec fn Statement.gives(
 
 fn Assignment.units(self, sheet: Sheet, row: Size, totals: [i128]) -> Int {
   claim if succeeds { @gives(sheet, row, totals, result) }
+  claim fails == (semantics.units_of(self, sheet, row, totals) is none)
+  claim if fails RowFault(fault) { fault.row == row }
 
   match @formula.value(sheet, row, totals) {
     :number(number) => number.rounded(@scale) else fail RowFault { row, fault: :too_large }
@@ -148,8 +162,25 @@ fn Assignment.writes(self, sheet: Sheet, cells: Region, totals: [i128]) -> List<
     }
   }
 
+  claim if fails RowFault(fault) {
+    cells.has(@column, fault.row) and semantics.units_of(self, sheet, fault.row, totals) is none
+  }
+
   rows = cells.rows_in([@column]).list()
   rows.map(row => Write { column: @column, row, units: @units(sheet, row, totals) })
+}
+
+// It has no value to store in one of these cells, on this row.
+pub spec fn Statement.cannot_write(
+  self,
+  sheet: Sheet,
+  cells: Region,
+  row: Int,
+  totals: [i128],
+) -> Bool {
+  any assignment in @assignments {
+    cells.has(assignment.column, row) and semantics.units_of(assignment, sheet, row, totals) is none
+  }
 }
 
 fn Statement.writes(self, sheet: Sheet, cells: Region, totals: [i128]) -> List<Write> {
@@ -166,6 +197,8 @@ fn Statement.writes(self, sheet: Sheet, cells: Region, totals: [i128]) -> List<W
     }
   }
 
+  claim if fails RowFault(fault) { @cannot_write(sheet, cells, fault.row, totals) }
+
   var writes = List<Write>()
   for index, assignment in @assignments {
     invariant every done in @assignments[..index], row: Int {
@@ -180,7 +213,13 @@ fn Statement.writes(self, sheet: Sheet, cells: Region, totals: [i128]) -> List<W
 
 // Sets these cells, which are some or all of its targets.
 pub fn Statement.write(self, edit sheet: Sheet, cells: Region, totals: [i128]) {
+  claim sheet.has_shape_of(old sheet)
   claim if fails { sheet == old sheet }
+  claim if fails RowFault(fault) { @cannot_write(old sheet, cells, fault.row, totals) }
+  claim if succeeds {
+    every row: Size { not @cannot_write(old sheet, cells, row, totals) }
+  }
+
   claim if succeeds {
     every column: Size, row: Size {
       if @sets(column) and cells.has(column, row) {
@@ -193,6 +232,7 @@ pub fn Statement.write(self, edit sheet: Sheet, cells: Region, totals: [i128]) {
 
   writes = @writes(sheet, cells, totals)
   for index, write in writes {
+    invariant sheet.has_shape_of(old sheet)
     invariant every column: Size, row: Size {
       if covers(writes[..index], column, row) {
         @gives(old sheet, column, row, totals, sheet.cell(column, row))
@@ -219,11 +259,24 @@ pub spec fn Statement.leads(self, before: Sheet, survey: Survey, after: Sheet) -
 // Runs it on the whole sheet.
 pub fn Statement.run(self, edit sheet: Sheet) -> Survey {
   claim if succeeds { @leads(old sheet, result, sheet) }
+  claim if succeeds { sheet == semantics.sheet_after(self, old sheet) }
+  claim if succeeds { semantics.is_outcome(result, self, old sheet) }
+
+  // It's refused exactly when it has a fault, and the refusal names a row that has one.
+  claim succeeds == semantics.can_run(self, old sheet)
+  claim if fails RowFault(fault) { semantics.fails_on(self, old sheet, fault.row) }
 
   // An update that fails on one line changes no line.
   claim if fails { sheet == old sheet }
 
   survey = @survey(sheet)
-  @write(edit sheet, @targets(survey.selection.rows), survey.totals)
+  cells = @targets(survey.selection.rows)
+  @write(edit sheet, cells, survey.totals)
+  prove every row in 0..(old sheet).row_count() {
+    not semantics.fails_on(self, old sheet, row)
+  } by {
+    prove not @cannot_write(old sheet, cells, row, survey.totals)
+  }
+
   survey
 }

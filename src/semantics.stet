@@ -1,0 +1,90 @@
+// What a statement means: the sheet that it leaves, and the rows on which it can't run. Nothing
+// here is ever run. It's what the claims about running, tracing and replaying are measured against.
+import ./sheet { Sheet }
+import ./statement { Assignment, Statement, Sum, Survey }
+
+pub spec fn total_of(sum: Sum, sheet: Sheet) -> Int {
+  claim i128.min_value() <= result <= i128.max_value()
+
+  proof sum_bounds(
+    range_list(0, sheet.row_count()),
+    row => sum.share(sheet, row),
+    Int.min_value(),
+    Int.max_value(),
+  )
+
+  range_list(0, sheet.row_count()).sum(row => sum.share(sheet, row))
+}
+
+pub spec fn totals_of(update: Statement, sheet: Sheet) -> [i128] {
+  opaque
+
+  claim result.size == update.sums.size
+  claim every index, sum in update.sums { result[index] == total_of(sum, sheet) }
+
+  update.sums.map(sum => i128(total_of(sum, sheet)))
+}
+
+pub spec fn selects(update: Statement, sheet: Sheet, row: Int) -> Bool {
+  0 <= row < sheet.row_count() and update.filter.admits(sheet, row, totals_of(update, sheet))
+}
+
+// The units that it would store on this row, or none if there's a fault or they don't fit.
+pub spec fn units_of(assignment: Assignment, sheet: Sheet, row: Int, totals: [i128]) -> Int? {
+  :number(number) = assignment.formula.meaning(sheet, row, totals) else return none
+  number.rounded(assignment.scale)
+}
+
+pub spec fn cell_after(update: Statement, sheet: Sheet, column: Int, row: Int) -> Int {
+  claim Int.min_value() <= result <= Int.max_value()
+
+  if sheet.has_cell(column, row)
+      and selects(update, sheet, row)
+      and update.assignments.first_where(each => each.column == column) is some(assignment)
+      and units_of(assignment, sheet, row, totals_of(update, sheet)) is some(units) {
+    units
+  } else {
+    sheet.cell(column, row)
+  }
+}
+
+pub spec fn sheet_after(update: Statement, sheet: Sheet) -> Sheet {
+  opaque
+
+  claim result.has_shape_of(sheet)
+  claim every column: Size, row: Size {
+    result.cell(column, row) == cell_after(update, sheet, column, row)
+  }
+
+  Sheet {
+    columns: range_list(0, sheet.columns.size).map(column => {
+      range_list(0, sheet.columns[column].size).map(row => cell_after(update, sheet, column, row))
+    }),
+  }
+}
+
+// A sum's filter, the statement's own or a value that it would store has a fault on this row.
+pub spec fn fails_on(update: Statement, sheet: Sheet, row: Int) -> Bool {
+  0 <= row < sheet.row_count()
+    and ((any sum in update.sums { sum.filter.fails_on(sheet, row, []) })
+      or update.filter.fails_on(sheet, row, totals_of(update, sheet))
+      or (selects(update, sheet, row) and any assignment in update.assignments {
+        units_of(assignment, sheet, row, totals_of(update, sheet)) is none
+      }))
+}
+
+pub spec fn can_run(update: Statement, sheet: Sheet) -> Bool {
+  every row in 0..sheet.row_count() { not fails_on(update, sheet, row) }
+}
+
+// No filter of the statement has a fault, and the survey has its totals and its selected rows.
+pub spec fn is_outcome(survey: Survey, update: Statement, sheet: Sheet) -> Bool {
+  survey.totals == totals_of(update, sheet)
+    and (every row: Int {
+      survey.selection.rows.has(row) == selects(update, sheet, row)
+    })
+    and every row in 0..sheet.row_count() {
+      not update.filter.fails_on(sheet, row, totals_of(update, sheet))
+        and every sum in update.sums { not sum.filter.fails_on(sheet, row, []) }
+    }
+}
