@@ -9,8 +9,9 @@ import ./filter { Filter, Selection }
 import ./formula { Formula }
 import ./history { Entry }
 import ./region { Region }
-import ./sheet { Pasts }
-import ./statement { Assignment, Sum, Survey }
+import ./semantics
+import ./sheet { Pasts, Sheet }
+import ./statement { Assignment, Statement, Sum, Survey }
 
 // `retested` has the rows that its filter could treat differently, and `terms` has those and the
 // other rows that could add a different amount.
@@ -20,12 +21,54 @@ pub data SumImpact { retested: BitSet, terms: BitSet }
 // differently, and `cells` has the cells that it could set differently, or in only one past.
 pub data Impact { sums: List<SumImpact>, retested: BitSet, cells: Region }
 
+// Outside the rows that it names, the sum is worked out the same way in both pasts.
+pub spec fn SumImpact.covers(self, sum: Sum, before: Pasts) -> Bool {
+  every row in 0..before.real.row_count() {
+    (@retested.has(row) or semantics.tests_alike(sum.filter, before, row, [], []))
+      and (@terms.has(row) or sum.share(before.real, row) == sum.share(before.imagined, row))
+  }
+}
+
+// Outside the rows and cells that it names, the statement does the same in both pasts.
+pub spec fn Impact.covers(self, update: Statement, before: Pasts) -> Bool {
+  @sums.size == update.sums.size
+    and (every index, sum in update.sums { @sums[index].covers(sum, before) })
+    and every row in 0..before.real.row_count() {
+      (@retested.has(row) or semantics.selects_alike(update, before, row))
+        and every assignment in update.assignments {
+          @cells.has(assignment.column, row)
+            or semantics.sets_alike(update, assignment, before, row)
+        }
+    }
+}
+
+pub spec fn SumImpact.is_within(self, row_count: Int) -> Bool {
+  every row: Int {
+    (if @retested.has(row) { @terms.has(row) }) and if @terms.has(row) { 0 <= row < row_count }
+  }
+}
+
+// It names only rows that are on the sheet.
+pub spec fn Impact.is_within(self, row_count: Int) -> Bool {
+  @cells.is_within(row_count)
+    and (every row: Int {
+      if @retested.has(row) { 0 <= row < row_count }
+    })
+    and every sum in @sums { sum.is_within(row_count) }
+}
+
 // Proofs can follow `first_from`, but not a BitSet's own `is_empty`.
 fn SumImpact.is_empty(self) -> Bool { @terms.first_from(0) is none }
 
 pub fn Impact.is_empty(self) -> Bool {
   claim if result {
     every column: Size, row: Int { not @cells.has(column, row) }
+  }
+
+  claim if result {
+    every row: Int {
+      not @retested.has(row) and every sum in @sums { not sum.terms.has(row) }
+    }
   }
 
   @cells.is_empty() and @retested.is_empty() and @sums.all(sum => sum.is_empty())
@@ -60,6 +103,12 @@ spec fn is_settled(
 // What a statement's formulas could read differently.
 data Exposure { reach: read Region, sums: [SumImpact], all_rows: read BitSet }
 
+spec fn Exposure.is_on_sheet(self) -> Bool {
+  every column: Size, row: Int {
+    if @reach.has(column, row) { @all_rows.has(row) }
+  }
+}
+
 // Returns the rows on which the formula could have a different value.
 fn Exposure.exposed_rows(self, formula: Formula) -> BitSet {
   claim every row: Int {
@@ -67,6 +116,8 @@ fn Exposure.exposed_rows(self, formula: Formula) -> BitSet {
       result.has(row) == not is_sheltered(formula, row, @reach, @sums)
     }
   }
+
+  claim if @is_on_sheet() { @all_rows.has_all(result) }
 
   if formula.sums().any(index => not @sums[index].is_empty()) { return @all_rows }
   @reach.rows_in(formula.columns())
@@ -80,6 +131,8 @@ fn Exposure.rows_to_retest(self, filter: Filter, selection: Selection) -> BitSet
     }
   }
 
+  claim if @is_on_sheet() { @all_rows.has_all(result) }
+
   var touched = BitSet.new(), still_out = BitSet.new()
   for index, condition in filter.conditions {
     invariant every row: Int {
@@ -90,6 +143,7 @@ fn Exposure.rows_to_retest(self, filter: Filter, selection: Selection) -> BitSet
       }
     }
 
+    invariant if @is_on_sheet() { @all_rows.has_all(touched) }
     invariant index <= selection.ruled_out.size
     invariant every row: Int {
       if @all_rows.has(row) {
@@ -124,11 +178,25 @@ spec fn is_steady_term(sum: Sum, selection: Selection, row: Int, reach: Region) 
     and not (selection.rows.has(row) and reach.has(sum.column, row))
 }
 
+pub spec fn spans(all_rows: BitSet, row_count: Int) -> Bool {
+  every row: Int { all_rows.has(row) == (0 <= row < row_count) }
+}
+
 fn on_sum(sum: Sum, selection: Selection, reach: Region, all_rows: BitSet) -> SumImpact {
   claim every row: Int {
     if all_rows.has(row) and not result.terms.has(row) {
       is_steady_term(sum, selection, row, reach)
     }
+  }
+
+  claim every row: Int {
+    if all_rows.has(row) and not result.retested.has(row) {
+      is_settled(sum.filter, selection, row, reach, [])
+    }
+  }
+
+  claim every row_count: Size {
+    if spans(all_rows, row_count) and reach.is_within(row_count) { result.is_within(row_count) }
   }
 
   retested = Exposure { reach, sums: [], all_rows }.rows_to_retest(sum.filter, selection)
@@ -148,7 +216,7 @@ spec fn is_steady_cell(
     and (not entry.survey.selection.rows.has(row) or is_sheltered(formula, row, reach, sums))
 }
 
-// It leaves out only terms and cells that are steady.
+// It leaves out only tests that are settled, and terms and cells that are steady.
 spec fn Impact.covers_row(self, entry: Entry, reach: Region, row: Int) -> Bool {
   @sums.size == entry.statement.sums.size
     and (every index, sum in entry.statement.sums {
@@ -156,6 +224,13 @@ spec fn Impact.covers_row(self, entry: Entry, reach: Region, row: Int) -> Bool {
         or (index < entry.survey.summed.size
           and is_steady_term(sum, entry.survey.summed[index], row, reach))
     })
+    and (every index, sum in entry.statement.sums {
+      @sums[index].retested.has(row)
+        or (index < entry.survey.summed.size
+          and is_settled(sum.filter, entry.survey.summed[index], row, reach, []))
+    })
+    and (@retested.has(row)
+      or is_settled(entry.statement.filter, entry.survey.selection, row, reach, @sums))
     and every assignment in entry.statement.assignments {
       @cells.has(assignment.column, row)
         or is_steady_cell(entry, assignment.formula, row, reach, @sums)
@@ -164,8 +239,13 @@ spec fn Impact.covers_row(self, entry: Entry, reach: Region, row: Int) -> Bool {
 
 // `reach` is the change's reach just before the statement.
 pub fn on_statement(entry: Entry, reach: Region, all_rows: BitSet) -> Impact {
+  claim result.sums.size == entry.statement.sums.size
   claim every row: Int {
     if all_rows.has(row) { result.covers_row(entry, reach, row) }
+  }
+
+  claim every row_count: Size {
+    if spans(all_rows, row_count) and reach.is_within(row_count) { result.is_within(row_count) }
   }
 
   sums = List.filled_by(entry.statement.sums.size, index => {
@@ -181,6 +261,10 @@ pub fn on_statement(entry: Entry, reach: Region, all_rows: BitSet) -> Impact {
       if all_rows.has(row) and not cells.has(done.column, row) {
         is_steady_cell(entry, done.formula, row, reach, sums)
       }
+    }
+
+    invariant every column: Size, row: Int {
+      if exposure.is_on_sheet() and cells.has(column, row) { all_rows.has(row) }
     }
 
     exposed = exposure.exposed_rows(assignment.formula)
@@ -205,13 +289,46 @@ pub fn advance(edit reach: Region, entry: Entry, found: Impact) {
   reach.add_all(found.cells)
 }
 
+// Neither version sets the cell, or both do, by the same formula with the same totals.
+pub spec fn is_set_alike(original: Entry, replacement: Entry, column: Size, row: Int) -> Bool {
+  original.wrote(column, row) == replacement.wrote(column, row)
+    and if original.wrote(column, row) {
+      any assignment in original.statement.assignments {
+        assignment.column == column and has_in_common(assignment, original, replacement)
+      }
+    }
+}
+
+spec fn has_in_common(assignment: Assignment, original: Entry, replacement: Entry) -> Bool {
+  replacement.statement.assignments.has(assignment) and every index: Size {
+    if assignment.formula.reads_sum(index) {
+      original.survey.totals.get(index) == replacement.survey.totals.get(index)
+    }
+  }
+}
+
+// The reach has only cells that one of the versions sets, and all that they don't set alike.
+pub spec fn starts_as(reach: Region, original: Entry, replacement: Entry) -> Bool {
+  every column: Size, row: Int {
+    if reach.has(column, row) {
+      original.wrote(column, row) or replacement.wrote(column, row)
+    } else {
+      is_set_alike(original, replacement, column, row)
+    }
+  }
+}
+
 // Returns the reach just after the changed statement: what either version sets, unless both set it
 // by the same formula.
 pub fn first_reach(original: Entry, replacement: Entry) -> Region {
+  claim starts_as(result, original, replacement)
+
   var reach = original.targets(), in_both = copy original.survey.selection.rows
   reach.add_all(replacement.targets())
   in_both.retain_all(replacement.survey.selection.rows)
   for assignment in original.statement.assignments {
+    invariant starts_as(reach, original, replacement)
+
     if is_kept(assignment, original, replacement) {
       reach.remove_all(Region.of([assignment.column], in_both))
     }
@@ -221,6 +338,8 @@ pub fn first_reach(original: Entry, replacement: Entry) -> Region {
 }
 
 fn is_kept(assignment: Assignment, original: Entry, replacement: Entry) -> Bool {
+  claim if result { has_in_common(assignment, original, replacement) }
+
   replacement.statement.assignments.has(assignment) and assignment.formula.sums().all(index => {
     original.survey.totals[index] == replacement.survey.totals[index]
   })
@@ -265,5 +384,81 @@ pub proof fn no_difference_escapes(
     } by {
       row_stays_inside(entry, imagined, reach, found, before, after, row)
     }
+  }
+}
+
+// The two versions of the changed statement leave the same, outside its first reach.
+pub proof fn first_reach_has_every_difference(
+  original: Entry,
+  replacement: Entry,
+  reach: Region,
+  before: Sheet,
+) {
+  require semantics.is_outcome(original.survey, original.statement, before)
+  require semantics.is_outcome(replacement.survey, replacement.statement, before)
+  require starts_as(reach, original, replacement)
+  claim Pasts {
+    real: semantics.sheet_after(original.statement, before),
+    imagined: semantics.sheet_after(replacement.statement, before),
+  }.differ_only_in(reach)
+
+  prove every row in 0..before.row_count(), column: Size {
+    if not reach.has(column, row) {
+      semantics.cell_after(original.statement, before, column, row)
+        == semantics.cell_after(replacement.statement, before, column, row)
+    }
+  } by {
+    common_cell_agrees(original, replacement, before, column, row)
+  }
+}
+
+// An impact that's empty belongs to a statement that the change can't affect, or make fail.
+pub proof fn empty_impact_is_no_effect(entry: Entry, found: Impact, before: Pasts) {
+  require entry.is_true_of(before.real), before.imagined.has_shape_of(before.real)
+  require found.covers(entry.statement, before), found.is_within(before.real.row_count())
+  claim if found.is_empty() { semantics.is_unaffected(entry.statement, before) }
+
+  if found.is_empty() {
+    prove every index, sum in entry.statement.sums {
+      semantics.total_of(sum, before.real) == semantics.total_of(sum, before.imagined)
+    } by {
+      prove found.sums[index].covers(sum, before)
+      sum_same(
+        range_list(0, before.real.row_count()),
+        row => sum.share(before.real, row),
+        row => sum.share(before.imagined, row),
+      )
+    }
+  }
+}
+
+// One step of the trace: the impact covers all that the statement does differently, and the reach
+// still has every difference afterward.
+pub proof fn trace_keeps_up(
+  entry: Entry,
+  reach: Region,
+  found: Impact,
+  next: Region,
+  before: Pasts,
+) {
+  require entry.is_true_of(before.real), before.differ_only_in(reach)
+  require found.sums.size == entry.statement.sums.size, found.is_within(before.real.row_count())
+  require every row in 0..before.real.row_count() { found.covers_row(entry, reach, row) }
+  require every column: Size, row: Int {
+    next.has(column, row) == reaches(reach, entry, found, column, row)
+  }
+
+  claim found.covers(entry.statement, before)
+  claim semantics.pasts_after(entry.statement, before).differ_only_in(next)
+
+  impact_covers(entry, reach, found, before)
+  prove every row in 0..before.real.row_count(), column: Size {
+    if not next.has(column, row) {
+      semantics.cell_after(entry.statement, before.real, column, row)
+        == semantics.cell_after(entry.statement, before.imagined, column, row)
+    }
+  } by {
+    prove entry.survey.selection.rows.has(row)
+      == semantics.selects(entry.statement, before.real, row)
   }
 }

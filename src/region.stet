@@ -19,6 +19,12 @@ pub fn Region.has(self, column: Size, row: Int) -> Bool {
   column < @columns.size and @columns[column].has(row)
 }
 
+pub spec fn Region.is_within(self, row_count: Int) -> Bool {
+  every column: Size, row: Int {
+    if @has(column, row) { 0 <= row < row_count }
+  }
+}
+
 pub fn Region.is_empty(self) -> Bool {
   claim if result {
     every column: Size, row: Int { not @has(column, row) }

@@ -1,6 +1,7 @@
 // What a statement means: the sheet that it leaves, and the rows on which it can't run. Nothing
 // here is ever run. It's what the claims about running, tracing and replaying are measured against.
-import ./sheet { Sheet }
+import ./filter { Filter }
+import ./sheet { Pasts, Sheet }
 import ./statement { Assignment, Statement, Sum, Survey }
 
 pub spec fn total_of(sum: Sum, sheet: Sheet) -> Int {
@@ -86,5 +87,53 @@ pub spec fn is_outcome(survey: Survey, update: Statement, sheet: Sheet) -> Bool 
     and every row in 0..sheet.row_count() {
       not update.filter.fails_on(sheet, row, totals_of(update, sheet))
         and every sum in update.sums { not sum.filter.fails_on(sheet, row, []) }
+    }
+}
+
+// ## The same statement in two pasts
+
+pub spec fn pasts_after(update: Statement, before: Pasts) -> Pasts {
+  Pasts { real: sheet_after(update, before.real), imagined: sheet_after(update, before.imagined) }
+}
+
+// The filter selects the row in both pasts, or rules it out in both, or fails on it in both.
+pub spec fn tests_alike(
+  filter: Filter,
+  before: Pasts,
+  row: Int,
+  real: [i128],
+  imagined: [i128],
+) -> Bool {
+  filter.admits(before.real, row, real) == filter.admits(before.imagined, row, imagined)
+    and filter.fails_on(before.real, row, real) == filter.fails_on(before.imagined, row, imagined)
+}
+
+pub spec fn selects_alike(update: Statement, before: Pasts, row: Int) -> Bool {
+  tests_alike(
+    update.filter,
+    before,
+    row,
+    totals_of(update, before.real),
+    totals_of(update, before.imagined),
+  )
+}
+
+// Both pasts leave this cell alone, or both store the same in it.
+pub spec fn sets_alike(update: Statement, assignment: Assignment, before: Pasts, row: Int) -> Bool {
+  selects_alike(update, before, row)
+    and if selects(update, before.real, row) {
+      units_of(assignment, before.real, row, totals_of(update, before.real))
+        == units_of(assignment, before.imagined, row, totals_of(update, before.imagined))
+    }
+}
+
+// It has the same totals in both pasts, selects the same rows and stores the same values in them.
+// It can also run in the changed past.
+pub spec fn is_unaffected(update: Statement, before: Pasts) -> Bool {
+  can_run(update, before.imagined)
+    and totals_of(update, before.real) == totals_of(update, before.imagined)
+    and every row in 0..before.real.row_count() {
+      selects_alike(update, before, row)
+        and every assignment in update.assignments { sets_alike(update, assignment, before, row) }
     }
 }

@@ -1,5 +1,6 @@
 // The budget's figures at one point in its history.
 import bitset { BitSet }
+import ./region { Region }
 
 // A cell holds a count of its column's smallest units, or the number that stands for a text.
 // Rows and columns are counted from 0, and column 0 has the line numbers.
@@ -22,7 +23,11 @@ pub spec fn Sheet.has_cell(self, column: Int, row: Int) -> Bool {
 
 pub fn Sheet.height(self) -> Size { @columns[0].size }
 
-pub fn Sheet.all_rows(self) -> BitSet { BitSet.new().complement(@height()) }
+pub fn Sheet.all_rows(self) -> BitSet {
+  claim every row: Int { result.has(row) == (0 <= row < @row_count()) }
+
+  BitSet.new().complement(@height())
+}
 
 pub fn Sheet.set(edit self, column: Size, row: Size, units: Int) {
   claim @has_shape_of(old self)
@@ -41,6 +46,14 @@ pub fn Sheet.set(edit self, column: Size, row: Size, units: Int) {
 // The real past and the changed one, at the same point in the log. During a replay, only the cells
 // that it needs are up to date.
 pub data Pasts { real: Sheet, imagined: Sheet }
+
+pub spec fn Pasts.differ_only_in(self, reach: Region) -> Bool {
+  @imagined.has_shape_of(@real)
+    and reach.is_within(@real.row_count())
+    and every row in 0..@real.row_count(), column: Size {
+      reach.has(column, row) or @real.cell(column, row) == @imagined.cell(column, row)
+    }
+}
 
 pub fn Pasts.differ_at(self, column: Size, row: Size) -> Bool {
   @real.columns[column][row] != @imagined.columns[column][row]
