@@ -1,5 +1,6 @@
 import ./parser
-import ./replay { Question }
+import ./question { Question }
+import ./replay
 import ./samples { history_of }
 
 // Lists the carriers of each difference, had the first line's rate been set to 600 and not 500 just

@@ -7,7 +7,8 @@ import ./full_replay
 import ./history { History, Interval }
 import ./opening
 import ./parser
-import ./replay { ImpossiblePast, Question }
+import ./question { Question }
+import ./replay { ImpossiblePast }
 import ./report { Format }
 import ./statement { Statement }
 import ./store

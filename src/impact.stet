@@ -57,6 +57,12 @@ pub spec fn Impact.is_within(self, row_count: Int) -> Bool {
     and every sum in @sums { sum.is_within(row_count) }
 }
 
+// The trace's verdict on a statement is right. With no impact, the change can't affect it at all.
+pub spec fn foresees(found: Impact?, update: Statement, before: Pasts) -> Bool {
+  some(effect) = found else return semantics.is_unaffected(update, before)
+  effect.covers(update, before) and effect.is_within(before.real.row_count())
+}
+
 // Proofs can follow `first_from`, but not a BitSet's own `is_empty`.
 fn SumImpact.is_empty(self) -> Bool { @terms.first_from(0) is none }
 

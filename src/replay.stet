@@ -3,13 +3,11 @@ import ./carriers { Carriers }
 import ./filter { RowFault }
 import ./history { Entry, History }
 import ./impact { Impact }
+import ./question { Question }
 import ./region { Region }
 import ./sheet { Pasts, Sheet }
 import ./slice { Step }
-import ./statement { Statement, Survey }
-
-// What if statement `number` had been `replacement`? One with no assignments drops the statement.
-pub data Question { number: Size, replacement: Statement }
+import ./statement { Survey }
 
 // A cell that would be different today. `label` is the cell that names its row, if there is one,
 // and `carriers` are the numbers of the statements that carried the difference, in order.
@@ -56,7 +54,7 @@ pub fn answer<E>(
   }
 
   first_reach = impact.first_reach(original, replacement)
-  traced = slice.trace_from(past, number, first_reach)
+  traced = slice.trace_from(past, question, first_reach)
   later = slice.downstream(past, traced, cells_to_report(past, traced.reach))
 
   // The replacement could fail on any cell that it changes, even one that's overwritten later.

@@ -2,6 +2,7 @@ import random { Rng }
 import ./model { Places, Table, Update }
 import ./opening
 import ./parser
+import ./statement { Statement }
 
 // A difference as it's shown, so that the model needn't number texts as the engine does.
 data ShownCell {

@@ -3,7 +3,9 @@
 import bitset { BitSet }
 import ./history { Entry, History }
 import ./impact { Impact }
+import ./question { Question }
 import ./region { Region }
+import ./semantics
 
 // The work for one statement. `cells` are those to work out, and `loads` are those to take
 // afterward from the statement's checkpoint, if it has one.
@@ -86,19 +88,92 @@ pub data Trace {
   reach: Region,
 }
 
-// `reach` is the change's reach just after the changed statement.
-pub fn trace_from(past: History, changed: Size, take reach: Region) -> Trace {
-  all_rows = past.opening.all_rows()
-  var impacts = Map<Size, Impact>(), reach_at_checkpoints = Map<Size, Region>()
-  for number in changed + 1..=past.entries.size {
-    entry = past.entries[number - 1]
-    found = impact.on_statement(entry, reach, all_rows)
-    impact.advance(edit reach, entry, found)
-    if not found.is_empty() { impacts[number] = found }
-    if past.checkpoint_for(number) == number { reach_at_checkpoints[number] = reach }
+// The verdict on statement `number` is right, and so is the reach that's kept for its checkpoint.
+spec fn Trace.is_right_about(self, past: History, question: Question, number: Size) -> Bool {
+  impact.foresees(
+    @impacts.get(number),
+    question.statement_at(past, number),
+    question.pasts_after(past, number - 1),
+  )
+    and if @reach_at_checkpoints.get(number) is some(reach) {
+      question.pasts_after(past, number).differ_only_in(reach)
+    }
+}
+
+// It agrees with a full replay of both pasts, as far as statement `last`.
+pub spec fn Trace.is_right_until(self, past: History, question: Question, last: Size) -> Bool {
+  @changed == question.number
+    and question.pasts_after(past, last).differ_only_in(@reach)
+    and every number in @changed + 1..=last { @is_right_about(past, question, number) }
+}
+
+// Moves the trace past statement `number`.
+fn Trace.follow(edit self, past: History, question: Question, number: Size, all_rows: BitSet) {
+  proved require impact.spans(all_rows, past.opening.row_count())
+  proved require @changed < number, not @impacts.has(number), not @reach_at_checkpoints.has(number)
+  claim @changed == old @changed
+  claim every other: Size {
+    other == number
+      or (identical(@impacts.get(other), (old @impacts).get(other))
+        and identical(@reach_at_checkpoints.get(other), (old @reach_at_checkpoints).get(other)))
   }
 
-  Trace { changed, impacts, reach_at_checkpoints, reach }
+  claim if past.is_faithful() and (old self).is_right_until(past, question, number - 1) {
+    @is_right_until(past, question, number)
+  }
+
+  entry = past.entries[number - 1]
+  found = impact.on_statement(entry, @reach, all_rows)
+  impact.advance(edit @reach, entry, found)
+  spec before = question.pasts_after(past, number - 1)
+  spec was_right = past.is_faithful() and (old self).is_right_until(past, question, number - 1)
+  prove if was_right {
+    found.covers(entry.statement, before)
+      and found.is_within(before.real.row_count())
+      and question.pasts_after(past, number).differ_only_in(@reach)
+      and if found.is_empty() { semantics.is_unaffected(entry.statement, before) }
+  } by {
+    impact.trace_keeps_up(entry, old @reach, found, @reach, before)
+    impact.empty_impact_is_no_effect(entry, found, before)
+  }
+
+  if not found.is_empty() { @impacts[number] = found }
+  if past.checkpoint_for(number) == number { @reach_at_checkpoints[number] = @reach }
+  prove if was_right { @is_right_about(past, question, number) }
+}
+
+// `reach` is the change's reach just after the changed statement.
+pub fn trace_from(past: History, question: Question, take reach: Region) -> Trace {
+  require question.number <= past.entries.size
+  claim result.changed == question.number
+  claim if past.is_faithful()
+      and question.pasts_after(past, question.number).differ_only_in(old reach) {
+    result.is_right_until(past, question, past.entries.size)
+  }
+
+  all_rows = past.opening.all_rows()
+  spec starts_right =
+    past.is_faithful() and question.pasts_after(past, question.number).differ_only_in(reach)
+  var traced = Trace {
+    changed: question.number,
+    impacts: Map(),
+    reach_at_checkpoints: Map(),
+    reach,
+  }
+
+  for index in question.number..past.entries.size {
+    invariant traced.changed == question.number
+    invariant if starts_right { traced.is_right_until(past, question, index) }
+    invariant every later: Size {
+      if later > index {
+        not traced.impacts.has(later) and not traced.reach_at_checkpoints.has(later)
+      }
+    }
+
+    traced.follow(past, question, index + 1, all_rows)
+  }
+
+  traced
 }
 
 // Returns the slice that takes both pasts from the changed statement to these cells today.

@@ -1,5 +1,6 @@
 import ./history { Interval }
 import ./samples { cell_names, history_of }
+import ./statement { Statement }
 
 fn describe(past: History, chosen: Slice) -> List<Text> {
   var lines: List<Text> = ["start with {cell_names(past, chosen.inputs)}"]
@@ -30,7 +31,8 @@ fn after_first(interval: Interval) -> List<Text> {
     ],
     interval,
   )
-  traced = trace_from(past, 1, past.entries[0].targets())
+  dropped = Question { number: 1, replacement: Statement {} }
+  traced = trace_from(past, dropped, past.entries[0].targets())
   describe(past, downstream(past, traced, traced.reach))
 }
 
