@@ -37,7 +37,17 @@ pub spec fn Selection.records(
     }
 }
 
-pub fn Filter.columns(self) -> List<Size> { @conditions.flat_map(condition => condition.columns()) }
+pub spec fn Filter.reads_column(self, column: Int) -> Bool {
+  any condition in @conditions { condition.reads_column(column) }
+}
+
+pub fn Filter.columns(self) -> List<Size> {
+  claim every column: Size {
+    if @reads_column(column) { result.has(column) }
+  }
+
+  @conditions.flat_map(condition => condition.columns())
+}
 
 spec fn lists(faults: [RowFault], row: Int) -> Bool {
   any fault in faults { fault.row == row }

@@ -25,6 +25,12 @@ pub spec fn Region.is_within(self, row_count: Int) -> Bool {
   }
 }
 
+pub spec fn Region.includes(self, other: Region) -> Bool {
+  every column: Size, row: Int {
+    if other.has(column, row) { @has(column, row) }
+  }
+}
+
 pub fn Region.is_empty(self) -> Bool {
   claim if result {
     every column: Size, row: Int { not @has(column, row) }
@@ -47,7 +53,13 @@ pub fn Region.rows_in(self, columns: [Size]) -> BitSet {
   rows
 }
 
-pub fn Region.rows(self) -> BitSet { @rows_in(List.filled_by(@columns.size, column => column)) }
+pub fn Region.rows(self) -> BitSet {
+  claim every column: Size, row: Int {
+    if @has(column, row) { result.has(row) }
+  }
+
+  @rows_in(List.filled_by(@columns.size, column => column))
+}
 
 pub fn Region.add(edit self, columns: [Size], rows: BitSet) {
   claim every column: Size, row: Int {

@@ -2,19 +2,79 @@
 // statement that the change could affect, and each one that supplies a needed cell.
 import bitset { BitSet }
 import ./history { Entry, History }
-import ./impact { Impact }
+import ./impact { Impact, SumImpact }
 import ./question { Question }
 import ./region { Region }
 import ./semantics
+import ./statement { Statement, Sum }
 
 // The work for one statement. `cells` are those to work out, and `loads` are those to take
-// afterward from the statement's checkpoint, if it has one.
-pub data Step { number: Size, impact: Impact?, cells: Region, loads: Region = Region() }
+// afterward from the statement's checkpoint, if it has one. Then the `needed` cells are up to date.
+pub data Step {
+  number: Size,
+  impact: Impact?,
+  cells: Region,
+  loads: Region = Region(),
+  needed: ProofOnly<Region>,
+}
 
 // `steps` are in the log's order, and `inputs` are the cells that are needed before the first.
 pub data Slice { inputs: Region, steps: List<Step> }
 
 pub fn Step.is_skipped(self) -> Bool { @impact is none and @cells.is_empty() }
+
+// `inputs` has all that's read to test the sum's rows again, and to correct its total.
+pub spec fn has_sum_inputs(inputs: Region, sum: Sum, found: SumImpact) -> Bool {
+  (every column: Size, row: Int {
+    if found.retested.has(row) and sum.filter.reads_column(column) { inputs.has(column, row) }
+  })
+    and every row: Int {
+      if found.terms.has(row) { inputs.has(sum.column, row) }
+    }
+}
+
+// `inputs` has all that's read to correct the survey, and the cells that a row keeps if it's no
+// longer selected.
+pub spec fn has_survey_inputs(inputs: Region, update: Statement, found: Impact) -> Bool {
+  (every column: Size, row: Int {
+    if found.retested.has(row) and (update.sets(column) or update.filter.reads_column(column)) {
+      inputs.has(column, row)
+    }
+  })
+    and every index, sum in update.sums {
+      index < found.sums.size and has_sum_inputs(inputs, sum, found.sums[index])
+    }
+}
+
+// If `inputs` are up to date before the statement, the step has all that it reads. Each cell that's
+// needed afterward is loaded, or worked out, or an input that the statement really left alone.
+pub spec fn Step.is_enough(self, entry: Entry, inputs: Region) -> Bool {
+  entry.statement.is_supplied(@cells, inputs)
+    and (every column: Size, row: Int {
+      if @needed.has(column, row) and not @loads.has(column, row) {
+        if entry.wrote(column, row) { @cells.has(column, row) } else { inputs.has(column, row) }
+      }
+    })
+    and if @impact is some(found) {
+      @cells.includes(found.cells) and has_survey_inputs(inputs, entry.statement, found)
+    }
+}
+
+// There's a step for each statement after `number`, in order. Each is enough, given what the one
+// before it leaves, and so they lead from the `inputs` to the `wanted` cells.
+pub spec fn is_chain(
+  past: History,
+  number: Int,
+  inputs: Region,
+  steps: [Step],
+  wanted: Region,
+) -> Bool {
+  step = steps.first() else return inputs.includes(wanted)
+  step.number == number + 1
+    and past.entries.get(number) is some(entry)
+    and step.is_enough(entry, inputs)
+    and is_chain(past, number + 1, step.needed, steps[1..], wanted)
+}
 
 // Chooses a statement's work. `needed` starts as the cells that are needed after the statement, and
 // ends as those that are needed before it.
@@ -40,6 +100,10 @@ pub fn step_back(number: Size, entry: Entry, take affected: Impact?, edit needed
     }
   }
 
+  claim result.is_enough(entry, needed) and identical(result.needed, old needed)
+  claim result.number == number and identical(result.impact, old affected)
+  claim every column: Size, row: Int { not result.loads.has(column, row) }
+
   targets = entry.targets()
   var cells = needed.shared_with(targets)
   needed.remove_all(targets)
@@ -52,11 +116,13 @@ pub fn step_back(number: Size, entry: Entry, take affected: Impact?, edit needed
     needed.add(assignment.formula.columns(), cells.rows_in([assignment.column]))
   }
 
-  Step { number, impact: affected, cells }
+  Step { number, impact: affected, cells, needed: proof_only(old needed) }
 }
 
 // The logged survey answers for every row but these, so a sum doesn't need all of its terms.
 fn inputs_to_retest(entry: Entry, found: Impact) -> Region {
+  claim has_survey_inputs(result, entry.statement, found)
+
   // A row that's no longer selected keeps its cells, so those are inputs too.
   var inputs = entry.statement.targets(found.retested)
   inputs.add(entry.statement.filter.columns(), found.retested)
@@ -68,11 +134,25 @@ fn inputs_to_retest(entry: Entry, found: Impact) -> Region {
   inputs
 }
 
+// It has no impact, and loads nothing.
+pub spec fn Step.is_plain(self) -> Bool {
+  @impact is none and every column: Size, row: Int { not @loads.has(column, row) }
+}
+
 // Returns the slice that supplies these real cells after statement `number`, from its checkpoint.
 pub fn upstream(past: History, number: Size, take needed: Region) -> Slice {
+  claim is_chain(past, past.checkpoint_for(number), result.inputs, result.steps, old needed)
+  claim result.steps.size == number - past.checkpoint_for(number)
+  claim every step in result.steps { step.is_plain() }
+
   var steps = List<Step>()
   for index in reverse past.checkpoint_for(number)..number {
+    invariant is_chain(past, index, needed, steps.reversed(), old needed)
+    invariant steps.size == number - index and every step in steps { step.is_plain() }
+
+    spec later = steps
     steps.push(step_back(index + 1, past.entries[index], none, edit needed))
+    prove identical(steps.reversed()[1..], later.reversed())
   }
 
   steps.reverse()
@@ -176,11 +256,31 @@ pub fn trace_from(past: History, question: Question, take reach: Region) -> Trac
   traced
 }
 
+// It has the trace's verdict, and only loads cells that were out of reach at a checkpoint.
+pub spec fn Step.follows(self, traced: Trace) -> Bool {
+  identical(@impact, traced.impacts.get(@number)) and every column: Size, row: Int {
+    if @loads.has(column, row) {
+      traced.reach_at_checkpoints.get(@number) is some(reach) and not reach.has(column, row)
+    }
+  }
+}
+
 // Returns the slice that takes both pasts from the changed statement to these cells today.
 pub fn downstream(past: History, traced: Trace, take needed: Region) -> Slice {
+  require traced.changed <= past.entries.size
+  claim is_chain(past, traced.changed, result.inputs, result.steps, old needed)
+  claim result.steps.size == past.entries.size - traced.changed
+  claim every step in result.steps { step.follows(traced) }
+
   var steps = List<Step>()
   for index in reverse traced.changed..past.entries.size {
+    invariant is_chain(past, index, needed, steps.reversed(), old needed)
+    invariant steps.size == past.entries.size - index
+      and every step in steps { step.follows(traced) }
+
     number = index + 1
+    spec later = steps
+    spec wanted = needed
 
     // A checkpoint is right for both pasts wherever the change hadn't reached.
     var loads = Region()
@@ -188,7 +288,8 @@ pub fn downstream(past: History, traced: Trace, take needed: Region) -> Slice {
     needed.remove_all(loads)
 
     step = step_back(number, past.entries[index], traced.impacts.get(number), edit needed)
-    steps.push(Step { ..step, loads })
+    steps.push(Step { ..step, loads, needed: proof_only(wanted) })
+    prove identical(steps.reversed()[1..], later.reversed())
   }
 
   steps.reverse()

@@ -1,6 +1,5 @@
 import ./history { Interval }
 import ./samples { cell_names, history_of }
-import ./statement { Statement }
 
 fn describe(past: History, chosen: Slice) -> List<Text> {
   var lines: List<Text> = ["start with {cell_names(past, chosen.inputs)}"]

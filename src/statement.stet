@@ -101,6 +101,15 @@ pub spec fn Statement.sets(self, column: Int) -> Bool {
   any assignment in @assignments { assignment.column == column }
 }
 
+// `inputs` has every cell that its formulas read to work out these cells.
+pub spec fn Statement.is_supplied(self, cells: Region, inputs: Region) -> Bool {
+  every assignment in @assignments, column: Size, row: Int {
+    if cells.has(assignment.column, row) and assignment.formula.reads_column(column) {
+      inputs.has(column, row)
+    }
+  }
+}
+
 // Returns the cells that it sets if it selects these rows.
 pub fn Statement.targets(self, rows: BitSet) -> Region {
   claim every column: Size, row: Int {
