@@ -72,6 +72,9 @@ fn compared(a: Fraction, b: Fraction, decide: fn(i128) -> Value) -> Value {
 // A side that settles `and` or `or` hides a fault in the other, whichever comes first. So a row
 // that one condition rules out stays out, whatever happens to the cells that the others read.
 fn Operator.on_values(self, left: Value, right: Value) -> Value {
+  claim never panics
+  claim terminates
+
   if self is :both and (left.is_false() or right.is_false()) { return truth(false) }
   if self is :either and (left.is_true() or right.is_true()) { return truth(true) }
   :number(a) = left else return left

@@ -13,13 +13,23 @@ pub data Fraction { numerator: Numerator, denominator: Denominator = 1 }
 const large_term: i128 = 1 << 62
 
 fn common_factor(a: Numerator, b: Denominator) -> Denominator {
+  claim result <= b
+
   var factor: Denominator = b, rest = a.abs()
-  while rest > 0 { (factor, rest) = (rest, factor % rest) }
+  while rest > 0 {
+    invariant factor <= b or 0 < rest <= b
+
+    (factor, rest) = (rest, factor % rest)
+  }
+
   factor
 }
 
 // Returns none if the number is too large, as the operations below do.
 pub fn ratio(numerator: i128, denominator: Denominator) -> Fraction? {
+  claim never panics
+  claim terminates
+
   top = try Numerator.of(numerator)
   if top.abs() < large_term and denominator < large_term {
     return Fraction { numerator: top, denominator }

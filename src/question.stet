@@ -25,3 +25,10 @@ pub spec fn Question.imagined_after(self, past: History, number: Int) -> Sheet {
 pub spec fn Question.pasts_after(self, past: History, number: Int) -> Pasts {
   Pasts { real: past.real_after(number), imagined: @imagined_after(past, number) }
 }
+
+// The changed statement can run, and so can each later one as far as statement `last`.
+pub spec fn Question.runs_until(self, past: History, last: Int) -> Bool {
+  every number in @number..=last {
+    semantics.can_run(@statement_at(past, number), @imagined_after(past, number - 1))
+  }
+}

@@ -1,13 +1,17 @@
 // Answers a what-if question by replaying its slice on two private sheets, one for each past.
+part proofs/replay
+
 import ./carriers { Carriers }
-import ./filter { RowFault }
+import ./filter { Filter, RowFault }
+import ./formula
 import ./history { Entry, History }
 import ./impact { Impact }
 import ./question { Question }
 import ./region { Region }
+import ./semantics
 import ./sheet { Pasts, Sheet }
 import ./slice { Step }
-import ./statement { Survey }
+import ./statement { Statement, Survey }
 
 // A cell that would be different today. `label` is the cell that names its row, if there is one,
 // and `carriers` are the numbers of the statements that carried the difference, in order.
@@ -34,6 +38,17 @@ pub data Answer {
 // Statement `number` couldn't have run in the changed past.
 pub data ImpossiblePast { number: Size, cause: RowFault }
 
+// A full replay of the changed past gets as far as that statement, which fails on that row.
+pub spec fn ImpossiblePast.is_true(self, past: History, question: Question) -> Bool {
+  question.number <= @number <= past.entries.size
+    and question.runs_until(past, @number - 1)
+    and semantics.fails_on(
+      question.statement_at(past, @number),
+      question.imagined_after(past, @number - 1),
+      @cause.row,
+    )
+}
+
 // `checkpoint` returns the real sheet after a statement whose number is a multiple of the interval.
 pub fn answer<E>(
   past: History,
@@ -44,14 +59,9 @@ pub fn answer<E>(
 
   number = question.number
   original = past.entries[number - 1]
-  var work = Map<Size, Work>(), replacement = Entry { ..original, statement: question.replacement }
-  if not question.replacement.surveys_like(original.statement) {
-    inputs = Region.of(question.replacement.surveyed_columns(), past.opening.all_rows())
-    sheet = recover(past, number - 1, inputs, edit work, checkpoint)
-    replacement.survey = question.replacement.survey(sheet) catch cause {
-      fail ImpossiblePast { number, cause }
-    }
-  }
+  var work = Map<Size, Work>()
+  survey = survey_replacement(past, question, edit work, checkpoint)
+  replacement = Entry { ..original, statement: question.replacement, survey }
 
   first_reach = impact.first_reach(original, replacement)
   traced = slice.trace_from(past, question, first_reach)
@@ -60,7 +70,7 @@ pub fn answer<E>(
   // The replacement could fail on any cell that it changes, even one that's overwritten later.
   var needed = copy later.inputs
   needed.add_all(first_reach)
-  var pasts = fork(past, number, replacement, needed, edit work, checkpoint)
+  var pasts = fork(past, question, replacement, needed, edit work, checkpoint)
   var carried = Carriers(number, first_reach, pasts)
   for step in later.steps {
     if not step.is_skipped() {
@@ -91,10 +101,97 @@ fn note(edit work: Map<Size, Work>, step: Step, role: Role) {
   work.get_or_insert(step.number, Work { role, cells: Region() }).cells.add_all(step.cells)
 }
 
+// Every checkpoint is read through here, so that claims can name what it returned.
+fn read_checkpoint<E>(number: Size, checkpoint: fn(Size) -> Sheet fails E) -> Sheet {
+  checkpoint(number)
+}
+
+// What the claims below assume of the files: the log's surveys, and the checkpoints that have been
+// read, are those of a full replay.
+spec fn is_reliable(past: History) -> Bool {
+  past.is_faithful()
+    and every read_checkpoint(number, _) returned saved { saved == past.real_after(number) }
+}
+
+// The statement has a value for each of these cells that it sets.
+spec fn can_set(update: Statement, cells: Region, whole: Sheet) -> Bool {
+  every assignment in update.assignments, row: Int {
+    if cells.has(assignment.column, row) {
+      not semantics.value_fails_on(update, assignment, whole, row)
+    }
+  }
+}
+
+// Each needed cell is one of `cells` if the statement sets it, and otherwise one of the inputs.
+spec fn provides(
+  update: Statement,
+  whole: Sheet,
+  inputs: Region,
+  cells: Region,
+  needed: Region,
+) -> Bool {
+  every row in 0..whole.row_count(), column: Size {
+    if needed.has(column, row) {
+      if update.sets(column) and semantics.selects(update, whole, row) {
+        cells.has(column, row)
+      } else {
+        inputs.has(column, row)
+      }
+    }
+  }
+}
+
+// A sheet as a full replay has it before some statement, and the cells that a partial one has up to
+// date before that statement, and needs after it.
+spec data Goal { whole: Sheet, inputs: Region, needed: Region }
+
+// Setting these cells of the partial sheet, by this survey, is enough to meet it.
+spec fn Goal.is_met_by(
+  self,
+  update: Statement,
+  survey: Survey,
+  cells: Region,
+  sheet: Sheet,
+) -> Bool {
+  semantics.is_outcome(survey, update, @whole)
+    and sheet.agrees_on(@whole, @inputs)
+    and update.is_supplied(cells, @inputs)
+    and provides(update, @whole, @inputs, cells, @needed)
+}
+
+// Sets those of the cells that the statement sets, by this survey.
+fn write_part(
+  update: Statement,
+  survey: Survey,
+  cells: Region,
+  edit sheet: Sheet,
+  goal: ProofOnly<Goal>,
+) {
+  claim if goal.is_met_by(update, survey, cells, old sheet) and succeeds {
+    sheet.agrees_on(semantics.sheet_after(update, goal.whole), goal.needed)
+      and can_set(update, cells, goal.whole)
+  }
+
+  claim if fails RowFault(fault) {
+    if goal.is_met_by(update, survey, cells, old sheet) {
+      semantics.fails_on(update, goal.whole, fault.row)
+    }
+  }
+
+  proof if goal.is_met_by(update, survey, cells, sheet) {
+    supplied_values_are_right(update, cells, goal.inputs, sheet, goal.whole, survey.totals)
+  }
+
+  update.write(edit sheet, cells.shared_with(update.targets(survey.selection.rows)), survey.totals)
+}
+
 // Sets those of the cells that the statement really set, to what it really set them to.
-fn redo(entry: Entry, cells: Region, edit real: Sheet) {
-  written = cells.shared_with(entry.targets())
-  entry.statement.write(edit real, written, entry.survey.totals) catch _ {
+fn redo(entry: Entry, cells: Region, edit real: Sheet, goal: ProofOnly<Goal>) {
+  claim if goal.is_met_by(entry.statement, entry.survey, cells, old real) {
+    real.agrees_on(semantics.sheet_after(entry.statement, goal.whole), goal.needed)
+  }
+
+  write_part(entry.statement, entry.survey, cells, edit real, goal) catch _ {
     panic("a logged statement ran on these cells before")
   }
 }
@@ -107,25 +204,83 @@ fn recover<E>(
   edit work: Map<Size, Work>,
   checkpoint: fn(Size) -> Sheet fails E,
 ) -> Sheet {
-  var sheet = checkpoint(past.checkpoint_for(number))
-  for step in slice.upstream(past, number, needed).steps {
+  claim if succeeds and is_reliable(past) { result.agrees_on(past.real_after(number), needed) }
+
+  start = past.checkpoint_for(number)
+  var sheet = read_checkpoint(start, checkpoint)
+  chosen = slice.upstream(past, number, needed)
+  spec reliable = is_reliable(past)
+  spec var inputs = chosen.inputs
+  for done, step in chosen.steps {
+    invariant slice.is_chain(past, start + done, inputs, chosen.steps[done..], needed)
+    invariant if reliable { sheet.agrees_on(past.real_after(start + done), inputs) }
+
+    spec goal = Goal { whole: past.real_after(start + done), inputs, needed: step.needed }
+    entry = past.entries[step.number - 1]
+    prove step.number == start + done + 1 and step.is_enough(entry, inputs)
+    prove if reliable {
+      goal.is_met_by(entry.statement, entry.survey, step.cells, sheet)
+    }
+
+    spec inputs = step.needed
     if step.is_skipped() { continue }
-    redo(past.entries[step.number - 1], step.cells, edit sheet)
+    redo(entry, step.cells, edit sheet, proof_only(goal))
     note(edit work, step, :supplier)
   }
 
   sheet
 }
 
+// Returns what the replacement would have found.
+fn survey_replacement<E>(
+  past: History,
+  question: Question,
+  edit work: Map<Size, Work>,
+  checkpoint: fn(Size) -> Sheet fails E,
+) -> Survey {
+  claim if succeeds and is_reliable(past) {
+    semantics.is_outcome(result, question.replacement, past.real_after(question.number - 1))
+  }
+
+  claim if fails ImpossiblePast(failure) {
+    if is_reliable(past) { failure.is_true(past, question) }
+  }
+
+  Question { number, replacement } = question
+  original = past.entries[number - 1]
+  if replacement.surveys_like(original.statement) { return original.survey }
+
+  inputs = Region.of(replacement.surveyed_columns(), past.opening.all_rows())
+  sheet = recover(past, number - 1, inputs, edit work, checkpoint)
+  proof if is_reliable(past) {
+    same_inputs_give_same_survey(replacement, sheet, past.real_after(number - 1))
+  }
+
+  replacement.survey(sheet) catch cause { fail ImpossiblePast { number, cause } }
+}
+
 // Returns the two pasts just after the changed statement.
 fn fork<E>(
   past: History,
-  number: Size,
+  question: Question,
   replacement: Entry,
   needed: Region,
   edit work: Map<Size, Work>,
   checkpoint: fn(Size) -> Sheet fails E,
 ) -> Pasts {
+  proved require identical(replacement.statement, question.replacement)
+  spec whole = past.real_after(question.number - 1)
+  spec is_surveyed = semantics.is_outcome(replacement.survey, question.replacement, whole)
+  claim if succeeds and is_reliable(past) and is_surveyed {
+    result.agree_on(question.pasts_after(past, question.number), needed)
+      and can_set(question.replacement, needed, whole)
+  }
+
+  claim if fails ImpossiblePast(failure) {
+    if is_reliable(past) and is_surveyed { failure.is_true(past, question) }
+  }
+
+  number = question.number
   original = past.entries[number - 1]
   var inputs = copy needed, replacement_inputs = copy needed
   real_step = slice.step_back(number, original, none, edit inputs)
@@ -134,11 +289,21 @@ fn fork<E>(
 
   before = recover(past, number - 1, inputs, edit work, checkpoint)
   var pasts = Pasts { real: before, imagined: before }
-  redo(original, real_step.cells, edit pasts.real)
-  replacement.statement.write(
-    edit pasts.imagined,
+  spec goal = Goal { whole, inputs, needed }
+  prove if is_reliable(past) and is_surveyed {
+    goal.is_met_by(original.statement, original.survey, real_step.cells, pasts.real)
+      and goal.is_met_by(
+        replacement.statement, replacement.survey, imagined_step.cells, pasts.imagined,
+      )
+  }
+
+  redo(original, real_step.cells, edit pasts.real, proof_only(goal))
+  write_part(
+    replacement.statement,
+    replacement.survey,
     imagined_step.cells,
-    replacement.survey.totals,
+    edit pasts.imagined,
+    proof_only(goal),
   ) catch cause {
     fail ImpossiblePast { number, cause }
   }
@@ -157,7 +322,8 @@ fn replay_step(entry: Entry, step: Step, edit pasts: Pasts, edit carried: Carrie
 
   cells = step.cells.shared_with(entry.statement.targets(survey.selection.rows))
   entry.statement.write(edit pasts.imagined, cells, survey.totals)
-  redo(entry, step.cells, edit pasts.real)
+  spec nothing = Goal { whole: pasts.real, inputs: Region(), needed: Region() }
+  redo(entry, step.cells, edit pasts.real, proof_only(nothing))
 }
 
 // Turns the logged survey into one of the changed past, reading just the rows that could differ.

@@ -64,14 +64,26 @@ pub spec fn sheet_after(update: Statement, sheet: Sheet) -> Sheet {
   }
 }
 
-// A sum's filter, the statement's own or a value that it would store has a fault on this row.
+// A sum's filter or the statement's own has a fault on this row.
+pub spec fn survey_fails_on(update: Statement, sheet: Sheet, row: Int) -> Bool {
+  update.filter.fails_on(sheet, row, totals_of(update, sheet))
+    or any sum in update.sums { sum.filter.fails_on(sheet, row, []) }
+}
+
+// It selects the row, and has no value to store in this cell.
+pub spec fn value_fails_on(
+  update: Statement,
+  assignment: Assignment,
+  sheet: Sheet,
+  row: Int,
+) -> Bool {
+  selects(update, sheet, row) and units_of(assignment, sheet, row, totals_of(update, sheet)) is none
+}
+
 pub spec fn fails_on(update: Statement, sheet: Sheet, row: Int) -> Bool {
   0 <= row < sheet.row_count()
-    and ((any sum in update.sums { sum.filter.fails_on(sheet, row, []) })
-      or update.filter.fails_on(sheet, row, totals_of(update, sheet))
-      or (selects(update, sheet, row) and any assignment in update.assignments {
-        units_of(assignment, sheet, row, totals_of(update, sheet)) is none
-      }))
+    and (survey_fails_on(update, sheet, row)
+      or any assignment in update.assignments { value_fails_on(update, assignment, sheet, row) })
 }
 
 pub spec fn can_run(update: Statement, sheet: Sheet) -> Bool {
@@ -84,10 +96,7 @@ pub spec fn is_outcome(survey: Survey, update: Statement, sheet: Sheet) -> Bool 
     and (every row: Int {
       survey.selection.rows.has(row) == selects(update, sheet, row)
     })
-    and every row in 0..sheet.row_count() {
-      not update.filter.fails_on(sheet, row, totals_of(update, sheet))
-        and every sum in update.sums { not sum.filter.fails_on(sheet, row, []) }
-    }
+    and every row in 0..sheet.row_count() { not survey_fails_on(update, sheet, row) }
 }
 
 // ## The same statement in two pasts

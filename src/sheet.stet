@@ -21,6 +21,13 @@ pub spec fn Sheet.has_cell(self, column: Int, row: Int) -> Bool {
   0 <= column < @columns.size and 0 <= row < @columns[column].size
 }
 
+// These cells are up to date: they're as they are in `whole`, which a full replay gave.
+pub spec fn Sheet.agrees_on(self, whole: Sheet, cells: Region) -> Bool {
+  @has_shape_of(whole) and every row in 0..whole.row_count(), column: Size {
+    if cells.has(column, row) { @cell(column, row) == whole.cell(column, row) }
+  }
+}
+
 pub fn Sheet.height(self) -> Size { @columns[0].size }
 
 pub fn Sheet.all_rows(self) -> BitSet {
@@ -46,6 +53,10 @@ pub fn Sheet.set(edit self, column: Size, row: Size, units: Int) {
 // The real past and the changed one, at the same point in the log. During a replay, only the cells
 // that it needs are up to date.
 pub data Pasts { real: Sheet, imagined: Sheet }
+
+pub spec fn Pasts.agree_on(self, whole: Pasts, cells: Region) -> Bool {
+  @real.agrees_on(whole.real, cells) and @imagined.agrees_on(whole.imagined, cells)
+}
 
 pub spec fn Pasts.differ_only_in(self, reach: Region) -> Bool {
   @imagined.has_shape_of(@real)

@@ -74,7 +74,9 @@ pub fn Statement.survey(self, sheet: Sheet) -> Survey {
     result.is_of(self, sheet) and semantics.is_outcome(result, self, sheet)
   }
 
-  claim if fails RowFault(fault) { semantics.fails_on(self, sheet, fault.row) }
+  claim if fails RowFault(fault) {
+    fault.row < sheet.row_count() and semantics.survey_fails_on(self, sheet, fault.row)
+  }
 
   var summed = List<Selection>(), totals = List<i128>()
   for index, sum in @sums {
@@ -88,7 +90,16 @@ pub fn Statement.survey(self, sheet: Sheet) -> Survey {
   Survey { selection: @filter.select(sheet, sheet.all_rows(), totals), summed, totals }
 }
 
+pub spec fn Statement.surveys_column(self, column: Int) -> Bool {
+  @filter.reads_column(column)
+    or any sum in @sums { sum.column == column or sum.filter.reads_column(column) }
+}
+
 pub fn Statement.surveyed_columns(self) -> List<Size> {
+  claim every column: Size {
+    if @surveys_column(column) { result.has(column) }
+  }
+
   @filter.columns() + @sums.flat_map(sum => sum.filter.columns() + [sum.column])
 }
 
