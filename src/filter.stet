@@ -139,6 +139,18 @@ pub fn Filter.select(self, sheet: Sheet, among: BitSet, totals: [i128]) -> Selec
 
 // Tests some rows again, and leaves the rest of the selection as it is.
 pub fn Filter.retest(self, edit selection: Selection, sheet: Sheet, rows: BitSet, totals: [i128]) {
+  claim if succeeds {
+    every row: Int {
+      if rows.has(row) {
+        selection.rows.has(row) == @admits(sheet, row, totals) and not @fails_on(sheet, row, totals)
+      } else {
+        selection.rows.has(row) == (old selection).rows.has(row)
+      }
+    }
+  }
+
+  claim if fails RowFault(fault) { rows.has(fault.row) and @fails_on(sheet, fault.row, totals) }
+
   fresh = @select(sheet, rows, totals)
   selection.rows.remove_all(rows)
   selection.rows.add_all(fresh.rows)

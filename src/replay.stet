@@ -1,17 +1,18 @@
 // Answers a what-if question by replaying its slice on two private sheets, one for each past.
 part proofs/replay
 
+import bitset { BitSet }
 import ./carriers { Carriers }
-import ./filter { Filter, RowFault }
+import ./filter { Filter, RowFault, Selection }
 import ./formula
 import ./history { Entry, History }
-import ./impact { Impact }
+import ./impact { Impact, SumImpact }
 import ./question { Question }
 import ./region { Region }
 import ./semantics
 import ./sheet { Pasts, Sheet }
 import ./slice { Step }
-import ./statement { Statement, Survey }
+import ./statement { Statement, Sum, Survey }
 
 // A cell that would be different today. `label` is the cell that names its row, if there is one,
 // and `carriers` are the numbers of the statements that carried the difference, in order.
@@ -74,7 +75,14 @@ pub fn answer<E>(
   var carried = Carriers(number, first_reach, pasts)
   for step in later.steps {
     if not step.is_skipped() {
-      replay_step(past.entries[step.number - 1], step, edit pasts, edit carried) catch cause {
+      spec known = Known { whole: question.pasts_after(past, step.number - 1), inputs: Region() }
+      replay_step(
+        past.entries[step.number - 1],
+        step,
+        edit pasts,
+        edit carried,
+        proof_only(known),
+      ) catch cause {
         fail ImpossiblePast { number: step.number, cause }
       }
 
@@ -313,35 +321,190 @@ fn fork<E>(
   pasts
 }
 
-fn replay_step(entry: Entry, step: Step, edit pasts: Pasts, edit carried: Carriers) {
-  var survey = copy entry.survey
-  if step.impact is some(found) {
-    correct_survey(edit survey, entry, found, pasts)
-    carried.follow(step.number, entry, found, survey, pasts)
-  }
+// The pasts as a full replay has them before some statement, and the cells that the partial ones
+// have up to date.
+spec data Known { whole: Pasts, inputs: Region }
 
-  cells = step.cells.shared_with(entry.statement.targets(survey.selection.rows))
-  entry.statement.write(edit pasts.imagined, cells, survey.totals)
-  spec nothing = Goal { whole: pasts.real, inputs: Region(), needed: Region() }
-  redo(entry, step.cells, edit pasts.real, proof_only(nothing))
+// The statement's survey and the trace's verdict on it are right, and its step has its inputs.
+spec fn Known.is_ready_for(self, entry: Entry, step: Step, pasts: Pasts) -> Bool {
+  @whole.imagined.has_shape_of(@whole.real)
+    and pasts.agree_on(@whole, @inputs)
+    and entry.is_true_of(@whole.real)
+    and impact.foresees(step.impact, entry.statement, @whole)
+    and step.is_enough(entry, @inputs)
 }
 
-// Turns the logged survey into one of the changed past, reading just the rows that could differ.
-fn correct_survey(edit survey: Survey, entry: Entry, found: Impact, pasts: Pasts) {
-  for index, sum in entry.statement.sums {
-    sum.filter.retest(edit survey.summed[index], pasts.imagined, found.sums[index].retested, [])
-    for row in found.sums[index].terms.iter() {
-      survey.totals[index] += sum.term(pasts.imagined, survey.summed[index], row)
-        - sum.term(pasts.real, entry.survey.summed[index], row)
+// The changed past can run the statement. Afterward, each needed cell that isn't to be loaded is up
+// to date in both pasts.
+spec fn Known.is_advanced_by(self, entry: Entry, step: Step, after: Pasts) -> Bool {
+  semantics.can_run(entry.statement, @whole.imagined)
+    and after.agree_on(
+      semantics.pasts_after(entry.statement, @whole),
+      step.needed.without(step.loads),
+    )
+}
+
+fn replay_step(
+  entry: Entry,
+  step: Step,
+  edit pasts: Pasts,
+  edit carried: Carriers,
+  known: ProofOnly<Known>,
+) {
+  spec is_ready = known.is_ready_for(entry, step, old pasts)
+  claim if is_ready and succeeds { known.is_advanced_by(entry, step, pasts) }
+  claim if fails RowFault(fault) {
+    if is_ready {
+      semantics.fails_on(entry.statement, known.whole.imagined, fault.row)
     }
   }
 
-  entry.statement.filter.retest(
-    edit survey.selection,
-    pasts.imagined,
-    found.retested,
-    survey.totals,
-  )
+  var survey = copy entry.survey
+  if step.impact is some(found) {
+    correct_survey(edit survey, entry, found, pasts, known)
+    carried.follow(step.number, entry, found, survey, pasts)
+  }
+
+  spec needed = step.needed.without(step.loads)
+  spec real = Goal { whole: known.whole.real, inputs: known.inputs, needed }
+  spec imagined = Goal { ..real, whole: known.whole.imagined }
+  prove if is_ready {
+    semantics.is_outcome(survey, entry.statement, known.whole.imagined)
+  }
+
+  proof if is_ready {
+    step_meets_both_goals(entry, step, survey, pasts, known, needed)
+  }
+
+  write_part(entry.statement, survey, step.cells, edit pasts.imagined, proof_only(imagined))
+  redo(entry, step.cells, edit pasts.real, proof_only(real))
+  proof if is_ready {
+    other_cells_cannot_fail(entry, step, survey, old pasts, known)
+  }
+}
+
+// The logged selection is the sum's in the real past, the impact covers what's different in the
+// changed one, and the cells that it names are up to date.
+spec fn Known.can_correct_sum(
+  self,
+  sum: Sum,
+  logged: Selection,
+  found: SumImpact,
+  pasts: Pasts,
+) -> Bool {
+  @whole.imagined.has_shape_of(@whole.real)
+    and pasts.agree_on(@whole, @inputs)
+    and found.covers(sum, @whole)
+    and found.is_within(@whole.real.row_count())
+    and slice.has_sum_inputs(@inputs, sum, found)
+    and is_selection_of(logged, sum, @whole.real)
+}
+
+// It has the rows that the sum's filter admits, and that filter has no fault.
+spec fn is_selection_of(selection: Selection, sum: Sum, sheet: Sheet) -> Bool {
+  every row in 0..sheet.row_count() {
+    selection.rows.has(row) == sum.filter.admits(sheet, row, [])
+      and not sum.filter.fails_on(sheet, row, [])
+  }
+}
+
+// Turns a sum's logged selection into that of the changed past, and returns how much more its total
+// is there.
+fn correct_sum(
+  sum: Sum,
+  logged: Selection,
+  edit selection: Selection,
+  found: SumImpact,
+  pasts: Pasts,
+  known: ProofOnly<Known>,
+) -> i128 {
+  spec whole = known.whole
+  spec is_ready =
+    known.can_correct_sum(sum, logged, found, pasts) and identical(old selection, logged)
+  claim if is_ready and succeeds {
+    is_selection_of(selection, sum, whole.imagined)
+      and result == semantics.total_of(sum, whole.imagined) - semantics.total_of(sum, whole.real)
+  }
+
+  claim if fails RowFault(fault) {
+    if is_ready {
+      fault.row < whole.real.row_count() and sum.filter.fails_on(whole.imagined, fault.row, [])
+    }
+  }
+
+  proof if is_ready {
+    retests_are_right(sum.filter, found.retested, known.inputs, pasts.imagined, whole.imagined, [])
+  }
+
+  sum.filter.retest(edit selection, pasts.imagined, found.retested, [])
+  prove if is_ready { is_selection_of(selection, sum, whole.imagined) }
+
+  rows = found.terms.list()
+  var change: i128 = 0
+  for done, row in rows {
+    invariant if is_ready { change == rows[..done].sum(each => gain(sum, whole, each)) }
+
+    term = sum.term(pasts.imagined, selection, row) - sum.term(pasts.real, logged, row)
+    prove if is_ready { term == gain(sum, whole, row) }
+    change += term
+  }
+
+  proof if is_ready {
+    only_listed_rows_gain(sum, whole, rows, whole.real.row_count())
+  }
+
+  change
+}
+
+spec fn Known.can_correct(self, entry: Entry, found: Impact, pasts: Pasts) -> Bool {
+  @whole.imagined.has_shape_of(@whole.real)
+    and pasts.agree_on(@whole, @inputs)
+    and entry.is_true_of(@whole.real)
+    and found.covers(entry.statement, @whole)
+    and found.is_within(@whole.real.row_count())
+    and slice.has_survey_inputs(@inputs, entry.statement, found)
+}
+
+// Turns the logged survey into one of the changed past, reading just the rows that could differ.
+fn correct_survey(
+  edit survey: Survey,
+  entry: Entry,
+  found: Impact,
+  pasts: Pasts,
+  known: ProofOnly<Known>,
+) {
+  spec imagined = known.whole.imagined
+  spec is_ready = known.can_correct(entry, found, pasts) and identical(old survey, entry.survey)
+  claim if is_ready and succeeds { semantics.is_outcome(survey, entry.statement, imagined) }
+  claim if fails RowFault(fault) {
+    if is_ready { semantics.fails_on(entry.statement, imagined, fault.row) }
+  }
+
+  for index, sum in entry.statement.sums {
+    invariant if is_ready { is_corrected_until(index, survey, entry, imagined) }
+
+    logged = entry.survey.summed[index]
+    proof if is_ready { sum_can_be_corrected(entry, found, pasts, known, index) }
+    survey.totals[index] += correct_sum(
+      sum,
+      logged,
+      edit survey.summed[index],
+      found.sums[index],
+      pasts,
+      known,
+    )
+  }
+
+  filter = entry.statement.filter
+  prove if is_ready {
+    survey.totals == semantics.totals_of(entry.statement, imagined)
+  }
+
+  proof if is_ready {
+    retests_are_right(filter, found.retested, known.inputs, pasts.imagined, imagined, survey.totals)
+  }
+
+  filter.retest(edit survey.selection, pasts.imagined, found.retested, survey.totals)
 }
 
 fn load(checkpoint: Sheet, cells: Region, edit pasts: Pasts) {
