@@ -305,7 +305,7 @@ pub spec fn is_set_alike(original: Entry, replacement: Entry, column: Size, row:
     }
 }
 
-spec fn has_in_common(assignment: Assignment, original: Entry, replacement: Entry) -> Bool {
+pub spec fn has_in_common(assignment: Assignment, original: Entry, replacement: Entry) -> Bool {
   replacement.statement.assignments.has(assignment) and every index: Size {
     if assignment.formula.reads_sum(index) {
       original.survey.totals.get(index) == replacement.survey.totals.get(index)

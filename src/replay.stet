@@ -11,7 +11,7 @@ import ./question { Question }
 import ./region { Region }
 import ./semantics
 import ./sheet { Pasts, Sheet }
-import ./slice { Step }
+import ./slice { Step, Trace }
 import ./statement { Statement, Sum, Survey }
 
 // A cell that would be different today. `label` is the cell that names its row, if there is one,
@@ -57,6 +57,25 @@ pub fn answer<E>(
   checkpoint: fn(Size) -> Sheet fails E,
 ) -> Answer {
   require 1 <= question.number <= past.entries.size
+  spec last = past.entries.size
+
+  // The differences are exactly those of a full replay, in which every statement can run.
+  claim if succeeds and is_reliable(past) {
+    question.runs_until(past, last)
+      and lists_exactly(
+        result.differences,
+        question.pasts_after(past, last),
+        past.schema.label_column(),
+      )
+  }
+
+  // A later statement is skipped only if the change can't affect it.
+  claim if succeeds and is_reliable(past) { has_all_affected(result.work, past, question, last) }
+
+  // A past is called impossible only at the first statement that a full replay couldn't run.
+  claim if fails ImpossiblePast(failure) {
+    if is_reliable(past) { failure.is_true(past, question) }
+  }
 
   number = question.number
   original = past.entries[number - 1]
@@ -65,33 +84,63 @@ pub fn answer<E>(
   replacement = Entry { ..original, statement: question.replacement, survey }
 
   first_reach = impact.first_reach(original, replacement)
+  spec whole = past.real_after(number - 1)
+  proof if is_reliable(past) {
+    impact.first_reach_has_every_difference(original, replacement, first_reach, whole)
+  }
+
+  prove if is_reliable(past) {
+    question.pasts_after(past, number).differ_only_in(first_reach)
+  }
+
   traced = slice.trace_from(past, question, first_reach)
-  later = slice.downstream(past, traced, cells_to_report(past, traced.reach))
+  to_report = cells_to_report(past, traced.reach)
+  spec wanted = to_report
+  later = slice.downstream(past, traced, to_report)
 
   // The replacement could fail on any cell that it changes, even one that's overwritten later.
   var needed = copy later.inputs
   needed.add_all(first_reach)
   var pasts = fork(past, question, replacement, needed, edit work, checkpoint)
+  proof if is_reliable(past) {
+    kept_cells_cannot_fail(original, replacement, first_reach, needed, whole)
+  }
+
   var carried = Carriers(number, first_reach, pasts)
-  for step in later.steps {
+  spec var inputs = later.inputs
+  for done, step in later.steps {
+    invariant slice.is_chain(past, number + done, inputs, later.steps[done..], wanted)
+    invariant if is_reliable(past) { traced.is_right_until(past, question, last) }
+    invariant if is_reliable(past) {
+      is_replayed_until(number + done, past, question, pasts, inputs, work)
+    }
+
+    entry = past.entries[step.number - 1]
+    spec known = Known { whole: question.pasts_after(past, number + done), inputs }
+    prove step.number == number + done + 1 and step.is_enough(entry, inputs)
+    proof if is_reliable(past) { step_is_ready(past, question, traced, step, pasts, known) }
     if not step.is_skipped() {
-      spec known = Known { whole: question.pasts_after(past, step.number - 1), inputs: Region() }
-      replay_step(
-        past.entries[step.number - 1],
-        step,
-        edit pasts,
-        edit carried,
-        proof_only(known),
-      ) catch cause {
+      replay_step(entry, step, edit pasts, edit carried, proof_only(known)) catch cause {
         fail ImpossiblePast { number: step.number, cause }
       }
 
       note(edit work, step, if step.impact is none { :supplier } else { :affected })
+    } else {
+      proof if is_reliable(past) { skipping_changes_nothing(entry, step, pasts, known) }
     }
 
-    if not step.loads.is_empty() { load(checkpoint(step.number), step.loads, edit pasts) }
+    prove if is_reliable(past) { known.is_advanced_by(entry, step, pasts) }
+    spec after = question.pasts_after(past, step.number)
+    prove identical(after, semantics.pasts_after(entry.statement, known.whole))
+    if not step.loads.is_empty() {
+      load(read_checkpoint(step.number, checkpoint), step.loads, edit pasts)
+    }
+
+    prove if is_reliable(past) { pasts.agree_on(after, step.needed) }
+    spec inputs = step.needed
   }
 
+  prove if is_reliable(past) { pasts.agree_on(question.pasts_after(past, last), wanted) }
   Answer {
     selected: replacement.survey.selection.rows.count(),
     differences: differences(pasts, traced.reach, carried, past.schema.label_column()),
@@ -99,13 +148,89 @@ pub fn answer<E>(
   }
 }
 
+// The difference has this cell of both sheets, and the real label of its row.
+spec fn Difference.is_in(self, pasts: Pasts, label_column: Size?) -> Bool {
+  @real == pasts.real.cell(@column, @row)
+    and @imagined == pasts.imagined.cell(@column, @row)
+    and @real != @imagined
+    and if label_column is some(labels) {
+      @label == pasts.real.cell(labels, @row)
+    } else {
+      @label is none
+    }
+}
+
+spec fn names(listed: [Difference], column: Int, row: Int) -> Bool {
+  any cell in listed { cell.column == column and cell.row == row }
+}
+
+spec fn Difference.is_before(self, column: Int, row: Int) -> Bool {
+  @row < row or (@row == row and @column < column)
+}
+
+// They're in order of row and column, so no cell is listed twice.
+spec fn is_in_order(listed: [Difference]) -> Bool {
+  every next in 1..listed.size {
+    listed[next - 1].is_before(listed[next].column, listed[next].row)
+  }
+}
+
+// The list has every cell that differs, with its value in each past, and nothing else.
+spec fn lists_exactly(listed: [Difference], pasts: Pasts, label_column: Size?) -> Bool {
+  is_in_order(listed)
+    and (every cell in listed { cell.is_in(pasts, label_column) })
+    and every row in 0..pasts.real.row_count(), column: Size {
+      pasts.real.cell(column, row) == pasts.imagined.cell(column, row) or names(listed, column, row)
+    }
+}
+
+// After the changed statement and as far as `last`, each one was replayed or is unaffected.
+spec fn has_all_affected(
+  work: Map<Size, Work>,
+  past: History,
+  question: Question,
+  last: Size,
+) -> Bool {
+  every number in question.number + 1..=last {
+    work.has(number)
+      or semantics.is_unaffected(
+        question.statement_at(past, number),
+        question.pasts_after(past, number - 1),
+      )
+  }
+}
+
+spec fn is_replayed_until(
+  number: Size,
+  past: History,
+  question: Question,
+  pasts: Pasts,
+  cells: Region,
+  work: Map<Size, Work>,
+) -> Bool {
+  pasts.agree_on(question.pasts_after(past, number), cells)
+    and question.runs_until(past, number)
+    and has_all_affected(work, past, question, number)
+}
+
 fn cells_to_report(past: History, reach: Region) -> Region {
+  claim every column: Size, row: Int {
+    if reach.has(column, row) {
+      result.has(column, row)
+        and if past.schema.label_column() is some(labels) { result.has(labels, row) }
+    }
+  }
+
   var cells = copy reach
   if past.schema.label_column() is some(column) { cells.add([column], reach.rows()) }
   cells
 }
 
 fn note(edit work: Map<Size, Work>, step: Step, role: Role) {
+  claim every number: Size {
+    work.has(number) == ((old work).has(number) or number == step.number)
+  }
+
   work.get_or_insert(step.number, Work { role, cells: Region() }).cells.add_all(step.cells)
 }
 
@@ -508,12 +633,11 @@ fn correct_survey(
 }
 
 fn load(checkpoint: Sheet, cells: Region, edit pasts: Pasts) {
-  for column, saved in checkpoint.columns {
-    for row in cells.rows_in([column]).iter() {
-      pasts.real.set(column, row, saved[row])
-      pasts.imagined.set(column, row, saved[row])
-    }
-  }
+  claim pasts.real.has_cells_of(checkpoint, cells, (old pasts).real)
+  claim pasts.imagined.has_cells_of(checkpoint, cells, (old pasts).imagined)
+
+  pasts.real.take_cells(checkpoint, cells)
+  pasts.imagined.take_cells(checkpoint, cells)
 }
 
 fn differences(
@@ -522,9 +646,54 @@ fn differences(
   carried: Carriers,
   label_column: Size?,
 ) -> List<Difference> {
+  claim is_in_order(result)
+  claim every cell in result {
+    reach.has(cell.column, cell.row) and cell.is_in(pasts, label_column)
+  }
+
+  claim every column in 0..pasts.real.columns.size, row: Int {
+    if reach.has(column, row) and pasts.real.cell(column, row) != pasts.imagined.cell(column, row) {
+      names(result, column, row)
+    }
+  }
+
   var found = List<Difference>()
-  for row in reach.rows().iter() {
+  rows = reach.rows().list()
+  for done, row in rows {
+    invariant is_in_order(found)
+    invariant every cell in found { done > 0 and cell.row <= rows[done - 1] }
+    invariant every cell in found {
+      reach.has(cell.column, cell.row) and cell.is_in(pasts, label_column)
+    }
+
+    invariant every earlier in rows[..done], column in 0..pasts.real.columns.size {
+      if reach.has(column, earlier)
+          and pasts.real.cell(column, earlier) != pasts.imagined.cell(column, earlier) {
+        names(found, column, earlier)
+      }
+    }
+
     for column in 0..pasts.real.columns.size {
+      invariant is_in_order(found)
+      invariant every cell in found { cell.is_before(column, row) }
+      invariant every cell in found {
+        reach.has(cell.column, cell.row) and cell.is_in(pasts, label_column)
+      }
+
+      invariant every earlier in rows[..done], other in 0..pasts.real.columns.size {
+        if reach.has(other, earlier)
+            and pasts.real.cell(other, earlier) != pasts.imagined.cell(other, earlier) {
+          names(found, other, earlier)
+        }
+      }
+
+      invariant every other in 0..column {
+        if reach.has(other, row)
+            and pasts.real.cell(other, row) != pasts.imagined.cell(other, row) {
+          names(found, other, row)
+        }
+      }
+
       if not reach.has(column, row) or not pasts.differ_at(column, row) { continue }
       found.push(Difference {
         row,

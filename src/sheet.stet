@@ -50,6 +50,50 @@ pub fn Sheet.set(edit self, column: Size, row: Size, units: Int) {
   @columns[column][row] = units
 }
 
+// It has these cells of `source`, and is otherwise as it was `before`.
+pub spec fn Sheet.has_cells_of(self, source: Sheet, cells: Region, before: Sheet) -> Bool {
+  @has_shape_of(before) and every column: Size, row: Size {
+    @cell(column, row)
+      == if column < source.columns.size and cells.has(column, row) {
+        source.cell(column, row)
+      } else {
+        before.cell(column, row)
+      }
+  }
+}
+
+pub fn Sheet.take_cells(edit self, source: Sheet, cells: Region) {
+  claim @has_cells_of(source, cells, old self)
+
+  for next, saved in source.columns {
+    invariant @has_shape_of(old self)
+    invariant every column: Size, row: Size {
+      @cell(column, row)
+        == if column < next and cells.has(column, row) {
+          source.cell(column, row)
+        } else {
+          (old self).cell(column, row)
+        }
+    }
+
+    rows = cells.rows_in([next]).list()
+    spec start = self
+    for done, row in rows {
+      invariant @has_shape_of(old self)
+      invariant every column: Size, other: Size {
+        @cell(column, other)
+          == if column == next and rows[..done].has(other) {
+            source.cell(column, other)
+          } else {
+            start.cell(column, other)
+          }
+      }
+
+      @set(next, row, saved[row])
+    }
+  }
+}
+
 // The real past and the changed one, at the same point in the log. During a replay, only the cells
 // that it needs are up to date.
 pub data Pasts { real: Sheet, imagined: Sheet }

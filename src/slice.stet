@@ -169,7 +169,7 @@ pub data Trace {
 }
 
 // The verdict on statement `number` is right, and so is the reach that's kept for its checkpoint.
-spec fn Trace.is_right_about(self, past: History, question: Question, number: Size) -> Bool {
+pub spec fn Trace.is_right_about(self, past: History, question: Question, number: Size) -> Bool {
   impact.foresees(
     @impacts.get(number),
     question.statement_at(past, number),

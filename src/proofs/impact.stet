@@ -195,7 +195,7 @@ proof fn row_stays_inside(
   row_is_covered(entry, reach, found, before, row)
 }
 
-proof fn common_assignment_agrees(
+pub proof fn common_assignment_agrees(
   assignment: Assignment,
   original: Entry,
   replacement: Entry,

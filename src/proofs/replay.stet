@@ -196,3 +196,59 @@ proof fn other_cells_cannot_fail(
   require can_set(entry.statement, step.cells, known.whole.imagined)
   claim semantics.can_run(entry.statement, known.whole.imagined)
 }
+
+// Outside the first reach, the replacement sets a cell as the original did, and that didn't fail.
+proof fn kept_cells_cannot_fail(
+  original: Entry,
+  replacement: Entry,
+  reach: Region,
+  cells: Region,
+  whole: Sheet,
+) {
+  require original.is_true_of(whole)
+  require semantics.is_outcome(replacement.survey, replacement.statement, whole)
+  require impact.starts_as(reach, original, replacement), cells.includes(reach)
+  require can_set(replacement.statement, cells, whole)
+  claim semantics.can_run(replacement.statement, whole)
+
+  prove every assignment in replacement.statement.assignments, row in 0..whole.row_count() {
+    not semantics.value_fails_on(replacement.statement, assignment, whole, row)
+  } by {
+    if not reach.has(assignment.column, row) and replacement.survey.selection.rows.has(row) {
+      prove impact.is_set_alike(original, replacement, assignment.column, row)
+      prove original.statement.assignments.has(assignment)
+        and impact.has_in_common(assignment, original, replacement)
+      impact.common_assignment_agrees(assignment, original, replacement, whole, row)
+      prove not semantics.value_fails_on(original.statement, assignment, whole, row)
+    }
+  }
+}
+
+proof fn step_is_ready(
+  past: History,
+  question: Question,
+  traced: Trace,
+  step: Step,
+  pasts: Pasts,
+  known: Known,
+) {
+  require past.is_faithful(), question.number < step.number <= past.entries.size
+  require traced.is_right_until(past, question, past.entries.size), step.follows(traced)
+  require identical(known.whole, question.pasts_after(past, step.number - 1))
+  require pasts.agree_on(known.whole, known.inputs)
+  require step.is_enough(past.entries[step.number - 1], known.inputs)
+  claim known.is_ready_for(past.entries[step.number - 1], step, pasts)
+  claim every row in 0..past.opening.row_count(), column: Size {
+    if step.loads.has(column, row) {
+      past.real_after(step.number).cell(column, row)
+        == question.imagined_after(past, step.number).cell(column, row)
+    }
+  }
+
+  prove traced.is_right_about(past, question, step.number)
+}
+
+proof fn skipping_changes_nothing(entry: Entry, step: Step, pasts: Pasts, known: Known) {
+  require known.is_ready_for(entry, step, pasts), step.is_skipped()
+  claim known.is_advanced_by(entry, step, pasts)
+}
