@@ -1,8 +1,8 @@
 // Checks an answer the slow way: every statement on every row, from the opening budget, with no use
 // of the checkpoints or the logged surveys.
+import ./difference { Difference }
 import ./history { History }
 import ./question { Question }
-import ./replay { Difference }
 import ./sheet { Pasts }
 
 pub fn confirms(past: History, question: Question, differences: [Difference]) -> Bool {

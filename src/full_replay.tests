@@ -1,3 +1,4 @@
+import ./replay
 import ./samples { history_of }
 import ./statement { Statement }
 

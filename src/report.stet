@@ -4,9 +4,10 @@ import csv
 import decimal
 import printf
 import unicode { Align }
+import ./difference { Difference }
 import ./history { Entry, History }
 import ./region { Region }
-import ./replay { Answer, Difference }
+import ./replay { Answer }
 import ./schema { Schema }
 import ./sheet { Sheet }
 

@@ -1,38 +1,17 @@
-// The lemmas behind the claims of replay.stet.
+// The terms and lemmas behind the claims of replay.stet.
 part of replay
 
-proof fn supplied_values_are_right(
-  update: Statement,
+spec fn is_replayed_until(
+  number: Size,
+  past: History,
+  question: Question,
+  pasts: Pasts,
   cells: Region,
-  inputs: Region,
-  sheet: Sheet,
-  whole: Sheet,
-  totals: [i128],
-) {
-  require update.is_supplied(cells, inputs), sheet.agrees_on(whole, inputs)
-  claim every assignment in update.assignments, row in 0..whole.row_count() {
-    if cells.has(assignment.column, row) {
-      semantics.units_of(assignment, sheet, row, totals)
-        == semantics.units_of(assignment, whole, row, totals)
-    }
-  } by {
-    formula.same_inputs_give_same_value(assignment.formula, row, sheet, totals, whole, totals)
-  }
-}
-
-proof fn same_inputs_give_same_test(filter: Filter, row: Int, a: Sheet, b: Sheet, totals: [i128]) {
-  require every column: Size {
-    if filter.reads_column(column) { a.cell(column, row) == b.cell(column, row) }
-  }
-
-  claim filter.admits(a, row, totals) == filter.admits(b, row, totals)
-  claim filter.fails_on(a, row, totals) == filter.fails_on(b, row, totals)
-
-  prove every condition in filter.conditions {
-    condition.meaning(a, row, totals) == condition.meaning(b, row, totals)
-  } by {
-    formula.same_inputs_give_same_value(condition, row, a, totals, b, totals)
-  }
+  work: Map<Size, Work>,
+) -> Bool {
+  pasts.agree_on(question.pasts_after(past, number), cells)
+    and question.runs_until(past, number)
+    and has_all_affected(work, past, question, number)
 }
 
 // The sheets agree on every row of the columns that the statement's survey reads.
@@ -82,119 +61,6 @@ proof fn same_inputs_give_same_survey(update: Statement, a: Sheet, b: Sheet) {
   } by {
     same_inputs_give_same_test(update.filter, row, a, b, totals)
   }
-}
-
-proof fn retests_are_right(
-  filter: Filter,
-  rows: BitSet,
-  inputs: Region,
-  sheet: Sheet,
-  whole: Sheet,
-  totals: [i128],
-) {
-  require sheet.agrees_on(whole, inputs)
-  require every column: Size, row: Int {
-    if rows.has(row) and filter.reads_column(column) { inputs.has(column, row) }
-  }
-
-  claim every row in 0..whole.row_count() {
-    if rows.has(row) {
-      filter.admits(sheet, row, totals) == filter.admits(whole, row, totals)
-        and filter.fails_on(sheet, row, totals) == filter.fails_on(whole, row, totals)
-    }
-  } by {
-    same_inputs_give_same_test(filter, row, sheet, whole, totals)
-  }
-}
-
-// How much more the row adds to the sum in the changed past.
-spec fn gain(sum: Sum, whole: Pasts, row: Int) -> Int {
-  sum.share(whole.imagined, row) - sum.share(whole.real, row)
-}
-
-proof fn only_listed_rows_gain(sum: Sum, whole: Pasts, rows: [Size], row_count: Size) {
-  require every row in rows { row < row_count }
-  require every j in 0..rows.size, i in 0..j { rows[i] < rows[j] }
-  require every row in 0..row_count { rows.has(row) or gain(sum, whole, row) == 0 }
-  claim rows.sum(row => gain(sum, whole, row))
-    == range_list(0, row_count).sum(row => sum.share(whole.imagined, row))
-      - range_list(0, row_count).sum(row => sum.share(whole.real, row))
-  decreases row_count
-
-  if row_count > 0 {
-    if rows.last() == row_count - 1 {
-      only_listed_rows_gain(sum, whole, rows[..rows.size - 1], row_count - 1)
-    } else {
-      only_listed_rows_gain(sum, whole, rows, row_count - 1)
-    }
-  }
-}
-
-// The sums before `next` have their totals in the changed past. The rest of the survey is as
-// logged.
-spec fn is_corrected_until(next: Int, survey: Survey, entry: Entry, imagined: Sheet) -> Bool {
-  identical(survey.selection, entry.survey.selection)
-    and survey.totals.size == entry.statement.sums.size == entry.survey.totals.size
-    and survey.summed.size == entry.statement.sums.size == entry.survey.summed.size
-    and every index, sum in entry.statement.sums {
-      if index < next {
-        survey.totals[index] == semantics.total_of(sum, imagined)
-          and is_selection_of(survey.summed[index], sum, imagined)
-      } else {
-        survey.totals[index] == entry.survey.totals[index]
-          and identical(survey.summed[index], entry.survey.summed[index])
-      }
-    }
-}
-
-proof fn sum_can_be_corrected(
-  entry: Entry,
-  found: Impact,
-  pasts: Pasts,
-  known: Known,
-  index: Size,
-) {
-  require known.can_correct(entry, found, pasts), index < entry.statement.sums.size
-  claim known.can_correct_sum(
-    entry.statement.sums[index],
-    entry.survey.summed[index],
-    found.sums[index],
-    pasts,
-  )
-}
-
-proof fn step_meets_both_goals(
-  entry: Entry,
-  step: Step,
-  imagined: Survey,
-  pasts: Pasts,
-  known: Known,
-  needed: Region,
-) {
-  require known.is_ready_for(entry, step, pasts)
-  require semantics.is_outcome(imagined, entry.statement, known.whole.imagined)
-  require every column: Size, row: Int {
-    if needed.has(column, row) {
-      step.needed.has(column, row) and not step.loads.has(column, row)
-    }
-  }
-
-  claim provides(entry.statement, known.whole.real, known.inputs, step.cells, needed)
-  claim provides(entry.statement, known.whole.imagined, known.inputs, step.cells, needed)
-}
-
-// A cell that the step leaves out is set as it really was, and that didn't fail.
-proof fn other_cells_cannot_fail(
-  entry: Entry,
-  step: Step,
-  imagined: Survey,
-  pasts: Pasts,
-  known: Known,
-) {
-  require known.is_ready_for(entry, step, pasts)
-  require semantics.is_outcome(imagined, entry.statement, known.whole.imagined)
-  require can_set(entry.statement, step.cells, known.whole.imagined)
-  claim semantics.can_run(entry.statement, known.whole.imagined)
 }
 
 // Outside the first reach, the replacement sets a cell as the original did, and that didn't fail.
