@@ -43,7 +43,38 @@ fn checked(number: Fraction?) -> Value {
   if number is some(fits) { :number(fits) } else { :fault(:too_large) }
 }
 
+// What the operator should give. `left` and `right` are the operands over a common denominator.
+spec fn Operator.gives(self, a: Fraction, b: Fraction, found: Fraction) -> Bool {
+  common = a.denominator * b.denominator
+  (left, right) = (a.numerator * b.denominator, b.numerator * a.denominator)
+  match self {
+    :plus => found.equals(left + right, common)
+    :minus => found.equals(left - right, common)
+    :times => found.equals(a.numerator * b.numerator, common)
+    :divided_by => right != 0 and found.equals(left, right)
+    :least => found.equals(min(left, right), common)
+    :greatest => found.equals(max(left, right), common)
+    :equal => says(found, left == right)
+    :unequal => says(found, left != right)
+    :less => says(found, left < right)
+    :at_most => says(found, left <= right)
+    :greater => says(found, left > right)
+    :at_least => says(found, left >= right)
+    :both => says(found, left != 0 and right != 0)
+    :either => says(found, left != 0 or right != 0)
+  }
+}
+
+spec fn says(number: Fraction, holds: Bool) -> Bool {
+  number.equals(if holds { 1 } else { 0 }, 1)
+}
+
 fn Operator.on_numbers(self, a: Fraction, b: Fraction) -> Value {
+  // Every operation is exact, and only fails on a zero divisor or a huge number.
+  claim if result is :number(number) { @gives(a, b, number) }
+  claim (result is :fault(:division_by_zero)) == (self is :divided_by and b.numerator == 0)
+  claim if a.is_small() and b.is_small() { result is not :fault(:too_large) }
+
   match self {
     :plus => checked(a.plus(b))
     :minus => checked(a.plus(b.negated()))
@@ -74,6 +105,9 @@ fn compared(a: Fraction, b: Fraction, decide: fn(i128) -> Value) -> Value {
 fn Operator.on_values(self, left: Value, right: Value) -> Value {
   claim never panics
   claim terminates
+  claim if left is :number(a) and right is :number(b) and result is :number(number) {
+    @gives(a, b, number)
+  }
 
   if self is :both and (left.is_false() or right.is_false()) { return truth(false) }
   if self is :either and (left.is_true() or right.is_true()) { return truth(true) }

@@ -9,19 +9,41 @@ pub type Scale = Int where it >= 1
 
 pub data Fraction { numerator: Numerator, denominator: Denominator = 1 }
 
+// It's exactly top / bottom.
+pub spec fn Fraction.equals(self, top: Int, bottom: Int) -> Bool {
+  @numerator * bottom == top * @denominator
+}
+
+// Its terms fit in 63 bits, as those of a cell do, unless it holds the smallest Int.
+pub spec fn Fraction.is_small(self) -> Bool {
+  -(1 << 63) < @numerator < 1 << 63 and @denominator < 1 << 63
+}
+
 // Reducing is slow, so it waits until a term is large enough to overflow the next operation.
 const large_term: i128 = 1 << 62
 
 fn common_factor(a: Numerator, b: Denominator) -> Denominator {
   claim result <= b
+  claim a.abs() / result * result == a.abs() and b / result * result == b
 
   var factor: Denominator = b, rest = a.abs()
+
+  // Each of the two is always so many times `factor`, plus so many times `rest`.
+  spec var in_a = (0, 1)
+  spec var in_b = (1, 0)
   while rest > 0 {
     invariant factor <= b or 0 < rest <= b
+    invariant rest >= 0
+    invariant a.abs() == in_a.0 * factor + in_a.1 * rest
+    invariant b == in_b.0 * factor + in_b.1 * rest
 
+    spec in_a = (in_a.0 * (factor / rest) + in_a.1, in_a.0)
+    spec in_b = (in_b.0 * (factor / rest) + in_b.1, in_b.0)
     (factor, rest) = (rest, factor % rest)
   }
 
+  proof division_is_unique(a.abs(), factor, in_a.0, 0)
+  proof division_is_unique(b, factor, in_b.0, 0)
   factor
 }
 
@@ -29,6 +51,8 @@ fn common_factor(a: Numerator, b: Denominator) -> Denominator {
 pub fn ratio(numerator: i128, denominator: Denominator) -> Fraction? {
   claim never panics
   claim terminates
+  claim (result is none) == (numerator == i128.min_value())
+  claim if result is some(number) { number.equals(numerator, denominator) }
 
   top = try Numerator.of(numerator)
   if top.abs() < large_term and denominator < large_term {
@@ -48,12 +72,27 @@ pub fn Fraction.inverse(self) -> Fraction {
 }
 
 pub fn Fraction.plus(self, other: Fraction) -> Fraction? {
+  claim if result is some(total) {
+    total.equals(
+      @numerator * other.denominator + other.numerator * @denominator,
+      @denominator * other.denominator,
+    )
+  }
+
+  claim if @is_small() and other.is_small() { result is not none }
+
   left = try @numerator.checked_mul(other.denominator)
   right = try other.numerator.checked_mul(@denominator)
   ratio(try left.checked_add(right), try @denominator.checked_mul(other.denominator))
 }
 
 pub fn Fraction.times(self, other: Fraction) -> Fraction? {
+  claim if result is some(product) {
+    product.equals(@numerator * other.numerator, @denominator * other.denominator)
+  }
+
+  claim if @is_small() and other.is_small() { result is not none }
+
   numerator = try @numerator.checked_mul(other.numerator)
   ratio(numerator, try @denominator.checked_mul(other.denominator))
 }
@@ -64,6 +103,12 @@ pub fn Fraction.rounded(self, scale: Scale) -> Int? {
   // A stored amount is never more than half a unit from the exact one.
   claim if result is some(units) {
     -@denominator <= 2 * (units * @denominator - @numerator * scale) <= @denominator
+  }
+
+  // It's never half a unit nearer to zero.
+  claim if result is some(units) {
+    2 * (units * @denominator - @numerator * scale)
+      != if @numerator < 0 { @denominator } else { -@denominator }
   }
 
   scaled = try @numerator.checked_mul(scale)
