@@ -72,13 +72,19 @@ pub fn apply(folder: Path, sources: [Text]) -> Text {
 }
 
 pub fn show(folder: Path, after: Size?, format: Format) -> Text {
+  claim never uses files except [files.read]
+
   budget = store.open(folder)
   number = after else budget.history.entries.size
   if number > budget.history.entries.size { fail no_such_statement(budget.history, number) }
   report.budget(budget.history.schema, budget.sheet_after(number), format)
 }
 
-pub fn log(folder: Path) -> Text { report.statements(store.open(folder).history.entries, 1) }
+pub fn log(folder: Path) -> Text {
+  claim never uses files except [files.read]
+
+  report.statements(store.open(folder).history.entries, 1)
+}
 
 pub fn repair(folder: Path) -> Text {
   "Rebuilt {store.open(folder).repair().with_noun("checkpoint", "checkpoints")}.\n"

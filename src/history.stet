@@ -39,6 +39,11 @@ pub spec fn History.is_faithful(self) -> Bool {
   every index, entry in @entries { entry.is_true_of(@real_after(index)) }
 }
 
+// It's faithful, and a full replay of it ends with this sheet.
+pub spec fn History.leads_to(self, today: Sheet) -> Bool {
+  @is_faithful() and today == @real_after(@entries.size)
+}
+
 proof fn earlier_budgets_stand(shorter: History, longer: History, number: Int) {
   require longer.opening == shorter.opening,
     0 <= number <= shorter.entries.size <= longer.entries.size
@@ -61,10 +66,15 @@ pub fn History.checkpoint_for(self, number: Size) -> Size { number - number % @i
 
 // Runs a new statement on `today`, the latest sheet, and adds it to the history.
 pub fn History.add(edit self, source: Str, edit today: Sheet) {
-  claim if succeeds
-      and (old self).is_faithful()
-      and old today == (old self).real_after(old @entries.size) {
-    @is_faithful() and today == @real_after(@entries.size)
+  claim if succeeds and (old self).leads_to(old today) { @leads_to(today) }
+
+  // The statement goes at the end, and the history before it stays as it was.
+  claim @opening == old @opening and @interval == old @interval
+  claim if fails { identical(@entries, old @entries) and today == old today }
+  claim if succeeds {
+    @entries.size == old @entries.size + 1
+      and identical(@entries[..@entries.size - 1], old @entries)
+      and @entries[@entries.size - 1].source == source
   }
 
   parsed = parser.parse(source, edit @schema)

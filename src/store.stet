@@ -94,9 +94,17 @@ fn Store.saved_checkpoint(self, number: Size) -> Sheet? {
   if checkpoint.log_checksum == @checksums[number] { checkpoint.sheet } else { none }
 }
 
+// Each saved checkpoint that has been accepted so far had the sheet that a full replay gives.
+spec fn checkpoints_are_right(past: History) -> Bool {
+  every Store.saved_checkpoint(_, number) returned found {
+    if found is some(saved) { saved == past.real_after(number) }
+  }
+}
+
 // Returns the real budget as it was after statement `number`.
 pub fn Store.sheet_after(self, number: Size) -> Sheet {
   require number <= @history.entries.size
+  claim if succeeds and checkpoints_are_right(@history) { result == @history.real_after(number) }
 
   var start = @history.checkpoint_for(number)
   loop {
@@ -137,8 +145,17 @@ pub fn create(folder: Path, opening: Opening, interval: Interval) {
 // Makes each missing or damaged checkpoint again from the log, and returns how many there were.
 // It needs no lock, since a writer only saves checkpoints that are past the head.
 pub fn Store.repair(self) -> Size {
+  // It saves only what a full replay gives.
+  claim before Store.save_checkpoint(_, number, saved) {
+    if checkpoints_are_right(@history) { saved == @history.real_after(number) }
+  }
+
   var sheet = copy @history.opening, repaired = 0
   for number in @history.interval..=@history.entries.size by @history.interval {
+    invariant if checkpoints_are_right(@history) {
+      sheet == @history.real_after(number - @history.interval)
+    }
+
     if take @saved_checkpoint(number) is some(saved) {
       sheet = saved
     } else {
@@ -159,7 +176,15 @@ pub unique type Batch {
   records: List<u8> = [],
 }
 
+spec fn Batch.is_right(self) -> Bool { @store.history.leads_to(@today) }
+
 pub fn begin(folder: Path) -> Batch {
+  claim if succeeds
+      and result.store.history.is_faithful()
+      and checkpoints_are_right(result.store.history) {
+    result.is_right()
+  }
+
   _ = read_head(folder)  // Otherwise the next line would put a log in a folder that has no budget.
   log = io.open_appender("{folder}/log")
   store = open(folder)
@@ -169,6 +194,13 @@ pub fn begin(folder: Path) -> Batch {
 
 // If this fails, drop the batch, since the refused statement's texts may have been given numbers.
 pub fn Batch.add(edit self, source: Str) {
+  // The survey that it logs, and any checkpoint that it saves, are those of a full replay.
+  spec was_right = (old self).is_right()
+  claim if was_right and succeeds { @is_right() }
+  claim before Store.save_checkpoint(saver, number, saved) {
+    if was_right { saved == saver.history.real_after(number) }
+  }
+
   @store.history.add(source, edit @today)
   number = @store.history.entries.size
   record =
@@ -185,6 +217,11 @@ pub fn Batch.commit(take self) {
   claim before save_head(_, _, _) { io.Appender.sync returned _ }
   claim before io.Appender.sync(_) { io.Appender.add returned _ }
   claim if succeeds { io.save returned _ }
+
+  // Nothing that was committed is cut off, and the new head counts the whole batch.
+  spec committed = (old self).store.log_size
+  claim before io.Appender.cut_to(_, size) { size >= committed }
+  claim before save_head(_, size, _) { size == committed + (old self).records.size }
 
   @log.cut_to(@store.log_size)
   @log.add(@records)
