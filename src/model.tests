@@ -179,6 +179,10 @@ fn Value.stored(self, row: [Int], rows: Table, unit: Int) -> Int? {
   }
 }
 
+pub fn Update.selected_count(self, rows: Table) -> Size {
+  rows.count(row => meets(@conditions, row, rows) == true)
+}
+
 pub fn Update.applied_to(self, rows: Table, places: Places) -> Table? {
   // Sums come first, so one that fails stops the update even if no row is selected.
   for (_, value) in @sets {

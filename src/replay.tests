@@ -38,10 +38,14 @@ fn really(update: Update, rows: Table, places: Places) -> Table {
   update.applied_to(rows, places) else panic("the real past has only updates that ran")
 }
 
-fn Trial.by_model(self) -> Outcome {
+fn Trial.before_change(self) -> Table {
   var rows = copy @rows
   for update in @updates[..@number - 1] { rows = really(update, rows, @places) }
+  rows
+}
 
+fn Trial.by_model(self) -> Outcome {
+  rows = @before_change()
   changed = @replacement.applied_to(rows, @places) else return :impossible_at(@number)
   var pasts = model.Pasts(@number, really(@updates[@number - 1], rows, @places), changed)
   for number in @number + 1..=@updates.size {
@@ -85,6 +89,7 @@ fn Trial.by_engine(self, interval: history.Interval) -> Outcome {
     return :impossible_at(e.number)
   }
 
+  expect found.selected == @replacement.selected_count(@before_change())
   for cell in found.differences {
     expect cell.carriers.first() == @number
     expect cell.carriers[1..].all(number => found.work[number].role is :affected)
