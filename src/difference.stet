@@ -71,22 +71,14 @@ pub fn list_within(
   var found = List<Difference>()
   rows = reach.rows().list()
   for done, row in rows {
-    invariant is_in_order(found)
     invariant every cell in found { done > 0 and cell.row <= rows[done - 1] }
     invariant every cell in found {
       reach.has(cell.column, cell.row) and cell.is_in(pasts, label_column)
     }
 
-    invariant every earlier in rows[..done], column in 0..pasts.real.columns.size {
-      if reach.has(column, earlier) { accounts_for(found, pasts, column, earlier) }
-    }
-
     for column in 0..pasts.real.columns.size {
       invariant is_in_order(found)
       invariant every cell in found { cell.is_before(column, row) }
-      invariant every cell in found {
-        reach.has(cell.column, cell.row) and cell.is_in(pasts, label_column)
-      }
 
       invariant every earlier in rows[..done], other in 0..pasts.real.columns.size {
         if reach.has(other, earlier) { accounts_for(found, pasts, other, earlier) }

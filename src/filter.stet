@@ -112,8 +112,6 @@ pub fn Filter.select(self, sheet: Sheet, among: BitSet, totals: [i128]) -> Selec
 
   var rows = copy among, ruled_out = List<BitSet>(), faults = List<RowFault>()
   for done, condition in @conditions {
-    invariant ruled_out.size == done
-
     invariant every row: Int {
       rows.has(row)
         == (among.has(row) and every index in 0..done {

@@ -33,7 +33,6 @@ fn common_factor(a: Numerator, b: Denominator) -> Denominator {
   spec var in_b = (1, 0)
   while rest > 0 {
     invariant factor <= b or 0 < rest <= b
-    invariant rest >= 0
     invariant a.abs() == in_a.0 * factor + in_a.1 * rest
     invariant b == in_b.0 * factor + in_b.1 * rest
 
@@ -42,8 +41,6 @@ fn common_factor(a: Numerator, b: Denominator) -> Denominator {
     (factor, rest) = (rest, factor % rest)
   }
 
-  proof division_is_unique(a.abs(), factor, in_a.0, 0)
-  proof division_is_unique(b, factor, in_b.0, 0)
   factor
 }
 

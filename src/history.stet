@@ -44,18 +44,6 @@ pub spec fn History.leads_to(self, today: Sheet) -> Bool {
   @is_faithful() and today == @real_after(@entries.size)
 }
 
-proof fn earlier_budgets_stand(shorter: History, longer: History, number: Int) {
-  require longer.opening == shorter.opening,
-    0 <= number <= shorter.entries.size <= longer.entries.size
-  require every index in 0..number {
-    identical(longer.entries[index].statement, shorter.entries[index].statement)
-  }
-
-  claim longer.real_after(number) == shorter.real_after(number)
-
-  if number > 0 { earlier_budgets_stand(shorter, longer, number - 1) }
-}
-
 // Returns the cells that it really set.
 pub fn Entry.targets(self) -> Region { @statement.targets(@survey.selection.rows) }
 
@@ -80,20 +68,14 @@ pub fn History.add(edit self, source: Str, edit today: Sheet) {
   parsed = parser.parse(source, edit @schema)
   survey = parsed.run(edit today)
   @entries.push(Entry { source, statement: parsed, survey })
-  prove every number in 0..@entries.size {
-    @real_after(number) == (old self).real_after(number)
-  } by {
-    earlier_budgets_stand(old self, self, number)
-  }
+  prove every number in 0..@entries.size { @real_after(number) == (old self).real_after(number) }
 }
 
 // Takes the sheet after statement `from` to the one after statement `to`, running each in full.
 pub fn History.roll_forward(self, edit sheet: Sheet, from: Size, to: Size) {
   claim if old sheet == @real_after(from) { sheet == @real_after(to) }
 
-  for done, entry in @entries[from..to] {
-    invariant if old sheet == @real_after(from) { sheet == @real_after(from + done) }
-
+  for entry in @entries[from..to] {
     _ = entry.statement.run(edit sheet) catch _ {
       panic("a logged statement ran on this sheet before")
     }

@@ -149,7 +149,6 @@ fn Exposure.rows_to_retest(self, filter: Filter, selection: Selection) -> BitSet
       }
     }
 
-    invariant if @is_on_sheet() { @all_rows.has_all(touched) }
     invariant index <= selection.ruled_out.size
     invariant every row: Int {
       if @all_rows.has(row) {
@@ -269,10 +268,6 @@ pub fn on_statement(entry: Entry, reach: Region, all_rows: BitSet) -> Impact {
       }
     }
 
-    invariant every column: Size, row: Int {
-      if exposure.is_on_sheet() and cells.has(column, row) { all_rows.has(row) }
-    }
-
     exposed = exposure.exposed_rows(assignment.formula)
     cells.add([assignment.column], affected_rows(exposed, entry.survey.selection, retested))
   }
@@ -333,8 +328,6 @@ pub fn first_reach(original: Entry, replacement: Entry) -> Region {
   reach.add_all(replacement.targets())
   in_both.retain_all(replacement.survey.selection.rows)
   for assignment in original.statement.assignments {
-    invariant starts_as(reach, original, replacement)
-
     if is_kept(assignment, original, replacement) {
       reach.remove_all(Region.of([assignment.column], in_both))
     }
@@ -463,8 +456,5 @@ pub proof fn trace_keeps_up(
       semantics.cell_after(entry.statement, before.real, column, row)
         == semantics.cell_after(entry.statement, before.imagined, column, row)
     }
-  } by {
-    prove entry.survey.selection.rows.has(row)
-      == semantics.selects(entry.statement, before.real, row)
   }
 }

@@ -122,6 +122,7 @@ pub fn answer<E>(
   var carried = Carriers(number, first_reach, pasts)
   spec var inputs = later.inputs
   for done, step in later.steps {
+    // The `inputs` are up to date in both pasts, and are all that the remaining steps need.
     invariant slice.is_chain(past, number + done, inputs, later.steps[done..], wanted)
     invariant if is_reliable(past) { traced.is_right_until(past, question, last) }
     invariant if is_reliable(past) {

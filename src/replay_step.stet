@@ -63,9 +63,6 @@ fn replay_step(
   spec needed = step.needed.without(step.loads)
   spec real = Goal { whole: known.whole.real, inputs: known.inputs, needed }
   spec imagined = Goal { ..real, whole: known.whole.imagined }
-  prove if is_ready {
-    semantics.is_outcome(survey, entry.statement, known.whole.imagined)
-  }
 
   proof if is_ready {
     step_meets_both_goals(entry, step, survey, pasts, known, needed)

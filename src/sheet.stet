@@ -66,20 +66,9 @@ pub fn Sheet.take_cells(edit self, source: Sheet, cells: Region) {
   claim @has_cells_of(source, cells, old self)
 
   for next, saved in source.columns {
-    invariant @has_shape_of(old self)
-    invariant every column: Size, row: Size {
-      @cell(column, row)
-        == if column < next and cells.has(column, row) {
-          source.cell(column, row)
-        } else {
-          (old self).cell(column, row)
-        }
-    }
-
     rows = cells.rows_in([next]).list()
     spec start = self
     for done, row in rows {
-      invariant @has_shape_of(old self)
       invariant every column: Size, other: Size {
         @cell(column, other)
           == if column == next and rows[..done].has(other) {

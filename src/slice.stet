@@ -148,11 +148,8 @@ pub fn upstream(past: History, number: Size, take needed: Region) -> Slice {
   var steps = List<Step>()
   for index in reverse past.checkpoint_for(number)..number {
     invariant is_chain(past, index, needed, steps.reversed(), old needed)
-    invariant steps.size == number - index and every step in steps { step.is_plain() }
 
-    spec later = steps
     steps.push(step_back(index + 1, past.entries[index], none, edit needed))
-    prove identical(steps.reversed()[1..], later.reversed())
   }
 
   steps.reverse()
@@ -219,7 +216,6 @@ fn Trace.follow(edit self, past: History, question: Question, number: Size, all_
 
   if not found.is_empty() { @impacts[number] = found }
   if past.checkpoint_for(number) == number { @reach_at_checkpoints[number] = @reach }
-  prove if was_right { @is_right_about(past, question, number) }
 }
 
 // `reach` is the change's reach just after the changed statement.
@@ -242,7 +238,7 @@ pub fn trace_from(past: History, question: Question, take reach: Region) -> Trac
   }
 
   for index in question.number..past.entries.size {
-    invariant traced.changed == question.number
+    // The reach has every difference so far, and each verdict has been right.
     invariant if starts_right { traced.is_right_until(past, question, index) }
     invariant every later: Size {
       if later > index {
@@ -275,8 +271,6 @@ pub fn downstream(past: History, traced: Trace, take needed: Region) -> Slice {
   var steps = List<Step>()
   for index in reverse traced.changed..past.entries.size {
     invariant is_chain(past, index, needed, steps.reversed(), old needed)
-    invariant steps.size == past.entries.size - index
-      and every step in steps { step.follows(traced) }
 
     number = index + 1
     spec later = steps

@@ -252,7 +252,6 @@ pub fn Statement.write(self, edit sheet: Sheet, cells: Region, totals: [i128]) {
 
   writes = @writes(sheet, cells, totals)
   for index, write in writes {
-    invariant sheet.has_shape_of(old sheet)
     invariant every column: Size, row: Size {
       if covers(writes[..index], column, row) {
         @gives(old sheet, column, row, totals, sheet.cell(column, row))

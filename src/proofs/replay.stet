@@ -54,7 +54,6 @@ proof fn same_inputs_give_same_survey(update: Statement, a: Sheet, b: Sheet) {
   }
 
   totals = semantics.totals_of(update, b)
-  prove semantics.totals_of(update, a) == totals
   prove every row in 0..b.row_count() {
     update.filter.admits(a, row, totals) == update.filter.admits(b, row, totals)
       and update.filter.fails_on(a, row, totals) == update.filter.fails_on(b, row, totals)
@@ -82,10 +81,7 @@ proof fn kept_cells_cannot_fail(
   } by {
     if not reach.has(assignment.column, row) and replacement.survey.selection.rows.has(row) {
       prove impact.is_set_alike(original, replacement, assignment.column, row)
-      prove original.statement.assignments.has(assignment)
-        and impact.has_in_common(assignment, original, replacement)
       impact.common_assignment_agrees(assignment, original, replacement, whole, row)
-      prove not semantics.value_fails_on(original.statement, assignment, whole, row)
     }
   }
 }
