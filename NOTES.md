@@ -4,6 +4,7 @@
 - **What if a later update couldn't have run in the changed past,** as when it would divide by zero? The question is then answered with that update and its line, and no differences. Treating the update as refused and carrying on would show a budget that nobody would have left that way.
 - **Are lines ever added or removed?** SPEC.md speaks only of updates, so a budget's lines and columns are fixed when it's created. A line that may be needed later can start at zero.
 - **How is half a cent rounded?** Away from zero, once, when a value is stored. All arithmetic before that is exact.
+- **Should `apply` refuse when the log has whole statements past the head?** They're taken for what a crash left before a batch was confirmed, and are dropped. So are confirmed ones, if someone restores an older `head` beside a newer `log`, and the files can't tell the two apart. Refusing would make every such crash need a repair by hand.
 
 ## Rules that must always hold
 1. The differences that I'm shown are those of a full replay, to the cent, and none is missing.
@@ -26,3 +27,4 @@
 - Lines are kept in the order of their numbers. A difference is labeled by its line's first column of text, as that really is today.
 - A cell holds about 18 digits, and a step of a formula about 38. Anything larger refuses the statement.
 - A statement is one line. To fit the stack, it may nest about 100 parentheses and chain about 1,000 operators. An `in` list can be any length.
+- A budget that an earlier version wrote still opens, and shows the same texts and figures.

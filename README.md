@@ -37,7 +37,7 @@ With the smaller rise, the camera operator would also have missed a later allowa
 | `show FOLDER` | Prints the budget. It takes `--after N` and `--csv`. |
 | `log FOLDER` | Lists the statements with their numbers. |
 | `what-if FOLDER N` | Imagines that statement N `--was STATEMENT`, or was `--dropped`. `--explain` lists what was replayed, `--verify` checks the differences against a full replay, and `--csv` prints just them. |
-| `repair FOLDER` | Rebuilds missing or damaged checkpoints. Until then, commands warn and use the log. A damaged `log` or `head` file has to be restored from a backup. |
+| `repair FOLDER` | Rebuilds missing or damaged checkpoints. Until then, commands warn and use the log. A damaged `log` or `head` file needs a backup of both. An older `head` alone would hide the newer statements, and the next `apply` would drop them. |
 
 The exit code is 1 if something was refused or the changed past couldn't have run, 2 for a wrong command line, 3 for trouble with a file, and 4 if only the output was lost.
 
@@ -52,22 +52,33 @@ Formulas have `+ - * /`, `min(a, b)`, `max(a, b)` and `sum(COLUMN where …)`, a
 
 ## How it works
 
-With each statement, the log keeps the lines that it selected, the lines that each condition ruled out, and its sums (src/store.stet). A question traces forward through those to find the cells that could differ (src/impact.stet), and then backward to find the statements and checkpoints that supply their inputs (src/slice.stet). It replays that slice in memory for both pasts (src/replay.stet), and follows each difference as it goes (src/carriers.stet).
+With each statement, the log keeps the lines that it selected, the lines that each condition ruled out, and its sums (src/store.stet). A question traces forward through those to find the cells that could differ (src/impact.stet), and then backward to find the statements and checkpoints that supply their inputs (src/slice.stet). It replays that slice in memory for both pasts (src/replay.stet and src/replay_step.stet), and follows each difference as it goes (src/carriers.stet).
 
 On 100,000 lines and 1,025 statements, a change to one department in the first statement is answered in about 0.1 s, and a change to every line in about 1 s. Replaying both pasts in full takes about 4 s.
 
 ## What's proved, and what's tested
 
-Proved:
-- Asking a question only reads files.
-- The trace loses no difference at a later statement. If two budgets differ only in the traced cells, then after that statement runs in full on both, they still differ only in the traced cells.
-- The choice for one statement skips it only if the trace reported no effect on it and it set no needed cell. Each needed cell is worked out there or asked of an earlier statement, and so are the cells that its formula reads on the same line.
-- An update that fails changes no line, and rounding moves a result by at most half of its column's last place.
-- A batch is confirmed only once it's committed, and committed only after the log has been synced.
+The proofs measure the engine against a full replay from the opening budget, which src/semantics.stet and src/question.stet define. They cover the calls that return or are refused, so they don't rule out a crash.
+
+Proved of every answer (`answer` in src/replay.stet), provided that the selections and sums in the log, and the checkpoints that it reads, are those of a full replay:
+- The differences are exactly the cells that a full replay of both pasts leaves different. Each is listed once, with its value in both pasts and its line's label.
+- A later statement is skipped only if it has the same sums in both pasts, selects the same lines and stores the same values.
+- If there's an answer, the changed statement and every later one could have run, including those that were skipped. If the past is called impossible, the statement that's named is the first that couldn't, and it fails on that line.
+
+Also proved:
+- The choice for a statement skips it only if it set no cell that's needed.
+- `what-if`, `show` and `log` only read files.
+- An update fails exactly when a fault counts, in a condition or in a value that it would store, and it then changes no line. Otherwise it leaves what a full replay does.
+- Each operation on two numbers is exact. It fails only by dividing by zero, or if a numerator or a denominator is 2^63 or more in size. Rounding gives the nearest value, with a half going away from zero.
+- If a budget meets the proviso above, so do the selections, sums and checkpoints that `apply` and `repair` work out for it.
+- A batch is confirmed only once it's committed, and committed only after the log has been synced. A commit cuts the log no shorter than the head that the batch read.
 
 Only tested:
-- That a whole answer matches a full replay to the cent. The proofs cover single steps, and not how they're joined, the changed statement's own cells, the inputs of sums and conditions, or the use of checkpoints. Thousands of random histories are compared with an independent model, and test/large.py does the same for the built program.
-- The lists of carriers, the arithmetic, and reading statements and CSV.
+- That the files read back as what was worked out, which is the rest of the proviso. Drawn batches are read back against a model, and each byte of a small budget is damaged in turn. The log's statements are parsed again each time, so test/kept has a budget from an earlier version that must still read the same.
+- Reading statements and CSV, passing the question and the checkpoints to the engine, and printing the answer, with its texts and net changes.
+- Which faults `and` and `or` hide, which fault a refusal names, and when a result is too large for its cell.
+- The lists of carriers. Thousands of drawn histories, with texts and mixed decimal places, are compared with an independent model (src/model.tests) for both differences and exact carriers. test/large.py compares the built program's differences with its own replay.
+- That statements which could be skipped mostly are.
 - That a batch is whole or absent after a kill, a power cut or a failing disk, and that commands can run at the same time.
 
-Checked at run time: the checksum of each budget file that's read, overflow, and with `--verify`, the differences.
+Checked at run time: the checksum of each budget file that's read, overflow, and with `--verify`, the differences, by a replay that uses no checkpoint and none of the log's selections or sums.
