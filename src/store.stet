@@ -59,6 +59,10 @@ fn read_head(folder: Path) -> Head {
 }
 
 pub fn open(folder: Path) -> Store {
+  claim if succeeds {
+    last read_head returned head and result.log_size == head.log_size
+  }
+
   head = read_head(folder)
   log = io.open("{folder}/log").read_exact(0, head.log_size) else fail StoreError.damaged_log
   if crc.crc64(0, log) != head.log_checksum { fail StoreError.damaged_log }
@@ -179,6 +183,12 @@ pub unique type Batch {
 spec fn Batch.is_right(self) -> Bool { @store.history.leads_to(@today) }
 
 pub fn begin(folder: Path) -> Batch {
+  // It builds on a head that was read after other writers were locked out.
+  claim before open(_) { io.open_appender returned _ }
+  claim if succeeds {
+    last read_head returned head and result.store.log_size == head.log_size
+  }
+
   claim if succeeds
       and result.store.history.is_faithful()
       and checkpoints_are_right(result.store.history) {
