@@ -217,6 +217,25 @@ test "a damaged checkpoint changes no answer, and only repair mends it" with sce
   })
 }
 
+// The folder `daily` has the five updates, and a checkpoint after each. Some of those are damaged.
+fn with_damaged_checkpoints(numbers: [Int], scene: fn()) {
+  with_film(() => {
+    _ = output_of("init daily crew.csv --checkpoint-every 1")
+    _ = output_of("apply daily --file -", updates)
+    for number in numbers { scenarios.write_file("daily/checkpoint-{number}", "damaged") }
+    scene()
+  })
+}
+
+test "a question goes past each damaged checkpoint once" with scenarios {
+  with_damaged_checkpoints([1, 2, 3, 4, 5], () => {
+    warnings = run_command("what-if daily 1 --dropped").stderr.lines().map(line => copy line)
+    expect warnings.sorted() == List.filled_by(5, index => {
+      "retake: checkpoint {index + 1} needs repair, so the log is used instead"
+    })
+  })
+}
+
 test "whatever fails, a batch is recorded whole or not at all" with scenarios {
   with_film(
     () => check_all_or_nothing(`apply film "set rate = rate + 1" "set days = days * 2"`, reads: [
