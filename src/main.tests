@@ -236,6 +236,22 @@ test "a question goes past each damaged checkpoint once" with scenarios {
   })
 }
 
+// A warning stands for a replay of the statements since the checkpoint before.
+test "whichever checkpoints are damaged, the answer holds and none is passed twice" with scenarios {
+  damaged = List.filled_by(5, index => index + 1).filter(_ => each(false, true))
+  with_damaged_checkpoints(damaged, () => {
+    _ = output_of("init whole crew.csv --checkpoint-every 1")
+    _ = output_of("apply whole --file -", updates)
+    for number in 1..=5 {
+      for change in ["--dropped", `--was "set total = rate where days > 4"`] {
+        result = run_command("what-if daily {number} {change} --explain")
+        expect result.stdout == output_of("what-if whole {number} {change} --explain")
+        expect Set.of(result.stderr.lines()).size == result.stderr.lines().size
+      }
+    }
+  })
+}
+
 test "whatever fails, a batch is recorded whole or not at all" with scenarios {
   with_film(
     () => check_all_or_nothing(`apply film "set rate = rate + 1" "set days = days * 2"`, reads: [
