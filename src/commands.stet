@@ -119,11 +119,11 @@ pub fn what_if(folder: Path, number: Size, options: WhatIf) -> Text {
     }
   }
 
-  found = replay.answer(
-    past,
-    question,
-    at => budget.sheet_after(at),
-  ) catch ImpossiblePast(failure) {
+  var position = budget.start()
+  found = replay.answer(past, question, at => {
+    budget.seek(edit position, at)
+    copy position.sheet
+  }) catch ImpossiblePast(failure) {
     reason = describe_fault(past, failure.cause)
     fail Refusal { message: "in that past, statement {failure.number} couldn't have run: {reason}" }
   }

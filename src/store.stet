@@ -89,7 +89,6 @@ pub fn open(folder: Path) -> Store {
 
 // Returns none if the file is missing or damaged, or belongs to another history.
 fn Store.saved_checkpoint(self, number: Size) -> Sheet? {
-  if number == 0 { return @history.opening }
   file = io.read("{@folder}/checkpoint-{number}") catch io.Error { reason: :missing, .. } {
     return none
   }
@@ -105,22 +104,49 @@ spec fn checkpoints_are_right(past: History) -> Bool {
   }
 }
 
+// The real budget as it was after statement `number`. One that's kept from call to call saves going
+// back over the same statements when checkpoints need repair.
+pub type Position { number: Size, pub readonly sheet: Sheet }
+
+pub spec fn Position.is_in(self, past: History) -> Bool { @sheet == past.real_after(@number) }
+
+pub fn Store.start(self) -> Position {
+  claim result.is_in(@history)
+
+  Position { number: 0, sheet: @history.opening }
+}
+
+// Moves to just after statement `number`, by way of the latest good checkpoint if that's nearer.
+pub fn Store.seek(self, edit position: Position, number: Size) {
+  require number <= @history.entries.size
+  claim if succeeds and (old position).is_in(@history) and checkpoints_are_right(@history) {
+    position.number == number and position.is_in(@history)
+  }
+
+  if number < position.number { position = @start() }
+  var checkpoint = @history.checkpoint_for(number)
+  while checkpoint > position.number {
+    if take @saved_checkpoint(checkpoint) is some(sheet) {
+      position = Position { number: checkpoint, sheet }
+      break
+    }
+
+    Log.line("retake: checkpoint {checkpoint} needs repair, so the log is used instead")
+    checkpoint -= @history.interval
+  }
+
+  @history.roll_forward(edit position.sheet, position.number, number)
+  position.number = number
+}
+
 // Returns the real budget as it was after statement `number`.
 pub fn Store.sheet_after(self, number: Size) -> Sheet {
   require number <= @history.entries.size
   claim if succeeds and checkpoints_are_right(@history) { result == @history.real_after(number) }
 
-  var start = @history.checkpoint_for(number)
-  loop {
-    if take @saved_checkpoint(start) is some(saved) {
-      var sheet = saved
-      @history.roll_forward(edit sheet, start, number)
-      return sheet
-    }
-
-    Log.line("retake: checkpoint {start} needs repair, so the log is used instead")
-    start -= @history.interval
-  }
+  var position = @start()
+  @seek(edit position, number)
+  position.sheet
 }
 
 // ## Writing

@@ -114,6 +114,21 @@ test "missing checkpoints are bypassed, and repair makes the same files again" {
   expect names.map(name => io.read("film/{name}")) == saved
 }
 
+test "a position can move either way, whichever checkpoints are missing" {
+  create_film()
+  store = open("film")
+  sheets = List.filled_by(6, number => store.sheet_after(number))
+  for number in [2, 4] {
+    if each(false, true) { io.remove("film/checkpoint-{number}") }
+  }
+
+  var position = store.start()
+  for number in [each(0..=5), each(0..=5)] {
+    store.seek(edit position, number)
+    expect position.sheet == sheets[number]
+  }
+}
+
 test "a budget whose log is lost takes no more updates" {
   create_film()
   head = io.read("film/head")
