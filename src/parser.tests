@@ -57,3 +57,21 @@ test "mistakes are refused" {
   expect refusal("set rate = {"(".repeat(5000)}") == "the formula is nested too deeply"
   expect refusal("set rate = {"1 + ".repeat(5000)}1") == "the formula is nested too deeply"
 }
+
+test "an ordinary amount isn't too large because its factors have many decimal places" {
+  var budget = opening.read("""
+    line,pay,rate,overtime,days,fx:8,fringe:4,euro:12,pound:12
+    1,0,545.53,81.83,30.25,1.27345679,1.2237,1.273456789013,0.912345678917
+    """)
+  (basic, extra) =
+    ("rate * days * fx * fringe * 107.65%", "overtime * days * fx * fringe * 107.65%")
+  (source, column, expected) = each(
+    ("set pay = {basic} + {extra}", 1, "31835.77"),
+    ("set pay = max({basic}, {extra})", 1, "27683.26"),
+    ("set pay = 1 where {basic} > {extra}", 1, "1.00"),
+    ("set euro = euro * pound * 102.13%", 7, "1.186579837357"),
+  )
+
+  _ = parse(source, edit budget.schema).run(edit budget.sheet)
+  expect budget.schema.cell_text(column, budget.sheet.columns[column][0]) == expected
+}
