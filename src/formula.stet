@@ -75,6 +75,9 @@ fn Operator.on_numbers(self, a: Fraction, b: Fraction) -> Value {
   claim (result is :fault(:division_by_zero)) == (self is :divided_by and b.numerator == 0)
   claim if a.is_small() and b.is_small() { result is not :fault(:too_large) }
 
+  // Any two numbers can be compared.
+  claim self is :plus | :minus | :times | :divided_by or result is :number(_)
+
   match self {
     :plus => checked(a.plus(b))
     :minus => checked(a.plus(b.negated()))

@@ -32,8 +32,9 @@ test "a fault counts unless the other side settles the condition" {
   expect value_of(:binary(:times, whole(0), broken)) == :fault(:division_by_zero)
 }
 
-test "a step that overflows is a fault, in arithmetic or in a comparison" {
+test "a step that overflows is a fault, but a comparison can't overflow" {
   huge = Formula.binary(:times, whole(Int.max_value()), whole(Int.max_value()))
   expect value_of(:binary(:times, huge, whole(4))) == :fault(:too_large)
-  expect value_of(:binary(:less, huge, :cell(1, 100))) == :fault(:too_large)
+  expect value_of(:binary(:less, huge, :cell(1, 100))).is_false()
+  expect value_of(:binary(:greater, huge, :cell(1, 100))).is_true()
 }

@@ -108,6 +108,12 @@ pub fn Fraction.rounded(self, scale: Scale) -> Int? {
       != if @numerator < 0 { @denominator } else { -@denominator }
   }
 
+  // It's refused only if the nearest amount doesn't fit in a cell.
+  claim (result is not none)
+    == ((2 * Int.min_value() - 1) * @denominator
+      < 2 * @numerator * scale
+      < (2 * Int.max_value() + 1) * @denominator)
+
   scaled = try @numerator.checked_mul(scale)
   Int.of(try scaled.div_round(@denominator, :half_up))
 }

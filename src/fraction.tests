@@ -31,3 +31,41 @@ test "dividing undoes multiplying" (cents: Int, factor: i32) {
   rate = over(factor, 10_000)
   expect over(cents, 100).times(rate)?.times(rate.inverse())?.rounded(100) == cents
 }
+
+// These operands are built so that the exact result fits, though a product of their terms may not.
+// That a result is right is proved.
+type Factor = Int where it >= 1
+type SmallFactor = Int where 1 <= it <= 1 << 31
+
+fn product(a: i128, b: i128) -> i128 { a * b }
+
+test "a product that fits is never refused" (
+  tops: [Int; 2],
+  bottoms: [Factor; 2],
+  common: [Factor; 2],
+) {
+  a = Fraction {
+    numerator: product(tops[0], common[0]),
+    denominator: product(bottoms[0], common[1]),
+  }
+
+  b = Fraction {
+    numerator: product(tops[1], common[1]),
+    denominator: product(bottoms[1], common[0]),
+  }
+
+  expect a.times(b) is not none
+}
+
+test "a sum that fits is never refused" (
+  tops: [(Int, i32); 2],
+  bottoms: [SmallFactor; 2],
+  common: Factor,
+) {
+  terms = List.filled_by(2, side => Fraction {
+    numerator: product(tops[side].0, tops[side].1),
+    denominator: product(bottoms[side], common),
+  })
+
+  expect terms[0].plus(terms[1]) is not none
+}
