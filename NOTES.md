@@ -25,6 +25,6 @@
 - Texts are compared exactly, with their case. Keywords and column names ignore case.
 - In the CSV, a blank amount is 0, cells are trimmed, and a space in a heading becomes `_`. A column that mixes numbers and text is refused unless it's headed `:text`, and so is an amount with too many decimal places.
 - Lines are kept in the order of their numbers. A difference is labeled by its line's first column of text, as that really is today.
-- A cell holds about 18 digits, and a step of a formula about 38. Anything larger refuses the statement.
+- A cell holds about 18 digits. A step of a formula is a fraction, with about 38 digits above the line and below: in lowest terms for a product, and over the lowest common denominator for a sum. Anything larger refuses the statement. Any two numbers can be compared.
 - A statement is one line. To fit the stack, it may nest about 100 parentheses and chain about 1,000 operators. An `in` list can be any length.
 - A budget that an earlier version wrote still opens, and shows the same texts and figures.

@@ -69,14 +69,14 @@ Also proved:
 - The choice for a statement skips it only if it set no cell that's needed.
 - `what-if`, `show` and `log` only read files.
 - An update fails exactly when a fault counts, in a condition or in a value that it would store, and it then changes no line. Otherwise it leaves what a full replay does.
-- Each operation on two numbers is exact. It fails only by dividing by zero, or if an operand's numerator or denominator is 2^63 or more in size. Rounding gives the nearest value, with a half going away from zero.
+- Each operation on two numbers is exact. A comparison never fails. Arithmetic fails only by dividing by zero, or if an operand's numerator or denominator is 2^63 or more in size. Rounding gives the nearest value, with a half going away from zero, and fails only if that doesn't fit in a cell.
 - If a budget meets the proviso above, so do the selections, sums and checkpoints that `apply` and `repair` work out for it.
 - A batch is confirmed only once it's committed, and committed only after the log has been synced. A commit cuts the log no shorter than the head that the batch read after it locked the log.
 
 Only tested:
 - That the files read back as what was worked out, which is the rest of the proviso. Drawn batches are read back against a model, and each byte of a small budget is damaged in turn. The log's statements are parsed again each time, so test/kept has a budget from an earlier version that must still read the same.
 - Reading statements and CSV, passing the question and the checkpoints to the engine, and printing the answer, with its texts and net changes.
-- Which faults `and` and `or` hide, which fault a refusal names, and when a result is too large for its cell.
+- Which faults `and` and `or` hide, which fault a refusal names, and that arithmetic on larger operands succeeds when its result fits.
 - The lists of carriers. Thousands of drawn histories, with texts and mixed decimal places, are compared with an independent model (src/model.tests) for both differences and exact carriers. test/large.py compares the built program's differences with its own replay.
 - That statements which could be skipped mostly are.
 - That a batch is whole or absent after a kill, a power cut or a failing disk, and that commands can run at the same time.

@@ -84,23 +84,17 @@ fn Operator.on_numbers(self, a: Fraction, b: Fraction) -> Value {
     :times => checked(a.times(b))
     :divided_by if b.numerator == 0 => :fault(:division_by_zero)
     :divided_by => checked(a.times(b.inverse()))
-    :least => compared(a, b, gap => :number(if gap <= 0 { a } else { b }))
-    :greatest => compared(a, b, gap => :number(if gap >= 0 { a } else { b }))
-    :equal => compared(a, b, gap => truth(gap == 0))
-    :unequal => compared(a, b, gap => truth(gap != 0))
-    :less => compared(a, b, gap => truth(gap < 0))
-    :at_most => compared(a, b, gap => truth(gap <= 0))
-    :greater => compared(a, b, gap => truth(gap > 0))
-    :at_least => compared(a, b, gap => truth(gap >= 0))
+    :least => :number(if a.compare(b) <= 0 { a } else { b })
+    :greatest => :number(if a.compare(b) >= 0 { a } else { b })
+    :equal => truth(a.compare(b) == 0)
+    :unequal => truth(a.compare(b) != 0)
+    :less => truth(a.compare(b) < 0)
+    :at_most => truth(a.compare(b) <= 0)
+    :greater => truth(a.compare(b) > 0)
+    :at_least => truth(a.compare(b) >= 0)
     :both => truth(a.numerator != 0 and b.numerator != 0)
     :either => truth(a.numerator != 0 or b.numerator != 0)
   }
-}
-
-// Gives `decide` a number that has the sign of a - b.
-fn compared(a: Fraction, b: Fraction, decide: fn(i128) -> Value) -> Value {
-  gap = a.plus(b.negated()) else return :fault(:too_large)
-  decide(gap.numerator)
 }
 
 // A side that settles `and` or `or` hides a fault in the other, whichever comes first. So a row

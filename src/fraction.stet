@@ -15,7 +15,7 @@ pub spec fn Fraction.equals(self, top: Int, bottom: Int) -> Bool {
 }
 
 // Its terms fit in 63 bits, as those of a cell do, unless it holds the smallest Int.
-pub spec fn Fraction.is_small(self) -> Bool {
+pub fn Fraction.is_small(self) -> Bool {
   -(1 << 63) < @numerator < 1 << 63 and @denominator < 1 << 63
 }
 
@@ -44,6 +44,16 @@ fn common_factor(a: Numerator, b: Denominator) -> Denominator {
   factor
 }
 
+fn lowest_terms(numerator: Numerator, denominator: Denominator) -> Fraction {
+  claim result.equals(numerator, denominator)
+  claim result.numerator.abs() <= numerator.abs() and result.denominator <= denominator
+
+  factor = common_factor(numerator, denominator)
+  Fraction { numerator: numerator / factor, denominator: denominator / factor }
+}
+
+fn Fraction.reduced(self) -> Fraction { lowest_terms(@numerator, @denominator) }
+
 // Returns none if the number is too large, as the operations below do.
 pub fn ratio(numerator: i128, denominator: Denominator) -> Fraction? {
   claim never panics
@@ -56,8 +66,14 @@ pub fn ratio(numerator: i128, denominator: Denominator) -> Fraction? {
     return Fraction { numerator: top, denominator }
   }
 
-  factor = common_factor(top, denominator)
-  Fraction { numerator: top / factor, denominator: denominator / factor }
+  lowest_terms(top, denominator)
+}
+
+// Returns its floor, and the numerator of what's left.
+fn Fraction.split(self) -> (i128, i128) {
+  claim @numerator == result.0 * @denominator + result.1 and 0 <= result.1 < @denominator
+
+  (@numerator.floor_div(@denominator), @numerator.floor_mod(@denominator))
 }
 
 pub fn Fraction.negated(self) -> Fraction { Fraction { ..self, numerator: -@numerator } }
@@ -78,9 +94,17 @@ pub fn Fraction.plus(self, other: Fraction) -> Fraction? {
 
   claim if @is_small() and other.is_small() { result is not none }
 
-  left = try @numerator.checked_mul(other.denominator)
-  right = try other.numerator.checked_mul(@denominator)
-  ratio(try left.checked_add(right), try @denominator.checked_mul(other.denominator))
+  if @is_small() and other.is_small() {
+    top = @numerator * other.denominator + other.numerator * @denominator
+    return ratio(top, @denominator * other.denominator)
+  }
+
+  // Their lowest common denominator is a.denominator * multiples.denominator.
+  (a, b) = (@reduced(), other.reduced())
+  multiples = lowest_terms(a.denominator, b.denominator)
+  left = try a.numerator.checked_mul(multiples.denominator)
+  right = try b.numerator.checked_mul(multiples.numerator)
+  ratio(try left.checked_add(right), try a.denominator.checked_mul(multiples.denominator))
 }
 
 pub fn Fraction.times(self, other: Fraction) -> Fraction? {
@@ -90,8 +114,59 @@ pub fn Fraction.times(self, other: Fraction) -> Fraction? {
 
   claim if @is_small() and other.is_small() { result is not none }
 
-  numerator = try @numerator.checked_mul(other.numerator)
-  ratio(numerator, try @denominator.checked_mul(other.denominator))
+  if @is_small() and other.is_small() {
+    return ratio(@numerator * other.numerator, @denominator * other.denominator)
+  }
+
+  // Whatever can be canceled is, before it has a chance to overflow.
+  (a, b) = (@reduced(), other.reduced())
+  left = lowest_terms(a.numerator, b.denominator)
+  right = lowest_terms(b.numerator, a.denominator)
+  numerator = try left.numerator.checked_mul(right.numerator)
+  denominator = try left.denominator.checked_mul(right.denominator)
+  prove numerator * (a.denominator * b.denominator) == a.numerator * b.numerator * denominator
+  prove a.numerator * b.numerator * (@denominator * other.denominator)
+    == @numerator * other.numerator * (a.denominator * b.denominator)
+  prove numerator * (@denominator * other.denominator) == @numerator * other.numerator * denominator
+  ratio(numerator, denominator)
+}
+
+// Returns a number that has the sign of self - other.
+pub fn Fraction.compare(self, other: Fraction) -> i128 {
+  claim (result < 0) == (@numerator * other.denominator < other.numerator * @denominator)
+  claim (result > 0) == (@numerator * other.denominator > other.numerator * @denominator)
+
+  if @is_small() and other.is_small() {
+    return @numerator * other.denominator - other.numerator * @denominator
+  }
+
+  (whole, rest) = @split()
+  (other_whole, other_rest) = other.split()
+  spec common = @denominator * other.denominator
+  prove @numerator * other.denominator - other.numerator * @denominator
+    == (whole - other_whole) * common + rest * other.denominator - other_rest * @denominator
+  prove 0 <= rest * other.denominator < common and 0 <= other_rest * @denominator < common
+  prove if whole < other_whole { (whole - other_whole) * common <= -common }
+  prove if whole > other_whole { (whole - other_whole) * common >= common }
+  if whole != other_whole {
+    return if whole < other_whole { -1 } else { 1 }
+  }
+
+  compare_rests(rest, @denominator, other_rest, other.denominator)
+}
+
+// Compares a / b with c / d, which is from 0 to 1.
+fn compare_rests(a: i128, b: Denominator, c: i128, d: Denominator) -> i128 {
+  proved require 0 <= c <= d
+  claim (result < 0) == (a * d < c * b) and (result > 0) == (a * d > c * b)
+
+  // As a fraction over b, c / d has a numerator from `low` to `high`.
+  low = b.mul_div(c, d, :floor) else never
+  high = b.mul_div(c, d, :ceiling) else never
+  prove low * d <= c * b < (low + 1) * d and (high - 1) * d < c * b <= high * d
+  prove if a > low { a * d >= (low + 1) * d } else { a * d <= low * d }
+  prove if a < high { a * d <= (high - 1) * d } else { a * d >= high * d }
+  if a > low { 1 } else if a < high { -1 } else { 0 }
 }
 
 // Returns the nearest whole number of units, or none if that's too large. A tie goes away from
@@ -114,6 +189,41 @@ pub fn Fraction.rounded(self, scale: Scale) -> Int? {
       < 2 * @numerator * scale
       < (2 * Int.max_value() + 1) * @denominator)
 
-  scaled = try @numerator.checked_mul(scale)
-  Int.of(try scaled.div_round(@denominator, :half_up))
+  if @numerator.checked_mul(scale) is some(scaled) {
+    return Int.of(try scaled.div_round(@denominator, :half_up))
+  }
+
+  // The whole part needs no rounding, and what's left can't overflow.
+  (whole, rest) = Fraction { ..self, numerator: @numerator.abs() }.split()
+  prove @numerator.abs() * scale == whole * scale * @denominator + scale * rest
+  if whole > 1 << 63 {
+    prove whole * scale > 1 << 63
+    prove @numerator.abs() * scale >= ((1 << 63) + 1) * @denominator
+    return none
+  }
+
+  part = i128(scale).mul_div(rest, @denominator, :half_up) else never
+  prove -@denominator < 2 * (part * @denominator - scale * rest) <= @denominator
+  size = whole * scale + part
+  prove -@denominator < 2 * (size * @denominator - @numerator.abs() * scale) <= @denominator
+  units = if @numerator < 0 { -size } else { size }
+  prove if @numerator < 0 {
+    -@denominator <= 2 * (units * @denominator - @numerator * scale) < @denominator
+  } else {
+    -@denominator < 2 * (units * @denominator - @numerator * scale) <= @denominator
+  }
+
+  prove if units > Int.max_value() {
+    units * @denominator >= (Int.max_value() + 1) * @denominator
+  } else {
+    units * @denominator <= Int.max_value() * @denominator
+  }
+
+  prove if units < Int.min_value() {
+    units * @denominator <= (Int.min_value() - 1) * @denominator
+  } else {
+    units * @denominator >= Int.min_value() * @denominator
+  }
+
+  Int.of(units)
 }
