@@ -252,6 +252,21 @@ test "whichever checkpoints are damaged, the answer holds and none is passed twi
   })
 }
 
+test "an older head isn't taken for the whole history" with scenarios {
+  with_film(() => {
+    older = scenarios.read_file_bytes("film/head") else panic("the budget has a head")
+    _ = output_of(`apply film "set rate = 999"`)
+    confirmed = output_of("log film")
+    scenarios.write_file("film/head", older)
+
+    refusal = failure(3, "the file called head is older than the log, so run repair")
+    expect run_command("show film") == refusal
+    expect run_command(`apply film "set days = 1"`) == refusal
+    expect output_of("repair film") == "Rebuilt the head.\nRebuilt 0 checkpoints.\n"
+    expect output_of("log film") == confirmed
+  })
+}
+
 test "whatever fails, a batch is recorded whole or not at all" with scenarios {
   with_film(
     () => check_all_or_nothing(`apply film "set rate = rate + 1" "set days = days * 2"`, reads: [
