@@ -267,6 +267,44 @@ test "an older head isn't taken for the whole history" with scenarios {
   })
 }
 
+// Restoring both the head and the log is a true return to the past, so that's left out.
+test "whichever files are put back from a backup, nothing is lost unnoticed" with scenarios {
+  backed_up = each(0..3)
+  names = [each("head", "log"), "checkpoint-6", "checkpoint-10"].filter(_ => each(false, true))
+  with_film(() => {
+    var backup = List<List<u8>?>()
+    for batch in 0..3 {
+      if batch == backed_up {
+        backup = names.map(name => scenarios.read_file_bytes("film/{name}"))
+      }
+
+      _ = output_of(`apply film "set rate = rate * 2" "set days = days + rate"`)
+    }
+
+    reads = ["log film", "show film", larger_rise]
+    answers = reads.map(arguments => output_of(arguments))
+    for index, name in names { scenarios.write_file("film/{name}", backup[index] else []) }
+
+    is_refused = names.has("head") or names.has("log")
+    for index, arguments in reads {
+      result = run_command(arguments)
+      expect result.exit_code == if is_refused { 3 } else { 0 }
+      expect result.stdout == if is_refused { "" } else { answers[index] }
+    }
+
+    if is_refused {
+      expect run_command(`apply film "set total = 1"`).exit_code == 3
+    }
+
+    if names.has("log") {
+      expect run_command("repair film") == failure(3, "the file called log is damaged")
+    } else {
+      _ = output_of("repair film")
+      expect reads.map(arguments => output_of(arguments)) == answers
+    }
+  })
+}
+
 test "whatever fails, a batch is recorded whole or not at all" with scenarios {
   with_film(
     () => check_all_or_nothing(`apply film "set rate = rate + 1" "set days = days * 2"`, reads: [
