@@ -4,7 +4,7 @@
 - **What if a later update couldn't have run in the changed past,** as when it would divide by zero? The question is then answered with that update and its line, and no differences. Treating the update as refused and carrying on would show a budget that nobody would have left that way.
 - **Are lines ever added or removed?** SPEC.md speaks only of updates, so a budget's lines and columns are fixed when it's created. A line that may be needed later can start at zero.
 - **How is half a cent rounded?** Away from zero, once, when a value is stored. All arithmetic before that is exact.
-- **Should `apply` refuse when the log has whole statements past the head?** They're taken for what a crash left before a batch was confirmed, and are dropped. So are confirmed ones, if someone restores an older `head` beside a newer `log`, and the files can't tell the two apart. Refusing would make every such crash need a repair by hand.
+- **Is it enough that an older `head` is noticed only by the log's seal?** Each confirmed batch leaves one. A budget has none if its last `apply` was an earlier version's or was cut short, or if the seal itself is damaged. Until the next `apply`, `repair` then can't rebuild its head, and an older head would pass for the current one, so the statements after it would be dropped. Refusing every log that runs past its head would make each crash need a repair by hand.
 
 ## Rules that must always hold
 1. The differences that I'm shown are those of a full replay, to the cent, and none is missing.

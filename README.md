@@ -37,7 +37,7 @@ With the smaller rise, the camera operator would also have missed a later allowa
 | `show FOLDER` | Prints the budget. It takes `--after N` and `--csv`. |
 | `log FOLDER` | Lists the statements with their numbers. |
 | `what-if FOLDER N` | Imagines that statement N `--was STATEMENT`, or was `--dropped`. `--explain` lists what was replayed, `--verify` checks the differences against a full replay, and `--csv` prints just them. |
-| `repair FOLDER` | Rebuilds missing or damaged checkpoints. Until then, commands warn and use the log. A damaged `log` or `head` file needs a backup of both. An older `head` alone would hide the newer statements, and the next `apply` would drop them. |
+| `repair FOLDER` | Rebuilds missing or damaged checkpoints. Until then, commands warn and use the log. It also rebuilds a `head` file that's missing, damaged or older than the log, which other commands refuse. A damaged `log` needs a backup of both it and `head`. |
 
 The exit code is 1 if something was refused or the changed past couldn't have run, 2 for a wrong command line, 3 for trouble with a file, and 4 if only the output was lost.
 
@@ -79,6 +79,7 @@ Only tested:
 - Which faults `and` and `or` hide, which fault a refusal names, and that arithmetic on larger operands succeeds when its result fits.
 - The lists of carriers. Thousands of drawn histories, with texts and mixed decimal places, are compared with an independent model (src/model.tests) for both differences and exact carriers. test/large.py compares the built program's differences with its own replay.
 - That statements which could be skipped mostly are.
+- That a file which was put back from an older backup is noticed, and what `repair` does for the head.
 - That a batch is whole or absent after a kill, a power cut or a failing disk, and that commands can run at the same time.
 
 Checked at run time: the checksum of each budget file that's read, overflow, and with `--verify`, the differences, by a replay that uses no checkpoint and none of the log's selections or sums.

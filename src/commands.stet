@@ -87,7 +87,8 @@ pub fn log(folder: Path) -> Text {
 }
 
 pub fn repair(folder: Path) -> Text {
-  "Rebuilt {store.open(folder).repair().with_noun("checkpoint", "checkpoints")}.\n"
+  head = if store.repair_head(folder) { "Rebuilt the head.\n" } else { "" }
+  "{head}Rebuilt {store.open(folder).repair().with_noun("checkpoint", "checkpoints")}.\n"
 }
 
 pub data WhatIf {

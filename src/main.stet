@@ -14,7 +14,7 @@ type Command =
   | show(folder: cli.File, Show)                            // print the budget
   | log(folder: cli.File)                                   // list the updates
   | what_if(folder: cli.File, number: Size, WhatIf)         // imagine that one was different
-  | repair(folder: cli.File)                                // rebuild damaged checkpoints
+  | repair(folder: cli.File)                                // rebuild the head and checkpoints
 
 data Init {
   checkpoint_every: Interval = 50,  // statements between checkpoints

@@ -322,9 +322,11 @@ table Concurrent | arguments: Str {
   double         | `apply film "set rate = rate * 2" "set total = rate"`
   show           | "show film"
   ask            | larger_rise
+  repair         | "repair film"
 }
 
 test "two commands at once act as if one ran after the other" with scenarios {
+  set_time_limit(120s)
   (first, second) = (each(Concurrent.all), each(Concurrent.all))
   with_film(() => check_concurrent(first.arguments, second.arguments, reads: [
     "log film", "show film",

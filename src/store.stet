@@ -1,7 +1,10 @@
 // A budget's files, which are all in one folder:
-// - `log` has the opening budget, and then a record for each statement. It only grows.
+// - `log` has the opening budget, and then a record for each statement. Those only grow.
 // - `head` has the size and checksum of the committed part of the log. Saving it is what commits a
 //   batch, so anything past that size was left by a crash, and anything wrong before it is damage.
+// - Once a batch is committed, the log also gets a *seal* at its end, which is a copy of the head.
+//   A head that is behind it is out of date. The next batch writes over it, so after a crash the
+//   log may have none.
 // - `checkpoint-N` has the sheet after statement N. It can always be made again from the log.
 //
 // Nothing that's committed ever changes, so a reader needs no lock.
@@ -30,6 +33,7 @@ pub table StoreError | message: Str {
   no_budget          | "there's no budget in that folder"
   occupied           | "that folder already has a budget's files"
   damaged_head       | "the file called head is damaged"
+  stale_head         | "the file called head is older than the log, so run repair"
   damaged_log        | "the file called log is damaged"
 }
 
@@ -47,7 +51,29 @@ fn verified(file: [u8]) -> [u8]? {
   if file.le64(size) == crc.crc64(0, file[..size]) { file[..size] } else { none }
 }
 
+// A seal has a fixed size, so that it can be found from the end of the log.
+const seal_size = 24
+
+fn Head.seal(self) -> List<u8> {
+  var contents = List<u8>()
+  contents.put_le64(u64(@log_size))
+  contents.put_le64(@log_checksum)
+  with_checksum(contents)
+}
+
+fn Head.is_behind(self, seal: Head?) -> Bool {
+  seal is some(sealed) and @log_size < sealed.log_size
+}
+
 // ## Reading
+
+// Returns none if the log doesn't end in a seal.
+fn read_seal(log: io.File) -> Head? {
+  log_size = try Size.of(log.size() - seal_size)
+  ending = try log.read_exact(log_size, seal_size)
+  head = Head { log_size, log_checksum: try ending.le64(8) }
+  if ending == head.seal() { head } else { none }
+}
 
 fn read_head(folder: Path) -> Head {
   file = io.read("{folder}/head") catch io.Error { reason: :missing, .. } {
@@ -63,8 +89,19 @@ pub fn open(folder: Path) -> Store {
     last read_head returned head and result.log_size == head.log_size
   }
 
+  // It has every batch that the log's seal says was committed.
+  claim if succeeds {
+    last read_seal returned seal and (seal?.log_size else 0) <= result.log_size
+  }
+
+  _ = read_head(folder)  // A folder that has no head has no budget, whatever else it has.
+  file = io.open("{folder}/log")
+
+  // The seal is read before the head and written after it, so no writer can put it ahead.
+  seal = read_seal(file)
   head = read_head(folder)
-  log = io.open("{folder}/log").read_exact(0, head.log_size) else fail StoreError.damaged_log
+  if head.is_behind(seal) { fail StoreError.stale_head }
+  log = file.read_exact(0, head.log_size) else fail StoreError.damaged_log
   if crc.crc64(0, log) != head.log_checksum { fail StoreError.damaged_log }
 
   var at = 0
@@ -151,8 +188,8 @@ pub fn Store.sheet_after(self, number: Size) -> Sheet {
 
 // ## Writing
 
-fn save_head(folder: Path, log_size: Size, log_checksum: u64) {
-  io.save("{folder}/head", with_checksum(bytes.encode(Head { log_size, log_checksum })))
+fn save_head(folder: Path, head: Head) {
+  io.save("{folder}/head", with_checksum(bytes.encode(head)))
 }
 
 fn Store.save_checkpoint(self, number: Size, sheet: Sheet) {
@@ -169,7 +206,17 @@ pub fn create(folder: Path, opening: Opening, interval: Interval) {
   log = bytes.encode(FirstRecord { opening, interval })
   if io.exists("{folder}/log") and io.read("{folder}/log") != log { fail StoreError.occupied }
   io.save("{folder}/log", log)
-  save_head(folder, log.size, crc.crc64(0, log))
+  save_head(folder, Head { log_size: log.size, log_checksum: crc.crc64(0, log) })
+}
+
+// Makes the head again from the log's seal if it's missing, damaged or older. Returns true if so.
+pub fn repair_head(folder: Path) -> Bool {
+  log = io.open("{folder}/log") catch io.Error { reason: :missing, .. } { return false }
+  log.lock(shared: true)  // This keeps a batch from being committed meanwhile.
+  seal = read_seal(log) else return false
+  is_wrong = read_head(folder).is_behind(seal) catch StoreError(_) { true }
+  if is_wrong { save_head(folder, seal) }
+  is_wrong
 }
 
 // Makes each missing or damaged checkpoint again from the log, and returns how many there were.
@@ -250,17 +297,23 @@ pub fn Batch.add(edit self, source: Str) {
 
 pub fn Batch.commit(take self) {
   // The head never counts a record that isn't on the disk yet.
-  claim before save_head(_, _, _) { io.Appender.sync returned _ }
+  claim before save_head(_, _) { io.Appender.sync returned _ }
   claim before io.Appender.sync(_) { io.Appender.add returned _ }
   claim if succeeds { io.save returned _ }
+
+  // Only a batch that's committed gets a seal.
+  claim before Head.seal(_) { save_head returned _ }
 
   // Nothing that was committed is cut off, and the new head counts the whole batch.
   spec committed = (old self).store.log_size
   claim before io.Appender.cut_to(_, size) { size >= committed }
-  claim before save_head(_, size, _) { size == committed + (old self).records.size }
+  claim before save_head(_, saved) { saved.log_size == committed + (old self).records.size }
 
   @log.cut_to(@store.log_size)
   @log.add(@records)
   @log.sync()
-  save_head(@store.folder, @log.size, @store.checksums[@store.history.entries.size])
+  head = Head { log_size: @log.size, log_checksum: @store.checksums[@store.history.entries.size] }
+  save_head(@store.folder, head)
+  @log.add(head.seal())
+  @log.sync()
 }

@@ -96,6 +96,7 @@ test "damage to any byte is reported, and gives no wrong figure" {
     Fs.files["film/{name}"] = damaged
     match name {
       "head" => expect open("film") fails :damaged_head
+      "log" if at >= whole.size - seal_size => expect rates_after(5) == [200_00, 602_00]
       "log" => expect open("film") fails :damaged_log
       else => expect rates_after(5) == [200_00, 602_00] and Log.line.calls.size == at + 1
     }
@@ -112,6 +113,24 @@ test "missing checkpoints are bypassed, and repair makes the same files again" {
   expect rates_after(3) == [202_00, 402_00] and rates_after(5) == [200_00, 602_00]
   expect open("film").repair() == lost.size
   expect names.map(name => io.read("film/{name}")) == saved
+}
+
+test "repair makes a lost or damaged head again, and leaves a good one alone" {
+  create_film()
+  head = io.read("film/head")
+  expect not repair_head("film")
+  if each(false, true) { io.remove("film/head") } else { io.save("film/head", "damaged") }
+  expect repair_head("film") and io.read("film/head") == head
+}
+
+test "repair doesn't commit a batch that has no seal" {
+  create_film()
+  head = io.read("film/head")
+  record("film", ["set rate = 8"])
+  log = io.read("film/log")
+  io.save("film/head", head)
+  io.save("film/log", log[..log.size - each(1..=seal_size)])
+  expect not repair_head("film") and open("film").history.entries.size == 5
 }
 
 test "a position can move either way, whichever checkpoints are missing" {
