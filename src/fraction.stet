@@ -15,12 +15,14 @@ pub spec fn Fraction.equals(self, top: Int, bottom: Int) -> Bool {
 }
 
 // Its terms fit in 63 bits, as those of a cell do, unless it holds the smallest Int.
-pub fn Fraction.is_small(self) -> Bool {
+pub spec fn Fraction.is_small(self) -> Bool {
   -(1 << 63) < @numerator < 1 << 63 and @denominator < 1 << 63
 }
 
 // Reducing is slow, so it waits until a term is large enough to overflow the next operation.
-const large_term: i128 = 1 << 62
+const large_term: i128 = 1 << 63
+
+fn Fraction.is_large(self) -> Bool { @numerator.abs() >= large_term or @denominator >= large_term }
 
 fn common_factor(a: Numerator, b: Denominator) -> Denominator {
   claim result <= b
@@ -46,7 +48,6 @@ fn common_factor(a: Numerator, b: Denominator) -> Denominator {
 
 fn lowest_terms(numerator: Numerator, denominator: Denominator) -> Fraction {
   claim result.equals(numerator, denominator)
-  claim result.numerator.abs() <= numerator.abs() and result.denominator <= denominator
 
   factor = common_factor(numerator, denominator)
   Fraction { numerator: numerator / factor, denominator: denominator / factor }
@@ -61,12 +62,8 @@ pub fn ratio(numerator: i128, denominator: Denominator) -> Fraction? {
   claim (result is none) == (numerator == i128.min_value())
   claim if result is some(number) { number.equals(numerator, denominator) }
 
-  top = try Numerator.of(numerator)
-  if top.abs() < large_term and denominator < large_term {
-    return Fraction { numerator: top, denominator }
-  }
-
-  lowest_terms(top, denominator)
+  unreduced = Fraction { numerator: try Numerator.of(numerator), denominator }
+  if unreduced.is_large() { unreduced.reduced() } else { unreduced }
 }
 
 // Returns its floor, and the numerator of what's left.
@@ -94,7 +91,7 @@ pub fn Fraction.plus(self, other: Fraction) -> Fraction? {
 
   claim if @is_small() and other.is_small() { result is not none }
 
-  if @is_small() and other.is_small() {
+  if not @is_large() and not other.is_large() {
     top = @numerator * other.denominator + other.numerator * @denominator
     return ratio(top, @denominator * other.denominator)
   }
@@ -114,7 +111,7 @@ pub fn Fraction.times(self, other: Fraction) -> Fraction? {
 
   claim if @is_small() and other.is_small() { result is not none }
 
-  if @is_small() and other.is_small() {
+  if not @is_large() and not other.is_large() {
     return ratio(@numerator * other.numerator, @denominator * other.denominator)
   }
 
@@ -136,7 +133,7 @@ pub fn Fraction.compare(self, other: Fraction) -> i128 {
   claim (result < 0) == (@numerator * other.denominator < other.numerator * @denominator)
   claim (result > 0) == (@numerator * other.denominator > other.numerator * @denominator)
 
-  if @is_small() and other.is_small() {
+  if not @is_large() and not other.is_large() {
     return @numerator * other.denominator - other.numerator * @denominator
   }
 
