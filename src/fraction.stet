@@ -122,8 +122,6 @@ pub fn Fraction.times(self, other: Fraction) -> Fraction? {
   numerator = try left.numerator.checked_mul(right.numerator)
   denominator = try left.denominator.checked_mul(right.denominator)
   prove numerator * (a.denominator * b.denominator) == a.numerator * b.numerator * denominator
-  prove a.numerator * b.numerator * (@denominator * other.denominator)
-    == @numerator * other.numerator * (a.denominator * b.denominator)
   prove numerator * (@denominator * other.denominator) == @numerator * other.numerator * denominator
   ratio(numerator, denominator)
 }
@@ -143,8 +141,6 @@ pub fn Fraction.compare(self, other: Fraction) -> i128 {
   prove @numerator * other.denominator - other.numerator * @denominator
     == (whole - other_whole) * common + rest * other.denominator - other_rest * @denominator
   prove 0 <= rest * other.denominator < common and 0 <= other_rest * @denominator < common
-  prove if whole < other_whole { (whole - other_whole) * common <= -common }
-  prove if whole > other_whole { (whole - other_whole) * common >= common }
   if whole != other_whole {
     return if whole < other_whole { -1 } else { 1 }
   }
@@ -160,9 +156,6 @@ fn compare_rests(a: i128, b: Denominator, c: i128, d: Denominator) -> i128 {
   // As a fraction over b, c / d has a numerator from `low` to `high`.
   low = b.mul_div(c, d, :floor) else never
   high = b.mul_div(c, d, :ceiling) else never
-  prove low * d <= c * b < (low + 1) * d and (high - 1) * d < c * b <= high * d
-  prove if a > low { a * d >= (low + 1) * d } else { a * d <= low * d }
-  prove if a < high { a * d <= (high - 1) * d } else { a * d >= high * d }
   if a > low { 1 } else if a < high { -1 } else { 0 }
 }
 
@@ -193,16 +186,11 @@ pub fn Fraction.rounded(self, scale: Scale) -> Int? {
   // The whole part needs no rounding, and what's left can't overflow.
   (whole, rest) = Fraction { ..self, numerator: @numerator.abs() }.split()
   prove @numerator.abs() * scale == whole * scale * @denominator + scale * rest
-  if whole > 1 << 63 {
-    prove whole * scale > 1 << 63
-    prove @numerator.abs() * scale >= ((1 << 63) + 1) * @denominator
-    return none
-  }
+  if whole > 1 << 63 { return none }
 
   part = i128(scale).mul_div(rest, @denominator, :half_up) else never
   prove -@denominator < 2 * (part * @denominator - scale * rest) <= @denominator
   size = whole * scale + part
-  prove -@denominator < 2 * (size * @denominator - @numerator.abs() * scale) <= @denominator
   units = if @numerator < 0 { -size } else { size }
   prove if @numerator < 0 {
     -@denominator <= 2 * (units * @denominator - @numerator * scale) < @denominator
