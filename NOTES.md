@@ -5,6 +5,7 @@
 - **Are lines ever added or removed?** SPEC.md speaks only of updates, so a budget's lines and columns are fixed when it's created. A line that may be needed later can start at zero.
 - **How is half a cent rounded?** Away from zero, once, when a value is stored. All arithmetic before that is exact.
 - **Is it enough that an older `head` is noticed only by the log's seal?** Each confirmed batch leaves one. A budget has none if its last `apply` was an earlier version's or was cut short, or if the seal itself is damaged. Until the next `apply`, `repair` then can't rebuild its head, and an older head would pass for the current one, so the statements after it would be dropped. Refusing every log that runs past its head would make each crash need a repair by hand.
+- **Should `show --csv` be something that `init` can read back?** That's the only way to add a line, but the CSV is written for a spreadsheet. Its headings leave out `:text` and `:4`, so `init` reads a code of `0100` as 100.00, and gives every amount two places. A text such as `-x` also gains a `'`.
 
 ## Rules that must always hold
 1. The differences that I'm shown are those of a full replay, to the cent, and none is missing.
