@@ -1,9 +1,6 @@
 # Notes
 
 ## Open questions for the owner
-- **What if a later update couldn't have run in the changed past,** as when it would divide by zero? The question is then answered with that update and its line, and no differences. Treating the update as refused and carrying on would show a budget that nobody would have left that way.
-- **Are lines ever added or removed?** SPEC.md speaks only of updates, so a budget's lines and columns are fixed when it's created. A line that may be needed later can start at zero.
-- **How is half a cent rounded?** Away from zero, once, when a value is stored. All arithmetic before that is exact.
 - **Is it enough that an older `head` is noticed only by the log's seal?** Each confirmed batch leaves one. A budget has none if its last `apply` was an earlier version's or was cut short, or if the seal itself is damaged. Until the next `apply`, `repair` then can't rebuild its head, and an older head would pass for the current one, so the statements after it would be dropped. Refusing every log that runs past its head would make each crash need a repair by hand.
 - **Should `show --csv` be something that `init` can read back?** That's the only way to add a line, but the CSV is written for a spreadsheet. Its headings leave out `:text` and `:4`, so `init` reads a code of `0100` as 100.00, and gives every amount two places. A text such as `-x` also gains a `'`.
 
@@ -16,6 +13,9 @@
 6. A damaged file is reported, and never gives me a wrong figure.
 
 ## Other rules
+- If an update couldn't have run in the changed past, as when it would divide by zero, that update and its line are reported in place of any differences.
+- A budget's lines and columns are fixed at `init`. A line that may be needed later can start at zero.
+- Half a cent goes away from zero, once, when a value is stored. All arithmetic before that is exact.
 - A batch that was refused isn't logged, so it's no part of any changed past, even one in which it could have run.
 - In a changed past, later updates are run as they were written. Their conditions may select other lines, and their sums may have other totals.
 - A side that settles `and` or `or` hides a division by zero or an overflow in the other, whichever is written first.
