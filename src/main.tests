@@ -337,6 +337,46 @@ test "of two commands that create one budget, only one succeeds" with scenarios 
   with_film(() => check_concurrent("init new crew.csv", "init new crew.csv --checkpoint-every 9"))
 }
 
+// ## Statements past the head
+
+fn bytes_of(path: Str) -> List<u8> {
+  scenarios.read_file_bytes(path) else panic("the file should exist")
+}
+
+fn cut_log(count: Size) {
+  log = bytes_of("film/log")
+  scenarios.write_file("film/log", log[..log.size - count])
+}
+
+test "a confirmed update doesn't vanish when its seal and then its head are lost" with scenarios {
+  with_film(() => {
+    (older, shown) = (bytes_of("film/head"), output_of("show film"))
+    _ = output_of(`apply film "set rate = rate + 50 where item = 'Grip'"`)
+    if each(false, true) {
+      cut_log(1)
+    } else {
+      size = bytes_of("film/log").size
+      usual = scenarios.main_host().edit_disk(disk => replace(edit disk.max_file_size, size))
+      expect run_command(`apply film "set days = days + 1"`).exit_code == 3
+      scenarios.main_host().edit_disk(disk => { disk.max_file_size = usual })
+    }
+
+    scenarios.write_file("film/head", "damaged")
+    expect run_command("repair film") == failure(3, "the file called head is damaged")
+    scenarios.write_file("film/head", older)
+
+    warning = "retake: the budget leaves out 1 statement past the log's head, which may have been confirmed\n"
+    expect run_command("show film") == CommandResult { stdout: shown, stderr: warning }
+    expect run_command(`apply film "set days = 2"`) == CommandResult {
+      stdout: "statement  lines  text\n        6      3  set days = 2\n",
+      stderr: "{warning}retake: what was left out is saved in film/set-aside-1\n",
+    }
+
+    expect output_of("apply film --file film/set-aside-1").lines()[1..]
+      == ["        7      1  set rate = rate + 50 where item = 'Grip'"]
+  })
+}
+
 // ## A budget that an earlier version wrote
 // The log holds each statement's text, and is parsed again whenever it's opened. So its surveys and
 // checkpoints only make sense if the parser numbers texts, conditions and sums as it did then. If
