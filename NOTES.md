@@ -1,7 +1,6 @@
 # Notes
 
 ## Open questions for the owner
-- **Is it enough that an older `head` is noticed only by the log's seal?** Each confirmed batch leaves one. A budget has none if its last `apply` was an earlier version's or was cut short, or if the seal itself is damaged. Until the next `apply`, `repair` then can't rebuild its head, and an older head would pass for the current one, so the statements after it would be dropped. Refusing every log that runs past its head would make each crash need a repair by hand.
 - **Should `show --csv` be something that `init` can read back?** That's the only way to add a line, but the CSV is written for a spreadsheet. Its headings leave out `:text` and `:4`, so `init` reads a code of `0100` as 100.00, and gives every amount two places. A text such as `-x` also gains a `'`.
 
 ## Rules that must always hold
@@ -11,12 +10,16 @@
 4. Each difference names the updates that carried it, starting with the one that I changed.
 5. An update that was confirmed is never lost, and a batch is recorded whole or not at all, whatever fails.
 6. A damaged file is reported, and never gives me a wrong figure.
+7. No whole statement leaves my log unless I'm told and a copy is kept, whatever fails.
 
 ## Other rules
 - If an update couldn't have run in the changed past, as when it would divide by zero, that update and its line are reported in place of any differences.
 - A budget's lines and columns are fixed at `init`. A line that may be needed later can start at zero.
 - Half a cent goes away from zero, once, when a value is stored. All arithmetic before that is exact.
 - A batch that was refused isn't logged, so it's no part of any changed past, even one in which it could have run.
+- If `apply` can't name the `set-aside-N` file on standard error, it drops and records nothing, and exits with 3.
+- If `apply` is stopped between saving statements and dropping them, the next one saves them again, in another file.
+- If the disk fails while a batch is being written or synced, `apply` takes back its own unconfirmed records, and doesn't set them aside.
 - In a changed past, later updates are run as they were written. Their conditions may select other lines, and their sums may have other totals.
 - A side that settles `and` or `or` hides a division by zero or an overflow in the other, whichever is written first.
 - A statement's sums are worked out first, so one that fails stops it even if it selects no line.

@@ -41,6 +41,15 @@ With the smaller rise, the camera operator would also have missed a later allowa
 
 The exit code is 1 if something was refused or the changed past couldn't have run, 2 for a wrong command line, 3 for trouble with a file, and 4 if only the output was lost.
 
+## Statements past the head
+
+The `head` file says how much of the log is in the budget, and each confirmed `apply` ends the log with a seal, by which an older head is noticed. A failed `apply`, a crash or damage can leave the log with no seal. The files then can't tell whether whole statements past the head were confirmed, so:
+- They stay out of the budget. `show`, `log`, `what-if`, `repair` and `apply` each warn once that they may have been confirmed, and say how many there are. A reader that runs beside an `apply` may warn too.
+- The next `apply` that isn't refused saves their texts in the budget's folder as `set-aside-N`, with the lowest free N, and names that file before it drops them. If it can't, it drops and records nothing, and exits with 3.
+- To have them back, give that file to `apply --file`. They then run on the budget as it is, after any newer statements.
+
+That's the limit of what's promised: a confirmed update can be out of the budget until you apply it again. Only whole statements are found, so one that was itself cut or damaged, or that went with an older copy of both `log` and `head`, may be lost with no warning. No checksum covers what's past the head, so read the file before you apply it.
+
 ## Budgets and statements
 
 The CSV's first column gives each line a whole number of its own. The others are text, or amounts with two decimal places, written plainly as in `-1200.50`. A heading can choose, as `code:text` and `exchange_rate:4` do.
@@ -72,6 +81,7 @@ Also proved:
 - Each operation on two numbers is exact. A comparison never fails. Arithmetic fails only by dividing by zero, or if an operand's numerator or denominator is 2^63 or more in size. Rounding gives the nearest value, with a half going away from zero, and fails only if that doesn't fit in a cell.
 - If a budget meets the proviso above, so do the selections, sums and checkpoints that `apply` and `repair` work out for it.
 - A batch is confirmed only once it's committed, and committed only after the log has been synced. A commit cuts the log no shorter than the head that the batch read after it locked the log.
+- If statements were found past the head, a commit cuts the log only after it has saved their texts in a new file, and has written to standard error. Finding them, and what the messages say, are only tested.
 
 Only tested:
 - That the files read back as what was worked out, which is the rest of the proviso. Drawn batches are read back against a model, and each byte of a small budget is damaged in turn. The log's statements are parsed again each time, so test/kept has a budget from an earlier version that must still read the same.

@@ -67,7 +67,7 @@ pub fn apply(folder: Path, sources: [Text]) -> Text {
   }
 
   confirmation = report.statements(batch.store.history.entries[earlier..], earlier + 1)
-  batch.commit() catch e { fail UncertainCommit { cause: e } }
+  batch.commit() catch io.Error(cause) { fail UncertainCommit { cause } }
   confirmation
 }
 

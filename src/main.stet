@@ -5,7 +5,7 @@ import system
 import ./commands { Refusal, UncertainCommit, WhatIf }
 import ./history { Interval }
 import ./report { Format }
-import ./store { StoreError }
+import ./store { NotSetAside, StoreError }
 
 // Keeps a budget's history, and shows what it would be if one update had been different.
 type Command =
@@ -76,6 +76,7 @@ fn main() -> u8 {
       Refusal(refusal) => complain(1, refusal.message)
       StoreError(problem) => complain(3, problem.message)
       io.Error(problem) => complain(3, "{problem}")
+      NotSetAside(problem) => complain(3, "nothing was recorded or dropped: {problem.cause}")
       UncertainCommit(commit) => complain(
         3,
         "{commit.cause}. See if the log has these statements before you apply them again",

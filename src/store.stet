@@ -1,16 +1,22 @@
 // A budget's files, which are all in one folder:
 // - `log` has the opening budget, and then a record for each statement. Those only grow.
 // - `head` has the size and checksum of the committed part of the log. Saving it is what commits a
-//   batch, so anything past that size was left by a crash, and anything wrong before it is damage.
+//   batch, so anything past that size is no part of the budget, and anything wrong before it is
+//   damage.
 // - Once a batch is committed, the log also gets a *seal* at its end, which is a copy of the head.
 //   A head that is behind it is out of date. The next batch writes over it, so after a crash the
-//   log may have none.
+//   log may have none. Whole statements past the head are then *unsettled*: either a crash left
+//   them, or they were confirmed and the head is an older one.
+// - `set-aside-N` has the texts of unsettled statements that a later batch has dropped.
 // - `checkpoint-N` has the sheet after statement N. It can always be made again from the log.
 //
 // Nothing that's committed ever changes, so a reader needs no lock.
 import bytes { Bytes }
 import crc
 import io
+import printf
+import system
+import unix { Stderr }
 import ./history { Entry, History, Interval }
 import ./opening { Opening }
 import ./parser
@@ -37,8 +43,17 @@ pub table StoreError | message: Str {
   damaged_log        | "the file called log is damaged"
 }
 
+// Unsettled statements couldn't be saved, or the user couldn't be told, so the log is as it was.
+pub data NotSetAside { cause: io.Error }
+
 // `checksums[n]` covers the log up to the end of statement n.
-pub type Store { folder: Path, pub readonly history: History, checksums: List<u64>, log_size: Size }
+pub type Store {
+  folder: Path,
+  pub readonly history: History,
+  checksums: List<u64>,
+  log_size: Size,
+  unsettled: List<Text>,
+}
 
 fn with_checksum(take contents: List<u8>) -> List<u8> {
   contents.put_le64(crc.crc64(0, contents))
@@ -84,6 +99,23 @@ fn read_head(folder: Path) -> Head {
   bytes.try_decode<Head>(contents) else fail StoreError.damaged_head
 }
 
+// Returns the texts of the whole statements that are past the head.
+fn read_unsettled(log: io.File, head: Head) -> List<Text> {
+  size = Size.of(log.size() - head.log_size) else fail StoreError.damaged_log
+  tail = log.read_exact(head.log_size, size) else return []  // A writer has just cut it off.
+
+  // No checksum covers these bytes. Trying every offset keeps a damaged record from hiding others.
+  var sources = List<Text>()
+  for start in 0..tail.size {
+    var at: Int = start
+    if bytes.try_decode_at<StatementRecord>(tail, edit at) is some(record) {
+      sources.push(record.source)
+    }
+  }
+
+  sources
+}
+
 pub fn open(folder: Path) -> Store {
   claim if succeeds {
     last read_head returned head and result.log_size == head.log_size
@@ -121,7 +153,15 @@ pub fn open(folder: Path) -> Store {
     past.entries.push(Entry { source: record.source, statement: parsed, survey: record.survey })
   }
 
-  Store { folder, history: past, checksums, log_size: log.size }
+  unsettled = read_unsettled(file, head)
+  if not unsettled.is_empty() {
+    count = system.unquoted_line(unsettled.size.with_noun("statement", "statements"))
+    Log.line(
+      "retake: the budget leaves out {count} past the log's head, which may have been confirmed"
+    )
+  }
+
+  Store { folder, history: past, checksums, log_size: log.size, unsettled }
 }
 
 // Returns none if the file is missing or damaged, or belongs to another history.
@@ -197,6 +237,18 @@ fn Store.save_checkpoint(self, number: Size, sheet: Sheet) {
   io.save("{@folder}/checkpoint-{number}", with_checksum(bytes.encode(checkpoint)))
 }
 
+// Saves the unsettled statements' texts in a new file, and tells the user its name.
+fn Store.set_aside(self) {
+  var number = 1
+  while io.exists("{@folder}/set-aside-{number}") { number += 1 }
+  path: Path = "{@folder}/set-aside-{number}"
+  io.save_new(path, @unsettled.join("\n") + "\n")
+
+  // Log.line wouldn't say whether this got through.
+  notice = "retake: what was left out is saved in {printf.replace_control_chars(path.display())}\n"
+  if Stderr.write(notice) is :failed(reason) { fail io.Error { path: "standard error", reason } }
+}
+
 pub fn create(folder: Path, opening: Opening, interval: Interval) {
   io.make_folders(folder)
   _lock = io.lock("{folder}/")
@@ -262,6 +314,11 @@ pub fn begin(folder: Path) -> Batch {
     last read_head returned head and result.store.log_size == head.log_size
   }
 
+  // It knows of each statement that was found past that head.
+  claim if succeeds {
+    last read_unsettled returned found and result.store.unsettled == found
+  }
+
   claim if succeeds
       and result.store.history.is_faithful()
       and checkpoints_are_right(result.store.history) {
@@ -308,6 +365,19 @@ pub fn Batch.commit(take self) {
   spec committed = (old self).store.log_size
   claim before io.Appender.cut_to(_, size) { size >= committed }
   claim before save_head(_, saved) { saved.log_size == committed + (old self).records.size }
+
+  // Unsettled statements are cut off only once their texts are saved, and the user has been told.
+  spec unsettled = (old self).store.unsettled
+  claim before io.Appender.cut_to(_, _) {
+    if not unsettled.is_empty() {
+      Stderr.write returned :done
+        and any io.save_new(_, saved, _) returned _ { saved == (unsettled.join("\n") + "\n").bytes }
+    }
+  }
+
+  if not @store.unsettled.is_empty() {
+    @store.set_aside() catch e { fail NotSetAside { cause: e } }
+  }
 
   @log.cut_to(@store.log_size)
   @log.add(@records)

@@ -133,6 +133,19 @@ test "repair doesn't commit a batch that has no seal" {
   expect not repair_head("film") and open("film").history.entries.size == 5
 }
 
+test "if the user can't be told where statements were saved, they stay in the log" {
+  create_film()
+  head = io.read("film/head")
+  record("film", ["set rate = 8"])
+  log = io.read("film/log") + [0]
+  io.save("film/head", head)
+  io.save("film/log", log)
+
+  Stderr.write.answer_next(:failed(:full))
+  expect record("film", ["set rate = 9"]) fails NotSetAside { .. }
+  expect io.read("film/log") == log and io.read("film/head") == head
+}
+
 test "a position can move either way, whichever checkpoints are missing" {
   create_film()
   store = open("film")
