@@ -252,6 +252,21 @@ test "whichever checkpoints are damaged, the answer holds and none is passed twi
   })
 }
 
+test "a folder in place of a checkpoint doesn't lock the budget" with scenarios {
+  with_film(() => {
+    shown = output_of("show film")
+    scenarios.main_host().edit_disk(disk => {
+      _ = disk.files.swap_remove("film/checkpoint-4")
+      disk.folders["film/checkpoint-4"] = true
+    })
+
+    expect run_command("show film") == CommandResult {
+      stdout: shown,
+      stderr: "retake: checkpoint 4 needs repair, so the log is used instead\n",
+    }
+  })
+}
+
 test "an older head isn't taken for the whole history" with scenarios {
   with_film(() => {
     older = scenarios.read_file_bytes("film/head") else panic("the budget has a head")
