@@ -1,4 +1,6 @@
 // These tests run the real main on a simulated machine.
+import file_details
+import io
 import server/scenarios { CommandResult, check_all_or_nothing, check_concurrent, run_command }
 
 const crew = """
@@ -264,6 +266,78 @@ test "a folder in place of a checkpoint doesn't lock the budget" with scenarios 
       stdout: shown,
       stderr: "retake: checkpoint 4 needs repair, so the log is used instead\n",
     }
+  })
+}
+
+type Unreadable = folder | private_file | pipe | link_to_itself | link_to_folder | link_to_log
+
+fn put_in_place(thing: Unreadable, number: Int) {
+  scenarios.main_host().run_function(() => {
+    path: Path = "daily/checkpoint-{number}"
+    {
+      if thing is not :private_file { io.remove(path) }
+      match thing {
+        :folder => io.make_folders(path)
+        :private_file => file_details.chmod(path, 0o200)
+        :pipe => file_details.make_pipe(path, 0o600)
+        :link_to_itself => file_details.make_symlink("checkpoint-{number}", path)
+        :link_to_folder => file_details.make_symlink(".", path)
+        :link_to_log => file_details.make_symlink("log", path)
+      }
+    } catch _ {
+      panic("the disk should allow this")
+    }
+  })
+}
+
+fn is_folder(path: Str) -> Bool {
+  scenarios.main_host().edit_disk(disk => disk.is_folder(path))
+}
+
+test "a checkpoint that can't be read for any reason is just a damaged one" with scenarios {
+  (thing, number) = (each(Unreadable.all), each(2, 5))
+  with_damaged_checkpoints([1, number, 3], () => {
+    reads = ["show daily", "show daily --after {number}", "what-if daily 1 --dropped"]
+    results = reads.map(arguments => run_command(arguments))
+    put_in_place(thing, number)
+    expect reads.map(arguments => run_command(arguments)) == results
+    expect run_command(`apply daily "set days = 2"`).exit_code == 0
+
+    if thing is :folder {
+      expect run_command("repair daily").exit_code == 3 and is_folder("daily/checkpoint-{number}")
+    } else {
+      expect output_of("repair daily") == "Rebuilt 3 checkpoints.\n"
+    }
+
+    for after in 1..=6 {
+      result = run_command("show daily --after {after}")
+      expect result.exit_code == 0
+      expect (result.stderr != "") == (thing is :folder and after == number)
+    }
+  })
+}
+
+test "repair names each checkpoint that it can't replace" with scenarios {
+  with_damaged_checkpoints([3], () => {
+    for number in [2, 4] { put_in_place(:folder, number) }
+    expect run_command("repair daily") == CommandResult {
+      exit_code: 3,
+      stderr: """
+        retake: checkpoint-2 can't be replaced: "daily/checkpoint-2": it's a folder
+        retake: checkpoint-4 can't be replaced: "daily/checkpoint-4": it's a folder
+        retake: rebuilt 1 checkpoint, but 2 couldn't be replaced
+
+        """,
+    }
+  })
+}
+
+test "a folder where the next checkpoint belongs doesn't stop an update" with scenarios {
+  with_damaged_checkpoints([], () => {
+    put_in_place(:folder, 6)
+    result = run_command(`apply daily "set days = 2"`)
+    expect result.exit_code == 0 and result.stderr.contains("checkpoint-6 can't be replaced")
+    expect output_of("log daily").lines().size == 7 and is_folder("daily/checkpoint-6")
   })
 }
 
