@@ -20,6 +20,7 @@
 - If `apply` can't name the `set-aside-N` file on standard error, it drops and records nothing, and exits with 3.
 - If `apply` is stopped between saving statements and dropping them, the next one saves them again, in another file.
 - If the disk fails while a batch is being written or synced, `apply` takes back its own unconfirmed records, and doesn't set them aside.
+- Saving a checkpoint replaces a link, a pipe or an unreadable file that has its name. If `apply` finds something there that it can't replace, such as a folder, it warns and still records the batch.
 - In a changed past, later updates are run as they were written. Their conditions may select other lines, and their sums may have other totals.
 - A side that settles `and` or `or` hides a division by zero or an overflow in the other, whichever is written first.
 - A statement's sums are worked out first, so one that fails stops it even if it selects no line.

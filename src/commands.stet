@@ -19,6 +19,9 @@ pub data Refusal { message: Text }
 // The disk failed at a point where the batch may have been recorded.
 pub data UncertainCommit { cause: io.Error }
 
+// Some checkpoints couldn't be replaced, and each has been named in a warning.
+pub data PartialRepair { message: Text }
+
 fn describe_mistake(mistake: ParseError) -> Text {
   "{mistake.message}, at character {mistake.column}"
 }
@@ -87,8 +90,18 @@ pub fn log(folder: Path) -> Text {
 }
 
 pub fn repair(folder: Path) -> Text {
-  head = if store.repair_head(folder) { "Rebuilt the head.\n" } else { "" }
-  "{head}Rebuilt {store.open(folder).repair().with_noun("checkpoint", "checkpoints")}.\n"
+  has_new_head = store.repair_head(folder)
+  repairs = store.open(folder).repair()
+  rebuilt = repairs.rebuilt.with_noun("checkpoint", "checkpoints")
+  if repairs.not_replaced > 0 {
+    done = if has_new_head { "the head and {rebuilt}" } else { rebuilt }
+    fail PartialRepair {
+      message: "rebuilt {done}, but {repairs.not_replaced} couldn't be replaced",
+    }
+  }
+
+  head = if has_new_head { "Rebuilt the head.\n" } else { "" }
+  "{head}Rebuilt {rebuilt}.\n"
 }
 
 pub data WhatIf {

@@ -2,7 +2,7 @@
 import cli
 import io
 import system
-import ./commands { Refusal, UncertainCommit, WhatIf }
+import ./commands { PartialRepair, Refusal, UncertainCommit, WhatIf }
 import ./history { Interval }
 import ./report { Format }
 import ./store { NotSetAside, StoreError }
@@ -76,6 +76,7 @@ fn main() -> u8 {
       Refusal(refusal) => complain(1, refusal.message)
       StoreError(problem) => complain(3, problem.message)
       io.Error(problem) => complain(3, "{problem}")
+      PartialRepair(repair) => complain(3, repair.message)
       NotSetAside(problem) => complain(3, "nothing was recorded or dropped: {problem.cause}")
       UncertainCommit(commit) => complain(
         3,

@@ -280,7 +280,10 @@ fn put_in_place(thing: Unreadable, number: Int) {
         :folder => io.make_folders(path)
         :private_file => file_details.chmod(path, 0o200)
         :pipe => file_details.make_pipe(path, 0o600)
-        :link_to_itself => file_details.make_symlink("checkpoint-{number}", path)
+        :link_to_itself => {
+          name = "checkpoint-{number}"
+          file_details.make_symlink_below(io.Folder.open_to_edit("daily"), name, name)
+        }
         :link_to_folder => file_details.make_symlink(".", path)
         :link_to_log => file_details.make_symlink("log", path)
       }

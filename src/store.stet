@@ -13,6 +13,7 @@
 // Nothing that's committed ever changes, so a reader needs no lock.
 import bytes { Bytes }
 import crc
+import file_details
 import io
 import printf
 import system
@@ -164,12 +165,16 @@ pub fn open(folder: Path) -> Store {
   Store { folder, history: past, checksums, log_size: log.size, unsettled }
 }
 
-// Returns none if the file is missing or damaged, or belongs to another history.
-fn Store.saved_checkpoint(self, number: Size) -> Sheet? {
-  file = io.read("{@folder}/checkpoint-{number}") catch io.Error { reason: :missing, .. } {
-    return none
-  }
+fn Store.checkpoint_path(self, number: Size) -> Path { "{@folder}/checkpoint-{number}" }
 
+// Returns none if the file can't be read for any reason, since the log can stand in for it.
+fn read_checkpoint(path: Path) -> List<u8>? {
+  io.read(path) catch _ { return none }
+}
+
+// Returns none if the file is unreadable or damaged, or belongs to another history.
+fn Store.saved_checkpoint(self, number: Size) -> Sheet? {
+  file = try read_checkpoint(@checkpoint_path(number))
   checkpoint = try bytes.try_decode<Checkpoint>(try verified(file))
   if checkpoint.log_checksum == @checksums[number] { checkpoint.sheet } else { none }
 }
@@ -233,8 +238,23 @@ fn save_head(folder: Path, head: Head) {
 }
 
 fn Store.save_checkpoint(self, number: Size, sheet: Sheet) {
+  // A folder may be someone's own, so it's never removed.
+  claim before io.remove(_, _) {
+    last file_details.metadata returned some(seen) and seen.kind is not :folder
+  }
+
+  // A save would refuse a link or a pipe, and would keep an unreadable file's permissions.
+  path = @checkpoint_path(number)
+  if file_details.metadata(path, follow: false) is some(found) and found.kind is not :folder {
+    if found.kind is not :file or read_checkpoint(path) is none { io.remove(path) }
+  }
+
   checkpoint = Checkpoint { log_checksum: @checksums[number], sheet }
-  io.save("{@folder}/checkpoint-{number}", with_checksum(bytes.encode(checkpoint)))
+  io.save(path, with_checksum(bytes.encode(checkpoint)))
+}
+
+fn warn_not_replaced(checkpoint: Size, cause: io.Error) {
+  Log.line("retake: checkpoint-{checkpoint} can't be replaced: {cause}")
 }
 
 // Saves the unsettled statements' texts in a new file, and tells the user its name.
@@ -271,15 +291,17 @@ pub fn repair_head(folder: Path) -> Bool {
   is_wrong
 }
 
-// Makes each missing or damaged checkpoint again from the log, and returns how many there were.
+pub data Repairs { rebuilt: Size = 0, not_replaced: Size = 0 }
+
+// Makes each missing or damaged checkpoint again from the log, and names any that it can't replace.
 // It needs no lock, since a writer only saves checkpoints that are past the head.
-pub fn Store.repair(self) -> Size {
+pub fn Store.repair(self) -> Repairs {
   // It saves only what a full replay gives.
   claim before Store.save_checkpoint(_, number, saved) {
     if checkpoints_are_right(@history) { saved == @history.real_after(number) }
   }
 
-  var sheet = copy @history.opening, repaired = 0
+  var sheet = copy @history.opening, repairs = Repairs {}
   for number in @history.interval..=@history.entries.size by @history.interval {
     invariant if checkpoints_are_right(@history) {
       sheet == @history.real_after(number - @history.interval)
@@ -289,12 +311,17 @@ pub fn Store.repair(self) -> Size {
       sheet = saved
     } else {
       @history.roll_forward(edit sheet, number - @history.interval, number)
-      @save_checkpoint(number, sheet)
-      repaired += 1
+      @save_checkpoint(number, sheet) catch e {
+        warn_not_replaced(number, e)
+        repairs.not_replaced += 1
+        continue
+      }
+
+      repairs.rebuilt += 1
     }
   }
 
-  repaired
+  repairs
 }
 
 // Statements that are recorded together or not at all. Other writers wait until it's dropped.
@@ -349,7 +376,13 @@ pub fn Batch.add(edit self, source: Str) {
   @records.extend(record)
 
   // Nobody reads a checkpoint that's past the head, and the next batch to get this far replaces it.
-  if @store.history.checkpoint_for(number) == number { @store.save_checkpoint(number, @today) }
+  if @store.history.checkpoint_for(number) != number { return }
+  @store.save_checkpoint(number, @today) catch e {
+    // Something that's stuck in its place would otherwise stop every batch from here on.
+    is_stuck = e.reason is :is_folder | :denied and io.exists(@store.checkpoint_path(number))
+    if not is_stuck { fail e }
+    warn_not_replaced(number, e)
+  }
 }
 
 pub fn Batch.commit(take self) {

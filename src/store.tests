@@ -111,7 +111,7 @@ test "missing checkpoints are bypassed, and repair makes the same files again" {
   for name in lost { io.remove("film/{name}") }
 
   expect rates_after(3) == [202_00, 402_00] and rates_after(5) == [200_00, 602_00]
-  expect open("film").repair() == lost.size
+  expect open("film").repair() == Repairs { rebuilt: lost.size }
   expect names.map(name => io.read("film/{name}")) == saved
 }
 
