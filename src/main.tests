@@ -95,6 +95,21 @@ test "a CSV that's refused creates no budget" with scenarios {
   })
 }
 
+test "headings and statements may have combining marks" with scenarios {
+  with_film(() => {
+    scenarios.write_file("marks.csv", "line,ค่าจ้าง,Di\u{301}a\n1,100,3\n2,200,2\n")
+    expect output_of("init marks marks.csv") == "Created a budget of 2 lines: ค่าจ้าง, di\u{301}a\n"
+    source = "set ค่าจ้าง = ค่าจ้าง * Di\u{301}a where di\u{301}a > 2"
+    expect output_of("apply marks '{source}'")
+      == "statement  lines  text\n        1      1  {source}\n"
+
+    scenarios.write_file("turkish.csv", "line,İş\n1,100\n")
+    _ = output_of("init turkish turkish.csv")
+    _ = output_of("apply turkish 'set İŞ = İş + 1'")
+    expect output_of("show turkish --csv") == "line,i\u{307}ş\n1,101.00\n"
+  })
+}
+
 test "a folder must have a budget, except for init" with scenarios {
   with_film(() => {
     expect run_command(`apply . "set rate = 1"`) == failure(3, "there's no budget in that folder")
