@@ -1,3 +1,4 @@
+import unicode
 import ./opening
 
 const crew = """
@@ -74,4 +75,33 @@ test "an ordinary amount isn't too large because its factors have many decimal p
 
   _ = parse(source, edit budget.schema).run(edit budget.sheet)
   expect budget.schema.cell_text(column, budget.sheet.columns[column][0]) == expected
+}
+
+test "any letter can start a name, and any letter or combining mark can follow" {
+  set_time_limit(120s)
+  category = each("L", "M")
+  ranges = unicode.category_ranges(category) else panic("Unicode has this category")
+  for range in ranges.chunks(2) {
+    for code in range[0]..=range[1] {
+      char = Char.of(u32(code)) else panic("it's a character")
+      for name in ["x{char}", "{char}x"] {
+        text = "line,{name}\n1,5"
+        if category == "M" and not name.starts_with("x") {
+          expect opening.read(text) fails opening.InvalidBudget { .. }
+          expect refusal("set {name} = 1") == "expected a column or a value"
+        } else {
+          var budget = opening.read(text)
+          source = "set {name} = {budget.schema.columns[1].name} + 1"
+          _ = parse(source, edit budget.schema).run(edit budget.sheet)
+          expect budget.sheet.columns[1] == [6_00]
+        }
+      }
+    }
+  }
+}
+
+test "names ignore case, and are otherwise compared as written" {
+  var budget = opening.read("line,dia,d\u{ed}a,di\u{301}a,in\u{303}\n1,1,2,3,4")
+  _ = parse("set DI\u{301}A = D\u{cd}A * IN\u{303}", edit budget.schema).run(edit budget.sheet)
+  expect budget.sheet.columns[1..].map(cells => cells[0]) == [1_00, 2_00, 8_00, 4_00]
 }
