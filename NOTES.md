@@ -27,7 +27,7 @@
 - An update that selects no line is still recorded, and its confirmation shows 0 lines.
 - A statement carries a difference if it sets the cell in either past and leaves it different. The cell also inherits the carriers of the differing cells and sums that its value in the changed past came from: those that the formula reads, or the cell itself if it's left alone there. If only one past selects the line, it also inherits from what's read by the conditions that are false in the other.
 - A sum whose total differs inherits in the same way from each line that adds a different amount. A cell or a total that's the same in both pasts, because a difference was overwritten or canceled out, passes on no carriers.
-- Texts are compared exactly, with their case. Keywords and column names ignore case.
+- Texts are compared exactly, with their case. Keywords and column names ignore case, by Unicode's rules and not one language's, so `İ` is kept as `i` with a combining dot.
 - In the CSV, a blank amount is 0, cells are trimmed, and a space in a heading becomes `_`. A column that mixes numbers and text is refused unless it's headed `:text`, and so is an amount with too many decimal places.
 - Lines are kept in the order of their numbers. A difference is labeled by its line's first column of text, as that really is today.
 - A cell holds about 18 digits. A step of a formula is a fraction, with about 38 digits above the line and below: in lowest terms for a product, and over the lowest common denominator for a sum. Anything larger refuses the statement. Any two numbers can be compared.

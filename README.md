@@ -52,7 +52,7 @@ That's the limit of what's promised: a confirmed update can be out of the budget
 
 ## Budgets and statements
 
-The CSV's first column gives each line a whole number of its own. The others are text, or amounts with two decimal places, written plainly as in `-1200.50`. A heading can choose, as `code:text` and `exchange_rate:4` do.
+The CSV's first column gives each line a whole number of its own. The others are text, or amounts with two decimal places, written plainly as in `-1200.50`. A heading can choose, as `code:text` and `exchange_rate:4` do. A column's name starts with a letter or `_`, and may go on with digits and combining marks too. Names ignore case, and are otherwise compared as written, so `í` isn't `i` with a separate accent.
 
     set rate = max(rate * 104%, 500), days = days + 1 where dept in ('Grip', 'Sound')  # a comment
     set total = 10% * sum(total where line between 1000 and 8999) where line = 9001

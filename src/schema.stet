@@ -12,14 +12,18 @@ pub data Schema { columns: List<Column>, texts: Set<Text> = Set() }
 
 const keywords: List<Text> = ["set", "where", "and", "or", "not", "between", "in"]
 
-pub fn is_name_char(char: Char) -> Bool { unicode.is_letter(char) or char is '0'..='9' | '_' }
+fn can_start_name(char: Char) -> Bool { unicode.is_letter(char) or char == '_' }
+
+pub fn is_name_char(char: Char) -> Bool {
+  can_start_name(char)
+    or char is '0'..='9'
+    or unicode.category(char) is :nonspacing_mark | :spacing_mark | :enclosing_mark
+}
 
 // Returns true if a statement could use this as a column's name.
 pub fn is_name(name: Str) -> Bool {
-  name.size > 0
-    and not name[0].is_digit()
-    and name.char_list().all(is_name_char)
-    and not keywords.has(name)
+  chars = name.char_list()
+  chars.size > 0 and can_start_name(chars[0]) and chars.all(is_name_char) and not keywords.has(name)
 }
 
 pub fn Kind.scale(self) -> Scale {
