@@ -1,7 +1,7 @@
 # Notes
 
 ## Open questions for the owner
-- **Should `show --csv` be something that `init` can read back?** That's the only way to add a line, but the CSV is written for a spreadsheet. Its headings leave out `:text` and `:4`, so `init` reads a code of `0100` as 100.00, and gives every amount two places. A text such as `-x` also gains a `'`.
+None.
 
 ## Rules that must always hold
 1. The differences that I'm shown are those of a full replay, to the cent, and none is missing.
@@ -11,6 +11,8 @@
 5. An update that was confirmed is never lost, and a batch is recorded whole or not at all, whatever fails.
 6. A damaged file is reported, and never gives me a wrong figure.
 7. No whole statement leaves my log unless I'm told and a copy is kept, whatever fails.
+8. Whatever `show --export` prints, `init` reads back with the same columns, kinds, lines, texts and figures.
+9. A budget that an earlier version wrote still opens, and gives the same answers.
 
 ## Other rules
 - If an update couldn't have run in the changed past, as when it would divide by zero, that update and its line are reported in place of any differences.
@@ -29,7 +31,7 @@
 - A sum whose total differs inherits in the same way from each line that adds a different amount. A cell or a total that's the same in both pasts, because a difference was overwritten or canceled out, passes on no carriers.
 - Texts are compared exactly, with their case. Keywords and column names ignore case, by Unicode's rules and not one language's, so `İ` is kept as `i` with a combining dot.
 - In the CSV, a blank amount is 0, cells are trimmed, and a space in a heading becomes `_`. A column that mixes numbers and text is refused unless it's headed `:text`, and so is an amount with too many decimal places.
+- For quoting in `show --export`, a line break is a line feed or a carriage return. Only the texts that would be printed can refuse an export, and the first is that of the lowest line, and then the leftmost column.
 - Lines are kept in the order of their numbers. A difference is labeled by its line's first column of text, as that really is today.
 - A cell holds about 18 digits. A step of a formula is a fraction, with about 38 digits above the line and below: in lowest terms for a product, and over the lowest common denominator for a sum. Anything larger refuses the statement. Any two numbers can be compared.
 - A statement is one line. To fit the stack, it may nest about 100 parentheses and chain about 1,000 operators. An `in` list can be any length.
-- A budget that an earlier version wrote still opens, and shows the same texts and figures.
