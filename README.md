@@ -34,7 +34,7 @@ With the smaller rise, the camera operator would also have missed a later allowa
 |-|-|
 | `init FOLDER CSV` | Creates a budget. `--checkpoint-every N` changes the default of 50 statements. |
 | `apply FOLDER STATEMENT...` | Records updates, all or none. `--file FILE` reads one from each line instead, and `-` is standard input. |
-| `show FOLDER` | Prints the budget. It takes `--after N` and `--csv`. |
+| `show FOLDER` | Prints the budget. It takes `--after N`, and either `--csv`, for a spreadsheet, or `--export`, for `init`. |
 | `log FOLDER` | Lists the statements with their numbers. |
 | `what-if FOLDER N` | Imagines that statement N `--was STATEMENT`, or was `--dropped`. `--explain` lists what was replayed, `--verify` checks the differences against a full replay, and `--csv` prints just them. |
 | `repair FOLDER` | Rebuilds checkpoints that are missing, damaged or unreadable. Until then, commands warn and use the log. It never removes a folder, and if any checkpoint can't be replaced, it rebuilds the rest, names that one and exits with 3. It also rebuilds a `head` file that's missing, damaged or older than the log, which other commands refuse. A damaged `log` needs a backup of both it and `head`. |
@@ -58,6 +58,8 @@ The CSV's first column gives each line a whole number of its own. The others are
     set total = 10% * sum(total where line between 1000 and 8999) where line = 9001
 
 Formulas have `+ - * /`, `min(a, b)`, `max(a, b)` and `sum(COLUMN where …)`, and `5%` is just 0.05. Conditions have `= <> < <= > >=`, `between`, `in`, `not`, `and` and `or`. Every part of a statement reads the budget as it was before that statement, and a total changes only when a statement sets it. Arithmetic is exact, and each result is rounded once, with a half going away from zero.
+
+To add a line or a column, edit what `show --export` prints and `init` a new budget from it. The export has each column's kind in its heading, amounts with all their places, and texts exactly as they're stored. If a text has space around it, which `init` would trim, nothing is printed, and the first such line and its column are named. Use `--csv` for a spreadsheet, which would run an exported text such as `=A1`.
 
 ## How it works
 

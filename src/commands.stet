@@ -9,7 +9,7 @@ import ./opening
 import ./parser
 import ./question { Question }
 import ./replay { ImpossiblePast }
-import ./report { Format }
+import ./report
 import ./statement { Statement }
 import ./store
 
@@ -74,13 +74,30 @@ pub fn apply(folder: Path, sources: [Text]) -> Text {
   confirmation
 }
 
-pub fn show(folder: Path, after: Size?, format: Format) -> Text {
+pub data Show {
+  after: Size?,  // as it was after this statement
+  csv: Bool,     // print CSV for a spreadsheet
+  export: Bool,  // print CSV that init reads back
+} where not (csv and export), "give either --csv or --export, but not both"
+
+pub Show is cli.Cli
+
+pub fn show(folder: Path, options: Show) -> Text {
   claim never uses files except [files.read]
 
   budget = store.open(folder)
-  number = after else budget.history.entries.size
+  number = options.after else budget.history.entries.size
   if number > budget.history.entries.size { fail no_such_statement(budget.history, number) }
-  report.budget(budget.history.schema, budget.sheet_after(number), format)
+  sheet = budget.sheet_after(number)
+  if not options.export {
+    return report.budget(budget.history.schema, sheet, if options.csv { :csv } else { :table })
+  }
+
+  opening.export(budget.history.schema, sheet) catch cell {
+    fail Refusal {
+      message: "nothing was exported, as init would trim the {cell.column} on line {cell.line}",
+    }
+  }
 }
 
 pub fn log(folder: Path) -> Text {

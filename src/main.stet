@@ -2,9 +2,8 @@
 import cli
 import io
 import system
-import ./commands { PartialRepair, Refusal, UncertainCommit, WhatIf }
+import ./commands { PartialRepair, Refusal, Show, UncertainCommit, WhatIf }
 import ./history { Interval }
-import ./report { Format }
 import ./store { NotSetAside, StoreError }
 
 // Keeps a budget's history, and shows what it would be if one update had been different.
@@ -24,19 +23,9 @@ data Apply {
   file: cli.FileOrDash?,  // read the statements from this file, one on each line
 }
 
-data Show {
-  after: Size?,  // as it was after this statement
-  csv: Bool,     // print CSV
-}
-
 Command is cli.Cli
 Init is cli.Cli
 Apply is cli.Cli
-Show is cli.Cli
-
-fn format_for(is_csv: Bool) -> Format {
-  if is_csv { :csv } else { :table }
-}
 
 fn statements_to_apply(operands: [Text], options: Apply) -> List<Text> {
   file = options.file else return operands
@@ -58,7 +47,7 @@ fn run(command: Command) -> Text {
       commands.init(folder.path(), io.read_text(csv.path()), options.checkpoint_every)
     :apply(folder, operands, options) =>
       commands.apply(folder.path(), statements_to_apply(operands, options))
-    :show(folder, options) => commands.show(folder.path(), options.after, format_for(options.csv))
+    :show(folder, options) => commands.show(folder.path(), options)
     :log(folder) => commands.log(folder.path())
     :what_if(folder, number, options) => commands.what_if(folder.path(), number, options)
     :repair(folder) => commands.repair(folder.path())

@@ -1,4 +1,4 @@
-// Reads the opening budget from CSV.
+// Reads the opening budget from CSV, and writes a budget as CSV that can open another.
 import csv
 import decimal { Places }
 import unicode
@@ -64,10 +64,12 @@ fn read_number(record: Record, index: Size, name: Str, places: Places) -> Int {
   fail InvalidBudget { message: "line {record.file_line}: the {name} '{cell}' {problem}" }
 }
 
+fn cell_as_read(cell: Str) -> Str { unicode.trim(cell) }
+
 fn read_records(text: Str) -> (List<Text>, List<Record>) {
   var reader = csv.named_reader(text, ','), records = List<Record>()
   while reader.next() {
-    cells: List<Text> = reader.row.map(cell => copy unicode.trim(cell))
+    cells: List<Text> = reader.row.map(cell => copy cell_as_read(cell))
     records.push(Record { file_line: reader.line, cells })
   }
 
@@ -105,4 +107,43 @@ pub fn read(text: Str) -> Opening {
   rows.sort_by_int(row => row[0])
   columns = List.filled_by(headings.size, index => rows.map(row => row[index]))
   Opening { schema: layout, sheet: Sheet { columns } }
+}
+
+// ## Exporting
+
+// `read` would change the text in this cell.
+pub data AlteredText { line: Int, column: Text }
+
+fn heading_with_kind(column: Column) -> Text {
+  match column.kind {
+    :number(places) => "{column.name}:{places}"
+    :text => "{column.name}:text"
+  }
+}
+
+const needs_quotes = ascii_set(",\"\r\n")
+
+// csv.Writer would also quote a text that starts with a byte-order mark.
+fn quoted_if_needed(take cell: Text) -> Text {
+  if cell.find_in(needs_quotes) is none { return cell }
+  `"` + cell.replace(`"`, `""`) + `"`
+}
+
+// Returns CSV from which `read` gets the same columns, kinds, lines, texts and figures.
+pub fn export(layout: Schema, sheet: Sheet) -> Text {
+  var text = copy layout.columns[0].name
+  for column in layout.columns[1..] { text.add(",{heading_with_kind(column)}") }
+  for row in 0..sheet.height() {
+    for index, column in layout.columns {
+      cell = layout.cell_text(index, sheet.columns[index][row])
+      if cell_as_read(cell) != cell {
+        fail AlteredText { line: sheet.columns[0][row], column: column.name }
+      }
+
+      text.push(if index == 0 { '\n' } else { ',' })
+      text.add(quoted_if_needed(cell))
+    }
+  }
+
+  text + "\n"
 }

@@ -87,6 +87,11 @@ run("apply", "film", "--file", "-", stdin="\n".join(update[0] for update in upda
 real = full_replay(updates)
 assert run("show", "film", "--csv") == as_csv(real)
 
+with open("export.csv", "w") as file:
+    file.write(run("show", "film", "--export"))
+run("init", "again", "export.csv")
+assert run("show", "again", "--csv") == as_csv(real)
+
 for number, replacement in [(1, [rise(3, 103)]), (1, [EVERYONE]), (STATEMENTS // 2 + 1, [])]:
     imagined = full_replay(updates[:number - 1] + replacement + updates[number:])
     expected = [(str(a["line"]), name, money(a[name]), money(b[name]))
