@@ -8,7 +8,7 @@ None.
 2. An update is skipped only when the change can't affect it and it supplies nothing that's needed.
 3. Asking a question never alters my real budget or its history.
 4. Each difference names the updates that carried it, starting with the one that I changed.
-5. An update that was confirmed is never lost, and a batch is recorded whole or not at all, whatever fails.
+5. An update that was confirmed is never lost, and a batch is recorded whole or not at all, whatever fails. Where an older head is put back and no seal shows it, rule 7 applies, with the limit that README.md gives.
 6. A damaged file is reported, and never gives me a wrong figure.
 7. No whole statement leaves my log unless I'm told and a copy is kept, whatever fails.
 8. Whatever `show --export` prints, `init` reads back with the same columns, kinds, lines, texts and figures.

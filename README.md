@@ -84,6 +84,7 @@ Also proved:
 - If a budget meets the proviso above, so do the selections, sums and checkpoints that `apply` and `repair` work out for it.
 - A batch is confirmed only once it's committed, and committed only after the log has been synced. A commit cuts the log no shorter than the head that the batch read after it locked the log.
 - If statements were found past the head, a commit cuts the log only after it has saved their texts in a new file, and has written to standard error. Finding them, and what the messages say, are only tested.
+- Saving a checkpoint removes what's in its place only after seeing that it isn't a folder.
 
 Only tested:
 - That the files read back as what was worked out, which is the rest of the proviso. Drawn batches are read back against a model, and each byte of a small budget is damaged in turn. The log's statements are parsed again each time, so test/kept has a budget from an earlier version that must still read the same.
@@ -92,6 +93,9 @@ Only tested:
 - The lists of carriers. Thousands of drawn histories, with texts and mixed decimal places, are compared with an independent model (src/model.tests) for both differences and exact carriers. test/large.py compares the built program's differences with its own replay.
 - That statements which could be skipped mostly are.
 - That a file which was put back from an older backup is noticed, and what `repair` does for the head.
+- That whole statements past the head are counted and kept, with the log cut at each length, damaged at each byte, and under simulated faults.
+- That unreadable checkpoints are passed over and repaired.
+- That `init` reads back what `--export` prints, on drawn budgets with awkward texts and the largest amounts.
 - That a batch is whole or absent after a kill, a power cut or a failing disk, and that commands can run at the same time.
 
 Checked at run time: the checksum of each budget file that's read, overflow, and with `--verify`, the differences, by a replay that uses no checkpoint and none of the log's selections or sums.

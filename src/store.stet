@@ -239,8 +239,8 @@ fn save_head(folder: Path, head: Head) {
 
 fn Store.save_checkpoint(self, number: Size, sheet: Sheet) {
   // A folder may be someone's own, so it's never removed.
-  claim before io.remove(_, _) {
-    last file_details.metadata returned some(seen) and seen.kind is not :folder
+  claim before io.remove(removed, _) {
+    last file_details.metadata(removed, _) returned some(seen) and seen.kind is not :folder
   }
 
   // A save would refuse a link or a pipe, and would keep an unreadable file's permissions.
@@ -367,6 +367,8 @@ pub fn Batch.add(edit self, source: Str) {
   claim before Store.save_checkpoint(saver, number, saved) {
     if was_right { saved == saver.history.real_after(number) }
   }
+
+  claim @store.unsettled == old @store.unsettled
 
   @store.history.add(source, edit @today)
   number = @store.history.entries.size
