@@ -4,7 +4,7 @@
 None.
 
 ## Rules that must always hold
-1. The differences that I'm shown are those of a full replay, to the cent, and none is missing.
+1. The differences that I'm shown are those of a full replay, to the cent, and none is missing, with standing formulas too.
 2. An update is skipped only when the change can't affect it and it supplies nothing that's needed.
 3. Asking a question never alters my real budget or its history.
 4. Each difference names the updates that carried it, starting with the one that I changed.
@@ -13,6 +13,7 @@ None.
 7. No whole statement leaves my log unless I'm told and a copy is kept, whatever fails.
 8. Whatever `show --export` prints, `init` reads back with the same columns, kinds, lines, texts and figures.
 9. A budget that an earlier version wrote still opens, and gives the same answers.
+10. A kept cell is never stale: it equals its formula after every statement, in the real past and in any changed one.
 
 ## Other rules
 - If an update couldn't have run in the changed past, as when it would divide by zero, that update and its line are reported in place of any differences.
@@ -29,6 +30,11 @@ None.
 - An update that selects no line is still recorded, and its confirmation shows 0 lines.
 - A statement carries a difference if it sets the cell in either past and leaves it different. The cell also inherits the carriers of the differing cells and sums that its value in the changed past came from: those that the formula reads, or the cell itself if it's left alone there. If only one past selects the line, it also inherits from what's read by the conditions that are false in the other.
 - A sum whose total differs inherits in the same way from each line that adds a different amount. A cell or a total that's the same in both pasts, because a difference was overwritten or canceled out, passes on no carriers.
+- After every statement, each standing formula carries differences as a `set` of the cells that it keeps. If one formula keeps a cell in the real past and another keeps it in the changed one, both carry it. A formula that stands in only one past inherits nothing from its own conditions.
+- A formula's conditions and sums count as a `set`'s do, so one that fails refuses the statement even if the formula covers no line.
+- If a question's replacement is a `release` of something that isn't standing there, that past is impossible. Only a later `release` does nothing.
+- A `keep` that replaces statement N makes formula N, which a later `release N` ends.
+- In `--explain`, a formula is `affected` if the change could reach any cell that it was replayed for. A `release` is `skipped` unless it's the changed statement.
 - Texts are compared exactly, with their case. Keywords and column names ignore case, by Unicode's rules and not one language's, so `İ` is kept as `i` with a combining dot.
 - In the CSV, a blank amount is 0, cells are trimmed, and a space in a heading becomes `_`. A column that mixes numbers and text is refused unless it's headed `:text`, and so is an amount with too many decimal places.
 - For quoting in `show --export`, a line break is a line feed or a carriage return. Only the texts that would be printed can refuse an export, and the first is that of the lowest line, and then the leftmost column.
