@@ -226,7 +226,8 @@ test "a question that has no answer says why" with scenarios {
       == failure(1, "there's no statement 0, as the log has 6")
     expect run_command("what-if film 7 --dropped")
       == failure(1, "there's no statement 7, as the log has 6")
-    expect run_command("what-if film 1 --was x") == failure(1, "expected set, at character 1: x")
+    expect run_command("what-if film 1 --was x")
+      == failure(1, "expected set, keep or release, at character 1: x")
     expect run_command("what-if film 1").exit_code == 2
   })
 }

@@ -5,6 +5,7 @@ import unicode
 import ./filter { Filter }
 import ./formula { Formula, Operator }
 import ./fraction { Fraction }
+import ./rule { Rule }
 import ./schema { Kind, Schema }
 import ./statement { Assignment, Statement, Sum }
 
@@ -56,8 +57,43 @@ pub fn parse(source: Str, edit layout: Schema) -> Statement fails ParseError {
 
 fn Parser.whole_statement(edit self) -> Statement {
   if not is_one_line(@input.text) { fail @input.error("a statement must be on one line") }
-  if not @eat_keyword("set") { fail @input.error("expected set") }
-  @clauses() catch TooDeep(_) { fail @input.error("the formula is nested too deeply") }
+  if @eat_keyword("release") { return @release() }
+  is_standing = @eat_keyword("keep")
+  if not is_standing and not @eat_keyword("set") {
+    fail @input.error("expected set, keep or release")
+  }
+
+  update = @clauses() catch TooDeep(_) { fail @input.error("the formula is nested too deeply") }
+  if is_standing { Statement { change: :keep(Frozen.of(@rule_from(update))) } } else { update }
+}
+
+fn Parser.release(edit self) -> Statement {
+  _ = @input.skip_to_token()
+  start = @input.offset()
+  digits = @input.eat_chars_while(char => char is '0'..='9')
+  number = Size.of(digits.to_int() else -1)
+    else fail @input.error_at(start, "expected a statement's number")
+  @input.expect_end()
+  Statement { change: :release(number) }
+}
+
+// No formula can change what a condition reads, so which cells are kept never depends on a figure.
+fn Parser.rule_from(self, update: Statement) -> Rule {
+  [assignment] = update.assignments else fail @input.error("a formula keeps just one column")
+  if @schema.columns[assignment.column].kind is :text {
+    fail @input.error("a formula can't keep a column of text")
+  }
+
+  if update.filter.conditions.any(condition => not condition.sums().is_empty()) {
+    fail @input.error("a formula's conditions can't contain a sum")
+  }
+
+  made = Rule(assignment, update.filter, update.sums)
+  if made.tested.any(column => column > 0 and @schema.columns[column].kind is not :text) {
+    fail @input.error("a formula's conditions can only name the line number and columns of text")
+  }
+
+  made
 }
 
 fn Parser.clauses(edit self) -> Statement {

@@ -40,7 +40,7 @@ test "conditions" {
 }
 
 test "mistakes are refused" {
-  expect refusal("rate = 1") == "expected set"
+  expect refusal("rate = 1") == "expected set, keep or release"
   expect refusal("set rat = 1") == "there's no column called rat"
   expect refusal("set line = 1") == "a line's number can't be changed"
   expect refusal("set rate = 1, rate = 2") == "this column is set twice"
@@ -57,6 +57,44 @@ test "mistakes are refused" {
   expect refusal("set rate = 1,200") is not none
   expect refusal("set rate = {"(".repeat(5000)}") == "the formula is nested too deeply"
   expect refusal("set rate = {"1 + ".repeat(5000)}1") == "the formula is nested too deeply"
+}
+
+test "a keep and a release set nothing themselves, and columns may have their names" {
+  var budget = opening.read("line,dept,keep,release\n1,Grip,2,3")
+  kept =
+    parse("KEEP keep = release + sum(keep where dept = 'A') where line > 1", edit budget.schema)
+  expect kept.assignments.is_empty()
+    and kept.change is :keep(made)
+    and (made.column(), made.inputs, made.tested) == (2, [3], [0, 1])
+  expect parse("Release 12  # done", edit budget.schema) == Statement { change: :release(12) }
+
+  _ = parse("set keep = release, release = keep", edit budget.schema).run(edit budget.sheet)
+  expect budget.sheet.columns[2..] == [[3_00], [2_00]]
+}
+
+test "a formula keeps one column of amounts, on lines that no figure chooses" {
+  expect refusal("keep rate = 1, days = 2") == "a formula keeps just one column"
+  expect refusal("keep dept = 'A'") == "a formula can't keep a column of text"
+  expect refusal("keep line = 1") == "a line's number can't be changed"
+  expect refusal("keep rate = 1 where line < sum(line)")
+    == "a formula's conditions can't contain a sum"
+  for source in [
+    "keep rate = 1 where line = 1 or days > 0",
+    "keep rate = sum(days where sum > 0)",
+  ] {
+    expect refusal(source)
+      == "a formula's conditions can only name the line number and columns of text"
+  }
+}
+
+test "a release takes one whole number" {
+  for source in ["release", "release -1", "release rate", "release {"9".repeat(20)}"] {
+    expect refusal(source) == "expected a statement's number"
+  }
+
+  for source in ["release 1.5", "release 1, 2", "release 1 where line = 1", "release1"] {
+    expect refusal(source) is not none
+  }
 }
 
 test "an ordinary amount isn't too large because its factors have many decimal places" {

@@ -8,6 +8,7 @@ import ./filter { Filter, RowFault, Selection }
 import ./formula { Formula }
 import ./fraction { Scale }
 import ./region { Region }
+import ./rule { Change }
 import ./semantics
 import ./sheet { Sheet }
 
@@ -16,11 +17,13 @@ pub data Sum { column: Size, filter: Filter = Filter {} }
 
 pub data Assignment { column: Size, scale: Scale, formula: Formula }
 
-// Every part of a statement reads the sheet as it was before the statement.
+// Every part of a statement reads the sheet as it was before the statement. A `keep` or a `release`
+// has only a `change`, and sets nothing itself.
 pub data Statement {
   assignments: List<Assignment> = [],
   filter: Filter = Filter {},
   sums: List<Sum> = [],
+  change: Change = :nothing,
 } where every i in 0..assignments.size, j in 0..i { assignments[j].column != assignments[i].column }
 
 // What a statement found. `summed` and `totals` have an item for each of its sums.
