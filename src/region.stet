@@ -19,6 +19,16 @@ pub fn Region.has(self, column: Size, row: Int) -> Bool {
   column < @columns.size and @columns[column].has(row)
 }
 
+// Returns true if it has this column on one of the rows.
+pub fn Region.has_any(self, column: Size, rows: BitSet) -> Bool {
+  column < @columns.size and @columns[column].has_any(rows)
+}
+
+// Returns true if it has this column on all of the rows.
+pub fn Region.has_all(self, column: Size, rows: BitSet) -> Bool {
+  if column < @columns.size { @columns[column].has_all(rows) } else { rows.first_from(0) is none }
+}
+
 pub spec fn Region.is_within(self, row_count: Int) -> Bool {
   every column: Size, row: Int {
     if @has(column, row) { 0 <= row < row_count }
@@ -85,6 +95,10 @@ pub fn Region.add_all(edit self, other: Region) {
 
     @add([next], rows)
   }
+}
+
+pub fn Region.remove(edit self, column: Size, rows: BitSet) {
+  if column < @columns.size { @columns[column].remove_all(rows) }
 }
 
 pub fn Region.remove_all(edit self, other: Region) {
