@@ -3,6 +3,7 @@ import cli
 import io
 import scan { ParseError }
 import ./filter { RowFault }
+import ./footprint { Conflict }
 import ./full_replay
 import ./history { History, Interval }
 import ./opening
@@ -10,6 +11,7 @@ import ./parser
 import ./question { Question }
 import ./replay { ImpossiblePast }
 import ./report
+import ./rule { NotStanding }
 import ./statement { Statement }
 import ./store
 
@@ -29,6 +31,20 @@ fn describe_mistake(mistake: ParseError) -> Text {
 fn describe_fault(past: History, failure: RowFault) -> Text {
   "{failure.fault.message} on line {past.line_number(failure.row)}"
 }
+
+fn describe_conflict(past: History, conflict: Conflict) -> Text {
+  named = "formula {conflict.number}"
+  what = match conflict.trouble {
+    :set_by_hand => "it sets a cell that {named} keeps"
+    :kept_twice(other) => "formula {other} and {named} would keep the same cell"
+    :feeds_itself => "{named} would feed itself"
+    :fault(fault) => "in {named}, {fault.message}"
+  }
+
+  "{what} on line {past.line_number(conflict.row)}"
+}
+
+fn describe_stray(release: NotStanding) -> Text { "formula {release.number} isn't standing" }
 
 fn no_such_statement(past: History, number: Int) -> Refusal {
   Refusal { message: "there's no statement {number}, as the log has {past.entries.size}" }
@@ -62,6 +78,8 @@ pub fn apply(folder: Path, sources: [Text]) -> Text {
       reason = match e {
         ParseError(mistake) => describe_mistake(mistake)
         RowFault(failure) => describe_fault(batch.store.history, failure)
+        Conflict(conflict) => describe_conflict(batch.store.history, conflict)
+        NotStanding(release) => describe_stray(release)
         io.Error(failure) => fail failure
       }
 

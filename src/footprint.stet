@@ -1,5 +1,6 @@
 // The cells that standing formulas keep and read, and the order that this puts them in.
 import bitset { BitSet }
+import ./filter { RowFault }
 import ./formula { Fault }
 import ./region { Region }
 import ./rule { Keeper }
@@ -11,6 +12,10 @@ pub type Trouble = set_by_hand | kept_twice(other: Size) | feeds_itself | fault(
 
 // A statement is refused, because of what it would do to formula `number` on this row.
 pub data Conflict { number: Size, row: Size, trouble: Trouble }
+
+pub fn fault_in(keeper: Keeper, failure: RowFault) -> Conflict {
+  Conflict { number: keeper.number, row: failure.row, trouble: :fault(failure.fault) }
+}
 
 pub fn Footprint.column(self) -> Size { @keeper.rule.column() }
 
@@ -31,6 +36,16 @@ fn Footprint.adds_any(self, cells: Region) -> Bool {
 
 fn Footprint.reads_any(self, cells: Region) -> Bool {
   @adds_any(cells) or @keeper.rule.inputs.any(column => cells.has_any(column, @covered))
+}
+
+// Adds the cells that it may have to work out because it's new, or because its conditions read a
+// cell that has been written.
+pub fn Footprint.stir(self, written: Region, is_new: Bool, edit stirred: Region) {
+  rows = written.rows_in(@keeper.rule.tested)
+  stirred.add([@column()], rows)
+  if is_new or (@summed.size > 0 and rows.first_from(0) is not none) {
+    stirred.add([@column()], @covered)
+  }
 }
 
 // Adds each kept cell that's worked out from one of the cells, directly or through others.

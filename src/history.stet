@@ -2,16 +2,18 @@
 // `entries[n - 1]`, and "after 0" is the opening budget.
 import ./parser
 import ./region { Region }
+import ./rule { Keeper }
 import ./schema { Schema }
 import ./semantics
 import ./sheet { Sheet }
 import ./statement { Statement, Survey }
+import ./upkeep { Standing }
 
 // How many statements there are from one checkpoint to the next.
 pub type Interval = Int where it >= 1
 
-// A statement as it was written, and what it found when it really ran.
-pub data Entry { source: Text, statement: Statement, survey: Survey }
+// A statement as it was written, what it found when it really ran, and the formulas that it left.
+pub data Entry { source: Text, statement: Statement, survey: Survey, standing: Standing }
 
 pub data History { schema: Schema, opening: Sheet, interval: Interval, entries: List<Entry> = [] }
 
@@ -47,6 +49,22 @@ pub spec fn History.leads_to(self, today: Sheet) -> Bool {
 // Returns the cells that it really set.
 pub fn Entry.targets(self) -> Region { @statement.targets(@survey.selection.rows) }
 
+// Returns how many lines it set, or how many its formula covered when it was made.
+pub fn Entry.line_count(self) -> Size {
+  match @statement.change {
+    :nothing => @survey.selection.rows.count()
+    :keep(_) => @standing.formulas[@standing.formulas.size - 1].covered.rows.count()
+    :release(_) => 0
+  }
+}
+
+const no_formulas = Standing {}
+
+// Returns the log's account of the formulas after statement `number`.
+pub fn History.standing_after(self, number: Size) -> read Standing {
+  if number == 0 { no_formulas } else { @entries[number - 1].standing }
+}
+
 pub fn History.line_number(self, row: Size) -> Int { @opening.columns[0][row] }
 
 // Returns the number of the latest checkpoint that isn't past statement `number`.
@@ -66,8 +84,12 @@ pub fn History.add(edit self, source: Str, edit today: Sheet) {
   }
 
   parsed = parser.parse(source, edit @schema)
-  survey = parsed.run(edit today)
-  @entries.push(Entry { source, statement: parsed, survey })
+  earlier = @standing_after(@entries.size)
+  var keepers = earlier.keepers()
+  parsed.change.refuse_stray_release(keepers)
+  parsed.change.apply(@entries.size + 1, edit keepers)
+  (survey, standing) = upkeep.run(parsed, keepers, earlier, edit today)
+  @entries.push(Entry { source, statement: parsed, survey, standing })
   prove every number in 0..@entries.size { @real_after(number) == (old self).real_after(number) }
 }
 
@@ -75,8 +97,11 @@ pub fn History.add(edit self, source: Str, edit today: Sheet) {
 pub fn History.roll_forward(self, edit sheet: Sheet, from: Size, to: Size) {
   claim if old sheet == @real_after(from) { sheet == @real_after(to) }
 
-  for entry in @entries[from..to] {
-    _ = entry.statement.run(edit sheet) catch _ {
+  var keepers = List<Keeper>(), standing = Standing {}
+  for index, entry in @entries[..to] {
+    entry.statement.change.apply(index + 1, edit keepers)
+    if index < from { continue }
+    standing = upkeep.run(entry.statement, keepers, standing, edit sheet).1 catch _ {
       panic("a logged statement ran on this sheet before")
     }
   }

@@ -252,6 +252,90 @@ test "a budget with no text has no labels, and scattered lines are listed apart"
   })
 }
 
+const top_sheet = """
+  line,item,dept,rate,days,total
+  2101,Operator,Camera,770,30,0
+  2102,Focus puller,Camera,545.50,30,0
+  2103,Video assist,Sound,400,10,0
+  2199,Camera total,Sum,0,0,0
+  2901,Mixer,Sound,850,20,0
+  9001,Contingency,Sum,0,0,0
+  """
+
+const formulas_and_updates = """
+  keep total = 10% * sum(total where dept <> 'Sum') where line = 9001
+  keep total = sum(total where dept = 'Camera') where line = 2199
+  keep total = rate * days where dept <> 'Sum'
+  set rate = rate * 105% where dept = 'Camera'
+  set dept = 'Camera' where line = 2103
+  release 1
+  set days = days + 1 where dept = 'Camera'
+  """
+
+// The folder `film` has those seven statements, with or without checkpoints among them.
+fn with_formulas(scene: fn()) {
+  interval = each(50, 2)
+  scenarios.run(main, autostart: false, files: [("b.csv", top_sheet)], () => {
+    expect output_of("init film b.csv --checkpoint-every {interval}")
+      == "Created a budget of 6 lines: item (text), dept (text), rate, days, total\n"
+    expect output_of("apply film --file -", formulas_and_updates) == """
+      statement  lines  text
+              1      1  keep total = 10% * sum(total where dept <> 'Sum') where line = 9001
+              2      1  keep total = sum(total where dept = 'Camera') where line = 2199
+              3      4  keep total = rate * days where dept <> 'Sum'
+              4      2  set rate = rate * 105% where dept = 'Camera'
+              5      1  set dept = 'Camera' where line = 2103
+              6      0  release 1
+              7      3  set days = days + 1 where dept = 'Camera'
+
+      """
+    scene()
+  })
+}
+
+test "kept cells are shown as figures, and follow a later batch" with scenarios {
+  with_formulas(() => {
+    expect output_of("show film --csv") == """
+      line,item,dept,rate,days,total
+      2101,Operator,Camera,808.50,31.00,25063.50
+      2102,Focus puller,Camera,572.78,31.00,17756.18
+      2103,Video assist,Camera,400.00,11.00,4400.00
+      2199,Camera total,Sum,0.00,0.00,47219.68
+      2901,Mixer,Sound,850.00,20.00,17000.00
+      9001,Contingency,Sum,0.00,0.00,6243.84
+
+      """
+    expect output_of("show film --export --after 3").lines()[6]
+      == "9001,Contingency,Sum,0.00,0.00,6046.50"
+
+    _ = output_of(`apply film "set dept = 'Camera' where line = 2901"`)
+    expect output_of("show film --csv").lines()[4] == "2199,Camera total,Sum,0.00,0.00,64219.68"
+  })
+}
+
+test "a conflict with a formula refuses its batch, and names the formula and a line"
+    with scenarios {
+  with_formulas(() => {
+    before = output_of("log film")
+    for (source, reason) in [
+      ("set total = 5000 where line = 2901", "it sets a cell that formula 3 keeps on line 2901"),
+      (
+        "keep total = 1 where line > 2200",
+        "formula 3 and formula 9 would keep the same cell on line 2901",
+      ),
+      ("keep rate = total where line = 2102", "formula 9 would feed itself on line 2102"),
+      ("keep rate = 1 / days where line = 9001", "in formula 9, it divides by zero on line 9001"),
+      ("set days = 9000000000000000", "in formula 3, a number is too large on line 2101"),
+      ("release 1", "formula 1 isn't standing"),
+    ] {
+      expect run_command(`apply film "release 2" ` + "'{source}'")
+        == failure(1, "nothing was recorded: {reason}: {source}")
+    }
+
+    expect output_of("log film") == before
+  })
+}
+
 test "a question leaves every file as it was" with scenarios {
   with_film(() => {
     names = ["film/head", "film/log", "film/checkpoint-2", "film/checkpoint-4"]

@@ -1,7 +1,10 @@
 // A set of cells: for each column, the rows that it includes.
 import bitset { BitSet }
+import bytes { Bytes }
 
 pub type Region { columns: List<BitSet> = [] }
+
+pub Region is Bytes
 
 pub fn Region.new() -> Region { Region {} }
 

@@ -37,7 +37,7 @@ pub fn budget(layout: Schema, sheet: Sheet, format: Format) -> Text {
 pub fn statements(entries: [Entry], first: Size) -> Text {
   var rows: List<List<Text>> = [["statement", "lines", "text"]]
   for offset, entry in entries {
-    rows.push(["{first + offset}", "{entry.survey.selection.rows.count()}", entry.source])
+    rows.push(["{first + offset}", "{entry.line_count()}", entry.source])
   }
 
   tabulate(rows, [:right, :right], :table)
@@ -107,7 +107,7 @@ pub fn answer(past: History, number: Size, replacement: Str?, found: Answer) -> 
   imagined =
     replacement.map(source => version(source, found.selected)) else "it had never been made"
   var text = "Statement {number}\n"
-  text.add("  real:    {version(original.source, original.survey.selection.rows.count())}\n")
+  text.add("  real:    {version(original.source, original.line_count())}\n")
   text.add("  what if: {imagined}\n\n")
 
   cells = found.differences

@@ -1,5 +1,6 @@
 // A standing formula: a `set` of one column that's kept true after every statement.
 import ./filter { Filter }
+import ./region { Region }
 import ./statement { Assignment, Sum }
 
 // The conditions read no sums. `inputs` are the columns that the value reads on its own row, and
@@ -18,6 +19,9 @@ pub type Change = nothing | keep(Frozen<Rule>) | release(number: Size)
 // A formula, and the number of the statement that made it.
 pub data Keeper { number: Size, rule: Frozen<Rule> }
 
+// A `release` names a formula that isn't standing.
+pub data NotStanding { number: Size }
+
 fn without_repeats(columns: [Size]) -> List<Size> {
   var found = List<Size>()
   for column in columns { found.push_unique(column) }
@@ -32,3 +36,23 @@ pub fn Rule.new(assignment: Assignment, filter: Filter, sums: [Sum]) -> Rule {
 
 // Returns the column whose cells it keeps.
 pub fn Rule.column(self) -> Size { @assignment.column }
+
+// Returns true if one of its conditions reads one of these cells.
+pub fn Rule.tests_any(self, cells: Region) -> Bool {
+  cells.rows_in(@tested).first_from(0) is not none
+}
+
+// Takes the formulas past statement `number`. Releasing one that isn't standing does nothing.
+pub fn Change.apply(self, number: Size, edit keepers: List<Keeper>) {
+  match self {
+    :nothing => {}
+    :keep(made) => keepers.push(Keeper { number, rule: made })
+    :release(released) => keepers.retain(each => each.number != released)
+  }
+}
+
+pub fn Change.refuse_stray_release(self, keepers: [Keeper]) {
+  if self is :release(number) and not keepers.any(each => each.number == number) {
+    fail NotStanding { number }
+  }
+}

@@ -153,7 +153,7 @@ pub spec fn Statement.gives(
   }
 }
 
-fn Assignment.units(self, sheet: Sheet, row: Size, totals: [i128]) -> Int {
+pub fn Assignment.units(self, sheet: Sheet, row: Size, totals: [i128]) -> Int {
   claim if succeeds { @gives(sheet, row, totals, result) }
   claim fails == (semantics.units_of(self, sheet, row, totals) is none)
   claim if fails RowFault(fault) { fault.row == row }

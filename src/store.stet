@@ -22,10 +22,11 @@ import ./history { Entry, History, Interval }
 import ./opening { Opening }
 import ./parser
 import ./sheet { Sheet }
+import ./standing_record { StandingRecord }
 import ./statement { Survey }
 
 data FirstRecord { opening: Opening, interval: Interval }
-data StatementRecord { source: Text, survey: Survey }
+data StatementRecord { source: Text, survey: Survey, standing: StandingRecord? = none }
 data Head { log_size: Size, log_checksum: u64 }
 
 // `log_checksum` covers the log up to its statement, so it can't pass for another history's.
@@ -151,7 +152,18 @@ pub fn open(folder: Path) -> Store {
     record = bytes.try_decode_at<StatementRecord>(log, edit at) else fail StoreError.damaged_log
     parsed = parser.parse(record.source, edit past.schema) catch _ { fail StoreError.damaged_log }
     checksums.push(crc.crc64(checksums[past.entries.size], log[start..at]))
-    past.entries.push(Entry { source: record.source, statement: parsed, survey: record.survey })
+
+    earlier = past.standing_after(past.entries.size)
+    var keepers = earlier.keepers()
+    parsed.change.apply(past.entries.size + 1, edit keepers)
+    standing = (record.standing else StandingRecord {}).restore(keepers, earlier)
+      else fail StoreError.damaged_log
+    past.entries.push(Entry {
+      source: record.source,
+      statement: parsed,
+      survey: record.survey,
+      standing,
+    })
   }
 
   unsettled = read_unsettled(file, head)
@@ -372,8 +384,9 @@ pub fn Batch.add(edit self, source: Str) {
 
   @store.history.add(source, edit @today)
   number = @store.history.entries.size
-  record =
-    bytes.encode(StatementRecord { source, survey: @store.history.entries[number - 1].survey })
+  entry = @store.history.entries[number - 1]
+  standing = standing_record.of(entry.standing, @store.history.standing_after(number - 1))
+  record = bytes.encode(StatementRecord { source, survey: entry.survey, standing })
   @store.checksums.push(crc.crc64(@store.checksums[number - 1], record))
   @records.extend(record)
 
