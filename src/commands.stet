@@ -87,7 +87,7 @@ pub fn apply(folder: Path, sources: [Text]) -> Text {
     }
   }
 
-  confirmation = report.statements(batch.store.history.entries[earlier..], earlier + 1)
+  confirmation = report.statements_after(batch.store.history, earlier)
   batch.commit() catch io.Error(cause) { fail UncertainCommit { cause } }
   confirmation
 }
@@ -118,10 +118,19 @@ pub fn show(folder: Path, options: Show) -> Text {
   }
 }
 
-pub fn log(folder: Path) -> Text {
+pub data Listing {
+  standing: Bool,  // list only the formulas that still stand
+}
+
+pub Listing is cli.Cli
+
+pub fn log(folder: Path, options: Listing) -> Text {
   claim never uses files except [files.read]
 
-  report.statements(store.open(folder).history.entries, 1)
+  budget = store.open(folder)
+  past = budget.history
+  if not options.standing { return report.statements_after(past, 0) }
+  report.statements(past, past.standing_after(past.entries.size).keepers().map(each => each.number))
 }
 
 pub fn repair(folder: Path) -> Text {

@@ -2,7 +2,7 @@
 import cli
 import io
 import system
-import ./commands { PartialRepair, Refusal, Show, UncertainCommit, WhatIf }
+import ./commands { Listing, PartialRepair, Refusal, Show, UncertainCommit, WhatIf }
 import ./history { Interval }
 import ./store { NotSetAside, StoreError }
 
@@ -11,7 +11,7 @@ type Command =
   | init(folder: cli.File, csv: cli.File, Init)             // create a budget from a CSV file
   | apply(folder: cli.File, statements: List<Text>, Apply)  // record updates, all or none
   | show(folder: cli.File, Show)                            // print the budget
-  | log(folder: cli.File)                                   // list the updates
+  | log(folder: cli.File, Listing)                          // list the updates
   | what_if(folder: cli.File, number: Size, WhatIf)         // imagine that one was different
   | repair(folder: cli.File)                                // rebuild the head and checkpoints
 
@@ -48,7 +48,7 @@ fn run(command: Command) -> Text {
     :apply(folder, operands, options) =>
       commands.apply(folder.path(), statements_to_apply(operands, options))
     :show(folder, options) => commands.show(folder.path(), options)
-    :log(folder) => commands.log(folder.path())
+    :log(folder, options) => commands.log(folder.path(), options)
     :what_if(folder, number, options) => commands.what_if(folder.path(), number, options)
     :repair(folder) => commands.repair(folder.path())
   }

@@ -336,6 +336,25 @@ test "a conflict with a formula refuses its batch, and names the formula and a l
   })
 }
 
+test "the formulas that still stand are listed, and can be carried into an export" with scenarios {
+  with_formulas(() => {
+    standing = output_of("log film --standing")
+    expect standing == """
+      statement  lines  text
+              2      1  keep total = sum(total where dept = 'Camera') where line = 2199
+              3      4  keep total = rate * days where dept <> 'Sum'
+
+      """
+
+    scenarios.write_file("again.csv", output_of("show film --export"))
+    _ = output_of("init again again.csv")
+    expect output_of("log again --standing") == "statement  lines  text\n"
+    _ = output_of("apply again --file -", standing.lines()[1..].map(row => row[18..]).join("\n"))
+    for folder in ["film", "again"] { _ = output_of("apply {folder} 'set rate = rate + 50'") }
+    expect output_of("show again") == output_of("show film")
+  })
+}
+
 test "a question leaves every file as it was" with scenarios {
   with_film(() => {
     names = ["film/head", "film/log", "film/checkpoint-2", "film/checkpoint-4"]

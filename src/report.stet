@@ -5,7 +5,7 @@ import decimal
 import printf
 import unicode { Align }
 import ./difference { Difference }
-import ./history { Entry, History }
+import ./history { History }
 import ./region { Region }
 import ./replay { Answer }
 import ./schema { Schema }
@@ -33,14 +33,18 @@ pub fn budget(layout: Schema, sheet: Sheet, format: Format) -> Text {
   tabulate(rows, alignments, format)
 }
 
-// Lists statements, of which the first has the number `first`.
-pub fn statements(entries: [Entry], first: Size) -> Text {
+pub fn statements(past: History, numbers: [Size]) -> Text {
   var rows: List<List<Text>> = [["statement", "lines", "text"]]
-  for offset, entry in entries {
-    rows.push(["{first + offset}", "{entry.line_count()}", entry.source])
+  for number in numbers {
+    entry = past.entries[number - 1]
+    rows.push(["{number}", "{entry.line_count()}", entry.source])
   }
 
   tabulate(rows, [:right, :right], :table)
+}
+
+pub fn statements_after(past: History, number: Size) -> Text {
+  statements(past, List.filled_by(past.entries.size - number, offset => number + offset + 1))
 }
 
 // ## Answers
