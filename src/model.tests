@@ -179,6 +179,23 @@ fn Value.stored(self, row: [Int], rows: Table, unit: Int) -> Int? {
   }
 }
 
+pub fn Update.selects(self, rows: Table, row: Size) -> Bool {
+  meets(@conditions, rows[row], rows) == true
+}
+
+// The cell is in a column that its first value names, on a row that it selects, or its sum adds it.
+pub fn Update.reads(self, rows: Table, row: Size, wanted: Size) -> Bool {
+  match @sets[0].1 {
+    :fixed(_) | :word(_) => false
+    :raised(column, _) | :halved(column) | :capped(column, _) | :text_of(column) =>
+      column == wanted and @selects(rows, row)
+    :gap(column, other) | :product(column, other) | :quotient(column, other) =>
+      (column == wanted or other == wanted) and @selects(rows, row)
+    :quarter_of_sum(column, conditions) =>
+      column == wanted and meets(conditions, rows[row], rows) == true
+  }
+}
+
 pub fn Update.selected_count(self, rows: Table) -> Size {
   rows.count(row => meets(@conditions, row, rows) == true)
 }
@@ -373,6 +390,41 @@ pub fn random_update(edit rng: Rng, height: Size) -> Update {
   Update {
     sets: targets.map(target => (target, random_value(edit rng, height, target))),
     conditions: random_conditions(edit rng, height, true),
+  }
+}
+
+// Returns a condition that a standing formula may have.
+fn random_text_condition(edit rng: Rng, height: Size) -> Condition {
+  (low, text) = (rng.below(height), any_text_column(edit rng))
+  match rng.below(9) {
+    0..=2 => :lines(low, low + rng.below(1 + height / 2))
+    3 => :lines_outside(low, low + rng.below(height))
+    4..=6 => :equals(text, rng.below(4))
+    7 => :matches(label_column, label_column + 1)
+    else => :opposite(random_text_condition(edit rng, height))
+  }
+}
+
+pub fn random_formula(edit rng: Rng, height: Size) -> Update {
+  target = any_amount_column(edit rng)
+  var value = random_value(edit rng, height, any_amount_column(edit rng))
+  if value is :quarter_of_sum(_, _) or rng.below(4) == 0 {
+    summed = List.filled_by(rng.below(3), _ => random_text_condition(edit rng, height))
+    value = :quarter_of_sum(any_amount_column(edit rng), summed)
+  }
+
+  Update {
+    sets: [(target, value)],
+    conditions: List.filled_by(rng.below(3), _ => random_text_condition(edit rng, height)),
+  }
+}
+
+// It sets one column, which is often a text, on a few rows, so that formulas seldom refuse it.
+pub fn random_narrow_update(edit rng: Rng, height: Size) -> Update {
+  target = 1 + rng.below(5)
+  Update {
+    sets: [(target, random_value(edit rng, height, target))],
+    conditions: [random_condition(edit rng, height, true)],
   }
 }
 

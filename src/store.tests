@@ -1,6 +1,7 @@
 import random
 import system { FakeDisk }
 import ./filter
+import ./formula_model { Budget }
 import ./model
 
 with Fs, Disk, FileInfo, FileControl = FakeDisk.new()
@@ -63,6 +64,45 @@ test "drawn batches, some of them refused, read back as the model has them" (see
     for column, cells in store.sheet_after(number).columns {
       expect cells.map(cell => store.history.schema.cell_text(column, cell))
         == rows.map(row => model.cell_text(places, column, row[column]))
+    }
+  }
+
+  expect Log.line never called
+}
+
+// Each statement opens the budget again, so its formulas go on from what the log says of them.
+test "drawn formulas are kept, refused and read back as the model has them" (seed: u64) {
+  var rng = random.new(seed)
+  places = model.random_places(edit rng)
+  var states: List<Budget> = [Budget { rows: model.random_table(edit rng, 5, places) }]
+  create("film", opening.read(model.csv_of(states[0].rows, places)), 1 + rng.below(6))
+  for _ in 0..24 {
+    today = copy states[states.size - 1]
+    statement = formula_model.random_statement(edit rng, 5, today)
+    next = if today.can_release(statement) {
+      today.after(states.size, statement, places)
+    } else {
+      none
+    }
+
+    is_recorded = {
+      record("film", [statement.source()])
+      true
+    } catch _ {
+      false
+    }
+
+    expect is_recorded == (next is not none)
+    if next is some(budget) { states.push(budget) }
+  }
+
+  store = open("film")
+  for number, budget in states {
+    expect store.history.standing_after(number).keepers().map(each => each.number)
+      == budget.formulas.map(each => each.number)
+    for column, cells in store.sheet_after(number).columns {
+      expect cells.map(cell => store.history.schema.cell_text(column, cell))
+        == budget.rows.map(row => model.cell_text(places, column, row[column]))
     }
   }
 

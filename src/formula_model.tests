@@ -1,0 +1,91 @@
+// The model's standing formulas, from the ticket's words. After every statement, it looks at every
+// formula on every row, and remembers nothing but the figures.
+import random { Rng }
+import ./model { Places, Table, Update }
+
+// An update with nothing to set stands for a dropped statement.
+pub type Statement = set(Update) | keep(Update) | release(Size)
+
+pub data Formula { number: Size, update: Update }
+pub data Budget { rows: Table, formulas: List<Formula> = [] }
+
+pub fn Statement.source(self) -> Text {
+  match self {
+    :set(update) => update.source()
+    :keep(update) => "keep {update.source().trim_prefix("set ")}"
+    :release(number) => "release {number}"
+  }
+}
+
+pub fn Statement.update(self) -> Update {
+  if self is :set(update) { update } else { Update {} }
+}
+
+pub fn Formula.keeps(self, rows: Table, row: Size, column: Size) -> Bool {
+  @update.sets[0].0 == column and @update.selects(rows, row)
+}
+
+fn Formula.feeds(self, reader: Formula, rows: Table) -> Bool {
+  any row in 0..rows.size {
+    @update.selects(rows, row) and reader.update.reads(rows, row, @update.sets[0].0)
+  }
+}
+
+fn Budget.has_loop(self) -> Bool {
+  var feeds = @formulas.map(a => @formulas.map(b => a.feeds(b, @rows)))
+  for through in 0..feeds.size {
+    for a in 0..feeds.size {
+      for b in 0..feeds.size {
+        if feeds[a][through] and feeds[through][b] { feeds[a][b] = true }
+      }
+    }
+  }
+
+  any a in 0..feeds.size { feeds[a][a] }
+}
+
+pub fn Budget.can_release(self, statement: Statement) -> Bool {
+  :release(number) = statement else return true
+  @formulas.any(formula => formula.number == number)
+}
+
+// Returns none for any of the four refusals, or if the update can't run. Releasing what isn't
+// standing does nothing.
+pub fn Budget.after(self, number: Size, statement: Statement, places: Places) -> Budget? {
+  own = statement.update()
+  var next = Budget { rows: try own.applied_to(@rows, places), formulas: @formulas }
+  if statement is :keep(update) { next.formulas.push(Formula { number, update }) }
+  if statement is :release(ended) { next.formulas.retain(formula => formula.number != ended) }
+
+  for row, cells in @rows {
+    for column in 0..cells.size {
+      is_set = own.sets.any(set => set.0 == column) and own.selects(@rows, row)
+      keepers = next.formulas.count(formula => formula.keeps(next.rows, row, column))
+      if keepers > if is_set { 0 } else { 1 } { return none }
+    }
+  }
+
+  if next.has_loop() { return none }
+
+  // Each pass settles at least one more formula. A fault only counts once they've all had a turn.
+  for _ in next.formulas {
+    for formula in next.formulas {
+      next.rows = formula.update.applied_to(next.rows, places) else continue
+    }
+  }
+
+  for formula in next.formulas { _ = try formula.update.applied_to(next.rows, places) }
+
+  next
+}
+
+// ## Random histories
+
+pub fn random_statement(edit rng: Rng, height: Size, budget: Budget) -> Statement {
+  match rng.below(12) {
+    0..=4 => :keep(model.random_formula(edit rng, height))
+    5 => :release(rng.choice(budget.formulas)?.number else 1)
+    6..=8 => :set(model.random_narrow_update(edit rng, height))
+    else => :set(model.random_update(edit rng, height))
+  }
+}
