@@ -170,6 +170,16 @@ fn Exposure.rows_to_retest(self, filter: Filter, selection: Selection) -> BitSet
   touched
 }
 
+// Returns the rows that a filter with no sums could treat differently in the changed past.
+pub fn rows_in_doubt(
+  filter: Filter,
+  selection: Selection,
+  reach: Region,
+  all_rows: BitSet,
+) -> BitSet {
+  Exposure { reach, sums: [], all_rows }.rows_to_retest(filter, selection)
+}
+
 // Returns the rows whose outcome could differ, because of their selection or of what they read.
 fn affected_rows(take exposed: BitSet, selection: Selection, retested: BitSet) -> BitSet {
   exposed.retain_all(selection.rows)

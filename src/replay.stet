@@ -106,7 +106,7 @@ pub fn answer<E>(
     question.pasts_after(past, number).differ_only_in(first_reach)
   }
 
-  traced = slice.trace_from(past, question, first_reach)
+  traced = slice.trace_from(past, question, slice.Start { reach: first_reach })
   to_report = cells_to_report(past, traced.reach)
   spec wanted = to_report
   later = slice.downstream(past, traced, to_report)

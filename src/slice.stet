@@ -3,10 +3,13 @@
 import bitset { BitSet }
 import ./history { Entry, History }
 import ./impact { Impact, SumImpact }
+import ./outlook { Outlook, Scope, Turn }
 import ./question { Question }
 import ./region { Region }
+import ./rule { Keeper }
 import ./semantics
 import ./statement { Statement, Sum }
+import ./upkeep { Coverage }
 
 // The work for one statement. `cells` are those to work out, and `loads` are those to take
 // afterward from the statement's checkpoint, if it has one. Then the `needed` cells are up to date.
@@ -157,10 +160,13 @@ pub fn upstream(past: History, number: Size, take needed: Region) -> Slice {
 }
 
 // Where a change to statement `changed` could go. The maps are by statement number, and `reach` is
-// today's.
+// today's. There's an outlook wherever a formula stands in either past, and `scopes` has the latest
+// of the changed past's formulas.
 pub data Trace {
   changed: Size,
   impacts: Map<Size, Impact>,
+  outlooks: Map<Size, Frozen<Outlook>>,
+  scopes: List<Scope>,
   reach_at_checkpoints: Map<Size, Region>,
   reach: Region,
 }
@@ -182,6 +188,37 @@ pub spec fn Trace.is_right_until(self, past: History, question: Question, last: 
   @changed == question.number
     and question.pasts_after(past, last).differ_only_in(@reach)
     and every number in @changed + 1..=last { @is_right_about(past, question, number) }
+}
+
+// Moves the trace through the formulas that stand after statement `number`. In the changed past
+// those are `keepers`, and the statement may also have set the `changed` cells.
+fn Trace.follow_formulas(
+  edit self,
+  past: History,
+  number: Size,
+  keepers: [Keeper],
+  changed: Region,
+  all_rows: BitSet,
+) {
+  entry = past.entries[number - 1]
+  if keepers.is_empty() and entry.standing.formulas.is_empty() {
+    @scopes = []
+    return
+  }
+
+  var written = entry.targets()
+  written.add_all(changed)
+
+  // A formula that's released stops carrying its cells' differences, so those are looked at again.
+  if entry.statement.change is :release(released)
+      and past.standing_after(number - 1).coverage_of(released) is some(ended) {
+    written.add([ended.keeper.rule.column()], ended.covered.rows)
+  }
+
+  found = Turn { number, keepers, real: entry.standing, written }.foresee(@scopes, @reach, all_rows)
+  @scopes = found.scopes
+  @reach = found.reach
+  @outlooks[number] = Frozen.of(found)
 }
 
 // Moves the trace past statement `number`.
@@ -214,28 +251,43 @@ fn Trace.follow(edit self, past: History, question: Question, number: Size, all_
     impact.empty_impact_is_no_effect(entry, found, before)
   }
 
+  var keepers = @scopes.map(scope => copy scope.keeper)
+  entry.statement.change.apply(number, edit keepers)
+  @follow_formulas(past, number, keepers, found.cells, all_rows)
+
   if not found.is_empty() { @impacts[number] = found }
   if past.checkpoint_for(number) == number { @reach_at_checkpoints[number] = @reach }
 }
 
-// `reach` is the change's reach just after the changed statement.
-pub fn trace_from(past: History, question: Question, take reach: Region) -> Trace {
+// What the replacement does: the cells that it sets, the reach once it has, and the formula that it
+// makes if it's a `keep`.
+pub data Start { reach: Region, set_cells: Region = Region(), made: Coverage? = none }
+
+pub fn trace_from(past: History, question: Question, start: Start) -> Trace {
   require question.number <= past.entries.size
   claim result.changed == question.number
   claim if past.is_faithful()
-      and question.pasts_after(past, question.number).differ_only_in(old reach) {
+      and question.pasts_after(past, question.number).differ_only_in(start.reach) {
     result.is_right_until(past, question, past.entries.size)
   }
 
   all_rows = past.opening.all_rows()
   spec starts_right =
-    past.is_faithful() and question.pasts_after(past, question.number).differ_only_in(reach)
+    past.is_faithful() and question.pasts_after(past, question.number).differ_only_in(start.reach)
+  before = past.standing_after(question.number - 1)
   var traced = Trace {
     changed: question.number,
     impacts: Map(),
+    outlooks: Map(),
+    scopes: before.formulas.map(formula => Scope.of(formula)),
     reach_at_checkpoints: Map(),
-    reach,
+    reach: start.reach,
   }
+
+  var keepers = before.keepers()
+  question.replacement.change.apply(question.number, edit keepers)
+  if start.made is some(made) { traced.scopes.push(Scope.of(made)) }
+  traced.follow_formulas(past, question.number, keepers, start.set_cells, all_rows)
 
   for index in question.number..past.entries.size {
     // The reach has every difference so far, and each verdict has been right.

@@ -31,7 +31,7 @@ fn after_first(interval: Interval) -> List<Text> {
     interval,
   )
   dropped = Question { number: 1, replacement: Statement {} }
-  traced = trace_from(past, dropped, past.entries[0].targets())
+  traced = trace_from(past, dropped, Start { reach: past.entries[0].targets() })
   describe(past, downstream(past, traced, traced.reach))
 }
 
