@@ -38,6 +38,15 @@ fn Footprint.reads_any(self, cells: Region) -> Bool {
   @adds_any(cells) or @keeper.rule.inputs.any(column => cells.has_any(column, @covered))
 }
 
+// Returns true if the cells have all that it reads to work out these rows.
+fn Footprint.has_inputs_in(self, cells: Region, rows: BitSet) -> Bool {
+  for index, sum in @keeper.rule.sums {
+    if not cells.has_all(sum.column, @summed[index]) { return false }
+  }
+
+  @keeper.rule.inputs.all(column => cells.has_all(column, rows))
+}
+
 // Adds the cells that it may have to work out because it's new, or because its conditions read a
 // cell that has been written.
 pub fn Footprint.stir(self, written: Region, is_new: Bool, edit stirred: Region) {
@@ -62,6 +71,23 @@ pub fn spread(footprints: [Footprint], edit cells: Region) {
       rows.retain_all(each.covered)
       if cells.has_all(each.column(), rows) { continue }
       cells.add([each.column()], rows)
+      has_grown = true
+    }
+
+    if not has_grown { return }
+  }
+}
+
+// Adds each cell that's read to work out one of the cells, directly or through others.
+pub fn gather(footprints: [Footprint], edit cells: Region) {
+  loop {
+    var has_grown = false
+    for each in footprints {
+      if not cells.has_any(each.column(), each.covered) { continue }
+      rows = each.rows_keeping(cells)
+      if each.has_inputs_in(cells, rows) { continue }
+      cells.add(each.keeper.rule.inputs, rows)
+      for index, sum in each.keeper.rule.sums { cells.add([sum.column], each.summed[index]) }
       has_grown = true
     }
 

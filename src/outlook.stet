@@ -45,6 +45,14 @@ pub fn Scope.of(coverage: Coverage) -> Scope {
   }
 }
 
+pub fn Scope.has_doubtful_sum(self) -> Bool {
+  @summed.any(guess => guess.doubts.first_from(0) is not none)
+}
+
+pub fn Scope.has_doubts(self) -> Bool {
+  @covered.doubts.first_from(0) is not none or @has_doubtful_sum()
+}
+
 // Returns all that it might keep and read.
 pub fn Scope.footprint(self) -> Footprint {
   Footprint { keeper: @keeper, covered: @covered.rows(), summed: @summed.map(each => each.rows()) }
@@ -132,13 +140,11 @@ pub fn Turn.foresee(self, earlier: [Scope], take reach: Region, all_rows: BitSet
   unsure = unsure_cells(scopes, @real)
 
   // A cell that one formula keeps in both pasts drops out, unless it reads something in the reach.
-  for formula in @real.formulas {
-    reach.remove(formula.keeper.rule.column(), formula.covered.rows)
-  }
+  reach.remove_all(@real.kept_cells())
 
   reach.add_all(unsure)
   for index, scope in scopes {
-    if scope.summed.any(guess => guess.doubts.first_from(0) is not none) {
+    if scope.has_doubtful_sum() {
       reach.add([footprints[index].column()], footprints[index].covered)
     }
   }

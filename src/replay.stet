@@ -12,7 +12,7 @@ import ./question { Question }
 import ./region { Region }
 import ./semantics
 import ./sheet { Pasts, Sheet }
-import ./slice { Step, Trace }
+import ./slice { Stage, Step, Trace }
 import ./statement { Statement, Sum, Survey }
 
 pub type Role = changed | affected | supplier
@@ -121,18 +121,19 @@ pub fn answer<E>(
 
   var carried = Carriers(number, first_reach, pasts)
   spec var inputs = later.inputs
-  for done, step in later.steps {
+  for done, stage in later.stages {
     // The `inputs` are up to date in both pasts, and are all that the remaining steps need.
-    invariant slice.is_chain(past, number + done, inputs, later.steps[done..], wanted)
+    invariant slice.is_chain(past, number + done, inputs, later.stages[done..], wanted)
     invariant if is_reliable(past) { traced.is_right_until(past, question, last) }
     invariant if is_reliable(past) {
       is_replayed_until(number + done, past, question, pasts, inputs, work)
     }
 
+    step = stage.step
     entry = past.entries[step.number - 1]
     spec known = Known { whole: question.pasts_after(past, number + done), inputs }
     prove step.number == number + done + 1 and step.is_enough(entry, inputs)
-    proof if is_reliable(past) { step_is_ready(past, question, traced, step, pasts, known) }
+    proof if is_reliable(past) { step_is_ready(past, question, traced, stage, pasts, known) }
     if not step.is_skipped() {
       replay_step(entry, step, edit pasts, edit carried, proof_only(known)) catch cause {
         fail ImpossiblePast { number: step.number, cause }
@@ -146,8 +147,8 @@ pub fn answer<E>(
     prove if is_reliable(past) { known.is_advanced_by(entry, step, pasts) }
     spec after = question.pasts_after(past, step.number)
     prove identical(after, semantics.pasts_after(entry.statement, known.whole))
-    if not step.loads.is_empty() {
-      load(read_checkpoint(step.number, checkpoint), step.loads, edit pasts)
+    if not stage.loads.is_empty() {
+      load(read_checkpoint(step.number, checkpoint), stage.loads, edit pasts)
     }
 
     prove if is_reliable(past) { pasts.agree_on(after, step.needed) }
@@ -213,10 +214,11 @@ fn recover<E>(
   chosen = slice.upstream(past, number, needed)
   spec reliable = is_reliable(past)
   spec var inputs = chosen.inputs
-  for done, step in chosen.steps {
-    invariant slice.is_chain(past, start + done, inputs, chosen.steps[done..], needed)
+  for done, stage in chosen.stages {
+    invariant slice.is_chain(past, start + done, inputs, chosen.stages[done..], needed)
     invariant if reliable { sheet.agrees_on(past.real_after(start + done), inputs) }
 
+    step = stage.step
     spec goal = Goal { whole: past.real_after(start + done), inputs, needed: step.needed }
     entry = past.entries[step.number - 1]
     prove step.number == start + done + 1 and step.is_enough(entry, inputs)

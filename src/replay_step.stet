@@ -60,7 +60,7 @@ fn replay_step(
     carried.follow(step.number, entry, found, survey, pasts)
   }
 
-  spec needed = step.needed.without(step.loads)
+  spec needed = step.needed
   spec real = Goal { whole: known.whole.real, inputs: known.inputs, needed }
   spec imagined = Goal { ..real, whole: known.whole.imagined }
 

@@ -1,6 +1,7 @@
 // Chooses what to replay. Working backward from the cells that are needed at the end, it takes each
 // statement that the change could affect, and each one that supplies a needed cell.
 import bitset { BitSet }
+import ./demand { Demand }
 import ./history { Entry, History }
 import ./impact { Impact, SumImpact }
 import ./outlook { Outlook, Scope, Turn }
@@ -11,18 +12,16 @@ import ./semantics
 import ./statement { Statement, Sum }
 import ./upkeep { Coverage }
 
-// The work for one statement. `cells` are those to work out, and `loads` are those to take
-// afterward from the statement's checkpoint, if it has one. Then the `needed` cells are up to date.
-pub data Step {
-  number: Size,
-  impact: Impact?,
-  cells: Region,
-  loads: Region = Region(),
-  needed: ProofOnly<Region>,
-}
+// The work for what one statement sets itself. Once `cells` are worked out, the `needed` cells are
+// up to date.
+pub data Step { number: Size, impact: Impact?, cells: Region, needed: ProofOnly<Region> }
 
-// `steps` are in the log's order, and `inputs` are the cells that are needed before the first.
-pub data Slice { inputs: Region, steps: List<Step> }
+// All of the work for one statement: its own step, then the formulas that stand after it, and then
+// the `loads` from its checkpoint, if it has one. Then the `needed` cells are up to date.
+pub data Stage { step: Step, demand: Demand, loads: Region = Region(), needed: ProofOnly<Region> }
+
+// `stages` are in the log's order, and `inputs` are the cells that are needed before the first.
+pub data Slice { inputs: Region, stages: List<Stage> }
 
 pub fn Step.is_skipped(self) -> Bool { @impact is none and @cells.is_empty() }
 
@@ -50,11 +49,11 @@ pub spec fn has_survey_inputs(inputs: Region, update: Statement, found: Impact) 
 }
 
 // If `inputs` are up to date before the statement, the step has all that it reads. Each cell that's
-// needed afterward is loaded, or worked out, or an input that the statement really left alone.
+// needed afterward is worked out, or an input that the statement really left alone.
 pub spec fn Step.is_enough(self, entry: Entry, inputs: Region) -> Bool {
   entry.statement.is_supplied(@cells, inputs)
     and (every column: Size, row: Int {
-      if @needed.has(column, row) and not @loads.has(column, row) {
+      if @needed.has(column, row) {
         if entry.wrote(column, row) { @cells.has(column, row) } else { inputs.has(column, row) }
       }
     })
@@ -63,20 +62,20 @@ pub spec fn Step.is_enough(self, entry: Entry, inputs: Region) -> Bool {
     }
 }
 
-// There's a step for each statement after `number`, in order. Each is enough, given what the one
+// There's a stage for each statement after `number`, in order. Each is enough, given what the one
 // before it leaves, and so they lead from the `inputs` to the `wanted` cells.
 pub spec fn is_chain(
   past: History,
   number: Int,
   inputs: Region,
-  steps: [Step],
+  stages: [Stage],
   wanted: Region,
 ) -> Bool {
-  step = steps.first() else return inputs.includes(wanted)
-  step.number == number + 1
+  stage = stages.first() else return inputs.includes(wanted)
+  stage.step.number == number + 1
     and past.entries.get(number) is some(entry)
-    and step.is_enough(entry, inputs)
-    and is_chain(past, number + 1, step.needed, steps[1..], wanted)
+    and stage.step.is_enough(entry, inputs)
+    and is_chain(past, number + 1, stage.needed, stages[1..], wanted)
 }
 
 // Chooses a statement's work. `needed` starts as the cells that are needed after the statement, and
@@ -105,7 +104,6 @@ pub fn step_back(number: Size, entry: Entry, take affected: Impact?, edit needed
 
   claim result.is_enough(entry, needed) and identical(result.needed, old needed)
   claim result.number == number and identical(result.impact, old affected)
-  claim every column: Size, row: Int { not result.loads.has(column, row) }
 
   targets = entry.targets()
   var cells = needed.shared_with(targets)
@@ -137,26 +135,32 @@ fn inputs_to_retest(entry: Entry, found: Impact) -> Region {
   inputs
 }
 
-// It has no impact, and loads nothing.
-pub spec fn Step.is_plain(self) -> Bool {
-  @impact is none and every column: Size, row: Int { not @loads.has(column, row) }
+// It has no impact or outlook, and loads nothing.
+pub spec fn Stage.is_plain(self) -> Bool {
+  @step.impact is none
+    and @demand.outlook is none
+    and every column: Size, row: Int { not @loads.has(column, row) }
 }
 
 // Returns the slice that supplies these real cells after statement `number`, from its checkpoint.
 pub fn upstream(past: History, number: Size, take needed: Region) -> Slice {
-  claim is_chain(past, past.checkpoint_for(number), result.inputs, result.steps, old needed)
-  claim result.steps.size == number - past.checkpoint_for(number)
-  claim every step in result.steps { step.is_plain() }
+  claim is_chain(past, past.checkpoint_for(number), result.inputs, result.stages, old needed)
+  claim result.stages.size == number - past.checkpoint_for(number)
+  claim every stage in result.stages { stage.is_plain() }
 
-  var steps = List<Step>()
+  var stages = List<Stage>()
   for index in reverse past.checkpoint_for(number)..number {
-    invariant is_chain(past, index, needed, steps.reversed(), old needed)
+    invariant is_chain(past, index, needed, stages.reversed(), old needed)
 
-    steps.push(step_back(index + 1, past.entries[index], none, edit needed))
+    entry = past.entries[index]
+    spec wanted = needed
+    asked = demand.choose(entry.standing, none, edit needed)
+    step = step_back(index + 1, entry, none, edit needed)
+    stages.push(Stage { step, demand: asked, needed: proof_only(wanted) })
   }
 
-  steps.reverse()
-  Slice { inputs: needed, steps }
+  stages.reverse()
+  Slice { inputs: needed, stages }
 }
 
 // Where a change to statement `changed` could go. The maps are by statement number, and `reach` is
@@ -304,28 +308,31 @@ pub fn trace_from(past: History, question: Question, start: Start) -> Trace {
   traced
 }
 
-// It has the trace's verdict, and only loads cells that were out of reach at a checkpoint.
-pub spec fn Step.follows(self, traced: Trace) -> Bool {
-  identical(@impact, traced.impacts.get(@number)) and every column: Size, row: Int {
-    if @loads.has(column, row) {
-      traced.reach_at_checkpoints.get(@number) is some(reach) and not reach.has(column, row)
+// It has the trace's verdicts, and only loads cells that were out of reach at a checkpoint.
+pub spec fn Stage.follows(self, traced: Trace) -> Bool {
+  identical(@step.impact, traced.impacts.get(@step.number))
+    and identical(@demand.outlook, traced.outlooks.get(@step.number))
+    and every column: Size, row: Int {
+      if @loads.has(column, row) {
+        traced.reach_at_checkpoints.get(@step.number) is some(reach) and not reach.has(column, row)
+      }
     }
-  }
 }
 
 // Returns the slice that takes both pasts from the changed statement to these cells today.
 pub fn downstream(past: History, traced: Trace, take needed: Region) -> Slice {
   require traced.changed <= past.entries.size
-  claim is_chain(past, traced.changed, result.inputs, result.steps, old needed)
-  claim result.steps.size == past.entries.size - traced.changed
-  claim every step in result.steps { step.follows(traced) }
+  claim is_chain(past, traced.changed, result.inputs, result.stages, old needed)
+  claim result.stages.size == past.entries.size - traced.changed
+  claim every stage in result.stages { stage.follows(traced) }
 
-  var steps = List<Step>()
+  var stages = List<Stage>()
   for index in reverse traced.changed..past.entries.size {
-    invariant is_chain(past, index, needed, steps.reversed(), old needed)
+    invariant is_chain(past, index, needed, stages.reversed(), old needed)
 
     number = index + 1
-    spec later = steps
+    entry = past.entries[index]
+    spec later = stages
     spec wanted = needed
 
     // A checkpoint is right for both pasts wherever the change hadn't reached.
@@ -333,11 +340,12 @@ pub fn downstream(past: History, traced: Trace, take needed: Region) -> Slice {
     if traced.reach_at_checkpoints.get(number) is some(reach) { loads = needed.without(reach) }
     needed.remove_all(loads)
 
-    step = step_back(number, past.entries[index], traced.impacts.get(number), edit needed)
-    steps.push(Step { ..step, loads, needed: proof_only(wanted) })
-    prove identical(steps.reversed()[1..], later.reversed())
+    asked = demand.choose(entry.standing, traced.outlooks.get(number), edit needed)
+    step = step_back(number, entry, traced.impacts.get(number), edit needed)
+    stages.push(Stage { step, demand: asked, loads, needed: proof_only(wanted) })
+    prove identical(stages.reversed()[1..], later.reversed())
   }
 
-  steps.reverse()
-  Slice { inputs: needed, steps }
+  stages.reverse()
+  Slice { inputs: needed, stages }
 }

@@ -27,6 +27,15 @@ pub fn Coverage.footprint(self) -> Footprint {
 pub fn Standing.footprints(self) -> List<Footprint> { @formulas.map(each => each.footprint()) }
 pub fn Standing.keepers(self) -> List<Keeper> { @formulas.map(each => copy each.keeper) }
 
+pub fn Standing.kept_cells(self) -> Region {
+  var cells = Region()
+  for formula in @formulas {
+    cells.add([formula.keeper.rule.column()], formula.covered.rows)
+  }
+
+  cells
+}
+
 pub fn Standing.coverage_of(self, number: Size) -> read Coverage? {
   @formulas.first_where(each => each.keeper.number == number)
 }

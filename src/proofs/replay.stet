@@ -90,24 +90,24 @@ proof fn step_is_ready(
   past: History,
   question: Question,
   traced: Trace,
-  step: Step,
+  stage: Stage,
   pasts: Pasts,
   known: Known,
 ) {
-  require past.is_faithful(), question.number < step.number <= past.entries.size
-  require traced.is_right_until(past, question, past.entries.size), step.follows(traced)
-  require identical(known.whole, question.pasts_after(past, step.number - 1))
+  require past.is_faithful(), question.number < stage.step.number <= past.entries.size
+  require traced.is_right_until(past, question, past.entries.size), stage.follows(traced)
+  require identical(known.whole, question.pasts_after(past, stage.step.number - 1))
   require pasts.agree_on(known.whole, known.inputs)
-  require step.is_enough(past.entries[step.number - 1], known.inputs)
-  claim known.is_ready_for(past.entries[step.number - 1], step, pasts)
+  require stage.step.is_enough(past.entries[stage.step.number - 1], known.inputs)
+  claim known.is_ready_for(past.entries[stage.step.number - 1], stage.step, pasts)
   claim every row in 0..past.opening.row_count(), column: Size {
-    if step.loads.has(column, row) {
-      past.real_after(step.number).cell(column, row)
-        == question.imagined_after(past, step.number).cell(column, row)
+    if stage.loads.has(column, row) {
+      past.real_after(stage.step.number).cell(column, row)
+        == question.imagined_after(past, stage.step.number).cell(column, row)
     }
   }
 
-  prove traced.is_right_about(past, question, step.number)
+  prove traced.is_right_about(past, question, stage.step.number)
 }
 
 proof fn skipping_changes_nothing(entry: Entry, step: Step, pasts: Pasts, known: Known) {

@@ -83,14 +83,11 @@ spec fn Known.is_ready_for(self, entry: Entry, step: Step, pasts: Pasts) -> Bool
     and step.is_enough(entry, @inputs)
 }
 
-// The changed past can run the statement. Afterward, each needed cell that isn't to be loaded is up
+// The changed past can run the statement. Afterward, each needed cell is up
 // to date in both pasts.
 spec fn Known.is_advanced_by(self, entry: Entry, step: Step, after: Pasts) -> Bool {
   semantics.can_run(entry.statement, @whole.imagined)
-    and after.agree_on(
-      semantics.pasts_after(entry.statement, @whole),
-      step.needed.without(step.loads),
-    )
+    and after.agree_on(semantics.pasts_after(entry.statement, @whole), step.needed)
 }
 
 proof fn step_meets_both_goals(
@@ -104,9 +101,7 @@ proof fn step_meets_both_goals(
   require known.is_ready_for(entry, step, pasts)
   require semantics.is_outcome(imagined, entry.statement, known.whole.imagined)
   require every column: Size, row: Int {
-    if needed.has(column, row) {
-      step.needed.has(column, row) and not step.loads.has(column, row)
-    }
+    if needed.has(column, row) { step.needed.has(column, row) }
   }
 
   claim provides(entry.statement, known.whole.real, known.inputs, step.cells, needed)
