@@ -182,7 +182,12 @@ pub fn what_if(folder: Path, number: Size, options: WhatIf) -> Text {
     budget.seek(edit position, at)
     copy position.sheet
   }) catch ImpossiblePast(failure) {
-    reason = describe_fault(past, failure.cause)
+    reason = match failure.cause {
+      :fault(fault) => describe_fault(past, fault)
+      :conflict(conflict) => describe_conflict(past, conflict)
+      :stray_release(release) => describe_stray(release)
+    }
+
     fail Refusal { message: "in that past, statement {failure.number} couldn't have run: {reason}" }
   }
 

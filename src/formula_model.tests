@@ -1,7 +1,7 @@
 // The model's standing formulas, from the ticket's words. After every statement, it looks at every
 // formula on every row, and remembers nothing but the figures.
 import random { Rng }
-import ./model { Places, Table, Update }
+import ./model { Pasts, Places, Table, Update }
 
 // An update with nothing to set stands for a dropped statement.
 pub type Statement = set(Update) | keep(Update) | release(Size)
@@ -19,6 +19,13 @@ pub fn Statement.source(self) -> Text {
 
 pub fn Statement.update(self) -> Update {
   if self is :set(update) { update } else { Update {} }
+}
+
+pub fn Statement.line_count(self, rows: Table) -> Size {
+  match self {
+    :set(update) | :keep(update) => update.selected_count(rows)
+    :release(_) => 0
+  }
 }
 
 pub fn Formula.keeps(self, rows: Table, row: Size, column: Size) -> Bool {
@@ -79,6 +86,46 @@ pub fn Budget.after(self, number: Size, statement: Statement, places: Places) ->
   next
 }
 
+// ## Both pasts
+
+// `cells` has the figures of the two budgets, with their carriers.
+pub data Both { changed: Size, real: Budget, imagined: Budget, cells: Pasts }
+
+// Returns the pasts just after the changed statement, or none if its replacement is refused.
+pub fn fork(
+  number: Size,
+  before: Budget,
+  original: Statement,
+  replacement: Statement,
+  places: Places,
+) -> Both? {
+  Both {
+    changed: number,
+    real: try before.after(number, original, places),
+    imagined: try before.after(number, replacement, places),
+    cells: Pasts(
+      number,
+      try original.update().applied_to(before.rows, places),
+      try replacement.update().applied_to(before.rows, places),
+    ),
+  }.with_kept_cells()
+}
+
+// Runs a later statement in both pasts. Returns none if it's refused.
+pub fn Both.after(self, number: Size, statement: Statement, places: Places) -> Both? {
+  Both {
+    changed: @changed,
+    real: try @real.after(number, statement, places),
+    imagined: try @imagined.after(number, statement, places),
+    cells: try @cells.after(number, statement.update(), places),
+  }.with_kept_cells()
+}
+
+// Takes `cells` from just after the statement to after its formulas.
+fn Both.with_kept_cells(self) -> Both {
+  Both { ..self, cells: Pasts { ..@cells, real: @real.rows, imagined: @imagined.rows } }
+}
+
 // ## Random histories
 
 pub fn random_statement(edit rng: Rng, height: Size, budget: Budget) -> Statement {
@@ -87,5 +134,23 @@ pub fn random_statement(edit rng: Rng, height: Size, budget: Budget) -> Statemen
     5 => :release(rng.choice(budget.formulas)?.number else 1)
     6..=8 => :set(model.random_narrow_update(edit rng, height))
     else => :set(model.random_update(edit rng, height))
+  }
+}
+
+// Drops the statement, or changes part of it, or replaces it with one of any kind.
+pub fn random_change(
+  edit rng: Rng,
+  height: Size,
+  before: Budget,
+  original: Statement,
+) -> Statement {
+  match (rng.below(4), original) {
+    (0, _) => :set(Update {})
+    (1 | 2, :set(update)) => :set(model.random_change(edit rng, height, update))
+    (1, :keep(update)) =>
+      :keep(Update { ..update, sets: model.random_formula(edit rng, height).sets })
+    (2, :keep(update)) =>
+      :keep(Update { ..model.random_formula(edit rng, height), sets: update.sets })
+    else => random_statement(edit rng, height, before)
   }
 }

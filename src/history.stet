@@ -7,7 +7,7 @@ import ./schema { Schema }
 import ./semantics
 import ./sheet { Sheet }
 import ./statement { Statement, Survey }
-import ./upkeep { Standing }
+import ./upkeep { Coverage, Standing }
 
 // How many statements there are from one checkpoint to the next.
 pub type Interval = Int where it >= 1
@@ -49,14 +49,16 @@ pub spec fn History.leads_to(self, today: Sheet) -> Bool {
 // Returns the cells that it really set.
 pub fn Entry.targets(self) -> Region { @statement.targets(@survey.selection.rows) }
 
-// Returns how many lines it set, or how many its formula covered when it was made.
-pub fn Entry.line_count(self) -> Size {
-  match @statement.change {
-    :nothing => @survey.selection.rows.count()
-    :keep(_) => @standing.formulas[@standing.formulas.size - 1].covered.rows.count()
+// Returns how many lines a statement set, or how many the formula that it `made` covered.
+pub fn line_count(update: Statement, survey: Survey, made: read Coverage?) -> Size {
+  match update.change {
+    :nothing => survey.selection.rows.count()
+    :keep(_) => (made else panic("a keep makes a formula")).covered.rows.count()
     :release(_) => 0
   }
 }
+
+pub fn Entry.line_count(self) -> Size { line_count(@statement, @survey, @standing.formulas.last()) }
 
 const no_formulas = Standing {}
 

@@ -1,42 +1,52 @@
 // Answers a what-if question by replaying its slice on two private sheets, one for each past.
-part replay_step, proofs/replay, proofs/replay_step
+part replay_step, replay_formulas, proofs/replay, proofs/replay_step
 
 import bitset { BitSet }
 import ./carriers { Carriers }
+import ./demand { Demand }
 import ./difference { Difference }
 import ./filter { Filter, RowFault, Selection }
+import ./footprint { Conflict, Footprint }
 import ./formula
 import ./history { Entry, History }
 import ./impact { Impact, SumImpact }
+import ./outlook { Guess, Outlook, Scope }
 import ./question { Question }
+import ./refresh { Tally }
 import ./region { Region }
+import ./rule { Keeper, NotStanding }
 import ./semantics
 import ./sheet { Pasts, Sheet }
-import ./slice { Stage, Step, Trace }
+import ./slice { Stage, Start, Step, Trace }
 import ./statement { Statement, Sum, Survey }
+import ./upkeep { Coverage, Standing }
 
+// A formula that's replayed for several reasons has the first of them.
 pub type Role = changed | affected | supplier
 
 // Why a statement was replayed, and which cells it was replayed for.
 pub data Work { role: Role, cells: Region }
 
 pub data Answer {
-  selected: Size,                 // how many rows the replacement selects
+  selected: Size,                 // how many rows the replacement selects or covers
   differences: List<Difference>,  // in order of row and column
   work: Map<Size, Work>,          // by statement number
 }
 
+pub type Obstacle = fault(RowFault) | conflict(Conflict) | stray_release(NotStanding)
+
 // Statement `number` couldn't have run in the changed past.
-pub data ImpossiblePast { number: Size, cause: RowFault }
+pub data ImpossiblePast { number: Size, cause: Obstacle }
 
 // A full replay of the changed past gets as far as that statement, which fails on that row.
 pub spec fn ImpossiblePast.is_true(self, past: History, question: Question) -> Bool {
   question.number <= @number <= past.entries.size
     and question.runs_until(past, @number - 1)
+    and @cause is :fault(fault)
     and semantics.fails_on(
       question.statement_at(past, @number),
       question.imagined_after(past, @number - 1),
-      @cause.row,
+      fault.row,
     )
 }
 
@@ -93,6 +103,7 @@ pub fn answer<E>(
   number = question.number
   original = past.entries[number - 1]
   var work = Map<Size, Work>()
+  made = replacement_formula(past, question, edit work, checkpoint)
   survey = survey_replacement(past, question, edit work, checkpoint)
   replacement = Entry { ..original, statement: question.replacement, survey }
 
@@ -106,20 +117,26 @@ pub fn answer<E>(
     question.pasts_after(past, number).differ_only_in(first_reach)
   }
 
-  traced = slice.trace_from(past, question, slice.Start { reach: first_reach })
+  start = Start { reach: first_reach, set_cells: replacement.targets(), made }
+  traced = slice.trace_from(past, question, start)
   to_report = cells_to_report(past, traced.reach)
   spec wanted = to_report
   later = slice.downstream(past, traced, to_report)
 
-  // The replacement could fail on any cell that it changes, even one that's overwritten later.
   var needed = copy later.inputs
+  first_demand = demand.choose(original.standing, traced.outlooks.get(number), edit needed)
+
+  // The replacement could fail on any cell that it changes, even one that's overwritten later.
   needed.add_all(first_reach)
   var pasts = fork(past, question, replacement, needed, edit work, checkpoint)
   proof if is_reliable(past) {
     kept_cells_cannot_fail(original, replacement, first_reach, needed, whole)
   }
 
-  var carried = Carriers(number, first_reach, pasts)
+  var carried = Carriers(number, first_reach, pasts), formulas = List<Footprint>()
+  keep_up(number, original, survey, question.replacement, first_demand, edit formulas, edit pasts)
+  note_formulas(edit work, original.standing, first_demand)
+
   spec var inputs = later.inputs
   for done, stage in later.stages {
     // The `inputs` are up to date in both pasts, and are all that the remaining steps need.
@@ -134,17 +151,40 @@ pub fn answer<E>(
     spec known = Known { whole: question.pasts_after(past, number + done), inputs }
     prove step.number == number + done + 1 and step.is_enough(entry, inputs)
     proof if is_reliable(past) { step_is_ready(past, question, traced, stage, pasts, known) }
+    var corrected: Survey? = none
     if not step.is_skipped() {
-      replay_step(entry, step, edit pasts, edit carried, proof_only(known)) catch cause {
-        fail ImpossiblePast { number: step.number, cause }
+      corrected = replay_step(
+        entry,
+        step,
+        edit pasts,
+        edit carried,
+        proof_only(known),
+      ) catch cause {
+        fail ImpossiblePast { number: step.number, cause: :fault(cause) }
       }
 
-      note(edit work, step, if step.impact is none { :supplier } else { :affected })
+      note(
+        edit work,
+        step.number,
+        step.cells,
+        if step.impact is none { :supplier } else { :affected },
+      )
     } else {
       proof if is_reliable(past) { skipping_changes_nothing(entry, step, pasts, known) }
     }
 
     prove if is_reliable(past) { known.is_advanced_by(entry, step, pasts) }
+    keep_up(
+      step.number,
+      entry,
+      corrected else entry.survey,
+      entry.statement,
+      stage.demand,
+      edit formulas,
+      edit pasts,
+    )
+    note_formulas(edit work, entry.standing, stage.demand)
+
     spec after = question.pasts_after(past, step.number)
     prove identical(after, semantics.pasts_after(entry.statement, known.whole))
     if not stage.loads.is_empty() {
@@ -157,7 +197,7 @@ pub fn answer<E>(
 
   prove if is_reliable(past) { pasts.agree_on(question.pasts_after(past, last), wanted) }
   Answer {
-    selected: replacement.survey.selection.rows.count(),
+    selected: history.line_count(question.replacement, survey, made),
     differences: difference.list_within(traced.reach, pasts, carried, past.schema.label_column()),
     work,
   }
@@ -176,12 +216,43 @@ fn cells_to_report(past: History, reach: Region) -> Region {
   cells
 }
 
-fn note(edit work: Map<Size, Work>, step: Step, role: Role) {
-  claim every number: Size {
-    work.has(number) == ((old work).has(number) or number == step.number)
+fn note(edit work: Map<Size, Work>, number: Size, cells: Region, role: Role) {
+  claim every other: Size {
+    work.has(other) == ((old work).has(other) or other == number)
   }
 
-  work.get_or_insert(step.number, Work { role, cells: Region() }).cells.add_all(step.cells)
+  edit done = work.get_or_insert(number, Work { role, cells: Region() })
+  done.cells.add_all(cells)
+  if Int(role) < Int(done.role) { done.role = role }
+}
+
+// Replays the formulas after statement `number`, which in the changed past was `update`, with this
+// survey.
+fn keep_up(
+  number: Size,
+  entry: Entry,
+  survey: Survey,
+  update: Statement,
+  asked: Demand,
+  edit formulas: List<Footprint>,
+  edit pasts: Pasts,
+) {
+  view = asked.outlook else {
+    formulas = []
+    return
+  }
+
+  set_cells = update.targets(survey.selection.rows)
+  replay_formulas(
+    entry.standing,
+    view.value,
+    asked.cells,
+    set_cells,
+    edit formulas,
+    edit pasts,
+  ) catch cause {
+    fail ImpossiblePast { number, cause: :conflict(cause) }
+  }
 }
 
 // Every checkpoint is read through here, so that claims can name what it returned.
@@ -227,12 +298,42 @@ fn recover<E>(
     }
 
     spec inputs = step.needed
-    if step.is_skipped() { continue }
-    redo(entry, step.cells, edit sheet, proof_only(goal))
-    note(edit work, step, :supplier)
+    if not step.is_skipped() {
+      redo(entry, step.cells, edit sheet, proof_only(goal))
+      note(edit work, step.number, step.cells, :supplier)
+    }
+
+    redo_formulas(entry.standing, stage.demand.cells, edit sheet)
+    note_formulas(edit work, entry.standing, stage.demand)
   }
 
   sheet
+}
+
+// Returns what the replacement's formula would have covered, if it's a `keep`. Unlike a later
+// statement, it can't release a formula that isn't standing.
+fn replacement_formula<E>(
+  past: History,
+  question: Question,
+  edit work: Map<Size, Work>,
+  checkpoint: fn(Size) -> Sheet fails E,
+) -> Coverage? {
+  Question { number, replacement } = question
+  replacement.change.refuse_stray_release(past.standing_after(number - 1).keepers()) catch cause {
+    fail ImpossiblePast { number, cause: :stray_release(cause) }
+  }
+
+  :keep(made) = replacement.change else return none
+  sheet = recover(
+    past,
+    number - 1,
+    Region.of(made.tested, past.opening.all_rows()),
+    edit work,
+    checkpoint,
+  )
+  upkeep.cover(Keeper { number, rule: made }, sheet) catch cause {
+    fail ImpossiblePast { number, cause: :conflict(cause) }
+  }
 }
 
 // Returns what the replacement would have found.
@@ -260,7 +361,7 @@ fn survey_replacement<E>(
     same_inputs_give_same_survey(replacement, sheet, past.real_after(number - 1))
   }
 
-  replacement.survey(sheet) catch cause { fail ImpossiblePast { number, cause } }
+  replacement.survey(sheet) catch cause { fail ImpossiblePast { number, cause: :fault(cause) } }
 }
 
 // Returns the two pasts just after the changed statement.
@@ -309,10 +410,10 @@ fn fork<E>(
     edit pasts.imagined,
     proof_only(goal),
   ) catch cause {
-    fail ImpossiblePast { number, cause }
+    fail ImpossiblePast { number, cause: :fault(cause) }
   }
 
-  note(edit work, real_step, :changed)
-  note(edit work, imagined_step, :changed)
+  note(edit work, number, real_step.cells, :changed)
+  note(edit work, number, imagined_step.cells, :changed)
   pasts
 }

@@ -1,4 +1,6 @@
 import random { Rng }
+import ./formula_model { Budget }
+import ./full_replay
 import ./model { Places, Table, Update }
 import ./opening
 import ./parser
@@ -16,7 +18,13 @@ data ShownCell {
 
 type Outcome = differences(List<ShownCell>) | impossible_at(Size)
 
-data Trial { places: Places, rows: Table, updates: List<Update>, number: Size, replacement: Update }
+data Trial {
+  places: Places,
+  rows: Table,
+  statements: List<formula_model.Statement>,
+  number: Size,
+  replacement: formula_model.Statement,
+}
 
 fn random_trial(edit rng: Rng, height: Size) -> Trial {
   places = model.random_places(edit rng)
@@ -31,27 +39,54 @@ fn random_trial(edit rng: Rng, height: Size) -> Trial {
 
   number = 1 + rng.below(length)
   replacement = model.random_change(edit rng, height, updates[number - 1])
-  Trial { places, rows, updates, number, replacement }
+  statements = updates.map(update => formula_model.Statement.set(update))
+  Trial { places, rows, statements, number, replacement: :set(replacement) }
 }
 
-fn really(update: Update, rows: Table, places: Places) -> Table {
-  update.applied_to(rows, places) else panic("the real past has only updates that ran")
+// Most replacements that are refused at once are drawn again, so that most trials get further.
+fn random_trial_with_formulas(edit rng: Rng, height: Size) -> Trial {
+  places = model.random_places(edit rng)
+  rows = model.random_table(edit rng, height, places)
+  length = 1 + rng.below(20)
+  var budgets: List<Budget> = [Budget { rows }], statements = List<formula_model.Statement>()
+  while statements.size < length {
+    today = copy budgets[statements.size]
+    statement = formula_model.random_statement(edit rng, height, today)
+    if not today.can_release(statement) { continue }
+    budgets.push(today.after(statements.size + 1, statement, places) else continue)
+    statements.push(statement)
+  }
+
+  number = 1 + rng.below(length)
+  before = budgets[number - 1]
+  loop {
+    replacement = formula_model.random_change(edit rng, height, before, statements[number - 1])
+    if before.after(number, replacement, places) is not none or rng.below(8) == 0 {
+      return Trial { places, rows, statements, number, replacement }
+    }
+  }
 }
 
-fn Trial.before_change(self) -> Table {
-  var rows = copy @rows
-  for update in @updates[..@number - 1] { rows = really(update, rows, @places) }
-  rows
+fn Trial.real_after(self, number: Size) -> Budget {
+  var budget = Budget { rows: @rows }
+  for index, statement in @statements[..number] {
+    budget = budget.after(index + 1, statement, @places)
+      else panic("the real past has only statements that ran")
+  }
+
+  budget
 }
 
 fn Trial.by_model(self) -> Outcome {
-  rows = @before_change()
-  changed = @replacement.applied_to(rows, @places) else return :impossible_at(@number)
-  var pasts = model.Pasts(@number, really(@updates[@number - 1], rows, @places), changed)
-  for number in @number + 1..=@updates.size {
-    pasts = pasts.after(number, @updates[number - 1], @places) else return :impossible_at(number)
+  before = @real_after(@number - 1)
+  if not before.can_release(@replacement) { return :impossible_at(@number) }
+  var both = formula_model.fork(@number, before, @statements[@number - 1], @replacement, @places)
+    else return :impossible_at(@number)
+  for number in @number + 1..=@statements.size {
+    both = both.after(number, @statements[number - 1], @places) else return :impossible_at(number)
   }
 
+  pasts = both.cells
   (real, imagined) = (pasts.real, pasts.imagined)
   var found = List<ShownCell>()
   for row, cells in real {
@@ -71,17 +106,21 @@ fn Trial.by_model(self) -> Outcome {
   :differences(found)
 }
 
+fn Trial.has_formulas(self) -> Bool {
+  @replacement is :keep(_) or @statements.any(statement => statement is :keep(_))
+}
+
 fn Trial.by_engine(self, interval: history.Interval) -> Outcome {
   budget = opening.read(model.csv_of(@rows, @places))
   var past = History { schema: budget.schema, opening: budget.sheet, interval }
   var today = copy budget.sheet, checkpoints = Map.of_pairs([(0, budget.sheet)])
-  for update in @updates {
-    past.add(update.source(), edit today)
+  for statement in @statements {
+    past.add(statement.source(), edit today)
     if past.entries.size % interval == 0 { checkpoints[past.entries.size] = today }
   }
 
   var question = Question { number: @number, replacement: Statement {} }
-  if @replacement.sets.size > 0 {
+  if @replacement != :set(Update {}) {
     question.replacement = parser.parse(@replacement.source(), edit past.schema)
   }
 
@@ -89,12 +128,14 @@ fn Trial.by_engine(self, interval: history.Interval) -> Outcome {
     return :impossible_at(e.number)
   }
 
-  expect found.selected == @replacement.selected_count(@before_change())
+  expect found.selected == @replacement.line_count(@real_after(@number - 1).rows)
+  expect full_replay.confirms(past, question, found.differences)
   for cell in found.differences {
+    if @has_formulas() { continue }
     expect cell.carriers.first() == @number
     expect cell.carriers[1..].all(number => found.work[number].role is :affected)
     expect cell.carriers is [.., last]
-      and (last == @number or @updates[last - 1].sets.any(set => set.0 == cell.column))
+      and (last == @number or @statements[last - 1].update().sets.any(set => set.0 == cell.column))
   }
 
   :differences(found.differences.map(cell => ShownCell {
@@ -134,4 +175,18 @@ test "fixed trials agree too, and have every kind of outcome" {
   expect outcomes.count(outcome => {
     outcome is :differences(cells) and cells.any(cell => cell.carriers.size >= 4)
   }) > 100
+}
+
+fn Outcome.without_carriers(self) -> Outcome {
+  :differences(cells) = self else return self
+  :differences(cells.map(cell => ShownCell { ..cell, carriers: [] }))
+}
+
+test "with formulas too, the differences are those of a full replay" (seed: u64) {
+  var rng = random.new(seed)
+  for height in [1, 3, 6, 6, 6, 6, 70] {
+    trial = random_trial_with_formulas(edit rng, height)
+    expect trial.by_engine(1 + rng.below(12)).without_carriers()
+      == trial.by_model().without_carriers()
+  }
 }

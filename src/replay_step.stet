@@ -39,13 +39,14 @@ fn redo(entry: Entry, cells: Region, edit real: Sheet, goal: ProofOnly<Goal>) {
   }
 }
 
+// Returns its survey of the changed past.
 fn replay_step(
   entry: Entry,
   step: Step,
   edit pasts: Pasts,
   edit carried: Carriers,
   known: ProofOnly<Known>,
-) {
+) -> Survey {
   spec is_ready = known.is_ready_for(entry, step, old pasts)
   claim if is_ready and succeeds { known.is_advanced_by(entry, step, pasts) }
   claim if fails RowFault(fault) {
@@ -73,6 +74,8 @@ fn replay_step(
   proof if is_ready {
     other_cells_cannot_fail(entry, step, survey, old pasts, known)
   }
+
+  survey
 }
 
 // Turns the logged survey into one of the changed past, reading just the rows that could differ.

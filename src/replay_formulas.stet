@@ -1,0 +1,97 @@
+// Replays the formulas that stand after one statement, for some of their cells.
+part of replay
+
+// Sets those of the cells that were really kept, to what they really came to.
+fn redo_formulas(real: Standing, cells: Region, edit sheet: Sheet) {
+  if cells.is_empty() { return }
+  tallies =
+    real.totals.map(totals => totals.map(total => Tally { rest: total, rows: BitSet.new() }))
+  refresh.work_out(real.footprints(), real.order, cells, tallies, edit sheet) catch _ {
+    panic("the logged formulas ran on these cells before")
+  }
+}
+
+// Returns the rows that the filter selects in the changed past.
+fn resolve_guess(guess: Guess, filter: Filter, imagined: Sheet) -> BitSet {
+  var rows = copy guess.known.rows
+  if guess.doubts.first_from(0) is none { return rows }
+  rows.remove_all(guess.doubts)
+  rows.add_all(filter.select(imagined, guess.doubts, []).rows)
+  rows
+}
+
+// Finds what a formula keeps and reads in the changed past. `earlier` has that for the statement
+// before.
+fn resolve(scope: Scope, earlier: [Footprint], imagined: Sheet) -> Footprint {
+  keeper = scope.keeper
+  if scope.is_steady and earlier.first_where(each => each.keeper == keeper) is some(same) {
+    return same
+  }
+
+  Footprint {
+    keeper,
+    summed: List.filled_by(keeper.rule.sums.size, index => {
+      resolve_guess(scope.summed[index], keeper.rule.sums[index].filter, imagined)
+    }),
+    covered: resolve_guess(scope.covered, keeper.rule.filter, imagined),
+  } catch RowFault(failure) {
+    fail footprint.fault_in(keeper, failure)
+  }
+}
+
+// A twin's logged total stands for each term that the change hasn't reached.
+fn tally_for(
+  scope: Scope,
+  index: Size,
+  formula: Footprint,
+  reach: Region,
+  real: Standing,
+  sheet: Sheet,
+) -> Tally {
+  position = scope.twin else return Tally { rest: 0, rows: formula.summed[index] }
+  var rows = demand.terms(scope, index, reach)
+  var real_rows = copy rows
+  rows.retain_all(formula.summed[index])
+  real_rows.retain_all(real.formulas[position].summed[index].rows)
+  column = scope.keeper.rule.sums[index].column
+  Tally { rest: real.totals[position][index] - refresh.add_up(sheet, column, real_rows), rows }
+}
+
+// Brings the demanded cells up to date in both pasts. `set_cells` are those that the statement set
+// in the changed one, and `formulas` are that past's, which this takes past the statement.
+fn replay_formulas(
+  real: Standing,
+  view: Outlook,
+  cells: Region,
+  set_cells: Region,
+  edit formulas: List<Footprint>,
+  edit pasts: Pasts,
+) {
+  formulas = view.scopes.map(scope => resolve(scope, formulas, pasts.imagined))
+  order = footprint.arrange(formulas, set_cells)
+  redo_formulas(real, cells, edit pasts.real)
+
+  tallies = List.filled_by(formulas.size, position => {
+    formula = formulas[position]
+    if not cells.has_any(formula.column(), formula.covered) { return List<Tally>() }
+    List.filled_by(formula.summed.size, index => {
+      tally_for(view.scopes[position], index, formula, view.reach, real, pasts.real)
+    })
+  })
+
+  refresh.work_out(formulas, order, cells, tallies, edit pasts.imagined)
+}
+
+// Notes the cells that each formula, of either past, was replayed for.
+fn note_formulas(edit work: Map<Size, Work>, real: Standing, asked: Demand) {
+  if asked.cells.is_empty() { return }
+  var formulas = real.footprints()
+  if asked.outlook is some(view) { formulas.append(view.scopes.map(scope => scope.footprint())) }
+  for formula in formulas {
+    rows = formula.rows_keeping(asked.cells)
+    if rows.is_empty() { continue }
+    is_affected = asked.outlook is some(view) and view.reach.has_any(formula.column(), rows)
+    role: Role = if is_affected { :affected } else { :supplier }
+    note(edit work, formula.keeper.number, Region.of([formula.column()], rows), role)
+  }
+}
