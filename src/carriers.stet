@@ -3,17 +3,23 @@
 // A statement carries a difference into a cell if it sets the cell in either past, and leaves it
 // different. The cell also inherits the carriers of whatever made it so. The slice has every
 // statement that could do that, and this looks at the values to see which ones did.
+part carriers_of_formulas
+
 import bitset { BitSet }
+import ./demand
 import ./filter { Filter, Selection }
+import ./footprint { Footprint }
 import ./formula { Formula }
 import ./history { Entry }
 import ./impact { Impact }
+import ./outlook { Outlook, Scope }
 import ./region { Region }
-import ./sheet { Pasts }
+import ./sheet { Pasts, Sheet }
 import ./statement { Survey }
+import ./upkeep { Standing }
 
 // `cells[column][row]` has statement numbers. They only mean something while the cell differs.
-pub type Carriers { cells: List<List<BitSet>> }
+pub type Carriers { changed: Size, cells: List<List<BitSet>> }
 
 // Starts with the cells that the changed statement could have made different.
 pub fn Carriers.new(changed: Size, reach: Region, pasts: Pasts) -> Carriers {
@@ -23,10 +29,16 @@ pub fn Carriers.new(changed: Size, reach: Region, pasts: Pasts) -> Carriers {
     })
   })
 
-  Carriers { cells }
+  Carriers { changed, cells }
 }
 
-pub fn Carriers.of_cell(self, column: Size, row: Size) -> List<Size> { @cells[column][row].list() }
+// The changed statement comes first, even if a formula that carried the difference is older.
+pub fn Carriers.of_cell(self, column: Size, row: Size) -> List<Size> {
+  var numbers = @cells[column][row].list()
+  numbers.retain(number => number != @changed)
+  numbers.insert(0, @changed)
+  numbers
+}
 
 // What one statement reads. `sums` has the carriers of each sum, or nothing if its total is the
 // same.

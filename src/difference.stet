@@ -4,7 +4,8 @@ import ./region { Region }
 import ./sheet { Pasts }
 
 // A cell that would be different today. `label` is the cell that names its row, if there is one,
-// and `carriers` are the numbers of the statements that carried the difference, in order.
+// and `carriers` are the numbers of the statements that carried the difference: the changed one,
+// and then the others in order.
 pub data Difference {
   row: Size,
   label: Int?,

@@ -121,9 +121,44 @@ pub fn Both.after(self, number: Size, statement: Statement, places: Places) -> B
   }.with_kept_cells()
 }
 
+fn Budget.keeper_of(self, row: Size, column: Size) -> read Formula? {
+  @formulas.first_where(formula => formula.keeps(@rows, row, column))
+}
+
+// `now` has the figures once the formulas have run, and the carriers that have been found so far.
+fn Both.carriers_of(self, row: Size, column: Size, now: Pasts) -> List<Size> {
+  (real, imagined) = (@real.keeper_of(row, column), @imagined.keeper_of(row, column))
+  if real is none and imagined is none { return @cells.carriers[row][column] }
+  if now.real[row][column] == now.imagined[row][column] { return [] }
+
+  var found = if imagined is some(formula) {
+    now.of_value(formula.update.sets[0].1, row)
+  } else {
+    @cells.carriers[row][column]
+  }
+
+  found.push(@changed)
+  for keeper in [real, imagined] {
+    formula = keeper else continue
+    found.push(formula.number)
+    if @real.formulas.has(formula) and @imagined.formulas.has(formula) {
+      found.append(now.of_selection(formula.update.conditions, row))
+    }
+  }
+
+  Set.of(found).keys().sorted()
+}
+
 // Takes `cells` from just after the statement to after its formulas.
 fn Both.with_kept_cells(self) -> Both {
-  Both { ..self, cells: Pasts { ..@cells, real: @real.rows, imagined: @imagined.rows } }
+  var now = Pasts { ..@cells, real: @real.rows, imagined: @imagined.rows }
+  for _ in 0..=@imagined.formulas.size {
+    now.carriers = List.filled_by(now.real.size, row => {
+      List.filled_by(now.real[row].size, column => @carriers_of(row, column, now))
+    })
+  }
+
+  Both { ..self, cells: now }
 }
 
 // ## Random histories

@@ -252,7 +252,7 @@ fn Pasts.of_condition(self, condition: Condition, row: Size) -> List<Size> {
 }
 
 // If just one past selects the row, that's due to the conditions that are false in the other.
-fn Pasts.of_selection(self, conditions: [Condition], row: Size) -> List<Size> {
+pub fn Pasts.of_selection(self, conditions: [Condition], row: Size) -> List<Size> {
   (in_real, in_imagined) = @selected(conditions, row)
   if in_real == in_imagined { return [] }
   other = if in_real { @imagined } else { @real }
@@ -275,7 +275,7 @@ fn Pasts.of_sum(self, column: Size, conditions: [Condition]) -> List<Size> {
   found
 }
 
-fn Pasts.of_value(self, value: Value, row: Size) -> List<Size> {
+pub fn Pasts.of_value(self, value: Value, row: Size) -> List<Size> {
   match value {
     :fixed(_) | :word(_) => []
     :raised(column, _) | :halved(column) | :capped(column, _) | :text_of(column) =>

@@ -2,7 +2,7 @@
 part replay_step, replay_formulas, proofs/replay, proofs/replay_step
 
 import bitset { BitSet }
-import ./carriers { Carriers }
+import ./carriers { Carriers, Upkeep }
 import ./demand { Demand }
 import ./difference { Difference }
 import ./filter { Filter, RowFault, Selection }
@@ -134,7 +134,16 @@ pub fn answer<E>(
   }
 
   var carried = Carriers(number, first_reach, pasts), formulas = List<Footprint>()
-  keep_up(number, original, survey, question.replacement, first_demand, edit formulas, edit pasts)
+  keep_up(
+    number,
+    original,
+    survey,
+    question.replacement,
+    first_demand,
+    edit formulas,
+    edit pasts,
+    edit carried,
+  )
   note_formulas(edit work, original.standing, first_demand)
 
   spec var inputs = later.inputs
@@ -182,6 +191,7 @@ pub fn answer<E>(
       stage.demand,
       edit formulas,
       edit pasts,
+      edit carried,
     )
     note_formulas(edit work, entry.standing, stage.demand)
 
@@ -236,6 +246,7 @@ fn keep_up(
   asked: Demand,
   edit formulas: List<Footprint>,
   edit pasts: Pasts,
+  edit carried: Carriers,
 ) {
   view = asked.outlook else {
     formulas = []
@@ -250,6 +261,7 @@ fn keep_up(
     set_cells,
     edit formulas,
     edit pasts,
+    edit carried,
   ) catch cause {
     fail ImpossiblePast { number, cause: :conflict(cause) }
   }

@@ -57,7 +57,12 @@ fn random_trial_with_formulas(edit rng: Rng, height: Size) -> Trial {
     statements.push(statement)
   }
 
-  number = 1 + rng.below(length)
+  var index = rng.below(length)
+  if rng.below(5) == 0 {
+    index = statements.find_where(each => each is :release(_)) else index
+  }
+
+  number = index + 1
   before = budgets[number - 1]
   loop {
     replacement = formula_model.random_change(edit rng, height, before, statements[number - 1])
@@ -98,7 +103,7 @@ fn Trial.by_model(self) -> Outcome {
         column,
         real: model.cell_text(@places, column, cell),
         imagined: model.cell_text(@places, column, imagined[row][column]),
-        carriers: pasts.carriers[row][column],
+        carriers: pasts.carriers[row][column].sorted_by(number => (number != @number, number)),
       })
     }
   }
@@ -131,9 +136,9 @@ fn Trial.by_engine(self, interval: history.Interval) -> Outcome {
   expect found.selected == @replacement.line_count(@real_after(@number - 1).rows)
   expect full_replay.confirms(past, question, found.differences)
   for cell in found.differences {
-    if @has_formulas() { continue }
     expect cell.carriers.first() == @number
     expect cell.carriers[1..].all(number => found.work[number].role is :affected)
+    if @has_formulas() { continue }
     expect cell.carriers is [.., last]
       and (last == @number or @statements[last - 1].update().sets.any(set => set.0 == cell.column))
   }
@@ -177,16 +182,33 @@ test "fixed trials agree too, and have every kind of outcome" {
   }) > 100
 }
 
-fn Outcome.without_carriers(self) -> Outcome {
-  :differences(cells) = self else return self
-  :differences(cells.map(cell => ShownCell { ..cell, carriers: [] }))
-}
-
-test "with formulas too, the differences are those of a full replay" (seed: u64) {
+test "with formulas too, the differences and carriers are those of a full replay" (seed: u64) {
   var rng = random.new(seed)
   for height in [1, 3, 6, 6, 6, 6, 70] {
     trial = random_trial_with_formulas(edit rng, height)
-    expect trial.by_engine(1 + rng.below(12)).without_carriers()
-      == trial.by_model().without_carriers()
+    expect trial.by_engine(1 + rng.below(12)) == trial.by_model()
   }
+}
+
+test "fixed trials with formulas agree too, and have every kind of outcome" {
+  set_time_limit(120s)
+  var rng = random.new(1), refused_later = 0, by_older_formula = 0, by_long_chain = 0
+  var changed_keeps = 0, changed_releases = 0
+  for _ in 0..4000 {
+    trial = random_trial_with_formulas(edit rng, 6)
+    outcome = trial.by_model()
+    expect trial.by_engine(1 + rng.below(12)) == outcome
+    if outcome is :impossible_at(number) and number > trial.number { refused_later += 1 }
+
+    :differences(cells) = outcome else continue
+    if cells.any(cell => cell.carriers.min() != trial.number) { by_older_formula += 1 }
+    if cells.any(cell => cell.carriers.size >= 4) { by_long_chain += 1 }
+    if cells.is_empty() { continue }
+    if trial.statements[trial.number - 1] is :keep(_) { changed_keeps += 1 }
+    if trial.statements[trial.number - 1] is :release(_) { changed_releases += 1 }
+  }
+
+  expect [refused_later, by_older_formula, by_long_chain, changed_keeps, changed_releases].all(
+    count => count > 100
+  )
 }

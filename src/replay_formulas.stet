@@ -66,9 +66,12 @@ fn replay_formulas(
   set_cells: Region,
   edit formulas: List<Footprint>,
   edit pasts: Pasts,
+  edit carried: Carriers,
 ) {
   formulas = view.scopes.map(scope => resolve(scope, formulas, pasts.imagined))
   order = footprint.arrange(formulas, set_cells)
+  turn = Upkeep { real, view, imagined: formulas, cells: cells.shared_with(view.reach) }
+  carried.follow_real_formulas(turn, pasts)
   redo_formulas(real, cells, edit pasts.real)
 
   tallies = List.filled_by(formulas.size, position => {
@@ -80,6 +83,7 @@ fn replay_formulas(
   })
 
   refresh.work_out(formulas, order, cells, tallies, edit pasts.imagined)
+  carried.follow_imagined_formulas(turn, order, pasts)
 }
 
 // Notes the cells that each formula, of either past, was replayed for.

@@ -93,11 +93,14 @@ fn net_changes(layout: Schema, cells: [Difference]) -> Text {
   text
 }
 
-fn carrying_statements(past: History, cells: [Difference]) -> Text {
+fn carrying_statements(past: History, changed: Size, cells: [Difference]) -> Text {
   var numbers = BitSet.new()
   for cell in cells { numbers.add_all(BitSet.of(cell.carriers)) }
   var rows: List<List<Text>> = [["carrier", "text"]]
-  for number in numbers.iter() { rows.push(["{number}", past.entries[number - 1].source]) }
+  for number in numbers.list().sorted_by(number => number != changed) {
+    rows.push(["{number}", past.entries[number - 1].source])
+  }
+
   tabulate(rows, [:right], :table)
 }
 
@@ -116,7 +119,7 @@ pub fn answer(past: History, number: Size, replacement: Str?, found: Answer) -> 
 
   cells = found.differences
   if cells.size > 0 {
-    text.add("{differences(past, cells, :table)}\n{carrying_statements(past, cells)}\n")
+    text.add("{differences(past, cells, :table)}\n{carrying_statements(past, number, cells)}\n")
   }
 
   text.add("{cells.size.with_noun("cell", "cells")} would be different today.\n")
