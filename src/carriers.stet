@@ -15,7 +15,7 @@ import ./impact { Impact }
 import ./outlook { Outlook, Scope }
 import ./region { Region }
 import ./sheet { Pasts, Sheet }
-import ./statement { Survey }
+import ./statement { Sum, Survey }
 import ./upkeep { Standing }
 
 // `cells[column][row]` has statement numbers. They only mean something while the cell differs.

@@ -81,10 +81,10 @@ fn Inputs.of_standing_sum(self, turn: Upkeep, position: Size, index: Size) -> Bi
       @add_carriers_of_refusal(sum.filter, @pasts.real, row, edit found)
     }
 
-    if imagined.has(row) {
-      @add_carriers(:cell(sum.column, 1), row, edit found)
-    } else {
+    if not imagined.has(row) {
       @add_carriers_of_refusal(sum.filter, @pasts.imagined, row, edit found)
+    } else if @pasts.differ_at(sum.column, row) {
+      found.add_all(@carriers.cells[sum.column][row])
     }
   }
 
@@ -95,13 +95,17 @@ fn Inputs.of_standing_sum(self, turn: Upkeep, position: Size, index: Size) -> Bi
 // `order`. `pasts` are as they are once every formula has run.
 pub fn Carriers.follow_imagined_formulas(edit self, turn: Upkeep, order: [Size], pasts: Pasts) {
   really_kept = turn.real.kept_cells()
+  var seen = List<(Sum, BitSet)>()  // Several formulas often take a share of the same sum.
   for position in order {
     formula = turn.imagined[position]
     (rule, column) = (formula.keeper.rule, formula.column())
     if not turn.cells.has_any(column, formula.covered) { continue }
 
     sums = List.filled_by(rule.sums.size, index => {
-      Inputs { carriers: self, pasts, sums: [] }.of_standing_sum(turn, position, index)
+      if seen.first_where(each => each.0 == rule.sums[index]) is some(same) { return same.1 }
+      found = Inputs { carriers: self, pasts, sums: [] }.of_standing_sum(turn, position, index)
+      seen.push((rule.sums[index], found))
+      found
     })
 
     twin = turn.view.scopes[position].twin

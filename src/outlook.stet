@@ -15,19 +15,19 @@ import ./upkeep { Coverage, Standing }
 pub data Guess { known: Frozen<Selection>, doubts: BitSet = BitSet.new() }
 
 // A formula of the changed past. Its `twin` is its position among the real ones, if it stands in
-// both. It's `steady` if the statement wrote nothing that its conditions read.
-pub data Scope {
-  keeper: Keeper,
-  covered: Guess,
-  summed: List<Guess>,
-  twin: Size? = none,
-  is_steady: Bool = false,
-}
+// both.
+pub data Scope { keeper: Keeper, covered: Guess, summed: List<Guess>, twin: Size? = none }
 
-// `unsure` has the kept cells that may not be kept by the same formula in both pasts. Neither
-// past's formulas change a cell outside `stirred`, and `reach` is the change's reach once they've
-// run.
-pub data Outlook { scopes: List<Scope>, unsure: Region, stirred: Region, reach: Region }
+// `unsure` has the kept cells that may not be kept by the same formula in both pasts. The statement
+// set no cell outside `written` in either past, and their formulas change none outside `stirred`.
+// `reach` is the change's reach once they've run.
+pub data Outlook {
+  scopes: List<Scope>,
+  unsure: Region,
+  written: Region,
+  stirred: Region,
+  reach: Region,
+}
 
 // Returns the rows that it might select.
 pub fn Guess.rows(self) -> BitSet {
@@ -108,7 +108,7 @@ fn Turn.scope_of(self, keeper: Keeper, earlier: [Scope], reach: Region, all_rows
     before.after(@written)
   }
 
-  Scope { ..scope, twin, is_steady: not keeper.rule.tests_any(@written) }
+  Scope { ..scope, twin }
 }
 
 fn unsure_cells(scopes: [Scope], real: Standing) -> Region {
@@ -158,5 +158,5 @@ pub fn Turn.foresee(self, earlier: [Scope], take reach: Region, all_rows: BitSet
   }
 
   footprint.spread(footprints, edit stirred)
-  Outlook { scopes, unsure, stirred, reach }
+  Outlook { scopes, unsure, written: @written, stirred, reach }
 }

@@ -11,32 +11,40 @@ fn redo_formulas(real: Standing, cells: Region, edit sheet: Sheet) {
   }
 }
 
-// Returns the rows that the filter selects in the changed past.
-fn resolve_guess(guess: Guess, filter: Filter, imagined: Sheet) -> BitSet {
-  var rows = copy guess.known.rows
-  if guess.doubts.first_from(0) is none { return rows }
-  rows.remove_all(guess.doubts)
-  rows.add_all(filter.select(imagined, guess.doubts, []).rows)
-  rows
+// Puts right, on the rows in `among`, what a filter selects in the changed past.
+fn reselect(edit rows: BitSet, among: BitSet, guess: Guess, filter: Filter, imagined: Sheet) {
+  var doubts = copy guess.doubts, known = copy guess.known.rows
+  doubts.retain_all(among)
+  known.retain_all(among)
+  known.remove_all(doubts)
+  rows.remove_all(among)
+  rows.add_all(known)
+  rows.add_all(filter.select(imagined, doubts, []).rows)
 }
 
-// Finds what a formula keeps and reads in the changed past. `earlier` has that for the statement
-// before.
-fn resolve(scope: Scope, earlier: [Footprint], imagined: Sheet) -> Footprint {
-  keeper = scope.keeper
-  if scope.is_steady and earlier.first_where(each => each.keeper == keeper) is some(same) {
-    return same
+// Finds what a formula keeps and reads in the changed past. If `earlier` has that for the statement
+// before, only the rows whose texts have been written since need another look.
+fn resolve(scope: Scope, earlier: [Footprint], written: Region, imagined: Sheet) -> Footprint {
+  rule = scope.keeper.rule
+  (formula, among) = if earlier.first_where(each => each.keeper == scope.keeper) is some(before) {
+    (copy before, written.rows_in(rule.tested))
+  } else {
+    (scope.footprint(), imagined.all_rows())
   }
 
-  Footprint {
-    keeper,
-    summed: List.filled_by(keeper.rule.sums.size, index => {
-      resolve_guess(scope.summed[index], keeper.rule.sums[index].filter, imagined)
-    }),
-    covered: resolve_guess(scope.covered, keeper.rule.filter, imagined),
+  if among.first_from(0) is none { return formula }
+  var found = formula
+  {
+    for index, sum in rule.sums {
+      reselect(edit found.summed[index], among, scope.summed[index], sum.filter, imagined)
+    }
+
+    reselect(edit found.covered, among, scope.covered, rule.filter, imagined)
   } catch RowFault(failure) {
-    fail footprint.fault_in(keeper, failure)
+    fail footprint.fault_in(scope.keeper, failure)
   }
+
+  found
 }
 
 // A twin's logged total stands for each term that the change hasn't reached.
@@ -68,7 +76,7 @@ fn replay_formulas(
   edit pasts: Pasts,
   edit carried: Carriers,
 ) {
-  formulas = view.scopes.map(scope => resolve(scope, formulas, pasts.imagined))
+  formulas = view.scopes.map(scope => resolve(scope, formulas, view.written, pasts.imagined))
   order = footprint.arrange(formulas, set_cells)
   turn = Upkeep { real, view, imagined: formulas, cells: cells.shared_with(view.reach) }
   carried.follow_real_formulas(turn, pasts)
