@@ -108,6 +108,11 @@ pub fn Filter.select(self, sheet: Sheet, among: BitSet, totals: [i128]) -> Selec
     }
   }
 
+  claim if succeeds {
+    result.ruled_out.size == @conditions.size
+      and every rows in result.ruled_out { among.has_all(rows) }
+  }
+
   claim if fails RowFault(fault) { among.has(fault.row) and @fails_on(sheet, fault.row, totals) }
 
   var rows = copy among, ruled_out = List<BitSet>(), faults = List<RowFault>()
@@ -145,6 +150,18 @@ pub fn Filter.retest(self, edit selection: Selection, sheet: Sheet, rows: BitSet
         selection.rows.has(row) == (old selection).rows.has(row)
       }
     }
+  }
+
+  claim if succeeds and (old selection).ruled_out.size == @conditions.size {
+    selection.ruled_out.size == @conditions.size
+      and every index, condition in @conditions, row: Int {
+        selection.ruled_out[index].has(row)
+          == if rows.has(row) {
+            condition.meaning(sheet, row, totals).is_false()
+          } else {
+            (old selection).ruled_out[index].has(row)
+          }
+      }
   }
 
   claim if fails RowFault(fault) { rows.has(fault.row) and @fails_on(sheet, fault.row, totals) }

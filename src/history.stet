@@ -1,5 +1,6 @@
 // The opening budget and every statement since. Statements are numbered from 1, so statement n is
 // `entries[n - 1]`, and "after 0" is the opening budget.
+import ./keeping { Move }
 import ./parser
 import ./region { Region }
 import ./rule { Keeper }
@@ -28,17 +29,56 @@ pub spec fn Entry.is_true_of(self, sheet: Sheet) -> Bool {
     and @survey.is_of(@statement, sheet)
 }
 
+// The formulas that really stand after statement `number`, by the statements' texts.
+pub spec fn History.keepers_after(self, number: Int) -> [Keeper] {
+  if not (1 <= number <= @entries.size) { return [] }
+  @entries[number - 1].statement.change.leaves(number, @keepers_after(number - 1))
+}
+
 // The real budget after statement `number`, by a full replay from the opening budget.
 pub spec fn History.real_after(self, number: Int) -> Sheet {
   claim result.has_shape_of(@opening)
 
   if not (1 <= number <= @entries.size) { return @opening }
-  semantics.sheet_after(@entries[number - 1].statement, @real_after(number - 1))
+  keeping.settled(
+    @keepers_after(number),
+    semantics.sheet_after(@entries[number - 1].statement, @real_after(number - 1)),
+  )
 }
 
-// Each logged survey is what its statement finds in a full replay.
+// Statement `number` of the real past, in a full replay.
+pub spec fn History.move_at(self, number: Int) -> Move {
+  Move {
+    update: @entries.get(number - 1)?.statement else Statement {},
+    keepers: @keepers_after(number),
+    before: @real_after(number - 1),
+  }
+}
+
+// What's logged with each statement is what it and its formulas find in a full replay.
 pub spec fn History.is_faithful(self) -> Bool {
-  every index, entry in @entries { entry.is_true_of(@real_after(index)) }
+  every index, entry in @entries {
+    entry.is_true_of(@real_after(index)) and entry.standing.is_true_of(@move_at(index + 1))
+  }
+}
+
+pub spec fn History.logged_standing(self, number: Int) -> Standing {
+  @entries.get(number - 1)?.standing else Standing {}
+}
+
+// The log's formulas after a statement are those that stand there, and none of their cells is
+// stale.
+pub proof fn standing_is_right(past: History, number: Size) {
+  require past.is_faithful(), number <= past.entries.size
+
+  spec standing = past.logged_standing(number)
+  claim standing.is_left_on(past.real_after(number))
+  claim standing.formulas.map(each => each.keeper) == past.keepers_after(number)
+  claim every keeper in past.keepers_after(number) {
+    keeping.is_kept_up(keeper.rule.value, past.real_after(number))
+  }
+
+  if number > 0 { prove standing.is_true_of(past.move_at(number)) }
 }
 
 // It's faithful, and a full replay of it ends with this sheet.
@@ -64,6 +104,8 @@ const no_formulas = Standing {}
 
 // Returns the log's account of the formulas after statement `number`.
 pub fn History.standing_after(self, number: Size) -> read Standing {
+  claim identical(result, @logged_standing(number))
+
   if number == 0 { no_formulas } else { @entries[number - 1].standing }
 }
 
@@ -86,21 +128,32 @@ pub fn History.add(edit self, source: Str, edit today: Sheet) {
   }
 
   parsed = parser.parse(source, edit @schema)
+  proof if @is_faithful() { standing_is_right(self, @entries.size) }
   earlier = @standing_after(@entries.size)
   var keepers = earlier.keepers()
   parsed.change.refuse_stray_release(keepers)
   parsed.change.apply(@entries.size + 1, edit keepers)
   (survey, standing) = upkeep.run(parsed, keepers, earlier, edit today)
   @entries.push(Entry { source, statement: parsed, survey, standing })
+  prove every number in 0..@entries.size {
+    @keepers_after(number) == (old self).keepers_after(number)
+  }
+
   prove every number in 0..@entries.size { @real_after(number) == (old self).real_after(number) }
 }
 
 // Takes the sheet after statement `from` to the one after statement `to`, running each in full.
 pub fn History.roll_forward(self, edit sheet: Sheet, from: Size, to: Size) {
+  require from <= to
   claim if old sheet == @real_after(from) { sheet == @real_after(to) }
 
   var keepers = List<Keeper>(), standing = Standing {}
   for index, entry in @entries[..to] {
+    invariant keepers == @keepers_after(index)
+    invariant if old sheet == @real_after(from) {
+      sheet == @real_after(max(index, from)) and standing.is_left_on(sheet)
+    }
+
     entry.statement.change.apply(index + 1, edit keepers)
     if index < from { continue }
     standing = upkeep.run(entry.statement, keepers, standing, edit sheet).1 catch _ {

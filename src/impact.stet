@@ -176,7 +176,18 @@ pub fn rows_in_doubt(
   selection: Selection,
   reach: Region,
   all_rows: BitSet,
+  pasts: ProofOnly<Pasts>,
 ) -> BitSet {
+  spec is_ready = pasts.differ_only_in(reach) and spans(all_rows, pasts.real.row_count())
+  claim if is_ready { all_rows.has_all(result) }
+  claim every row in 0..pasts.real.row_count() {
+    if is_ready and selection.records(filter, pasts.real, row, []) and not result.has(row) {
+      semantics.tests_alike(filter, pasts, row, [], [])
+    }
+  } by {
+    settled_filter_agrees(filter, selection, row, reach, [], pasts, [], [])
+  }
+
   Exposure { reach, sums: [], all_rows }.rows_to_retest(filter, selection)
 }
 

@@ -24,11 +24,19 @@ pub fn Region.has(self, column: Size, row: Int) -> Bool {
 
 // Returns true if it has this column on one of the rows.
 pub fn Region.has_any(self, column: Size, rows: BitSet) -> Bool {
+  claim result == any row: Int { rows.has(row) and @has(column, row) }
+
   column < @columns.size and @columns[column].has_any(rows)
 }
 
 // Returns true if it has this column on all of the rows.
 pub fn Region.has_all(self, column: Size, rows: BitSet) -> Bool {
+  claim if result {
+    every row: Int {
+      if rows.has(row) { @has(column, row) }
+    }
+  }
+
   if column < @columns.size { @columns[column].has_all(rows) } else { rows.first_from(0) is none }
 }
 
@@ -101,6 +109,10 @@ pub fn Region.add_all(edit self, other: Region) {
 }
 
 pub fn Region.remove(edit self, column: Size, rows: BitSet) {
+  claim every other: Size, row: Int {
+    @has(other, row) == ((old self).has(other, row) and not (other == column and rows.has(row)))
+  }
+
   if column < @columns.size { @columns[column].remove_all(rows) }
 }
 

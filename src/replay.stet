@@ -1,5 +1,5 @@
 // Answers a what-if question by replaying its slice on two private sheets, one for each past.
-part replay_step, replay_formulas, proofs/replay, proofs/replay_step
+part replay_step, replay_formulas, proofs/replay, proofs/replay_step, proofs/replay_formulas
 
 import bitset { BitSet }
 import ./carriers { Carriers, Upkeep }
@@ -10,11 +10,12 @@ import ./footprint { Conflict, Footprint }
 import ./formula
 import ./history { Entry, History }
 import ./impact { Impact, SumImpact }
+import ./keeping { Move, Moves }
 import ./outlook { Guess, Outlook, Scope }
-import ./question { Question }
-import ./refresh { Tally }
+import ./question { Question, moves_lead_on }
+import ./refresh { Aim, Tally }
 import ./region { Region }
-import ./rule { Keeper, NotStanding }
+import ./rule { Keeper, NotStanding, Rule }
 import ./semantics
 import ./sheet { Pasts, Sheet }
 import ./slice { Stage, Start, Step, Trace }
@@ -38,16 +39,16 @@ pub type Obstacle = fault(RowFault) | conflict(Conflict) | stray_release(NotStan
 // Statement `number` couldn't have run in the changed past.
 pub data ImpossiblePast { number: Size, cause: Obstacle }
 
-// A full replay of the changed past gets as far as that statement, which fails on that row.
+// A full replay of the changed past gets as far as that statement, which is refused for that cause.
 pub spec fn ImpossiblePast.is_true(self, past: History, question: Question) -> Bool {
+  move = question.move_at(past, @number)
   question.number <= @number <= past.entries.size
     and question.runs_until(past, @number - 1)
-    and @cause is :fault(fault)
-    and semantics.fails_on(
-      question.statement_at(past, @number),
-      question.imagined_after(past, @number - 1),
-      fault.row,
-    )
+    and match @cause {
+      :fault(fault) => semantics.fails_on(move.update, move.before, fault.row)
+      :conflict(conflict) => conflict.is_true_of(move)
+      :stray_release(_) => @number == question.number and question.is_stray(past)
+    }
 }
 
 // What the claims assume of the files: the log's surveys, and the checkpoints that have been
@@ -73,6 +74,45 @@ spec fn has_all_affected(
   }
 }
 
+// The formula was replayed, or else each cell that it keeps on this sheet is the same in both
+// pasts, or is left as it was by the formulas of both.
+spec fn has_if_affected(work: Map<Size, Work>, keeper: Keeper, base: Sheet, moves: Moves) -> Bool {
+  (column, before, after) = (keeper.rule.assignment.column, moves.bases(), moves.after())
+  work.has(keeper.number) or every row in 0..base.row_count() {
+    if keeping.admits(keeper.rule.filter, base, row) {
+      after.real.cell(column, row) == after.imagined.cell(column, row)
+        or (after.real.cell(column, row) == before.real.cell(column, row)
+          and after.imagined.cell(column, row) == before.imagined.cell(column, row))
+    }
+  }
+}
+
+spec fn has_affected_formulas(work: Map<Size, Work>, moves: Moves) -> Bool {
+  (every keeper in moves.real.keepers { has_if_affected(work, keeper, moves.real.base(), moves) })
+    and every keeper in moves.imagined.keepers {
+      has_if_affected(work, keeper, moves.imagined.base(), moves)
+    }
+}
+
+spec fn has_all_affected_formulas(
+  work: Map<Size, Work>,
+  past: History,
+  question: Question,
+  last: Size,
+) -> Bool {
+  every number in question.number..=last {
+    has_affected_formulas(work, question.moves_at(past, number))
+  }
+}
+
+// A replay from the changed statement on. `formulas` are those that stand in the changed past.
+data Replay {
+  pasts: Pasts,
+  formulas: List<Footprint> = [],
+  carried: Carriers,
+  work: Map<Size, Work>,
+}
+
 // `checkpoint` returns the real sheet after a statement whose number is a multiple of the interval.
 pub fn answer<E>(
   past: History,
@@ -82,9 +122,11 @@ pub fn answer<E>(
   require 1 <= question.number <= past.entries.size
   spec last = past.entries.size
 
-  // The differences are exactly those of a full replay, in which every statement can run.
+  // The differences are exactly those of a full replay, in which every statement can run and no
+  // kept cell is ever stale.
   claim if succeeds and is_reliable(past) {
     question.runs_until(past, last)
+      and not question.is_stray(past)
       and difference.lists_exactly(
         result.differences,
         question.pasts_after(past, last),
@@ -94,6 +136,11 @@ pub fn answer<E>(
 
   // A later statement is skipped only if the change can't affect it.
   claim if succeeds and is_reliable(past) { has_all_affected(result.work, past, question, last) }
+
+  // A formula is skipped only if it never works out a cell differently in the two pasts.
+  claim if succeeds and is_reliable(past) {
+    has_all_affected_formulas(result.work, past, question, last)
+  }
 
   // A past is called impossible only at the first statement that a full replay couldn't run.
   claim if fails ImpossiblePast(failure) {
@@ -113,11 +160,8 @@ pub fn answer<E>(
     impact.first_reach_has_every_difference(original, replacement, first_reach, whole)
   }
 
-  prove if is_reliable(past) {
-    question.pasts_after(past, number).differ_only_in(first_reach)
-  }
-
   start = Start { reach: first_reach, set_cells: replacement.targets(), made }
+  prove if is_reliable(past) { start.is_right(past, question) }
   traced = slice.trace_from(past, question, start)
   to_report = cells_to_report(past, traced.reach)
   spec wanted = to_report
@@ -128,88 +172,76 @@ pub fn answer<E>(
 
   // The replacement could fail on any cell that it changes, even one that's overwritten later.
   needed.add_all(first_reach)
-  var pasts = fork(past, question, replacement, needed, edit work, checkpoint)
+  pasts = fork(past, question, replacement, needed, edit work, checkpoint)
   proof if is_reliable(past) {
     kept_cells_cannot_fail(original, replacement, first_reach, needed, whole)
   }
 
-  var carried = Carriers(number, first_reach, pasts), formulas = List<Footprint>()
-  keep_up(
-    number,
-    original,
-    survey,
+  var state = Replay { carried: Carriers(number, first_reach, pasts), pasts, work }
+  spec first = Upto { moves: question.moves_at(past, number), inputs: needed }
+  proof if is_reliable(past) {
+    first_formulas_are_ready(past, question, traced, first_demand, survey, state, needed)
+  }
+
+  state.keep_up(
+    original.standing,
     question.replacement,
+    survey,
     first_demand,
-    edit formulas,
-    edit pasts,
-    edit carried,
-  )
-  note_formulas(edit work, original.standing, first_demand)
+    proof_only(first),
+  ) catch cause {
+    fail ImpossiblePast { number, cause: :conflict(cause) }
+  }
+
+  proof if is_reliable(past) {
+    first_stage_is_done(past, question, first, first_demand, state, later.inputs)
+  }
 
   spec var inputs = later.inputs
   for done, stage in later.stages {
-    // The `inputs` are up to date in both pasts, and are all that the remaining steps need.
+    // The `inputs` are up to date in both pasts, and are all that the remaining stages need.
     invariant slice.is_chain(past, number + done, inputs, later.stages[done..], wanted)
     invariant if is_reliable(past) { traced.is_right_until(past, question, last) }
-    invariant if is_reliable(past) {
-      is_replayed_until(number + done, past, question, pasts, inputs, work)
-    }
+    invariant if is_reliable(past) { state.is_at(number + done, past, question, inputs) }
 
-    step = stage.step
-    entry = past.entries[step.number - 1]
-    spec known = Known { whole: question.pasts_after(past, number + done), inputs }
-    prove step.number == number + done + 1 and step.is_enough(entry, inputs)
-    proof if is_reliable(past) { step_is_ready(past, question, traced, stage, pasts, known) }
-    var corrected: Survey? = none
-    if not step.is_skipped() {
-      corrected = replay_step(
-        entry,
-        step,
-        edit pasts,
-        edit carried,
-        proof_only(known),
-      ) catch cause {
-        fail ImpossiblePast { number: step.number, cause: :fault(cause) }
-      }
-
-      note(
-        edit work,
-        step.number,
-        step.cells,
-        if step.impact is none { :supplier } else { :affected },
-      )
-    } else {
-      proof if is_reliable(past) { skipping_changes_nothing(entry, step, pasts, known) }
-    }
-
-    prove if is_reliable(past) { known.is_advanced_by(entry, step, pasts) }
-    keep_up(
-      step.number,
-      entry,
-      corrected else entry.survey,
-      entry.statement,
-      stage.demand,
-      edit formulas,
-      edit pasts,
-      edit carried,
-    )
-    note_formulas(edit work, entry.standing, stage.demand)
-
-    spec after = question.pasts_after(past, step.number)
-    prove identical(after, semantics.pasts_after(entry.statement, known.whole))
+    prove stage.step.number == number + done + 1
+      and stage.is_enough(past.entries[number + done], inputs)
+    prove stage.follows(traced)
+    state.replay_stage(past, question, stage, proof_only(Plan { traced, inputs }))
+    spec replayed = state
+    spec real = past.real_after(stage.step.number)
     if not stage.loads.is_empty() {
-      load(read_checkpoint(step.number, checkpoint), stage.loads, edit pasts)
+      state.load(read_checkpoint(stage.step.number, checkpoint), stage.loads, proof_only(real))
+    } else {
+      prove state.has_loaded(stage.loads, real, replayed)
     }
 
-    prove if is_reliable(past) { pasts.agree_on(after, step.needed) }
-    spec inputs = step.needed
+    proof if is_reliable(past) {
+      loads_complete_stage(past, question, traced, stage, replayed, state)
+    }
+
+    spec inputs = stage.needed
   }
 
-  prove if is_reliable(past) { pasts.agree_on(question.pasts_after(past, last), wanted) }
+  prove inputs.includes(wanted)
+  proof if is_reliable(past) { last_stage_is_today(past, question, traced, state, inputs) }
+  labels = past.schema.label_column()
+  differences = difference.list_within(traced.reach, state.pasts, state.carried, labels)
+  proof if is_reliable(past) {
+    listing_is_exact(
+      differences,
+      traced.reach,
+      labels,
+      inputs,
+      state.pasts,
+      question.pasts_after(past, last),
+    )
+  }
+
   Answer {
     selected: history.line_count(question.replacement, survey, made),
-    differences: difference.list_within(traced.reach, pasts, carried, past.schema.label_column()),
-    work,
+    differences,
+    work: state.work,
   }
 }
 
@@ -236,34 +268,59 @@ fn note(edit work: Map<Size, Work>, number: Size, cells: Region, role: Role) {
   if Int(role) < Int(done.role) { done.role = role }
 }
 
-// Replays the formulas after statement `number`, which in the changed past was `update`, with this
-// survey.
-fn keep_up(
-  number: Size,
-  entry: Entry,
-  survey: Survey,
-  update: Statement,
-  asked: Demand,
-  edit formulas: List<Footprint>,
-  edit pasts: Pasts,
-  edit carried: Carriers,
+// Replays a later statement, unless it's skipped, and then its formulas.
+fn Replay.replay_stage(
+  edit self,
+  past: History,
+  question: Question,
+  stage: Stage,
+  plan: ProofOnly<Plan>,
 ) {
-  view = asked.outlook else {
-    formulas = []
-    return
+  spec is_ready = plan.leads_to(stage, past, question, old self)
+  claim if is_ready and succeeds {
+    @is_at(stage.step.number, past, question, stage.demand.wanted)
   }
 
-  set_cells = update.targets(survey.selection.rows)
-  replay_formulas(
-    entry.standing,
-    view.value,
-    asked.cells,
-    set_cells,
-    edit formulas,
-    edit pasts,
-    edit carried,
-  ) catch cause {
+  claim if fails ImpossiblePast(failure) {
+    if is_ready { failure.is_true(past, question) }
+  }
+
+  (step, number) = (stage.step, stage.step.number)
+  entry = past.entries[number - 1]
+  spec known = Known { whole: question.pasts_after(past, number - 1), inputs: plan.inputs }
+  proof if is_ready { step_is_ready(past, question, plan, stage, self) }
+  var corrected: Survey? = none
+  if not step.is_skipped() {
+    corrected = replay_step(
+      entry,
+      step,
+      edit @pasts,
+      edit @carried,
+      proof_only(known),
+    ) catch cause {
+      fail ImpossiblePast { number, cause: :fault(cause) }
+    }
+
+    note(edit @work, number, step.cells, if step.impact is none { :supplier } else { :affected })
+  } else {
+    proof if is_ready { skipping_changes_nothing(entry, step, @pasts, known) }
+  }
+
+  survey = corrected else entry.survey
+  spec upto = Upto { moves: question.moves_at(past, number), inputs: step.needed }
+  prove if is_ready { known.is_advanced_by(entry, step, @pasts) }
+  prove if is_ready { has_all_affected(@work, past, question, number) }
+  prove if is_ready {
+    upto.is_ready(entry.standing, entry.statement, survey, stage.demand, self)
+  }
+
+  @keep_up(entry.standing, entry.statement, survey, stage.demand, proof_only(upto)) catch cause {
     fail ImpossiblePast { number, cause: :conflict(cause) }
+  }
+
+  prove if is_ready { upto.moves.imagined.can_run() }
+  proof if is_ready {
+    more_work_has_them_too(old @work, @work, past, question, number - 1)
   }
 }
 
@@ -272,12 +329,12 @@ fn read_checkpoint<E>(number: Size, checkpoint: fn(Size) -> Sheet fails E) -> Sh
   checkpoint(number)
 }
 
-fn load(checkpoint: Sheet, cells: Region, edit pasts: Pasts) {
-  claim pasts.real.has_cells_of(checkpoint, cells, (old pasts).real)
-  claim pasts.imagined.has_cells_of(checkpoint, cells, (old pasts).imagined)
+// `real` is the real budget at the checkpoint, by a full replay.
+fn Replay.load(edit self, checkpoint: Sheet, cells: Region, real: ProofOnly<Sheet>) {
+  claim if checkpoint == real { @has_loaded(cells, real, old self) }
 
-  pasts.real.take_cells(checkpoint, cells)
-  pasts.imagined.take_cells(checkpoint, cells)
+  @pasts.real.take_cells(checkpoint, cells)
+  @pasts.imagined.take_cells(checkpoint, cells)
 }
 
 // ## As far as the changed statement
@@ -304,19 +361,33 @@ fn recover<E>(
     step = stage.step
     spec goal = Goal { whole: past.real_after(start + done), inputs, needed: step.needed }
     entry = past.entries[step.number - 1]
-    prove step.number == start + done + 1 and step.is_enough(entry, inputs)
+    prove step.number == start + done + 1 and stage.is_enough(entry, inputs) and stage.is_plain()
     prove if reliable {
       goal.is_met_by(entry.statement, entry.survey, step.cells, sheet)
     }
 
-    spec inputs = step.needed
+    spec inputs = stage.needed
     if not step.is_skipped() {
       redo(entry, step.cells, edit sheet, proof_only(goal))
       note(edit work, step.number, step.cells, :supplier)
     }
 
-    redo_formulas(entry.standing, stage.demand.cells, edit sheet)
+    spec move = past.move_at(step.number)
+    prove if reliable {
+      sheet.agrees_on(move.base(), step.needed) and entry.standing.is_true_of(move)
+    }
+
+    redo_formulas(
+      entry.standing,
+      stage.demand,
+      edit sheet,
+      proof_only(move),
+      proof_only(step.needed),
+    )
     note_formulas(edit work, entry.standing, stage.demand)
+    prove if reliable {
+      sheet.agrees_on(past.real_after(step.number), stage.demand.wanted)
+    }
   }
 
   sheet
@@ -330,7 +401,18 @@ fn replacement_formula<E>(
   edit work: Map<Size, Work>,
   checkpoint: fn(Size) -> Sheet fails E,
 ) -> Coverage? {
+  proved require 1 <= question.number <= past.entries.size
+  claim if succeeds and is_reliable(past) {
+    not question.is_stray(past)
+      and if result is some(made) { made.is_on(past.real_after(question.number - 1)) }
+  }
+
+  claim if fails ImpossiblePast(failure) {
+    if is_reliable(past) { failure.is_true(past, question) }
+  }
+
   Question { number, replacement } = question
+  proof if past.is_faithful() { history.standing_is_right(past, number - 1) }
   replacement.change.refuse_stray_release(past.standing_after(number - 1).keepers()) catch cause {
     fail ImpossiblePast { number, cause: :stray_release(cause) }
   }
@@ -343,9 +425,15 @@ fn replacement_formula<E>(
     edit work,
     checkpoint,
   )
-  upkeep.cover(Keeper { number, rule: made }, sheet) catch cause {
+  spec whole = past.real_after(number - 1)
+  proof if is_reliable(past) { same_texts_select_alike(made.value, sheet, whole) }
+  coverage = upkeep.cover(Keeper { number, rule: made }, sheet) catch cause {
+    proof if is_reliable(past) { failed_test_refuses_keep(past, question, made, cause, sheet) }
     fail ImpossiblePast { number, cause: :conflict(cause) }
   }
+
+  proof if is_reliable(past) { upkeep.same_tests_keep_coverage(coverage, sheet, whole) }
+  coverage
 }
 
 // Returns what the replacement would have found.
@@ -376,7 +464,7 @@ fn survey_replacement<E>(
   replacement.survey(sheet) catch cause { fail ImpossiblePast { number, cause: :fault(cause) } }
 }
 
-// Returns the two pasts just after the changed statement.
+// Returns the two pasts once the changed statement has set its own cells.
 fn fork<E>(
   past: History,
   question: Question,
@@ -389,7 +477,7 @@ fn fork<E>(
   spec whole = past.real_after(question.number - 1)
   spec is_surveyed = semantics.is_outcome(replacement.survey, question.replacement, whole)
   claim if succeeds and is_reliable(past) and is_surveyed {
-    result.agree_on(question.pasts_after(past, question.number), needed)
+    result.agree_on(question.moves_at(past, question.number).bases(), needed)
       and can_set(question.replacement, needed, whole)
   }
 

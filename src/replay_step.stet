@@ -48,7 +48,11 @@ fn replay_step(
   known: ProofOnly<Known>,
 ) -> Survey {
   spec is_ready = known.is_ready_for(entry, step, old pasts)
-  claim if is_ready and succeeds { known.is_advanced_by(entry, step, pasts) }
+  claim if is_ready and succeeds {
+    known.is_advanced_by(entry, step, pasts)
+      and semantics.is_outcome(result, entry.statement, known.whole.imagined)
+  }
+
   claim if fails RowFault(fault) {
     if is_ready {
       semantics.fails_on(entry.statement, known.whole.imagined, fault.row)

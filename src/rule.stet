@@ -12,6 +12,15 @@ pub type Rule {
   pub readonly inputs: List<Size>,
   pub readonly tested: List<Size>,
 }
+  claim every column: Size {
+    @inputs.has(column) == @assignment.formula.reads_column(column)
+  }
+  claim every column: Size {
+    if @filter.reads_column(column) { @tested.has(column) }
+  }
+  claim every sum in @sums, column: Size {
+    if sum.filter.reads_column(column) { @tested.has(column) }
+  }
 
 // What a statement does to the formulas that are standing.
 pub type Change = nothing | keep(Frozen<Rule>) | release(number: Size)
@@ -23,6 +32,8 @@ pub data Keeper { number: Size, rule: Frozen<Rule> }
 pub data NotStanding { number: Size }
 
 fn without_repeats(columns: [Size]) -> List<Size> {
+  claim every column: Size { result.has(column) == columns.has(column) }
+
   var found = List<Size>()
   for column in columns { found.push_unique(column) }
   found
@@ -39,11 +50,29 @@ pub fn Rule.column(self) -> Size { @assignment.column }
 
 // Returns true if one of its conditions reads one of these cells.
 pub fn Rule.tests_any(self, cells: Region) -> Bool {
+  claim result or every column in @tested, row: Int { not cells.has(column, row) }
+
   cells.rows_in(@tested).first_from(0) is not none
 }
 
-// Takes the formulas past statement `number`. Releasing one that isn't standing does nothing.
+// The formulas that stand after statement `number`. Releasing one that isn't standing does nothing.
+pub spec fn Change.leaves(self, number: Size, keepers: [Keeper]) -> [Keeper] {
+  claim every keeper in result { keeper.number == number or keepers.has(keeper) }
+
+  match self {
+    :nothing => keepers
+    :keep(made) => keepers + [Keeper { number, rule: made }]
+    :release(released) => keepers.filter(each => each.number != released)
+  }
+}
+
+pub spec fn Change.is_stray(self, keepers: [Keeper]) -> Bool {
+  self is :release(number) and every keeper in keepers { keeper.number != number }
+}
+
 pub fn Change.apply(self, number: Size, edit keepers: List<Keeper>) {
+  claim keepers == @leaves(number, old keepers)
+
   match self {
     :nothing => {}
     :keep(made) => keepers.push(Keeper { number, rule: made })
@@ -52,6 +81,8 @@ pub fn Change.apply(self, number: Size, edit keepers: List<Keeper>) {
 }
 
 pub fn Change.refuse_stray_release(self, keepers: [Keeper]) {
+  claim fails == @is_stray(keepers)
+
   if self is :release(number) and not keepers.any(each => each.number == number) {
     fail NotStanding { number }
   }

@@ -1,14 +1,19 @@
 // Chooses what to replay. Working backward from the cells that are needed at the end, it takes each
 // statement that the change could affect, and each one that supplies a needed cell.
+part proofs/slice
+
 import bitset { BitSet }
 import ./demand { Demand }
 import ./history { Entry, History }
 import ./impact { Impact, SumImpact }
+import ./footprint
+import ./keeping
 import ./outlook { Outlook, Scope, Turn }
-import ./question { Question }
+import ./question { Question, moves_lead_on, nothing_is_stale }
 import ./region { Region }
 import ./rule { Keeper }
 import ./semantics
+import ./sheet { Pasts }
 import ./statement { Statement, Sum }
 import ./upkeep { Coverage }
 
@@ -62,6 +67,15 @@ pub spec fn Step.is_enough(self, entry: Entry, inputs: Region) -> Bool {
     }
 }
 
+// If `inputs` are up to date before the statement, the stage brings its `needed` cells up to date.
+pub spec fn Stage.is_enough(self, entry: Entry, inputs: Region) -> Bool {
+  @step.is_enough(entry, inputs)
+    and @demand.is_enough(entry.standing, @step.needed)
+    and every column: Size, row: Int {
+      if @needed.has(column, row) { @loads.has(column, row) or @demand.wanted.has(column, row) }
+    }
+}
+
 // There's a stage for each statement after `number`, in order. Each is enough, given what the one
 // before it leaves, and so they lead from the `inputs` to the `wanted` cells.
 pub spec fn is_chain(
@@ -74,7 +88,7 @@ pub spec fn is_chain(
   stage = stages.first() else return inputs.includes(wanted)
   stage.step.number == number + 1
     and past.entries.get(number) is some(entry)
-    and stage.step.is_enough(entry, inputs)
+    and stage.is_enough(entry, inputs)
     and is_chain(past, number + 1, stage.needed, stages[1..], wanted)
 }
 
@@ -175,23 +189,42 @@ pub data Trace {
   reach: Region,
 }
 
-// The verdict on statement `number` is right, and so is the reach that's kept for its checkpoint.
+// If the changed past gets as far as statement `number`, the verdicts on it and on its formulas are
+// right, and so is the reach that's kept for its checkpoint.
 pub spec fn Trace.is_right_about(self, past: History, question: Question, number: Size) -> Bool {
-  impact.foresees(
-    @impacts.get(number),
-    question.statement_at(past, number),
-    question.pasts_after(past, number - 1),
-  )
-    and if @reach_at_checkpoints.get(number) is some(reach) {
+  (if question.runs_until(past, number - 1) {
+    (number == question.number
+        or impact.foresees(
+          @impacts.get(number),
+          question.statement_at(past, number),
+          question.pasts_after(past, number - 1),
+        ))
+      and outlook.foresees(
+        @outlooks.get(number),
+        past.logged_standing(number),
+        question.moves_at(past, number),
+      )
+  })
+    and if question.runs_until(past, number) and @reach_at_checkpoints.get(number) is some(reach) {
       question.pasts_after(past, number).differ_only_in(reach)
     }
 }
 
-// It agrees with a full replay of both pasts, as far as statement `last`.
+// Its reach and its scopes are those of the pasts after statement `number`.
+pub spec fn Trace.is_at(self, past: History, question: Question, number: Size) -> Bool {
+  question.pasts_after(past, number).differ_only_in(@reach)
+    and outlook.are_scopes_of(
+      @scopes,
+      question.keepers_after(past, number),
+      question.imagined_after(past, number),
+    )
+}
+
+// It agrees with a full replay of both pasts, as far as statement `last` or until one is refused.
 pub spec fn Trace.is_right_until(self, past: History, question: Question, last: Size) -> Bool {
   @changed == question.number
-    and question.pasts_after(past, last).differ_only_in(@reach)
-    and every number in @changed + 1..=last { @is_right_about(past, question, number) }
+    and (if question.runs_until(past, last) { @is_at(past, question, last) })
+    and every number in @changed..=last { @is_right_about(past, question, number) }
 }
 
 // Moves the trace through the formulas that stand after statement `number`. In the changed past
@@ -199,56 +232,80 @@ pub spec fn Trace.is_right_until(self, past: History, question: Question, last: 
 fn Trace.follow_formulas(
   edit self,
   past: History,
+  question: Question,
   number: Size,
   keepers: [Keeper],
   changed: Region,
   all_rows: BitSet,
 ) {
+  proved require impact.spans(all_rows, past.opening.row_count()), not @outlooks.has(number)
+  spec is_ready = (old self).is_before_formulas(past, question, number, keepers, changed)
+  spec moves = question.moves_at(past, number)
+  claim identical(self, Trace { ..old self, outlooks: @outlooks, scopes: @scopes, reach: @reach })
+  claim every other: Size {
+    other == number or identical(@outlooks.get(other), (old @outlooks).get(other))
+  }
+
+  claim if is_ready {
+    outlook.foresees(@outlooks.get(number), past.logged_standing(number), moves)
+  }
+
+  claim if is_ready and moves.imagined.can_settle() { @is_at(past, question, number) }
+
+  proof if is_ready { moves_lead_on(past, question, number) }
   entry = past.entries[number - 1]
   if keepers.is_empty() and entry.standing.formulas.is_empty() {
     @scopes = []
     return
   }
 
-  var written = entry.targets()
-  written.add_all(changed)
-
-  // A formula that's released stops carrying its cells' differences, so those are looked at again.
-  if entry.statement.change is :release(released)
-      and past.standing_after(number - 1).coverage_of(released) is some(ended) {
-    written.add([ended.keeper.rule.column()], ended.covered.rows)
+  written = written_by(past, number, changed)
+  turn = Turn { number, keepers, real: entry.standing, written }
+  proof if is_ready { turn_is_ready(self, past, question, turn, changed, all_rows) }
+  found = turn.foresee(@scopes, @reach, all_rows, proof_only(moves))
+  proof if is_ready and moves.imagined.can_settle() {
+    outlook.outlook_holds_if_settled(found, entry.standing, moves)
   }
 
-  found = Turn { number, keepers, real: entry.standing, written }.foresee(@scopes, @reach, all_rows)
   @scopes = found.scopes
   @reach = found.reach
   @outlooks[number] = Frozen.of(found)
 }
 
+// Returns the `changed` cells and those that statement `number` really set. A formula that it
+// releases stops carrying its cells' differences, so those count too.
+fn written_by(past: History, number: Size, changed: Region) -> Region {
+  claim is_written_by(result, past, number, changed)
+
+  entry = past.entries[number - 1]
+  var written = entry.targets()
+  written.add_all(changed)
+  if entry.statement.change is :release(released)
+      and past.standing_after(number - 1).coverage_of(released) is some(ended) {
+    proof if past.is_faithful() { history.standing_is_right(past, number - 1) }
+    written.add([ended.keeper.rule.column()], ended.covered.rows)
+  }
+
+  written
+}
+
 // Moves the trace past statement `number`.
 fn Trace.follow(edit self, past: History, question: Question, number: Size, all_rows: BitSet) {
   proved require impact.spans(all_rows, past.opening.row_count())
-  proved require @changed < number, not @impacts.has(number), not @reach_at_checkpoints.has(number)
-  claim @changed == old @changed
-  claim every other: Size {
-    other == number
-      or (identical(@impacts.get(other), (old @impacts).get(other))
-        and identical(@reach_at_checkpoints.get(other), (old @reach_at_checkpoints).get(other)))
-  }
-
-  claim if past.is_faithful() and (old self).is_right_until(past, question, number - 1) {
-    @is_right_until(past, question, number)
-  }
+  proved require 1 <= @changed < number, @ends_before(number)
+  claim @changed == old @changed and @ends_before(number + 1)
+  spec was_right = past.is_faithful() and (old self).is_right_until(past, question, number - 1)
+  claim if was_right { @is_right_until(past, question, number) }
 
   entry = past.entries[number - 1]
   found = impact.on_statement(entry, @reach, all_rows)
   impact.advance(edit @reach, entry, found)
   spec before = question.pasts_after(past, number - 1)
-  spec was_right = past.is_faithful() and (old self).is_right_until(past, question, number - 1)
-  prove if was_right {
+  spec is_reached = was_right and question.runs_until(past, number - 1)
+  prove if is_reached {
     found.covers(entry.statement, before)
       and found.is_within(before.real.row_count())
-      and question.pasts_after(past, number).differ_only_in(@reach)
+      and semantics.pasts_after(entry.statement, before).differ_only_in(@reach)
       and if found.is_empty() { semantics.is_unaffected(entry.statement, before) }
   } by {
     impact.trace_keeps_up(entry, old @reach, found, @reach, before)
@@ -256,51 +313,82 @@ fn Trace.follow(edit self, past: History, question: Question, number: Size, all_
   }
 
   var keepers = @scopes.map(scope => copy scope.keeper)
+  prove if is_reached { keepers == question.keepers_after(past, number - 1) }
   entry.statement.change.apply(number, edit keepers)
-  @follow_formulas(past, number, keepers, found.cells, all_rows)
+  proof if is_reached { impact_has_changed_cells(entry, found, before) }
+  prove if is_reached {
+    @is_before_formulas(past, question, number, keepers, found.cells)
+  }
+
+  @follow_formulas(past, question, number, keepers, found.cells, all_rows)
 
   if not found.is_empty() { @impacts[number] = found }
   if past.checkpoint_for(number) == number { @reach_at_checkpoints[number] = @reach }
+  prove if was_right { @is_right_about(past, question, number) }
+  proof if was_right {
+    earlier_verdicts_stand(old self, self, past, question, number)
+  }
 }
 
 // What the replacement does: the cells that it sets, the reach once it has, and the formula that it
 // makes if it's a `keep`.
 pub data Start { reach: Region, set_cells: Region = Region(), made: Coverage? = none }
 
-pub fn trace_from(past: History, question: Question, start: Start) -> Trace {
-  require question.number <= past.entries.size
-  claim result.changed == question.number
-  claim if past.is_faithful()
-      and question.pasts_after(past, question.number).differ_only_in(start.reach) {
-    result.is_right_until(past, question, past.entries.size)
-  }
+pub spec fn Start.is_right(self, past: History, question: Question) -> Bool {
+  moves = question.moves_at(past, question.number)
+  moves.bases().differ_only_in(@reach)
+    and (every column: Size, row: Int {
+      @set_cells.has(column, row) == moves.imagined.sets(column, row)
+    })
+    and if @made is some(made) { made.is_on(moves.imagined.before) }
+}
 
-  all_rows = past.opening.all_rows()
-  spec starts_right =
-    past.is_faithful() and question.pasts_after(past, question.number).differ_only_in(start.reach)
+// Returns the trace as far as the changed statement and its formulas.
+fn Trace.begin(past: History, question: Question, start: Start, all_rows: BitSet) -> Trace {
+  proved require impact.spans(all_rows, past.opening.row_count()),
+    1 <= question.number <= past.entries.size
+  spec is_ready = past.is_faithful() and start.is_right(past, question)
+  claim result.changed == question.number and result.ends_before(question.number + 1)
+  claim if is_ready { result.is_right_until(past, question, question.number) }
+
   before = past.standing_after(question.number - 1)
+  var scopes = before.formulas.map(formula => Scope.of(formula))
+  if start.made is some(made) { scopes.push(Scope.of(made)) }
+  proof if is_ready { first_scopes_are_right(past, question, start, scopes) }
+
+  var keepers = before.keepers()
+  proof if is_ready { history.standing_is_right(past, question.number - 1) }
+  question.replacement.change.apply(question.number, edit keepers)
   var traced = Trace {
     changed: question.number,
     impacts: Map(),
     outlooks: Map(),
-    scopes: before.formulas.map(formula => Scope.of(formula)),
+    scopes,
     reach_at_checkpoints: Map(),
     reach: start.reach,
   }
 
-  var keepers = before.keepers()
-  question.replacement.change.apply(question.number, edit keepers)
-  if start.made is some(made) { traced.scopes.push(Scope.of(made)) }
-  traced.follow_formulas(past, question.number, keepers, start.set_cells, all_rows)
+  prove if is_ready {
+    traced.is_before_formulas(past, question, question.number, keepers, start.set_cells)
+  }
 
+  traced.follow_formulas(past, question, question.number, keepers, start.set_cells, all_rows)
+  prove if is_ready { traced.is_right_about(past, question, question.number) }
+  traced
+}
+
+pub fn trace_from(past: History, question: Question, start: Start) -> Trace {
+  require 1 <= question.number <= past.entries.size
+  spec starts_right = past.is_faithful() and start.is_right(past, question)
+  claim result.changed == question.number
+  claim if starts_right { result.is_right_until(past, question, past.entries.size) }
+
+  all_rows = past.opening.all_rows()
+  var traced = Trace.begin(past, question, start, all_rows)
   for index in question.number..past.entries.size {
     // The reach has every difference so far, and each verdict has been right.
     invariant if starts_right { traced.is_right_until(past, question, index) }
-    invariant every later: Size {
-      if later > index {
-        not traced.impacts.has(later) and not traced.reach_at_checkpoints.has(later)
-      }
-    }
+    invariant traced.changed == question.number and traced.ends_before(index + 1)
 
     traced.follow(past, question, index + 1, all_rows)
   }

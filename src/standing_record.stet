@@ -49,6 +49,7 @@ pub fn StandingRecord.restore(self, take keepers: List<Keeper>, earlier: Standin
   var formulas = List<Coverage>()
   for position, keeper in take keepers {
     (saved, was) = (@formulas[position], earlier.coverage_of(keeper.number))
+    if saved.summed.size != keeper.rule.sums.size { return none }
     var summed = List<Frozen<Selection>>()
     for index, selection in saved.summed {
       summed.push(try restored(selection, was?.summed.get(index)))

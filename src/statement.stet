@@ -24,7 +24,9 @@ pub data Statement {
   filter: Filter = Filter {},
   sums: List<Sum> = [],
   change: Change = :nothing,
-} where every i in 0..assignments.size, j in 0..i { assignments[j].column != assignments[i].column }
+}
+  where change is :nothing or assignments.is_empty(),
+    every i in 0..assignments.size, j in 0..i { assignments[j].column != assignments[i].column }
 
 // What a statement found. `summed` and `totals` have an item for each of its sums.
 pub data Survey { selection: Selection, summed: List<Selection>, totals: List<i128> }

@@ -1,17 +1,34 @@
 // The terms and lemmas behind the claims of replay.stet.
 part of replay
 
-spec fn is_replayed_until(
-  number: Size,
+// The changed past runs as far as statement `number`, and these cells are up to date after it.
+spec fn Replay.is_at(self, number: Size, past: History, question: Question, cells: Region) -> Bool {
+  opaque
+
+  @pasts.agree_on(question.pasts_after(past, number), cells)
+    and are_tested_on(@formulas, question.imagined_after(past, number))
+    and question.runs_until(past, number)
+    and has_all_affected(@work, past, question, number)
+    and has_all_affected_formulas(@work, past, question, number)
+}
+
+// The trace, and the cells that are up to date before some stage.
+spec data Plan { traced: Trace, inputs: Region }
+
+spec fn Plan.leads_to(
+  self,
+  stage: Stage,
   past: History,
   question: Question,
-  pasts: Pasts,
-  cells: Region,
-  work: Map<Size, Work>,
+  state: Replay,
 ) -> Bool {
-  pasts.agree_on(question.pasts_after(past, number), cells)
-    and question.runs_until(past, number)
-    and has_all_affected(work, past, question, number)
+  number = stage.step.number
+  past.is_faithful()
+    and 1 <= question.number < number <= past.entries.size
+    and @traced.is_right_until(past, question, past.entries.size)
+    and stage.follows(@traced)
+    and stage.is_enough(past.entries[number - 1], @inputs)
+    and state.is_at(number - 1, past, question, @inputs)
 }
 
 // The sheets agree on every row of the columns that the statement's survey reads.
@@ -86,31 +103,207 @@ proof fn kept_cells_cannot_fail(
   }
 }
 
-proof fn step_is_ready(
+proof fn same_texts_select_alike(made: Rule, sheet: Sheet, whole: Sheet) {
+  require sheet.row_count() == whole.row_count()
+  require every column in made.tested, row in 0..whole.row_count() {
+    sheet.cell(column, row) == whole.cell(column, row)
+  }
+
+  claim keeping.selects_alike(made, sheet, whole)
+
+  prove every row in 0..sheet.row_count() { keeping.tests_alike(made, sheet, whole, row) } by {
+    keeping.rule_tests_alike(made, sheet, whole, row)
+  }
+}
+
+// A `keep` sets nothing, so its conditions are tested on the sheet as it was.
+proof fn failed_test_refuses_keep(
+  past: History,
+  question: Question,
+  made: Frozen<Rule>,
+  conflict: Conflict,
+  sheet: Sheet,
+) {
+  require 1 <= question.number <= past.entries.size, question.replacement.change == :keep(made)
+
+  spec keeper = Keeper { number: question.number, rule: made }
+
+  require upkeep.is_failed_test(conflict, keeper, sheet)
+  require keeping.selects_alike(made.value, sheet, past.real_after(question.number - 1))
+
+  claim conflict.is_true_of(question.move_at(past, question.number))
+
+  move = question.move_at(past, question.number)
+  prove keeping.tests_alike(made.value, sheet, move.before, conflict.row)
+  keeping.rule_tests_alike(made.value, move.before, move.base(), conflict.row)
+  prove keeping.test_fails_on(made.value, move.base(), conflict.row)
+  prove move.keepers.size > 0 and move.keepers[move.keepers.size - 1] == keeper
+}
+
+proof fn first_formulas_are_ready(
   past: History,
   question: Question,
   traced: Trace,
-  stage: Stage,
-  pasts: Pasts,
-  known: Known,
+  asked: Demand,
+  survey: Survey,
+  state: Replay,
+  inputs: Region,
 ) {
-  require past.is_faithful(), question.number < stage.step.number <= past.entries.size
-  require traced.is_right_until(past, question, past.entries.size), stage.follows(traced)
-  require identical(known.whole, question.pasts_after(past, stage.step.number - 1))
-  require pasts.agree_on(known.whole, known.inputs)
-  require stage.step.is_enough(past.entries[stage.step.number - 1], known.inputs)
-  claim known.is_ready_for(past.entries[stage.step.number - 1], stage.step, pasts)
-  claim every row in 0..past.opening.row_count(), column: Size {
-    if stage.loads.has(column, row) {
-      past.real_after(stage.step.number).cell(column, row)
-        == question.imagined_after(past, stage.step.number).cell(column, row)
-    }
-  }
+  spec (number, moves) = (question.number, question.moves_at(past, question.number))
 
-  prove traced.is_right_about(past, question, stage.step.number)
+  require past.is_faithful(), 1 <= number <= past.entries.size
+  require traced.is_right_until(past, question, past.entries.size)
+  require identical(asked.outlook, traced.outlooks.get(number))
+  require asked.is_enough(past.entries[number - 1].standing, inputs)
+  require semantics.is_outcome(survey, question.replacement, past.real_after(number - 1))
+  require state.pasts.agree_on(moves.bases(), inputs), state.formulas.is_empty()
+
+  claim Upto { moves, inputs }.is_ready(
+    past.entries[number - 1].standing,
+    question.replacement,
+    survey,
+    asked,
+    state,
+  )
+  claim identical(moves.after(), question.pasts_after(past, number))
+
+  moves_lead_on(past, question, number)
+  prove traced.is_right_about(past, question, number)
+}
+
+proof fn step_is_ready(past: History, question: Question, plan: Plan, stage: Stage, state: Replay) {
+  require plan.leads_to(stage, past, question, state)
+
+  spec number = stage.step.number
+  spec (entry, moves) = (past.entries[number - 1], question.moves_at(past, number))
+  spec known = Known { whole: question.pasts_after(past, number - 1), inputs: plan.inputs }
+  claim known.is_ready_for(entry, stage.step, state.pasts)
+  claim entry.standing.is_true_of(moves.real)
+    and outlook.foresees(stage.demand.outlook, entry.standing, moves)
+  claim identical(moves.bases(), semantics.pasts_after(entry.statement, known.whole))
+  claim identical(moves.after(), question.pasts_after(past, number))
+
+  moves_lead_on(past, question, number)
+  prove plan.traced.is_right_about(past, question, number)
 }
 
 proof fn skipping_changes_nothing(entry: Entry, step: Step, pasts: Pasts, known: Known) {
   require known.is_ready_for(entry, step, pasts), step.is_skipped()
   claim known.is_advanced_by(entry, step, pasts)
+  claim semantics.is_outcome(entry.survey, entry.statement, known.whole.imagined)
+}
+
+// Both pasts have these cells of the real sheet, and all else is as it was `before`.
+spec fn Replay.has_loaded(self, cells: Region, real: Sheet, before: Replay) -> Bool {
+  identical(self, Replay { ..before, pasts: @pasts })
+    and @pasts.real.has_cells_of(real, cells, before.pasts.real)
+    and @pasts.imagined.has_cells_of(real, cells, before.pasts.imagined)
+}
+
+proof fn loads_complete_stage(
+  past: History,
+  question: Question,
+  traced: Trace,
+  stage: Stage,
+  before: Replay,
+  state: Replay,
+) {
+  spec (number, real) = (stage.step.number, past.real_after(stage.step.number))
+
+  require question.number < number <= past.entries.size
+  require traced.is_right_until(past, question, past.entries.size), stage.follows(traced)
+  require before.is_at(number, past, question, stage.demand.wanted)
+  require every column: Size, row: Int {
+    if stage.needed.has(column, row) {
+      stage.loads.has(column, row) or stage.demand.wanted.has(column, row)
+    }
+  }
+
+  require state.has_loaded(stage.loads, real, before)
+
+  claim state.is_at(number, past, question, stage.needed)
+
+  prove traced.is_right_about(past, question, number)
+  prove every row in 0..real.row_count(), column: Size {
+    if stage.loads.has(column, row) {
+      real.cell(column, row) == question.imagined_after(past, number).cell(column, row)
+    }
+  }
+}
+
+proof fn more_work_has_them_too(
+  work: Map<Size, Work>,
+  more: Map<Size, Work>,
+  past: History,
+  question: Question,
+  last: Size,
+) {
+  require has_all_affected_formulas(work, past, question, last)
+  require every number: Size {
+    if work.has(number) { more.has(number) }
+  }
+
+  claim has_all_affected_formulas(more, past, question, last)
+}
+
+proof fn first_stage_is_done(
+  past: History,
+  question: Question,
+  upto: Upto,
+  asked: Demand,
+  state: Replay,
+  inputs: Region,
+) {
+  require 1 <= question.number <= past.entries.size,
+    identical(upto.moves, question.moves_at(past, question.number))
+  require upto.is_reached(asked, state),
+    has_affected_formulas(state.work, upto.moves),
+    asked.wanted.includes(inputs)
+  require semantics.can_run(question.replacement, past.real_after(question.number - 1))
+  claim state.is_at(question.number, past, question, inputs)
+}
+
+proof fn last_stage_is_today(
+  past: History,
+  question: Question,
+  traced: Trace,
+  state: Replay,
+  inputs: Region,
+) {
+  spec last = past.entries.size
+
+  require state.is_at(last, past, question, inputs), traced.is_right_until(past, question, last)
+
+  claim question.runs_until(past, last)
+  claim state.pasts.agree_on(question.pasts_after(past, last), inputs)
+  claim question.pasts_after(past, last).differ_only_in(traced.reach)
+  claim has_all_affected(state.work, past, question, last)
+  claim has_all_affected_formulas(state.work, past, question, last)
+}
+
+// Listing the reach of the partial pasts lists every difference between the whole ones.
+proof fn listing_is_exact(
+  listed: [Difference],
+  reach: Region,
+  labels: Size?,
+  inputs: Region,
+  pasts: Pasts,
+  whole: Pasts,
+) {
+  require pasts.agree_on(whole, inputs), whole.differ_only_in(reach), difference.is_in_order(listed)
+  require every column: Size, row: Int {
+    if reach.has(column, row) {
+      inputs.has(column, row) and if labels is some(label) { inputs.has(label, row) }
+    }
+  }
+
+  require every cell in listed {
+    reach.has(cell.column, cell.row) and cell.is_in(pasts, labels)
+  }
+
+  require every column in 0..pasts.real.columns.size, row: Int {
+    if reach.has(column, row) { difference.accounts_for(listed, pasts, column, row) }
+  }
+
+  claim difference.lists_exactly(listed, whole, labels)
 }
