@@ -123,14 +123,7 @@ fn add_tested(scope: Scope, edit needed: Region) {
   rule = scope.keeper.rule
   if not scope.has_doubts() { return }
   needed.add(rule.filter.columns(), scope.covered.doubts)
-  for index, sum in rule.sums {
-    invariant needed.includes(old needed) and has_tested(needed, scope.covered, rule.filter)
-    invariant every done in 0..index {
-      has_tested(needed, scope.summed[done], rule.sums[done].filter)
-    }
-
-    needed.add(sum.filter.columns(), scope.summed[index].doubts)
-  }
+  for index, sum in rule.sums { needed.add(sum.filter.columns(), scope.summed[index].doubts) }
 }
 
 fn choose_for_real(real: Standing, edit needed: Region) -> Demand {

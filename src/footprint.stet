@@ -209,11 +209,8 @@ pub fn gather(footprints: [Footprint], edit cells: Region) {
   claim cells.includes(old cells) and every each in footprints { each.is_gathered_in(cells) }
 
   loop {
-    invariant cells.includes(old cells)
-
     var has_grown = false
     for done, each in footprints {
-      invariant cells.includes(old cells)
       invariant has_grown or every earlier in footprints[..done] { earlier.is_gathered_in(cells) }
 
       if not cells.has_any(each.column(), each.covered) { continue }
@@ -318,7 +315,6 @@ fn sweep(
     invariant is_under_way(footprints, order, pending)
     invariant stuck.size <= done
       and order.size + stuck.size + waiting.size - done == footprints.size
-    invariant every late in 0..stuck.size, early in 0..late { stuck[early] < stuck[late] }
     invariant every each in stuck { each < footprints.size and not order.has(each) }
     invariant every each in stuck, later in done..waiting.size { each < waiting[later] }
     invariant every later in done..waiting.size { not order.has(waiting[later]) }
@@ -368,8 +364,6 @@ pub fn arrange(footprints: [Footprint], set_cells: Region) -> List<Size> {
   var pending = kept_cells(footprints, set_cells), order = List<Size>()
   var waiting: List<Size> = List.filled_by(footprints.size, index => index)
   while not waiting.is_empty() {
-    invariant is_under_way(footprints, order, pending) and is_rest(waiting, order, footprints.size)
-
     stuck = sweep(footprints, waiting, edit order, edit pending)
     if stuck.size == waiting.size {
       prove stuck[0] < footprints.size and not order.has(stuck[0]) and is_stuck(footprints, order)

@@ -77,8 +77,6 @@ pub proof fn standing_is_right(past: History, number: Size) {
   claim every keeper in past.keepers_after(number) {
     keeping.is_kept_up(keeper.rule.value, past.real_after(number))
   }
-
-  if number > 0 { prove standing.is_true_of(past.move_at(number)) }
 }
 
 // It's faithful, and a full replay of it ends with this sheet.

@@ -305,9 +305,7 @@ fn advance(
 
   reach.remove_all(real.kept_cells())
   reach.add_all(unsure)
-  spec seeds = reach
   for index, scope in scopes {
-    invariant footprint.has_grown_by_kept(reach, seeds, footprints)
     invariant every done in 0..index { has_doubtful_cells(reach, scopes[done], footprints[done]) }
 
     if scope.has_doubtful_sum() {
@@ -325,7 +323,6 @@ fn Turn.stirred_by(self, footprints: [Footprint]) -> Region {
   var stirred = copy @real.stirred
   stirred.add_all(@written)
   for done, each in footprints {
-    invariant stirred.includes(@real.stirred) and stirred.includes(@written)
     invariant every earlier in footprints[..done] { @has_stirred(stirred, earlier) }
 
     each.stir(@written, each.keeper.number == @number, edit stirred)

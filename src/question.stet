@@ -79,9 +79,5 @@ pub proof fn nothing_is_stale(past: History, question: Question, number: Size) {
     keeping.is_kept_up(keeper.rule.value, question.imagined_after(past, number))
   }
 
-  if number < question.number {
-    history.standing_is_right(past, number)
-  } else {
-    prove question.move_at(past, number).can_run()
-  }
+  if number >= question.number { prove question.move_at(past, number).can_run() }
 }

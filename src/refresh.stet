@@ -26,11 +26,7 @@ pub fn add_up(sheet: Sheet, column: Size, rows: BitSet) -> i128 {
 
   listed = rows.list()
   var total: i128 = 0
-  for done, row in listed {
-    invariant total == listed[..done].sum(one => sheet.cell(column, one))
-
-    total += sheet.columns[column][row]
-  }
+  for row in listed { total += sheet.columns[column][row] }
 
   proof if is_on_sheet(rows, sheet) {
     listed_rows_add_up(sheet, column, rows, listed, sheet.row_count())
@@ -108,6 +104,7 @@ pub fn work_out(
 
   proof if is_ready { none_is_met_yet(aim, formulas, order, cells, sheet) }
   for done, index in order {
+    // Each wanted cell is right, unless a formula that's still to come keeps it.
     invariant if is_ready { aim.is_met_until(done, formulas, order, cells, sheet) }
 
     spec before = sheet

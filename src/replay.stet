@@ -308,7 +308,6 @@ fn Replay.replay_stage(
 
   survey = corrected else entry.survey
   spec upto = Upto { moves: question.moves_at(past, number), inputs: step.needed }
-  prove if is_ready { known.is_advanced_by(entry, step, @pasts) }
   prove if is_ready { has_all_affected(@work, past, question, number) }
   prove if is_ready {
     upto.is_ready(entry.standing, entry.statement, survey, stage.demand, self)

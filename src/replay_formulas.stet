@@ -85,17 +85,6 @@ fn reselect_all(
 
   rule = scope.keeper.rule
   for index, sum in rule.sums {
-    invariant found.keeper == (old found).keeper and identical(found.covered, (old found).covered)
-    invariant if is_ready {
-      every other, each in rule.sums {
-        if other < index {
-          is_tested(found.summed[other], each.filter, whole)
-        } else {
-          identical(found.summed[other], (old found).summed[other])
-        }
-      }
-    }
-
     reselect(edit found.summed[index], among, scope.summed[index], sum.filter, sheet, whole)
   }
 
@@ -221,13 +210,7 @@ fn Replay.arrange(
   var found = List<Footprint>()
   for position, scope in view.scopes {
     invariant found.size == position
-    invariant if is_ready {
-      every done, each in found {
-        each.keeper == move.keepers[done] and is_tested_on(each, move.base())
-      }
-    }
 
-    prove if is_ready { scope.keeper == move.keepers[position] }
     found.push(resolve(scope, @formulas, view.written, @pasts.imagined, move))
   }
 
@@ -289,10 +272,6 @@ fn Replay.work_out(
     changed_past_lacks_only_cells(upto, real, view, asked, order, old self)
   }
 
-  prove if is_ready {
-    aim.is_ready(@formulas, order, asked.cells, tallies, @pasts.imagined)
-  }
-
   refresh.work_out(@formulas, order, asked.cells, tallies, edit @pasts.imagined, proof_only(aim))
   proof if is_ready {
     other_kept_cells_are_fresh(upto, real, view, asked, order, old self, @pasts.imagined)
@@ -323,7 +302,6 @@ fn Replay.keep_up(
 
   view = asked.outlook else {
     @formulas = []
-    proof if is_ready { no_formulas_change_nothing(upto, real, asked, self) }
     return
   }
 
@@ -372,7 +350,6 @@ fn note_formulas(edit work: Map<Size, Work>, real: Standing, asked: Demand) {
 
   view = asked.outlook else return
   for done, scope in view.scopes {
-    invariant are_real_noted(work, real.formulas, asked.cells)
     invariant are_scopes_noted(work, view.scopes[..done], asked.cells)
 
     note_formula(edit work, scope.footprint(), asked)

@@ -252,7 +252,6 @@ fn Trace.follow_formulas(
 
   claim if is_ready and moves.imagined.can_settle() { @is_at(past, question, number) }
 
-  proof if is_ready { moves_lead_on(past, question, number) }
   entry = past.entries[number - 1]
   if keepers.is_empty() and entry.standing.formulas.is_empty() {
     @scopes = []
@@ -388,7 +387,6 @@ pub fn trace_from(past: History, question: Question, start: Start) -> Trace {
   for index in question.number..past.entries.size {
     // The reach has every difference so far, and each verdict has been right.
     invariant if starts_right { traced.is_right_until(past, question, index) }
-    invariant traced.changed == question.number and traced.ends_before(index + 1)
 
     traced.follow(past, question, index + 1, all_rows)
   }

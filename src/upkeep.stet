@@ -165,11 +165,6 @@ fn retested(
   if rows.first_from(0) is none { return earlier }
   var selection = copy earlier.value
   filter.retest(edit selection, sheet, rows, [])
-  prove if is_ready {
-    every row in 0..sheet.row_count() { selection.records(filter, sheet, row, []) }
-  } by {
-    prove every row in 0..sheet.row_count() { earlier.value.records(filter, before, row, []) }
-  }
 
   Frozen.of(selection)
 }
@@ -229,16 +224,7 @@ fn cover_all(
   }
 
   var formulas = List<Coverage>()
-  for done, keeper in keepers {
-    invariant formulas.size == done and stirred.includes(old stirred)
-    invariant if is_ready {
-      every position, each in formulas {
-        each.keeper == keepers[position]
-          and each.is_on(sheet)
-          and each.is_calm_outside(stirred, written, before)
-      }
-    }
-
+  for keeper in keepers {
     known = earlier.formulas.first_where(each => each.keeper == keeper)
     coverage = if known is some(last) {
       last.after(sheet, written, before)
@@ -247,7 +233,6 @@ fn cover_all(
     }
 
     coverage.footprint().stir(written, known is none, edit stirred)
-    prove if is_ready { coverage.is_calm_outside(stirred, written, before) }
     formulas.push(coverage)
   }
 
@@ -355,10 +340,7 @@ pub fn run(
   claim if fails RowFault(fault) { semantics.fails_on(update, old sheet, fault.row) }
   claim if fails { sheet == old sheet }
 
-  if keepers.is_empty() {
-    proof no_formulas_need_nothing(move)
-    return (update.run(edit sheet), Standing {})
-  }
+  if keepers.is_empty() { return (update.run(edit sheet), Standing {}) }
 
   var next = copy sheet
   survey = update.run(edit next)

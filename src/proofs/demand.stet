@@ -32,29 +32,6 @@ proof fn real_formulas_are_supplied(
   }
 
   claim every formula in real.formulas { supplies_real(wanted, cells, formula) }
-
-  prove every position, formula in real.formulas { supplies_real(wanted, cells, formula) } by {
-    prove reads_as_real(readers[position], formula, stirred)
-      and readers[position].is_gathered_in(wanted)
-  }
-}
-
-proof fn scope_is_supplied(
-  scope: Scope,
-  view: Outlook,
-  reader: Footprint,
-  wanted: Region,
-  cells: Region,
-) {
-  require wanted.includes(cells), view.stirred.includes(cells)
-  require reads_as_scope(reader, scope, view), reader.is_gathered_in(wanted)
-  claim supplies_scope(wanted, cells, scope, view.reach)
-
-  prove every row: Int {
-    if scope.covered.has(row) and cells.has(scope.keeper.rule.assignment.column, row) {
-      reader.has_inputs_for(row, wanted)
-    }
-  }
 }
 
 proof fn both_pasts_are_supplied(
@@ -75,16 +52,4 @@ proof fn both_pasts_are_supplied(
   require every reader in real_readers + readers { reader.is_gathered_in(wanted) }
   claim every formula in real.formulas { supplies_real(wanted, cells, formula) }
   claim every scope in view.scopes { supplies_scope(wanted, cells, scope, view.reach) }
-
-  prove every position, reader in real_readers { reader.is_gathered_in(wanted) } by {
-    prove identical((real_readers + readers)[position], reader)
-  }
-
-  real_formulas_are_supplied(real, real_readers, view.stirred, wanted, cells)
-  prove every position, scope in view.scopes {
-    supplies_scope(wanted, cells, scope, view.reach)
-  } by {
-    prove identical((real_readers + readers)[real_readers.size + position], readers[position])
-    scope_is_supplied(scope, view, readers[position], wanted, cells)
-  }
 }

@@ -123,10 +123,6 @@ proof fn placing_keeps_order(
   prove every position, each in footprints {
     order.has(position) or not each.feeds(footprints[index])
   }
-
-  prove every position: Size {
-    (order + [index]).has(position) == (order.has(position) or position == index)
-  }
 }
 
 pub spec fn is_arranged(footprints: [Footprint], set_cells: Region, order: [Size]) -> Bool {
@@ -151,19 +147,12 @@ pub spec fn is_refusal(conflict: Conflict, footprints: [Footprint], set_cells: R
 pub proof fn same_tests_keep_footprint(each: Footprint, a: Sheet, b: Sheet) {
   require each.is_on(a), keeping.selects_alike(each.keeper.rule.value, a, b)
   claim each.is_on(b)
-
-  prove every row in 0..a.row_count() { keeping.tests_alike(each.keeper.rule.value, a, b, row) }
 }
 
 proof fn feeds_as_on_sheet(feeder: Footprint, reader: Footprint, sheet: Sheet) {
   require feeder.is_on(sheet), reader.is_on(sheet)
   claim feeder.feeds(reader)
     == keeping.feeds(feeder.keeper.rule.value, reader.keeper.rule.value, sheet)
-
-  column = feeder.keeper.rule.assignment.column
-  prove every row: Int {
-    reader.reads(column, row) == keeping.reads(reader.keeper.rule.value, sheet, column, row)
-  }
 }
 
 // The footprints are those of the move's formulas, and the cells are those that its statement sets.
@@ -194,8 +183,6 @@ pub proof fn order_is_right(footprints: [Footprint], set_cells: Region, order: [
     footprints[position].keeper == keeper
       and is_selected(footprints[position].covered, keeper.rule.filter, move.base())
   }
-
-  prove keeping.is_arranged(move.keepers, move.base(), order)
 }
 
 proof fn stuck_formulas_have_no_place(
@@ -215,7 +202,6 @@ proof fn stuck_formulas_have_no_place(
     stuck_formulas_have_no_place(footprints, placed, keepers, sheet, order, count - 1)
     reader = footprints[order[count - 1]]
     prove every position, each in footprints { placed.has(position) or not each.feeds(reader) } by {
-      prove order.has(position)
       feeds_as_on_sheet(each, reader, sheet)
     }
   }
@@ -238,12 +224,6 @@ pub proof fn refusal_is_right(
     } by {
       stuck_formulas_have_no_place(footprints, placed, move.keepers, move.base(), order, order.size)
     }
-  } else {
-    prove every position in 0..footprints.size {
-      if is_clash_at(conflict, position, footprints, set_cells) {
-        conflict.is_true_at(position, move.keepers[position], move)
-      }
-    }
   }
 }
 
@@ -257,15 +237,6 @@ pub proof fn conflict_stops_move(conflict: Conflict, move: Move) {
     }
   } by {
     keeping.settled_solves(move.keepers, move.base(), order)
-  }
-
-  prove every position, keeper in move.keepers {
-    if move.can_settle() { not conflict.is_true_at(position, keeper, move) }
-  } by {
-    prove keeping.selects_alike(keeper.rule.value, move.base(), move.after())
-    prove if conflict.row < move.base().row_count() {
-      keeping.tests_alike(keeper.rule.value, move.base(), move.after(), conflict.row)
-    }
   }
 }
 
@@ -342,7 +313,6 @@ proof fn calm_cell_carries_over(
   claim keeping.is_fresh(made, before, row)
     and keeping.is_sheltered(made, base, before, row, stirred)
 
-  prove each.covered.has(row)
   keeping.rule_tests_alike(made, base, before, row)
   prove every index, sum in made.sums, other in 0..base.row_count() {
     sum.filter.admits(base, other, []) == sum.filter.admits(before, other, [])

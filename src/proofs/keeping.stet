@@ -51,15 +51,6 @@ pub spec fn selects_alike(made: Rule, a: Sheet, b: Sheet) -> Bool {
   a.row_count() == b.row_count() and every row in 0..a.row_count() { tests_alike(made, a, b, row) }
 }
 
-pub proof fn fresh_cells_are_kept_up(made: Rule, base: Sheet, sheet: Sheet) {
-  require selects_alike(made, base, sheet)
-  require every row in 0..base.row_count() {
-    if admits(made.filter, base, row) { is_fresh(made, sheet, row) }
-  }
-
-  claim is_kept_up(made, sheet)
-}
-
 // ## Figures
 
 // The two sheets have the same in all that the formula reads for this row.
@@ -76,14 +67,6 @@ pub spec fn has_same_inputs(made: Rule, a: Sheet, b: Sheet, row: Int) -> Bool {
 pub proof fn same_inputs_give_same_figure(made: Rule, a: Sheet, b: Sheet, row: Int) {
   require has_same_inputs(made, a, b, row)
   claim figure(made, a, row) == figure(made, b, row)
-
-  prove every sum in made.sums { semantics.total_of(sum, a) == semantics.total_of(sum, b) } by {
-    sum_same(
-      range_list(0, a.row_count()),
-      other => sum.share(a, other),
-      other => sum.share(b, other),
-    )
-  }
 
   formula.same_inputs_give_same_value(
     made.assignment.formula,
@@ -157,16 +140,6 @@ pub proof fn feeders_come_first(
   claim if is_kept(keepers, base, column, row) {
     any early in 0..place { keeps(keepers[order[early]].rule.value, base, column, row) }
   }
-
-  prove every late in place..order.size {
-    not keeps(keepers[order[late]].rule.value, base, column, row)
-  } by {
-    prove not feeds(keepers[order[late]].rule.value, keepers[order[place]].rule.value, base)
-  }
-
-  if keepers.find_where(each => keeps(each.rule.value, base, column, row)) is some(position) {
-    prove order.has(position)
-  }
 }
 
 proof fn round_sets_cell(keepers: [Keeper], base: Sheet, count: Int, position: Size, row: Size) {
@@ -209,12 +182,10 @@ proof fn next_formula_agrees(
     feeders_come_first(keepers, base, order, place, column, other)
   }
 
-  prove selects_alike(made, base, a) and selects_alike(made, base, b)
   prove every sum in made.sums, other in 0..a.row_count() {
     sum.share(a, other) == sum.share(b, other)
   } by {
     prove tests_alike(made, base, a, other) and tests_alike(made, base, b, other)
-    prove if admits(sum.filter, base, other) { reads(made, base, sum.column, other) }
   }
 
   same_inputs_give_same_figure(made, a, b, row)
@@ -235,7 +206,6 @@ proof fn rounds_agree(keepers: [Keeper], base: Sheet, order: [Size], count: Size
   if count > 0 {
     rounds_agree(keepers, base, order, count - 1)
     rounds_change_only_kept(keepers, base, count - 1)
-    rounds_change_only_kept(keepers, base, count)
     (a, b) = (after_rounds(keepers, base, count - 1), after_rounds(keepers, base, count))
     prove every place in 0..min(count, order.size), row in 0..base.row_count() {
       if admits(keepers[order[place]].rule.filter, base, row) {
@@ -350,9 +320,6 @@ proof fn next_formula_is_carried(
 
   prove every sum in made.sums, other in 0..base.row_count() {
     sum.share(sheet, other) == sum.share(known, other)
-  } by {
-    prove tests_alike(made, base, sheet, other)
-    prove if admits(sum.filter, base, other) { reads(made, base, sum.column, other) }
   }
 
   same_inputs_give_same_figure(made, sheet, known, row)
@@ -385,7 +352,6 @@ proof fn first_formulas_are_carried(
       }
     } by {
       next_formula_is_carried(keepers, base, order, count - 1, sheet, known, region, row)
-      prove is_fresh(made, known, row)
     }
   }
 }

@@ -30,25 +30,16 @@ proof fn unreached_twin_is_sure(scope: Scope, real: Coverage, reach: Region, pas
   claim scope.is_on(pasts.imagined)
 
   upkeep.untested_writes_keep_coverage(real, reach, pasts.imagined, pasts.real)
-  sure_scope_is_on(scope, real, pasts.imagined)
 }
 
 pub proof fn same_tests_keep_scope(scope: Scope, a: Sheet, b: Sheet) {
   require scope.is_on(a), keeping.selects_alike(scope.keeper.rule.value, a, b)
   claim scope.is_on(b)
-
-  prove every row in 0..a.row_count() { keeping.tests_alike(scope.keeper.rule.value, a, b, row) }
 }
 
 pub proof fn scope_bounds_formula(scope: Scope, found: Footprint, sheet: Sheet) {
   require scope.is_on(sheet), scope.has_footprint(found)
   claim found.bounds(sheet)
-
-  prove every index, sum in scope.keeper.rule.sums {
-    footprint.has_selected(found.summed[index], sum.filter, sheet)
-  } by {
-    prove scope.summed[index].is_right(sum.filter, sheet)
-  }
 }
 
 // ## The reach
@@ -131,16 +122,6 @@ proof fn sure_cells_are_kept(scopes: [Scope], unsure: Region, real: Standing, mo
     }
   } by {
     prove has_twin(scopes, position)
-    if scopes.find_where(scope => scope.twin == position) is some(index) {
-      prove scopes[index].knows(formula) and not scopes[index].is_unsure_of(column, row)
-      prove scopes[index].covered.is_right(formula.keeper.rule.filter, moves.imagined.base())
-      prove keeping.keeps(
-        moves.imagined.keepers[index].rule.value,
-        moves.imagined.base(),
-        column,
-        row,
-      )
-    }
   }
 }
 
@@ -166,17 +147,6 @@ proof fn unreached_cell_carries_over(
   require not scope.covered.doubts.has(row)
 
   claim keeping.is_fresh(made, known, row) and keeping.is_sheltered(made, base, known, row, reach)
-
-  prove found.covered.has(row) and keeping.admits(made.filter, known, row)
-  prove every index, sum in made.sums, other in 0..base.row_count() {
-    sum.filter.admits(base, other, []) == sum.filter.admits(known, other, [])
-      and not (sum.filter.admits(base, other, []) and reach.has(sum.column, other))
-  } by {
-    prove scope.summed[index].is_right(sum.filter, base)
-      and not scope.summed[index].doubts.has(other)
-    prove twin.summed[index].value.records(sum.filter, known, other, [])
-    prove if sum.filter.admits(base, other, []) { found.summed[index].has(other) }
-  }
 }
 
 proof fn unreached_cells_carry_over(
@@ -202,11 +172,6 @@ proof fn unreached_cells_carry_over(
   sure_cells_are_kept(scopes, unsure, real, moves)
   upkeep.logged_cells_are_kept(real, moves.real)
   keeping.settled_solves(moves.real.keepers, moves.real.base(), real.order)
-  prove every row in 0..base.row_count(), column: Size {
-    reach.has(column, row)
-      or keeping.is_kept(keepers, base, column, row)
-      or base.cell(column, row) == known.cell(column, row)
-  }
 
   prove every position, keeper in keepers, row in 0..base.row_count() {
     if keeping.admits(keeper.rule.filter, base, row)
@@ -253,9 +218,6 @@ proof fn reach_is_on_sheet(
 
   prove every formula in real.formulas { refresh.is_on_sheet(formula.covered.rows, base) }
   prove unsure.is_within(base.row_count())
-  prove every position, each in footprints { refresh.is_on_sheet(each.covered, base) } by {
-    prove scopes[position].has_footprint(each)
-  }
 }
 
 // ## What's stirred

@@ -107,22 +107,11 @@ proof fn inputs_give_figures(
     }
   }
 
-  prove has_row_inputs(each, tallies, sheet, whole, first)
-  prove every index, sum in made.sums { totals[index] == semantics.total_of(sum, whole) } by {
-    prove tallies[index].finds(sum, each.summed[index], whole)
-    sum_same(
-      range_list(0, whole.row_count()),
-      row => if tallies[index].rows.has(row) { sheet.cell(sum.column, row) } else { 0 },
-      row => if tallies[index].rows.has(row) { whole.cell(sum.column, row) } else { 0 },
-    )
-  }
-
   prove every row: Size {
     if is_asked(each, cells, row) {
       semantics.units_of(made.assignment, sheet, row, totals) == keeping.figure(made, whole, row)
     }
   } by {
-    prove has_row_inputs(each, tallies, sheet, whole, row)
     formula.same_inputs_give_same_value(
       made.assignment.formula,
       row,
@@ -289,10 +278,7 @@ proof fn read_cell_is_right(
   require keeping.reads(aim.move.keepers[order[done]].rule.value, aim.move.base(), column, row)
   claim sheet.cell(column, row) == aim.move.after().cell(column, row)
 
-  keeping.feeders_come_first(aim.move.keepers, aim.move.base(), order, done, column, row)
-  prove every late in done..order.size { not formulas[order[late]].keeps(column, row) } by {
-    prove not keeping.keeps(aim.move.keepers[order[late]].rule.value, aim.move.base(), column, row)
-  }
+  prove every late in done..order.size { not formulas[order[late]].keeps(column, row) }
 }
 
 proof fn next_has_inputs(
@@ -311,7 +297,6 @@ proof fn next_has_inputs(
   claim has_inputs(formulas[order[done]], cells, tallies, sheet, aim.move.after())
 
   (each, whole) = (formulas[order[done]], aim.move.after())
-  prove each.keeper == aim.move.keepers[order[done]] and each.is_on(aim.move.base())
   prove every column: Size, row: Size {
     if aim.wants(column, row)
         and keeping.reads(each.keeper.rule.value, aim.move.base(), column, row) {
@@ -325,16 +310,12 @@ proof fn next_has_inputs(
     if is_asked(each, cells, row) { has_row_inputs(each, tallies, sheet, whole, row) }
   } by {
     prove aim.supplies(each, tallies, row)
-    prove every column in each.keeper.rule.inputs {
-      keeping.reads(each.keeper.rule.value, aim.move.base(), column, row)
-    }
 
     prove every index, sum in each.keeper.rule.sums, other: Int {
       if tallies[index].rows.has(other) {
         sheet.cell(sum.column, other) == whole.cell(sum.column, other)
       }
     } by {
-      prove tallies[index].finds(sum, each.summed[index], whole)
       prove keeping.reads(each.keeper.rule.value, aim.move.base(), sum.column, other)
     }
   }
@@ -365,10 +346,6 @@ proof fn next_is_met(
       keeping.is_fresh(each.keeper.rule.value, whole, row)
         and sheet.cell(column, row) == whole.cell(column, row)
     }
-  } by {
-    prove keeping.admits(each.keeper.rule.filter, aim.move.base(), row)
-    prove keeping.figure(each.keeper.rule.value, whole, row) is some(units)
-      and sheet.cell(column, row) == units
   }
 }
 
@@ -376,13 +353,4 @@ proof fn all_are_met(aim: Aim, formulas: [Footprint], order: [Size], cells: Regi
   require aim.is_set_up(formulas, order),
     aim.is_met_until(order.size, formulas, order, cells, sheet)
   claim aim.is_met(cells, sheet)
-
-  prove every position, keeper in aim.move.keepers, row in 0..aim.move.before.row_count() {
-    if keeping.admits(keeper.rule.filter, aim.move.base(), row)
-        and cells.has(keeper.rule.assignment.column, row) {
-      keeping.is_fresh(keeper.rule.value, aim.move.after(), row)
-    }
-  } by {
-    prove order.has(position) and is_asked(formulas[position], cells, row)
-  }
 }

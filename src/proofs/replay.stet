@@ -134,10 +134,7 @@ proof fn failed_test_refuses_keep(
   claim conflict.is_true_of(question.move_at(past, question.number))
 
   move = question.move_at(past, question.number)
-  prove keeping.tests_alike(made.value, sheet, move.before, conflict.row)
   keeping.rule_tests_alike(made.value, move.before, move.base(), conflict.row)
-  prove keeping.test_fails_on(made.value, move.base(), conflict.row)
-  prove move.keepers.size > 0 and move.keepers[move.keepers.size - 1] == keeper
 }
 
 proof fn first_formulas_are_ready(
@@ -167,7 +164,6 @@ proof fn first_formulas_are_ready(
   )
   claim identical(moves.after(), question.pasts_after(past, number))
 
-  moves_lead_on(past, question, number)
   prove traced.is_right_about(past, question, number)
 }
 

@@ -24,18 +24,6 @@ proof fn real_past_lacks_only_cells(
   keeping.settled_solves(move.keepers, move.base(), real.order)
 }
 
-proof fn no_rows_add_nothing(sheet: Sheet, column: Size, rows: BitSet) {
-  require every row: Int { not rows.has(row) }
-  claim refresh.part_of(sheet, column, rows) == 0
-
-  sum_bounds(
-    range_list(0, sheet.row_count()),
-    row => if rows.has(row) { sheet.cell(column, row) } else { 0 },
-    0,
-    0,
-  )
-}
-
 spec fn are_logged(tallies: [Tally], totals: [i128]) -> Bool {
   tallies.size == totals.size and every index, tally in tallies {
     tally.rest == totals[index] and every row: Int { not tally.rows.has(row) }
@@ -60,18 +48,6 @@ proof fn logged_totals_are_enough(
   claim aim.is_ready(footprints, real.order, asked.cells, tallies, sheet)
 
   upkeep.footprints_are_on_base(real.formulas, footprints, move)
-  prove every position, each in footprints {
-    aim.supplies_all(each, tallies[position], asked.cells)
-  } by {
-    prove real.formulas[position].has_footprint(each)
-      and are_logged(tallies[position], real.totals[position])
-    prove demand.supplies_real(asked.wanted, asked.cells, real.formulas[position])
-    prove every index, sum in each.keeper.rule.sums {
-      tallies[position][index].finds(sum, each.summed[index], move.after())
-    } by {
-      no_rows_add_nothing(move.after(), sum.column, tallies[position][index].rows)
-    }
-  }
 }
 
 // ## The rows that the changed past's formulas cover
@@ -129,21 +105,6 @@ spec fn can_resolve(earlier: [Footprint], written: Region, move: Move) -> Bool {
     and footprint.differ_only_in(written, move.base(), move.before)
 }
 
-proof fn same_tests_stay_tested(among: BitSet, each: Footprint, scope: Scope, a: Sheet, b: Sheet) {
-  require each.keeper == scope.keeper, is_tested_on(each, a), a.row_count() == b.row_count()
-  require every row in 0..a.row_count() {
-    among.has(row) or keeping.tests_alike(each.keeper.rule.value, a, b, row)
-  }
-
-  claim is_right_outside(among, each, scope, b)
-
-  prove every index, sum in each.keeper.rule.sums, row: Int {
-    among.has(row) or is_tested_at(row, each.summed[index], sum.filter, b)
-  } by {
-    prove is_tested_at(row, each.summed[index], sum.filter, a)
-  }
-}
-
 proof fn unwritten_rows_stay_tested(
   each: Footprint,
   scope: Scope,
@@ -166,8 +127,6 @@ proof fn unwritten_rows_stay_tested(
   } by {
     keeping.rule_tests_alike(each.keeper.rule.value, move.before, move.base(), row)
   }
-
-  same_tests_stay_tested(among, each, scope, move.before, move.base())
 }
 
 spec fn can_arrange(state: Replay, view: Outlook, set_cells: Region, move: Move) -> Bool {
@@ -188,18 +147,6 @@ spec fn are_arranged(footprints: [Footprint], order: [Size], move: Move) -> Bool
     and move.has_order()
 }
 
-proof fn tested_footprint_is_on(each: Footprint, sheet: Sheet) {
-  require is_tested_on(each, sheet)
-  claim each.is_on(sheet)
-  claim every row in 0..sheet.row_count() {
-    not keeping.test_fails_on(each.keeper.rule.value, sheet, row)
-  }
-
-  prove every index, sum in each.keeper.rule.sums, row: Int {
-    is_tested_at(row, each.summed[index], sum.filter, sheet)
-  }
-}
-
 proof fn tested_footprints_are_of(move: Move, footprints: [Footprint], set_cells: Region) {
   require footprints.size == move.keepers.size
   require every position, each in footprints {
@@ -209,15 +156,7 @@ proof fn tested_footprints_are_of(move: Move, footprints: [Footprint], set_cells
   require every column: Size, row: Int { set_cells.has(column, row) == move.sets(column, row) }
   claim footprint.are_of(footprints, set_cells, move)
 
-  prove every each in footprints { each.is_on(move.base()) } by {
-    tested_footprint_is_on(each, move.base())
-  }
-
-  prove every position, keeper in move.keepers, row in 0..move.before.row_count() {
-    not keeping.test_fails_on(keeper.rule.value, move.base(), row)
-  } by {
-    tested_footprint_is_on(footprints[position], move.base())
-  }
+  prove every each in footprints { each.is_on(move.base()) }
 }
 
 // ## The changed past's totals
@@ -381,15 +320,7 @@ proof fn each_sum_can_be_tallied(
       if demand.is_term(scope, index, reach, row) { asked.wanted.has(sum.column, row) }
     }
 
-    if scope.twin is some(position) {
-      prove real.formulas[position].is_on(moves.real.after())
-      upkeep.found_rows_are_selected(
-        real.formulas[position].summed[index].value,
-        sum.filter,
-        moves.real.after(),
-      )
-      prove is_logged_sum(real, position, index, scope.summed[index], sum, moves.real.after())
-    }
+    if scope.twin is some(position) { prove real.formulas[position].is_on(moves.real.after()) }
   }
 }
 
@@ -411,27 +342,6 @@ proof fn tallies_are_enough(
 
   spec aim = Aim { move: moves.imagined, wanted: asked.wanted }
   claim aim.supplies_all(found, tallies, asked.cells)
-
-  prove every row: Int {
-    if found.covered.has(row) and asked.cells.has(found.keeper.rule.assignment.column, row) {
-      aim.supplies(found, tallies, row)
-    }
-  } by {
-    prove scope.covered.has(row)
-    prove every index, sum in scope.keeper.rule.sums, other: Int {
-      if tallies[index].rows.has(other) { aim.wants(sum.column, other) }
-    } by {
-      prove is_tally_for(
-        tallies[index],
-        scope,
-        index,
-        found.summed[index],
-        reach,
-        moves.imagined.after(),
-      )
-      prove demand.is_term(scope, index, reach, other)
-    }
-  }
 }
 
 // ## Both pasts
@@ -484,16 +394,6 @@ spec fn Upto.is_reached(self, asked: Demand, state: Replay) -> Bool {
     and are_tested_on(state.formulas, @moves.imagined.after())
 }
 
-proof fn no_formulas_change_nothing(upto: Upto, real: Standing, asked: Demand, state: Replay) {
-  require upto.has_inputs(real, asked, state), state.formulas.is_empty()
-  require upto.moves.real.keepers.is_empty(), upto.moves.imagined.keepers.is_empty()
-  claim upto.is_reached(asked, state)
-
-  upkeep.no_formulas_need_nothing(upto.moves.real)
-  upkeep.no_formulas_need_nothing(upto.moves.imagined)
-  prove upto.inputs.includes(asked.wanted)
-}
-
 proof fn doubt_can_be_tested(
   guess: Guess,
   filter: Filter,
@@ -532,15 +432,8 @@ proof fn doubts_can_be_tested(
   claim can_arrange(state, view, set_cells, upto.moves.imagined)
 
   (sheet, base) = (state.pasts.imagined, upto.moves.imagined.base())
-  prove view.is_right(real, upto.moves)
   prove every scope in view.scopes { can_test_all(scope, sheet, base) } by {
-    prove scope.is_on(base) and demand.has_all_tested(upto.inputs, scope)
     doubt_can_be_tested(scope.covered, scope.keeper.rule.filter, upto.inputs, sheet, base)
-    prove every index, sum in scope.keeper.rule.sums {
-      can_test(scope.summed[index], sum.filter, sheet, base)
-    } by {
-      doubt_can_be_tested(scope.summed[index], sum.filter, upto.inputs, sheet, base)
-    }
   }
 }
 
@@ -565,7 +458,6 @@ proof fn each_formula_can_be_tallied(
   prove every position, each in state.formulas {
     can_tally_all(view.scopes[position], each, asked, view.reach, real, sheet, upto.moves)
   } by {
-    prove each.keeper == move.keepers[position]
     footprint.same_tests_keep_footprint(each, move.base(), move.after())
   }
 }
@@ -592,13 +484,6 @@ proof fn changed_past_lacks_only_cells(
 proof fn same_tests_keep_tested(each: Footprint, a: Sheet, b: Sheet) {
   require is_tested_on(each, a), keeping.selects_alike(each.keeper.rule.value, a, b)
   claim is_tested_on(each, b)
-
-  prove every row in 0..a.row_count() { keeping.tests_alike(each.keeper.rule.value, a, b, row) }
-  prove every index, sum in each.keeper.rule.sums, row: Int {
-    is_tested_at(row, each.summed[index], sum.filter, b)
-  } by {
-    prove is_tested_at(row, each.summed[index], sum.filter, a)
-  }
 }
 
 // A kept cell that wasn't worked out is as it was before the statement, or as it really is.
@@ -629,9 +514,7 @@ proof fn other_kept_cells_are_fresh(
     upto.moves.real.after(),
     view.reach,
   )
-  prove every keeper in move.keepers { keeping.is_kept_up(keeper.rule.value, move.after()) } by {
-    keeping.fresh_cells_are_kept_up(keeper.rule.value, move.base(), move.after())
-  }
+  prove every keeper in move.keepers { keeping.is_kept_up(keeper.rule.value, move.after()) }
 
   prove every position, each in state.formulas { is_tested_on(each, move.after()) } by {
     prove each.keeper == move.keepers[position]
@@ -685,7 +568,6 @@ proof fn noted_formulas_are_enough(
   prove every position, keeper in moves.real.keepers {
     has_if_affected(work, keeper, moves.real.base(), moves)
   } by {
-    prove real.formulas[position].keeper == keeper
     upkeep.found_rows_are_selected(
       real.formulas[position].covered.value,
       keeper.rule.filter,

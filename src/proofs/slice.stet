@@ -104,9 +104,7 @@ proof fn earlier_verdicts_stand(
       and identical(traced.reach_at_checkpoints.get(other), before.reach_at_checkpoints.get(other))
   }
 
-  claim every other in question.number..number { traced.is_right_about(past, question, other) } by {
-    prove before.is_right_about(past, question, other)
-  }
+  claim every other in question.number..number { traced.is_right_about(past, question, other) }
 }
 
 spec fn is_sure_of(scope: Scope, coverage: Coverage) -> Bool {
@@ -131,12 +129,7 @@ proof fn first_scopes_are_right(past: History, question: Question, start: Start,
   spec whole = past.real_after(question.number - 1)
   claim every scope in scopes { scope.is_on(whole) }
 
-  history.standing_is_right(past, question.number - 1)
   prove every position, scope in scopes { scope.is_on(whole) } by {
-    if position < formulas.size {
-      outlook.sure_scope_is_on(scope, formulas[position], whole)
-    } else if start.made is some(made) {
-      outlook.sure_scope_is_on(scope, made, whole)
-    }
+    if position < formulas.size { outlook.sure_scope_is_on(scope, formulas[position], whole) }
   }
 }

@@ -29,17 +29,12 @@ proof fn same_tests_keep_selection(selection: Selection, filter: Filter, a: Shee
   require is_found_by(selection, filter, a), a.row_count() == b.row_count()
   require every row in 0..a.row_count() { keeping.tests_row_alike(filter, a, b, row) }
   claim is_found_by(selection, filter, b)
-
-  prove every row in 0..a.row_count() { selection.records(filter, b, row, []) } by {
-    prove selection.records(filter, a, row, []) and keeping.tests_row_alike(filter, a, b, row)
-  }
 }
 
 pub proof fn same_tests_keep_coverage(each: Coverage, a: Sheet, b: Sheet) {
   require each.is_on(a), keeping.selects_alike(each.keeper.rule.value, a, b)
   claim each.is_on(b)
 
-  same_tests_keep_selection(each.covered.value, each.keeper.rule.filter, a, b)
   prove every index, sum in each.keeper.rule.sums {
     is_found_by(each.summed[index].value, sum.filter, b)
   } by {
@@ -62,8 +57,6 @@ pub proof fn untested_writes_keep_coverage(
   } by {
     keeping.rule_tests_alike(each.keeper.rule.value, before, sheet, row)
   }
-
-  same_tests_keep_coverage(each, before, sheet)
 }
 
 pub proof fn found_rows_are_selected(selection: Selection, filter: Filter, sheet: Sheet) {
@@ -76,13 +69,6 @@ pub proof fn coverage_has_footprint_on(each: Coverage, found: Footprint, sheet: 
   claim found.is_on(sheet)
   claim every row in 0..sheet.row_count() {
     not keeping.test_fails_on(each.keeper.rule.value, sheet, row)
-  }
-
-  found_rows_are_selected(each.covered.value, each.keeper.rule.filter, sheet)
-  prove every index, sum in each.keeper.rule.sums {
-    footprint.is_selected(found.summed[index], sum.filter, sheet)
-  } by {
-    found_rows_are_selected(each.summed[index].value, sum.filter, sheet)
   }
 }
 
@@ -98,12 +84,6 @@ pub spec fn are_found_for(move: Move, formulas: [Coverage], footprints: [Footpri
 pub proof fn footprints_are_on_base(formulas: [Coverage], footprints: [Footprint], move: Move) {
   require are_found_for(move, formulas, footprints)
   claim footprint.are_on(footprints, move.keepers, move.base())
-
-  prove every position, each in footprints {
-    each.keeper == move.keepers[position] and each.is_on(move.base())
-  } by {
-    coverage_has_footprint_on(formulas[position], each, move.base())
-  }
 }
 
 proof fn footprints_are_of_move(
@@ -115,13 +95,6 @@ proof fn footprints_are_of_move(
   require are_found_for(move, formulas, footprints)
   require every column: Size, row: Int { written.has(column, row) == move.sets(column, row) }
   claim footprint.are_of(footprints, written, move)
-
-  footprints_are_on_base(formulas, footprints, move)
-  prove every position, keeper in move.keepers, row in 0..move.before.row_count() {
-    not keeping.test_fails_on(keeper.rule.value, move.base(), row)
-  } by {
-    coverage_has_footprint_on(formulas[position], footprints[position], move.base())
-  }
 }
 
 proof fn unstirred_cells_are_right(
@@ -144,13 +117,6 @@ proof fn unstirred_cells_are_right(
   claim footprint.differ_only_in(stirred, move.after(), move.base())
 
   footprints_are_on_base(formulas, footprints, move)
-  prove every position, each in footprints {
-    each.bounds(move.base()) and each.is_calm_outside(stirred, written, move.before)
-  } by {
-    prove formulas[position].has_footprint(each)
-      and formulas[position].is_calm_outside(first, written, move.before)
-    prove each.is_on(move.base())
-  }
 
   footprint.calm_cells_carry_over(footprints, move, written, stirred)
   keeping.known_cells_carry_over(move.keepers, move.base(), order, move.before, stirred)
@@ -176,12 +142,9 @@ proof fn whole_sums_are_enough(
   claim aim.is_ready(footprints, order, stirred, tallies, move.base())
 
   keeping.settled_solves(move.keepers, move.base(), order)
-  prove aim.lacks_only(stirred, move.base())
   prove every position, each in footprints {
     aim.supplies_all(each, tallies[position], stirred)
   } by {
-    prove each.keeper == move.keepers[position]
-    footprint.same_tests_keep_footprint(each, move.base(), move.after())
     prove every index, sum in each.keeper.rule.sums {
       tallies[position][index].finds(sum, each.summed[index], move.after())
     } by {
@@ -208,10 +171,6 @@ proof fn all_is_settled(
   claim every each in footprints { each.is_on(move.after()) }
 
   keeping.settled_solves(move.keepers, move.base(), order)
-  same_cells_make_same_sheet(sheet, move.after())
-  prove every keeper in move.keepers { keeping.is_kept_up(keeper.rule.value, move.after()) } by {
-    keeping.fresh_cells_are_kept_up(keeper.rule.value, move.base(), move.after())
-  }
 
   prove every each in formulas { each.is_on(move.after()) } by {
     same_tests_keep_coverage(each, move.base(), move.after())
@@ -222,36 +181,9 @@ proof fn all_is_settled(
   }
 }
 
-proof fn same_cells_make_same_sheet(a: Sheet, b: Sheet) {
-  require a.has_shape_of(b),
-    every column: Size, row: Size { a.cell(column, row) == b.cell(column, row) }
-  claim a == b
-
-  prove every column, cells in a.columns { cells == b.columns[column] } by {
-    prove every row, cell in cells { cell == b.columns[column][row] } by {
-      prove a.cell(column, row) == b.cell(column, row)
-    }
-  }
-}
-
-pub proof fn no_formulas_need_nothing(move: Move) {
-  require move.keepers.is_empty()
-  claim Standing {}.is_true_of(move) and identical(move.after(), move.base())
-
-  prove keeping.is_arranged(move.keepers, move.base(), List<Size>())
-}
-
 pub proof fn logged_cells_are_kept(real: Standing, move: Move) {
   require real.is_true_of(move)
   claim every column: Size, row: Int {
     real.keeps(column, row) == keeping.is_kept(move.keepers, move.base(), column, row)
   }
-
-  prove every position, each in real.formulas {
-    footprint.is_selected(each.covered.rows, move.keepers[position].rule.filter, move.base())
-  } by {
-    found_rows_are_selected(each.covered.value, each.keeper.rule.filter, move.base())
-  }
-
-  prove every position, keeper in move.keepers { real.formulas[position].keeper == keeper }
 }
