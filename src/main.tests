@@ -708,6 +708,20 @@ fn cut_log(count: Size) {
   scenarios.write_file("film/log", log[..log.size - count])
 }
 
+test "a keep and a release past the head are set aside like any other statement" with scenarios {
+  with_formulas(() => {
+    (older, shown) = (bytes_of("film/head"), output_of("show film"))
+    lost = "release 2\nkeep days = sum(days where dept = 'Camera') where line = 2199\n"
+    _ = output_of("apply film --file -", lost)
+    cut_log(1)
+    scenarios.write_file("film/head", older)
+
+    expect run_command("show film") == CommandResult { stdout: shown, stderr: left_out(2) }
+    expect run_command(`apply film "set days = 2 where line = 2199"`).exit_code == 0
+    expect scenarios.read_file("film/set-aside-1") == lost
+  })
+}
+
 test "a confirmed update doesn't vanish when its seal and then its head are lost" with scenarios {
   with_film(() => {
     (older, shown) = (bytes_of("film/head"), output_of("show film"))
