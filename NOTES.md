@@ -34,7 +34,8 @@ None.
 - A formula's conditions and sums count as a `set`'s do, so one that fails refuses the statement even if the formula covers no line.
 - If a question's replacement is a `release` of something that isn't standing there, that past is impossible. Only a later `release` does nothing.
 - A `keep` that replaces statement N makes formula N, which a later `release N` ends.
-- In `--explain`, a formula is `affected` if the change could reach any cell that it was replayed for. A `release` is `skipped` unless it's the changed statement.
+- In `--explain`, a formula is `affected` if the change could reach any cell that it was replayed for. A `release` is `skipped` unless it's the changed statement. A line counts as within reach of a formula that stands only in the changed past once a statement writes a text there that the formula tests.
+- The table of carriers under an answer also lists the changed statement first.
 - Texts are compared exactly, with their case. Keywords and column names ignore case, by Unicode's rules and not one language's, so `İ` is kept as `i` with a combining dot.
 - In the CSV, a blank amount is 0, cells are trimmed, and a space in a heading becomes `_`. A column that mixes numbers and text is refused unless it's headed `:text`, and so is an amount with too many decimal places.
 - For quoting in `show --export`, a line break is a line feed or a carriage return. Only the texts that would be printed can refuse an export, and the first is that of the lowest line, and then the leftmost column.

@@ -35,7 +35,7 @@ With the smaller rise, the camera operator would also have missed a later allowa
 | `init FOLDER CSV` | Creates a budget. `--checkpoint-every N` changes the default of 50 statements. |
 | `apply FOLDER STATEMENT...` | Records updates, all or none. `--file FILE` reads one from each line instead, and `-` is standard input. |
 | `show FOLDER` | Prints the budget. It takes `--after N`, and either `--csv`, for a spreadsheet, or `--export`, for `init`. |
-| `log FOLDER` | Lists the statements with their numbers. |
+| `log FOLDER` | Lists the statements with their numbers. `--standing` lists just the formulas that still stand. |
 | `what-if FOLDER N` | Imagines that statement N `--was STATEMENT`, or was `--dropped`. `--explain` lists what was replayed, `--verify` checks the differences against a full replay, and `--csv` prints just them. |
 | `repair FOLDER` | Rebuilds checkpoints that are missing, damaged or unreadable. Until then, commands warn and use the log. It never removes a folder, and if any checkpoint can't be replaced, it rebuilds the rest, names that one and exits with 3. It also rebuilds a `head` file that's missing, damaged or older than the log, which other commands refuse. A damaged `log` needs a backup of both it and `head`. |
 
@@ -46,7 +46,7 @@ The exit code is 1 if something was refused or the changed past couldn't have ru
 The `head` file says how much of the log is in the budget, and each confirmed `apply` ends the log with a seal, by which an older head is noticed. A failed `apply`, a crash or damage can leave the log with no seal. The files then can't tell whether whole statements past the head were confirmed, so:
 - They stay out of the budget. `show`, `log`, `what-if`, `repair` and `apply` each warn once that they may have been confirmed, and say how many there are. A reader that runs beside an `apply` may warn too.
 - The next `apply` that isn't refused saves their texts in the budget's folder as `set-aside-N`, with the lowest free N, and names that file before it drops them. If it can't, it drops and records nothing, and exits with 3.
-- To have them back, give that file to `apply --file`. They then run on the budget as it is, after any newer statements.
+- To have them back, give that file to `apply --file`. They then run on the budget as it is, after any newer statements, so check the number in any `release`.
 
 That's the limit of what's promised: a confirmed update can be out of the budget until you apply it again. Only whole statements are found, so one that was itself cut or damaged, or that went with an older copy of both `log` and `head`, may be lost with no warning. No checksum covers what's past the head, so read the file before you apply it.
 
@@ -57,31 +57,74 @@ The CSV's first column gives each line a whole number of its own. The others are
     set rate = max(rate * 104%, 500), days = days + 1 where dept in ('Grip', 'Sound')  # a comment
     set total = 10% * sum(total where line between 1000 and 8999) where line = 9001
 
-Formulas have `+ - * /`, `min(a, b)`, `max(a, b)` and `sum(COLUMN where …)`, and `5%` is just 0.05. Conditions have `= <> < <= > >=`, `between`, `in`, `not`, `and` and `or`. Every part of a statement reads the budget as it was before that statement, and a total changes only when a statement sets it. Arithmetic is exact, and each result is rounded once, with a half going away from zero.
+Formulas have `+ - * /`, `min(a, b)`, `max(a, b)` and `sum(COLUMN where …)`, and `5%` is just 0.05. Conditions have `= <> < <= > >=`, `between`, `in`, `not`, `and` and `or`. Every part of a statement reads the budget as it was before that statement, and a total changes only when a statement sets it or a formula keeps it. Arithmetic is exact, and each result is rounded once, with a half going away from zero.
 
 To add a line or a column, edit what `show --export` prints and `init` a new budget from it. The export has each column's kind in its heading, amounts with all their places, and texts exactly as they're stored. If a text has space around it, which `init` would trim, nothing is printed, and the first such line and its column are named. Use `--csv` for a spreadsheet, which would run an exported text such as `=A1`.
+
+## Standing formulas
+
+A `keep` states a formula once, and its cells then follow every statement. After the example above:
+
+    tmp/main apply tmp/film \
+      "keep total = (rate + allowance) * days where line < 9000" \
+      "keep total = 10% * sum(total where line < 9000) where line = 9001" \
+      "set rate = rate + 50 where dept = 'Sound'"
+    tmp/main what-if tmp/film 11 --dropped
+
+The rise costs 3,630.00, which formulas 9 and 10 carried:
+
+    line  item           column      real   what if    change  carried by
+    2901  Sound mixer    rate      900.00    850.00    -50.00  11
+    2901  Sound mixer    total   33000.00  31350.00  -1650.00  11 9
+    2902  Boom operator  rate      530.00    480.00    -50.00  11
+    2902  Boom operator  total   19470.00  17820.00  -1650.00  11 9
+    9001  Contingency    total   43012.22  42682.22   -330.00  11 9 10
+
+A `keep` is written like a `set` of one column of amounts. Its conditions, and those in its sums, may name only the line number and columns of text, and may contain no sum. A cell is *kept* while its line meets the condition. After every statement it equals its formula on the budget as it then is, and formulas may feed each other, whichever was made first. A line whose text changes may join or leave a formula or a sum, and one that leaves a formula holds its last figure.
+
+`release 9` ends the formula that statement 9 made, and is refused unless that's standing. Its cells hold their figures, and can be set again. In the `lines` column, a `keep` shows how many lines it covered when it was made, and a `release` shows 0.
+
+A statement is refused, with its batch, if after it:
+- a cell that it set would be kept;
+- two formulas would keep one cell;
+- a formula would feed itself, directly or through others. One feeds another if it keeps any cell that the other reads, on a line that it covers or in a sum;
+- a formula would divide by zero or overflow, on the up-to-date figures.
+
+A question can drop any statement, or replace it with one of any kind. Those four refusals make a changed past impossible, but there a later `release` of something that isn't standing does nothing. A formula carries a difference under its own number, after the changed statement's. `--explain` gives it one row, with all the cells that it was replayed for.
+
+`show` gives kept cells as figures, so an export has no formulas. To carry them into a budget made from one, apply the texts that `log --standing` lists. They get new numbers there.
+
+    tmp/main show tmp/film --export > tmp/next.csv
+    tmp/main init tmp/next tmp/next.csv
+    tmp/main log tmp/film --standing | sed -E '1d; s/^ *[0-9]+ +[0-9]+ +//' | tmp/main apply tmp/next --file -
+
+Once this version has added to a log, a version from before `keep` calls that log damaged.
 
 ## How it works
 
 With each statement, the log keeps the lines that it selected, the lines that each condition ruled out, and its sums (src/store.stet). A question traces forward through those to find the cells that could differ (src/impact.stet), and then backward to find the statements and checkpoints that supply their inputs (src/slice.stet). It replays that slice in memory for both pasts (src/replay.stet and src/replay_step.stet), and follows each difference as it goes (src/carriers.stet).
 
-On 100,000 lines and 1,025 statements, a change to one department in the first statement is answered in about 0.1 s, and a change to every line in about 1 s. Replaying both pasts in full takes about 4 s.
+The log also keeps what each standing formula covered and added up after each statement (src/upkeep.stet). The trace allows for all that the changed past's formulas might cover (src/outlook.stet). A kept cell is replayed only after a statement that could alter it (src/demand.stet), with each past's formulas in their own order (src/footprint.stet and src/replay_formulas.stet).
+
+On 3,000 lines, 40 formulas and 600 statements, a change to one department is answered in about 0.1 s, and a change to every line in about 0.5 s. On 100,000 lines with no formulas and 1,025 statements, a change to one department in the first statement is answered in about 0.1 s, and a change to every line in about 1 s. Replaying both pasts in full takes about 4 s.
 
 ## What's proved, and what's tested
 
-The proofs measure the engine against a full replay from the opening budget, which src/semantics.stet and src/question.stet define. They cover the calls that return or are refused, so they don't rule out a crash.
+The proofs measure the engine against a full replay from the opening budget, which src/semantics.stet, src/keeping.stet and src/question.stet define. They cover the calls that return or are refused, so they don't rule out a crash.
 
-Proved of every answer (`answer` in src/replay.stet), provided that the selections and sums in the log, and the checkpoints that it reads, are those of a full replay:
-- The differences are exactly the cells that a full replay of both pasts leaves different. Each is listed once, with its value in both pasts and its line's label.
-- A later statement is skipped only if it has the same sums in both pasts, selects the same lines and stores the same values.
-- If there's an answer, the changed statement and every later one could have run, including those that were skipped. If the past is called impossible, the statement that's named is the first that couldn't, and it fails on that line.
+Proved of every answer (`answer` in src/replay.stet), provided that what the log says each statement and formula found, and the checkpoints that it reads, are those of a full replay:
+- The differences are exactly the cells that a full replay of both pasts leaves different, with formulas too. Each is listed once, with its value in both pasts and its line's label.
+- A later `set` is skipped only if it has the same sums in both pasts, selects the same lines and stores the same values.
+- A formula is skipped only if, after the changed statement and each later one, each cell that it keeps is the same in both pasts, or wasn't altered by a formula in either.
+- If there's an answer, the changed statement and every later one could have run, including those that were skipped, and no kept cell is stale after any of them. If the past is called impossible, the statement that's named is the first that couldn't, and it has a fault on that line, or that conflict with that formula there, or is a replacement that releases nothing. For a loop, it's only proved that the formulas can't be put in order.
 
 Also proved:
-- The choice for a statement skips it only if it set no cell that's needed.
+- The choice for a statement skips it only if it set no cell that's needed. A kept cell that's needed is worked out after any statement that could have altered it.
 - `what-if`, `show` and `log` only read files.
 - An update fails exactly when a fault counts, in a condition or in a value that it would store, and it then changes no line. Otherwise it leaves what a full replay does.
+- After a statement, each kept cell equals its formula on the budget as it then is. Formulas refuse a statement exactly when one of the four refusals applies, and it then changes no line. That no formula's condition reads a kept column is checked on every call.
 - Each operation on two numbers is exact. A comparison never fails. Arithmetic fails only by dividing by zero, or if an operand's numerator or denominator is 2^63 or more in size. Rounding gives the nearest value, with a half going away from zero, and fails only if that doesn't fit in a cell.
-- If a budget meets the proviso above, so do the selections, sums and checkpoints that `apply` and `repair` work out for it.
+- If a budget meets the proviso above, so do the records and checkpoints that `apply` and `repair` work out for it.
 - A batch is confirmed only once it's committed, and committed only after the log has been synced. A commit cuts the log no shorter than the head that the batch read after it locked the log.
 - If statements were found past the head, a commit cuts the log only after it has saved their texts in a new file, and has written to standard error. Finding them, and what the messages say, are only tested.
 - Saving a checkpoint removes what's in its place only after seeing that it isn't a folder.
@@ -89,9 +132,10 @@ Also proved:
 Only tested:
 - That the files read back as what was worked out, which is the rest of the proviso. Drawn batches are read back against a model, and each byte of a small budget is damaged in turn. The log's statements are parsed again each time, so test/kept has a budget from an earlier version that must still read the same.
 - Reading statements and CSV, passing the question and the checkpoints to the engine, and printing the answer, with its texts and net changes.
+- What a `keep` may contain, that `apply` refuses to release what isn't standing, which formula and line a loop's refusal names, the `lines` column and `log --standing`.
 - Which faults `and` and `or` hide, which fault a refusal names, and that arithmetic on larger operands succeeds when its result fits.
-- The lists of carriers. Thousands of drawn histories, with texts and mixed decimal places, are compared with an independent model (src/model.tests) for both differences and exact carriers. test/large.py compares the built program's differences with its own replay.
-- That statements which could be skipped mostly are.
+- The lists of carriers. Thousands of drawn histories, with texts and mixed decimal places, are compared with an independent model (src/model.tests and src/formula_model.tests) for both differences and exact carriers. test/large.py and test/formulas.py compare the built program's differences with their own replays.
+- That statements and formulas which could be skipped mostly are, and the roles and cells that `--explain` gives them.
 - That a file which was put back from an older backup is noticed, and what `repair` does for the head.
 - That whole statements past the head are counted and kept, with the log cut at each length, damaged at each byte, and under simulated faults.
 - That unreadable checkpoints are passed over and repaired.
