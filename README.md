@@ -122,9 +122,9 @@ Also proved:
 - The choice for a statement skips it only if it set no cell that's needed. A kept cell that's needed is worked out after any statement that could have altered it.
 - `what-if`, `show` and `log` only read files.
 - An update fails exactly when a fault counts, in a condition or in a value that it would store, and it then changes no line. Otherwise it leaves what a full replay does.
-- After a statement, each kept cell equals its formula on the budget as it then is. Formulas refuse a statement exactly when one of the four refusals applies, and it then changes no line. That no formula's condition reads a kept column is checked on every call.
+- If a budget meets the proviso above, then after each new statement each kept cell equals its formula on the budget as it then is. Formulas refuse a statement exactly when one of the four refusals applies, and it then changes no line. That no formula's condition reads a kept column is checked on every call.
 - Each operation on two numbers is exact. A comparison never fails. Arithmetic fails only by dividing by zero, or if an operand's numerator or denominator is 2^63 or more in size. Rounding gives the nearest value, with a half going away from zero, and fails only if that doesn't fit in a cell.
-- If a budget meets the proviso above, so do the records and checkpoints that `apply` and `repair` work out for it.
+- If a budget meets the proviso, so do the selections, sums, formulas' findings and checkpoints that `apply` and `repair` work out for it.
 - A batch is confirmed only once it's committed, and committed only after the log has been synced. A commit cuts the log no shorter than the head that the batch read after it locked the log.
 - If statements were found past the head, a commit cuts the log only after it has saved their texts in a new file, and has written to standard error. Finding them, and what the messages say, are only tested.
 - Saving a checkpoint removes what's in its place only after seeing that it isn't a folder.
