@@ -67,6 +67,8 @@ fn work_out_one(
   }
 
   figures = rows.map(row => rule.assignment.units(sheet, row, totals) catch RowFault(failure) {
+    // The row that's named is one that was asked for.
+    prove failure.row == row and is_asked(each, cells, row)
     fail footprint.fault_in(each.keeper, failure)
   })
 

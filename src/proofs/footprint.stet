@@ -224,6 +224,13 @@ pub proof fn refusal_is_right(
     } by {
       stuck_formulas_have_no_place(footprints, placed, move.keepers, move.base(), order, order.size)
     }
+  } else {
+    // A clash between footprints is one between the formulas at the same positions.
+    prove every position in 0..footprints.size {
+      if is_clash_at(conflict, position, footprints, set_cells) {
+        conflict.is_true_at(position, move.keepers[position], move)
+      }
+    }
   }
 }
 
