@@ -161,6 +161,44 @@ fn Both.with_kept_cells(self) -> Both {
   Both { ..self, cells: now }
 }
 
+// ## Net changes
+
+fn Budget.has_subtotal(self, row: Size, column: Size) -> Bool {
+  formula = @keeper_of(row, column) else return false
+  formula.update.sets[0].1 is :added(addends)
+    and addends.all(each => each.column == column and each.form is :plain | :bracketed)
+}
+
+// Returns the line that an answer should have for each column of amounts that differs.
+pub fn Both.net_changes(self, places: Places) -> List<Text> {
+  var lines = List<Text>()
+  for column in 1..model.label_column {
+    var net = 0, counted = 0, left_out = 0
+    for row, cells in @real.rows {
+      change = @imagined.rows[row][column] - cells[column]
+      if change == 0 { continue }
+      if @real.has_subtotal(row, column) or @imagined.has_subtotal(row, column) {
+        left_out += 1
+      } else {
+        counted += 1
+        net += change
+      }
+    }
+
+    if counted + left_out == 0 { continue }
+    figure = "{if net > 0 { "+" } else { "" }}{model.cell_text(places, column, net)}"
+    remark = match left_out {
+      0 => ""
+      1 => " (1 subtotal left out)"
+      else => " ({left_out} subtotals left out)"
+    }
+
+    lines.push("Net change in {model.names[column]}: {figure}{remark}")
+  }
+
+  lines
+}
+
 // ## Random histories
 
 pub fn random_statement(edit rng: Rng, height: Size, budget: Budget) -> Statement {

@@ -10,7 +10,7 @@ pub type Table = List<List<Int>>
 pub type Places = List<Size>
 
 const one = 10_000  // in ticks
-const names: List<Text> = ["line", "rate", "days", "total", "dept", "item"]
+pub const names: List<Text> = ["line", "rate", "days", "total", "dept", "item"]
 pub const label_column = 4
 
 // An opening budget has only the first three, so statements bring in the rest, in any order.
@@ -29,6 +29,17 @@ pub type Condition =
   | unlisted(column: Size, cells: List<Int>)
   | opposite(Condition)
 
+// One of several sums that are added together, and how it's written.
+pub data Addend { column: Size, conditions: List<Condition>, form: Form }
+
+pub table Form | before: Str | after: Str | factor: Int {
+  plain        | ""          | ""         | 1
+  bracketed    | "("         | ")"        | 1
+  times_one    | "1 * "      | ""         | 1
+  plus_zero    | ""          | " + 0"     | 1
+  negated      | "-"         | ""         | -1
+}
+
 pub type Value =
   | fixed(ticks: Int)
   | raised(column: Size, ticks: Int)
@@ -38,6 +49,7 @@ pub type Value =
   | product(column: Size, other: Size)
   | quotient(column: Size, other: Size)
   | quarter_of_sum(column: Size, conditions: List<Condition>)
+  | added(List<Addend>)
   | word(Size)
   | text_of(column: Size)
 
@@ -90,6 +102,10 @@ fn where_clause(conditions: [Condition]) -> Text {
   if parts.is_empty() { "" } else { " where {parts.join(" and ")}" }
 }
 
+fn Addend.source(self) -> Text {
+  "{@form.before}sum({names[@column]}{where_clause(@conditions)}){@form.after}"
+}
+
 fn Value.source(self) -> Text {
   match self {
     :fixed(ticks) => "({ticks} / {one})"
@@ -100,6 +116,7 @@ fn Value.source(self) -> Text {
     :product(column, other) => "{names[column]} * max(min({names[other]}, 2), -2)"
     :quotient(column, other) => "min({names[column]}, 9) / {names[other]}"
     :quarter_of_sum(column, conditions) => "sum({names[column]}{where_clause(conditions)}) / 4"
+    :added(addends) => addends.map(each => each.source()).join(" + ")
     :word(word) => literal(label_column, word)
     :text_of(column) => names[column]
   }
@@ -174,6 +191,14 @@ fn Value.stored(self, row: [Int], rows: Table, unit: Int) -> Int? {
       divide(i128(row[column]) * row[other].clamp(-2 * one, 2 * one), one, unit)
     :quotient(column, other) => divide(i128(min(row[column], 9 * one)) * one, row[other], unit)
     :quarter_of_sum(column, conditions) => divide(try sum_of(column, conditions, rows), 4, unit)
+    :added(addends) => {
+      var total = 0
+      for each in addends {
+        total += each.form.factor * (try sum_of(each.column, each.conditions, rows))
+      }
+
+      divide(total, 1, unit)
+    }
     :word(word) => word
     :text_of(column) => row[column]
   }
@@ -193,6 +218,8 @@ pub fn Update.reads(self, rows: Table, row: Size, wanted: Size) -> Bool {
       (column == wanted or other == wanted) and @selects(rows, row)
     :quarter_of_sum(column, conditions) =>
       column == wanted and meets(conditions, rows[row], rows) == true
+    :added(addends) =>
+      addends.any(each => each.column == wanted and meets(each.conditions, rows[row], rows) == true)
   }
 }
 
@@ -283,6 +310,7 @@ pub fn Pasts.of_value(self, value: Value, row: Size) -> List<Size> {
     :gap(column, other) | :product(column, other) | :quotient(column, other) =>
       @carriers[row][column] + @carriers[row][other]
     :quarter_of_sum(column, conditions) => @of_sum(column, conditions)
+    :added(addends) => addends.flat_map(each => @of_sum(each.column, each.conditions))
   }
 }
 
@@ -405,7 +433,29 @@ fn random_text_condition(edit rng: Rng, height: Size) -> Condition {
   }
 }
 
+// Returns a subtotal, or something that's nearly one. It covers none of the few lines that it adds,
+// and texts often decide which lines those are.
+fn random_total(edit rng: Rng, height: Size) -> Update {
+  (target, low) = (any_amount_column(edit rng), rng.below(height))
+  high = low + rng.below(3)
+  addends = List.filled_by(1 + rng.below(3), _ => Addend {
+    column: if rng.below(6) == 0 { any_amount_column(edit rng) } else { target },
+    conditions: narrowed(edit rng, height, :lines(low, high)),
+    form: if rng.below(3) == 0 { Form.all[rng.below(Form.all.size)] } else { :plain },
+  })
+
+  Update {
+    sets: [(target, :added(addends))],
+    conditions: narrowed(edit rng, height, :lines_outside(low, high)),
+  }
+}
+
+fn narrowed(edit rng: Rng, height: Size, lines: Condition) -> List<Condition> {
+  if rng.below(2) == 0 { [lines] } else { [lines, random_text_condition(edit rng, height)] }
+}
+
 pub fn random_formula(edit rng: Rng, height: Size) -> Update {
+  if rng.below(4) == 0 { return random_total(edit rng, height) }
   target = any_amount_column(edit rng)
   var value = random_value(edit rng, height, any_amount_column(edit rng))
   if value is :quarter_of_sum(_, _) or rng.below(4) == 0 {

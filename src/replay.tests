@@ -4,6 +4,7 @@ import ./full_replay
 import ./model { Places, Table, Update }
 import ./opening
 import ./parser
+import ./report
 import ./statement { Statement }
 
 // A difference as it's shown, so that the model needn't number texts as the engine does.
@@ -16,7 +17,7 @@ data ShownCell {
   carriers: List<Size>,
 }
 
-type Outcome = differences(List<ShownCell>) | impossible_at(Size)
+type Outcome = differences(cells: List<ShownCell>, net_changes: List<Text>) | impossible_at(Size)
 
 data Trial {
   places: Places,
@@ -108,7 +109,7 @@ fn Trial.by_model(self) -> Outcome {
     }
   }
 
-  :differences(found)
+  :differences(found, both.net_changes(@places))
 }
 
 fn Trial.has_formulas(self) -> Bool {
@@ -143,14 +144,20 @@ fn Trial.by_engine(self, interval: history.Interval) -> Outcome {
       and (last == @number or @statements[last - 1].update().sets.any(set => set.0 == cell.column))
   }
 
-  :differences(found.differences.map(cell => ShownCell {
+  shown = found.differences.map(cell => ShownCell {
     row: cell.row,
     label: past.schema.texts.key_at(cell.label else panic("the model's budgets have texts")),
     column: cell.column,
     real: past.schema.cell_text(cell.column, cell.real),
     imagined: past.schema.cell_text(cell.column, cell.imagined),
     carriers: cell.carriers,
-  }))
+  })
+
+  printed = report.answer(past, @number, none, found)
+  :differences(
+    shown,
+    printed.lines().filter(line => line.starts_with("Net change")).map(line => copy line),
+  )
 }
 
 test "the differences and their carriers are those of a full replay" (seed: u64) {
@@ -171,14 +178,14 @@ test "fixed trials agree too, and have every kind of outcome" {
   }
 
   expect outcomes.count(outcome => outcome is :impossible_at(_)) > 50
-  expect outcomes.count(outcome => outcome is :differences([])) > 50
-  expect outcomes.count(outcome => outcome is :differences([_, ..])) > 1000
+  expect outcomes.count(outcome => outcome is :differences([], _)) > 50
+  expect outcomes.count(outcome => outcome is :differences([_, ..], _)) > 1000
   expect outcomes.count(outcome => {
-    outcome is :differences(cells) and cells.any(cell => cell.column >= model.label_column)
+    outcome is :differences(cells, _) and cells.any(cell => cell.column >= model.label_column)
   }) > 300
 
   expect outcomes.count(outcome => {
-    outcome is :differences(cells) and cells.any(cell => cell.carriers.size >= 4)
+    outcome is :differences(cells, _) and cells.any(cell => cell.carriers.size >= 4)
   }) > 100
 }
 
@@ -193,14 +200,17 @@ test "with formulas too, the differences and carriers are those of a full replay
 test "fixed trials with formulas agree too, and have every kind of outcome" {
   set_time_limit(120s)
   var rng = random.new(1), refused_later = 0, by_older_formula = 0, by_long_chain = 0
-  var changed_keeps = 0, changed_releases = 0
-  for _ in 0..4000 {
+  var changed_keeps = 0, changed_releases = 0, with_subtotals = 0, with_costs_too = 0
+  for _ in 0..6000 {
     trial = random_trial_with_formulas(edit rng, 6)
     outcome = trial.by_model()
     expect trial.by_engine(1 + rng.below(12)) == outcome
     if outcome is :impossible_at(number) and number > trial.number { refused_later += 1 }
 
-    :differences(cells) = outcome else continue
+    :differences(cells, net_changes) = outcome else continue
+    remarked = net_changes.filter(line => line.ends_with("left out)"))
+    if remarked.size > 0 { with_subtotals += 1 }
+    if remarked.any(line => line.has('+') or line.has('-')) { with_costs_too += 1 }
     if cells.any(cell => cell.carriers.min() != trial.number) { by_older_formula += 1 }
     if cells.any(cell => cell.carriers.size >= 4) { by_long_chain += 1 }
     if cells.is_empty() { continue }
@@ -211,4 +221,5 @@ test "fixed trials with formulas agree too, and have every kind of outcome" {
   expect [refused_later, by_older_formula, by_long_chain, changed_keeps, changed_releases].all(
     count => count > 100
   )
+  expect with_costs_too > 100 and with_subtotals - with_costs_too > 100
 }
