@@ -15,6 +15,8 @@ pub data Difference {
   carriers: List<Size>,
 }
 
+pub fn Difference.change(self) -> i128 { i128(@imagined) - @real }
+
 // The list has every cell that differs, with its value in each past, and nothing else.
 pub spec fn lists_exactly(listed: [Difference], pasts: Pasts, label_column: Size?) -> Bool {
   is_in_order(listed)

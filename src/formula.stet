@@ -191,6 +191,15 @@ pub fn Formula.columns(self) -> List<Size> {
   }
 }
 
+// Returns true if it's nothing but a sum, or several added together.
+pub fn Formula.only_adds_sums(self) -> Bool {
+  match self {
+    :sum(_, _) => true
+    :binary(:plus, left, right) => left.only_adds_sums() and right.only_adds_sums()
+    else => false
+  }
+}
+
 // Returns the indexes of the sums that it reads.
 pub fn Formula.sums(self) -> List<Size> {
   claim every index: Size { result.has(index) == @reads_sum(index) }

@@ -387,7 +387,7 @@ test "a formula is explained in one row, and counted once" with scenarios {
 
       5 cells would be different today.
       Net change in days: -2.00
-      Net change in total: -2762.56
+      Net change in total: -1381.28 (1 subtotal left out)
       Replayed 4 of 9 statements.
 
       statement  role      replayed for

@@ -20,6 +20,7 @@ import ./semantics
 import ./sheet { Pasts, Sheet }
 import ./slice { Stage, Start, Step, Trace }
 import ./statement { Statement, Sum, Survey }
+import ./subtotal
 import ./upkeep { Coverage, Standing }
 
 // A formula that's replayed for several reasons has the first of them.
@@ -31,6 +32,7 @@ pub data Work { role: Role, cells: Region }
 pub data Answer {
   selected: Size,                 // how many rows the replacement selects or covers
   differences: List<Difference>,  // in order of row and column
+  subtotals: Region,              // today's, in either past
   work: Map<Size, Work>,          // by statement number
 }
 
@@ -238,9 +240,11 @@ pub fn answer<E>(
     )
   }
 
+  real_formulas = past.standing_after(past.entries.size).footprints()
   Answer {
     selected: history.line_count(question.replacement, survey, made),
     differences,
+    subtotals: subtotal.kept_by(real_formulas + state.formulas),
     work: state.work,
   }
 }

@@ -10,6 +10,7 @@ import ./region { Region }
 import ./replay { Answer }
 import ./schema { Schema }
 import ./sheet { Sheet }
+import ./subtotal
 
 pub type Format = table | csv
 
@@ -49,14 +50,9 @@ pub fn statements_after(past: History, number: Size) -> Text {
 
 // ## Answers
 
-// Returns the cells' net change with its sign, or nothing for a column of text.
-fn change_text(layout: Schema, column: Size, cells: [Difference]) -> Text {
+// Returns the change with its sign, or nothing for a column of text.
+fn change_text(layout: Schema, column: Size, change: i128) -> Text {
   :number(places) = layout.columns[column].kind else return ""
-  var change: i128 = 0
-  for cell in cells {
-    if cell.column == column { change += i128(cell.imagined) - cell.real }
-  }
-
   sign = if change > 0 { "+" } else { "" }
   sign + decimal.text(change, places)
 }
@@ -67,14 +63,14 @@ pub fn differences(past: History, cells: [Difference], format: Format) -> Text {
   var rows: List<List<Text>> = [
     [layout.columns[0].name, label_heading, "column", "real", "what if", "change", "carried by"],
   ]
-  for index, cell in cells {
+  for cell in cells {
     rows.push([
       "{past.line_number(cell.row)}",
       if cell.label is some(label) { layout.texts.key_at(label) } else { "" },
       layout.columns[cell.column].name,
       layout.cell_text(cell.column, cell.real),
       layout.cell_text(cell.column, cell.imagined),
-      change_text(layout, cell.column, cells[index..=index]),
+      change_text(layout, cell.column, cell.change()),
       cell.carriers.map(number => "{number}").join(" "),
     ])
   }
@@ -82,12 +78,17 @@ pub fn differences(past: History, cells: [Difference], format: Format) -> Text {
   tabulate(rows, [:right, :left, :left, :right, :right, :right], format)
 }
 
-fn net_changes(layout: Schema, cells: [Difference]) -> Text {
+fn net_changes(layout: Schema, cells: [Difference], subtotals: Region) -> Text {
   var text = ""
   for index, column in layout.columns {
-    if column.kind is :number(_) and cells.any(cell => cell.column == index) {
-      text.add("Net change in {column.name}: {change_text(layout, index, cells)}\n")
+    if column.kind is :text or not cells.any(cell => cell.column == index) { continue }
+    net = subtotal.net_change(cells, index, subtotals)
+    text.add("Net change in {column.name}: {change_text(layout, index, net.units)}")
+    if net.left_out > 0 {
+      text.add(" ({net.left_out.with_noun("subtotal", "subtotals")} left out)")
     }
+
+    text.add("\n")
   }
 
   text
@@ -123,7 +124,7 @@ pub fn answer(past: History, number: Size, replacement: Str?, found: Answer) -> 
   }
 
   text.add("{cells.size.with_noun("cell", "cells")} would be different today.\n")
-  text.add(net_changes(past.schema, cells))
+  text.add(net_changes(past.schema, cells, found.subtotals))
   logged = past.entries.size.with_noun("statement", "statements")
   text + "Replayed {found.work.size.with_commas()} of {logged}.\n"
 }

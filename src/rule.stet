@@ -48,6 +48,11 @@ pub fn Rule.new(assignment: Assignment, filter: Filter, sums: [Sum]) -> Rule {
 // Returns the column whose cells it keeps.
 pub fn Rule.column(self) -> Size { @assignment.column }
 
+// Returns true if its value is nothing but sums of its own column, added together.
+pub fn Rule.is_subtotal(self) -> Bool {
+  @assignment.formula.only_adds_sums() and @sums.all(sum => sum.column == @column())
+}
+
 // Returns true if one of its conditions reads one of these cells.
 pub fn Rule.tests_any(self, cells: Region) -> Bool {
   claim result or every column in @tested, row: Int { not cells.has(column, row) }
