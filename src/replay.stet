@@ -107,6 +107,16 @@ spec fn has_all_affected_formulas(
   }
 }
 
+spec fn are_subtotals(cells: Region, past: History, question: Question) -> Bool {
+  last = past.entries.size
+  today = question.pasts_after(past, last)
+  every column: Size, row: Int {
+    cells.has(column, row)
+      == (subtotal.is_at(past.keepers_after(last), today.real, column, row)
+        or subtotal.is_at(question.keepers_after(past, last), today.imagined, column, row))
+  }
+}
+
 // A replay from the changed statement on. `formulas` are those that stand in the changed past.
 data Replay {
   pasts: Pasts,
@@ -135,6 +145,9 @@ pub fn answer<E>(
         past.schema.label_column(),
       )
   }
+
+  // The subtotals are exactly those that a full replay ends with, in either past.
+  claim if succeeds and is_reliable(past) { are_subtotals(result.subtotals, past, question) }
 
   // A later statement is skipped only if the change can't affect it.
   claim if succeeds and is_reliable(past) { has_all_affected(result.work, past, question, last) }
@@ -240,13 +253,24 @@ pub fn answer<E>(
     )
   }
 
-  real_formulas = past.standing_after(past.entries.size).footprints()
   Answer {
     selected: history.line_count(question.replacement, survey, made),
     differences,
-    subtotals: subtotal.kept_by(real_formulas + state.formulas),
+    subtotals: state.subtotals(past, proof_only(question)),
     work: state.work,
   }
+}
+
+// Returns today's subtotals in either past, once the last statement has been replayed.
+fn Replay.subtotals(self, past: History, question: ProofOnly<Question>) -> Region {
+  claim if past.is_faithful() and @has_formulas_after(past.entries.size, past, question) {
+    are_subtotals(result, past, question)
+  }
+
+  proof if past.is_faithful() { history.standing_is_right(past, past.entries.size) }
+  var cells = subtotal.kept_by(past.standing_after(past.entries.size).footprints())
+  cells.add_all(subtotal.kept_by(@formulas))
+  cells
 }
 
 fn cells_to_report(past: History, reach: Region) -> Region {

@@ -4,13 +4,15 @@ import ./region { Region }
 import ./statement { Assignment, Sum }
 
 // The conditions read no sums. `inputs` are the columns that the value reads on its own row, and
-// `tested` are those that any condition reads, in a sum too.
+// `tested` are those that any condition reads, in a sum too. A subtotal's value is nothing but sums
+// of its own column, added together.
 pub type Rule {
   pub readonly assignment: Assignment,
   pub readonly filter: Filter,
   pub readonly sums: List<Sum>,
   pub readonly inputs: List<Size>,
   pub readonly tested: List<Size>,
+  pub readonly is_subtotal: Bool,
 }
   claim every column: Size {
     @inputs.has(column) == @assignment.formula.reads_column(column)
@@ -42,16 +44,13 @@ fn without_repeats(columns: [Size]) -> List<Size> {
 pub fn Rule.new(assignment: Assignment, filter: Filter, sums: [Sum]) -> Rule {
   inputs = without_repeats(assignment.formula.columns())
   tested = without_repeats(filter.columns() + sums.flat_map(sum => sum.filter.columns()))
-  Rule { assignment, filter, sums, inputs, tested }
+  is_subtotal =
+    assignment.formula.only_adds_sums() and sums.all(sum => sum.column == assignment.column)
+  Rule { assignment, filter, sums, inputs, tested, is_subtotal }
 }
 
 // Returns the column whose cells it keeps.
 pub fn Rule.column(self) -> Size { @assignment.column }
-
-// Returns true if its value is nothing but sums of its own column, added together.
-pub fn Rule.is_subtotal(self) -> Bool {
-  @assignment.formula.only_adds_sums() and @sums.all(sum => sum.column == @column())
-}
 
 // Returns true if one of its conditions reads one of these cells.
 pub fn Rule.tests_any(self, cells: Region) -> Bool {

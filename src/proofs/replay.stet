@@ -1,11 +1,21 @@
 // The terms and lemmas behind the claims of replay.stet.
 part of replay
 
+// It has the formulas that stand after this statement of the changed past, with their rows.
+spec fn Replay.has_formulas_after(self, number: Size, past: History, question: Question) -> Bool {
+  footprint.are_on(
+    @formulas,
+    question.keepers_after(past, number),
+    question.imagined_after(past, number),
+  )
+}
+
 // The changed past runs as far as statement `number`, and these cells are up to date after it.
 spec fn Replay.is_at(self, number: Size, past: History, question: Question, cells: Region) -> Bool {
   opaque
 
   @pasts.agree_on(question.pasts_after(past, number), cells)
+    and @has_formulas_after(number, past, question)
     and are_tested_on(@formulas, question.imagined_after(past, number))
     and question.runs_until(past, number)
     and has_all_affected(@work, past, question, number)
@@ -270,7 +280,7 @@ proof fn last_stage_is_today(
 
   require state.is_at(last, past, question, inputs), traced.is_right_until(past, question, last)
 
-  claim question.runs_until(past, last)
+  claim question.runs_until(past, last) and state.has_formulas_after(last, past, question)
   claim state.pasts.agree_on(question.pasts_after(past, last), inputs)
   claim question.pasts_after(past, last).differ_only_in(traced.reach)
   claim has_all_affected(state.work, past, question, last)

@@ -391,6 +391,7 @@ spec fn Upto.can_work_out(
 spec fn Upto.is_reached(self, asked: Demand, state: Replay) -> Bool {
   @moves.imagined.can_settle()
     and state.pasts.agree_on(@moves.after(), asked.wanted)
+    and footprint.are_on(state.formulas, @moves.imagined.keepers, @moves.imagined.after())
     and are_tested_on(state.formulas, @moves.imagined.after())
 }
 
