@@ -8,6 +8,7 @@ import random
 import subprocess
 import sys
 import time
+from decimal import Decimal
 
 LINES, STATEMENTS = map(int, sys.argv[1:] or [3000, 600])
 DEPTS = 37
@@ -107,6 +108,12 @@ for number, change, imagined in [
     answer = csv.DictReader(run("what-if", "kept", str(number), *change, "--csv").splitlines())
     found = [(row["line"], row["column"], row["real"], row["what if"]) for row in answer]
     assert expected and found == expected, f"wrong differences for {number} {change}"
+
+    # The departments' totals and the grand total are subtotals, but the contingency is a cost.
+    changes = {int(line): Decimal(b) - Decimal(a) for line, name, a, b in expected if name == "total"}
+    costs = [amount for line, amount in changes.items() if line == DEPTS or line >= FIRST]
+    net = f"Net change in total: {sum(costs):+} ({len(changes) - len(costs)} subtotals left out)"
+    assert net in run("what-if", "kept", str(number), *change).splitlines(), f"expected {net}"
 
 # Nothing reads the grand total, and the log has its sum, so dropping it replays nothing else.
 explanation = run("what-if", "kept", "1", "--dropped", "--explain")
