@@ -12,8 +12,10 @@ None.
 6. A damaged file is reported, and never gives me a wrong figure.
 7. No whole statement leaves my log unless I'm told and a copy is kept, whatever fails.
 8. Whatever `show --export` prints, `init` reads back with the same columns, kinds, lines, texts and figures.
-9. A budget that an earlier version wrote still opens, and gives the same answers.
+9. A budget that an earlier version wrote still opens, and gives the same answers, except that its net changes leave out subtotals too.
 10. A kept cell is never stale: it equals its formula after every statement, in the real past and in any changed one.
+11. A net change is the sum, to the cent, of its column's listed changes that aren't subtotals.
+12. Whenever a net change leaves out a listed difference, it says so.
 
 ## Other rules
 - If an update couldn't have run in the changed past, as when it would divide by zero, that update and its line are reported in place of any differences.

@@ -100,6 +100,20 @@ A question can drop any statement, or replace it with one of any kind. Those fou
 
 Once this version has added to a log, a version from before `keep` calls that log damaged.
 
+## Net changes and subtotals
+
+An answer gives the net change in each column of amounts that differs. That leaves out the column's subtotals, and if any of those differ, it says how many:
+
+    Net change in total: -300.00 (2 subtotals left out)
+
+A cell is a *subtotal* if, after the last statement, in either past, it's kept by a formula whose value is nothing but a `sum` of that same column, or several such sums added together. Parentheses make no difference. Subtotals are still listed, with their carriers, and are in the count of cells and in `--csv`. If only subtotals differ, the net change is zero.
+
+Every other cell counts, including a contingency of `10% * sum(…)`, a sum of another column, a sum stored by `set`, and a cell whose formula has been released in both pasts.
+
+The rule's limit is that it goes by how a formula is written, and not by what the line is for. A total that's written any other way, such as `sum(…) - sum(…)`, is counted on top of the lines that it adds. A real cost that's kept as a bare sum is left out, even if it's written so in only one past. To have such a cost count, write it as `1 * sum(…)`:
+
+    keep total = 1 * sum(total where dept = 'Sound') where line = 9001
+
 ## How it works
 
 With each statement, the log keeps the lines that it selected, the lines that each condition ruled out, and its sums (src/store.stet). A question traces forward through those to find the cells that could differ (src/impact.stet), and then backward to find the statements and checkpoints that supply their inputs (src/slice.stet). It replays that slice in memory for both pasts (src/replay.stet and src/replay_step.stet), and follows each difference as it goes (src/carriers.stet).
@@ -114,11 +128,13 @@ The proofs measure the engine against a full replay from the opening budget, whi
 
 Proved of every answer (`answer` in src/replay.stet), provided that what the log says each statement and formula found, and the checkpoints that it reads, are those of a full replay:
 - The differences are exactly the cells that a full replay of both pasts leaves different, with formulas too. Each is listed once, with its value in both pasts and its line's label.
+- The cells that are taken as subtotals are exactly those that a subtotal's formula keeps at the end of a full replay of either past. Telling which formulas have that form is only tested.
 - A later `set` is skipped only if it has the same sums in both pasts, selects the same lines and stores the same values.
 - A formula is skipped only if, after the changed statement and each later one, each cell that it keeps is the same in both pasts, or wasn't altered by a formula in either.
 - If there's an answer, the changed statement and every later one could have run, including those that were skipped, and no kept cell is stale after any of them. If the past is called impossible, the statement that's named is the first that couldn't, and it has a fault on that line, or that conflict with that formula there, or is a replacement that releases nothing. For a loop, it's only proved that the formulas can't be put in order.
 
 Also proved:
+- A net change is the exact sum of its column's listed changes that aren't subtotals, and its count is of all the others. Printing the two is only tested.
 - The choice for a statement skips it only if it set no cell that's needed. A kept cell that's needed is worked out after any statement that could have altered it.
 - `what-if`, `show` and `log` only read files.
 - An update fails exactly when a fault counts, in a condition or in a value that it would store, and it then changes no line. Otherwise it leaves what a full replay does.
@@ -131,7 +147,8 @@ Also proved:
 
 Only tested:
 - That the files read back as what was worked out, which is the rest of the proviso. Drawn batches are read back against a model, and each byte of a small budget is damaged in turn. The log's statements are parsed again each time, so test/kept has a budget from an earlier version that must still read the same.
-- Reading statements and CSV, passing the question and the checkpoints to the engine, and printing the answer, with its texts and net changes.
+- Reading statements and CSV, passing the question and the checkpoints to the engine, and printing the answer, with its texts.
+- Which formulas make subtotals, and that each net change is printed, with how many it left out. Those lines are compared with the model's on thousands of drawn histories, and by test/formulas.py on a large budget.
 - What a `keep` may contain, that `apply` refuses to release what isn't standing, which formula and line a loop's refusal names, the `lines` column and `log --standing`.
 - Which faults `and` and `or` hide, which fault a refusal names, and that arithmetic on larger operands succeeds when its result fits.
 - The lists of carriers. Thousands of drawn histories, with texts and mixed decimal places, are compared with an independent model (src/model.tests and src/formula_model.tests) for both differences and exact carriers. test/large.py and test/formulas.py compare the built program's differences with their own replays.
