@@ -1,7 +1,7 @@
 # Notes
 
 ## Open questions for the owner
-None.
+- Should a statement that was recorded when `rate + 5%` added 0.05 be marked as such? It keeps that meaning, by rule 9, and is shown as it was typed, with no mark. So its text means something else if it's given to `apply` or `--was` now, even from `log --standing` or a `set-aside-N` file. README.md says to write `(5%)` there.
 
 ## Rules that must always hold
 1. The differences that I'm shown are those of a full replay, to the cent, and none is missing, with standing formulas too.
@@ -12,15 +12,18 @@ None.
 6. A damaged file is reported, and never gives me a wrong figure.
 7. No whole statement leaves my log unless I'm told and a copy is kept, whatever fails.
 8. Whatever `show --export` prints, `init` reads back with the same columns, kinds, lines, texts and figures.
-9. A budget that an earlier version wrote still opens, and gives the same answers, except that its net changes leave out subtotals too.
+9. A budget that an earlier version wrote still opens, and gives the same answers, except that its net changes leave out subtotals too. Its statements and standing formulas keep the meaning that they were recorded with, in both pasts.
 10. A kept cell is never stale: it equals its formula after every statement, in the real past and in any changed one.
 11. A net change is the sum, to the cent, of its column's listed changes that aren't subtotals.
 12. Whenever a net change leaves out a listed difference, it says so.
+13. In a statement that I type, where A names a column, `A + p%` is worth exactly `(A) * (100% + p%)`, and `A - p%` exactly `(A) * (100% - p%)`.
+14. A statement that I type means the same after `--was` as it would in `apply`.
 
 ## Other rules
 - If an update couldn't have run in the changed past, as when it would divide by zero, that update and its line are reported in place of any differences.
 - A budget's lines and columns are fixed at `init`. A line that may be needed later can start at zero.
 - Half a cent goes away from zero, once, when a value is stored. All arithmetic before that is exact.
+- The line number is a column like any other, so `line + 5%` is 105% of it.
 - A batch that was refused isn't logged, so it's no part of any changed past, even one in which it could have run.
 - If `apply` can't name the `set-aside-N` file on standard error, it drops and records nothing, and exits with 3.
 - If `apply` is stopped between saving statements and dropping them, the next one saves them again, in another file.
