@@ -1130,3 +1130,63 @@ test "a kept budget answers questions as a new one does, and takes more updates"
     }
   })
 }
+
+// `percentages` was written when `rate + 5%` added 0.05, so never write that again either. `fresh`
+// has the same statements, but with each percentage in parentheses.
+fn with_kept_percentages(scene: fn()) {
+  scenarios.run(main, autostart: false, files: kept, () => {
+    typed = scenarios.read_file("percentages.txt") else panic("it's one of the kept files")
+    bracketed = typed.lines().map(line => {
+      line.words().map(word => if word.ends_with("%") { "({word})" } else { copy word }).join(" ")
+    })
+
+    _ = output_of("init fresh budget.csv --checkpoint-every 2")
+    _ = output_of("apply fresh --file -", as_file(bracketed))
+    scene()
+  })
+}
+
+test "an earlier version's percentages are still plain numbers" with scenarios {
+  with_kept_percentages(() => {
+    expect output_of("show percentages") == """
+      line  item         dept        rate  days      fx     total
+        10  Operator     Camera    770.60    31  1.2484  23888.10
+        20  Key grip     Grip      620.00    23  0.7875  14259.50
+        30  Mixer        Sound     850.00    31  0.9750  26349.50
+        90  Contingency  Reserve  1620.75     0  0.9750      0.00
+
+      """
+    logged = output_of("log percentages").lines()[1..].map(row => copy row[18..])
+    expect scenarios.read_file("percentages.txt") == as_file(logged)
+    for number in 0..=5 {
+      expect output_of("show percentages --after {number}")
+        == output_of("show fresh --after {number}")
+    }
+  })
+}
+
+test "they stay so in both pasts, and after more updates" with scenarios {
+  with_kept_percentages(() => {
+    for folder in ["percentages", "fresh"] {
+      _ = output_of("apply {folder} 'set rate = rate + 5%' 'set days = days - 10%'")
+    }
+
+    expect output_of("show percentages") == output_of("show fresh")
+    for number in 1..=7 {
+      for change in ["--dropped", "--was 'set rate = rate + 3%, fx = 0.81'"] {
+        question = "{number} {change} --csv --verify"
+        expect output_of("what-if percentages {question}") == output_of("what-if fresh {question}")
+      }
+    }
+  })
+}
+
+test "repair makes the checkpoints that the earlier version made of them" with scenarios {
+  with_kept_percentages(() => {
+    names = ["percentages/checkpoint-2", "percentages/checkpoint-4"]
+    saved = names.map(name => bytes_of(name))
+    for name in names { scenarios.write_file(name, "damaged") }
+    expect output_of("repair percentages") == "Rebuilt 2 checkpoints.\n"
+    expect names.map(name => bytes_of(name)) == saved
+  })
+}

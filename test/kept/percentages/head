@@ -1,0 +1,1 @@
+‚F2eÞö©_›-Ê9Ø€Á88Bi?
