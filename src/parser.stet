@@ -18,7 +18,27 @@ table Sort  | noun: Str {
   condition | "a condition"
 }
 
-data Term { formula: Formula, sort: Sort, depth: Size = 1 }
+// The rules by which a statement is read. The log keeps each statement's, so that its meaning never
+// changes.
+pub type Dialect =
+  | plain_percentages     // `rate + 5%` adds 0.05
+  | relative_percentages  // `rate + 5%` is 105% of the rate
+
+// Whatever is typed now is read in this one.
+pub const current_dialect = Dialect.relative_percentages
+
+data Term {
+  formula: Formula,
+  sort: Sort,
+  depth: Size = 1,
+  names_column: Bool = false,        // in a sum or not
+  is_lone_percentage: Bool = false,  // as `5%` and `-5%` are, but not `(5%)`
+}
+
+const hundred_percent = Term {
+  formula: :constant(Fraction { numerator: 100, denominator: 100 }),
+  sort: :number,
+}
 
 // A longer symbol comes before one that it starts with.
 const comparisons: List<(Text, Operator)> = [
@@ -31,7 +51,13 @@ const comparisons: List<(Text, Operator)> = [
   (">", :greater),
 ]
 
-type Parser { input: Scanner, schema: Schema, sums: List<Sum> = [], is_in_sum: Bool = false }
+type Parser {
+  input: Scanner,
+  schema: Schema,
+  dialect: Dialect,
+  sums: List<Sum> = [],
+  is_in_sum: Bool = false,
+}
 
 // Any other source is refused, so that a comment can't swallow a statement on its next line.
 fn is_one_line(source: Str) -> Bool { not source.has('\n') and not source.has('\r') }
@@ -43,9 +69,10 @@ pub fn is_blank_or_comment(source: Str) -> Bool {
 // Adds the statement's texts to the schema in the order that they're written. Checkpoints hold the
 // numbers that this gives them, and surveys follow the order of its conditions and sums, so none of
 // those may ever change. The tests of test/kept/film check that.
-pub fn parse(source: Str, edit layout: Schema) -> Statement fails ParseError {
+pub fn parse(source: Str, edit layout: Schema, dialect: Dialect = current_dialect) -> Statement
+    fails ParseError {
   input = scan.new(source, scan.Comments { line: "#" })
-  var parser = Parser { input, schema: replace(edit layout, Schema { columns: [] }) }
+  var parser = Parser { input, schema: replace(edit layout, Schema { columns: [] }), dialect }
   parsed = parser.whole_statement() catch e {
     layout = take parser.schema
     fail e
@@ -186,7 +213,14 @@ fn Parser.addition(edit self) -> Term {
       return left
     }
 
-    left = @join(operator, left, @product())
+    right = @product()
+    left = if @dialect is not :plain_percentages
+        and left.names_column
+        and right.is_lone_percentage {
+      @adjusted(operator, left, right)
+    } else {
+      @join(operator, left, right)
+    }
   }
 }
 
@@ -206,7 +240,10 @@ fn Parser.product(edit self) -> Term {
 }
 
 fn Parser.signed(edit self) -> Term {
-  if @input.eat_token("-") { @join(:minus, whole(0, :number), @operand()) } else { @operand() }
+  if not @input.eat_token("-") { return @operand() }
+  unsigned = @operand()
+  is_lone_percentage = unsigned.is_lone_percentage
+  Term { ..@join(:minus, whole(0, :number), unsigned), is_lone_percentage }
 }
 
 // ## Operands
@@ -220,20 +257,21 @@ fn Parser.operand(edit self) -> Term {
   if @input.eat_token("(") {
     inner = @alternatives()
     @input.expect_token(")")
-    return inner
+    return Term { ..inner, is_lone_percentage: false }
   }
 
   column = @column()
   kind = @schema.columns[column].kind
-  Term { formula: :cell(column, kind.scale()), sort: sort_of(kind) }
+  Term { formula: :cell(column, kind.scale()), sort: sort_of(kind), names_column: true }
 }
 
 fn Parser.number(edit self) -> Term {
   start = @input.offset()
   digits = @input.eat_chars_while(char => char is '0'..='9' | '.')
-  number = read_number(digits, @input.eat("%"))
+  is_percent = @input.eat("%")
+  number = read_number(digits, is_percent)
     else fail @input.error_at(start, "expected a number of up to 18 digits")
-  Term { formula: :constant(number), sort: :number }
+  Term { formula: :constant(number), sort: :number, is_lone_percentage: is_percent }
 }
 
 fn read_number(digits: Str, is_percent: Bool) -> Fraction? {
@@ -272,7 +310,7 @@ fn Parser.sum(edit self) -> Term {
   @is_in_sum = false
   @input.expect_token(")")
   @sums.push(Sum { column, filter })
-  Term { formula: :sum(@sums.size - 1, kind.scale()), sort: :number }
+  Term { formula: :sum(@sums.size - 1, kind.scale()), sort: :number, names_column: true }
 }
 
 // ## Words
@@ -335,7 +373,14 @@ fn Parser.join(self, operator: Operator, take left: Term, take right: Term) -> T
 
   depth = max(left.depth, right.depth) + 1
   if depth > max_formula_depth { fail TooDeep {} }
-  Term { formula: :binary(operator, left.formula, right.formula), sort, depth }
+  names_column = left.names_column or right.names_column
+  Term { formula: :binary(operator, left.formula, right.formula), sort, depth, names_column }
+}
+
+// Raises or lowers `base` by a percentage of itself. As a product, it has `base` only once, so a
+// run of percentages doesn't double the formula at each step.
+fn Parser.adjusted(self, operator: Operator, take base: Term, take percentage: Term) -> Term {
+  @join(:times, base, @join(operator, hundred_percent, percentage))
 }
 
 fn Parser.opposite(self, take condition: Term) -> Term {

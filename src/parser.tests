@@ -39,6 +39,54 @@ test "conditions" {
   expect after("set rate = 0 where line in ({"1, ".repeat(5000)}10)") == "0.00 333.33 200.00"
 }
 
+// Returns what the formula stores on the first line, whose rate is 500 and which has 10 days.
+fn worth(formula: Str) -> Text { after("set rate = {formula}").cut(' ').0 }
+
+test "a lone percentage is one of all that's to its left, if that names a column" {
+  expect worth("rate + 5%") == "525.00"
+  expect worth("rate * days - 2.5%") == "4875.00"
+  expect worth("rate + -5%") == "475.00" and worth("rate - -5%") == "525.00"
+  expect worth("rate + days + 10%") == "561.00"
+  expect worth("rate + (days + 10%)") == "511.00"
+  expect worth("rate + 10% + 25") == "575.00"
+  expect worth("rate + 10% + 10%") == "605.00"
+  expect worth("100 + 10% + rate + 10%") == "660.11"
+  expect worth("-rate + 5%") == "-525.00"
+  expect worth("max(600, rate) + 5%") == "630.00"
+  expect worth("sum(days) + 10%") == "14.30"
+  expect worth("line + 5%") == "10.50"
+}
+
+test "any other percentage is a plain number" {
+  expect worth("rate + 5% * days") == "500.50" and worth("rate + days * 5%") == "500.50"
+  expect worth("rate + 5% / 1") == "500.05"
+  expect worth("5% + rate") == "500.05"
+  expect worth("rate * (1 + 20% + 2.5%)") == "612.50"
+  expect worth("rate + (2%)") == "500.02"
+  expect worth("rate + (-2%)") == "499.98" and worth("rate + -(2%)") == "499.98"
+  expect worth("rate + min(2%, 3%)") == "500.02"
+  expect worth("770 + 5%") == "770.05"
+}
+
+test "conditions read percentages in the same way" {
+  expect after("set rate = 0 where rate + 10% = 550") == "0.00 333.33 200.00"
+  expect after("set rate = 0 where rate < 490 + 10%") == "500.00 0.00 0.00"
+  expect after("set rate = 0 where 210 between rate - 5% and rate + 5%") == "500.00 333.33 0.00"
+  expect after("set rate = 0 where 190 in (1, rate - 5%)") == "500.00 333.33 0.00"
+  expect worth("sum(days where rate - 10% > 300)") == "10.00"
+}
+
+test "a run of percentages is rounded once, and can be as long as any other" {
+  expect worth("rate / 50000 + 40% + 40%") == "0.02"
+  expect worth("rate{" + 25% - 20%".repeat(490)}") == "500.00"
+  expect refusal("set rate = rate{" + 0%".repeat(5000)}") == "the formula is nested too deeply"
+}
+
+test "only a number can be raised" {
+  expect refusal("set rate = dept + 5%") == "expected a number, but found a text"
+  expect refusal("set rate = (days > 1) + 5%") == "expected a number, but found a condition"
+}
+
 test "mistakes are refused" {
   expect refusal("rate = 1") == "expected set, keep or release"
   expect refusal("set rat = 1") == "there's no column called rat"

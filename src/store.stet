@@ -20,13 +20,21 @@ import system
 import unix { Stderr }
 import ./history { Entry, History, Interval }
 import ./opening { Opening }
-import ./parser
+import ./parser { Dialect }
 import ./sheet { Sheet }
 import ./standing_record { StandingRecord }
 import ./statement { Survey }
 
 data FirstRecord { opening: Opening, interval: Interval }
-data StatementRecord { source: Text, survey: Survey, standing: StandingRecord? = none }
+
+// The defaults are what a record means if it's from before those fields were added.
+data StatementRecord {
+  source: Text,
+  survey: Survey,
+  standing: StandingRecord? = none,
+  dialect: Dialect = :plain_percentages,
+}
+
 data Head { log_size: Size, log_checksum: u64 }
 
 // `log_checksum` covers the log up to its statement, so it can't pass for another history's.
@@ -150,7 +158,10 @@ pub fn open(folder: Path) -> Store {
   while at < log.size {
     start = at
     record = bytes.try_decode_at<StatementRecord>(log, edit at) else fail StoreError.damaged_log
-    parsed = parser.parse(record.source, edit past.schema) catch _ { fail StoreError.damaged_log }
+    parsed = parser.parse(record.source, edit past.schema, record.dialect) catch _ {
+      fail StoreError.damaged_log
+    }
+
     checksums.push(crc.crc64(checksums[past.entries.size], log[start..at]))
 
     earlier = past.standing_after(past.entries.size)
@@ -386,7 +397,13 @@ pub fn Batch.add(edit self, source: Str) {
   number = @store.history.entries.size
   entry = @store.history.entries[number - 1]
   standing = standing_record.of(entry.standing, @store.history.standing_after(number - 1))
-  record = bytes.encode(StatementRecord { source, survey: entry.survey, standing })
+  record = bytes.encode(StatementRecord {
+    source,
+    survey: entry.survey,
+    standing,
+    dialect: parser.current_dialect,
+  })
+
   @store.checksums.push(crc.crc64(@store.checksums[number - 1], record))
   @records.extend(record)
 
