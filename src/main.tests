@@ -757,6 +757,15 @@ test "a question can imagine another percentage" with scenarios {
   })
 }
 
+test "a statement means the same after --was as it did in apply" with scenarios {
+  with_rises(() => {
+    for index, source in rises.lines() {
+      expect output_of("what-if film {index + 1} --verify --was \"{source}\"")
+        .contains("\n0 cells would be different today.\n")
+    }
+  })
+}
+
 test "a question leaves every file as it was" with scenarios {
   with_film(() => {
     names = ["film/head", "film/log", "film/checkpoint-2", "film/checkpoint-4"]

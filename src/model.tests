@@ -20,6 +20,7 @@ pub type Condition =
   | lines(low: Int, high: Int)
   | lines_outside(low: Int, high: Int)
   | above(column: Size, ticks: Int)
+  | above_once_raised(column: Size, ticks: Int)
   | either_low(column: Size, other: Size)
   | quotient_below_two(column: Size, other: Size)
   | above_average(column: Size)
@@ -43,6 +44,7 @@ pub table Form | before: Str | after: Str | factor: Int {
 pub type Value =
   | fixed(ticks: Int)
   | raised(column: Size, ticks: Int)
+  | up_and_down(column: Size, rise: Int, cut: Int)  // in percent
   | halved(column: Size)
   | capped(column: Size, ticks: Int)
   | gap(column: Size, other: Size)
@@ -86,6 +88,7 @@ fn Condition.source(self) -> Text {
     :lines(low, high) => "line between {low} and {high}"
     :lines_outside(low, high) => "line not between {low} and {high}"
     :above(column, ticks) => "{names[column]} > {amount_text(ticks)}"
+    :above_once_raised(column, ticks) => "{names[column]} + 50% > {amount_text(ticks)}"
     :either_low(column, other) => "({names[column]} < 1 or {names[other]} < 1)"
     :quotient_below_two(column, other) => "{names[column]} / {names[other]} < 2"
     :above_average(column) => "{names[column]} * 6 > sum({names[column]})"
@@ -110,6 +113,7 @@ fn Value.source(self) -> Text {
   match self {
     :fixed(ticks) => "({ticks} / {one})"
     :raised(column, ticks) => "{names[column]} + {amount_text(ticks)}"
+    :up_and_down(column, rise, cut) => "{names[column]} + {rise}% - {cut}%"
     :halved(column) => "{names[column]} * 50%"
     :capped(column, ticks) => "min({names[column]}, {amount_text(ticks)})"
     :gap(column, other) => "{names[column]} - {names[other]}"
@@ -145,6 +149,7 @@ fn Condition.holds(self, row: [Int], rows: Table) -> Bool? {
     :lines(low, high) => low <= row[0] <= high
     :lines_outside(low, high) => row[0] < low or row[0] > high
     :above(column, ticks) => row[column] > ticks
+    :above_once_raised(column, ticks) => 3 * row[column] > 2 * ticks
     :either_low(column, other) => row[column] < one or row[other] < one
     :quotient_below_two(_, other) if row[other] == 0 => none
     :quotient_below_two(column, other) => row[column] * row[other].sign() < 2 * row[other].abs()
@@ -184,6 +189,8 @@ fn Value.stored(self, row: [Int], rows: Table, unit: Int) -> Int? {
   match self {
     :fixed(ticks) => divide(ticks, 1, unit)
     :raised(column, ticks) => divide(row[column] + ticks, 1, unit)
+    :up_and_down(column, rise, cut) =>
+      divide(i128(row[column]) * (100 + rise) * (100 - cut), 100 * 100, unit)
     :halved(column) => divide(row[column], 2, unit)
     :capped(column, ticks) => divide(min(row[column], ticks), 1, unit)
     :gap(column, other) => divide(row[column] - row[other], 1, unit)
@@ -212,8 +219,11 @@ pub fn Update.selects(self, rows: Table, row: Size) -> Bool {
 pub fn Update.reads(self, rows: Table, row: Size, wanted: Size) -> Bool {
   match @sets[0].1 {
     :fixed(_) | :word(_) => false
-    :raised(column, _) | :halved(column) | :capped(column, _) | :text_of(column) =>
-      column == wanted and @selects(rows, row)
+    :raised(column, _)
+      | :up_and_down(column, _, _)
+      | :halved(column)
+      | :capped(column, _)
+      | :text_of(column) => column == wanted and @selects(rows, row)
     :gap(column, other) | :product(column, other) | :quotient(column, other) =>
       (column == wanted or other == wanted) and @selects(rows, row)
     :quarter_of_sum(column, conditions) =>
@@ -269,8 +279,11 @@ fn Pasts.selected(self, conditions: [Condition], row: Size) -> (Bool, Bool) {
 fn Pasts.of_condition(self, condition: Condition, row: Size) -> List<Size> {
   match condition {
     :lines(_, _) | :lines_outside(_, _) => []
-    :above(column, _) | :equals(column, _) | :listed(column, _) | :unlisted(column, _) =>
-      @carriers[row][column]
+    :above(column, _)
+      | :above_once_raised(column, _)
+      | :equals(column, _)
+      | :listed(column, _)
+      | :unlisted(column, _) => @carriers[row][column]
     :either_low(column, other) | :quotient_below_two(column, other) | :matches(column, other) =>
       @carriers[row][column] + @carriers[row][other]
     :above_average(column) => @carriers[row][column] + @of_sum(column, [])
@@ -305,8 +318,11 @@ fn Pasts.of_sum(self, column: Size, conditions: [Condition]) -> List<Size> {
 pub fn Pasts.of_value(self, value: Value, row: Size) -> List<Size> {
   match value {
     :fixed(_) | :word(_) => []
-    :raised(column, _) | :halved(column) | :capped(column, _) | :text_of(column) =>
-      @carriers[row][column]
+    :raised(column, _)
+      | :up_and_down(column, _, _)
+      | :halved(column)
+      | :capped(column, _)
+      | :text_of(column) => @carriers[row][column]
     :gap(column, other) | :product(column, other) | :quotient(column, other) =>
       @carriers[row][column] + @carriers[row][other]
     :quarter_of_sum(column, conditions) => @of_sum(column, conditions)
@@ -370,7 +386,7 @@ fn random_condition(edit rng: Rng, height: Size, may_sum: Bool) -> Condition {
   (column, other) = (any_amount_column(edit rng), any_amount_column(edit rng))
   (low, text, tested) = (rng.below(height), any_text_column(edit rng), rng.below(names.size))
   cells = List.filled_by(1 + rng.below(4), _ => any_cell(edit rng, height, tested))
-  match rng.below(if may_sum { 24 } else { 22 }) {
+  match rng.below(if may_sum { 25 } else { 23 }) {
     0..=5 => :lines(low, low + rng.below(height))
     6..=8 => :above(column, any_ticks(edit rng))
     9 => :either_low(column, other)
@@ -382,6 +398,7 @@ fn random_condition(edit rng: Rng, height: Size, may_sum: Bool) -> Condition {
     16 => :listed(tested, cells)
     17 | 18 => :unlisted(tested, cells)
     19..=21 => :opposite(random_condition(edit rng, height, may_sum))
+    22 => :above_once_raised(column, any_ticks(edit rng))
     else => :above_average(column)
   }
 }
@@ -398,7 +415,7 @@ fn random_value(edit rng: Rng, height: Size, target: Size) -> Value {
 
   (column, other) = (any_amount_column(edit rng), any_amount_column(edit rng))
   ticks = any_ticks(edit rng)
-  match rng.below(13) {
+  match rng.below(14) {
     0 => :fixed(ticks)
     1..=3 => :raised(target, ticks)
     4 | 5 => :raised(column, ticks)
@@ -407,6 +424,7 @@ fn random_value(edit rng: Rng, height: Size, target: Size) -> Value {
     8 => :gap(column, other)
     9 => :quotient(column, other)
     10 => :product(column, other)
+    11 => :up_and_down(column, 5 * rng.below(9) - 10, 5 * rng.below(9) - 10)
     else => :quarter_of_sum(column, random_conditions(edit rng, height, false))
   }
 }

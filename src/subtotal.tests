@@ -20,6 +20,8 @@ test "nothing else does, even if it comes to the same" {
     "10% * A",
     "A + 0",
     "0 + A",
+    "A + 0%",
+    "A + B + 15%",
     "-A",
     "-(-A)",
     "A - B",
