@@ -164,6 +164,14 @@ pub fn what_if(folder: Path, number: Size, options: WhatIf) -> Text {
   // Asking a question never alters the real budget or its history.
   claim never uses files except [files.read]
 
+  // A replacement is read as `apply` would read it, however old the statement that it replaces.
+  claim before replay.answer(_, asked, _) {
+    if options.was is some(typed) {
+      last parser.parse(typed, _, parser.current_dialect) returned parsed
+        and asked.replacement == parsed
+    }
+  }
+
   budget = store.open(folder)
   if not (1 <= number <= budget.history.entries.size) {
     fail no_such_statement(budget.history, number)

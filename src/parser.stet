@@ -1,4 +1,6 @@
 // Reads a statement, such as: set rate = rate * 105% where dept = 'Camera'
+part proofs/parser
+
 import decimal { Places }
 import scan { ParseError, Scanner }
 import unicode
@@ -7,6 +9,7 @@ import ./formula { Formula, Operator }
 import ./fraction { Fraction }
 import ./rule { Rule }
 import ./schema { Kind, Schema }
+import ./sheet { Sheet }
 import ./statement { Assignment, Statement, Sum }
 
 // A formula is evaluated by recursion, so it has to fit on the stack.
@@ -377,9 +380,36 @@ fn Parser.join(self, operator: Operator, take left: Term, take right: Term) -> T
   Term { formula: :binary(operator, left.formula, right.formula), sort, depth, names_column }
 }
 
+// `found` is exactly amount * (1 + share), or amount * (1 - share).
+spec fn is_adjustment(
+  found: Fraction,
+  operator: Operator,
+  amount: Fraction,
+  share: Fraction,
+) -> Bool {
+  change = if operator is :plus { share.numerator } else { -share.numerator }
+  found.equals(
+    amount.numerator * (share.denominator + change),
+    amount.denominator * share.denominator,
+  )
+}
+
 // Raises or lowers `base` by a percentage of itself. As a product, it has `base` only once, so a
 // run of percentages doesn't double the formula at each step.
 fn Parser.adjusted(self, operator: Operator, take base: Term, take percentage: Term) -> Term {
+  proved require operator is :plus | :minus
+
+  // Nothing is rounded, and a fault in `base` never turns into a figure.
+  claim every sheet: Sheet, row: Int, sums: List<i128> {
+    if succeeds and result.formula.meaning(sheet, row, sums) is :number(found) {
+      (old base).formula.meaning(sheet, row, sums) is :number(amount)
+        and (old percentage).formula.meaning(sheet, row, sums) is :number(share)
+        and is_adjustment(found, operator, amount, share)
+    }
+  } by {
+    product_is_adjustment(operator, (old base).formula, (old percentage).formula, sheet, row, sums)
+  }
+
   @join(:times, base, @join(operator, hundred_percent, percentage))
 }
 

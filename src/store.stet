@@ -136,6 +136,13 @@ pub fn open(folder: Path) -> Store {
     last read_seal returned seal and (seal?.log_size else 0) <= result.log_size
   }
 
+  // A logged statement is never read by newer rules than it was recorded with.
+  claim before parser.parse(source, _, dialect) {
+    last bytes.try_decode_at<StatementRecord> returned some(record)
+      and record.source == source
+      and record.dialect == dialect
+  }
+
   _ = read_head(folder)  // A folder that has no head has no budget, whatever else it has.
   file = io.open("{folder}/log")
 
@@ -392,6 +399,12 @@ pub fn Batch.add(edit self, source: Str) {
   }
 
   claim @store.unsettled == old @store.unsettled
+
+  // The statement is read by today's rules, and its record says so.
+  claim before bytes.encode<StatementRecord>(logged) {
+    last parser.parse(logged.source, _, logged.dialect) returned _
+      and logged.dialect == parser.current_dialect
+  }
 
   @store.history.add(source, edit @today)
   number = @store.history.entries.size
