@@ -30,7 +30,8 @@ def money(cents):
 
 # An update is its text, the column that it sets, a test of a row, and the new value for a row.
 def rise(dept, percent):
-    return (f"set rate = rate * {percent}% where dept = 'D{dept}'", "rate",
+    change = f"+ {percent - 100}%" if dept % 2 else f"* {percent}%"
+    return (f"set rate = rate {change} where dept = 'D{dept}'", "rate",
             lambda row: row["dept"] == f"D{dept}", lambda row: (row["rate"] * percent + 50) // 100)
 
 
