@@ -46,7 +46,7 @@ The exit code is 1 if something was refused or the changed past couldn't have ru
 The `head` file says how much of the log is in the budget, and each confirmed `apply` ends the log with a seal, by which an older head is noticed. A failed `apply`, a crash or damage can leave the log with no seal. The files then can't tell whether whole statements past the head were confirmed, so:
 - They stay out of the budget. `show`, `log`, `what-if`, `repair` and `apply` each warn once that they may have been confirmed, and say how many there are. A reader that runs beside an `apply` may warn too.
 - The next `apply` that isn't refused saves their texts in the budget's folder as `set-aside-N`, with the lowest free N, and names that file before it drops them. If it can't, it drops and records nothing, and exits with 3.
-- To have them back, give that file to `apply --file`. They then run on the budget as it is, after any newer statements, so check the number in any `release`.
+- To have them back, give that file to `apply --file`. They then run on the budget as it is, after any newer statements, so check the number in any `release`, and any [percentage that an earlier version recorded](#percentages-in-older-budgets).
 
 That's the limit of what's promised: a confirmed update can be out of the budget until you apply it again. Only whole statements are found, so one that was itself cut or damaged, or that went with an older copy of both `log` and `head`, may be lost with no warning. No checksum covers what's past the head, so read the file before you apply it.
 
@@ -57,9 +57,35 @@ The CSV's first column gives each line a whole number of its own. The others are
     set rate = max(rate * 104%, 500), days = days + 1 where dept in ('Grip', 'Sound')  # a comment
     set total = 10% * sum(total where line between 1000 and 8999) where line = 9001
 
-Formulas have `+ - * /`, `min(a, b)`, `max(a, b)` and `sum(COLUMN where …)`, and `5%` is just 0.05. Conditions have `= <> < <= > >=`, `between`, `in`, `not`, `and` and `or`. Every part of a statement reads the budget as it was before that statement, and a total changes only when a statement sets it or a formula keeps it. Arithmetic is exact, and each result is rounded once, with a half going away from zero.
+Formulas have `+ - * /`, `min(a, b)`, `max(a, b)`, `sum(COLUMN where …)` and [percentages](#percentages). Conditions have `= <> < <= > >=`, `between`, `in`, `not`, `and` and `or`. Every part of a statement reads the budget as it was before that statement, and a total changes only when a statement sets it or a formula keeps it. Arithmetic is exact, and each result is rounded once, with a half going away from zero.
 
 To add a line or a column, edit what `show --export` prints and `init` a new budget from it. The export has each column's kind in its heading, amounts with all their places, and texts exactly as they're stored. If a text has space around it, which `init` would trim, nothing is printed, and the first such line and its column are named. Use `--csv` for a spreadsheet, which would run an exported text such as `=A1`.
+
+## Percentages
+
+Where a percentage stands alone to the right of `+` or `-`, and what's to its left names a column, in a `sum` or not, it's a percentage of all that's to its left in that run of additions and subtractions. That holds in `set` and `keep`, in conditions, and after `--was`. The result is still rounded only once, when it's stored.
+
+| You type | It's worth |
+|-|-|
+| `rate + 5%` | `rate * 105%` |
+| `rate - 5%` or `rate + -5%` | `rate * 95%` |
+| `rate * days - 2.5%` | `rate * days * 97.5%` |
+| `rate + allowance + 10%` | `(rate + allowance) * 110%` |
+| `rate + (allowance + 10%)` | `rate + allowance * 110%` |
+| `rate + 10% + 25` | `rate * 110% + 25` |
+| `rate + 10% + 10%` | `rate * 121%` |
+
+Any other percentage is a plain number, so `5%` is 0.05. That covers `rate + 5% * days`, `5% + rate` and `rate * (1 + 20% + 2.5%)`. So is one in parentheses of its own: `fringe + (2%)` adds 0.02.
+
+The rule's limit is that it needs a column on the left: `770 + 5%` names no column, and is 770.05. For 808.50, write `770 * 105%`.
+
+### Percentages in older budgets
+
+In earlier versions, `rate + 5%` added 0.05. A statement that one of them recorded keeps that meaning, in both pasts, and so does its formula for as long as it stands. So no figure in an older budget changes.
+
+Such a statement is shown as it was typed, with no mark. But whatever you give to `apply` or `--was` now is read by the rule above, even a text that's copied from `log`, `log --standing` or a `set-aside-N` file. To keep its old meaning there, write `rate + (5%)`. To see what it would have done as a real rise, give its own text to `--was`.
+
+Once this version has added to a log, an earlier one calls that log damaged.
 
 ## Standing formulas
 
@@ -92,13 +118,11 @@ A statement is refused, with its batch, if after it:
 
 A question can drop any statement, or replace it with one of any kind. Those four refusals make a changed past impossible, but there a later `release` of something that isn't standing does nothing. A formula carries a difference under its own number, after the changed statement's. `--explain` gives it one row, with all the cells that it was replayed for.
 
-`show` gives kept cells as figures, so an export has no formulas. To carry them into a budget made from one, apply the texts that `log --standing` lists. They get new numbers there.
+`show` gives kept cells as figures, so an export has no formulas. To carry them into a budget made from one, apply the texts that `log --standing` lists. They get new numbers there. First check any [percentage that an earlier version recorded](#percentages-in-older-budgets).
 
     tmp/main show tmp/film --export > tmp/next.csv
     tmp/main init tmp/next tmp/next.csv
     tmp/main log tmp/film --standing | sed -E '1d; s/^ *[0-9]+ +[0-9]+ +//' | tmp/main apply tmp/next --file -
-
-Once this version has added to a log, a version from before `keep` calls that log damaged.
 
 ## Net changes and subtotals
 
@@ -134,6 +158,8 @@ Proved of every answer (`answer` in src/replay.stet), provided that what the log
 - If there's an answer, the changed statement and every later one could have run, including those that were skipped, and no kept cell is stale after any of them. If the past is called impossible, the statement that's named is the first that couldn't, and it has a fault on that line, or that conflict with that formula there, or is a replacement that releases nothing. For a loop, it's only proved that the formulas can't be put in order.
 
 Also proved:
+- Where a percentage is taken as one of what's to its left, any value that results is exactly that amount times 100% plus or minus the percentage. Telling which percentages those are, and what's to their left, is only tested, as is that they overflow just when that product would.
+- `apply` and `--was` give a statement to the same parser, to be read by the same rules. Its record in the log names those rules, and each record is read by the ones that it names.
 - A net change is the exact sum of its column's listed changes that aren't subtotals, and its count is of all the others. Printing the two is only tested.
 - The choice for a statement skips it only if it set no cell that's needed. A kept cell that's needed is worked out after any statement that could have altered it.
 - `what-if`, `show` and `log` only read files.
@@ -146,8 +172,8 @@ Also proved:
 - Saving a checkpoint removes what's in its place only after seeing that it isn't a folder.
 
 Only tested:
-- That the files read back as what was worked out, which is the rest of the proviso. Drawn batches are read back against a model, and each byte of a small budget is damaged in turn. The log's statements are parsed again each time, so test/kept has a budget from an earlier version that must still read the same.
-- Reading statements and CSV, passing the question and the checkpoints to the engine, and printing the answer, with its texts.
+- That the files read back as what was worked out, which is the rest of the proviso. Drawn batches are read back against a model, and each byte of a small budget is damaged in turn. The log's statements are parsed again each time, so test/kept has budgets from earlier versions that must still read the same, one of them with added percentages.
+- Reading statements and CSV, passing the question and the checkpoints to the engine, and printing the answer, with its texts. Thousands of drawn formulas with percentages must be read just as their longhand, `(A) * (100% + p%)`, is.
 - Which formulas make subtotals, and that each net change is printed, with how many it left out. Those lines are compared with the model's on thousands of drawn histories, and by test/formulas.py on a large budget.
 - What a `keep` may contain, that `apply` refuses to release what isn't standing, which formula and line a loop's refusal names, the `lines` column and `log --standing`.
 - Which faults `and` and `or` hide, which fault a refusal names, and that arithmetic on larger operands succeeds when its result fits.
