@@ -148,35 +148,41 @@ On 3,000 lines, 40 formulas and 600 statements, a change to one department is an
 
 ## What's proved, and what's tested
 
-The proofs measure the engine against a full replay from the opening budget, which src/semantics.stet, src/keeping.stet and src/question.stet define. They cover the calls that return or are refused, so they don't rule out a crash.
+The proofs compare the engine with a *full replay*, which runs every statement on every line from the opening budget (src/semantics.stet, src/keeping.stet and src/question.stet). A *fault* is a division by zero or an overflow. The proofs share three gaps:
+- They start from statements that have been read, and end before anything is printed. Reading what you type and printing the answer are only tested.
+- They assume that the log and the checkpoints hold what a full replay finds. It's proved that what `apply` and `repair` work out keeps that true. That the files read back the same is only tested.
+- They don't rule out a crash.
 
-Proved of every answer (`answer` in src/replay.stet), provided that what the log says each statement and formula found, and the checkpoints that it reads, are those of a full replay:
+Proved of every question (`answer` in src/replay.stet):
 - The differences are exactly the cells that a full replay of both pasts leaves different, with formulas too. Each is listed once, with its value in both pasts and its line's label.
-- The cells that are taken as subtotals are exactly those that a subtotal's formula keeps at the end of a full replay of either past. Telling which formulas have that form is only tested.
 - A later `set` is skipped only if it has the same sums in both pasts, selects the same lines and stores the same values.
-- A formula is skipped only if, after the changed statement and each later one, each cell that it keeps is the same in both pasts, or wasn't altered by a formula in either.
-- If there's an answer, the changed statement and every later one could have run, including those that were skipped, and no kept cell is stale after any of them. If the past is called impossible, the statement that's named is the first that couldn't, and it has a fault on that line, or that conflict with that formula there, or is a replacement that releases nothing. For a loop, it's only proved that the formulas can't be put in order.
+- A formula is skipped only if, from the changed statement on, each cell that it keeps is the same in both pasts, or was left as it was by the formulas of both.
+- Nothing is skipped that supplies a figure which the replay needs, unless the log or a checkpoint has that figure.
+- If there's an answer, the changed statement and every later one could have run, including those that were skipped, and each kept cell equals its formula after each of them.
+- If the past is called impossible, the statement that's named is the first that couldn't have run. Any line and formula that are named are right too, except that for a loop those are only tested.
+- A net change is the exact sum of its column's listed changes that aren't subtotals, and it counts all that it leaves out. The subtotals are exactly the cells that a subtotal's formula keeps today, in either past. Telling which formulas make subtotals is only tested.
 
-Also proved:
-- Where a percentage is taken as one of what's to its left, any value that results is exactly that amount times 100% plus or minus the percentage. Telling which percentages those are, and what's to their left, is only tested, as is that they overflow just when that product would.
-- `apply` and `--was` give a statement to the same parser, to be read by the same rules. Its record in the log names those rules, and each record is read by the ones that it names.
-- A net change is the exact sum of its column's listed changes that aren't subtotals, and its count is of all the others. Printing the two is only tested.
-- The choice for a statement skips it only if it set no cell that's needed. A kept cell that's needed is worked out after any statement that could have altered it.
-- `what-if`, `show` and `log` only read files.
-- An update fails exactly when a fault counts, in a condition or in a value that it would store, and it then changes no line. Otherwise it leaves what a full replay does.
-- If a budget meets the proviso above, then after each new statement each kept cell equals its formula on the budget as it then is. Formulas refuse a statement exactly when one of the four refusals applies, and it then changes no line. That no formula's condition reads a kept column is checked on every call.
-- Each operation on two numbers is exact. A comparison never fails. Arithmetic fails only by dividing by zero, or if an operand's numerator or denominator is 2^63 or more in size. Rounding gives the nearest value, with a half going away from zero, and fails only if that doesn't fit in a cell.
-- If a budget meets the proviso, so do the selections, sums, formulas' findings and checkpoints that `apply` and `repair` work out for it.
-- A batch is confirmed only once it's committed, and committed only after the log has been synced. A commit cuts the log no shorter than the head that the batch read after it locked the log.
-- If statements were found past the head, a commit cuts the log only after it has saved their texts in a new file, and has written to standard error. Finding them, and what the messages say, are only tested.
+Proved of statements:
+- A statement that's accepted leaves the budget as a full replay does, with each kept cell equal to its formula.
+- Running a statement fails exactly when a condition or a value to be stored comes out as a fault, or one of the [four refusals](#standing-formulas) applies. It then changes no line. That a fault in one part of a formula reaches its result, unless `and` or `or` hides it, is only tested.
+- Each operation on two numbers is exact, and any two can be compared. Arithmetic fails only by dividing by zero, or on a fraction with more than 18 digits above or below the line.
+- Rounding gives the nearest value, with a half going away from zero, and fails only if that doesn't fit in a cell.
+- An amount that's raised or lowered by a percentage is exactly that amount times 100% plus or minus the percentage, if it has a value at all. Telling which percentages raise or lower, and what's to their left, is only tested, as is when they overflow.
+- `apply` and `--was` read a statement by the same rules. The log records which rules those were, and the statement is always read back by them.
+
+Proved of files:
+- `what-if`, `show` and `log` only read them.
+- A batch is confirmed only after the log has been synced to the disk, and the head has then been saved.
+- Recording a batch cuts nothing off the log that the head counts, and that head is read after other writers are locked out.
+- Statements that were found past the head are dropped only after their texts have been saved in a new file, and a message has gone to standard error. Finding them, and what the message says, are only tested.
 - Saving a checkpoint removes what's in its place only after seeing that it isn't a folder.
 
 Only tested:
-- That the files read back as what was worked out, which is the rest of the proviso. Drawn batches are read back against a model, and each byte of a small budget is damaged in turn. The log's statements are parsed again each time, so test/kept has budgets from earlier versions that must still read the same, one of them with added percentages.
+- That the files read back as what was worked out. Drawn batches are read back against a model, and each byte of a small budget is damaged in turn. The log's statements are parsed again each time, so test/kept has budgets from earlier versions that must still read the same, one of them with added percentages.
 - Reading statements and CSV, passing the question and the checkpoints to the engine, and printing the answer, with its texts. Thousands of drawn formulas with percentages must be read just as their longhand, `(A) * (100% + p%)`, is.
 - Which formulas make subtotals, and that each net change is printed, with how many it left out. Those lines are compared with the model's on thousands of drawn histories, and by test/formulas.py on a large budget.
 - What a `keep` may contain, that `apply` refuses to release what isn't standing, which formula and line a loop's refusal names, the `lines` column and `log --standing`.
-- Which faults `and` and `or` hide, which fault a refusal names, and that arithmetic on larger operands succeeds when its result fits.
+- Which of the two faults a refusal names, and that arithmetic on fractions of more than 18 digits succeeds when its result fits.
 - The lists of carriers. Thousands of drawn histories, with texts and mixed decimal places, are compared with an independent model (src/model.tests and src/formula_model.tests) for both differences and exact carriers. test/large.py and test/formulas.py compare the built program's differences with their own replays.
 - That statements and formulas which could be skipped mostly are, and the roles and cells that `--explain` gives them.
 - That a file which was put back from an older backup is noticed, and what `repair` does for the head.
@@ -185,4 +191,4 @@ Only tested:
 - That `init` reads back what `--export` prints, on drawn budgets with awkward texts and the largest amounts.
 - That a batch is whole or absent after a kill, a power cut or a failing disk, and that commands can run at the same time.
 
-Checked at run time: the checksum of each budget file that's read, overflow, and with `--verify`, the differences, by a replay that uses no checkpoint and none of the log's selections or sums.
+Checked at run time: the checksum of each budget file that's read, overflow, and that no formula's condition reads a kept column. `--verify` also checks the differences, by a replay that uses no checkpoint and none of the log's selections or sums. It reads statements as the engine does, so it can't catch one that was misread.
