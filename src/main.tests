@@ -30,6 +30,9 @@ fn failure(exit_code: u8, message: Str) -> CommandResult {
   CommandResult { exit_code, stderr: "retake: {message}\n" }
 }
 
+// Returns the texts in what `log` or `apply` printed.
+fn texts_in(listing: Str) -> List<Text> { listing.lines()[1..].map(row => copy row[18..]) }
+
 // The folder `film` has the five updates, and checkpoints after 2 and 4.
 fn with_film(scene: fn()) {
   scenarios.run(main, autostart: false, files: [("crew.csv", crew)], () => {
@@ -350,7 +353,7 @@ test "the formulas that still stand are listed, and can be carried into an expor
     scenarios.write_file("again.csv", output_of("show film --export"))
     _ = output_of("init again again.csv")
     expect output_of("log again --standing") == "statement  lines  text\n"
-    _ = output_of("apply again --file -", standing.lines()[1..].map(row => row[18..]).join("\n"))
+    _ = output_of("apply again --file -", as_file(texts_in(standing)))
     for folder in ["film", "again"] { _ = output_of("apply {folder} 'set rate = rate + 50'") }
     expect output_of("show again") == output_of("show film")
   })
@@ -1309,5 +1312,16 @@ test "repair makes the checkpoints that the earlier version made of them" with s
     for name in names { scenarios.write_file(name, "damaged") }
     expect output_of("repair percentages") == "Rebuilt 2 checkpoints.\n"
     expect names.map(name => bytes_of(name)) == saved
+  })
+}
+
+test "an older formula keeps its meaning when it's carried into a new budget" with scenarios {
+  with_kept_percentages(() => {
+    standing = texts_in(output_of("log percentages --standing"))
+    scenarios.write_file("next.csv", output_of("show percentages --export"))
+    _ = output_of("init next next.csv")
+    _ = output_of("apply next --file -", as_file(standing))
+    expect output_of("show next") == output_of("show percentages")
+    expect standing == ["keep total = rate * days - (50%) where line < 90"]
   })
 }
