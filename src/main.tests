@@ -1325,3 +1325,21 @@ test "an older formula keeps its meaning when it's carried into a new budget" wi
     expect standing == ["keep total = rate * days - (50%) where line < 90"]
   })
 }
+
+test "wherever an older statement is shown, it's as it would be typed today" with scenarios {
+  with_kept_percentages(() => {
+    stored = bytes_of("percentages/log")
+    for arguments in ["log F", "log F --standing"]
+        + List.filled_by(5, index => "what-if F {index + 1} --dropped") {
+      expect output_of(arguments.replace("F", "percentages"))
+        == output_of(arguments.replace("F", "fresh"))
+    }
+
+    for index, text in texts_in(output_of("log percentages")) {
+      expect output_of("what-if percentages {index + 1} --verify --was \"{text}\"")
+        .contains("\n0 cells would be different today.\n")
+    }
+
+    expect bytes_of("percentages/log") == stored
+  })
+}

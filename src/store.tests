@@ -1,8 +1,10 @@
 import random
 import system { FakeDisk }
+import ./commands
 import ./filter
 import ./formula_model { Budget }
 import ./model
+import ./spellings
 
 with Fs, Disk, FileInfo, FileControl = FakeDisk.new()
 
@@ -223,6 +225,61 @@ test "a history is never replaced, even if its head is lost" {
   expect create("film", opening.read(two_lines), 2) fails :occupied
   io.remove("film/head")
   expect create("film", opening.read(two_lines), 2) fails :occupied
+}
+
+// Creates a budget whose statements are in this dialect. Returns its head from before them.
+fn create_in(dialect: Dialect, sources: [Text]) -> List<u8> {
+  var budget = opening.read(two_lines)
+  var log = bytes.encode(FirstRecord { opening: budget, interval: 50 })
+  create("film", budget, 50)
+  first_head = io.read("film/head")
+  for source in sources {
+    survey = parser.parse(source, edit budget.schema, dialect).run(edit budget.sheet)
+    log.extend(bytes.encode(StatementRecord { source, survey, dialect }))
+  }
+
+  io.save("film/log", log)
+  save_head("film", Head { log_size: log.size, log_checksum: crc.crc64(0, log) })
+  first_head
+}
+
+test "in any dialect, what's listed or set aside means today what was recorded" (seed: u64) {
+  var rng = random.new(seed)
+  for dialect in Dialect.all {
+    // They select no line, so they can run whatever their formulas are.
+    var sources = List<Text>(), expected = List<Text>()
+    for template in [
+      "set rate = F where line = 0",
+      "set note = 'é rate + 5% #', rate=F  where line = 0 and F>F  # rate + 5%",
+      "set rate = 1 where line = 0 and F between 1 and F",
+      "set rate = 1 where line = 0 and 1 in (F,F)",
+    ] {
+      drawn = spellings.random_run(edit rng, 2)
+      sources.push(template.replace("F", drawn.typed))
+      expected.push(
+        template.replace(
+          "F",
+          if dialect is :plain_percentages { drawn.restated } else { drawn.typed },
+        )
+      )
+    }
+
+    first_head = create_in(dialect, sources)
+    var past = open("film").history
+    listed = commands.log("film", commands.Listing { standing: false })
+      .lines()[1..]
+      .map(row => copy row[18..])
+    for index, text in listed {
+      expect parser.parse(text, edit past.schema) == past.entries[index].statement
+    }
+
+    expect listed == expected
+
+    io.save("film/head", first_head)
+    record("film", ["set note = 'next'"])
+    expect io.read_text("film/set-aside-1") == expected.join("\n") + "\n"
+    io.remove_tree("film")
+  }
 }
 
 // See src/main.tests for why this budget is kept.
