@@ -1,7 +1,7 @@
 # Notes
 
 ## Open questions for the owner
-- Should a statement that was recorded when `rate + 5%` added 0.05 be marked as such? It keeps that meaning, by rule 9, and is shown as it was typed, with no mark. So its text means something else if it's given to `apply` or `--was` now, even from `log --standing` or a `set-aside-N` file. README.md says to write `(5%)` there.
+None.
 
 ## Rules that must always hold
 1. The differences that I'm shown are those of a full replay, to the cent, and none is missing, with standing formulas too.
@@ -18,6 +18,7 @@
 12. Whenever a net change leaves out a listed difference, it says so.
 13. In a statement that I type, where A names a column, `A + p%` is worth exactly `(A) * (100% + p%)`, and `A - p%` exactly `(A) * (100% - p%)`.
 14. A statement that I type means the same after `--was` as it would in `apply`.
+15. A statement's listed text, given to `apply` or `--was`, means what that statement meant, or is refused. It never quietly means something else.
 
 ## Other rules
 - If an update couldn't have run in the changed past, as when it would divide by zero, that update and its line are reported in place of any differences.

@@ -46,7 +46,7 @@ The exit code is 1 if something was refused or the changed past couldn't have ru
 The `head` file says how much of the log is in the budget, and each confirmed `apply` ends the log with a seal, by which an older head is noticed. A failed `apply`, a crash or damage can leave the log with no seal. The files then can't tell whether whole statements past the head were confirmed, so:
 - They stay out of the budget. `show`, `log`, `what-if`, `repair` and `apply` each warn once that they may have been confirmed, and say how many there are. A reader that runs beside an `apply` may warn too.
 - The next `apply` that isn't refused saves their texts in the budget's folder as `set-aside-N`, with the lowest free N, and names that file before it drops them. If it can't, it drops and records nothing, and exits with 3.
-- To have them back, give that file to `apply --file`. They then run on the budget as it is, after any newer statements, so check the number in any `release`, and any [percentage that an earlier version recorded](#percentages-in-older-budgets).
+- To have them back, give that file to `apply --file`. They then run on the budget as it is, after any newer statements, so check the number in any `release`.
 
 That's the limit of what's promised: a confirmed update can be out of the budget until you apply it again. Only whole statements are found, so one that was itself cut or damaged, or that went with an older copy of both `log` and `head`, may be lost with no warning. No checksum covers what's past the head, so read the file before you apply it.
 
@@ -83,7 +83,7 @@ The rule's limit is that it needs a column on the left: `770 + 5%` names no colu
 
 In earlier versions, `rate + 5%` added 0.05. A statement that one of them recorded keeps that meaning, in both pasts, and so does its formula for as long as it stands. So no figure in an older budget changes.
 
-Such a statement is shown as it was typed, with no mark. But whatever you give to `apply` or `--was` now is read by the rule above, even a text that's copied from `log`, `log --standing` or a `set-aside-N` file. To keep its old meaning there, write `rate + (5%)`. To see what it would have done as a real rise, give its own text to `--was`.
+Wherever such a statement is shown or set aside, each percentage that would be read differently today is in parentheses, as in `rate * days - (50%)` and `fx + (-2.5%)`. So that text keeps its meaning if you give it to `apply` or `--was`. The rest of it is as it was typed, and the stored history doesn't change. To see what it would have done as a real rise, give it to `--was` without those parentheses.
 
 Once this version has added to a log, an earlier one calls that log damaged.
 
@@ -118,7 +118,7 @@ A statement is refused, with its batch, if after it:
 
 A question can drop any statement, or replace it with one of any kind. Those four refusals make a changed past impossible, but there a later `release` of something that isn't standing does nothing. A formula carries a difference under its own number, after the changed statement's. `--explain` gives it one row, with all the cells that it was replayed for.
 
-`show` gives kept cells as figures, so an export has no formulas. To carry them into a budget made from one, apply the texts that `log --standing` lists. They get new numbers there. First check any [percentage that an earlier version recorded](#percentages-in-older-budgets).
+`show` gives kept cells as figures, so an export has no formulas. To carry them into a budget made from one, apply the texts that `log --standing` lists. They get new numbers there.
 
     tmp/main show tmp/film --export > tmp/next.csv
     tmp/main init tmp/next tmp/next.csv

@@ -167,8 +167,8 @@ pub fn what_if(folder: Path, number: Size, options: WhatIf) -> Text {
   // A replacement is read as `apply` would read it, however old the statement that it replaces.
   claim before replay.answer(_, asked, _) {
     if options.was is some(typed) {
-      last parser.parse(typed, _, parser.current_dialect) returned parsed
-        and asked.replacement == parsed
+      last parser.read_in(parser.current_dialect, typed, _) returned reading
+        and asked.replacement == reading.statement
     }
   }
 

@@ -13,7 +13,8 @@ import ./upkeep { Coverage, Standing }
 // How many statements there are from one checkpoint to the next.
 pub type Interval = Int where it >= 1
 
-// A statement as it was written, what it found when it really ran, and the formulas that it left.
+// A statement as it would be typed today, what it found when it really ran, and the formulas that
+// it left.
 pub data Entry { source: Text, statement: Statement, survey: Survey, standing: Standing }
 
 pub data History { schema: Schema, opening: Sheet, interval: Interval, entries: List<Entry> = [] }

@@ -1267,8 +1267,6 @@ test "an earlier version's percentages are still plain numbers" with scenarios {
         90  Contingency  Reserve  1620.75     0  0.9750      0.00
 
       """
-    logged = output_of("log percentages").lines()[1..].map(row => copy row[18..])
-    expect scenarios.read_file("percentages.txt") == as_file(logged)
     for number in 0..=5 {
       expect output_of("show percentages --after {number}")
         == output_of("show fresh --after {number}")

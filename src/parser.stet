@@ -60,7 +60,11 @@ type Parser {
   dialect: Dialect,
   sums: List<Sum> = [],
   is_in_sum: Bool = false,
+  outdated: List<Size> = [],  // where each percentage starts that today's dialect would misread
 }
+
+// `restated` is the statement's text, with whatever it needs to mean the same if it's typed now.
+pub data Reading { statement: Statement, restated: Text }
 
 // Any other source is refused, so that a comment can't swallow a statement on its next line.
 fn is_one_line(source: Str) -> Bool { not source.has('\n') and not source.has('\r') }
@@ -69,11 +73,15 @@ pub fn is_blank_or_comment(source: Str) -> Bool {
   source.is_blank() or (source.trim().starts_with("#") and is_one_line(source))
 }
 
+// Reads a statement that's typed now.
+pub fn parse(source: Str, edit layout: Schema) -> Statement fails ParseError {
+  read_in(current_dialect, source, edit layout).statement
+}
+
 // Adds the statement's texts to the schema in the order that they're written. Checkpoints hold the
 // numbers that this gives them, and surveys follow the order of its conditions and sums, so none of
 // those may ever change. The tests of test/kept/film check that.
-pub fn parse(source: Str, edit layout: Schema, dialect: Dialect = current_dialect) -> Statement
-    fails ParseError {
+pub fn read_in(dialect: Dialect, source: Str, edit layout: Schema) -> Reading fails ParseError {
   input = scan.new(source, scan.Comments { line: "#" })
   var parser = Parser { input, schema: replace(edit layout, Schema { columns: [] }), dialect }
   parsed = parser.whole_statement() catch e {
@@ -82,7 +90,19 @@ pub fn parse(source: Str, edit layout: Schema, dialect: Dialect = current_dialec
   }
 
   layout = take parser.schema
-  parsed
+  Reading { statement: parsed, restated: with_parentheses(source, parser.outdated) }
+}
+
+// Puts parentheses around the percentages that start at these offsets, which are in order.
+fn with_parentheses(source: Str, starts: [Size]) -> Text {
+  var text = "", done = 0
+  for start in starts {
+    percentage = source[start..].cut('%').0
+    text.add("{source[done..start]}({percentage}%)")
+    done = start + percentage.size + 1
+  }
+
+  text + source[done..]
 }
 
 fn Parser.whole_statement(edit self) -> Statement {
@@ -216,13 +236,16 @@ fn Parser.addition(edit self) -> Term {
       return left
     }
 
+    _ = @input.skip_to_token()
+    start = @input.offset()
     right = @product()
-    left = if @dialect is not :plain_percentages
-        and left.names_column
-        and right.is_lone_percentage {
-      @adjusted(operator, left, right)
-    } else {
+    left = if not (left.names_column and right.is_lone_percentage) {
       @join(operator, left, right)
+    } else if @dialect is :plain_percentages {
+      @outdated.push(start)
+      @join(operator, left, right)
+    } else {
+      @adjusted(operator, left, right)
     }
   }
 }

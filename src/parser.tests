@@ -85,10 +85,10 @@ test "a run of percentages is rounded once, and can be as long as any other" {
 }
 
 // Reads the template with the formula in place of F. A sum can't be inside another.
-fn read_in(dialect: Dialect, template: Str, formula: Str) -> Statement {
+fn read_template(dialect: Dialect, template: Str, formula: Str) -> Statement {
   fitted = if template.contains("sum(") { formula.replace("sum(", "(") } else { copy formula }
   var budget = opening.read(crew)
-  parse(template.replace("F", fitted), edit budget.schema, dialect)
+  read_in(dialect, template.replace("F", fitted), edit budget.schema).statement
 }
 
 test "wherever a drawn formula stands, it's read just as its longhand is" (seed: u64) {
@@ -101,11 +101,11 @@ test "wherever a drawn formula stands, it's read just as its longhand is" (seed:
   ] {
     for _ in 0..10 {
       drawn = random_run(edit rng, 2)
-      now = read_in(current_dialect, template, drawn.typed)
-      earlier = read_in(:plain_percentages, template, drawn.typed)
+      now = read_template(current_dialect, template, drawn.typed)
+      earlier = read_template(:plain_percentages, template, drawn.typed)
       for dialect in Dialect.all {
-        expect now == read_in(dialect, template, drawn.longhand)
-        expect earlier == read_in(dialect, template, drawn.bracketed)
+        expect now == read_template(dialect, template, drawn.longhand)
+        expect earlier == read_template(dialect, template, drawn.bracketed)
       }
     }
   }

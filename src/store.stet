@@ -21,6 +21,7 @@ import unix { Stderr }
 import ./history { Entry, History, Interval }
 import ./opening { Opening }
 import ./parser { Dialect }
+import ./schema { Schema }
 import ./sheet { Sheet }
 import ./standing_record { StandingRecord }
 import ./statement { Survey }
@@ -109,17 +110,21 @@ fn read_head(folder: Path) -> Head {
   bytes.try_decode<Head>(contents) else fail StoreError.damaged_head
 }
 
-// Returns the texts of the whole statements that are past the head.
-fn read_unsettled(log: io.File, head: Head) -> List<Text> {
+// Returns the texts of the whole statements that are past the head, as they would be typed today.
+fn read_unsettled(log: io.File, head: Head, budget: Schema) -> List<Text> {
   size = Size.of(log.size() - head.log_size) else fail StoreError.damaged_log
   tail = log.read_exact(head.log_size, size) else return []  // A writer has just cut it off.
 
   // No checksum covers these bytes. Trying every offset keeps a damaged record from hiding others.
   var sources = List<Text>()
+  var layout = Schema { columns: budget.columns }  // Their texts get no numbers in the budget.
   for start in 0..tail.size {
     var at: Int = start
     if bytes.try_decode_at<StatementRecord>(tail, edit at) is some(record) {
-      sources.push(record.source)
+      // One that can't be read is kept as it is, and `apply` would refuse it.
+      sources.push(parser.read_in(record.dialect, record.source, edit layout).restated catch _ {
+        copy record.source
+      })
     }
   }
 
@@ -137,7 +142,7 @@ pub fn open(folder: Path) -> Store {
   }
 
   // A logged statement is never read by newer rules than it was recorded with.
-  claim before parser.parse(source, _, dialect) {
+  claim before parser.read_in(dialect, source, _) {
     last bytes.try_decode_at<StatementRecord> returned some(record)
       and record.source == source
       and record.dialect == dialect
@@ -165,7 +170,7 @@ pub fn open(folder: Path) -> Store {
   while at < log.size {
     start = at
     record = bytes.try_decode_at<StatementRecord>(log, edit at) else fail StoreError.damaged_log
-    parsed = parser.parse(record.source, edit past.schema, record.dialect) catch _ {
+    reading = parser.read_in(record.dialect, record.source, edit past.schema) catch _ {
       fail StoreError.damaged_log
     }
 
@@ -173,18 +178,18 @@ pub fn open(folder: Path) -> Store {
 
     earlier = past.standing_after(past.entries.size)
     var keepers = earlier.keepers()
-    parsed.change.apply(past.entries.size + 1, edit keepers)
+    reading.statement.change.apply(past.entries.size + 1, edit keepers)
     standing = (record.standing else StandingRecord {}).restore(keepers, earlier)
       else fail StoreError.damaged_log
     past.entries.push(Entry {
-      source: record.source,
-      statement: parsed,
+      source: reading.restated,
+      statement: reading.statement,
       survey: record.survey,
       standing,
     })
   }
 
-  unsettled = read_unsettled(file, head)
+  unsettled = read_unsettled(file, head, past.schema)
   if not unsettled.is_empty() {
     count = system.unquoted_line(unsettled.size.with_noun("statement", "statements"))
     Log.line(
@@ -402,7 +407,7 @@ pub fn Batch.add(edit self, source: Str) {
 
   // The statement is read by today's rules, and its record says so.
   claim before bytes.encode<StatementRecord>(logged) {
-    last parser.parse(logged.source, _, logged.dialect) returned _
+    last parser.read_in(logged.dialect, logged.source, _) returned _
       and logged.dialect == parser.current_dialect
   }
 

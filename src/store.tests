@@ -234,7 +234,7 @@ fn create_in(dialect: Dialect, sources: [Text]) -> List<u8> {
   create("film", budget, 50)
   first_head = io.read("film/head")
   for source in sources {
-    survey = parser.parse(source, edit budget.schema, dialect).run(edit budget.sheet)
+    survey = parser.read_in(dialect, source, edit budget.schema).statement.run(edit budget.sheet)
     log.extend(bytes.encode(StatementRecord { source, survey, dialect }))
   }
 
@@ -276,6 +276,7 @@ test "in any dialect, what's listed or set aside means today what was recorded" 
     expect listed == expected
 
     io.save("film/head", first_head)
+    Stderr.write.answer_next(:done)
     record("film", ["set note = 'next'"])
     expect io.read_text("film/set-aside-1") == expected.join("\n") + "\n"
     io.remove_tree("film")
