@@ -1341,3 +1341,27 @@ test "wherever an older statement is shown, it's as it would be typed today" wit
     expect bytes_of("percentages/log") == stored
   })
 }
+
+// `pasted` was written when a comment could hide a statement and a quoted text could have U+FFFD.
+test "a budget opens with the same figures, even if its statements couldn't be typed now"
+    with scenarios {
+  scenarios.run(main, autostart: false, files: kept, () => {
+    expect output_of("show pasted --csv") == """
+      line,item,dept,rate,days,fx,total
+      10,Operator,Camera,809.08,31,1.2734,25081.48
+      20,R\u{fffd}gie,Grip,620.00,23,0.8125,0.00
+      30,Mixer,Sound,850.00,31,1.0000,26350.00
+      90,Contingency,Reserve,0.00,0,1.0000,0.00
+
+      """
+    expect output_of("what-if pasted 1 --dropped --csv --verify").lines()[1..] == [
+      `"10","Operator","rate","809.08","770.55","-38.53","1"`,
+      `"10","Operator","days","31","30","-1","1 4"`,
+      `"10","Operator","total","25081.48","23116.50","-1964.98","1 3 4"`,
+    ]
+
+    _ = output_of("apply pasted 'set days = 1'")
+    expect output_of("show pasted --csv").lines()[1..3].map(row => copy row.cut_last(',').1)
+      == ["809.08", "0.00"]
+  })
+}

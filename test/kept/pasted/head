@@ -1,0 +1,1 @@
+ВF2e▐r╬шHХВЮ╙LывшМ\xг
