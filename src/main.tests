@@ -359,6 +359,37 @@ test "the formulas that still stand are listed, and can be carried into an expor
   })
 }
 
+const pasted_crew =
+  "line,dept,rate,total\n1,Camera\u{200e},100,0\n2,Grip\tLight,50,0\n9,Total,0,0\n"
+
+const pasted_formula =
+  "keep total = sum(rate where dept in ('Camera\u{200e}', 'Grip\tLight'))\twhere line = 9"
+
+// The folder `film` has that budget and that formula.
+fn with_pasted_texts(scene: fn()) {
+  scenarios.run(main, autostart: false, files: [("b.csv", pasted_crew)], () => {
+    expect output_of("init film b.csv") == "Created a budget of 3 lines: dept (text), rate, total\n"
+    expect output_of("apply film \"{pasted_formula}\"")
+      == "statement  lines  text\n        1      1  {pasted_formula}\n"
+    scene()
+  })
+}
+
+test "a formula's tabs and direction marks are shown, and carried into an export" with scenarios {
+  with_pasted_texts(() => {
+    expect output_of("log film") == "statement  lines  text\n        1      1  {pasted_formula}\n"
+    answer = output_of("what-if film 1 --was \"{pasted_formula} and 1 = 2\"")
+    expect answer.contains("  real:    {pasted_formula}  [1 line]\n")
+    expect answer.contains("  what if: {pasted_formula} and 1 = 2  [0 lines]\n")
+    expect answer.contains("carrier  text\n      1  {pasted_formula}\n")
+
+    scenarios.write_file("next.csv", output_of("show film --export"))
+    _ = output_of("init next next.csv")
+    _ = output_of("apply next --file -", as_file(texts_in(output_of("log film --standing"))))
+    expect output_of("show next --csv").lines()[3] == "9,Total,0.00,150.00"
+  })
+}
+
 test "formulas carry differences, even if they're older than the changed statement" with scenarios {
   with_formulas(() => {
     expect output_of("what-if film 4 --dropped --csv --verify") == """
