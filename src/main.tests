@@ -390,6 +390,21 @@ test "a formula's tabs and direction marks are shown, and carried into an export
   })
 }
 
+test "a stand-in for a control character is refused, except in a comment" with scenarios {
+  with_pasted_texts(() => {
+    listed = texts_in(
+      output_of("apply film --file -", "set dept = '#\u{1b}[2J'\nset rate = 1  # it's \u{7}")
+    )
+    expect listed == ["set dept = '#\u{fffd}[2J'", "set rate = 1  # it's \u{fffd}"]
+
+    reason = "\u{fffd} stands for a character that couldn't be shown, at character 14: {listed[0]}"
+    expect run_command("apply film --file -", input: as_file(listed))
+      == failure(1, "nothing was recorded: {reason}")
+    expect run_command("what-if film 2 --was \"{listed[0]}\"") == failure(1, reason)
+    expect texts_in(output_of("apply film --file -", listed[1])) == listed[1..]
+  })
+}
+
 test "formulas carry differences, even if they're older than the changed statement" with scenarios {
   with_formulas(() => {
     expect output_of("what-if film 4 --dropped --csv --verify") == """

@@ -73,8 +73,26 @@ pub fn is_blank_or_comment(source: Str) -> Bool {
   source.is_blank() or (source.trim().starts_with("#") and is_one_line(source))
 }
 
-// Reads a statement that's typed now.
+// Returns all that's before the first `#` that isn't in a quoted text.
+fn before_comment(source: Str) -> Str {
+  var is_quoted = false
+  for at, byte in source.bytes {
+    if byte == '#' and not is_quoted { return source[..at] }
+    if byte == '\'' { is_quoted = not is_quoted }
+  }
+
+  source
+}
+
+// A character that's unsafe to print is shown as this one.
+pub const stand_in = '\u{fffd}'
+
+// Reads a statement that's typed now. A logged one may have what this refuses.
 pub fn parse(source: Str, edit layout: Schema) -> Statement fails ParseError {
+  if before_comment(source).find_bytes("{stand_in}") is some(at) {
+    fail scan.new(source).error_at(at, "{stand_in} stands for a character that couldn't be shown")
+  }
+
   read_in(current_dialect, source, edit layout).statement
 }
 

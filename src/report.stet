@@ -2,10 +2,10 @@
 import bitset { BitSet }
 import csv
 import decimal
-import printf
 import unicode { Align }
 import ./difference { Difference }
 import ./history { History }
+import ./parser
 import ./region { Region }
 import ./replay { Answer }
 import ./schema { Schema }
@@ -34,14 +34,35 @@ pub fn budget(layout: Schema, sheet: Sheet, format: Format) -> Text {
   tabulate(rows, alignments, format)
 }
 
-pub fn statements(past: History, numbers: [Size]) -> Text {
-  var rows: List<List<Text>> = [["statement", "lines", "text"]]
-  for number in numbers {
-    entry = past.entries[number - 1]
-    rows.push(["{number}", "{entry.line_count()}", entry.source])
+// Tabs and direction marks are left alone, so that the text can be given back.
+fn statement_text(source: Str) -> Text {
+  var text = ""
+  for char in source.chars {
+    is_shown = not char.is_unsafe_to_print() or char is '\t' | '\u{200e}' | '\u{200f}' | '\u{61c}'
+    text.push_char(if is_shown { char } else { parser.stand_in })
   }
 
-  tabulate(rows, [:right, :right], :table)
+  text
+}
+
+// Each row has some numbers and then a statement, which `tabulate` would alter.
+fn statement_table(rows: [(List<Text>, Text)]) -> Text {
+  var text = ""
+  for index, numbers in tabulate(rows.map(row => copy row.0), [:right, :right], :table).lines() {
+    text.add("{numbers}  {statement_text(rows[index].1)}\n")
+  }
+
+  text
+}
+
+pub fn statements(past: History, numbers: [Size]) -> Text {
+  var rows: List<(List<Text>, Text)> = [(["statement", "lines"], "text")]
+  for number in numbers {
+    entry = past.entries[number - 1]
+    rows.push((["{number}", "{entry.line_count()}"], entry.source))
+  }
+
+  statement_table(rows)
 }
 
 pub fn statements_after(past: History, number: Size) -> Text {
@@ -97,16 +118,16 @@ fn net_changes(layout: Schema, cells: [Difference], subtotals: Region) -> Text {
 fn carrying_statements(past: History, changed: Size, cells: [Difference]) -> Text {
   var numbers = BitSet.new()
   for cell in cells { numbers.add_all(BitSet.of(cell.carriers)) }
-  var rows: List<List<Text>> = [["carrier", "text"]]
+  var rows: List<(List<Text>, Text)> = [(["carrier"], "text")]
   for number in numbers.list().sorted_by(number => number != changed) {
-    rows.push(["{number}", past.entries[number - 1].source])
+    rows.push((["{number}"], past.entries[number - 1].source))
   }
 
-  tabulate(rows, [:right], :table)
+  statement_table(rows)
 }
 
 fn version(source: Str, selected: Size) -> Text {
-  "{printf.replace_control_chars(source)}  [{selected.with_noun("line", "lines")}]"
+  "{statement_text(source)}  [{selected.with_noun("line", "lines")}]"
 }
 
 // `replacement` is none if the question drops statement `number`.
