@@ -1048,6 +1048,45 @@ test "of two commands that create one budget, only one succeeds" with scenarios 
   with_film(() => check_concurrent("init new crew.csv", "init new crew.csv --checkpoint-every 9"))
 }
 
+// ## A head that's lost
+
+fn lose_head() {
+  if each(false, true) {
+    scenarios.write_file("film/head", "damaged\n")
+  } else {
+    scenarios.main_host().edit_disk(disk => { _ = disk.files.swap_remove("film/head") })
+  }
+}
+
+fn run_with_size_limit(arguments: Str, limit: Int) -> CommandResult {
+  usual = scenarios.main_host().edit_disk(disk => replace(edit disk.max_file_size, limit))
+  result = run_command(arguments)
+  scenarios.main_host().edit_disk(disk => { disk.max_file_size = usual })
+  result
+}
+
+const head_rebuilt = "Rebuilt the head.\nRebuilt 0 checkpoints.\n"
+
+test "repair rebuilds the head of a new budget" with scenarios {
+  with_new_budget(() => {
+    shown = output_of("show film")
+    lose_head()
+    expect output_of("repair film") == head_rebuilt
+    expect output_of("show film") == shown
+  })
+}
+
+test "repair rebuilds the head after a batch that didn't fit in the log" with scenarios {
+  with_film(() => {
+    confirmed = output_of("log film")
+    expect run_with_size_limit(`apply film "set days = 2"`, bytes_of("film/log").size).exit_code
+      == 3
+    lose_head()
+    expect output_of("repair film") == head_rebuilt
+    expect output_of("log film") == confirmed
+  })
+}
+
 // ## Statements past the head
 
 fn bytes_of(path: Str) -> List<u8> {
