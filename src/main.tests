@@ -1087,6 +1087,71 @@ test "repair rebuilds the head after a batch that didn't fit in the log" with sc
   })
 }
 
+test "whatever the limit on a file's size, a lost head is rebuilt with just what was confirmed"
+    with scenarios {
+  with_film(() => {
+    (head, log) = (bytes_of("film/head"), bytes_of("film/log"))
+    var confirmed = texts_in(output_of("log film")), limit = log.size - 30
+    loop {
+      result = run_with_size_limit(`apply film "set days = 2"`, limit)
+      if result.exit_code == 0 { confirmed.push("set days = 2") }
+      scenarios.write_file("film/head", "damaged")
+      expect output_of("repair film") == head_rebuilt
+      expect texts_in(output_of("log film")) == confirmed
+      if result.exit_code == 0 { break }
+      expect result.exit_code == 3 and (bytes_of("film/head"), bytes_of("film/log")) == (head, log)
+      limit += 1
+    }
+  })
+}
+
+const needs_backup = "the log can't show what was confirmed, so the head needs a backup"
+
+test "whatever fails, repair gives back the budget as it was, or asks for a backup" with scenarios {
+  with_film(() => {
+    result = simulate(() => run_command(`apply film "set days = 2"`))
+    (listed, log) = (run_command("log film").stdout, bytes_of("film/log"))
+    scenarios.write_file("film/head", "damaged")
+    repaired = run_command("repair film")
+    if result.exit_code == 0 or repaired.exit_code == 0 {
+      expect repaired.exit_code == 0 and output_of("log film") == listed
+    } else {
+      expect repaired == failure(3, needs_backup)
+      expect scenarios.read_file("film/head") == "damaged" and bytes_of("film/log") == log
+    }
+  })
+}
+
+// What's left of a seal shows nothing, and an earlier version could leave none at all.
+test "wherever the log is cut, repair doesn't guess at a lost head" with scenarios {
+  with_new_budget(() => {
+    for _ in 0..each(0, 2) { _ = output_of(`apply film "set days = 2"`) }
+    lose_head()
+    (head, log) = (scenarios.read_file_bytes("film/head"), bytes_of("film/log"))
+    for size in 0..log.size {
+      scenarios.write_file("film/log", log[..size])
+      expect run_command("repair film") == failure(3, needs_backup)
+      expect scenarios.read_file_bytes("film/head") == head and bytes_of("film/log") == log[..size]
+    }
+  })
+}
+
+test "while the log is there, no command says that there's no budget" with scenarios {
+  with_film(() => {
+    cut_log(each(0, 24))
+    lose_head()
+    problem = if scenarios.read_file("film/head") is none {
+      "missing, so run repair"
+    } else {
+      "damaged"
+    }
+
+    for arguments in ["show film", "log film", larger_rise, `apply film "set days = 2"`] {
+      expect run_command(arguments) == failure(3, "the file called head is {problem}")
+    }
+  })
+}
+
 // ## Statements past the head
 
 fn bytes_of(path: Str) -> List<u8> {

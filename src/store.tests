@@ -165,6 +165,20 @@ test "repair makes a lost or damaged head again, and leaves a good one alone" {
   expect repair_head("film") and io.read("film/head") == head
 }
 
+test "whichever change to the disk fails, a batch that isn't recorded leaves the log as it was" {
+  create_film()
+  (head, log) = (io.read("film/head"), io.read("film/log"))
+  Fs.failing_changes = [each(0..30)]
+  record("film", ["set rate = 8"]) catch _ {}
+  Fs.failing_changes = []
+
+  if open("film").history.entries.size == 5 {
+    expect io.read("film/log") == log
+    io.remove("film/head")
+    expect repair_head("film") and io.read("film/head") == head
+  }
+}
+
 test "repair doesn't commit a batch that has no seal" {
   create_film()
   head = io.read("film/head")
