@@ -19,6 +19,7 @@ None.
 13. In a statement that I type, where A names a column, `A + p%` is worth exactly `(A) * (100% + p%)`, and `A - p%` exactly `(A) * (100% - p%)`.
 14. A statement that I type means the same after `--was` as it would in `apply`.
 15. A statement's listed text, given to `apply` or `--was`, means what that statement meant, or is refused. It never quietly means something else.
+16. A head that `repair` rebuilds has exactly the confirmed statements, with the limit that README.md gives. While a budget's log is there, no command says that there's no budget.
 
 ## Other rules
 - If an update couldn't have run in the changed past, as when it would divide by zero, that update and its line are reported in place of any differences.
@@ -29,6 +30,7 @@ None.
 - If `apply` can't name the `set-aside-N` file on standard error, it drops and records nothing, and exits with 3.
 - If `apply` is stopped between saving statements and dropping them, the next one saves them again, in another file.
 - If the disk fails while a batch is being written or synced, `apply` takes back its own unconfirmed records, and doesn't set them aside.
+- An `init` that's stopped after it has saved the log leaves a budget whose head is missing. `repair` finishes it, and so does the same `init`.
 - Saving a checkpoint replaces a link, a pipe or an unreadable file that has its name. If `apply` finds something there that it can't replace, such as a folder, it warns and still records the batch.
 - In a changed past, later updates are run as they were written. Their conditions may select other lines, and their sums may have other totals.
 - A side that settles `and` or `or` hides a division by zero or an overflow in the other, whichever is written first.

@@ -37,18 +37,20 @@ With the smaller rise, the camera operator would also have missed a later allowa
 | `show FOLDER` | Prints the budget. It takes `--after N`, and either `--csv`, for a spreadsheet, or `--export`, for `init`. |
 | `log FOLDER` | Lists the statements with their numbers. `--standing` lists just the formulas that still stand. |
 | `what-if FOLDER N` | Imagines that statement N `--was STATEMENT`, or was `--dropped`. `--explain` lists what was replayed, `--verify` checks the differences against a full replay, and `--csv` prints just them. |
-| `repair FOLDER` | Rebuilds checkpoints that are missing, damaged or unreadable. Until then, commands warn and use the log. It never removes a folder, and if any checkpoint can't be replaced, it rebuilds the rest, names that one and exits with 3. It also rebuilds a `head` file that's missing, damaged or older than the log, which other commands refuse. A damaged `log` needs a backup of both it and `head`. |
+| `repair FOLDER` | Rebuilds checkpoints that are missing, damaged or unreadable. Until then, commands warn and use the log. It never removes a folder, and if any checkpoint can't be replaced, it rebuilds the rest, names that one and exits with 3. It also rebuilds a `head` file that's missing, damaged or older than the log, which other commands refuse, if [the log has its seal](#a-lost-head-and-statements-past-the-head). A damaged `log` needs a backup of both it and `head`. |
 
 The exit code is 1 if something was refused or the changed past couldn't have run, 2 for a wrong command line, 3 for trouble with a file, and 4 if only the output was lost.
 
-## Statements past the head
+## A lost head, and statements past the head
 
-The `head` file says how much of the log is in the budget, and each confirmed `apply` ends the log with a seal, by which an older head is noticed. A failed `apply`, a crash or damage can leave the log with no seal. The files then can't tell whether whole statements past the head were confirmed, so:
+The `head` file says how much of the log is in the budget. `init` and each confirmed `apply` end the log with a seal, by which an older head is noticed, and from which `repair` rebuilds the head with exactly the confirmed statements. An `apply` that can't write its batch to the log leaves that seal in place.
+
+The log can be left with no seal by a crash, by damage, or by a disk that fails once the batch is in the log, or again while it's being taken back. An earlier version also left none after `init` or a failed `apply`. The next confirmed `apply` adds one. Until then, the files can't show what was confirmed. If the head is missing or damaged, `repair` then changes nothing, exits with 3 and says that the head needs a backup. If the head is there and whole statements are past it:
 - They stay out of the budget. `show`, `log`, `what-if`, `repair` and `apply` each warn once that they may have been confirmed, and say how many there are. A reader that runs beside an `apply` may warn too.
 - The next `apply` that isn't refused saves their texts in the budget's folder as `set-aside-N`, with the lowest free N, and names that file before it drops them. If it can't, it drops and records nothing, and exits with 3.
 - To have them back, give that file to `apply --file`. They then run on the budget as it is, after any newer statements, so check the number in any `release`.
 
-That's the limit of what's promised: a confirmed update can be out of the budget until you apply it again. Only whole statements are found, so one that was itself cut or damaged, or that went with an older copy of both `log` and `head`, may be lost with no warning. No checksum covers what's past the head, so read the file before you apply it.
+That's the limit of what's promised: a confirmed update can be out of the budget until you apply it again. Only whole statements are found, so one that was itself cut or damaged, or that went with an older copy of `log` when `head` was lost or put back too, may be lost with no warning. No checksum covers what's past the head, so read the file before you apply it.
 
 ## Budgets and statements
 

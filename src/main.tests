@@ -1025,7 +1025,27 @@ test "whatever fails, a batch is recorded whole or not at all" with scenarios {
 }
 
 test "whatever fails, a budget is created whole or not at all" with scenarios {
-  with_film(() => check_all_or_nothing("init sequel crew.csv", reads: ["show sequel"]))
+  with_film(() => check_all_or_nothing("init sequel crew.csv", ignored_files: ["sequel/log"]))
+}
+
+test "an init that got as far as the log is finished by repair, or by another init" with scenarios {
+  finisher = each("init sequel crew.csv", "repair sequel")
+  with_film(() => {
+    created = simulate(() => run_command("init sequel crew.csv"))
+    scenarios.main_host().power_loss()
+    shown = run_command("show sequel")
+    if created.exit_code != 0 and scenarios.read_file_bytes("sequel/log") is none {
+      expect shown == failure(3, "there's no budget in that folder")
+      return
+    }
+
+    if created.exit_code != 0 and shown.exit_code != 0 {
+      expect shown == failure(3, "the file called head is missing, so run repair")
+      _ = output_of(finisher)
+    }
+
+    expect output_of("show sequel") == output_of("show film --after 0")
+  })
 }
 
 table Concurrent | arguments: Str {
@@ -1042,6 +1062,10 @@ test "two commands at once act as if one ran after the other" with scenarios {
   with_film(() => check_concurrent(first.arguments, second.arguments, reads: [
     "log film", "show film",
   ]))
+}
+
+test "a budget can be repaired while it's being created" with scenarios {
+  with_film(() => check_concurrent("init new crew.csv", "repair new", reads: ["show new"]))
 }
 
 test "of two commands that create one budget, only one succeeds" with scenarios {
@@ -1110,6 +1134,7 @@ const needs_backup = "the log can't show what was confirmed, so the head needs a
 test "whatever fails, repair gives back the budget as it was, or asks for a backup" with scenarios {
   with_film(() => {
     result = simulate(() => run_command(`apply film "set days = 2"`))
+    scenarios.main_host().power_loss()  // A later one could change the log while it's compared.
     (listed, log) = (run_command("log film").stdout, bytes_of("film/log"))
     scenarios.write_file("film/head", "damaged")
     repaired = run_command("repair film")
@@ -1181,17 +1206,10 @@ test "a confirmed update doesn't vanish when its seal and then its head are lost
   with_film(() => {
     (older, shown) = (bytes_of("film/head"), output_of("show film"))
     _ = output_of(`apply film "set rate = rate + 50 where item = 'Grip'"`)
-    if each(false, true) {
-      cut_log(1)
-    } else {
-      size = bytes_of("film/log").size
-      usual = scenarios.main_host().edit_disk(disk => replace(edit disk.max_file_size, size))
-      expect run_command(`apply film "set days = days + 1"`).exit_code == 3
-      scenarios.main_host().edit_disk(disk => { disk.max_file_size = usual })
-    }
+    cut_log(each(1, 24))
 
     scenarios.write_file("film/head", "damaged")
-    expect run_command("repair film") == failure(3, "the file called head is damaged")
+    expect run_command("repair film") == failure(3, needs_backup)
     scenarios.write_file("film/head", older)
 
     warning = left_out(1)

@@ -3,10 +3,10 @@
 // - `head` has the size and checksum of the committed part of the log. Saving it is what commits a
 //   batch, so anything past that size is no part of the budget, and anything wrong before it is
 //   damage.
-// - Once a batch is committed, the log also gets a *seal* at its end, which is a copy of the head.
-//   A head that is behind it is out of date. The next batch writes over it, so after a crash the
-//   log may have none. Whole statements past the head are then *unsettled*: either a crash left
-//   them, or they were confirmed and the head is an older one.
+// - A new log ends in a *seal*, which is a copy of the head, and gets another once a batch is
+//   committed. A head that is behind it is out of date. The next batch writes over it, so after a
+//   crash the log may have none. Whole statements past the head are then *unsettled*: either a
+//   crash left them, or they were confirmed and the head is an older one.
 // - `set-aside-N` has the texts of unsettled statements that a later batch has dropped.
 // - `checkpoint-N` has the sheet after statement N. It can always be made again from the log.
 //
@@ -49,6 +49,8 @@ Checkpoint is Bytes { is_saved = true }
 pub table StoreError | message: Str {
   no_budget          | "there's no budget in that folder"
   occupied           | "that folder already has a budget's files"
+  missing_head       | "the file called head is missing, so run repair"
+  needs_backup       | "the log can't show what was confirmed, so the head needs a backup"
   damaged_head       | "the file called head is damaged"
   stale_head         | "the file called head is older than the log, so run repair"
   damaged_log        | "the file called log is damaged"
@@ -63,6 +65,7 @@ pub type Store {
   pub readonly history: History,
   checksums: List<u64>,
   log_size: Size,
+  seal: Head?,
   unsettled: List<Text>,
 }
 
@@ -103,7 +106,7 @@ fn read_seal(log: io.File) -> Head? {
 
 fn read_head(folder: Path) -> Head {
   file = io.read("{folder}/head") catch io.Error { reason: :missing, .. } {
-    fail StoreError.no_budget
+    fail if io.exists("{folder}/log") { StoreError.missing_head } else { StoreError.no_budget }
   }
 
   contents = verified(file) else fail StoreError.damaged_head
@@ -148,7 +151,7 @@ pub fn open(folder: Path) -> Store {
       and record.dialect == dialect
   }
 
-  _ = read_head(folder)  // A folder that has no head has no budget, whatever else it has.
+  _ = read_head(folder)  // Otherwise a folder that has no budget would be said to lack a log.
   file = io.open("{folder}/log")
 
   // The seal is read before the head and written after it, so no writer can put it ahead.
@@ -197,7 +200,7 @@ pub fn open(folder: Path) -> Store {
     )
   }
 
-  Store { folder, history: past, checksums, log_size: log.size, unsettled }
+  Store { folder, history: past, checksums, log_size: log.size, seal, unsettled }
 }
 
 fn Store.checkpoint_path(self, number: Size) -> Path { "{@folder}/checkpoint-{number}" }
@@ -310,19 +313,30 @@ pub fn create(folder: Path, opening: Opening, interval: Interval) {
   if io.exists("{folder}/head") { fail StoreError.occupied }
 
   // A log with no head may be someone's history, unless it's what an interrupted try of this left.
-  log = bytes.encode(FirstRecord { opening, interval })
-  if io.exists("{folder}/log") and io.read("{folder}/log") != log { fail StoreError.occupied }
+  // An earlier version's would have no seal.
+  first = bytes.encode(FirstRecord { opening, interval })
+  head = Head { log_size: first.size, log_checksum: crc.crc64(0, first) }
+  log = first + head.seal()
+  if io.exists("{folder}/log") {
+    found = io.read("{folder}/log")
+    if found != log and found != first { fail StoreError.occupied }
+  }
+
   io.save("{folder}/log", log)
-  save_head(folder, Head { log_size: log.size, log_checksum: crc.crc64(0, log) })
+  save_head(folder, head)
 }
 
 // Makes the head again from the log's seal if it's missing, damaged or older. Returns true if so.
 pub fn repair_head(folder: Path) -> Bool {
+  // It never guesses at a head.
+  claim before save_head(_, saved) { last read_seal returned some(seal) and saved == seal }
+
   log = io.open("{folder}/log") catch io.Error { reason: :missing, .. } { return false }
-  log.lock(shared: true)  // This keeps a batch from being committed meanwhile.
-  seal = read_seal(log) else return false
+  _lock = io.lock("{folder}/")  // An `init` that has saved only its log gets to finish.
+  log.lock(shared: true)        // This keeps a batch from being committed meanwhile.
+  seal = read_seal(log)
   is_wrong = read_head(folder).is_behind(seal) catch StoreError(_) { true }
-  if is_wrong { save_head(folder, seal) }
+  if is_wrong { save_head(folder, seal else fail StoreError.needs_backup) }
   is_wrong
 }
 
@@ -435,14 +449,32 @@ pub fn Batch.add(edit self, source: Str) {
   }
 }
 
+// It isn't UTF-8, so it can't pass for a statement.
+const filler: u8 = 0xff
+
+// Leaves the log as it was before a batch that couldn't be written.
+fn Batch.restore_seal(edit self) {
+  earlier = @store.seal else return
+  @log.cut_to(@store.log_size)
+  @log.add(earlier.seal())
+  @log.sync()
+}
+
 pub fn Batch.commit(take self) {
   // The head never counts a record that isn't on the disk yet.
-  claim before save_head(_, _) { io.Appender.sync returned _ }
+  claim before save_head(_, saved) {
+    last io.Appender.add(_, (old self).records) returned _
+      and last io.Appender.sync(synced) returned _
+      and synced.size == saved.log_size
+  }
+
   claim before io.Appender.sync(_) { io.Appender.add returned _ }
   claim if succeeds { io.save returned _ }
 
-  // Only a batch that's committed gets a seal.
-  claim before Head.seal(_) { save_head returned _ }
+  // Only a batch that's committed gets a seal, and the earlier one never goes behind a new head.
+  claim before Head.seal(sealed) {
+    save_head(_, sealed) returned _ or (sealed == (old self).store.seal and save_head never called)
+  }
 
   // Nothing that was committed is cut off, and the new head counts the whole batch.
   spec committed = (old self).store.log_size
@@ -462,9 +494,19 @@ pub fn Batch.commit(take self) {
     @store.set_aside() catch e { fail NotSetAside { cause: e } }
   }
 
-  @log.cut_to(@store.log_size)
-  @log.add(@records)
-  @log.sync()
+  // A log that's over a size limit couldn't get its seal back, so first see that the batch and the
+  // next seal will fit.
+  if @store.seal is not none { @log.add(List.filled(@records.size, filler)) }
+
+  {
+    @log.cut_to(@store.log_size)
+    @log.add(@records)
+    @log.sync()
+  } catch e {
+    @restore_seal() catch _ {}  // The log is then as a crash would leave it.
+    fail e
+  }
+
   head = Head { log_size: @log.size, log_checksum: @store.checksums[@store.history.entries.size] }
   save_head(@store.folder, head)
   @log.add(head.seal())

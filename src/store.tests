@@ -165,14 +165,15 @@ test "repair makes a lost or damaged head again, and leaves a good one alone" {
   expect repair_head("film") and io.read("film/head") == head
 }
 
-test "whichever change to the disk fails, a batch that isn't recorded leaves the log as it was" {
+test "whichever change to the disk fails, a batch that's taken back leaves the log as it was" {
   create_film()
   (head, log) = (io.read("film/head"), io.read("film/log"))
   Fs.failing_changes = [each(0..30)]
   record("film", ["set rate = 8"]) catch _ {}
   Fs.failing_changes = []
 
-  if open("film").history.entries.size == 5 {
+  store = open("film")
+  if store.history.entries.size == 5 and store.unsettled.is_empty() {
     expect io.read("film/log") == log
     io.remove("film/head")
     expect repair_head("film") and io.read("film/head") == head
@@ -239,6 +240,12 @@ test "a history is never replaced, even if its head is lost" {
   expect create("film", opening.read(two_lines), 2) fails :occupied
   io.remove("film/head")
   expect create("film", opening.read(two_lines), 2) fails :occupied
+}
+
+test "a log that an earlier version's interrupted init left is taken over" {
+  Fs.files["film/log"] = bytes.encode(FirstRecord { opening: opening.read(two_lines), interval: 2 })
+  create_film()
+  expect rates_after(5) == [200_00, 602_00]
 }
 
 // Creates a budget whose statements are in this dialect. Returns its head from before them.
