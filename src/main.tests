@@ -90,6 +90,33 @@ test "a comment can't swallow a statement" with scenarios {
   })
 }
 
+test "an option that's given twice is a wrong command line, and nothing is done" with scenarios {
+  with_film(() => {
+    scenarios.write_file("rates.txt", "set rate = 200\n")
+    scenarios.write_file("days.txt", "set days = 60\n")
+    before = output_of("log film")
+    for arguments in [
+      "apply film --file rates.txt --file days.txt",
+      "apply --file=rates.txt film --file=rates.txt",
+      "init new crew.csv --checkpoint-every 2 --checkpoint-every 3",
+      "show film --after 1 --after 2",
+      "show film --csv --csv",
+      "show film --export --export",
+      "log film --standing --standing",
+      "what-if film 1 --was 'set total = 1' --was 'set total = 2'",
+      "what-if film 1 --dropped --dropped",
+      "what-if film 1 --dropped --explain --explain",
+      "what-if film 1 --dropped --verify --verify",
+      "what-if film 1 --dropped --csv --csv",
+    ] {
+      result = run_command(arguments)
+      expect result.exit_code == 2 and result.stdout == "" and result.stderr.contains("given twice")
+    }
+
+    expect output_of("log film") == before and scenarios.read_file("new/log") is none
+  })
+}
+
 test "a CSV that's refused creates no budget" with scenarios {
   with_film(() => {
     scenarios.write_file("twice.csv", "line,rate\n1,5\n1,6")
