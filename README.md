@@ -39,7 +39,7 @@ With the smaller rise, the camera operator would also have missed a later allowa
 | `what-if FOLDER N` | Imagines that statement N `--was STATEMENT`, or was `--dropped`. `--explain` lists what was replayed, `--verify` checks the differences against a full replay, and `--csv` prints just them. |
 | `repair FOLDER` | Rebuilds checkpoints that are missing, damaged or unreadable. Until then, commands warn and use the log. It never removes a folder, and if any checkpoint can't be replaced, it rebuilds the rest, names that one and exits with 3. It also rebuilds a `head` file that's missing, damaged or older than the log, which other commands refuse, if [the log has its seal](#a-lost-head-and-statements-past-the-head). A damaged `log` needs a backup of both it and `head`. |
 
-The exit code is 1 if something was refused or the changed past couldn't have run, 2 for a wrong command line, 3 for trouble with a file, and 4 if only the output was lost.
+The exit code is 1 if something was refused or the changed past couldn't have run, 2 for a wrong command line, such as one that gives an option twice, 3 for trouble with a file, and 4 if only the output was lost.
 
 ## A lost head, and statements past the head
 

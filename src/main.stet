@@ -58,8 +58,23 @@ fn complain(exit_code: u8, message: Str) -> u8 {
   io.report(exit_code, "retake: {system.unquoted_line(message)}")
 }
 
+fn read_command() -> Command {
+  command = cli.read<Command>("retake", reject_repeats: true)
+
+  // That only rejects a repeated option if it has a value.
+  var given = Set<Text>()
+  for argument in Env.args() {
+    if argument == "--" { break }
+    if argument.starts_with("--") and not given.add(argument) {
+      fail cli.invalid("retake", "{system.unquoted_line(argument)} was given twice")
+    }
+  }
+
+  command
+}
+
 fn main() -> u8 {
-  command = cli.read<Command>("retake") catch e { return cli.report(e) }
+  command = read_command() catch e { return cli.report(e) }
   output = run(command) catch e {
     return match e {
       Refusal(refusal) => complain(1, refusal.message)
