@@ -90,6 +90,25 @@ test "a comment can't swallow a statement" with scenarios {
   })
 }
 
+test "a comment can't swallow a statement after a word processor's line break" with scenarios {
+  with_film(() => {
+    before = output_of("log film")
+    result = run_command(
+      "apply film --file -",
+      input: "set rate = 70 where line = 20\n# Union rise\u{2028}set rate = rate + 5%\n",
+    )
+    expect result.exit_code == 1 and result.stderr.contains("a statement must be on one line")
+    expect output_of("log film") == before
+  })
+}
+
+test "--was takes a statement that ends in a line break" with scenarios {
+  with_film(() => {
+    question = "what-if film 1 --was 'set rate = 1"
+    expect output_of("{question}\n'") == output_of("{question}'")
+  })
+}
+
 test "an option that's given twice is a wrong command line, and nothing is done" with scenarios {
   with_film(() => {
     scenarios.write_file("rates.txt", "set rate = 200\n")
