@@ -1,6 +1,7 @@
 // These tests run the real main on a simulated machine.
 import file_details
 import io
+import shlex
 import server/scenarios { CommandResult, check_all_or_nothing, check_concurrent, run_command }
 
 const crew = """
@@ -106,6 +107,64 @@ test "--was takes a statement that ends in a line break" with scenarios {
   with_film(() => {
     question = "what-if film 1 --was 'set rate = 1"
     expect output_of("{question}\n'") == output_of("{question}'")
+  })
+}
+
+// These are all the characters after which Unicode says that a line must end.
+const line_breaks: List<Text> = ["\n", "\r", "\u{b}", "\u{c}", "\u{85}", "\u{2028}", "\u{2029}"]
+
+// Gives the text to `--was` and then to `apply`, which have to agree. Returns true if it's taken.
+fn is_taken(source: Str) -> Bool {
+  asked = run_command(shlex.join(["what-if", "film", "1", "--was", source]))
+  applied = run_command(shlex.join(["apply", "film", source]))
+  expect asked.exit_code == applied.exit_code
+  if applied.exit_code == 0 { return true }
+  expect applied.exit_code == 1
+  expect [asked, applied].all(result => result.stderr.contains("a statement must be on one line"))
+  false
+}
+
+test "whatever the line break, no update is hidden behind a comment" with scenarios {
+  separator = each(line_breaks)
+  with_film(() => {
+    for start in [
+      "# note",
+      " #",
+      "# it's",
+      "set days = 1  # one",
+      "set item = '''#' # it's",
+      "set days = # one",
+    ] {
+      for gap in [separator, " {separator}{separator}\t"] {
+        source = "{start}{gap}set rate = 7"
+        expect not is_taken(source)
+
+        // A file's lines end at line feeds.
+        result = run_command("apply film --file -", input: "set total = 1\n{source}\n")
+        if result.exit_code == 0 {
+          expect separator == "\n" and texts_in(result.stdout).last() == "set rate = 7"
+        } else {
+          expect result.exit_code == 1
+          expect separator == "\n" or result.stderr.contains("a statement must be on one line")
+        }
+      }
+    }
+  })
+}
+
+test "a line break that hides nothing is taken by apply and --was alike" with scenarios {
+  separator = each(line_breaks)
+  with_film(() => {
+    for ending in ["", " \t", separator] {
+      expect is_taken("set days = 1  # one{separator}{ending}")
+    }
+
+    expect is_taken(" \nset days = 1\r\n")
+    expect output_of("apply film --file -", "# note{separator} \nset days = 1").lines().size == 2
+
+    is_soft = separator != "\n" and separator != "\r"
+    expect is_taken("set item = 'a # b{separator}c'  # note") == is_soft
+    expect is_taken("set days = 1  # one{separator}\u{a0}") == is_soft
   })
 }
 
