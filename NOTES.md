@@ -12,7 +12,7 @@ None.
 6. A damaged file is reported, and never gives me a wrong figure.
 7. No whole statement leaves my log unless I'm told and a copy is kept, whatever fails.
 8. Whatever `show --export` prints, `init` reads back with the same columns, kinds, lines, texts and figures.
-9. A budget that an earlier version wrote still opens, and gives the same answers, except that its net changes leave out subtotals too. Its statements and standing formulas keep the meaning that they were recorded with, in both pasts.
+9. A budget that an earlier version wrote still opens, and gives the same answers, except that its net changes leave out subtotals too. Its statements and standing formulas keep the meaning that they were recorded with, in both pasts, even those that would be refused if they were typed now.
 10. A kept cell is never stale: it equals its formula after every statement, in the real past and in any changed one.
 11. A net change is the sum, to the cent, of its column's listed changes that aren't subtotals.
 12. Whenever a net change leaves out a listed difference, it says so.
@@ -20,12 +20,14 @@ None.
 14. A statement that I type means the same after `--was` as it would in `apply`.
 15. A statement's listed text, given to `apply` or `--was`, means what that statement meant, or is refused. It never quietly means something else.
 16. A head that `repair` rebuilds has exactly the confirmed statements, with the limit that README.md gives. While a budget's log is there, no command says that there's no budget.
+17. If `apply` exits with 0, it has recorded every update that I gave it.
 
 ## Other rules
 - If an update couldn't have run in the changed past, as when it would divide by zero, that update and its line are reported in place of any differences.
 - A budget's lines and columns are fixed at `init`. A line that may be needed later can start at zero.
 - Half a cent goes away from zero, once, when a value is stored. All arithmetic before that is exact.
 - The line number is a column like any other, so `line + 5%` is 105% of it.
+- `apply --help` prints the help and exits with 0, whatever else it's given. It records nothing, and rule 17 isn't about it.
 - A batch that was refused isn't logged, so it's no part of any changed past, even one in which it could have run.
 - If `apply` can't name the `set-aside-N` file on standard error, it drops and records nothing, and exits with 3.
 - If `apply` is stopped between saving statements and dropping them, the next one saves them again, in another file.
@@ -49,4 +51,4 @@ None.
 - For quoting in `show --export`, a line break is a line feed or a carriage return. Only the texts that would be printed can refuse an export, and the first is that of the lowest line, and then the leftmost column.
 - Lines are kept in the order of their numbers. A difference is labeled by its line's first column of text, as that really is today.
 - A cell holds about 18 digits. A step of a formula is a fraction, with about 38 digits above the line and below: in lowest terms for a product, and over the lowest common denominator for a sum. Anything larger refuses the statement. Any two numbers can be compared.
-- A statement is one line. To fit the stack, it may nest about 100 parentheses and chain about 1,000 operators. An `in` list can be any length.
+- To fit the stack, a statement may nest about 100 parentheses and chain about 1,000 operators. An `in` list can be any length.

@@ -61,6 +61,8 @@ The CSV's first column gives each line a whole number of its own. The others are
 
 Formulas have `+ - * /`, `min(a, b)`, `max(a, b)`, `sum(COLUMN where …)` and [percentages](#percentages). Conditions have `= <> < <= > >=`, `between`, `in`, `not`, `and` and `or`. Every part of a statement reads the budget as it was before that statement, and a total changes only when a statement sets it or a formula keeps it. Arithmetic is exact, and each result is rounded once, with a half going away from zero.
 
+A statement is one line, though `apply` and `--was` ignore a line feed or a carriage return at either end. So that no update can be hidden, a comment is refused, with its batch, if it has a vertical tab, a form feed, U+0085, U+2028 or U+2029 with anything but space after it. A quoted text may have those.
+
 `log`, confirmations and answers show a statement's tabs and direction marks (U+200E, U+200F and U+061C) as typed. Any other control character, including a line separator or a direction override, is shown as `�` (U+FFFD). So that a listed text can't quietly mean something else, `apply` and `--was` refuse a statement that has `�` anywhere but in its comment. The rule's limit is that a statement can't name a text that really has `�` in it, so select such lines by their numbers.
 
 To add a line or a column, edit what `show --export` prints and `init` a new budget from it. The export has each column's kind in its heading, amounts with all their places, and texts exactly as they're stored. If a text has space around it, which `init` would trim, nothing is printed, and the first such line and its column are named. Use `--csv` for a spreadsheet, which would run an exported text such as `=A1`.

@@ -167,7 +167,7 @@ pub fn what_if(folder: Path, number: Size, options: WhatIf) -> Text {
   // A replacement is read as `apply` would read it, however old the statement that it replaces.
   claim before replay.answer(_, asked, _) {
     if options.was is some(typed) {
-      last parser.read_in(parser.current_dialect, typed, _) returned reading
+      last parser.read_in(parser.current_dialect, typed.trim(), _) returned reading
         and asked.replacement == reading.statement
     }
   }
@@ -179,7 +179,8 @@ pub fn what_if(folder: Path, number: Size, options: WhatIf) -> Text {
 
   var past = copy budget.history  // The replacement may add texts to this copy's schema.
   var question = Question { number, replacement: Statement {} }
-  if options.was is some(source) {
+  replacement = options.was?.trim()
+  if replacement is some(source) {
     question.replacement = parser.parse(source, edit past.schema) catch mistake {
       fail Refusal { message: "{describe_mistake(mistake)}: {source}" }
     }
@@ -204,7 +205,7 @@ pub fn what_if(folder: Path, number: Size, options: WhatIf) -> Text {
   }
 
   if options.csv { return report.differences(past, found.differences, :csv) }
-  var text = report.answer(past, number, options.was, found)
+  var text = report.answer(past, number, replacement, found)
   if options.verify { text.add("A full replay gives the same differences.\n") }
   if options.explain { text.add("\n{report.explanation(past, found)}") }
   text
