@@ -180,18 +180,22 @@ Proved of files:
 - `what-if`, `show` and `log` only read them.
 - A batch is confirmed only after the log has been synced to the disk, and the head has then been saved.
 - Recording a batch cuts nothing off the log that the head counts, and that head is read after other writers are locked out.
+- `repair` only ever saves a head that it has read from the log's seal. Reading the seal is only tested.
+- `apply` writes a new seal only after it has saved that head, and puts back the earlier seal only if it hasn't tried to save one.
 - Statements that were found past the head are dropped only after their texts have been saved in a new file, and a message has gone to standard error. Finding them, and what the message says, are only tested.
 - Saving a checkpoint removes what's in its place only after seeing that it isn't a folder.
 
 Only tested:
-- That the files read back as what was worked out. Drawn batches are read back against a model, and each byte of a small budget is damaged in turn. The log's statements are parsed again each time, so test/kept has budgets from earlier versions that must still read the same, one of them with added percentages.
+- That the files read back as what was worked out. Drawn batches are read back against a model, and each byte of a small budget is damaged in turn. The log's statements are parsed again each time, so test/kept has budgets from earlier versions that must still read the same, one of them with added percentages and one with statements that would now be refused.
+- That a listed or set-aside text means the same or is refused. That's tried on drawn statements with older percentages, and, for a listed one, with every control, format and space character.
+- That no update is hidden in a comment, with each kind of line break, and that no option can be given twice.
 - Reading statements and CSV, passing the question and the checkpoints to the engine, and printing the answer, with its texts. Thousands of drawn formulas with percentages must be read just as their longhand, `(A) * (100% + p%)`, is.
 - Which formulas make subtotals, and that each net change is printed, with how many it left out. Those lines are compared with the model's on thousands of drawn histories, and by test/formulas.py on a large budget.
 - What a `keep` may contain, that `apply` refuses to release what isn't standing, which formula and line a loop's refusal names, the `lines` column and `log --standing`.
 - Which of the two faults a refusal names, and that arithmetic on fractions of more than 18 digits succeeds when its result fits.
 - The lists of carriers. Thousands of drawn histories, with texts and mixed decimal places, are compared with an independent model (src/model.tests and src/formula_model.tests) for both differences and exact carriers. test/large.py and test/formulas.py compare the built program's differences with their own replays.
 - That statements and formulas which could be skipped mostly are, and the roles and cells that `--explain` gives them.
-- That a file which was put back from an older backup is noticed, and what `repair` does for the head.
+- That a file which was put back from an older backup is noticed, and that `repair` rebuilds the right head or asks for a backup: after a batch that meets each size limit or a simulated fault, and with the log cut at each length.
 - That whole statements past the head are counted and kept, with the log cut at each length, damaged at each byte, and under simulated faults.
 - That unreadable checkpoints are passed over and repaired.
 - That `init` reads back what `--export` prints, on drawn budgets with awkward texts and the largest amounts.

@@ -495,6 +495,17 @@ test "a formula's tabs and direction marks are shown, and carried into an export
   })
 }
 
+test "a pasted formula can be imagined otherwise, with a line break at the end" with scenarios {
+  with_pasted_texts(() => {
+    narrower = "keep total = sum(rate where line = 1) where line = 9\n"
+    expect output_of("what-if film 1 --was '{narrower}' --csv") == """
+      line,dept,column,real,what if,change,carried by
+      "9","Total","total","150.00","100.00","-50.00","1"
+
+      """
+  })
+}
+
 test "a stand-in for a control character is refused, except in a comment" with scenarios {
   with_pasted_texts(() => {
     listed = texts_in(
