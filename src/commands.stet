@@ -167,7 +167,8 @@ pub fn what_if(folder: Path, number: Size, options: WhatIf) -> Text {
   // A replacement is read as `apply` would read it, however old the statement that it replaces.
   claim before replay.answer(_, asked, _) {
     if options.was is some(typed) {
-      last parser.read_in(parser.current_dialect, typed.trim(), _) returned reading
+      parser.parse(typed.trim(), _) returned _
+        and last parser.read_in(parser.current_dialect, typed.trim(), _) returned reading
         and asked.replacement == reading.statement
     }
   }

@@ -421,7 +421,8 @@ pub fn Batch.add(edit self, source: Str) {
 
   // The statement is read by today's rules, and its record says so.
   claim before bytes.encode<StatementRecord>(logged) {
-    last parser.read_in(logged.dialect, logged.source, _) returned _
+    parser.parse(logged.source, _) returned _
+      and last parser.read_in(logged.dialect, logged.source, _) returned _
       and logged.dialect == parser.current_dialect
   }
 
