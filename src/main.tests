@@ -44,6 +44,81 @@ fn with_film(scene: fn()) {
   })
 }
 
+test "a week's updates are applied from a file, shown and questioned" with scenarios {
+  budget = """
+    line,item,dept,rate,days,fringe:4,total
+    10,Operator,Camera,500,10,0.2,0
+    20,Mileage,Camera,1.500,4,0.2,0
+    30,Mixer,Sound,400,5,0.2,0
+    """
+  week = """
+    # Week one
+    set rate = rate + 10% where line = 10
+
+      set days = days + 1 where dept = 'Sound'
+    set total = rate * days * (1 + fringe + 2%)
+    set rate = total / days where line = 20
+    """
+  scenarios.run(main, autostart: false, files: [("b.csv", budget), ("u.txt", week)], () => {
+    expect output_of("init film b.csv --checkpoint-every 2")
+      == "Created a budget of 3 lines: item (text), dept (text), rate, days, fringe, total\n"
+    expect output_of("apply film --file u.txt") == """
+      statement  lines  text
+              1      1  set rate = rate + 10% where line = 10
+              2      1  set days = days + 1 where dept = 'Sound'
+              3      3  set total = rate * days * (1 + fringe + 2%)
+              4      1  set rate = total / days where line = 20
+
+      """
+
+    // The mileage opened as 1.50, and each total is 1.224 times its rate and days.
+    expect output_of("show film --after 3") == """
+      line  item      dept      rate   days  fringe    total
+        10  Operator  Camera  550.00  10.00  0.2000  6732.00
+        20  Mileage   Camera    1.50   4.00  0.2000     7.34
+        30  Mixer     Sound   400.00   6.00  0.2000  2937.60
+
+      """
+    expect output_of("what-if film 1 --dropped --explain") == """
+      Statement 1
+        real:    set rate = rate + 10% where line = 10  [1 line]
+        what if: it had never been made
+
+      line  item      column     real  what if   change  carried by
+        10  Operator  rate     550.00   500.00   -50.00  1
+        10  Operator  total   6732.00  6120.00  -612.00  1 3
+
+      carrier  text
+            1  set rate = rate + 10% where line = 10
+            3  set total = rate * days * (1 + fringe + 2%)
+
+      2 cells would be different today.
+      Net change in rate: -50.00
+      Net change in total: -612.00
+      Replayed 2 of 4 statements.
+
+      statement  role      replayed for
+              1  changed   rate 10
+              2  skipped
+              3  affected  total 10
+              4  skipped
+
+      """
+
+    expect run_command(`what-if film 2 --was "set days = 0 where line = 20"`)
+      == failure(1, "in that past, statement 4 couldn't have run: it divides by zero on line 20")
+    expect run_command(`apply film "set days = 1" --file u.txt`)
+      == failure(1, "give statements or --file, but not both")
+
+    garbled = "set days = 2 where dept = 'Sou\u{fffd}nd'"
+    reason = "\u{fffd} stands for a character that couldn't be shown, at character 31"
+    expect run_command("apply film 'set days = 1' \"{garbled}\"")
+      == failure(1, "nothing was recorded: {reason}: {garbled}")
+    expect run_command("show film --after 5")
+      == failure(1, "there's no statement 5, as the log has 4")
+  })
+}
+
 test "the budget is shown as it is, or as it was" with scenarios {
   with_film(() => {
     expect output_of("show film") == """
