@@ -3,6 +3,7 @@ import file_details
 import io
 import shlex
 import server/scenarios { CommandResult, check_all_or_nothing, check_concurrent, run_command }
+import ./report { texts_in }
 
 const crew = """
   line,item,rate,days,total
@@ -30,9 +31,6 @@ fn output_of(arguments: Str, input: Str = "") -> Text {
 fn failure(exit_code: u8, message: Str) -> CommandResult {
   CommandResult { exit_code, stderr: "retake: {message}\n" }
 }
-
-// Returns the texts in what `log` or `apply` printed.
-fn texts_in(listing: Str) -> List<Text> { listing.lines()[1..].map(row => copy row[18..]) }
 
 // The folder `film` has the five updates, and checkpoints after 2 and 4.
 fn with_film(scene: fn()) {
@@ -1306,7 +1304,7 @@ test "whatever the limit on a file's size, a lost head is rebuilt with just what
     with scenarios {
   with_film(() => {
     (head, log) = (bytes_of("film/head"), bytes_of("film/log"))
-    var confirmed = texts_in(output_of("log film")), limit = log.size - 30
+    var confirmed = texts_in(output_of("log film")), limit = log.size - seal_size - 6
     loop {
       result = run_with_size_limit(`apply film "set days = 2"`, limit)
       if result.exit_code == 0 { confirmed.push("set days = 2") }
@@ -1354,7 +1352,7 @@ test "wherever the log is cut, repair doesn't guess at a lost head" with scenari
 
 test "while the log is there, no command says that there's no budget" with scenarios {
   with_film(() => {
-    cut_log(each(0, 24))
+    cut_log(each(0, seal_size))
     lose_head()
     problem = if scenarios.read_file("film/head") is none {
       "missing, so run repair"
@@ -1373,6 +1371,9 @@ test "while the log is there, no command says that there's no budget" with scena
 fn bytes_of(path: Str) -> List<u8> {
   scenarios.read_file_bytes(path) else panic("the file should exist")
 }
+
+// It's written out here, and not taken from the program, because existing logs depend on it.
+const seal_size = 24
 
 fn cut_log(count: Size) {
   log = bytes_of("film/log")
@@ -1397,7 +1398,7 @@ test "a confirmed update doesn't vanish when its seal and then its head are lost
   with_film(() => {
     (older, shown) = (bytes_of("film/head"), output_of("show film"))
     _ = output_of(`apply film "set rate = rate + 50 where item = 'Grip'"`)
-    cut_log(each(1, 24))
+    cut_log(each(1, seal_size))
 
     scenarios.write_file("film/head", "damaged")
     expect run_command("repair film") == failure(3, needs_backup)
@@ -1426,11 +1427,11 @@ const late: List<Text> = [
 fn with_late_statements(scene: fn([Size])) {
   with_film(() => {
     older = bytes_of("film/head")
-    cut_log(24)
+    cut_log(seal_size)
     var bounds: List<Size> = [bytes_of("film/log").size]
     for source in late {
       _ = output_of("apply film --file -", source)
-      cut_log(24)
+      cut_log(seal_size)
       bounds.push(bytes_of("film/log").size)
     }
 

@@ -5,13 +5,20 @@ import ./replay
 import ./samples
 import ./statement { Statement }
 
+// In what `log` or `apply` prints, each statement's text starts under the last heading.
+const text_column = "statement  lines  ".size
+
+pub fn texts_in(listing: Str) -> List<Text> {
+  listing.lines()[1..].map(row => copy row[text_column..])
+}
+
 // Returns a statement's text as it's given in the log, both lines that head an answer, and the
 // table of carriers. They all have to agree.
 fn printed_text(past: History) -> Text {
   source = past.entries[0].source
   found =
     replay.answer(past, Question { number: 1, replacement: Statement {} }, _ => copy past.opening)
-  text = copy statements(past, [1]).split('\n').list()[1][18..]
+  text = copy statements(past, [1]).split('\n').list()[1][text_column..]
   printed = answer(past, 1, source, found)
   expect printed.contains("  real:    {text}  [4 lines]\n  what if: {text}  [")
   expect printed.contains("carrier  text\n      1  {text}\n")

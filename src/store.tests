@@ -4,6 +4,7 @@ import ./commands
 import ./filter
 import ./formula_model { Budget }
 import ./model
+import ./report { texts_in }
 import ./spellings
 
 with Fs, Disk, FileInfo, FileControl = FakeDisk.new()
@@ -287,9 +288,7 @@ test "in any dialect, what's listed or set aside means today what was recorded" 
 
     first_head = create_in(dialect, sources)
     var past = open("film").history
-    listed = commands.log("film", commands.Listing { standing: false })
-      .lines()[1..]
-      .map(row => copy row[18..])
+    listed = texts_in(commands.log("film", commands.Listing { standing: false }))
     for index, text in listed {
       expect parser.parse(text, edit past.schema) == past.entries[index].statement
     }
