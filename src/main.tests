@@ -4,42 +4,14 @@ import io
 import shlex
 import server/scenarios { CommandResult, check_all_or_nothing, check_concurrent, run_command }
 import ./report { texts_in }
-
-const crew = """
-  line,item,rate,days,total
-  10,Operator,500,10,0
-  20,Grip,300,4,0
-  90,Contingency,0,0,0
-  """
-
-const updates = """
-  set rate = rate * 110% where line = 10
-  set days = days + 1 where line < 90
-
-  # Nothing above depends on this.
-  set rate = 320 where item = 'Grip'
-  set total = rate * days
-  set total = 10% * sum(total) where line = 90
-  """
-
-fn output_of(arguments: Str, input: Str = "") -> Text {
-  result = run_command(arguments, input: input)
-  expect result.exit_code == 0 and result.stderr == ""
-  result.stdout
+import ./scenes/helpers {
+  Sample, as_file, bytes_of, failure, film, larger_rise, new_budget, output_of, top_sheet,
+  top_sheet_at_each_interval, with_budget,
 }
 
-fn failure(exit_code: u8, message: Str) -> CommandResult {
-  CommandResult { exit_code, stderr: "retake: {message}\n" }
-}
-
-// The folder `film` has the five updates, and checkpoints after 2 and 4.
-fn with_film(scene: fn()) {
-  scenarios.run(main, autostart: false, files: [("crew.csv", crew)], () => {
-    expect output_of("init film crew.csv --checkpoint-every 2")
-      == "Created a budget of 3 lines: item (text), rate, days, total\n"
-    _ = output_of("apply film --file -", updates)
-    scene()
-  })
+// Runs the scene on a simulated machine that has the real main, and these files.
+pub fn play(files: [(Str, [u8])], scene: fn()) {
+  scenarios.run(main, autostart: false, files: files, scene)
 }
 
 test "a week's updates are applied from a file, shown and questioned" with scenarios {
@@ -57,7 +29,7 @@ test "a week's updates are applied from a file, shown and questioned" with scena
     set total = rate * days * (1 + fringe + 2%)
     set rate = total / days where line = 20
     """
-  scenarios.run(main, autostart: false, files: [("b.csv", budget), ("u.txt", week)], () => {
+  play([("b.csv", budget), ("u.txt", week)], () => {
     expect output_of("init film b.csv --checkpoint-every 2")
       == "Created a budget of 3 lines: item (text), dept (text), rate, days, fringe, total\n"
     expect output_of("apply film --file u.txt") == """
@@ -118,7 +90,7 @@ test "a week's updates are applied from a file, shown and questioned" with scena
 }
 
 test "the budget is shown as it is, or as it was" with scenarios {
-  with_film(() => {
+  with_budget(film, () => {
     expect output_of("show film") == """
       line  item           rate   days    total
         10  Operator     550.00  11.00  6050.00
@@ -133,7 +105,7 @@ test "the budget is shown as it is, or as it was" with scenarios {
 }
 
 test "a statement is confirmed with its number, and logged" with scenarios {
-  with_film(() => {
+  with_budget(film, () => {
     expect output_of(`apply film "set days = 2"`)
       == "statement  lines  text\n        6      3  set days = 2\n"
     expect output_of("log film").lines()[6] == "        6      3  set days = 2"
@@ -141,7 +113,7 @@ test "a statement is confirmed with its number, and logged" with scenarios {
 }
 
 test "one bad statement refuses its whole batch" with scenarios {
-  with_film(() => {
+  with_budget(film, () => {
     before = output_of("log film")
     expect run_command(`apply film "set rate = 1" "set rate = 1 / days"`)
       == failure(1, "nothing was recorded: it divides by zero on line 90: set rate = 1 / days")
@@ -155,7 +127,7 @@ test "one bad statement refuses its whole batch" with scenarios {
 }
 
 test "a comment can't swallow a statement" with scenarios {
-  with_film(() => {
+  with_budget(film, () => {
     in_argument = run_command("apply film '# note\nset rate = 1' 'set days = 1'")
     in_file = run_command("apply film --file -", input: "set days = 1 # note\rset rate = 2\r")
     for result in [in_argument, in_file] {
@@ -165,7 +137,7 @@ test "a comment can't swallow a statement" with scenarios {
 }
 
 test "a comment can't swallow a statement after a word processor's line break" with scenarios {
-  with_film(() => {
+  with_budget(film, () => {
     before = output_of("log film")
     result = run_command(
       "apply film --file -",
@@ -177,7 +149,7 @@ test "a comment can't swallow a statement after a word processor's line break" w
 }
 
 test "--was takes a statement that ends in a line break" with scenarios {
-  with_film(() => {
+  with_budget(film, () => {
     question = "what-if film 1 --was 'set rate = 1"
     expect output_of("{question}\n'") == output_of("{question}'")
   })
@@ -199,7 +171,7 @@ fn is_taken(source: Str) -> Bool {
 
 test "whatever the line break, no update is hidden behind a comment" with scenarios {
   separator = each(line_breaks)
-  with_film(() => {
+  with_budget(film, () => {
     for start in [
       "# note",
       " #",
@@ -227,7 +199,7 @@ test "whatever the line break, no update is hidden behind a comment" with scenar
 
 test "a line break that hides nothing is taken by apply and --was alike" with scenarios {
   separator = each(line_breaks)
-  with_film(() => {
+  with_budget(film, () => {
     for ending in ["", " \t", separator] {
       expect is_taken("set days = 1  # one{separator}{ending}")
     }
@@ -242,7 +214,7 @@ test "a line break that hides nothing is taken by apply and --was alike" with sc
 }
 
 test "an option that's given twice is a wrong command line, and nothing is done" with scenarios {
-  with_film(() => {
+  with_budget(film, () => {
     scenarios.write_file("rates.txt", "set rate = 200\n")
     scenarios.write_file("days.txt", "set days = 60\n")
     before = output_of("log film")
@@ -269,7 +241,7 @@ test "an option that's given twice is a wrong command line, and nothing is done"
 }
 
 test "a CSV that's refused creates no budget" with scenarios {
-  with_film(() => {
+  with_budget(film, () => {
     scenarios.write_file("twice.csv", "line,rate\n1,5\n1,6")
     expect run_command("init new twice.csv") == failure(1, "two lines are numbered 1")
     expect run_command("show new") == failure(3, "there's no budget in that folder")
@@ -282,7 +254,7 @@ test "an export reads back, or is refused" with scenarios {
     2102,0200,'Tis Pity,5,1,-7.5,
     1101,0100,-x,3,1.2345,100,
     """
-  scenarios.run(main, autostart: false, files: [("b.csv", budget)], () => {
+  play([("b.csv", budget)], () => {
     created = output_of("init film b.csv")
     expect created
       == "Created a budget of 2 lines: code (text), item (text), days, fx, rate, note (text)\n"
@@ -317,7 +289,7 @@ test "an export reads back, or is refused" with scenarios {
 }
 
 test "headings and statements may have combining marks" with scenarios {
-  with_film(() => {
+  with_budget(film, () => {
     scenarios.write_file("marks.csv", "line,ค่าจ้าง,Di\u{301}a\n1,100,3\n2,200,2\n")
     expect output_of("init marks marks.csv") == "Created a budget of 2 lines: ค่าจ้าง, di\u{301}a\n"
     source = "set ค่าจ้าง = ค่าจ้าง * Di\u{301}a where di\u{301}a > 2"
@@ -332,7 +304,7 @@ test "headings and statements may have combining marks" with scenarios {
 }
 
 test "a folder must have a budget, except for init" with scenarios {
-  with_film(() => {
+  with_budget(film, () => {
     expect run_command(`apply . "set rate = 1"`) == failure(3, "there's no budget in that folder")
     expect scenarios.read_file("log") is none
     expect run_command("init film crew.csv")
@@ -340,10 +312,8 @@ test "a folder must have a budget, except for init" with scenarios {
   })
 }
 
-const larger_rise = `what-if film 1 --was "set rate = rate * 120% where line = 10"`
-
 test "a question gets each difference with its carriers, and what was replayed" with scenarios {
-  with_film(() => {
+  with_budget(film, () => {
     expect output_of("{larger_rise} --explain") == """
       Statement 1
         real:    set rate = rate * 110% where line = 10  [1 line]
@@ -376,7 +346,7 @@ test "a question gets each difference with its carriers, and what was replayed" 
 }
 
 test "a statement can be dropped, or can set a text that the budget has never had" with scenarios {
-  with_film(() => {
+  with_budget(film, () => {
     // The writer quotes a row that has a sign in it, so that a spreadsheet can't run a cell.
     expect output_of("what-if film 3 --dropped --csv") == """
       line,item,column,real,what if,change,carried by
@@ -392,14 +362,14 @@ test "a statement can be dropped, or can set a text that the budget has never ha
 }
 
 test "an answer can be checked against a full replay" with scenarios {
-  with_film(() => {
+  with_budget(film, () => {
     expect output_of("{larger_rise} --verify")
       == output_of(larger_rise) + "A full replay gives the same differences.\n"
   })
 }
 
 test "a question that has no answer says why" with scenarios {
-  with_film(() => {
+  with_budget(film, () => {
     _ = output_of(`apply film "set rate = total / days where line < 90"`)
     expect run_command(`what-if film 2 --was "set days = days - 4"`)
       == failure(1, "in that past, statement 6 couldn't have run: it divides by zero on line 20")
@@ -414,7 +384,7 @@ test "a question that has no answer says why" with scenarios {
 }
 
 test "a changed past that overflows has no answer, even if the cell is overwritten" with scenarios {
-  with_film(() => {
+  with_budget(film, () => {
     _ = output_of(`apply film "set total = rate * rate * rate" "set total = 0"`)
     expect run_command(`what-if film 1 --was "set rate = 1000000 where line = 10"`)
       == failure(1, "in that past, statement 6 couldn't have run: a number is too large on line 10")
@@ -422,7 +392,7 @@ test "a changed past that overflows has no answer, even if the cell is overwritt
 }
 
 test "a budget with no text has no labels, and scattered lines are listed apart" with scenarios {
-  with_film(() => {
+  with_budget(film, () => {
     scenarios.write_file("bare.csv", "line,rate\n1,5\n2,5\n3,5\n4,5")
     _ = output_of("init bare bare.csv")
     _ = output_of(`apply bare "set rate = 4 where line <> 3"`)
@@ -433,50 +403,8 @@ test "a budget with no text has no labels, and scattered lines are listed apart"
   })
 }
 
-const top_sheet = """
-  line,item,dept,rate,days,total
-  2101,Operator,Camera,770,30,0
-  2102,Focus puller,Camera,545.50,30,0
-  2103,Video assist,Sound,400,10,0
-  2199,Camera total,Sum,0,0,0
-  2901,Mixer,Sound,850,20,0
-  9001,Contingency,Sum,0,0,0
-  """
-
-const formulas_and_updates = """
-  keep total = 10% * sum(total where dept <> 'Sum') where line = 9001
-  keep total = sum(total where dept = 'Camera') where line = 2199
-  keep total = rate * days where dept <> 'Sum'
-  set rate = rate * 105% where dept = 'Camera'
-  set dept = 'Camera' where line = 2103
-  release 1
-  set days = days + 1 where dept = 'Camera'
-  """
-
-fn with_formulas(scene: fn()) { with_formulas_checkpointed(each(50, 2), scene) }
-
-// The folder `film` has those seven statements.
-fn with_formulas_checkpointed(interval: Int, scene: fn()) {
-  scenarios.run(main, autostart: false, files: [("b.csv", top_sheet)], () => {
-    expect output_of("init film b.csv --checkpoint-every {interval}")
-      == "Created a budget of 6 lines: item (text), dept (text), rate, days, total\n"
-    expect output_of("apply film --file -", formulas_and_updates) == """
-      statement  lines  text
-              1      1  keep total = 10% * sum(total where dept <> 'Sum') where line = 9001
-              2      1  keep total = sum(total where dept = 'Camera') where line = 2199
-              3      4  keep total = rate * days where dept <> 'Sum'
-              4      2  set rate = rate * 105% where dept = 'Camera'
-              5      1  set dept = 'Camera' where line = 2103
-              6      0  release 1
-              7      3  set days = days + 1 where dept = 'Camera'
-
-      """
-    scene()
-  })
-}
-
 test "kept cells are shown as figures, and follow a later batch" with scenarios {
-  with_formulas(() => {
+  with_budget(top_sheet_at_each_interval(), () => {
     expect output_of("show film --csv") == """
       line,item,dept,rate,days,total
       2101,Operator,Camera,808.50,31.00,25063.50
@@ -497,7 +425,7 @@ test "kept cells are shown as figures, and follow a later batch" with scenarios 
 
 test "a conflict with a formula refuses its batch, and names the formula and a line"
     with scenarios {
-  with_formulas(() => {
+  with_budget(top_sheet_at_each_interval(), () => {
     before = output_of("log film")
     for (source, reason) in [
       ("set total = 5000 where line = 2901", "it sets a cell that formula 3 keeps on line 2901"),
@@ -519,7 +447,7 @@ test "a conflict with a formula refuses its batch, and names the formula and a l
 }
 
 test "the formulas that still stand are listed, and can be carried into an export" with scenarios {
-  with_formulas(() => {
+  with_budget(top_sheet_at_each_interval(), () => {
     standing = output_of("log film --standing")
     expect standing == """
       statement  lines  text
@@ -537,24 +465,17 @@ test "the formulas that still stand are listed, and can be carried into an expor
   })
 }
 
-const pasted_crew =
-  "line,dept,rate,total\n1,Camera\u{200e},100,0\n2,Grip\tLight,50,0\n9,Total,0,0\n"
-
 const pasted_formula =
   "keep total = sum(rate where dept in ('Camera\u{200e}', 'Grip\tLight'))\twhere line = 9"
 
-// The folder `film` has that budget and that formula.
-fn with_pasted_texts(scene: fn()) {
-  scenarios.run(main, autostart: false, files: [("b.csv", pasted_crew)], () => {
-    expect output_of("init film b.csv") == "Created a budget of 3 lines: dept (text), rate, total\n"
-    expect output_of("apply film \"{pasted_formula}\"")
-      == "statement  lines  text\n        1      1  {pasted_formula}\n"
-    scene()
-  })
+const pasted = Sample {
+  csv: "line,dept,rate,total\n1,Camera\u{200e},100,0\n2,Grip\tLight,50,0\n9,Total,0,0\n",
+  summary: "3 lines: dept (text), rate, total",
+  log: "statement  lines  text\n        1      1  {pasted_formula}",
 }
 
 test "a formula's tabs and direction marks are shown, and carried into an export" with scenarios {
-  with_pasted_texts(() => {
+  with_budget(pasted, () => {
     expect output_of("log film") == "statement  lines  text\n        1      1  {pasted_formula}\n"
     answer = output_of("what-if film 1 --was \"{pasted_formula} and 1 = 2\"")
     expect answer.contains("  real:    {pasted_formula}  [1 line]\n")
@@ -565,11 +486,14 @@ test "a formula's tabs and direction marks are shown, and carried into an export
     _ = output_of("init next next.csv")
     _ = output_of("apply next --file -", as_file(texts_in(output_of("log film --standing"))))
     expect output_of("show next --csv").lines()[3] == "9,Total,0.00,150.00"
+
+    _ = output_of("init again crew.csv")
+    expect output_of("apply again \"{pasted_formula}\"") == output_of("log film")
   })
 }
 
 test "a pasted formula can be imagined otherwise, with a line break at the end" with scenarios {
-  with_pasted_texts(() => {
+  with_budget(pasted, () => {
     narrower = "keep total = sum(rate where line = 1) where line = 9\n"
     expect output_of("what-if film 1 --was '{narrower}' --csv") == """
       line,dept,column,real,what if,change,carried by
@@ -580,7 +504,7 @@ test "a pasted formula can be imagined otherwise, with a line break at the end" 
 }
 
 test "a stand-in for a control character is refused, except in a comment" with scenarios {
-  with_pasted_texts(() => {
+  with_budget(pasted, () => {
     listed = texts_in(
       output_of("apply film --file -", "set dept = '#\u{1b}[2J'\nset rate = 1  # it's \u{7}")
     )
@@ -595,7 +519,7 @@ test "a stand-in for a control character is refused, except in a comment" with s
 }
 
 test "formulas carry differences, even if they're older than the changed statement" with scenarios {
-  with_formulas(() => {
+  with_budget(top_sheet_at_each_interval(), () => {
     expect output_of("what-if film 4 --dropped --csv --verify") == """
       line,item,column,real,what if,change,carried by
       "2101","Operator","rate","808.50","770.00","-38.50","4"
@@ -615,7 +539,7 @@ test "formulas carry differences, even if they're older than the changed stateme
 }
 
 test "a formula is explained in one row, and counted once" with scenarios {
-  with_formulas_checkpointed(50, () => {
+  with_budget(Sample { ..top_sheet, interval: 50 }, () => {
     _ = output_of(`apply film "keep rate = 5 where line = 9001" "set days = 2 where line = 2103"`)
     expect output_of("what-if film 7 --dropped --explain").ends_with("""
       carrier  text
@@ -650,7 +574,7 @@ test "a formula is explained in one row, and counted once" with scenarios {
 }
 
 test "any statement can be replaced by one of any kind" with scenarios {
-  with_formulas(() => {
+  with_budget(top_sheet_at_each_interval(), () => {
     // Statement 6 has nothing to release once the contingency is a plain `set`.
     as_set = output_of(`what-if film 1 --verify --was "set total = 6000 where line = 9001"`)
     expect as_set.contains("9001  Contingency  total   6243.84  6000.00  -243.84  1\n")
@@ -667,7 +591,7 @@ test "any statement can be replaced by one of any kind" with scenarios {
 }
 
 test "a conflict with a formula makes a past impossible" with scenarios {
-  with_formulas(() => {
+  with_budget(top_sheet_at_each_interval(), () => {
     for (number, source, refused, reason) in [
       (
         2,
@@ -702,26 +626,8 @@ test "a conflict with a formula makes a past impossible" with scenarios {
   })
 }
 
-const crew_and_totals = """
-  line,item,dept,rate,days,total
-  2101,Operator,Camera,770,30,0
-  2103,Video assist,Sound,400,10,0
-  2199,Camera total,Sum,0,0,0
-  9001,Contingency,Sum,0,0,0
-  9999,Grand total,Sum,0,0,0
-  """
-
-// The folder `film` has that budget, and no statements.
-fn with_new_budget(scene: fn()) {
-  scenarios.run(main, autostart: false, files: [("b.csv", crew_and_totals)], () => {
-    expect output_of("init film b.csv")
-      == "Created a budget of 5 lines: item (text), dept (text), rate, days, total\n"
-    scene()
-  })
-}
-
 test "a saving is counted once, however many totals it's in" with scenarios {
-  with_new_budget(() => {
+  with_budget(new_budget, () => {
     statements = """
       keep total = rate * days where dept <> 'Sum'
       keep total = sum(total where dept = 'Camera') where line = 2199
@@ -738,34 +644,22 @@ test "a saving is counted once, however many totals it's in" with scenarios {
   })
 }
 
-const subtotals_and_updates = """
-  keep total = rate * days where dept <> 'Sum'
-  keep total = sum(total where dept = 'Camera') where line = 2199
-  keep total = 10% * sum(total where dept <> 'Sum') where line = 9001
-  keep total = (sum(total where dept <> 'Sum') + sum(total where line = 9001)) where line = 9999
-  set rate = rate + 10 where line = 2101
-  set dept = 'Camera' where line = 2103
-  """
-
-fn with_subtotals(scene: fn()) {
-  with_new_budget(() => {
-    expect output_of("apply film --file -", subtotals_and_updates) == """
-      statement  lines  text
-              1      2  keep total = rate * days where dept <> 'Sum'
-              2      1  keep total = sum(total where dept = 'Camera') where line = 2199
-              3      1  keep total = 10% * sum(total where dept <> 'Sum') where line = 9001
-              4      1  keep total = (sum(total where dept <> 'Sum') + sum(total where line = 9001)) where line = 9999
-              5      1  set rate = rate + 10 where line = 2101
-              6      1  set dept = 'Camera' where line = 2103
-
-      """
-    scene()
-  })
+const subtotals = Sample {
+  ..new_budget,
+  log: """
+    statement  lines  text
+            1      2  keep total = rate * days where dept <> 'Sum'
+            2      1  keep total = sum(total where dept = 'Camera') where line = 2199
+            3      1  keep total = 10% * sum(total where dept <> 'Sum') where line = 9001
+            4      1  keep total = (sum(total where dept <> 'Sum') + sum(total where line = 9001)) where line = 9999
+            5      1  set rate = rate + 10 where line = 2101
+            6      1  set dept = 'Camera' where line = 2103
+    """,
 }
 
 test "subtotals are listed but left out of the net change, and a contingency counts"
     with scenarios {
-  with_subtotals(() => {
+  with_budget(subtotals, () => {
     expect output_of("what-if film 5 --dropped") == """
       Statement 5
         real:    set rate = rate + 10 where line = 2101  [1 line]
@@ -795,7 +689,7 @@ test "subtotals are listed but left out of the net change, and a contingency cou
 }
 
 test "if only subtotals differ, the net change is zero" with scenarios {
-  with_subtotals(() => {
+  with_budget(subtotals, () => {
     expect output_of("what-if film 6 --dropped") == """
       Statement 6
         real:    set dept = 'Camera' where line = 2103  [1 line]
@@ -818,7 +712,7 @@ test "if only subtotals differ, the net change is zero" with scenarios {
 }
 
 test "a subtotal of either past is left out" with scenarios {
-  with_subtotals(() => {
+  with_budget(subtotals, () => {
     expect output_of("what-if film 2 --dropped") == """
       Statement 2
         real:    keep total = sum(total where dept = 'Camera') where line = 2199  [1 line]
@@ -863,7 +757,7 @@ test "a subtotal of either past is left out" with scenarios {
 }
 
 test "a real cost that equals a sum counts" with scenarios {
-  with_subtotals(() => {
+  with_budget(subtotals, () => {
     cost = "keep total = 1 * sum(total where line = 2103) where line = 9001"
     expect output_of("what-if film 3 --was '{cost}'") == """
       Statement 3
@@ -887,7 +781,7 @@ test "a real cost that equals a sum counts" with scenarios {
 }
 
 test "a sum counts once it's released in both pasts, or if it's stored by set" with scenarios {
-  with_subtotals(() => {
+  with_budget(subtotals, () => {
     for source in ["release 2", "set total = sum(total where line < 2199) where line = 2199"] {
       _ = output_of("apply film '{source}'")
       expect output_of("what-if film 5 --dropped")
@@ -896,43 +790,28 @@ test "a sum counts once it's released in both pasts, or if it's stored by set" w
   })
 }
 
-const crew_with_fringes = """
-  line,item,dept,rate,days,allowance,fringe:4,total
-  2101,Operator,Camera,770,30,60,0.2,0
-  2102,Focus puller,Camera,545.50,30,60,0.2,0
-  2501,Key grip,Grip,620.05,20,50,0.2,0
-  2901,Mixer,Sound,850,20,40,0.2,0
-  9001,Rebilled sound,Sum,0,0,0,0,0
-  """
-
-const rises = """
-  keep total = rate * days - 2.5% where dept = 'Camera'
-  set rate = rate + 5% where dept = 'Camera'
-  set rate = rate + 10% + 10%, allowance = allowance + 10% + 25, total = rate + allowance + 10% where line = 2501
-  set total = rate + (allowance + 10%), days = days + -5% where rate + 10% > 900
-  set total = sum(total where rate - 10% > 750) + 15% where line = 9001
-  """
-
-// The folder `film` has those five statements.
-fn with_rises(scene: fn()) {
-  scenarios.run(main, autostart: false, files: [("b.csv", crew_with_fringes)], () => {
-    expect output_of("init film b.csv")
-      == "Created a budget of 5 lines: item (text), dept (text), rate, days, allowance, fringe, total\n"
-    expect output_of("apply film --file -", rises) == """
-      statement  lines  text
-              1      2  keep total = rate * days - 2.5% where dept = 'Camera'
-              2      2  set rate = rate + 5% where dept = 'Camera'
-              3      1  set rate = rate + 10% + 10%, allowance = allowance + 10% + 25, total = rate + allowance + 10% where line = 2501
-              4      1  set total = rate + (allowance + 10%), days = days + -5% where rate + 10% > 900
-              5      1  set total = sum(total where rate - 10% > 750) + 15% where line = 9001
-
-      """
-    scene()
-  })
+const rises = Sample {
+  csv: """
+    line,item,dept,rate,days,allowance,fringe:4,total
+    2101,Operator,Camera,770,30,60,0.2,0
+    2102,Focus puller,Camera,545.50,30,60,0.2,0
+    2501,Key grip,Grip,620.05,20,50,0.2,0
+    2901,Mixer,Sound,850,20,40,0.2,0
+    9001,Rebilled sound,Sum,0,0,0,0,0
+    """,
+  summary: "5 lines: item (text), dept (text), rate, days, allowance, fringe, total",
+  log: """
+    statement  lines  text
+            1      2  keep total = rate * days - 2.5% where dept = 'Camera'
+            2      2  set rate = rate + 5% where dept = 'Camera'
+            3      1  set rate = rate + 10% + 10%, allowance = allowance + 10% + 25, total = rate + allowance + 10% where line = 2501
+            4      1  set total = rate + (allowance + 10%), days = days + -5% where rate + 10% > 900
+            5      1  set total = sum(total where rate - 10% > 750) + 15% where line = 9001
+    """,
 }
 
 test "adding 5% raises a rate by five percent, and is logged as it was typed" with scenarios {
-  with_rises(() => {
+  with_budget(rises, () => {
     expect output_of("show film --csv") == """
       line,item,dept,rate,days,allowance,fringe,total
       2101,Operator,Camera,808.50,30.00,60.00,0.2000,23648.63
@@ -965,7 +844,7 @@ test "adding 5% raises a rate by five percent, and is logged as it was typed" wi
 }
 
 test "a question can imagine another percentage" with scenarios {
-  with_rises(() => {
+  with_budget(rises, () => {
     smaller = `what-if film 2 --was "set rate = rate + 3% where dept = 'Camera'"`
     expect output_of(smaller) == """
       Statement 2
@@ -996,8 +875,8 @@ test "a question can imagine another percentage" with scenarios {
 }
 
 test "a statement means the same after --was as it did in apply" with scenarios {
-  with_rises(() => {
-    for index, source in rises.lines() {
+  with_budget(rises, () => {
+    for index, source in rises.statements() {
       expect output_of("what-if film {index + 1} --verify --was \"{source}\"")
         .contains("\n0 cells would be different today.\n")
     }
@@ -1005,7 +884,7 @@ test "a statement means the same after --was as it did in apply" with scenarios 
 }
 
 test "a question leaves every file as it was" with scenarios {
-  with_film(() => {
+  with_budget(film, () => {
     names = ["film/head", "film/log", "film/checkpoint-2", "film/checkpoint-4"]
     before = names.map(name => scenarios.read_file_bytes(name))
     _ = output_of(larger_rise)
@@ -1014,7 +893,7 @@ test "a question leaves every file as it was" with scenarios {
 }
 
 test "a damaged checkpoint changes no answer, and only repair mends it" with scenarios {
-  with_film(() => {
+  with_budget(film, () => {
     answer = output_of(larger_rise)
     scenarios.write_file("film/checkpoint-2", "damaged")
     expect run_command(larger_rise) == CommandResult {
@@ -1029,9 +908,9 @@ test "a damaged checkpoint changes no answer, and only repair mends it" with sce
 
 // The folder `daily` has the five updates, and a checkpoint after each. Some of those are damaged.
 fn with_damaged_checkpoints(numbers: [Int], scene: fn()) {
-  with_film(() => {
+  with_budget(film, () => {
     _ = output_of("init daily crew.csv --checkpoint-every 1")
-    _ = output_of("apply daily --file -", updates)
+    _ = output_of("apply daily --file -", as_file(film.statements()))
     for number in numbers { scenarios.write_file("daily/checkpoint-{number}", "damaged") }
     scene()
   })
@@ -1051,7 +930,7 @@ test "whichever checkpoints are damaged, the answer holds and none is passed twi
   damaged = List.filled_by(5, index => index + 1).filter(_ => each(false, true))
   with_damaged_checkpoints(damaged, () => {
     _ = output_of("init whole crew.csv --checkpoint-every 1")
-    _ = output_of("apply whole --file -", updates)
+    _ = output_of("apply whole --file -", as_file(film.statements()))
     for number in 1..=5 {
       for change in ["--dropped", `--was "set total = rate where days > 4"`] {
         result = run_command("what-if daily {number} {change} --explain")
@@ -1063,7 +942,7 @@ test "whichever checkpoints are damaged, the answer holds and none is passed twi
 }
 
 test "a folder in place of a checkpoint doesn't lock the budget" with scenarios {
-  with_film(() => {
+  with_budget(film, () => {
     shown = output_of("show film")
     scenarios.main_host().edit_disk(disk => {
       _ = disk.files.swap_remove("film/checkpoint-4")
@@ -1153,7 +1032,7 @@ test "a folder where the next checkpoint belongs doesn't stop an update" with sc
 }
 
 test "an older head isn't taken for the whole history" with scenarios {
-  with_film(() => {
+  with_budget(film, () => {
     older = scenarios.read_file_bytes("film/head") else panic("the budget has a head")
     _ = output_of(`apply film "set rate = 999"`)
     confirmed = output_of("log film")
@@ -1171,7 +1050,7 @@ test "an older head isn't taken for the whole history" with scenarios {
 test "whichever files are put back from a backup, nothing is lost unnoticed" with scenarios {
   backed_up = each(0..3)
   names = [each("head", "log"), "checkpoint-6", "checkpoint-10"].filter(_ => each(false, true))
-  with_film(() => {
+  with_budget(film, () => {
     var backup = List<List<u8>?>()
     for batch in 0..3 {
       if batch == backed_up {
@@ -1206,20 +1085,23 @@ test "whichever files are put back from a backup, nothing is lost unnoticed" wit
 }
 
 test "whatever fails, a batch is recorded whole or not at all" with scenarios {
-  with_film(
+  with_budget(
+    film,
     () => check_all_or_nothing(`apply film "set rate = rate + 1" "set days = days * 2"`, reads: [
       "log film", "show film",
-    ])
+    ]),
   )
 }
 
 test "whatever fails, a budget is created whole or not at all" with scenarios {
-  with_film(() => check_all_or_nothing("init sequel crew.csv", ignored_files: ["sequel/log"]))
+  with_budget(film, () => check_all_or_nothing("init sequel crew.csv", ignored_files: [
+    "sequel/log",
+  ]))
 }
 
 test "an init that got as far as the log is finished by repair, or by another init" with scenarios {
   finisher = each("init sequel crew.csv", "repair sequel")
-  with_film(() => {
+  with_budget(film, () => {
     created = simulate(() => run_command("init sequel crew.csv"))
     scenarios.main_host().power_loss()
     shown = run_command("show sequel")
@@ -1248,17 +1130,20 @@ table Concurrent | arguments: Str {
 test "two commands at once act as if one ran after the other" with scenarios {
   set_time_limit(120s)
   (first, second) = (each(Concurrent.all), each(Concurrent.all))
-  with_film(() => check_concurrent(first.arguments, second.arguments, reads: [
+  with_budget(film, () => check_concurrent(first.arguments, second.arguments, reads: [
     "log film", "show film",
   ]))
 }
 
 test "a budget can be repaired while it's being created" with scenarios {
-  with_film(() => check_concurrent("init new crew.csv", "repair new", reads: ["show new"]))
+  with_budget(film, () => check_concurrent("init new crew.csv", "repair new", reads: ["show new"]))
 }
 
 test "of two commands that create one budget, only one succeeds" with scenarios {
-  with_film(() => check_concurrent("init new crew.csv", "init new crew.csv --checkpoint-every 9"))
+  with_budget(
+    film,
+    () => check_concurrent("init new crew.csv", "init new crew.csv --checkpoint-every 9"),
+  )
 }
 
 // ## A head that's lost
@@ -1281,7 +1166,7 @@ fn run_with_size_limit(arguments: Str, limit: Int) -> CommandResult {
 const head_rebuilt = "Rebuilt the head.\nRebuilt 0 checkpoints.\n"
 
 test "repair rebuilds the head of a new budget" with scenarios {
-  with_new_budget(() => {
+  with_budget(new_budget, () => {
     shown = output_of("show film")
     lose_head()
     expect output_of("repair film") == head_rebuilt
@@ -1290,7 +1175,7 @@ test "repair rebuilds the head of a new budget" with scenarios {
 }
 
 test "repair rebuilds the head after a batch that didn't fit in the log" with scenarios {
-  with_film(() => {
+  with_budget(film, () => {
     confirmed = output_of("log film")
     expect run_with_size_limit(`apply film "set days = 2"`, bytes_of("film/log").size).exit_code
       == 3
@@ -1302,7 +1187,7 @@ test "repair rebuilds the head after a batch that didn't fit in the log" with sc
 
 test "whatever the limit on a file's size, a lost head is rebuilt with just what was confirmed"
     with scenarios {
-  with_film(() => {
+  with_budget(film, () => {
     (head, log) = (bytes_of("film/head"), bytes_of("film/log"))
     var confirmed = texts_in(output_of("log film")), limit = log.size - seal_size - 6
     loop {
@@ -1321,7 +1206,7 @@ test "whatever the limit on a file's size, a lost head is rebuilt with just what
 const needs_backup = "the log can't show what was confirmed, so the head needs a backup"
 
 test "whatever fails, repair gives back the budget as it was, or asks for a backup" with scenarios {
-  with_film(() => {
+  with_budget(film, () => {
     result = simulate(() => run_command(`apply film "set days = 2"`))
     scenarios.main_host().power_loss()  // A later one could change the log while it's compared.
     (listed, log) = (run_command("log film").stdout, bytes_of("film/log"))
@@ -1338,7 +1223,7 @@ test "whatever fails, repair gives back the budget as it was, or asks for a back
 
 // What's left of a seal shows nothing, and an earlier version could leave none at all.
 test "wherever the log is cut, repair doesn't guess at a lost head" with scenarios {
-  with_new_budget(() => {
+  with_budget(new_budget, () => {
     for _ in 0..each(0, 2) { _ = output_of(`apply film "set days = 2"`) }
     lose_head()
     (head, log) = (scenarios.read_file_bytes("film/head"), bytes_of("film/log"))
@@ -1351,7 +1236,7 @@ test "wherever the log is cut, repair doesn't guess at a lost head" with scenari
 }
 
 test "while the log is there, no command says that there's no budget" with scenarios {
-  with_film(() => {
+  with_budget(film, () => {
     cut_log(each(0, seal_size))
     lose_head()
     problem = if scenarios.read_file("film/head") is none {
@@ -1368,10 +1253,6 @@ test "while the log is there, no command says that there's no budget" with scena
 
 // ## Statements past the head
 
-fn bytes_of(path: Str) -> List<u8> {
-  scenarios.read_file_bytes(path) else panic("the file should exist")
-}
-
 // It's written out here, and not taken from the program, because existing logs depend on it.
 const seal_size = 24
 
@@ -1381,7 +1262,7 @@ fn cut_log(count: Size) {
 }
 
 test "a keep and a release past the head are set aside like any other statement" with scenarios {
-  with_formulas(() => {
+  with_budget(top_sheet_at_each_interval(), () => {
     (older, shown) = (bytes_of("film/head"), output_of("show film"))
     lost = "release 2\nkeep days = sum(days where dept = 'Camera') where line = 2199\n"
     _ = output_of("apply film --file -", lost)
@@ -1395,7 +1276,7 @@ test "a keep and a release past the head are set aside like any other statement"
 }
 
 test "a confirmed update doesn't vanish when its seal and then its head are lost" with scenarios {
-  with_film(() => {
+  with_budget(film, () => {
     (older, shown) = (bytes_of("film/head"), output_of("show film"))
     _ = output_of(`apply film "set rate = rate + 50 where item = 'Grip'"`)
     cut_log(each(1, seal_size))
@@ -1425,7 +1306,7 @@ const late: List<Text> = [
 // Confirms `late`, and then loses the seal and puts back the head from before. The scene is given
 // the offsets in the log at which those statements start, and at which the last one ends.
 fn with_late_statements(scene: fn([Size])) {
-  with_film(() => {
+  with_budget(film, () => {
     older = bytes_of("film/head")
     cut_log(seal_size)
     var bounds: List<Size> = [bytes_of("film/log").size]
@@ -1445,8 +1326,6 @@ fn left_out(count: Size) -> Text {
   counted = if count == 1 { "1 statement" } else { "{count} statements" }
   "retake: the budget leaves out {counted} past the log's head, which may have been confirmed\n"
 }
-
-fn as_file(lines: [Text]) -> Text { lines.map(line => "{line}\n").join("") }
 
 test "wherever the log is cut, its whole statements are counted and saved" with scenarios {
   with_late_statements(bounds => {
@@ -1562,7 +1441,7 @@ const kept = embed "../test/kept/"
 
 // `film` is the kept budget, and `fresh` is what this version makes of the same input.
 fn with_kept_film(scene: fn()) {
-  scenarios.run(main, autostart: false, files: kept, () => {
+  play(kept, () => {
     _ = output_of("init fresh budget.csv --checkpoint-every 2")
     _ = output_of("apply fresh --file updates.txt")
     scene()
@@ -1605,7 +1484,7 @@ test "a kept budget answers questions as a new one does, and takes more updates"
 // `percentages` was written when `rate + 5%` added 0.05, so never write that again either. `fresh`
 // has the same statements, but with each percentage in parentheses.
 fn with_kept_percentages(scene: fn()) {
-  scenarios.run(main, autostart: false, files: kept, () => {
+  play(kept, () => {
     typed = scenarios.read_file("percentages.txt") else panic("it's one of the kept files")
     bracketed = typed.lines().map(line => {
       line.words().map(word => if word.ends_with("%") { "({word})" } else { copy word }).join(" ")
@@ -1705,7 +1584,7 @@ test "wherever an older statement is shown, it's as it would be typed today" wit
 // `pasted` was written when a comment could hide a statement and a quoted text could have U+FFFD.
 test "a budget opens with the same figures, even if its statements couldn't be typed now"
     with scenarios {
-  scenarios.run(main, autostart: false, files: kept, () => {
+  play(kept, () => {
     expect output_of("show pasted --csv") == """
       line,item,dept,rate,days,fx,total
       10,Operator,Camera,809.08,31,1.2734,25081.48
