@@ -790,99 +790,6 @@ test "a sum counts once it's released in both pasts, or if it's stored by set" w
   })
 }
 
-const rises = Sample {
-  csv: """
-    line,item,dept,rate,days,allowance,fringe:4,total
-    2101,Operator,Camera,770,30,60,0.2,0
-    2102,Focus puller,Camera,545.50,30,60,0.2,0
-    2501,Key grip,Grip,620.05,20,50,0.2,0
-    2901,Mixer,Sound,850,20,40,0.2,0
-    9001,Rebilled sound,Sum,0,0,0,0,0
-    """,
-  summary: "5 lines: item (text), dept (text), rate, days, allowance, fringe, total",
-  log: """
-    statement  lines  text
-            1      2  keep total = rate * days - 2.5% where dept = 'Camera'
-            2      2  set rate = rate + 5% where dept = 'Camera'
-            3      1  set rate = rate + 10% + 10%, allowance = allowance + 10% + 25, total = rate + allowance + 10% where line = 2501
-            4      1  set total = rate + (allowance + 10%), days = days + -5% where rate + 10% > 900
-            5      1  set total = sum(total where rate - 10% > 750) + 15% where line = 9001
-    """,
-}
-
-test "adding 5% raises a rate by five percent, and is logged as it was typed" with scenarios {
-  with_budget(rises, () => {
-    expect output_of("show film --csv") == """
-      line,item,dept,rate,days,allowance,fringe,total
-      2101,Operator,Camera,808.50,30.00,60.00,0.2000,23648.63
-      2102,Focus puller,Camera,572.78,30.00,60.00,0.2000,16753.82
-      2501,Key grip,Grip,750.26,20.00,80.00,0.2000,737.06
-      2901,Mixer,Sound,850.00,19.00,40.00,0.2000,894.00
-      9001,Rebilled sound,Sum,0.00,0.00,0.00,0.0000,1028.10
-
-      """
-
-    plain = "set rate = rate + 5% * days, days = 5% + days, allowance = 770 + 5%, "
-      + "fringe = fringe + (2%), total = rate * (1 + 20% + 2.5%) where line = 2901"
-    expect output_of("apply film '{plain}'")
-      == "statement  lines  text\n        6      1  {plain}\n"
-    expect output_of("show film --csv") == """
-      line,item,dept,rate,days,allowance,fringe,total
-      2101,Operator,Camera,808.50,30.00,60.00,0.2000,23648.63
-      2102,Focus puller,Camera,572.78,30.00,60.00,0.2000,16753.82
-      2501,Key grip,Grip,750.26,20.00,80.00,0.2000,737.06
-      2901,Mixer,Sound,850.95,19.05,770.05,0.2200,1041.25
-      9001,Rebilled sound,Sum,0.00,0.00,0.00,0.0000,1028.10
-
-      """
-    expect output_of("log film --standing") == """
-      statement  lines  text
-              1      2  keep total = rate * days - 2.5% where dept = 'Camera'
-
-      """
-  })
-}
-
-test "a question can imagine another percentage" with scenarios {
-  with_budget(rises, () => {
-    smaller = `what-if film 2 --was "set rate = rate + 3% where dept = 'Camera'"`
-    expect output_of(smaller) == """
-      Statement 2
-        real:    set rate = rate + 5% where dept = 'Camera'  [2 lines]
-        what if: set rate = rate + 3% where dept = 'Camera'  [2 lines]
-
-      line  item          column      real   what if   change  carried by
-      2101  Operator      rate      808.50    793.10   -15.40  2
-      2101  Operator      total   23648.63  23198.18  -450.45  2 1
-      2102  Focus puller  rate      572.78    561.87   -10.91  2
-      2102  Focus puller  total   16753.82  16434.70  -319.12  2 1
-
-      carrier  text
-            2  set rate = rate + 5% where dept = 'Camera'
-            1  keep total = rate * days - 2.5% where dept = 'Camera'
-
-      4 cells would be different today.
-      Net change in rate: -26.31
-      Net change in total: -769.57
-      Replayed 4 of 5 statements.
-
-      """
-
-    longhand = `what-if film 2 --was "set rate = rate * 105% where dept = 'Camera'"`
-    expect output_of("{longhand} --csv --verify")
-      == "line,item,column,real,what if,change,carried by\n"
-  })
-}
-
-test "a statement means the same after --was as it did in apply" with scenarios {
-  with_budget(rises, () => {
-    for index, source in rises.statements() {
-      expect output_of("what-if film {index + 1} --verify --was \"{source}\"")
-        .contains("\n0 cells would be different today.\n")
-    }
-  })
-}
-
 test "a question leaves every file as it was" with scenarios {
   with_budget(film, () => {
     names = ["film/head", "film/log", "film/checkpoint-2", "film/checkpoint-4"]
@@ -1146,8 +1053,6 @@ test "of two commands that create one budget, only one succeeds" with scenarios 
   )
 }
 
-// ## A head that's lost
-
 fn lose_head() {
   if each(false, true) {
     scenarios.write_file("film/head", "damaged\n")
@@ -1250,8 +1155,6 @@ test "while the log is there, no command says that there's no budget" with scena
     }
   })
 }
-
-// ## Statements past the head
 
 // It's written out here, and not taken from the program, because existing logs depend on it.
 const seal_size = 24
@@ -1430,177 +1333,4 @@ test "of two writers at once, just one sets the statements aside" with scenarios
 
 test "a reader isn't upset while statements are set aside" with scenarios {
   with_late_statements(_ => check_concurrent("show film", Concurrent.add.arguments))
-}
-
-// ## A budget that an earlier version wrote
-// The log holds each statement's text, and is parsed again whenever it's opened. So its surveys and
-// checkpoints only make sense if the parser numbers texts, conditions and sums as it did then. If
-// one of these tests fails, existing budgets would be misread: never write test/kept/film again.
-
-const kept = embed "../test/kept/"
-
-// `film` is the kept budget, and `fresh` is what this version makes of the same input.
-fn with_kept_film(scene: fn()) {
-  play(kept, () => {
-    _ = output_of("init fresh budget.csv --checkpoint-every 2")
-    _ = output_of("apply fresh --file updates.txt")
-    scene()
-  })
-}
-
-test "a kept budget still shows its texts and figures" with scenarios {
-  with_kept_film(() => {
-    expect output_of("show film") == """
-      line  item         dept               rate  days      fx     total
-        10  Steadicam    Second unit      817.59    30  1.2734  31233.57
-        20  Diver        Director's unit  661.77    22  0.8125  11829.14
-        30  Pilot        Aerial           899.82    30  1.0000  26994.60
-        90  Contingency                     0.00     0  1.0000   7005.73
-
-      """
-    expect output_of("log film") == output_of("log fresh")
-    for number in 0..=7 {
-      expect output_of("show film --after {number}") == output_of("show fresh --after {number}")
-    }
-  })
-}
-
-test "a kept budget answers questions as a new one does, and takes more updates" with scenarios {
-  with_kept_film(() => {
-    for folder in ["film", "fresh"] {
-      _ = output_of("apply {folder} \"set dept = 'Post' where item = 'Diver' or total > 30000\"")
-    }
-
-    changes = ["--dropped", `--was "set dept = 'Stunts', rate = 640 where line = 10"`]
-    for number in 1..=8 {
-      for change in changes {
-        question = "{number} {change} --explain --verify"
-        expect output_of("what-if film {question}") == output_of("what-if fresh {question}")
-      }
-    }
-  })
-}
-
-// `percentages` was written when `rate + 5%` added 0.05, so never write that again either. `fresh`
-// has the same statements, but with each percentage in parentheses.
-fn with_kept_percentages(scene: fn()) {
-  play(kept, () => {
-    typed = scenarios.read_file("percentages.txt") else panic("it's one of the kept files")
-    bracketed = typed.lines().map(line => {
-      line.words().map(word => if word.ends_with("%") { "({word})" } else { copy word }).join(" ")
-    })
-
-    _ = output_of("init fresh budget.csv --checkpoint-every 2")
-    _ = output_of("apply fresh --file -", as_file(bracketed))
-    scene()
-  })
-}
-
-test "an earlier version's percentages are still plain numbers" with scenarios {
-  with_kept_percentages(() => {
-    expect output_of("show percentages") == """
-      line  item         dept        rate  days      fx     total
-        10  Operator     Camera    770.60    31  1.2484  23888.10
-        20  Key grip     Grip      620.00    23  0.7875  14259.50
-        30  Mixer        Sound     850.00    31  0.9750  26349.50
-        90  Contingency  Reserve  1620.75     0  0.9750      0.00
-
-      """
-    for number in 0..=5 {
-      expect output_of("show percentages --after {number}")
-        == output_of("show fresh --after {number}")
-    }
-  })
-}
-
-test "they stay so in both pasts, and after more updates" with scenarios {
-  with_kept_percentages(() => {
-    for folder in ["percentages", "fresh"] {
-      _ = output_of("apply {folder} 'set rate = rate + 5%' 'set days = days - 10%'")
-    }
-
-    expect output_of("show percentages") == output_of("show fresh")
-    for number in 1..=7 {
-      for change in ["--dropped", "--was 'set rate = rate + 3%, fx = 0.81'"] {
-        question = "{number} {change} --csv --verify"
-        expect output_of("what-if percentages {question}") == output_of("what-if fresh {question}")
-      }
-    }
-  })
-}
-
-test "what's typed now has today's meaning, even in place of the same text" with scenarios {
-  with_kept_percentages(() => {
-    rise = `"set rate = rate + 5% where dept = 'Camera'"`
-    expect output_of("what-if percentages 2 --csv --verify --was {rise}").lines()[1]
-      == `"10","Operator","rate","770.60","809.08","+38.48","2"`
-
-    // The older formula still takes 0.50 off the total.
-    _ = output_of("apply percentages {rise}")
-    expect output_of("show percentages --csv").lines()[1]
-      == "10,Operator,Camera,809.13,31,1.2484,25082.53"
-  })
-}
-
-test "repair makes the checkpoints that the earlier version made of them" with scenarios {
-  with_kept_percentages(() => {
-    names = ["percentages/checkpoint-2", "percentages/checkpoint-4"]
-    saved = names.map(name => bytes_of(name))
-    for name in names { scenarios.write_file(name, "damaged") }
-    expect output_of("repair percentages") == "Rebuilt 2 checkpoints.\n"
-    expect names.map(name => bytes_of(name)) == saved
-  })
-}
-
-test "an older formula keeps its meaning when it's carried into a new budget" with scenarios {
-  with_kept_percentages(() => {
-    standing = texts_in(output_of("log percentages --standing"))
-    scenarios.write_file("next.csv", output_of("show percentages --export"))
-    _ = output_of("init next next.csv")
-    _ = output_of("apply next --file -", as_file(standing))
-    expect output_of("show next") == output_of("show percentages")
-    expect standing == ["keep total = rate * days - (50%) where line < 90"]
-  })
-}
-
-test "wherever an older statement is shown, it's as it would be typed today" with scenarios {
-  with_kept_percentages(() => {
-    stored = bytes_of("percentages/log")
-    for arguments in ["log F", "log F --standing"]
-        + List.filled_by(5, index => "what-if F {index + 1} --dropped") {
-      expect output_of(arguments.replace("F", "percentages"))
-        == output_of(arguments.replace("F", "fresh"))
-    }
-
-    for index, text in texts_in(output_of("log percentages")) {
-      expect output_of("what-if percentages {index + 1} --verify --was \"{text}\"")
-        .contains("\n0 cells would be different today.\n")
-    }
-
-    expect bytes_of("percentages/log") == stored
-  })
-}
-
-// `pasted` was written when a comment could hide a statement and a quoted text could have U+FFFD.
-test "a budget opens with the same figures, even if its statements couldn't be typed now"
-    with scenarios {
-  play(kept, () => {
-    expect output_of("show pasted --csv") == """
-      line,item,dept,rate,days,fx,total
-      10,Operator,Camera,809.08,31,1.2734,25081.48
-      20,R\u{fffd}gie,Grip,620.00,23,0.8125,0.00
-      30,Mixer,Sound,850.00,31,1.0000,26350.00
-      90,Contingency,Reserve,0.00,0,1.0000,0.00
-
-      """
-    expect output_of("what-if pasted 1 --dropped --csv --verify").lines()[1..] == [
-      `"10","Operator","rate","809.08","770.55","-38.53","1"`,
-      `"10","Operator","days","31","30","-1","1 4"`,
-      `"10","Operator","total","25081.48","23116.50","-1964.98","1 3 4"`,
-    ]
-
-    _ = output_of("apply pasted 'set days = 1'")
-    expect output_of("show pasted --csv").lines()[1..3].map(row => copy row.cut_last(',').1)
-      == ["809.08", "0.00"]
-  })
 }

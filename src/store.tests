@@ -303,7 +303,7 @@ test "in any dialect, what's listed or set aside means today what was recorded" 
   }
 }
 
-// See src/main.tests for why this budget is kept.
+// See scenes/older_budgets.tests for why this budget is kept.
 test "a kept budget's surveys and checkpoints are what its statements give today" {
   for (name, contents) in kept { Fs.files["film/{name}"] = contents }
   store = open("film")
