@@ -5,7 +5,7 @@ import shlex
 import server/scenarios { CommandResult, check_all_or_nothing, check_concurrent, run_command }
 import ./report { texts_in }
 import ./scenes/helpers {
-  Sample, as_file, bytes_of, failure, film, larger_rise, new_budget, output_of, top_sheet,
+  Sample, as_file, failure, film, larger_rise, new_budget, output_of, top_sheet,
   top_sheet_at_each_interval, with_budget,
 }
 
@@ -938,59 +938,6 @@ test "a folder where the next checkpoint belongs doesn't stop an update" with sc
   })
 }
 
-test "an older head isn't taken for the whole history" with scenarios {
-  with_budget(film, () => {
-    older = scenarios.read_file_bytes("film/head") else panic("the budget has a head")
-    _ = output_of(`apply film "set rate = 999"`)
-    confirmed = output_of("log film")
-    scenarios.write_file("film/head", older)
-
-    refusal = failure(3, "the file called head is older than the log, so run repair")
-    expect run_command("show film") == refusal
-    expect run_command(`apply film "set days = 1"`) == refusal
-    expect output_of("repair film") == "Rebuilt the head.\nRebuilt 0 checkpoints.\n"
-    expect output_of("log film") == confirmed
-  })
-}
-
-// Restoring both the head and the log is a true return to the past, so that's left out.
-test "whichever files are put back from a backup, nothing is lost unnoticed" with scenarios {
-  backed_up = each(0..3)
-  names = [each("head", "log"), "checkpoint-6", "checkpoint-10"].filter(_ => each(false, true))
-  with_budget(film, () => {
-    var backup = List<List<u8>?>()
-    for batch in 0..3 {
-      if batch == backed_up {
-        backup = names.map(name => scenarios.read_file_bytes("film/{name}"))
-      }
-
-      _ = output_of(`apply film "set rate = rate * 2" "set days = days + rate"`)
-    }
-
-    reads = ["log film", "show film", larger_rise]
-    answers = reads.map(arguments => output_of(arguments))
-    for index, name in names { scenarios.write_file("film/{name}", backup[index] else []) }
-
-    is_refused = names.has("head") or names.has("log")
-    for index, arguments in reads {
-      result = run_command(arguments)
-      expect result.exit_code == if is_refused { 3 } else { 0 }
-      expect result.stdout == if is_refused { "" } else { answers[index] }
-    }
-
-    if is_refused {
-      expect run_command(`apply film "set total = 1"`).exit_code == 3
-    }
-
-    if names.has("log") {
-      expect run_command("repair film") == failure(3, "the file called log is damaged")
-    } else {
-      _ = output_of("repair film")
-      expect reads.map(arguments => output_of(arguments)) == answers
-    }
-  })
-}
-
 test "whatever fails, a batch is recorded whole or not at all" with scenarios {
   with_budget(
     film,
@@ -1051,286 +998,4 @@ test "of two commands that create one budget, only one succeeds" with scenarios 
     film,
     () => check_concurrent("init new crew.csv", "init new crew.csv --checkpoint-every 9"),
   )
-}
-
-fn lose_head() {
-  if each(false, true) {
-    scenarios.write_file("film/head", "damaged\n")
-  } else {
-    scenarios.main_host().edit_disk(disk => { _ = disk.files.swap_remove("film/head") })
-  }
-}
-
-fn run_with_size_limit(arguments: Str, limit: Int) -> CommandResult {
-  usual = scenarios.main_host().edit_disk(disk => replace(edit disk.max_file_size, limit))
-  result = run_command(arguments)
-  scenarios.main_host().edit_disk(disk => { disk.max_file_size = usual })
-  result
-}
-
-const head_rebuilt = "Rebuilt the head.\nRebuilt 0 checkpoints.\n"
-
-test "repair rebuilds the head of a new budget" with scenarios {
-  with_budget(new_budget, () => {
-    shown = output_of("show film")
-    lose_head()
-    expect output_of("repair film") == head_rebuilt
-    expect output_of("show film") == shown
-  })
-}
-
-test "repair rebuilds the head after a batch that didn't fit in the log" with scenarios {
-  with_budget(film, () => {
-    confirmed = output_of("log film")
-    expect run_with_size_limit(`apply film "set days = 2"`, bytes_of("film/log").size).exit_code
-      == 3
-    lose_head()
-    expect output_of("repair film") == head_rebuilt
-    expect output_of("log film") == confirmed
-  })
-}
-
-test "whatever the limit on a file's size, a lost head is rebuilt with just what was confirmed"
-    with scenarios {
-  with_budget(film, () => {
-    (head, log) = (bytes_of("film/head"), bytes_of("film/log"))
-    var confirmed = texts_in(output_of("log film")), limit = log.size - seal_size - 6
-    loop {
-      result = run_with_size_limit(`apply film "set days = 2"`, limit)
-      if result.exit_code == 0 { confirmed.push("set days = 2") }
-      scenarios.write_file("film/head", "damaged")
-      expect output_of("repair film") == head_rebuilt
-      expect texts_in(output_of("log film")) == confirmed
-      if result.exit_code == 0 { break }
-      expect result.exit_code == 3 and (bytes_of("film/head"), bytes_of("film/log")) == (head, log)
-      limit += 1
-    }
-  })
-}
-
-const needs_backup = "the log can't show what was confirmed, so the head needs a backup"
-
-test "whatever fails, repair gives back the budget as it was, or asks for a backup" with scenarios {
-  with_budget(film, () => {
-    result = simulate(() => run_command(`apply film "set days = 2"`))
-    scenarios.main_host().power_loss()  // A later one could change the log while it's compared.
-    (listed, log) = (run_command("log film").stdout, bytes_of("film/log"))
-    scenarios.write_file("film/head", "damaged")
-    repaired = run_command("repair film")
-    if result.exit_code == 0 or repaired.exit_code == 0 {
-      expect repaired.exit_code == 0 and output_of("log film") == listed
-    } else {
-      expect repaired == failure(3, needs_backup)
-      expect scenarios.read_file("film/head") == "damaged" and bytes_of("film/log") == log
-    }
-  })
-}
-
-// What's left of a seal shows nothing, and an earlier version could leave none at all.
-test "wherever the log is cut, repair doesn't guess at a lost head" with scenarios {
-  with_budget(new_budget, () => {
-    for _ in 0..each(0, 2) { _ = output_of(`apply film "set days = 2"`) }
-    lose_head()
-    (head, log) = (scenarios.read_file_bytes("film/head"), bytes_of("film/log"))
-    for size in 0..log.size {
-      scenarios.write_file("film/log", log[..size])
-      expect run_command("repair film") == failure(3, needs_backup)
-      expect scenarios.read_file_bytes("film/head") == head and bytes_of("film/log") == log[..size]
-    }
-  })
-}
-
-test "while the log is there, no command says that there's no budget" with scenarios {
-  with_budget(film, () => {
-    cut_log(each(0, seal_size))
-    lose_head()
-    problem = if scenarios.read_file("film/head") is none {
-      "missing, so run repair"
-    } else {
-      "damaged"
-    }
-
-    for arguments in ["show film", "log film", larger_rise, `apply film "set days = 2"`] {
-      expect run_command(arguments) == failure(3, "the file called head is {problem}")
-    }
-  })
-}
-
-// It's written out here, and not taken from the program, because existing logs depend on it.
-const seal_size = 24
-
-fn cut_log(count: Size) {
-  log = bytes_of("film/log")
-  scenarios.write_file("film/log", log[..log.size - count])
-}
-
-test "a keep and a release past the head are set aside like any other statement" with scenarios {
-  with_budget(top_sheet_at_each_interval(), () => {
-    (older, shown) = (bytes_of("film/head"), output_of("show film"))
-    lost = "release 2\nkeep days = sum(days where dept = 'Camera') where line = 2199\n"
-    _ = output_of("apply film --file -", lost)
-    cut_log(1)
-    scenarios.write_file("film/head", older)
-
-    expect run_command("show film") == CommandResult { stdout: shown, stderr: left_out(2) }
-    expect run_command(`apply film "set days = 2 where line = 2199"`).exit_code == 0
-    expect scenarios.read_file("film/set-aside-1") == lost
-  })
-}
-
-test "a confirmed update doesn't vanish when its seal and then its head are lost" with scenarios {
-  with_budget(film, () => {
-    (older, shown) = (bytes_of("film/head"), output_of("show film"))
-    _ = output_of(`apply film "set rate = rate + 50 where item = 'Grip'"`)
-    cut_log(each(1, seal_size))
-
-    scenarios.write_file("film/head", "damaged")
-    expect run_command("repair film") == failure(3, needs_backup)
-    scenarios.write_file("film/head", older)
-
-    warning = left_out(1)
-    expect run_command("show film") == CommandResult { stdout: shown, stderr: warning }
-    expect run_command(`apply film "set days = 2"`) == CommandResult {
-      stdout: "statement  lines  text\n        6      3  set days = 2\n",
-      stderr: "{warning}retake: what was left out is saved in film/set-aside-1\n",
-    }
-
-    expect output_of("apply film --file film/set-aside-1").lines()[1..]
-      == ["        7      1  set rate = rate + 50 where item = 'Grip'"]
-  })
-}
-
-const late: List<Text> = [
-  "set rate = rate * 2",
-  "set item = 'Régie' where line = 20  # it's new",
-  "set total = sum(rate where item <> 'Régie')",
-]
-
-// Confirms `late`, and then loses the seal and puts back the head from before. The scene is given
-// the offsets in the log at which those statements start, and at which the last one ends.
-fn with_late_statements(scene: fn([Size])) {
-  with_budget(film, () => {
-    older = bytes_of("film/head")
-    cut_log(seal_size)
-    var bounds: List<Size> = [bytes_of("film/log").size]
-    for source in late {
-      _ = output_of("apply film --file -", source)
-      cut_log(seal_size)
-      bounds.push(bytes_of("film/log").size)
-    }
-
-    scenarios.write_file("film/head", older)
-    scene(bounds)
-  })
-}
-
-fn left_out(count: Size) -> Text {
-  if count == 0 { return "" }
-  counted = if count == 1 { "1 statement" } else { "{count} statements" }
-  "retake: the budget leaves out {counted} past the log's head, which may have been confirmed\n"
-}
-
-test "wherever the log is cut, its whole statements are counted and saved" with scenarios {
-  with_late_statements(bounds => {
-    (head, log) = (bytes_of("film/head"), bytes_of("film/log"))
-    var saved = 0
-    for size in bounds[0]..=log.size {
-      scenarios.write_file("film/head", head)
-      scenarios.write_file("film/log", log[..size])
-      whole = bounds[1..].count(end => end <= size)
-      result = run_command(`apply film "set days = 2"`)
-      expect result.exit_code == 0
-      if whole == 0 {
-        expect result.stderr == "" and scenarios.read_file("film/set-aside-1") is none
-      } else {
-        saved += 1
-        name = "film/set-aside-{saved}"
-        expect result.stderr == "{left_out(whole)}retake: what was left out is saved in {name}\n"
-        expect scenarios.read_file(name) == as_file(late[..whole])
-      }
-    }
-  })
-}
-
-test "a damaged statement past the head doesn't hide the whole ones around it" with scenarios {
-  with_late_statements(bounds => {
-    (head, log) = (bytes_of("film/head"), bytes_of("film/log"))
-    for at in bounds[0]..log.size {
-      var damaged = copy log
-      damaged[at] ^= 0xff
-      scenarios.write_file("film/head", head)
-      scenarios.write_file("film/log", damaged)
-      expect run_command(`apply film "set days = 2"`).exit_code == 0
-
-      saved = scenarios.read_file("film/set-aside-{at - bounds[0] + 1}") else ""
-      for index, source in late {
-        expect saved.lines().has(source) or bounds[index] <= at < bounds[index + 1]
-      }
-    }
-  })
-}
-
-test "each command warns once of statements past the head, and leaves them out" with scenarios {
-  with_late_statements(bounds => {
-    lines: List<Text> = [
-      "show film",
-      "show film --after 6",
-      "log film",
-      larger_rise,
-      "repair film",
-      `apply film "set days = 2" "set rate = 1 / 0"`,
-    ]
-    log = bytes_of("film/log")
-    results = lines.map(arguments => run_command(arguments))
-    expect bytes_of("film/log") == log and scenarios.read_file("film/set-aside-1") is none
-
-    scenarios.write_file("film/log", log[..bounds[0]])
-    for index, arguments in lines {
-      usual = run_command(arguments)
-      expect results[index] == CommandResult { ..usual, stderr: left_out(3) + usual.stderr }
-    }
-  })
-}
-
-test "statements are set aside under the lowest free number" with scenarios {
-  with_late_statements(_ => {
-    taken = ["film/set-aside-1", "film/set-aside-2/in-a-folder", "film/set-aside-4"]
-    for name in taken { scenarios.write_file(name, "mine") }
-    expect run_command(`apply film "set days = 2"`).stderr.ends_with(" film/set-aside-3\n")
-    expect taken.all(name => scenarios.read_file(name) == "mine")
-    expect output_of("apply film --file film/set-aside-3").lines().size == 1 + late.size
-  })
-}
-
-test "if statements can't be set aside, nothing is dropped or recorded" with scenarios {
-  with_late_statements(_ => {
-    before = (bytes_of("film/head"), bytes_of("film/log"))
-
-    // A checkpoint still fits.
-    scenarios.main_host().edit_disk(disk => { disk.max_file_size = as_file(late).size - 1 })
-    result = run_command(`apply film "set days = 2"`)
-    expect result.exit_code == 3 and result.stdout == ""
-    expect result.stderr.contains("retake: nothing was recorded or dropped")
-    expect (bytes_of("film/head"), bytes_of("film/log")) == before
-  })
-}
-
-test "whatever fails, statements leave the log only if they're saved and named" with scenarios {
-  with_late_statements(_ => {
-    log = bytes_of("film/log")
-    result = simulate(() => run_command(`apply film "set days = 2"`))
-    scenarios.main_host().power_loss()
-    if not bytes_of("film/log").starts_with(log) {
-      expect scenarios.read_file("film/set-aside-1") == as_file(late)
-      expect result.stderr.contains("is saved in film/set-aside-1\n")
-    }
-  })
-}
-
-test "of two writers at once, just one sets the statements aside" with scenarios {
-  with_late_statements(_ => check_concurrent(Concurrent.add.arguments, Concurrent.double.arguments))
-}
-
-test "a reader isn't upset while statements are set aside" with scenarios {
-  with_late_statements(_ => check_concurrent("show film", Concurrent.add.arguments))
 }

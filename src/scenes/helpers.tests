@@ -15,10 +15,20 @@ pub fn failure(exit_code: u8, message: Str) -> CommandResult {
   CommandResult { exit_code, stderr: "retake: {message}\n" }
 }
 
+pub const needs_backup = "the log can't show what was confirmed, so the head needs a backup"
+
 pub fn as_file(lines: [Text]) -> Text { lines.map(line => "{line}\n").join("") }
 
 pub fn bytes_of(path: Str) -> List<u8> {
   scenarios.read_file_bytes(path) else panic("the file should exist")
+}
+
+// It's written out here, and not taken from the program, because existing logs depend on it.
+pub const seal_size = 24
+
+pub fn cut_log(count: Size) {
+  log = bytes_of("film/log")
+  scenarios.write_file("film/log", log[..log.size - count])
 }
 
 // ## Budgets
