@@ -2,9 +2,9 @@ import random { Rng }
 import ./formula_model { Budget }
 import ./full_replay
 import ./model { Places, Table, Update }
-import ./opening
 import ./parser
 import ./report
+import ./samples
 import ./statement { Statement }
 
 // A difference as it's shown, so that the model needn't number texts as the engine does.
@@ -117,20 +117,15 @@ fn Trial.has_formulas(self) -> Bool {
 }
 
 fn Trial.by_engine(self, interval: history.Interval) -> Outcome {
-  budget = opening.read(model.csv_of(@rows, @places))
-  var past = History { schema: budget.schema, opening: budget.sheet, interval }
-  var today = copy budget.sheet, checkpoints = Map.of_pairs([(0, budget.sheet)])
-  for statement in @statements {
-    past.add(statement.source(), edit today)
-    if past.entries.size % interval == 0 { checkpoints[past.entries.size] = today }
-  }
-
+  sources = @statements.map(statement => statement.source())
+  recorded = samples.record(model.csv_of(@rows, @places), sources, interval)
+  var past = copy recorded.past
   var question = Question { number: @number, replacement: Statement {} }
   if @replacement != :set(Update {}) {
     question.replacement = parser.parse(@replacement.source(), edit past.schema)
   }
 
-  found = answer(past, question, number => checkpoints[number]) catch e {
+  found = answer(past, question, number => recorded.checkpoints[number]) catch e {
     return :impossible_at(e.number)
   }
 

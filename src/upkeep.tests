@@ -1,6 +1,5 @@
-import ./history { History }
-import ./opening
 import ./rule { NotStanding }
+import ./samples
 
 const crew = """
   line,dept,rate,days,total
@@ -20,11 +19,8 @@ const top_sheet: List<Text> = [
 
 // Returns the totals after the three formulas, and then these statements.
 fn totals_after(later: [Text]) -> Text {
-  budget = opening.read(crew)
-  var past = History { schema: budget.schema, opening: budget.sheet, interval: 50 }
-  var today = copy budget.sheet
-  for source in top_sheet + later { past.add(source, edit today) }
-  today.columns[4].map(cell => past.schema.cell_text(4, cell)).join(" ")
+  recorded = samples.record(crew, top_sheet + later)
+  recorded.today.columns[4].map(cell => recorded.past.schema.cell_text(4, cell)).join(" ")
 }
 
 test "kept cells follow each statement, and are rounded as a set rounds" {

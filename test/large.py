@@ -2,27 +2,14 @@
 """Runs the built program, $PROGRAM, on a large budget, and compares each answer with a full replay
 that's done here in whole cents. The optional arguments are the numbers of lines and statements."""
 import csv
-import os
 import random
-import subprocess
 import sys
-import time
+
+from common import money, run
 
 LINES, STATEMENTS = map(int, sys.argv[1:] or [5000, 625])
 AMOUNTS = ["rate", "days", "allowance", "total"]
 rng = random.Random(7)
-
-
-def run(*arguments, stdin=None):
-    start = time.monotonic()
-    command = [os.environ["PROGRAM"], *arguments]
-    done = subprocess.run(command, input=stdin, stdout=subprocess.PIPE, text=True, check=True)
-    print(f"{time.monotonic() - start:6.2f} s  {' '.join(arguments)}")
-    return done.stdout
-
-
-def money(cents):
-    return f"{cents // 100}.{cents % 100:02}"
 
 
 # An update is its text, the column that it sets, a test of a row, and the new value for a row.
