@@ -11,6 +11,8 @@
 // - `checkpoint-N` has the sheet after statement N. It can always be made again from the log.
 //
 // Nothing that's committed ever changes, so a reader needs no lock.
+part store/checkpoints
+
 import bytes { Bytes }
 import crc
 import file_details
@@ -38,13 +40,9 @@ data StatementRecord {
 
 data Head { log_size: Size, log_checksum: u64 }
 
-// `log_checksum` covers the log up to its statement, so it can't pass for another history's.
-data Checkpoint { log_checksum: u64, sheet: Sheet }
-
 FirstRecord is Bytes { is_saved = true }
 StatementRecord is Bytes { is_saved = true }
 Head is Bytes { is_saved = true }
-Checkpoint is Bytes { is_saved = true }
 
 pub table StoreError | message: Str {
   no_budget          | "there's no budget in that folder"
@@ -203,96 +201,10 @@ pub fn open(folder: Path) -> Store {
   Store { folder, history: past, checksums, log_size: log.size, seal, unsettled }
 }
 
-fn Store.checkpoint_path(self, number: Size) -> Path { "{@folder}/checkpoint-{number}" }
-
-// Returns none if the file can't be read for any reason, since the log can stand in for it.
-fn read_checkpoint(path: Path) -> List<u8>? {
-  io.read(path) catch _ { return none }
-}
-
-// Returns none if the file is unreadable or damaged, or belongs to another history.
-fn Store.saved_checkpoint(self, number: Size) -> Sheet? {
-  file = try read_checkpoint(@checkpoint_path(number))
-  checkpoint = try bytes.try_decode<Checkpoint>(try verified(file))
-  if checkpoint.log_checksum == @checksums[number] { checkpoint.sheet } else { none }
-}
-
-// Each saved checkpoint that has been accepted so far had the sheet that a full replay gives.
-spec fn checkpoints_are_right(past: History) -> Bool {
-  every Store.saved_checkpoint(_, number) returned found {
-    if found is some(saved) { saved == past.real_after(number) }
-  }
-}
-
-// The real budget as it was after statement `number`. One that's kept from call to call saves going
-// back over the same statements when checkpoints need repair.
-pub type Position { number: Size, pub readonly sheet: Sheet }
-
-pub spec fn Position.is_in(self, past: History) -> Bool { @sheet == past.real_after(@number) }
-
-pub fn Store.start(self) -> Position {
-  claim result.is_in(@history)
-
-  Position { number: 0, sheet: @history.opening }
-}
-
-// Moves to just after statement `number`, by way of the latest good checkpoint if that's nearer.
-pub fn Store.seek(self, edit position: Position, number: Size) {
-  require number <= @history.entries.size
-  claim if succeeds and (old position).is_in(@history) and checkpoints_are_right(@history) {
-    position.number == number and position.is_in(@history)
-  }
-
-  if number < position.number { position = @start() }
-  var checkpoint = @history.checkpoint_for(number)
-  while checkpoint > position.number {
-    if take @saved_checkpoint(checkpoint) is some(sheet) {
-      position = Position { number: checkpoint, sheet }
-      break
-    }
-
-    Log.line("retake: checkpoint {checkpoint} needs repair, so the log is used instead")
-    checkpoint -= @history.interval
-  }
-
-  @history.roll_forward(edit position.sheet, position.number, number)
-  position.number = number
-}
-
-// Returns the real budget as it was after statement `number`.
-pub fn Store.sheet_after(self, number: Size) -> Sheet {
-  require number <= @history.entries.size
-  claim if succeeds and checkpoints_are_right(@history) { result == @history.real_after(number) }
-
-  var position = @start()
-  @seek(edit position, number)
-  position.sheet
-}
-
 // ## Writing
 
 fn save_head(folder: Path, head: Head) {
   io.save("{folder}/head", with_checksum(bytes.encode(head)))
-}
-
-fn Store.save_checkpoint(self, number: Size, sheet: Sheet) {
-  // A folder may be someone's own, so it's never removed.
-  claim before io.remove(removed, _) {
-    last file_details.metadata(removed, _) returned some(seen) and seen.kind is not :folder
-  }
-
-  // A save would refuse a link or a pipe, and would keep an unreadable file's permissions.
-  path = @checkpoint_path(number)
-  if file_details.metadata(path, follow: false) is some(found) and found.kind is not :folder {
-    if found.kind is not :file or read_checkpoint(path) is none { io.remove(path) }
-  }
-
-  checkpoint = Checkpoint { log_checksum: @checksums[number], sheet }
-  io.save(path, with_checksum(bytes.encode(checkpoint)))
-}
-
-fn warn_not_replaced(checkpoint: Size, cause: io.Error) {
-  Log.line("retake: checkpoint-{checkpoint} can't be replaced: {cause}")
 }
 
 // Saves the unsettled statements' texts in a new file, and tells the user its name.
@@ -338,39 +250,6 @@ pub fn repair_head(folder: Path) -> Bool {
   is_wrong = read_head(folder).is_behind(seal) catch StoreError(_) { true }
   if is_wrong { save_head(folder, seal else fail StoreError.needs_backup) }
   is_wrong
-}
-
-pub data Repairs { rebuilt: Size = 0, not_replaced: Size = 0 }
-
-// Makes each missing or damaged checkpoint again from the log, and names any that it can't replace.
-// It needs no lock, since a writer only saves checkpoints that are past the head.
-pub fn Store.repair(self) -> Repairs {
-  // It saves only what a full replay gives.
-  claim before Store.save_checkpoint(_, number, saved) {
-    if checkpoints_are_right(@history) { saved == @history.real_after(number) }
-  }
-
-  var sheet = copy @history.opening, repairs = Repairs {}
-  for number in @history.interval..=@history.entries.size by @history.interval {
-    invariant if checkpoints_are_right(@history) {
-      sheet == @history.real_after(number - @history.interval)
-    }
-
-    if take @saved_checkpoint(number) is some(saved) {
-      sheet = saved
-    } else {
-      @history.roll_forward(edit sheet, number - @history.interval, number)
-      @save_checkpoint(number, sheet) catch e {
-        warn_not_replaced(number, e)
-        repairs.not_replaced += 1
-        continue
-      }
-
-      repairs.rebuilt += 1
-    }
-  }
-
-  repairs
 }
 
 // Statements that are recorded together or not at all. Other writers wait until it's dropped.
