@@ -1,17 +1,11 @@
 // A budget's files, which are all in one folder:
 // - `log` has the opening budget, and then a record for each statement. Those only grow.
-// - `head` has the size and checksum of the committed part of the log. Saving it is what commits a
-//   batch, so anything past that size is no part of the budget, and anything wrong before it is
-//   damage.
-// - A new log ends in a *seal*, which is a copy of the head, and gets another once a batch is
-//   committed. A head that is behind it is out of date. The next batch writes over it, so after a
-//   crash the log may have none. Whole statements past the head are then *unsettled*: either a
-//   crash left them, or they were confirmed and the head is an older one.
+// - `head` says how much of the log is committed.
 // - `set-aside-N` has the texts of unsettled statements that a later batch has dropped.
 // - `checkpoint-N` has the sheet after statement N. It can always be made again from the log.
 //
 // Nothing that's committed ever changes, so a reader needs no lock.
-part store/checkpoints
+part store/head, store/checkpoints
 
 import bytes { Bytes }
 import crc
@@ -38,11 +32,8 @@ data StatementRecord {
   dialect: Dialect = :plain_percentages,
 }
 
-data Head { log_size: Size, log_checksum: u64 }
-
 FirstRecord is Bytes { is_saved = true }
 StatementRecord is Bytes { is_saved = true }
-Head is Bytes { is_saved = true }
 
 pub table StoreError | message: Str {
   no_budget          | "there's no budget in that folder"
@@ -62,8 +53,7 @@ pub type Store {
   folder: Path,
   pub readonly history: History,
   checksums: List<u64>,
-  log_size: Size,
-  seal: Head?,
+  ending: Ending,
   unsettled: List<Text>,
 }
 
@@ -78,38 +68,7 @@ fn verified(file: [u8]) -> [u8]? {
   if file.le64(size) == crc.crc64(0, file[..size]) { file[..size] } else { none }
 }
 
-// A seal has a fixed size, so that it can be found from the end of the log.
-const seal_size = 24
-
-fn Head.seal(self) -> List<u8> {
-  var contents = List<u8>()
-  contents.put_le64(u64(@log_size))
-  contents.put_le64(@log_checksum)
-  with_checksum(contents)
-}
-
-fn Head.is_behind(self, seal: Head?) -> Bool {
-  seal is some(sealed) and @log_size < sealed.log_size
-}
-
 // ## Reading
-
-// Returns none if the log doesn't end in a seal.
-fn read_seal(log: io.File) -> Head? {
-  log_size = try Size.of(log.size() - seal_size)
-  ending = try log.read_exact(log_size, seal_size)
-  head = Head { log_size, log_checksum: try ending.le64(8) }
-  if ending == head.seal() { head } else { none }
-}
-
-fn read_head(folder: Path) -> Head {
-  file = io.read("{folder}/head") catch io.Error { reason: :missing, .. } {
-    fail if io.exists("{folder}/log") { StoreError.missing_head } else { StoreError.no_budget }
-  }
-
-  contents = verified(file) else fail StoreError.damaged_head
-  bytes.try_decode<Head>(contents) else fail StoreError.damaged_head
-}
 
 // Returns the texts of the whole statements that are past the head, as they would be typed today.
 fn read_unsettled(log: io.File, head: Head, budget: Schema) -> List<Text> {
@@ -134,12 +93,12 @@ fn read_unsettled(log: io.File, head: Head, budget: Schema) -> List<Text> {
 
 pub fn open(folder: Path) -> Store {
   claim if succeeds {
-    last read_head returned head and result.log_size == head.log_size
+    last read_head returned head and result.ending.head.log_size == head.log_size
   }
 
   // It has every batch that the log's seal says was committed.
   claim if succeeds {
-    last read_seal returned seal and (seal?.log_size else 0) <= result.log_size
+    last read_seal returned seal and (seal?.log_size else 0) <= result.ending.head.log_size
   }
 
   // A logged statement is never read by newer rules than it was recorded with.
@@ -151,13 +110,7 @@ pub fn open(folder: Path) -> Store {
 
   _ = read_head(folder)  // Otherwise a folder that has no budget would be said to lack a log.
   file = io.open("{folder}/log")
-
-  // The seal is read before the head and written after it, so no writer can put it ahead.
-  seal = read_seal(file)
-  head = read_head(folder)
-  if head.is_behind(seal) { fail StoreError.stale_head }
-  log = file.read_exact(0, head.log_size) else fail StoreError.damaged_log
-  if crc.crc64(0, log) != head.log_checksum { fail StoreError.damaged_log }
+  (ending, log) = read_committed(folder, file)
 
   var at = 0
   first = bytes.try_decode_at<FirstRecord>(log, edit at) else fail StoreError.damaged_log
@@ -190,7 +143,7 @@ pub fn open(folder: Path) -> Store {
     })
   }
 
-  unsettled = read_unsettled(file, head, past.schema)
+  unsettled = read_unsettled(file, ending.head, past.schema)
   if not unsettled.is_empty() {
     count = system.unquoted_line(unsettled.size.with_noun("statement", "statements"))
     Log.line(
@@ -198,13 +151,15 @@ pub fn open(folder: Path) -> Store {
     )
   }
 
-  Store { folder, history: past, checksums, log_size: log.size, seal, unsettled }
+  Store { folder, history: past, checksums, ending, unsettled }
 }
 
 // ## Writing
 
-fn save_head(folder: Path, head: Head) {
-  io.save("{folder}/head", with_checksum(bytes.encode(head)))
+pub fn create(folder: Path, opening: Opening, interval: Interval) {
+  io.make_folders(folder)
+  _lock = io.lock("{folder}/")
+  start_log(folder, bytes.encode(FirstRecord { opening, interval }))
 }
 
 // Saves the unsettled statements' texts in a new file, and tells the user its name.
@@ -217,39 +172,6 @@ fn Store.set_aside(self) {
   // Log.line wouldn't say whether this got through.
   notice = "retake: what was left out is saved in {printf.replace_control_chars(path.display())}\n"
   if Stderr.write(notice) is :failed(reason) { fail io.Error { path: "standard error", reason } }
-}
-
-pub fn create(folder: Path, opening: Opening, interval: Interval) {
-  io.make_folders(folder)
-  _lock = io.lock("{folder}/")
-  if io.exists("{folder}/head") { fail StoreError.occupied }
-
-  // A log with no head may be someone's history, unless it's what an interrupted try of this left.
-  // An earlier version's would have no seal.
-  first = bytes.encode(FirstRecord { opening, interval })
-  head = Head { log_size: first.size, log_checksum: crc.crc64(0, first) }
-  log = first + head.seal()
-  if io.exists("{folder}/log") {
-    found = io.read("{folder}/log")
-    if found != log and found != first { fail StoreError.occupied }
-  }
-
-  io.save("{folder}/log", log)
-  save_head(folder, head)
-}
-
-// Makes the head again from the log's seal if it's missing, damaged or older. Returns true if so.
-pub fn repair_head(folder: Path) -> Bool {
-  // It never guesses at a head.
-  claim before save_head(_, saved) { last read_seal returned some(seal) and saved == seal }
-
-  log = io.open("{folder}/log") catch io.Error { reason: :missing, .. } { return false }
-  _lock = io.lock("{folder}/")  // An `init` that has saved only its log gets to finish.
-  log.lock(shared: true)        // This keeps a batch from being committed meanwhile.
-  seal = read_seal(log)
-  is_wrong = read_head(folder).is_behind(seal) catch StoreError(_) { true }
-  if is_wrong { save_head(folder, seal else fail StoreError.needs_backup) }
-  is_wrong
 }
 
 // Statements that are recorded together or not at all. Other writers wait until it's dropped.
@@ -266,7 +188,7 @@ pub fn begin(folder: Path) -> Batch {
   // It builds on a head that was read after other writers were locked out.
   claim before open(_) { io.open_appender returned _ }
   claim if succeeds {
-    last read_head returned head and result.store.log_size == head.log_size
+    last read_head returned head and result.store.ending.head.log_size == head.log_size
   }
 
   // It knows of each statement that was found past that head.
@@ -329,17 +251,6 @@ pub fn Batch.add(edit self, source: Str) {
   }
 }
 
-// It isn't UTF-8, so it can't pass for a statement.
-const filler: u8 = 0xff
-
-// Leaves the log as it was before a batch that couldn't be written.
-fn Batch.restore_seal(edit self) {
-  earlier = @store.seal else return
-  @log.cut_to(@store.log_size)
-  @log.add(earlier.seal())
-  @log.sync()
-}
-
 pub fn Batch.commit(take self) {
   // The head never counts a record that isn't on the disk yet.
   claim before save_head(_, saved) {
@@ -353,11 +264,12 @@ pub fn Batch.commit(take self) {
 
   // Only a batch that's committed gets a seal, and the earlier one never goes behind a new head.
   claim before Head.seal(sealed) {
-    save_head(_, sealed) returned _ or (sealed == (old self).store.seal and save_head never called)
+    save_head(_, sealed) returned _
+      or (sealed == (old self).store.ending.seal and save_head never called)
   }
 
   // Nothing that was committed is cut off, and the new head counts the whole batch.
-  spec committed = (old self).store.log_size
+  spec committed = (old self).store.ending.head.log_size
   claim before io.Appender.cut_to(_, size) { size >= committed }
   claim before save_head(_, saved) { saved.log_size == committed + (old self).records.size }
 
@@ -374,21 +286,6 @@ pub fn Batch.commit(take self) {
     @store.set_aside() catch e { fail NotSetAside { cause: e } }
   }
 
-  // A log that's over a size limit couldn't get its seal back, so first see that the batch and the
-  // next seal will fit.
-  if @store.seal is not none { @log.add(List.filled(@records.size, filler)) }
-
-  {
-    @log.cut_to(@store.log_size)
-    @log.add(@records)
-    @log.sync()
-  } catch e {
-    @restore_seal() catch _ {}  // The log is then as a crash would leave it.
-    fail e
-  }
-
-  head = Head { log_size: @log.size, log_checksum: @store.checksums[@store.history.entries.size] }
-  save_head(@store.folder, head)
-  @log.add(head.seal())
-  @log.sync()
+  log_checksum = @store.checksums[@store.history.entries.size]
+  @store.ending.append(@store.folder, edit @log, @records, log_checksum)
 }
