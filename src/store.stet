@@ -5,7 +5,7 @@
 // - `checkpoint-N` has the sheet after statement N. It can always be made again from the log.
 //
 // Nothing that's committed ever changes, so a reader needs no lock.
-part store/head, store/checkpoints
+part store/records, store/head, store/checkpoints
 
 import bytes { Bytes }
 import crc
@@ -21,19 +21,6 @@ import ./schema { Schema }
 import ./sheet { Sheet }
 import ./standing_record { StandingRecord }
 import ./statement { Survey }
-
-data FirstRecord { opening: Opening, interval: Interval }
-
-// The defaults are what a record means if it's from before those fields were added.
-data StatementRecord {
-  source: Text,
-  survey: Survey,
-  standing: StandingRecord? = none,
-  dialect: Dialect = :plain_percentages,
-}
-
-FirstRecord is Bytes { is_saved = true }
-StatementRecord is Bytes { is_saved = true }
 
 pub table StoreError | message: Str {
   no_budget          | "there's no budget in that folder"
@@ -111,38 +98,7 @@ pub fn open(folder: Path) -> Store {
   _ = read_head(folder)  // Otherwise a folder that has no budget would be said to lack a log.
   file = io.open("{folder}/log")
   (ending, log) = read_committed(folder, file)
-
-  var at = 0
-  first = bytes.try_decode_at<FirstRecord>(log, edit at) else fail StoreError.damaged_log
-  var past = History {
-    schema: first.opening.schema,
-    opening: first.opening.sheet,
-    interval: first.interval,
-  }
-
-  var checksums: List<u64> = [crc.crc64(0, log[..at])]
-  while at < log.size {
-    start = at
-    record = bytes.try_decode_at<StatementRecord>(log, edit at) else fail StoreError.damaged_log
-    reading = parser.read_in(record.dialect, record.source, edit past.schema) catch _ {
-      fail StoreError.damaged_log
-    }
-
-    checksums.push(crc.crc64(checksums[past.entries.size], log[start..at]))
-
-    earlier = past.standing_after(past.entries.size)
-    var keepers = earlier.keepers()
-    reading.statement.change.apply(past.entries.size + 1, edit keepers)
-    standing = (record.standing else StandingRecord {}).restore(keepers, earlier)
-      else fail StoreError.damaged_log
-    past.entries.push(Entry {
-      source: reading.restated,
-      statement: reading.statement,
-      survey: record.survey,
-      standing,
-    })
-  }
-
+  (past, checksums) = read_history(log)
   unsettled = read_unsettled(file, ending.head, past.schema)
   if not unsettled.is_empty() {
     count = system.unquoted_line(unsettled.size.with_noun("statement", "statements"))
@@ -229,15 +185,7 @@ pub fn Batch.add(edit self, source: Str) {
 
   @store.history.add(source, edit @today)
   number = @store.history.entries.size
-  entry = @store.history.entries[number - 1]
-  standing = standing_record.of(entry.standing, @store.history.standing_after(number - 1))
-  record = bytes.encode(StatementRecord {
-    source,
-    survey: entry.survey,
-    standing,
-    dialect: parser.current_dialect,
-  })
-
+  record = bytes.encode(record_of_last(@store.history, source))
   @store.checksums.push(crc.crc64(@store.checksums[number - 1], record))
   @records.extend(record)
 
