@@ -8,8 +8,8 @@
 // - `start_log` seals a new log.
 // - `Ending.append` writes a batch over the seal, and adds a new one once it has saved the head.
 // - If it can't write the batch, it puts the earlier seal back, if there was one.
-// - So there's none if that fails too, or if it fails or is killed after writing the batch and
-//   before sealing it. Earlier versions also left none after `init` or a failed batch.
+// - So there's none if it can't do that either, if it fails once the batch is in the log, or if
+//   it's killed partway. Earlier versions also left none after `init` or a failed batch.
 // Reading and repairing never add or remove one.
 part of store
 
