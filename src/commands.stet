@@ -14,6 +14,7 @@ import ./report
 import ./rule { NotStanding }
 import ./statement { Statement }
 import ./store
+import ./wording
 
 // The command wasn't carried out because of what it was given.
 pub data Refusal { message: Text }
@@ -62,18 +63,16 @@ pub fn init(folder: Path, csv_text: Str, interval: Interval) -> Text {
   "Created a budget of {budget.sheet.height().with_noun("line", "lines")}: {columns.join(", ")}\n"
 }
 
-// Sources that are blank, or only a comment, are left out.
-pub fn apply(folder: Path, sources: [Text]) -> Text {
+pub fn apply(folder: Path, typed: [Text]) -> Text {
   // Nothing is confirmed until it's committed.
   claim if succeeds { store.Batch.commit returned _ }
 
-  statements =
-    sources.map(source => source.trim()).filter(source => not parser.is_blank_or_comment(source))
-  if statements.is_empty() { fail Refusal { message: "there are no statements to apply" } }
+  sources = wording.sources_in(typed)
+  if sources.is_empty() { fail Refusal { message: "there are no statements to apply" } }
 
   var batch = store.begin(folder)
   earlier = batch.store.history.entries.size
-  for source in statements {
+  for source in sources {
     batch.add(source) catch e {
       reason = match e {
         ParseError(mistake) => describe_mistake(mistake)
@@ -180,7 +179,7 @@ pub fn what_if(folder: Path, number: Size, options: WhatIf) -> Text {
 
   var past = copy budget.history  // The replacement may add texts to this copy's schema.
   var question = Question { number, replacement: Statement {} }
-  replacement = options.was?.trim()
+  replacement = options.was.map(typed => wording.source_in(typed))
   if replacement is some(source) {
     question.replacement = parser.parse(source, edit past.schema) catch mistake {
       fail Refusal { message: "{describe_mistake(mistake)}: {source}" }

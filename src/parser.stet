@@ -11,6 +11,7 @@ import ./rule { Rule }
 import ./schema { Kind, Schema }
 import ./sheet { Sheet }
 import ./statement { Assignment, Statement, Sum }
+import ./wording
 
 // A formula is evaluated by recursion, so it has to fit on the stack.
 const max_formula_depth = 1000
@@ -66,44 +67,9 @@ type Parser {
 // `restated` is the statement's text, with whatever it needs to mean the same if it's typed now.
 pub data Reading { statement: Statement, restated: Text }
 
-// Returns all that's before the first `#` that isn't in a quoted text.
-fn before_comment(source: Str) -> Str {
-  var is_quoted = false
-  for at, byte in source.bytes {
-    if byte == '#' and not is_quoted { return source[..at] }
-    if byte == '\'' { is_quoted = not is_quoted }
-  }
-
-  source
-}
-
-// Any other source is refused, so that a comment can't swallow a statement on its next line.
-fn is_one_line(source: Str) -> Bool { not source.has('\n') and not source.has('\r') }
-
-// A word processor's line breaks don't end a comment, so what follows one would be swallowed too.
-fn hides_a_line(source: Str) -> Bool {
-  comment = unicode.trim(source[before_comment(source).size..])
-  comment.chars.any(char => char is '\u{b}' | '\u{c}' | '\u{85}' | '\u{2028}' | '\u{2029}')
-}
-
-const not_one_line = "a statement must be on one line"
-
-pub fn is_blank_or_comment(source: Str) -> Bool {
-  source.is_blank()
-    or (source.trim().starts_with("#") and is_one_line(source) and not hides_a_line(source))
-}
-
-// A character that's unsafe to print is shown as this one.
-pub const stand_in = '\u{fffd}'
-
 // Reads a statement that's typed now. A logged one may have what this refuses.
 pub fn parse(source: Str, edit layout: Schema) -> Statement fails ParseError {
-  input = scan.new(source)
-  if hides_a_line(source) { fail input.error(not_one_line) }
-  if before_comment(source).find_bytes("{stand_in}") is some(at) {
-    fail input.error_at(at, "{stand_in} stands for a character that couldn't be shown")
-  }
-
+  wording.check_typed(source)
   read_in(current_dialect, source, edit layout).statement
 }
 
@@ -111,6 +77,7 @@ pub fn parse(source: Str, edit layout: Schema) -> Statement fails ParseError {
 // numbers that this gives them, and surveys follow the order of its conditions and sums, so none of
 // those may ever change. The tests of test/kept/film check that.
 pub fn read_in(dialect: Dialect, source: Str, edit layout: Schema) -> Reading fails ParseError {
+  wording.check_one_line(source)
   input = scan.new(source, scan.Comments { line: "#" })
   var parser = Parser { input, schema: replace(edit layout, Schema { columns: [] }), dialect }
   parsed = parser.whole_statement() catch e {
@@ -135,7 +102,6 @@ fn with_parentheses(source: Str, starts: [Size]) -> Text {
 }
 
 fn Parser.whole_statement(edit self) -> Statement {
-  if not is_one_line(@input.text) { fail @input.error(not_one_line) }
   if @eat_keyword("release") { return @release() }
   is_standing = @eat_keyword("keep")
   if not is_standing and not @eat_keyword("set") {

@@ -5,12 +5,12 @@ import decimal
 import unicode { Align }
 import ./difference { Difference }
 import ./history { History }
-import ./parser
 import ./region { Region }
 import ./replay { Answer }
 import ./schema { Schema }
 import ./sheet { Sheet }
 import ./subtotal
+import ./wording
 
 pub type Format = table | csv
 
@@ -34,22 +34,11 @@ pub fn budget(layout: Schema, sheet: Sheet, format: Format) -> Text {
   tabulate(rows, alignments, format)
 }
 
-// Tabs and direction marks are left alone, so that the text can be given back.
-fn statement_text(source: Str) -> Text {
-  var text = ""
-  for char in source.chars {
-    is_shown = not char.is_unsafe_to_print() or char is '\t' | '\u{200e}' | '\u{200f}' | '\u{61c}'
-    text.push_char(if is_shown { char } else { parser.stand_in })
-  }
-
-  text
-}
-
 // Each row has some numbers and then a statement, which `tabulate` would alter.
 fn statement_table(rows: [(List<Text>, Text)]) -> Text {
   var text = ""
   for index, numbers in tabulate(rows.map(row => copy row.0), [:right, :right], :table).lines() {
-    text.add("{numbers}  {statement_text(rows[index].1)}\n")
+    text.add("{numbers}  {wording.shown(rows[index].1)}\n")
   }
 
   text
@@ -127,7 +116,7 @@ fn carrying_statements(past: History, changed: Size, cells: [Difference]) -> Tex
 }
 
 fn version(source: Str, selected: Size) -> Text {
-  "{statement_text(source)}  [{selected.with_noun("line", "lines")}]"
+  "{wording.shown(source)}  [{selected.with_noun("line", "lines")}]"
 }
 
 // `replacement` is none if the question drops statement `number`.
