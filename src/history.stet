@@ -13,9 +13,9 @@ import ./upkeep { Coverage, Standing }
 // How many statements there are from one checkpoint to the next.
 pub type Interval = Int where it >= 1
 
-// A statement as it would be typed today, what it found when it really ran, and the formulas that
-// it left.
-pub data Entry { source: Text, statement: Statement, survey: Survey, standing: Standing }
+// A statement, what it found when it really ran, and the formulas that it left. `restated` is its
+// text as it would be typed today, so for a new statement that's just its source.
+pub data Entry { restated: Text, statement: Statement, survey: Survey, standing: Standing }
 
 pub data History { schema: Schema, opening: Sheet, interval: Interval, entries: List<Entry> = [] }
 
@@ -123,7 +123,7 @@ pub fn History.add(edit self, source: Str, edit today: Sheet) {
   claim if succeeds {
     @entries.size == old @entries.size + 1
       and identical(@entries[..@entries.size - 1], old @entries)
-      and @entries[@entries.size - 1].source == source
+      and @entries[@entries.size - 1].restated == source
   }
 
   parsed = parser.parse(source, edit @schema)
@@ -133,7 +133,7 @@ pub fn History.add(edit self, source: Str, edit today: Sheet) {
   parsed.change.refuse_stray_release(keepers)
   parsed.change.apply(@entries.size + 1, edit keepers)
   (survey, standing) = upkeep.run(parsed, keepers, earlier, edit today)
-  @entries.push(Entry { source, statement: parsed, survey, standing })
+  @entries.push(Entry { restated: source, statement: parsed, survey, standing })
   prove every number in 0..@entries.size {
     @keepers_after(number) == (old self).keepers_after(number)
   }

@@ -48,7 +48,7 @@ pub fn statements(past: History, numbers: [Size]) -> Text {
   var rows: List<(List<Text>, Text)> = [(["statement", "lines"], "text")]
   for number in numbers {
     entry = past.entries[number - 1]
-    rows.push((["{number}", "{entry.line_count()}"], entry.source))
+    rows.push((["{number}", "{entry.line_count()}"], entry.restated))
   }
 
   statement_table(rows)
@@ -109,14 +109,14 @@ fn carrying_statements(past: History, changed: Size, cells: [Difference]) -> Tex
   for cell in cells { numbers.add_all(BitSet.of(cell.carriers)) }
   var rows: List<(List<Text>, Text)> = [(["carrier"], "text")]
   for number in numbers.list().sorted_by(number => number != changed) {
-    rows.push((["{number}"], past.entries[number - 1].source))
+    rows.push((["{number}"], past.entries[number - 1].restated))
   }
 
   statement_table(rows)
 }
 
-fn version(source: Str, selected: Size) -> Text {
-  "{wording.shown(source)}  [{selected.with_noun("line", "lines")}]"
+fn version(text: Str, selected: Size) -> Text {
+  "{wording.shown(text)}  [{selected.with_noun("line", "lines")}]"
 }
 
 // `replacement` is none if the question drops statement `number`.
@@ -125,7 +125,7 @@ pub fn answer(past: History, number: Size, replacement: Str?, found: Answer) -> 
   imagined =
     replacement.map(source => version(source, found.selected)) else "it had never been made"
   var text = "Statement {number}\n"
-  text.add("  real:    {version(original.source, original.line_count())}\n")
+  text.add("  real:    {version(original.restated, original.line_count())}\n")
   text.add("  what if: {imagined}\n\n")
 
   cells = found.differences

@@ -15,7 +15,7 @@ pub fn texts_in(listing: Str) -> List<Text> {
 // Returns a statement's text as it's given in the log, both lines that head an answer, and the
 // table of carriers. They all have to agree.
 fn printed_text(past: History) -> Text {
-  source = past.entries[0].source
+  source = past.entries[0].restated
   found =
     replay.answer(past, Question { number: 1, replacement: Statement {} }, _ => copy past.opening)
   text = copy statements(past, [1]).split('\n').list()[1][text_column..]

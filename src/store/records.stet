@@ -3,7 +3,8 @@ part of store
 
 data FirstRecord { opening: Opening, interval: Interval }
 
-// The defaults are what a record means if it's from before those fields were added.
+// `source` is the text as it was typed, by the rules of its `dialect`. The defaults are what a
+// record means if it's from before those fields were added.
 data StatementRecord {
   source: Text,
   survey: Survey,
@@ -47,7 +48,7 @@ fn StatementRecord.add_to(take self, edit past: History) {
   standing =
     (@standing else StandingRecord {}).restore(keepers, earlier) else fail StoreError.damaged_log
   past.entries.push(Entry {
-    source: reading.restated,
+    restated: reading.restated,
     statement: reading.statement,
     survey: @survey,
     standing,

@@ -12,19 +12,19 @@ fn read_unsettled(log: io.File, head: Head, budget: Schema) -> List<Text> {
   tail = log.read_exact(head.log_size, size) else return []  // A writer has just cut it off.
 
   // No checksum covers these bytes. Trying every offset keeps a damaged record from hiding others.
-  var sources = List<Text>()
+  var texts = List<Text>()
   var layout = Schema { columns: budget.columns }  // Their texts get no numbers in the budget.
   for start in 0..tail.size {
     var at: Int = start
     if bytes.try_decode_at<StatementRecord>(tail, edit at) is some(record) {
       // One that can't be read is kept as it is, and `apply` would refuse it.
-      sources.push(parser.read_in(record.dialect, record.source, edit layout).restated catch _ {
+      texts.push(parser.read_in(record.dialect, record.source, edit layout).restated catch _ {
         copy record.source
       })
     }
   }
 
-  sources
+  texts
 }
 
 fn warn_of_unsettled(count: Size) {
