@@ -125,14 +125,14 @@ pub fn Carriers.follow(
 
   var updates = List<(Size, Size, BitSet)>()
   for assignment in entry.statement.assignments {
-    kept_value = Formula.cell(assignment.column, assignment.scale)
+    own_cell = Formula.cell(assignment.column, assignment.scale)
     for row in impact.cells.rows_in([assignment.column]).iter() {
       is_set = choice.imagined.rows.has(row)
       if not is_set and not choice.real.rows.has(row) { continue }
 
       var found = BitSet.of([number])
       inputs.add_carriers_of_choice(choice, row, edit found)
-      inputs.add_carriers(if is_set { assignment.formula } else { kept_value }, row, edit found)
+      inputs.add_carriers(if is_set { assignment.formula } else { own_cell }, row, edit found)
       updates.push((assignment.column, row, found))
     }
   }

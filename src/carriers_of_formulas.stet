@@ -4,7 +4,12 @@ part of carriers
 
 // The formulas that stand after one statement in each past, and the `cells` that they're replayed
 // for and could leave different.
-pub data Upkeep { real: read Standing, view: read Outlook, imagined: [Footprint], cells: Region }
+pub data Counterparts {
+  real: read Standing,
+  view: read Outlook,
+  imagined: [Footprint],
+  cells: Region,
+}
 
 // Only one past's filter selects the row. Adds the carriers of the conditions that are false in the
 // other.
@@ -22,15 +27,15 @@ fn Inputs.add_carriers_of_refusal(
 
 // Follows the differences in cells that a formula keeps only in the real past. `pasts` are as they
 // were before any formula ran.
-pub fn Carriers.follow_real_formulas(edit self, turn: Upkeep, pasts: Pasts) {
-  unsure = turn.cells.shared_with(turn.view.unsure)
-  for position, formula in turn.real.formulas {
+pub fn Carriers.follow_real_formulas(edit self, counterparts: Counterparts, pasts: Pasts) {
+  unsure = counterparts.cells.shared_with(counterparts.view.unsure)
+  for position, formula in counterparts.real.formulas {
     (rule, column) = (formula.keeper.rule, formula.keeper.rule.column())
     if not unsure.has_any(column, formula.covered.rows) { continue }
 
     var rows = formula.footprint().rows_keeping(unsure)
-    twin = turn.view.scopes.find_where(scope => scope.twin == position)
-    if twin is some(index) { rows.remove_all(turn.imagined[index].covered) }
+    twin = counterparts.view.scopes.find_where(scope => scope.twin == position)
+    if twin is some(index) { rows.remove_all(counterparts.imagined[index].covered) }
     for row in rows.iter() {
       var found = BitSet.of([formula.keeper.number])
       inputs = Inputs { carriers: self, pasts, sums: [] }
@@ -38,7 +43,9 @@ pub fn Carriers.follow_real_formulas(edit self, turn: Upkeep, pasts: Pasts) {
         inputs.add_carriers_of_refusal(rule.filter, pasts.imagined, row, edit found)
       }
 
-      if not turn.imagined.any(other => other.column() == column and other.covered.has(row)) {
+      if not counterparts.imagined.any(
+        other => other.column() == column and other.covered.has(row)
+      ) {
         inputs.add_carriers(:cell(column, 1), row, edit found)
       }
 
@@ -62,15 +69,15 @@ fn really_summed(scope: Scope, index: Size, real: Standing, sheet: Sheet) -> Bit
 }
 
 // Returns the carriers of a sum of the changed past's formula at `position`, if its total differs.
-fn Inputs.of_standing_sum(self, turn: Upkeep, position: Size, index: Size) -> BitSet {
-  scope = turn.view.scopes[position]
+fn Inputs.of_standing_sum(self, counterparts: Counterparts, position: Size, index: Size) -> BitSet {
+  scope = counterparts.view.scopes[position]
   sum = scope.keeper.rule.sums[index]
-  real = really_summed(scope, index, turn.real, @pasts.real)
-  imagined = turn.imagined[position].summed[index]
+  real = really_summed(scope, index, counterparts.real, @pasts.real)
+  imagined = counterparts.imagined[position].summed[index]
 
   var rows = copy real, found = BitSet.new(), change: i128 = 0
   rows.add_all(imagined)
-  rows.retain_all(demand.terms(scope, index, turn.view.reach))
+  rows.retain_all(demand.terms(scope, index, counterparts.view.reach))
   for row in rows.iter() {
     was = if real.has(row) { @pasts.real.columns[sum.column][row] } else { 0 }
     would_be = if imagined.has(row) { @pasts.imagined.columns[sum.column][row] } else { 0 }
@@ -93,28 +100,34 @@ fn Inputs.of_standing_sum(self, turn: Upkeep, position: Size, index: Size) -> Bi
 
 // Follows the differences in cells that are kept in the changed past, whose formulas go in this
 // `order`. `pasts` are as they are once every formula has run.
-pub fn Carriers.follow_imagined_formulas(edit self, turn: Upkeep, order: [Size], pasts: Pasts) {
-  really_kept = turn.real.kept_cells()
+pub fn Carriers.follow_imagined_formulas(
+  edit self,
+  counterparts: Counterparts,
+  order: [Size],
+  pasts: Pasts,
+) {
+  really_kept = counterparts.real.kept_cells()
   var seen = List<(Sum, BitSet)>()  // Several formulas often take a share of the same sum.
   for position in order {
-    formula = turn.imagined[position]
+    formula = counterparts.imagined[position]
     (rule, column) = (formula.keeper.rule, formula.column())
-    if not turn.cells.has_any(column, formula.covered) { continue }
+    if not counterparts.cells.has_any(column, formula.covered) { continue }
 
     sums = List.filled_by(rule.sums.size, index => {
       if seen.first_where(each => each.0 == rule.sums[index]) is some(same) { return same.1 }
-      found = Inputs { carriers: self, pasts, sums: [] }.of_standing_sum(turn, position, index)
+      found =
+        Inputs { carriers: self, pasts, sums: [] }.of_standing_sum(counterparts, position, index)
       seen.push((rule.sums[index], found))
       found
     })
 
-    twin = turn.view.scopes[position].twin
-    for row in formula.rows_keeping(turn.cells).iter() {
+    twin = counterparts.view.scopes[position].twin
+    for row in formula.rows_keeping(counterparts.cells).iter() {
       if not pasts.differ_at(column, row) { continue }
       var found = BitSet.of([formula.keeper.number])
       inputs = Inputs { carriers: self, pasts, sums }
       inputs.add_carriers(rule.assignment.formula, row, edit found)
-      if not (twin is some(same) and turn.real.formulas[same].covered.rows.has(row)) {
+      if not (twin is some(same) and counterparts.real.formulas[same].covered.rows.has(row)) {
         if twin is not none {
           inputs.add_carriers_of_refusal(rule.filter, pasts.real, row, edit found)
         }

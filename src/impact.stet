@@ -349,7 +349,7 @@ pub fn first_reach(original: Entry, replacement: Entry) -> Region {
   reach.add_all(replacement.targets())
   in_both.retain_all(replacement.survey.selection.rows)
   for assignment in original.statement.assignments {
-    if is_kept(assignment, original, replacement) {
+    if is_unchanged(assignment, original, replacement) {
       reach.remove_all(Region.of([assignment.column], in_both))
     }
   }
@@ -357,7 +357,7 @@ pub fn first_reach(original: Entry, replacement: Entry) -> Region {
   reach
 }
 
-fn is_kept(assignment: Assignment, original: Entry, replacement: Entry) -> Bool {
+fn is_unchanged(assignment: Assignment, original: Entry, replacement: Entry) -> Bool {
   claim if result { has_in_common(assignment, original, replacement) }
 
   replacement.statement.assignments.has(assignment) and assignment.formula.sums().all(index => {

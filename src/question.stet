@@ -6,7 +6,8 @@ import ./semantics
 import ./sheet { Pasts, Sheet }
 import ./statement { Statement }
 
-// What if statement `number` had been `replacement`? One with no assignments drops the statement.
+// What if statement `number` had been `replacement`? To drop the statement, replace it with
+// `Statement {}`, which has neither assignments nor a `change`.
 pub data Question { number: Size, replacement: Statement }
 
 // Statement `number` of the changed past.

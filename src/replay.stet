@@ -2,7 +2,7 @@
 part replay_step, replay_formulas, proofs/replay, proofs/replay_step, proofs/replay_formulas
 
 import bitset { BitSet }
-import ./carriers { Carriers, Upkeep }
+import ./carriers { Carriers, Counterparts }
 import ./demand { Demand }
 import ./difference { Difference }
 import ./filter { Filter, RowFault, Selection }
@@ -189,7 +189,7 @@ pub fn answer<E>(
   needed.add_all(first_reach)
   pasts = fork(past, question, replacement, needed, edit work, checkpoint)
   proof if is_reliable(past) {
-    kept_cells_cannot_fail(original, replacement, first_reach, needed, whole)
+    unchanged_cells_cannot_fail(original, replacement, first_reach, needed, whole)
   }
 
   var state = Replay { carried: Carriers(number, first_reach, pasts), pasts, work }

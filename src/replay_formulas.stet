@@ -246,8 +246,14 @@ fn Replay.work_out(
     if is_ready { conflict.is_true_of(moves.imagined) }
   }
 
-  turn = Upkeep { real, view, imagined: @formulas, cells: asked.cells.shared_with(view.reach) }
-  @carried.follow_real_formulas(turn, @pasts)
+  counterparts = Counterparts {
+    real,
+    view,
+    imagined: @formulas,
+    cells: asked.cells.shared_with(view.reach),
+  }
+
+  @carried.follow_real_formulas(counterparts, @pasts)
   redo_formulas(real, asked, edit @pasts.real, proof_only(moves.real), proof_only(upto.inputs))
 
   proof if is_ready {
@@ -277,7 +283,7 @@ fn Replay.work_out(
     other_kept_cells_are_fresh(upto, real, view, asked, order, old self, @pasts.imagined)
   }
 
-  @carried.follow_imagined_formulas(turn, order, @pasts)
+  @carried.follow_imagined_formulas(counterparts, order, @pasts)
 }
 
 // Replays the formulas after a statement, which in the changed past was `update`, with this survey.

@@ -225,7 +225,8 @@ proof fn common_cell_agrees(
     == semantics.cell_after(replacement.statement, before, column, row)
 
   if original.wrote(column, row)
-      and original.statement.assignments.first_where(each => each.column == column) is some(kept) {
-    common_assignment_agrees(kept, original, replacement, before, row)
+      and original.statement.assignments.first_where(each => each.column == column)
+        is some(common) {
+    common_assignment_agrees(common, original, replacement, before, row)
   }
 }

@@ -90,7 +90,7 @@ proof fn same_inputs_give_same_survey(update: Statement, a: Sheet, b: Sheet) {
 }
 
 // Outside the first reach, the replacement sets a cell as the original did, and that didn't fail.
-proof fn kept_cells_cannot_fail(
+proof fn unchanged_cells_cannot_fail(
   original: Entry,
   replacement: Entry,
   reach: Region,
