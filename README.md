@@ -59,7 +59,7 @@ The CSV's first column gives each line a whole number of its own. The others are
     set rate = max(rate * 104%, 500), days = days + 1 where dept in ('Grip', 'Sound')  # a comment
     set total = 10% * sum(total where line between 1000 and 8999) where line = 9001
 
-Formulas have `+ - * /`, `min(a, b)`, `max(a, b)`, `sum(COLUMN where …)` and [percentages](#percentages). Conditions have `= <> < <= > >=`, `between`, `in`, `not`, `and` and `or`. Every part of a statement reads the budget as it was before that statement, and a total changes only when a statement sets it or a formula keeps it. Arithmetic is exact, and each result is rounded once, with a half going away from zero.
+Expressions have `+ - * /`, `min(a, b)`, `max(a, b)`, `sum(COLUMN where …)` and [percentages](#percentages). Conditions have `= <> < <= > >=`, `between`, `in`, `not`, `and` and `or`. Every part of a statement reads the budget as it was before that statement, and a total changes only when a statement sets it or a formula keeps it. Arithmetic is exact, and each result is rounded once, with a half going away from zero.
 
 A statement is one line, though `apply` and `--was` ignore a line feed or a carriage return at either end. So that no update can be hidden, a comment is refused, with its batch, if it has a vertical tab, a form feed, U+0085, U+2028 or U+2029 with anything but space after it. A quoted text may have those.
 
@@ -170,7 +170,7 @@ Proved of every question (`answer` in src/replay.stet):
 
 Proved of statements:
 - A statement that's accepted leaves the budget as a full replay does, with each kept cell equal to its formula.
-- Running a statement fails exactly when a condition or a value to be stored comes out as a fault, or one of the [four refusals](#standing-formulas) applies. It then changes no line. That a fault in one part of a formula reaches its result, unless `and` or `or` hides it, is only tested.
+- Running a statement fails exactly when a condition or a value to be stored comes out as a fault, or one of the [four refusals](#standing-formulas) applies. It then changes no line. That a fault in one part of an expression reaches its result, unless `and` or `or` hides it, is only tested.
 - Each operation on two numbers is exact, and any two can be compared. Arithmetic fails only by dividing by zero, or on a fraction with more than 18 digits above or below the line.
 - Rounding gives the nearest value, with a half going away from zero, and fails only if that doesn't fit in a cell.
 - An amount that's raised or lowered by a percentage is exactly that amount times 100% plus or minus the percentage, if it has a value at all. Telling which percentages raise or lower, and what's to their left, is only tested, as is when they overflow.
@@ -189,7 +189,7 @@ Only tested:
 - That the files read back as what was worked out. Drawn batches are read back against a model, and each byte of a small budget is damaged in turn. The log's statements are parsed again each time, so test/kept has budgets from earlier versions that must still read the same, one of them with added percentages and one with statements that would now be refused.
 - That a listed or set-aside text means the same or is refused. That's tried on drawn statements with older percentages, and, for a listed one, with every control, format and space character.
 - That no update is hidden in a comment, with each kind of line break, and that no option can be given twice.
-- Reading statements and CSV, passing the question and the checkpoints to the engine, and printing the answer, with its texts. Thousands of drawn formulas with percentages must be read just as their longhand, `(A) * (100% + p%)`, is.
+- Reading statements and CSV, passing the question and the checkpoints to the engine, and printing the answer, with its texts. Thousands of drawn expressions with percentages must be read just as their longhand, `(A) * (100% + p%)`, is.
 - Which formulas make subtotals, and that each net change is printed, with how many it left out. Those lines are compared with the model's on thousands of drawn histories, and by test/formulas.py on a large budget.
 - What a `keep` may contain, that `apply` refuses to release what isn't standing, which formula and line a loop's refusal names, the `lines` column and `log --standing`.
 - Which of the two faults a refusal names, and that arithmetic on fractions of more than 18 digits succeeds when its result fits.

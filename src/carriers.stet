@@ -9,7 +9,7 @@ import bitset { BitSet }
 import ./demand
 import ./filter { Filter, Selection }
 import ./footprint { Footprint }
-import ./formula { Formula }
+import ./expression { Expression }
 import ./history { Entry }
 import ./impact { Impact }
 import ./outlook { Outlook, Scope }
@@ -47,8 +47,8 @@ data Inputs { carriers: read Carriers, pasts: read Pasts, sums: [BitSet] }
 // A filter, and what it selected in each past.
 data Choice { filter: read Filter, real: read Selection, imagined: read Selection }
 
-fn Inputs.add_carriers(self, formula: Formula, row: Size, edit found: BitSet) {
-  match formula {
+fn Inputs.add_carriers(self, expression: Expression, row: Size, edit found: BitSet) {
+  match expression {
     :constant(_) => {}
     :cell(column, _) => if @pasts.differ_at(column, row) {
       found.add_all(@carriers.cells[column][row])
@@ -125,14 +125,14 @@ pub fn Carriers.follow(
 
   var updates = List<(Size, Size, BitSet)>()
   for assignment in entry.statement.assignments {
-    own_cell = Formula.cell(assignment.column, assignment.scale)
+    own_cell = Expression.cell(assignment.column, assignment.scale)
     for row in impact.cells.rows_in([assignment.column]).iter() {
       is_set = choice.imagined.rows.has(row)
       if not is_set and not choice.real.rows.has(row) { continue }
 
       var found = BitSet.of([number])
       inputs.add_carriers_of_choice(choice, row, edit found)
-      inputs.add_carriers(if is_set { assignment.formula } else { own_cell }, row, edit found)
+      inputs.add_carriers(if is_set { assignment.expression } else { own_cell }, row, edit found)
       updates.push((assignment.column, row, found))
     }
   }

@@ -126,7 +126,7 @@ pub fn Carriers.follow_imagined_formulas(
       if not pasts.differ_at(column, row) { continue }
       var found = BitSet.of([formula.keeper.number])
       inputs = Inputs { carriers: self, pasts, sums }
-      inputs.add_carriers(rule.assignment.formula, row, edit found)
+      inputs.add_carriers(rule.assignment.expression, row, edit found)
       if not (twin is some(same) and counterparts.real.formulas[same].covered.rows.has(row)) {
         if twin is not none {
           inputs.add_carriers_of_refusal(rule.filter, pasts.real, row, edit found)

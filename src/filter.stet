@@ -1,10 +1,10 @@
 // A `where` clause, and the rows that it selects.
 import bitset { BitSet }
-import ./formula { Fault, Formula }
+import ./expression { Fault, Expression }
 import ./sheet { Sheet }
 
 // Selects the rows that meet all of its conditions.
-pub data Filter { conditions: List<Formula> = [] }
+pub data Filter { conditions: List<Expression> = [] }
 
 // The rows that a filter selected, and those that each of its conditions ruled out.
 pub data Selection { rows: BitSet, ruled_out: List<BitSet> }
@@ -56,7 +56,7 @@ spec fn lists(faults: [RowFault], row: Int) -> Bool {
 // Returns the rows in `among` on which the condition is false, and lists those where it has a
 // fault.
 fn rows_failing(
-  condition: Formula,
+  condition: Expression,
   sheet: Sheet,
   among: BitSet,
   totals: [i128],

@@ -3,7 +3,7 @@ part proofs/footprint
 
 import bitset { BitSet }
 import ./filter { Filter, RowFault }
-import ./formula { Fault }
+import ./expression { Fault }
 import ./keeping { Move }
 import ./region { Region }
 import ./rule { Keeper, Rule }

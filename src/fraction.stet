@@ -1,4 +1,4 @@
-// Exact arithmetic. A formula is worked out in fractions, and only its result is rounded.
+// Exact arithmetic. An expression is worked out in fractions, and only its result is rounded.
 
 // The smallest i128 is left out, so that every number here can be negated.
 type Numerator = i128 where it > i128.min_value()

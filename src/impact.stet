@@ -6,7 +6,7 @@ part proofs/impact
 
 import bitset { BitSet }
 import ./filter { Filter, Selection }
-import ./formula { Formula }
+import ./expression { Expression, same_inputs_give_same_value }
 import ./history { Entry }
 import ./region { Region }
 import ./semantics
@@ -80,13 +80,13 @@ pub fn Impact.is_empty(self) -> Bool {
   @cells.is_empty() and @retested.is_empty() and @sums.all(sum => sum.is_empty())
 }
 
-// On this row, the formula reads no cell in the reach, and no sum that the change could affect.
-spec fn is_sheltered(formula: Formula, row: Int, reach: Region, sums: [SumImpact]) -> Bool {
+// On this row, the expression reads no cell in the reach, and no sum that the change could affect.
+spec fn is_sheltered(expression: Expression, row: Int, reach: Region, sums: [SumImpact]) -> Bool {
   (every column: Size {
-    if formula.reads_column(column) { not reach.has(column, row) }
+    if expression.reads_column(column) { not reach.has(column, row) }
   })
     and every index: Size {
-      if formula.reads_sum(index) { index < sums.size and sums[index].is_empty() }
+      if expression.reads_sum(index) { index < sums.size and sums[index].is_empty() }
     }
 }
 
@@ -106,7 +106,7 @@ spec fn is_settled(
     }
 }
 
-// What a statement's formulas could read differently.
+// What a statement's expressions could read differently.
 data Exposure { reach: read Region, sums: [SumImpact], all_rows: read BitSet }
 
 spec fn Exposure.is_on_sheet(self) -> Bool {
@@ -115,18 +115,18 @@ spec fn Exposure.is_on_sheet(self) -> Bool {
   }
 }
 
-// Returns the rows on which the formula could have a different value.
-fn Exposure.exposed_rows(self, formula: Formula) -> BitSet {
+// Returns the rows on which the expression could have a different value.
+fn Exposure.exposed_rows(self, expression: Expression) -> BitSet {
   claim every row: Int {
     if @all_rows.has(row) {
-      result.has(row) == not is_sheltered(formula, row, @reach, @sums)
+      result.has(row) == not is_sheltered(expression, row, @reach, @sums)
     }
   }
 
   claim if @is_on_sheet() { @all_rows.has_all(result) }
 
-  if formula.sums().any(index => not @sums[index].is_empty()) { return @all_rows }
-  @reach.rows_in(formula.columns())
+  if expression.sums().any(index => not @sums[index].is_empty()) { return @all_rows }
+  @reach.rows_in(expression.columns())
 }
 
 // A row needs no new test if a condition that the change can't touch has ruled it out.
@@ -229,17 +229,17 @@ fn on_sum(sum: Sum, selection: Selection, reach: Region, all_rows: BitSet) -> Su
   SumImpact { retested, terms: affected_rows(reach.rows_in([sum.column]), selection, retested) }
 }
 
-// The row is settled for the statement's filter, and either it's left out or the formula is
+// The row is settled for the statement's filter, and either it's left out or the expression is
 // sheltered.
 spec fn is_steady_cell(
   entry: Entry,
-  formula: Formula,
+  expression: Expression,
   row: Int,
   reach: Region,
   sums: [SumImpact],
 ) -> Bool {
   is_settled(entry.statement.filter, entry.survey.selection, row, reach, sums)
-    and (not entry.survey.selection.rows.has(row) or is_sheltered(formula, row, reach, sums))
+    and (not entry.survey.selection.rows.has(row) or is_sheltered(expression, row, reach, sums))
 }
 
 // It leaves out only tests that are settled, and terms and cells that are steady.
@@ -259,7 +259,7 @@ spec fn Impact.covers_row(self, entry: Entry, reach: Region, row: Int) -> Bool {
       or is_settled(entry.statement.filter, entry.survey.selection, row, reach, @sums))
     and every assignment in entry.statement.assignments {
       @cells.has(assignment.column, row)
-        or is_steady_cell(entry, assignment.formula, row, reach, @sums)
+        or is_steady_cell(entry, assignment.expression, row, reach, @sums)
     }
 }
 
@@ -285,11 +285,11 @@ pub fn on_statement(entry: Entry, reach: Region, all_rows: BitSet) -> Impact {
   for index, assignment in entry.statement.assignments {
     invariant every done in entry.statement.assignments[..index], row: Int {
       if all_rows.has(row) and not cells.has(done.column, row) {
-        is_steady_cell(entry, done.formula, row, reach, sums)
+        is_steady_cell(entry, done.expression, row, reach, sums)
       }
     }
 
-    exposed = exposure.exposed_rows(assignment.formula)
+    exposed = exposure.exposed_rows(assignment.expression)
     cells.add([assignment.column], affected_rows(exposed, entry.survey.selection, retested))
   }
 
@@ -311,7 +311,7 @@ pub fn advance(edit reach: Region, entry: Entry, found: Impact) {
   reach.add_all(found.cells)
 }
 
-// Neither version sets the cell, or both do, by the same formula with the same totals.
+// Neither version sets the cell, or both do, by the same expression with the same totals.
 pub spec fn is_set_alike(original: Entry, replacement: Entry, column: Size, row: Int) -> Bool {
   original.wrote(column, row) == replacement.wrote(column, row)
     and if original.wrote(column, row) {
@@ -323,7 +323,7 @@ pub spec fn is_set_alike(original: Entry, replacement: Entry, column: Size, row:
 
 pub spec fn has_in_common(assignment: Assignment, original: Entry, replacement: Entry) -> Bool {
   replacement.statement.assignments.has(assignment) and every index: Size {
-    if assignment.formula.reads_sum(index) {
+    if assignment.expression.reads_sum(index) {
       original.survey.totals.get(index) == replacement.survey.totals.get(index)
     }
   }
@@ -341,7 +341,7 @@ pub spec fn starts_as(reach: Region, original: Entry, replacement: Entry) -> Boo
 }
 
 // Returns the reach just after the changed statement: what either version sets, unless both set it
-// by the same formula.
+// by the same expression.
 pub fn first_reach(original: Entry, replacement: Entry) -> Region {
   claim starts_as(result, original, replacement)
 
@@ -360,7 +360,7 @@ pub fn first_reach(original: Entry, replacement: Entry) -> Region {
 fn is_unchanged(assignment: Assignment, original: Entry, replacement: Entry) -> Bool {
   claim if result { has_in_common(assignment, original, replacement) }
 
-  replacement.statement.assignments.has(assignment) and assignment.formula.sums().all(index => {
+  replacement.statement.assignments.has(assignment) and assignment.expression.sums().all(index => {
     original.survey.totals[index] == replacement.survey.totals[index]
   })
 }

@@ -17,7 +17,7 @@ fn reach_of_change(original: Str, replacement: Str) -> Text {
   cell_names(past, first_reach(past.entries[0], history_of([replacement]).entries[0]))
 }
 
-test "a change spreads through formulas, on its own rows" {
+test "a change spreads through expressions, on its own rows" {
   expect reach_after("set total = rate * days") == "rate1 total1"
   expect reach_after("set total = rate * days where dept = 'Grip'") == "rate1"
   expect reach_after("set days = days + 1") == "rate1"

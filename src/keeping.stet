@@ -3,7 +3,7 @@
 part proofs/keeping
 
 import ./filter { Filter }
-import ./formula
+import ./expression
 import ./region { Region }
 import ./rule { Keeper, Rule }
 import ./semantics
@@ -23,7 +23,7 @@ pub spec fn keeps(made: Rule, sheet: Sheet, column: Int, row: Int) -> Bool {
 // The cell is in a column that its value names, on a row that it covers, or one of its sums adds
 // it.
 pub spec fn reads(made: Rule, sheet: Sheet, column: Int, row: Int) -> Bool {
-  (made.assignment.formula.reads_column(column) and admits(made.filter, sheet, row))
+  (made.assignment.expression.reads_column(column) and admits(made.filter, sheet, row))
     or any sum in made.sums { sum.column == column and admits(sum.filter, sheet, row) }
 }
 

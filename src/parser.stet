@@ -5,7 +5,7 @@ import decimal { Places }
 import scan { ParseError, Scanner }
 import unicode
 import ./filter { Filter }
-import ./formula { Formula, Operator }
+import ./expression { Expression, Operator }
 import ./fraction { Fraction }
 import ./rule { Rule }
 import ./schema { Kind, Schema }
@@ -13,8 +13,8 @@ import ./sheet { Sheet }
 import ./statement { Assignment, Statement, Sum }
 import ./wording
 
-// A formula is evaluated by recursion, so it has to fit on the stack.
-const max_formula_depth = 1000
+// An expression is evaluated by recursion, so it has to fit on the stack.
+const max_expression_depth = 1000
 
 table Sort  | noun: Str {
   number    | "a number"
@@ -32,7 +32,7 @@ pub type Dialect =
 pub const current_dialect = Dialect.relative_percentages
 
 data Term {
-  formula: Formula,
+  expression: Expression,
   sort: Sort,
   depth: Size = 1,
   names_column: Bool = false,        // in a sum or not
@@ -40,7 +40,7 @@ data Term {
 }
 
 const hundred_percent = Term {
-  formula: :constant(Fraction { numerator: 100, denominator: 100 }),
+  expression: :constant(Fraction { numerator: 100, denominator: 100 }),
   sort: :number,
 }
 
@@ -154,7 +154,7 @@ fn Parser.clauses(edit self) -> Statement {
     kind = @schema.columns[column].kind
     value = @alternatives()
     @expect_sort(value, sort_of(kind))
-    assignments.push(Assignment { column, scale: kind.scale(), formula: value.formula })
+    assignments.push(Assignment { column, scale: kind.scale(), expression: value.expression })
     if not @input.eat_token(",") { break }
   }
 
@@ -167,10 +167,10 @@ fn Parser.filter(edit self) -> Filter {
   if not @eat_keyword("where") { return Filter {} }
   condition = @alternatives()
   @expect_sort(condition, :condition)
-  Filter { conditions: split_at_and(condition.formula) }
+  Filter { conditions: split_at_and(condition.expression) }
 }
 
-fn split_at_and(condition: Formula) -> List<Formula> {
+fn split_at_and(condition: Expression) -> List<Expression> {
   :binary(:both, left, right) = condition else return [condition]
   split_at_and(left) + split_at_and(right)
 }
@@ -283,7 +283,7 @@ fn Parser.operand(edit self) -> Term {
 
   column = @column()
   kind = @schema.columns[column].kind
-  Term { formula: :cell(column, kind.scale()), sort: sort_of(kind), names_column: true }
+  Term { expression: :cell(column, kind.scale()), sort: sort_of(kind), names_column: true }
 }
 
 fn Parser.number(edit self) -> Term {
@@ -292,7 +292,7 @@ fn Parser.number(edit self) -> Term {
   is_percent = @input.eat("%")
   number = read_number(digits, is_percent)
     else fail @input.error_at(start, "expected a number of up to 18 digits")
-  Term { formula: :constant(number), sort: :number, is_lone_percentage: is_percent }
+  Term { expression: :constant(number), sort: :number, is_lone_percentage: is_percent }
 }
 
 fn read_number(digits: Str, is_percent: Bool) -> Fraction? {
@@ -331,7 +331,7 @@ fn Parser.sum(edit self) -> Term {
   @is_in_sum = false
   @input.expect_token(")")
   @sums.push(Sum { column, filter })
-  Term { formula: :sum(@sums.size - 1, kind.scale()), sort: :number, names_column: true }
+  Term { expression: :sum(@sums.size - 1, kind.scale()), sort: :number, names_column: true }
 }
 
 // ## Words
@@ -372,7 +372,7 @@ fn sort_of(kind: Kind) -> Sort {
 }
 
 fn whole(number: Int, sort: Sort) -> Term {
-  Term { formula: :constant(Fraction { numerator: number }), sort }
+  Term { expression: :constant(Fraction { numerator: number }), sort }
 }
 
 fn Parser.expect_sort(self, term: Term, sort: Sort) {
@@ -393,9 +393,14 @@ fn Parser.join(self, operator: Operator, take left: Term, take right: Term) -> T
   @expect_sort(right, operands)
 
   depth = max(left.depth, right.depth) + 1
-  if depth > max_formula_depth { fail TooDeep {} }
+  if depth > max_expression_depth { fail TooDeep {} }
   names_column = left.names_column or right.names_column
-  Term { formula: :binary(operator, left.formula, right.formula), sort, depth, names_column }
+  Term {
+    expression: :binary(operator, left.expression, right.expression),
+    sort,
+    depth,
+    names_column,
+  }
 }
 
 // `found` is exactly amount * (1 + share), or amount * (1 - share).
@@ -413,19 +418,26 @@ spec fn is_adjustment(
 }
 
 // Raises or lowers `base` by a percentage of itself. As a product, it has `base` only once, so a
-// run of percentages doesn't double the formula at each step.
+// run of percentages doesn't double the expression at each step.
 fn Parser.adjusted(self, operator: Operator, take base: Term, take percentage: Term) -> Term {
   proved require operator is :plus | :minus
 
   // Nothing is rounded, and a fault in `base` never turns into a figure.
   claim every sheet: Sheet, row: Int, sums: List<i128> {
-    if succeeds and result.formula.meaning(sheet, row, sums) is :number(found) {
-      (old base).formula.meaning(sheet, row, sums) is :number(amount)
-        and (old percentage).formula.meaning(sheet, row, sums) is :number(share)
+    if succeeds and result.expression.meaning(sheet, row, sums) is :number(found) {
+      (old base).expression.meaning(sheet, row, sums) is :number(amount)
+        and (old percentage).expression.meaning(sheet, row, sums) is :number(share)
         and is_adjustment(found, operator, amount, share)
     }
   } by {
-    product_is_adjustment(operator, (old base).formula, (old percentage).formula, sheet, row, sums)
+    product_is_adjustment(
+      operator,
+      (old base).expression,
+      (old percentage).expression,
+      sheet,
+      row,
+      sums,
+    )
   }
 
   @join(:times, base, @join(operator, hundred_percent, percentage))
@@ -436,7 +448,7 @@ fn Parser.opposite(self, take condition: Term) -> Term {
   @join(:equal, Term { ..condition, sort: :number }, whole(0, :number))
 }
 
-// Halving the list keeps the formula shallow, however many choices there are.
+// Halving the list keeps the expression shallow, however many choices there are.
 fn Parser.any_of(self, choices: [Term]) -> Term {
   if choices is [only] { return only }
   middle = choices.size / 2

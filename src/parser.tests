@@ -23,7 +23,7 @@ fn refusal(source: Str) -> Text? {
   none
 }
 
-test "formulas" {
+test "expressions" {
   expect after("SET Rate = rate * 105% # the union's rise") == "525.00 350.00 210.00"
   expect after("set rate = 1 + days * 2 - 8 / 4 / 2") == "20.00 6.00 0.00"
   expect after("set rate = -(days - .5) - -1") == "-8.50 -1.50 1.50"
@@ -41,8 +41,8 @@ test "conditions" {
   expect after("set rate = 0 where line in ({"1, ".repeat(5000)}10)") == "0.00 333.33 200.00"
 }
 
-// Returns what the formula stores on the first line, whose rate is 500 and which has 10 days.
-fn worth(formula: Str) -> Text { after("set rate = {formula}").cut(' ').0 }
+// Returns what the expression stores on the first line, whose rate is 500 and which has 10 days.
+fn worth(expression: Str) -> Text { after("set rate = {expression}").cut(' ').0 }
 
 test "a lone percentage is one of all that's to its left, if that names a column" {
   expect worth("rate + 5%") == "525.00"
@@ -84,14 +84,14 @@ test "a run of percentages is rounded once, and can be as long as any other" {
   expect refusal("set rate = rate{" + 0%".repeat(5000)}") == "the formula is nested too deeply"
 }
 
-// Reads the template with the formula in place of F. A sum can't be inside another.
-fn read_template(dialect: Dialect, template: Str, formula: Str) -> Statement {
-  fitted = if template.contains("sum(") { formula.replace("sum(", "(") } else { copy formula }
+// Reads the template with the expression in place of F. A sum can't be inside another.
+fn read_template(dialect: Dialect, template: Str, expression: Str) -> Statement {
+  fitted = if template.contains("sum(") { expression.replace("sum(", "(") } else { copy expression }
   var budget = opening.read(crew)
   read_in(dialect, template.replace("F", fitted), edit budget.schema).statement
 }
 
-test "wherever a drawn formula stands, it's read just as its longhand is" (seed: u64) {
+test "wherever a drawn expression stands, it's read just as its longhand is" (seed: u64) {
   var rng = random.new(seed)
   for template in [
     "set days = F",

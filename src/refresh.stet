@@ -5,7 +5,7 @@ part proofs/refresh
 import bitset { BitSet }
 import ./filter { RowFault }
 import ./footprint { Conflict, Footprint }
-import ./formula
+import ./expression
 import ./keeping { Move }
 import ./region { Region }
 import ./semantics

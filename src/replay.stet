@@ -7,7 +7,7 @@ import ./demand { Demand }
 import ./difference { Difference }
 import ./filter { Filter, RowFault, Selection }
 import ./footprint { Conflict, Footprint }
-import ./formula
+import ./expression
 import ./history { Entry, History }
 import ./impact { Impact, SumImpact }
 import ./keeping { Move, Moves }

@@ -1,4 +1,13 @@
-// A standing formula: a `set` of one column that's kept true after every statement.
+// A standing *formula*: a `set` of one column that's kept true after every statement. It's what a
+// `keep` makes, and has an `Expression` for its value. Five types describe one:
+// - A `Rule` is what it says, whichever statement made it.
+// - A `Keeper` is a Rule with that statement's number, which tells it from other formulas.
+// - A `Coverage` (upkeep.stet) is a Keeper with what its conditions select on one sheet, and what
+//   each of them rules out. The log keeps those of the real past.
+// - A `Scope` (outlook.stet) is a Keeper of the changed past, as the trace knows it without a
+//   sheet: the rows that it's known to select, and those that are in doubt.
+// - A `Footprint` (footprint.stet) is a Keeper with just the rows that it keeps and adds up. One is
+//   made from a Coverage or a Scope, to put formulas in order and to work them out.
 import ./filter { Filter }
 import ./region { Region }
 import ./statement { Assignment, Sum }
@@ -15,7 +24,7 @@ pub type Rule {
   pub readonly is_subtotal: Bool,
 }
   claim every column: Size {
-    @inputs.has(column) == @assignment.formula.reads_column(column)
+    @inputs.has(column) == @assignment.expression.reads_column(column)
   }
   claim every column: Size {
     if @filter.reads_column(column) { @tested.has(column) }
@@ -42,10 +51,10 @@ fn without_repeats(columns: [Size]) -> List<Size> {
 }
 
 pub fn Rule.new(assignment: Assignment, filter: Filter, sums: [Sum]) -> Rule {
-  inputs = without_repeats(assignment.formula.columns())
+  inputs = without_repeats(assignment.expression.columns())
   tested = without_repeats(filter.columns() + sums.flat_map(sum => sum.filter.columns()))
   is_subtotal =
-    assignment.formula.only_adds_sums() and sums.all(sum => sum.column == assignment.column)
+    assignment.expression.only_adds_sums() and sums.all(sum => sum.column == assignment.column)
   Rule { assignment, filter, sums, inputs, tested, is_subtotal }
 }
 

@@ -32,7 +32,7 @@ pub spec fn selects(update: Statement, sheet: Sheet, row: Int) -> Bool {
 
 // The units that it would store on this row, or none if there's a fault or they don't fit.
 pub spec fn units_of(assignment: Assignment, sheet: Sheet, row: Int, totals: [i128]) -> Int? {
-  :number(number) = assignment.formula.meaning(sheet, row, totals) else return none
+  :number(number) = assignment.expression.meaning(sheet, row, totals) else return none
   number.rounded(assignment.scale)
 }
 

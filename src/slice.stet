@@ -111,7 +111,7 @@ pub fn step_back(number: Size, entry: Entry, take affected: Impact?, edit needed
 
   // Whatever it reads to work out a cell is asked of an earlier statement too.
   claim every assignment in entry.statement.assignments, column: Size, row: Int {
-    if result.cells.has(assignment.column, row) and assignment.formula.reads_column(column) {
+    if result.cells.has(assignment.column, row) and assignment.expression.reads_column(column) {
       needed.has(column, row)
     }
   }
@@ -128,7 +128,7 @@ pub fn step_back(number: Size, entry: Entry, take affected: Impact?, edit needed
   }
 
   for assignment in entry.statement.assignments {
-    needed.add(assignment.formula.columns(), cells.rows_in([assignment.column]))
+    needed.add(assignment.expression.columns(), cells.rows_in([assignment.column]))
   }
 
   Step { number, impact: affected, cells, needed: proof_only(old needed) }

@@ -1,4 +1,4 @@
-// Drawn formulas with percentages, each written in several ways.
+// Drawn expressions with percentages, each written in several ways.
 import random { Rng }
 
 pub data Spellings {

@@ -5,7 +5,7 @@
 // needs.
 import bitset { BitSet }
 import ./filter { Filter, RowFault, Selection }
-import ./formula { Formula }
+import ./expression { Expression }
 import ./fraction { Scale }
 import ./region { Region }
 import ./rule { Change }
@@ -15,7 +15,7 @@ import ./sheet { Sheet }
 // The total of one column over the rows that a filter selects. That filter reads no sums.
 pub data Sum { column: Size, filter: Filter = Filter {} }
 
-pub data Assignment { column: Size, scale: Scale, formula: Formula }
+pub data Assignment { column: Size, scale: Scale, expression: Expression }
 
 // Every part of a statement reads the sheet as it was before the statement. A `keep` or a `release`
 // has only a `change`, and sets nothing itself.
@@ -117,10 +117,10 @@ pub spec fn Statement.sets(self, column: Int) -> Bool {
   any assignment in @assignments { assignment.column == column }
 }
 
-// `inputs` has every cell that its formulas read to work out these cells.
+// `inputs` has every cell that its expressions read to work out these cells.
 pub spec fn Statement.is_supplied(self, cells: Region, inputs: Region) -> Bool {
   every assignment in @assignments, column: Size, row: Int {
-    if cells.has(assignment.column, row) and assignment.formula.reads_column(column) {
+    if cells.has(assignment.column, row) and assignment.expression.reads_column(column) {
       inputs.has(column, row)
     }
   }
@@ -136,7 +136,7 @@ pub fn Statement.targets(self, rows: BitSet) -> Region {
 }
 
 pub spec fn Assignment.gives(self, sheet: Sheet, row: Int, totals: [i128], units: Int) -> Bool {
-  @formula.meaning(sheet, row, totals) is :number(number)
+  @expression.meaning(sheet, row, totals) is :number(number)
     and number.rounded(@scale) is some(stored)
     and stored == units
 }
@@ -160,7 +160,7 @@ pub fn Assignment.units(self, sheet: Sheet, row: Size, totals: [i128]) -> Int {
   claim fails == (semantics.units_of(self, sheet, row, totals) is none)
   claim if fails RowFault(fault) { fault.row == row }
 
-  match @formula.value(sheet, row, totals) {
+  match @expression.value(sheet, row, totals) {
     :number(number) => number.rounded(@scale) else fail RowFault { row, fault: :too_large }
     :fault(fault) => fail RowFault { row, fault }
   }

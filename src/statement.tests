@@ -1,8 +1,11 @@
 const start = Sheet { columns: [[1, 2, 3], [10, 20, 30], [5, 0, 2]] }
 
-fn whole(number: Int) -> Formula { :constant(fraction.Fraction { numerator: number }) }
-fn cell(column: Size) -> Formula { :cell(column, 1) }
-fn set(column: Size, formula: Formula) -> Assignment { Assignment { column, scale: 1, formula } }
+fn whole(number: Int) -> Expression { :constant(fraction.Fraction { numerator: number }) }
+fn cell(column: Size) -> Expression { :cell(column, 1) }
+
+fn set(column: Size, expression: Expression) -> Assignment {
+  Assignment { column, scale: 1, expression }
+}
 
 test "assignments read the sheet as it was" {
   var sheet = copy start
@@ -27,7 +30,7 @@ test "a survey has the selected rows and the sums" {
 
 test "a fault stops the statement, unless its row is ruled out" {
   var sheet = copy start
-  quotient = Formula.binary(:divided_by, cell(1), cell(2))
+  quotient = Expression.binary(:divided_by, cell(1), cell(2))
   var statement = Statement { assignments: [set(1, quotient)] }
   expect statement.run(edit sheet) fails RowFault { row: 1, fault: :division_by_zero }
 

@@ -268,7 +268,7 @@ fn create_in(dialect: Dialect, sources: [Text]) -> List<u8> {
 test "in any dialect, what's listed or set aside means today what was recorded" (seed: u64) {
   var rng = random.new(seed)
   for dialect in Dialect.all {
-    // They select no line, so they can run whatever their formulas are.
+    // They select no line, so they can run whatever their expressions are.
     var sources = List<Text>(), expected = List<Text>()
     for template in [
       "set rate = F where line = 0",

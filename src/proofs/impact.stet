@@ -8,8 +8,8 @@ spec fn totals_agree(sums: [SumImpact], real: [i128], imagined: [i128]) -> Bool 
   }
 }
 
-proof fn sheltered_formula_agrees(
-  expression: Formula,
+proof fn sheltered_expression_agrees(
+  expression: Expression,
   row: Int,
   reach: Region,
   sums: [SumImpact],
@@ -23,7 +23,7 @@ proof fn sheltered_formula_agrees(
   }
 
   if is_sheltered(expression, row, reach, sums) {
-    formula.same_inputs_give_same_value(expression, row, pasts.real, real, pasts.imagined, imagined)
+    same_inputs_give_same_value(expression, row, pasts.real, real, pasts.imagined, imagined)
   }
 }
 
@@ -48,7 +48,7 @@ proof fn settled_filter_agrees(
       condition.meaning(pasts.real, row, real) == condition.meaning(pasts.imagined, row, imagined)
     }
   } by {
-    sheltered_formula_agrees(condition, row, reach, sums, pasts, real, imagined)
+    sheltered_expression_agrees(condition, row, reach, sums, pasts, real, imagined)
   }
 }
 
@@ -126,13 +126,13 @@ proof fn row_is_covered(entry: Entry, reach: Region, found: Impact, before: Past
     entry.statement.filter, real.selection, row, reach, found.sums, before, real.totals, imagined,
   )
   prove every assignment in entry.statement.assignments {
-    if is_sheltered(assignment.formula, row, reach, found.sums) {
-      assignment.formula.meaning(before.real, row, real.totals)
-        == assignment.formula.meaning(before.imagined, row, imagined)
+    if is_sheltered(assignment.expression, row, reach, found.sums) {
+      assignment.expression.meaning(before.real, row, real.totals)
+        == assignment.expression.meaning(before.imagined, row, imagined)
     }
   } by {
-    sheltered_formula_agrees(
-      assignment.formula, row, reach, found.sums, before, real.totals, imagined,
+    sheltered_expression_agrees(
+      assignment.expression, row, reach, found.sums, before, real.totals, imagined,
     )
   }
 }
@@ -206,8 +206,8 @@ pub proof fn common_assignment_agrees(
   claim semantics.units_of(assignment, before, row, original.survey.totals)
     == semantics.units_of(assignment, before, row, replacement.survey.totals)
 
-  formula.same_inputs_give_same_value(
-    assignment.formula, row, before, original.survey.totals, before, replacement.survey.totals,
+  same_inputs_give_same_value(
+    assignment.expression, row, before, original.survey.totals, before, replacement.survey.totals,
   )
 }
 

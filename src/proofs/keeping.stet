@@ -21,7 +21,7 @@ pub proof fn same_texts_test_alike(filter: Filter, a: Sheet, b: Sheet, row: Int)
   prove every condition in filter.conditions {
     condition.meaning(a, row, []) == condition.meaning(b, row, [])
   } by {
-    formula.same_inputs_give_same_value(condition, row, a, [], b, [])
+    expression.same_inputs_give_same_value(condition, row, a, [], b, [])
   }
 }
 
@@ -57,7 +57,9 @@ pub spec fn selects_alike(made: Rule, a: Sheet, b: Sheet) -> Bool {
 pub spec fn has_same_inputs(made: Rule, a: Sheet, b: Sheet, row: Int) -> Bool {
   a.row_count() == b.row_count()
     and (every column: Size {
-      if made.assignment.formula.reads_column(column) { a.cell(column, row) == b.cell(column, row) }
+      if made.assignment.expression.reads_column(column) {
+        a.cell(column, row) == b.cell(column, row)
+      }
     })
     and every sum in made.sums, other in 0..a.row_count() {
       sum.share(a, other) == sum.share(b, other)
@@ -68,8 +70,8 @@ pub proof fn same_inputs_give_same_figure(made: Rule, a: Sheet, b: Sheet, row: I
   require has_same_inputs(made, a, b, row)
   claim figure(made, a, row) == figure(made, b, row)
 
-  formula.same_inputs_give_same_value(
-    made.assignment.formula,
+  expression.same_inputs_give_same_value(
+    made.assignment.expression,
     row,
     a,
     totals_of(made, a),
@@ -252,7 +254,7 @@ pub proof fn settled_solves(keepers: [Keeper], base: Sheet, order: [Size]) {
 // For this row it reads nothing in the region, and its sums add the same rows of both sheets.
 pub spec fn is_sheltered(made: Rule, base: Sheet, known: Sheet, row: Int, region: Region) -> Bool {
   (every column: Size {
-    if made.assignment.formula.reads_column(column) { not region.has(column, row) }
+    if made.assignment.expression.reads_column(column) { not region.has(column, row) }
   })
     and every sum in made.sums, other in 0..base.row_count() {
       sum.filter.admits(base, other, []) == sum.filter.admits(known, other, [])

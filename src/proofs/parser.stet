@@ -3,16 +3,16 @@ part of parser
 
 proof fn product_is_adjustment(
   operator: Operator,
-  base: Formula,
-  percentage: Formula,
+  base: Expression,
+  percentage: Expression,
   sheet: Sheet,
   row: Int,
   sums: [i128],
 ) {
   require operator is :plus | :minus
 
-  spec factor = Formula.binary(operator, hundred_percent.formula, percentage)
-  spec product = Formula.binary(:times, base, factor)
+  spec factor = Expression.binary(operator, hundred_percent.expression, percentage)
+  spec product = Expression.binary(:times, base, factor)
   claim if product.meaning(sheet, row, sums) is :number(found) {
     base.meaning(sheet, row, sums) is :number(amount)
       and percentage.meaning(sheet, row, sums) is :number(share)

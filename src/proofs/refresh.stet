@@ -112,8 +112,8 @@ proof fn inputs_give_figures(
       semantics.units_of(made.assignment, sheet, row, totals) == keeping.figure(made, whole, row)
     }
   } by {
-    formula.same_inputs_give_same_value(
-      made.assignment.formula,
+    expression.same_inputs_give_same_value(
+      made.assignment.expression,
       row,
       sheet,
       totals,

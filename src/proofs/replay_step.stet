@@ -64,7 +64,7 @@ proof fn supplied_values_are_right(
         == semantics.units_of(assignment, whole, row, totals)
     }
   } by {
-    formula.same_inputs_give_same_value(assignment.formula, row, sheet, totals, whole, totals)
+    expression.same_inputs_give_same_value(assignment.expression, row, sheet, totals, whole, totals)
   }
 }
 
@@ -202,7 +202,7 @@ proof fn same_inputs_give_same_test(filter: Filter, row: Int, a: Sheet, b: Sheet
   prove every condition in filter.conditions {
     condition.meaning(a, row, totals) == condition.meaning(b, row, totals)
   } by {
-    formula.same_inputs_give_same_value(condition, row, a, totals, b, totals)
+    expression.same_inputs_give_same_value(condition, row, a, totals, b, totals)
   }
 }
 

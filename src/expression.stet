@@ -1,4 +1,4 @@
-// Formulas and conditions, and their values on one row.
+// Expressions, such as `rate * days` or `line < 9000`, and their values on one row.
 import ./fraction { Fraction, Scale }
 import ./sheet { Sheet }
 
@@ -18,12 +18,12 @@ pub type Operator =
   | both
   | either
 
-// A condition is a formula whose value is 1 or 0. The parser keeps the two apart.
-pub type Formula =
+// A condition is an expression whose value is 1 or 0. The parser keeps the two apart.
+pub type Expression =
   | constant(Fraction)
   | cell(column: Size, scale: Scale)
   | sum(index: Size, scale: Scale)  // one of the statement's sums over other rows
-  | binary(Operator, Formula, Formula)
+  | binary(Operator, Expression, Expression)
 
 pub table Fault    | message: Str {
   division_by_zero | "it divides by zero"
@@ -114,7 +114,7 @@ fn Operator.on_values(self, left: Value, right: Value) -> Value {
 }
 
 // What `value` returns, in a form that proofs can follow.
-pub spec fn Formula.meaning(self, sheet: Sheet, row: Int, sums: [i128]) -> Value {
+pub spec fn Expression.meaning(self, sheet: Sheet, row: Int, sums: [i128]) -> Value {
   match self {
     :constant(number) => :number(number)
     :cell(column, scale) =>
@@ -125,7 +125,7 @@ pub spec fn Formula.meaning(self, sheet: Sheet, row: Int, sums: [i128]) -> Value
   }
 }
 
-pub spec fn Formula.reads_column(self, wanted: Int) -> Bool {
+pub spec fn Expression.reads_column(self, wanted: Int) -> Bool {
   match self {
     :cell(column, _) => column == wanted
     :constant(_) | :sum(_, _) => false
@@ -133,7 +133,7 @@ pub spec fn Formula.reads_column(self, wanted: Int) -> Bool {
   }
 }
 
-pub spec fn Formula.reads_sum(self, wanted: Int) -> Bool {
+pub spec fn Expression.reads_sum(self, wanted: Int) -> Bool {
   match self {
     :sum(index, _) => index == wanted
     :constant(_) | :cell(_, _) => false
@@ -141,9 +141,9 @@ pub spec fn Formula.reads_sum(self, wanted: Int) -> Bool {
   }
 }
 
-// A formula's value depends on nothing but the columns and sums that it reads.
+// An expression's value depends on nothing but the columns and sums that it reads.
 pub proof fn same_inputs_give_same_value(
-  formula: Formula,
+  expression: Expression,
   row: Int,
   a: Sheet,
   a_sums: [i128],
@@ -151,23 +151,23 @@ pub proof fn same_inputs_give_same_value(
   b_sums: [i128],
 ) {
   require every column: Size {
-    if formula.reads_column(column) { a.cell(column, row) == b.cell(column, row) }
+    if expression.reads_column(column) { a.cell(column, row) == b.cell(column, row) }
   }
 
   require every index: Size {
-    if formula.reads_sum(index) { a_sums.get(index) == b_sums.get(index) }
+    if expression.reads_sum(index) { a_sums.get(index) == b_sums.get(index) }
   }
 
-  claim formula.meaning(a, row, a_sums) == formula.meaning(b, row, b_sums)
+  claim expression.meaning(a, row, a_sums) == expression.meaning(b, row, b_sums)
 
-  if formula is :binary(_, left, right) {
+  if expression is :binary(_, left, right) {
     same_inputs_give_same_value(left, row, a, a_sums, b, b_sums)
     same_inputs_give_same_value(right, row, a, a_sums, b, b_sums)
   }
 }
 
 // `sums` has the totals of the statement's sums, in their columns' units.
-pub fn Formula.value(self, sheet: Sheet, row: Size, sums: [i128]) -> Value {
+pub fn Expression.value(self, sheet: Sheet, row: Size, sums: [i128]) -> Value {
   claim result == @meaning(sheet, row, sums)
 
   match self {
@@ -181,7 +181,7 @@ pub fn Formula.value(self, sheet: Sheet, row: Size, sums: [i128]) -> Value {
 }
 
 // Returns the columns that it reads on its own row. One may be listed more than once.
-pub fn Formula.columns(self) -> List<Size> {
+pub fn Expression.columns(self) -> List<Size> {
   claim every column: Size { result.has(column) == @reads_column(column) }
 
   match self {
@@ -192,7 +192,7 @@ pub fn Formula.columns(self) -> List<Size> {
 }
 
 // Returns true if it's nothing but a sum, or several added together.
-pub fn Formula.only_adds_sums(self) -> Bool {
+pub fn Expression.only_adds_sums(self) -> Bool {
   match self {
     :sum(_, _) => true
     :binary(:plus, left, right) => left.only_adds_sums() and right.only_adds_sums()
@@ -201,7 +201,7 @@ pub fn Formula.only_adds_sums(self) -> Bool {
 }
 
 // Returns the indexes of the sums that it reads.
-pub fn Formula.sums(self) -> List<Size> {
+pub fn Expression.sums(self) -> List<Size> {
   claim every index: Size { result.has(index) == @reads_sum(index) }
 
   match self {

@@ -1,10 +1,10 @@
 const one_row = Sheet { columns: [[100], [45_050], [0]] }
 
-fn whole(number: Int) -> Formula { :constant(Fraction { numerator: number }) }
-fn value_of(formula: Formula) -> Value { formula.value(one_row, 0, [250]) }
+fn whole(number: Int) -> Expression { :constant(Fraction { numerator: number }) }
+fn value_of(expression: Expression) -> Value { expression.value(one_row, 0, [250]) }
 
-test "a formula reads cells and sums" {
-  product = Formula.binary(:times, :cell(1, 100), :sum(0, 100))
+test "an expression reads cells and sums" {
+  product = Expression.binary(:times, :cell(1, 100), :sum(0, 100))
   expect value_of(product) is :number(number) and number.rounded(100) == 112_625
   expect product.columns() == [1] and product.sums() == [0]
 }
@@ -24,7 +24,7 @@ test "comparisons agree with those of whole numbers" (a: Int, b: Int) {
 }
 
 test "a fault counts unless the other side settles the condition" {
-  broken = Formula.binary(:divided_by, whole(1), :cell(2, 100))
+  broken = Expression.binary(:divided_by, whole(1), :cell(2, 100))
   expect value_of(broken) == :fault(:division_by_zero)
   expect value_of(:binary(:both, broken, whole(0))).is_false()
   expect value_of(:binary(:either, broken, whole(1))).is_true()
@@ -33,7 +33,7 @@ test "a fault counts unless the other side settles the condition" {
 }
 
 test "a step that overflows is a fault, but a comparison can't overflow" {
-  huge = Formula.binary(:times, whole(Int.max_value()), whole(Int.max_value()))
+  huge = Expression.binary(:times, whole(Int.max_value()), whole(Int.max_value()))
   expect value_of(:binary(:times, huge, whole(4))) == :fault(:too_large)
   expect value_of(:binary(:less, huge, :cell(1, 100))).is_false()
   expect value_of(:binary(:greater, huge, :cell(1, 100))).is_true()
