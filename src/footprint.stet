@@ -170,9 +170,7 @@ pub fn Footprint.stir(self, written: Region, is_new: Bool, edit stirred: Region)
 
   rows = written.rows_in(@keeper.rule.tested)
   stirred.add([@column()], rows)
-  if is_new or (@summed.size > 0 and rows.first_from(0) is not none) {
-    stirred.add([@column()], @covered)
-  }
+  if is_new or (@summed.size > 0 and not rows.is_empty()) { stirred.add([@column()], @covered) }
 }
 
 // Adds each kept cell that's worked out from one of the cells, directly or through others.

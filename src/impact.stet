@@ -63,8 +63,7 @@ pub spec fn foresees(found: Impact?, update: Statement, before: Pasts) -> Bool {
   effect.covers(update, before) and effect.is_within(before.real.row_count())
 }
 
-// Proofs can follow `first_from`, but not a BitSet's own `is_empty`.
-fn SumImpact.is_empty(self) -> Bool { @terms.first_from(0) is none }
+fn SumImpact.is_empty(self) -> Bool { @terms.is_empty() }
 
 pub fn Impact.is_empty(self) -> Bool {
   claim if result {

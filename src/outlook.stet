@@ -118,13 +118,13 @@ pub fn Scope.of(coverage: Coverage) -> Scope {
 pub fn Scope.has_doubtful_sum(self) -> Bool {
   claim result or every guess in @summed, row: Int { not guess.doubts.has(row) }
 
-  @summed.any(guess => guess.doubts.first_from(0) is not none)
+  @summed.any(guess => not guess.doubts.is_empty())
 }
 
 pub fn Scope.has_doubts(self) -> Bool {
   claim result or @is_sure()
 
-  @covered.doubts.first_from(0) is not none or @has_doubtful_sum()
+  not @covered.doubts.is_empty() or @has_doubtful_sum()
 }
 
 // Returns all that it might keep and read.

@@ -37,7 +37,7 @@ pub fn Region.has_all(self, column: Size, rows: BitSet) -> Bool {
     }
   }
 
-  if column < @columns.size { @columns[column].has_all(rows) } else { rows.first_from(0) is none }
+  if column < @columns.size { @columns[column].has_all(rows) } else { rows.is_empty() }
 }
 
 pub spec fn Region.is_within(self, row_count: Int) -> Bool {

@@ -117,7 +117,7 @@ fn resolve(
   }
 
   prove if is_ready { is_right_outside(among, found, scope, move.base()) }
-  if among.first_from(0) is none { return found }
+  if among.is_empty() { return found }
 
   reselect_all(edit found, among, scope, sheet, proof_only(move.base())) catch RowFault(failure) {
     fail footprint.fault_in(scope.keeper, failure)
@@ -332,7 +332,7 @@ fn note_formula(edit work: Map<Size, Work>, found: Footprint, asked: Demand) {
   claim is_noted(work, found.keeper, found.covered, asked.cells)
 
   rows = found.rows_keeping(asked.cells)
-  if rows.first_from(0) is none { return }
+  if rows.is_empty() { return }
   is_affected = asked.outlook is some(view) and view.reach.has_any(found.column(), rows)
   role: Role = if is_affected { :affected } else { :supplier }
   note(edit work, found.keeper.number, Region.of([found.column()], rows), role)

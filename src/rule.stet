@@ -65,7 +65,7 @@ pub fn Rule.column(self) -> Size { @assignment.column }
 pub fn Rule.tests_any(self, cells: Region) -> Bool {
   claim result or every column in @tested, row: Int { not cells.has(column, row) }
 
-  cells.rows_in(@tested).first_from(0) is not none
+  not cells.rows_in(@tested).is_empty()
 }
 
 // The formulas that stand after statement `number`. Releasing one that isn't standing does nothing.

@@ -162,7 +162,7 @@ fn retested(
     footprint.unwritten_rows_test_alike(filter, written, sheet, before)
   }
 
-  if rows.first_from(0) is none { return earlier }
+  if rows.is_empty() { return earlier }
   var selection = copy earlier.value
   filter.retest(edit selection, sheet, rows, [])
 
