@@ -11,7 +11,7 @@ import ./history { Entry }
 import ./region { Region }
 import ./semantics
 import ./sheet { Pasts, Sheet }
-import ./statement { Assignment, Statement, Sum, Survey }
+import ./statement { Assignment, Statement, Sum }
 
 // `retested` has the rows that its filter could treat differently, and `terms` has those and the
 // other rows that could add a different amount.
@@ -369,40 +369,6 @@ fn is_unchanged(assignment: Assignment, original: Entry, replacement: Entry) -> 
 spec fn row_agrees_outside(reach: Region, pasts: Pasts, row: Int) -> Bool {
   every column: Size {
     reach.has(column, row) or pasts.real.cell(column, row) == pasts.imagined.cell(column, row)
-  }
-}
-
-// Run a statement in full on any two sheets that differ only inside the reach. Afterward, they
-// still differ only inside the reach, as `on_statement` and `advance` have moved it.
-pub proof fn no_difference_escapes(
-  entry: Entry,
-  imagined: Survey,
-  reach: Region,
-  all_rows: BitSet,
-  before: Pasts,
-  after: Pasts,
-) {
-  require entry.statement.leads(before.real, entry.survey, after.real)
-  require entry.statement.leads(before.imagined, imagined, after.imagined)
-  require before.real.row_count() == before.imagined.row_count()
-  require every row in 0..before.real.row_count() {
-    all_rows.has(row) and row_agrees_outside(reach, before, row)
-  }
-
-  claim if on_statement(entry, reach, all_rows) returns found {
-    every row in 0..before.real.row_count(), column: Size {
-      reaches(reach, entry, found, column, row)
-        or after.real.cell(column, row) == after.imagined.cell(column, row)
-    }
-  }
-
-  if on_statement(entry, reach, all_rows) returns found {
-    prove every row in 0..before.real.row_count(), column: Size {
-      reaches(reach, entry, found, column, row)
-        or after.real.cell(column, row) == after.imagined.cell(column, row)
-    } by {
-      row_stays_inside(entry, imagined, reach, found, before, after, row)
-    }
   }
 }
 

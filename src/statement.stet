@@ -269,22 +269,12 @@ pub fn Statement.write(self, edit sheet: Sheet, cells: Region, totals: [i128]) {
   }
 }
 
-// Running it in full on `before` finds this survey, and leaves `after`.
-pub spec fn Statement.leads(self, before: Sheet, survey: Survey, after: Sheet) -> Bool {
-  survey.is_of(self, before) and every column: Size, row: Size {
-    if @sets(column) and survey.selection.rows.has(row) {
-      @gives(before, column, row, survey.totals, after.cell(column, row))
-    } else {
-      after.cell(column, row) == before.cell(column, row)
-    }
-  }
-}
-
 // Runs it on the whole sheet.
 pub fn Statement.run(self, edit sheet: Sheet) -> Survey {
-  claim if succeeds { @leads(old sheet, result, sheet) }
   claim if succeeds { sheet == semantics.sheet_after(self, old sheet) }
-  claim if succeeds { semantics.is_outcome(result, self, old sheet) }
+  claim if succeeds {
+    result.is_of(self, old sheet) and semantics.is_outcome(result, self, old sheet)
+  }
 
   // It's refused exactly when it has a fault, and the refusal names a row that has one.
   claim succeeds == semantics.can_run(self, old sheet)

@@ -171,30 +171,6 @@ proof fn impact_covers(entry: Entry, reach: Region, found: Impact, before: Pasts
   }
 }
 
-proof fn row_stays_inside(
-  entry: Entry,
-  imagined: Survey,
-  reach: Region,
-  found: Impact,
-  before: Pasts,
-  after: Pasts,
-  row: Size,
-) {
-  require is_traced(entry, reach, found, before)
-  require entry.statement.leads(before.real, entry.survey, after.real)
-  require entry.statement.leads(before.imagined, imagined, after.imagined)
-  require row < before.real.row_count()
-  claim every column: Size {
-    reaches(reach, entry, found, column, row)
-      or after.real.cell(column, row) == after.imagined.cell(column, row)
-  }
-
-  prove entry.survey.totals == semantics.totals_of(entry.statement, before.real)
-  prove imagined.totals == semantics.totals_of(entry.statement, before.imagined)
-
-  row_is_covered(entry, reach, found, before, row)
-}
-
 pub proof fn common_assignment_agrees(
   assignment: Assignment,
   original: Entry,
