@@ -102,20 +102,8 @@ pub fn step_back(number: Size, entry: Entry, take affected: Impact?, edit needed
     }
   }
 
-  // A needed cell is either worked out here, or asked of an earlier statement.
-  claim every column: Size, row: Int {
-    if (old needed).has(column, row) {
-      if entry.wrote(column, row) { result.cells.has(column, row) } else { needed.has(column, row) }
-    }
-  }
-
-  // Whatever it reads to work out a cell is asked of an earlier statement too.
-  claim every assignment in entry.statement.assignments, column: Size, row: Int {
-    if result.cells.has(assignment.column, row) and assignment.expression.reads_column(column) {
-      needed.has(column, row)
-    }
-  }
-
+  // Each needed cell is worked out here or asked of an earlier statement, and all that it reads to
+  // work one out is asked for too.
   claim result.is_enough(entry, needed) and identical(result.needed, old needed)
   claim result.number == number and identical(result.impact, old affected)
 
