@@ -41,6 +41,28 @@ pub spec fn Filter.reads_column(self, column: Int) -> Bool {
   any condition in @conditions { condition.reads_column(column) }
 }
 
+// A filter's answer for a row depends on nothing but the columns that it reads there.
+pub proof fn same_inputs_give_same_test(
+  filter: Filter,
+  row: Int,
+  a: Sheet,
+  b: Sheet,
+  totals: [i128],
+) {
+  require every column: Size {
+    if filter.reads_column(column) { a.cell(column, row) == b.cell(column, row) }
+  }
+
+  claim every condition in filter.conditions {
+    condition.meaning(a, row, totals) == condition.meaning(b, row, totals)
+  } by {
+    expression.same_inputs_give_same_value(condition, row, a, totals, b, totals)
+  }
+
+  claim filter.admits(a, row, totals) == filter.admits(b, row, totals)
+  claim filter.fails_on(a, row, totals) == filter.fails_on(b, row, totals)
+}
+
 pub fn Filter.columns(self) -> List<Size> {
   claim every column: Size {
     if @reads_column(column) { result.has(column) }

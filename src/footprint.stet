@@ -2,7 +2,7 @@
 part proofs/footprint
 
 import bitset { BitSet }
-import ./filter { Filter, RowFault }
+import ./filter { Filter, RowFault, same_inputs_give_same_test }
 import ./expression { Fault }
 import ./keeping { Move }
 import ./region { Region }

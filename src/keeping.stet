@@ -2,7 +2,7 @@
 // it. As with semantics.stet, nothing here is ever run.
 part proofs/keeping
 
-import ./filter { Filter }
+import ./filter { Filter, same_inputs_give_same_test }
 import ./expression
 import ./region { Region }
 import ./rule { Keeper, Rule }

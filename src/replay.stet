@@ -5,7 +5,7 @@ import bitset { BitSet }
 import ./carriers { Carriers, Counterparts }
 import ./demand { Demand }
 import ./difference { Difference }
-import ./filter { Filter, RowFault, Selection }
+import ./filter { Filter, RowFault, Selection, same_inputs_give_same_test }
 import ./footprint { Conflict, Footprint }
 import ./expression
 import ./history { Entry, History }

@@ -279,7 +279,7 @@ pub proof fn unwritten_rows_test_alike(filter: Filter, written: Region, a: Sheet
     if every column: Size {
       not (filter.reads_column(column) and written.has(column, row))
     } {
-      keeping.same_texts_test_alike(filter, a, b, row)
+      same_inputs_give_same_test(filter, row, a, b, [])
     }
   }
 }

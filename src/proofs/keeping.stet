@@ -9,22 +9,6 @@ pub spec fn is_alike(filter: Filter, a: Sheet, b: Sheet, row: Int) -> Bool {
   }
 }
 
-pub proof fn same_texts_test_alike(filter: Filter, a: Sheet, b: Sheet, row: Int) {
-  require every column: Size {
-    if filter.reads_column(column) { a.cell(column, row) == b.cell(column, row) }
-  }
-
-  claim is_alike(filter, a, b, row)
-  claim filter.admits(a, row, []) == filter.admits(b, row, [])
-  claim filter.fails_on(a, row, []) == filter.fails_on(b, row, [])
-
-  prove every condition in filter.conditions {
-    condition.meaning(a, row, []) == condition.meaning(b, row, [])
-  } by {
-    expression.same_inputs_give_same_value(condition, row, a, [], b, [])
-  }
-}
-
 pub spec fn tests_row_alike(filter: Filter, a: Sheet, b: Sheet, row: Int) -> Bool {
   is_alike(filter, a, b, row)
     and filter.admits(a, row, []) == filter.admits(b, row, [])
@@ -41,9 +25,9 @@ pub proof fn rule_tests_alike(made: Rule, a: Sheet, b: Sheet, row: Int) {
   require every column in made.tested { a.cell(column, row) == b.cell(column, row) }
   claim tests_alike(made, a, b, row)
 
-  same_texts_test_alike(made.filter, a, b, row)
+  same_inputs_give_same_test(made.filter, row, a, b, [])
   prove every sum in made.sums { tests_row_alike(sum.filter, a, b, row) } by {
-    same_texts_test_alike(sum.filter, a, b, row)
+    same_inputs_give_same_test(sum.filter, row, a, b, [])
   }
 }
 

@@ -410,7 +410,7 @@ proof fn doubt_can_be_tested(
   prove every row: Int {
     if guess.doubts.has(row) { keeping.tests_row_alike(filter, sheet, whole, row) }
   } by {
-    keeping.same_texts_test_alike(filter, sheet, whole, row)
+    same_inputs_give_same_test(filter, row, sheet, whole, [])
   }
 }
 

@@ -191,21 +191,6 @@ proof fn sum_can_be_corrected(
   )
 }
 
-proof fn same_inputs_give_same_test(filter: Filter, row: Int, a: Sheet, b: Sheet, totals: [i128]) {
-  require every column: Size {
-    if filter.reads_column(column) { a.cell(column, row) == b.cell(column, row) }
-  }
-
-  claim filter.admits(a, row, totals) == filter.admits(b, row, totals)
-  claim filter.fails_on(a, row, totals) == filter.fails_on(b, row, totals)
-
-  prove every condition in filter.conditions {
-    condition.meaning(a, row, totals) == condition.meaning(b, row, totals)
-  } by {
-    expression.same_inputs_give_same_value(condition, row, a, totals, b, totals)
-  }
-}
-
 proof fn retests_are_right(
   filter: Filter,
   rows: BitSet,
