@@ -1,4 +1,4 @@
-// Traces a change forward through the log, without reading any sheet.
+// Traces a change through what one statement sets, without reading any sheet.
 //
 // The change's *reach* is the cells that could differ between the real past and the changed one.
 // Everything outside it is the same in both, so there a statement's logged survey holds for both.

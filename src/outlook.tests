@@ -1,7 +1,7 @@
 import ./question { Question }
 import ./samples { cell_names, history_of }
-import ./slice { Start }
 import ./statement { Statement }
+import ./tracing { Start }
 
 const top_sheet: List<Str> = [
   "keep total = sum(total where dept = 'Camera') where line = 4",
@@ -17,7 +17,7 @@ fn reach_without(number: Size, later: [Str]) -> Text {
   start = Start { reach: past.entries[number - 1].targets() }
   cell_names(
     past,
-    slice.trace_from(past, Question { number, replacement: Statement {} }, start).reach,
+    tracing.trace_from(past, Question { number, replacement: Statement {} }, start).reach,
   )
 }
 

@@ -18,9 +18,10 @@ import ./region { Region }
 import ./rule { Keeper, NotStanding, Rule }
 import ./semantics
 import ./sheet { Pasts, Sheet }
-import ./slice { Stage, Start, Step, Trace }
+import ./slice { Stage, Step }
 import ./statement { Statement, Sum, Survey }
 import ./subtotal
+import ./tracing { Start, Trace }
 import ./upkeep { Coverage, Standing }
 
 // A formula that's replayed for several reasons has the first of them.
@@ -177,7 +178,7 @@ pub fn answer<E>(
 
   start = Start { reach: first_reach, set_cells: replacement.targets(), made }
   prove if is_reliable(past) { start.is_right(past, question) }
-  traced = slice.trace_from(past, question, start)
+  traced = tracing.trace_from(past, question, start)
   to_report = cells_to_report(past, traced.reach)
   spec wanted = to_report
   later = slice.downstream(past, traced, to_report)

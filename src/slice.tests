@@ -1,5 +1,8 @@
+import bitset { BitSet }
 import ./history { Interval }
+import ./question { Question }
 import ./samples { cell_names, history_of }
+import ./tracing { Start, trace_from }
 
 fn describe(past: History, chosen: Slice) -> List<Text> {
   var lines: List<Text> = ["start with {cell_names(past, chosen.inputs)}"]

@@ -1,5 +1,5 @@
-// The terms and lemmas behind the claims about a trace in slice.stet.
-part of slice
+// The terms and lemmas behind the claims of tracing.stet.
+part of tracing
 
 // It has nothing yet for statement `number`, or for a later one.
 spec fn Trace.ends_before(self, number: Int) -> Bool {
