@@ -1,4 +1,13 @@
 // Answers a what-if question by replaying its slice on two private sheets, one for each past.
+//
+// `answer` goes through these phases:
+// 1. Find what the replacement would have selected and added up (replay_fork.stet).
+// 2. Trace the change forward, to the cells that could differ today (tracing.stet).
+// 3. Work backward from those, to choose what to replay (slice.stet).
+// 4. Replay the changed statement in both its versions (replay_fork.stet).
+// 5. Replay each later one that was chosen (replay_step.stet), and the formulas after it
+//    (replay_formulas.stet).
+// 6. List the cells that differ (difference.stet).
 part replay_fork
 part replay_step
 part replay_formulas
@@ -23,7 +32,7 @@ import ./region { Region }
 import ./rule { Keeper, NotStanding, Rule }
 import ./semantics
 import ./sheet { Pasts, Sheet }
-import ./slice { Stage, Step }
+import ./slice { Slice, Stage, Step }
 import ./statement { Statement, Sum, Survey }
 import ./subtotal
 import ./tracing { Start, Trace }
@@ -168,103 +177,99 @@ pub fn answer<E>(
     if is_reliable(past) { failure.is_true(past, question) }
   }
 
-  number = question.number
-  original = past.entries[number - 1]
   var work = Map<Size, Work>()
-  made = replacement_formula(past, question, edit work, checkpoint)
-  survey = survey_replacement(past, question, edit work, checkpoint)
-  replacement = Entry { ..original, statement: question.replacement, survey }
-
-  first_reach = impact.first_reach(original, replacement)
-  spec whole = past.real_after(number - 1)
-  proof if is_reliable(past) {
-    impact.first_reach_has_every_difference(original, replacement, first_reach, whole)
-  }
-
-  start = Start { reach: first_reach, set_cells: replacement.targets(), made }
-  prove if is_reliable(past) { start.is_right(past, question) }
-  traced = tracing.trace_from(past, question, start)
+  replacement = find_replacement(past, question, edit work, checkpoint)
+  traced = tracing.trace_from(past, question, replacement.start)
   to_report = cells_to_report(past, traced.reach)
   spec wanted = to_report
   later = slice.downstream(past, traced, to_report)
 
-  var needed = copy later.inputs
-  first_demand = demand.choose(original.standing, traced.outlooks.get(number), edit needed)
+  var state = replay_changed(past, question, replacement, traced, later.inputs, work, checkpoint)
+  state.replay_later(past, question, later, checkpoint, proof_only(traced), proof_only(wanted))
 
-  // The replacement could fail on any cell that it changes, even one that's overwritten later.
-  needed.add_all(first_reach)
-  pasts = fork(past, question, replacement, needed, edit work, checkpoint)
-  proof if is_reliable(past) {
-    unchanged_cells_cannot_fail(original, replacement, first_reach, needed, whole)
+  proof if is_reliable(past) { last_stage_is_today(past, question, traced, state, wanted) }
+  Answer {
+    selected: replacement.line_count(),
+    differences: state.differences(past, traced.reach, proof_only(question), proof_only(wanted)),
+    subtotals: state.subtotals(past, proof_only(question)),
+    work: state.work,
   }
+}
 
-  var state = Replay { carried: Carriers(number, first_reach, pasts), pasts, work }
-  spec first = Upto { moves: question.moves_at(past, number), inputs: needed }
-  proof if is_reliable(past) {
-    first_formulas_are_ready(past, question, traced, first_demand, survey, state, needed)
-  }
-
-  state.keep_up(
-    original.standing,
-    question.replacement,
-    survey,
-    first_demand,
-    proof_only(first),
-  ) catch cause {
-    fail ImpossiblePast { number, cause: :conflict(cause) }
-  }
-
-  proof if is_reliable(past) {
-    first_stage_is_done(past, question, first, first_demand, state, later.inputs)
+// Takes both pasts from the changed statement to today, where the `wanted` cells are up to date.
+fn Replay.replay_later<E>(
+  edit self,
+  past: History,
+  question: Question,
+  later: Slice,
+  checkpoint: fn(Size) -> Sheet fails E,
+  traced: ProofOnly<Trace>,
+  wanted: ProofOnly<Region>,
+) {
+  spec number = question.number
+  spec last = past.entries.size
+  proved require 1 <= number <= last, later.stages.size == last - number
+  proved require slice.is_chain(past, number, later.inputs, later.stages, wanted)
+  proved require every stage in later.stages { stage.follows(traced) }
+  spec is_ready = past.is_faithful()
+    and traced.is_right_until(past, question, last)
+    and (old self).is_at(number, past, question, later.inputs)
+  claim if succeeds and is_ready and is_reliable(past) { @is_at(last, past, question, wanted) }
+  claim if fails ImpossiblePast(failure) {
+    if is_ready and is_reliable(past) { failure.is_true(past, question) }
   }
 
   spec var inputs = later.inputs
   for done, stage in later.stages {
     // The `inputs` are up to date in both pasts, and are all that the remaining stages need.
     invariant slice.is_chain(past, number + done, inputs, later.stages[done..], wanted)
-    invariant if is_reliable(past) { traced.is_right_until(past, question, last) }
-    invariant if is_reliable(past) { state.is_at(number + done, past, question, inputs) }
+    invariant if is_ready and is_reliable(past) { @is_at(number + done, past, question, inputs) }
 
     prove stage.step.number == number + done + 1
       and stage.is_enough(past.entries[number + done], inputs)
     prove stage.follows(traced)
-    state.replay_stage(past, question, stage, proof_only(Plan { traced, inputs }))
-    spec replayed = state
+    @replay_stage(past, question, stage, proof_only(Plan { traced, inputs }))
+    spec replayed = self
     spec real = past.real_after(stage.step.number)
     if not stage.loads.is_empty() {
-      state.load(read_checkpoint(stage.step.number, checkpoint), stage.loads, proof_only(real))
+      @load(read_checkpoint(stage.step.number, checkpoint), stage.loads, proof_only(real))
     } else {
-      prove state.has_loaded(stage.loads, real, replayed)
+      prove @has_loaded(stage.loads, real, replayed)
     }
 
-    proof if is_reliable(past) {
-      loads_complete_stage(past, question, traced, stage, replayed, state)
+    proof if is_ready and is_reliable(past) {
+      loads_complete_stage(past, question, traced, stage, replayed, self)
     }
 
     spec inputs = stage.needed
   }
 
   prove inputs.includes(wanted)
-  proof if is_reliable(past) { last_stage_is_today(past, question, traced, state, inputs) }
-  labels = past.schema.label_column()
-  differences = difference.list_within(traced.reach, state.pasts, state.carried, labels)
-  proof if is_reliable(past) {
-    listing_is_exact(
-      differences,
-      traced.reach,
-      labels,
-      inputs,
-      state.pasts,
-      question.pasts_after(past, last),
-    )
+}
+
+// Returns today's differences, once the last statement has been replayed for the `wanted` cells.
+fn Replay.differences(
+  self,
+  past: History,
+  reach: Region,
+  question: ProofOnly<Question>,
+  wanted: ProofOnly<Region>,
+) -> List<Difference> {
+  spec today = question.pasts_after(past, past.entries.size)
+  spec is_ready = @pasts.agree_on(today, wanted)
+    and today.differ_only_in(reach)
+    and can_report(wanted, past, reach)
+  claim if is_ready {
+    difference.lists_exactly(result, today, past.schema.label_column())
   }
 
-  Answer {
-    selected: history.line_count(question.replacement, survey, made),
-    differences,
-    subtotals: state.subtotals(past, proof_only(question)),
-    work: state.work,
+  labels = past.schema.label_column()
+  listed = difference.list_within(reach, @pasts, @carried, labels)
+  proof if is_ready {
+    listing_is_exact(listed, reach, labels, wanted, @pasts, today)
   }
+
+  listed
 }
 
 // Returns today's subtotals in either past, once the last statement has been replayed.
@@ -279,13 +284,18 @@ fn Replay.subtotals(self, past: History, question: ProofOnly<Question>) -> Regio
   cells
 }
 
-fn cells_to_report(past: History, reach: Region) -> Region {
-  claim every column: Size, row: Int {
+// The cells include the reach, and the label of each of its rows.
+spec fn can_report(cells: Region, past: History, reach: Region) -> Bool {
+  every column: Size, row: Int {
     if reach.has(column, row) {
-      result.has(column, row)
-        and if past.schema.label_column() is some(labels) { result.has(labels, row) }
+      cells.has(column, row)
+        and if past.schema.label_column() is some(labels) { cells.has(labels, row) }
     }
   }
+}
+
+fn cells_to_report(past: History, reach: Region) -> Region {
+  claim can_report(result, past, reach)
 
   var cells = copy reach
   if past.schema.label_column() is some(column) { cells.add([column], reach.rows()) }

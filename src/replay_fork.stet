@@ -1,6 +1,111 @@
 // Replays as far as the changed statement, where the two pasts fork.
 part of replay
 
+// What the replacement would have found, and where the trace starts from.
+data Replacement { entry: Entry, start: Start }
+
+spec fn Replacement.is_right(self, past: History, question: Question) -> Bool {
+  semantics.is_outcome(@entry.survey, question.replacement, past.real_after(question.number - 1))
+    and impact.starts_as(@start.reach, past.entries[question.number - 1], @entry)
+    and @start.is_right(past, question)
+}
+
+fn Replacement.line_count(self) -> Size {
+  history.line_count(@entry.statement, @entry.survey, @start.made)
+}
+
+fn find_replacement<E>(
+  past: History,
+  question: Question,
+  edit work: Map<Size, Work>,
+  checkpoint: fn(Size) -> Sheet fails E,
+) -> Replacement {
+  proved require 1 <= question.number <= past.entries.size
+  claim if succeeds { identical(result.entry.statement, question.replacement) }
+  claim if succeeds and is_reliable(past) {
+    result.is_right(past, question) and not question.is_stray(past)
+  }
+
+  claim if fails ImpossiblePast(failure) {
+    if is_reliable(past) { failure.is_true(past, question) }
+  }
+
+  original = past.entries[question.number - 1]
+  made = replacement_formula(past, question, edit work, checkpoint)
+  survey = survey_replacement(past, question, edit work, checkpoint)
+  entry = Entry { ..original, statement: question.replacement, survey }
+
+  reach = impact.first_reach(original, entry)
+  spec whole = past.real_after(question.number - 1)
+  proof if is_reliable(past) {
+    impact.first_reach_has_every_difference(original, entry, reach, whole)
+  }
+
+  start = Start { reach, set_cells: entry.targets(), made }
+  prove if is_reliable(past) { start.is_right(past, question) }
+  Replacement { entry, start }
+}
+
+// Returns both pasts after the changed statement and its formulas, with the `wanted` cells up to
+// date.
+fn replay_changed<E>(
+  past: History,
+  question: Question,
+  replacement: Replacement,
+  traced: Trace,
+  wanted: Region,
+  take work: Map<Size, Work>,
+  checkpoint: fn(Size) -> Sheet fails E,
+) -> Replay {
+  proved require 1 <= question.number <= past.entries.size
+  proved require identical(replacement.entry.statement, question.replacement)
+  spec is_ready = replacement.is_right(past, question)
+    and traced.is_right_until(past, question, past.entries.size)
+  claim if succeeds and is_ready and is_reliable(past) {
+    result.is_at(question.number, past, question, wanted)
+  }
+
+  claim if fails ImpossiblePast(failure) {
+    if is_ready and is_reliable(past) { failure.is_true(past, question) }
+  }
+
+  number = question.number
+  original = past.entries[number - 1]
+  (entry, reach) = (replacement.entry, replacement.start.reach)
+  var needed = copy wanted
+  asked = demand.choose(original.standing, traced.outlooks.get(number), edit needed)
+
+  // The replacement could fail on any cell that it changes, even one that's overwritten later.
+  needed.add_all(reach)
+  pasts = fork(past, question, entry, needed, edit work, checkpoint)
+  spec is_right = is_ready and is_reliable(past)
+  proof if is_right {
+    unchanged_cells_cannot_fail(original, entry, reach, needed, past.real_after(number - 1))
+  }
+
+  var state = Replay { carried: Carriers(number, reach, pasts), pasts, work }
+  spec upto = Upto { moves: question.moves_at(past, number), inputs: needed }
+  proof if is_right {
+    first_formulas_are_ready(past, question, traced, asked, entry.survey, state, needed)
+  }
+
+  state.keep_up(
+    original.standing,
+    question.replacement,
+    entry.survey,
+    asked,
+    proof_only(upto),
+  ) catch cause {
+    fail ImpossiblePast { number, cause: :conflict(cause) }
+  }
+
+  proof if is_right {
+    first_stage_is_done(past, question, upto, asked, state, wanted)
+  }
+
+  state
+}
+
 // Returns a sheet in which the needed cells are as they really were after statement `number`.
 fn recover<E>(
   past: History,
