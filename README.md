@@ -33,7 +33,7 @@ With the smaller rise, the camera operator would also have missed a later allowa
 | Command | What it does |
 |-|-|
 | `init FOLDER CSV` | Creates a budget. `--checkpoint-every N` changes the default of 50 statements. |
-| `apply FOLDER STATEMENT...` | Records updates, all or none. `--file FILE` reads one from each line instead, and `-` is standard input. |
+| `apply FOLDER STATEMENT...` | Records updates, all or none. `--file FILE` reads one from each line instead, and `-` is standard input. Giving both statements and `--file` exits with 1. |
 | `show FOLDER` | Prints the budget. It takes `--after N`, and either `--csv`, for a spreadsheet, or `--export`, for `init`. |
 | `log FOLDER` | Lists the statements with their numbers. `--standing` lists just the formulas that still stand. |
 | `what-if FOLDER N` | Imagines that statement N `--was STATEMENT`, or was `--dropped`. `--explain` lists what was replayed, `--verify` checks the differences against a full replay, and `--csv` prints just them. |
@@ -54,7 +54,7 @@ That's the limit of what's promised: a confirmed update can be out of the budget
 
 ## Budgets and statements
 
-The CSV's first column gives each line a whole number of its own. The others are text, or amounts with two decimal places, written plainly as in `-1200.50`. A heading can choose, as `code:text` and `exchange_rate:4` do. A column's name starts with a letter or `_`, and may go on with digits and combining marks too. Names ignore case, and are otherwise compared as written, so `í` isn't `i` with a separate accent.
+The CSV's first column gives each line a whole number of its own. The others are text, or amounts with two decimal places, written plainly as in `-1200.50`. A heading can choose, as `code:text` and `exchange_rate:4` do. Extra decimal places are refused only if they aren't zero, so `1.500` opens as 1.50, and not as fifteen hundred. A column's name starts with a letter or `_`, and may go on with digits and combining marks too. Names ignore case, and are otherwise compared as written, so `í` isn't `i` with a separate accent.
 
     set rate = max(rate * 104%, 500), days = days + 1 where dept in ('Grip', 'Sound')  # a comment
     set total = 10% * sum(total where line between 1000 and 8999) where line = 9001
@@ -64,6 +64,8 @@ Expressions have `+ - * /`, `min(a, b)`, `max(a, b)`, `sum(COLUMN where …)` an
 A statement is one line, though `apply` and `--was` ignore a line feed or a carriage return at either end. So that no update can be hidden, a comment is refused, with its batch, if it has a vertical tab, a form feed, U+0085, U+2028 or U+2029 with anything but space after it. A quoted text may have those.
 
 `log`, confirmations and answers show a statement's tabs and direction marks (U+200E, U+200F and U+061C) as typed. Any other control character, including a line separator or a direction override, is shown as `�` (U+FFFD). So that a listed text can't quietly mean something else, `apply` and `--was` refuse a statement that has `�` anywhere but in its comment. The rule's limit is that a statement can't name a text that really has `�` in it, so select such lines by their numbers.
+
+The tables of cells in `show` and in answers drop direction marks, so a text that's copied from one may not match.
 
 To add a line or a column, edit what `show --export` prints and `init` a new budget from it. The export has each column's kind in its heading, amounts with all their places, and texts exactly as they're stored. If a text has space around it, which `init` would trim, nothing is printed, and the first such line and its column are named. Use `--csv` for a spreadsheet, which would run an exported text such as `=A1`.
 
@@ -83,7 +85,7 @@ Where a percentage stands alone to the right of `+` or `-`, and what's to its le
 
 Any other percentage is a plain number, so `5%` is 0.05. That covers `rate + 5% * days`, `5% + rate` and `rate * (1 + 20% + 2.5%)`. So is one in parentheses of its own: `fringe + (2%)` adds 0.02.
 
-The rule's limit is that it needs a column on the left: `770 + 5%` names no column, and is 770.05. For 808.50, write `770 * 105%`.
+The rule's limit is that it needs a column on the left: `770 + 5%` names no column, and is 770.05. For 808.50, write `770 * 105%`. The rule also applies to a column of fractions, so with a fringe of 0.2, `rate * (1 + fringe + 2%)` is `rate * 1.224`. For `rate * 1.22`, write `rate * (1 + fringe + (2%))`.
 
 ### Percentages in older budgets
 
@@ -151,6 +153,8 @@ With each statement, the log keeps the lines that it selected, the lines that ea
 The log also keeps what each standing formula covered and added up after each statement (src/upkeep.stet). The trace allows for all that the changed past's formulas might cover (src/outlook.stet). A kept cell is replayed only after a statement that could alter it (src/demand.stet), with each past's formulas in their own order (src/footprint.stet and src/replay_formulas.stet).
 
 On 3,000 lines, 40 formulas and 600 statements, a change to one department is answered in about 0.1 s, and a change to every line in about 0.5 s. On 100,000 lines with no formulas and 1,025 statements, a change to one department in the first statement is answered in about 0.1 s, and a change to every line in about 1 s. Replaying both pasts in full takes about 4 s.
+
+Two cases are much slower. On 100,000 lines, a very long `in` list can take minutes, and so can a question where updates move lines between hundreds of subtotals.
 
 ## What's proved, and what's tested
 
