@@ -80,7 +80,6 @@ pub fn list_within(
     }
 
     for column in 0..pasts.real.columns.size {
-      invariant is_in_order(found)
       invariant every cell in found { cell.is_before(column, row) }
 
       invariant every earlier in rows[..done], other in 0..pasts.real.columns.size {

@@ -192,6 +192,8 @@ pub fn Fraction.rounded(self, scale: Scale) -> Int? {
   prove -@denominator < 2 * (part * @denominator - scale * rest) <= @denominator
   size = whole * scale + part
   units = if @numerator < 0 { -size } else { size }
+
+  // It's within half a unit, and a tie goes away from zero.
   prove if @numerator < 0 {
     -@denominator <= 2 * (units * @denominator - @numerator * scale) < @denominator
   } else {

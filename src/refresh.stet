@@ -77,7 +77,6 @@ fn work_out_one(
   }
 
   for done, row in rows {
-    invariant sheet.has_shape_of(old sheet)
     invariant every index in 0..done { sheet.cell(rule.column(), rows[index]) == figures[index] }
     invariant every column: Size, other: Size {
       (column == rule.column() and rows.has(other))

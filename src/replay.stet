@@ -187,7 +187,6 @@ pub fn answer<E>(
   var state = replay_changed(past, question, replacement, traced, later.inputs, work, checkpoint)
   state.replay_later(past, question, later, checkpoint, proof_only(traced), proof_only(wanted))
 
-  proof if is_reliable(past) { last_stage_is_today(past, question, traced, state, wanted) }
   Answer {
     selected: replacement.line_count(),
     differences: state.differences(past, traced.reach, proof_only(question), proof_only(wanted)),
@@ -227,7 +226,6 @@ fn Replay.replay_later<E>(
 
     prove stage.step.number == number + done + 1
       and stage.is_enough(past.entries[number + done], inputs)
-    prove stage.follows(traced)
     @replay_stage(past, question, stage, proof_only(Plan { traced, inputs }))
     spec replayed = self
     spec real = past.real_after(stage.step.number)

@@ -42,7 +42,6 @@ fn find_replacement<E>(
   }
 
   start = Start { reach, set_cells: entry.targets(), made }
-  prove if is_reliable(past) { start.is_right(past, question) }
   Replacement { entry, start }
 }
 
@@ -179,7 +178,6 @@ fn replacement_formula<E>(
   }
 
   Question { number, replacement } = question
-  proof if past.is_faithful() { history.standing_is_right(past, number - 1) }
   replacement.change.refuse_stray_release(past.standing_after(number - 1).keepers()) catch cause {
     fail ImpossiblePast { number, cause: :stray_release(cause) }
   }

@@ -165,6 +165,7 @@ proof fn next_formula_agrees(
   prove every column: Size, other: Size {
     if reads(made, base, column, other) { a.cell(column, other) == b.cell(column, other) }
   } by {
+    // Any formula that keeps such a cell is earlier in the order.
     feeders_come_first(keepers, base, order, place, column, other)
   }
 

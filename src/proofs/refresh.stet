@@ -261,26 +261,6 @@ proof fn none_is_met_yet(
   }
 }
 
-proof fn read_cell_is_right(
-  aim: Aim,
-  formulas: [Footprint],
-  order: [Size],
-  cells: Region,
-  sheet: Sheet,
-  done: Size,
-  column: Size,
-  row: Size,
-) {
-  require aim.is_set_up(formulas, order),
-    done < order.size,
-    aim.is_met_until(done, formulas, order, cells, sheet)
-  require aim.wants(column, row)
-  require keeping.reads(aim.move.keepers[order[done]].rule.value, aim.move.base(), column, row)
-  claim sheet.cell(column, row) == aim.move.after().cell(column, row)
-
-  prove every late in done..order.size { not formulas[order[late]].keeps(column, row) }
-}
-
 proof fn next_has_inputs(
   aim: Aim,
   formulas: [Footprint],
@@ -302,8 +282,6 @@ proof fn next_has_inputs(
         and keeping.reads(each.keeper.rule.value, aim.move.base(), column, row) {
       sheet.cell(column, row) == whole.cell(column, row)
     }
-  } by {
-    read_cell_is_right(aim, formulas, order, cells, sheet, done, column, row)
   }
 
   prove every row: Int {

@@ -173,8 +173,6 @@ proof fn first_formulas_are_ready(
     state,
   )
   claim identical(moves.after(), question.pasts_after(past, number))
-
-  prove traced.is_right_about(past, question, number)
 }
 
 proof fn step_is_ready(past: History, question: Question, plan: Plan, stage: Stage, state: Replay) {
@@ -189,7 +187,6 @@ proof fn step_is_ready(past: History, question: Question, plan: Plan, stage: Sta
   claim identical(moves.bases(), semantics.pasts_after(entry.statement, known.whole))
   claim identical(moves.after(), question.pasts_after(past, number))
 
-  moves_lead_on(past, question, number)
   prove plan.traced.is_right_about(past, question, number)
 }
 
@@ -267,24 +264,6 @@ proof fn first_stage_is_done(
     asked.wanted.includes(inputs)
   require semantics.can_run(question.replacement, past.real_after(question.number - 1))
   claim state.is_at(question.number, past, question, inputs)
-}
-
-proof fn last_stage_is_today(
-  past: History,
-  question: Question,
-  traced: Trace,
-  state: Replay,
-  inputs: Region,
-) {
-  spec last = past.entries.size
-
-  require state.is_at(last, past, question, inputs), traced.is_right_until(past, question, last)
-
-  claim question.runs_until(past, last) and state.has_formulas_after(last, past, question)
-  claim state.pasts.agree_on(question.pasts_after(past, last), inputs)
-  claim question.pasts_after(past, last).differ_only_in(traced.reach)
-  claim has_all_affected(state.work, past, question, last)
-  claim has_all_affected_formulas(state.work, past, question, last)
 }
 
 // Listing the reach of the partial pasts lists every difference between the whole ones.

@@ -155,8 +155,6 @@ proof fn tested_footprints_are_of(move: Move, footprints: [Footprint], set_cells
 
   require every column: Size, row: Int { set_cells.has(column, row) == move.sets(column, row) }
   claim footprint.are_of(footprints, set_cells, move)
-
-  prove every each in footprints { each.is_on(move.base()) }
 }
 
 // ## The changed past's totals

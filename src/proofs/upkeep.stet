@@ -25,21 +25,9 @@ spec fn Coverage.is_calm_outside(self, stirred: Region, written: Region, before:
   )
 }
 
-proof fn same_tests_keep_selection(selection: Selection, filter: Filter, a: Sheet, b: Sheet) {
-  require is_found_by(selection, filter, a), a.row_count() == b.row_count()
-  require every row in 0..a.row_count() { keeping.tests_row_alike(filter, a, b, row) }
-  claim is_found_by(selection, filter, b)
-}
-
 pub proof fn same_tests_keep_coverage(each: Coverage, a: Sheet, b: Sheet) {
   require each.is_on(a), keeping.selects_alike(each.keeper.rule.value, a, b)
   claim each.is_on(b)
-
-  prove every index, sum in each.keeper.rule.sums {
-    is_found_by(each.summed[index].value, sum.filter, b)
-  } by {
-    same_tests_keep_selection(each.summed[index].value, sum.filter, a, b)
-  }
 }
 
 pub proof fn untested_writes_keep_coverage(
